@@ -1,0 +1,81 @@
+// Takes one line of a test apart into its stars, its label and its words.
+import unicode
+import ./wording { Span, position_of_letter }
+
+pub type Label =
+  | unlabeled
+  | blank
+  | note            // "// for the instructor only"
+  | number(Int)     // "12." or "12)"
+  | lettered(Size)  // "B.", "b)" or "(b)"
+  | bullet          // "-"
+
+// The spans are offsets in the whole test, and neither begins or ends with a star or a space.
+// `content` includes the label, and `body` is what follows it.
+pub data Line {
+  whole: Span,
+  content: Span,
+  body: Span,
+  label: Label,
+  is_indented: Bool,
+  has_leading_star: Bool,
+  has_trailing_star: Bool,
+}
+
+pub fn Line.is_starred(self) -> Bool { @has_leading_star or @has_trailing_star }
+
+pub fn split(source: Str) -> List<Line> {
+  var lines = List<Line>(), start = 0
+  for text in source.split('\n') {
+    lines.push(read_line(source, Span { start, end: start + text.size }))
+    start += text.size + 1
+  }
+
+  lines
+}
+
+fn read_line(source: Str, whole: Span) -> Line {
+  content = without_padding(source, whole)
+  (label, label_size) = read_label(content.of(source))
+  body = without_padding(source, Span { start: content.start + label_size, end: content.end })
+  Line {
+    whole,
+    content,
+    body,
+    label: if whole.of(source).chars.all(char => char.is_space()) { :blank } else { label },
+    is_indented: whole.of(source).starts_with(" ") or whole.of(source).starts_with("\t"),
+    has_leading_star: source[whole.start..body.start].has('*'),
+    has_trailing_star: source[body.end..whole.end].has('*'),
+  }
+}
+
+fn is_padding(char: Char) -> Bool { char == '*' or char.is_space() }
+
+fn without_padding(source: Str, span: Span) -> Span {
+  (padding, rest) = unicode.split_prefix_where(span.of(source), is_padding)
+  start = span.start + padding.size
+  Span { start, end: start + unicode.trim_where(rest, is_padding).size }
+}
+
+// Returns the label that the text begins with, and its size.
+fn read_label(text: Str) -> (Label, Size) {
+  if text.starts_with("//") { return (:note, 2) }
+  (first, _) = unicode.split_prefix_where(text, char => not is_padding(char))
+  if first is "-" | "•" { return (:bullet, first.size) }
+
+  // A bracket ends a label even with no space after it. A period doesn't, as in "2.5" or "a.m.".
+  (name, size) = match first.cut(')') {
+    (before, some(_)) => (before.trim_prefix("("), before.size + 1)
+    else => (first.strip_suffix(".") else "", first.size)
+  }
+
+  if name.size == 1 and position_of_letter(name[0]) is some(position) {
+    return (:lettered(position), size)
+  }
+
+  if name.bytes.all(byte => byte.is_digit()) and name.to_int() is some(number) {
+    return (:number(number), size)
+  }
+
+  (:unlabeled, 0)
+}

@@ -1,0 +1,37 @@
+fn parts(text: Str) -> (Label, Text, Bool) {
+  line = split(text)[0]
+  (line.label, line.body.of(text), line.is_starred())
+}
+
+test "a letter may be written in several ways" {
+  expect parts(each("B. Axe", "b) Axe", "(B) Axe", "b)Axe", "  B.\tAxe "))
+    == (:lettered(1), "Axe", false)
+}
+
+test "a star may come before the letter, after it, or at the end" {
+  text =
+    each("*B. Axe", "* B. Axe", "B. *Axe", "B.* Axe", "B. Axe*", "B. Axe *\u{a0}", "B. **Axe**")
+  expect parts(text) == (:lettered(1), "Axe", true)
+}
+
+test "a star between words is just wording" {
+  expect parts("A. 2 * Q") == (:lettered(0), "2 * Q", false)
+}
+
+test "a period inside a word doesn't make a label" {
+  text = each("2.5 inch hose", "a.m. shift", "-5 degrees", "Go.", "A ladder")
+  expect parts(text) == (:unlabeled, text, false)
+}
+
+expect parts("12. Why?") == (:number(12), "Why?", false)
+expect parts("- Axe") == (:bullet, "Axe", false)
+expect parts("// check this") == (:note, "check this", false)
+expect parts(" \t") == (:blank, "", false)
+expect parts("*") == (:unlabeled, "", true)
+
+test "no star is left at either end of a line's words" (text: Text) {
+  for line in split(text) {
+    body = line.body.of(text)
+    expect not body.starts_with("*") and not body.ends_with("*")
+  }
+}

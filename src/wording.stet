@@ -1,0 +1,25 @@
+// What a student can see of a question. Nothing here knows which choices are correct.
+
+// Choices are lettered from A to Z.
+pub const max_choices = 26
+
+pub data Wording { stem: Text, choices: List<Text> } where choices.size <= max_choices
+
+// The question itself, or one of its choices.
+pub type Part = stem | choice(Size)
+
+// A range of bytes in some text.
+pub data Span { start: Size, end: Size } where start <= end
+
+pub fn Span.of(self, text: Str) -> Str { text[@start..@end] }
+
+pub fn letter(position: Int) -> Char {
+  require 0 <= position < max_choices
+
+  Char(u8('A' + position))
+}
+
+// Returns the position of the choice that has this letter, in either case.
+pub fn position_of_letter(byte: u8) -> Size? {
+  if byte.is_letter() { Size(byte.lower_ascii() - 'a') } else { none }
+}
