@@ -1,0 +1,175 @@
+// Reads the typed text as a test. Any text can be read, since it's usually half written, and what's
+// wrong with it is listed as problems.
+import ./exam { Choice, Exam, Question }
+import ./lines { Label, Line }
+import ./passage { Passage }
+import ./wording { Part, Span, max_choices }
+
+pub table Fault    | message: Str {
+  no_stem          | "These choices have no question."
+  too_few_choices  | "This question needs at least two choices."
+  too_many_choices | "There are no letters left after Z."
+  empty_choice     | "This choice is empty."
+  repeated_choice  | "This choice repeats an earlier one."
+  wrong_letter     | "The letters must run A, B, C in order."
+  stray_line       | "Give this line a letter, indent it, or put a blank line above it."
+  numbered_choice  | "Use letters for choices, and a blank line between questions."
+  stray_star       | "A star belongs on a choice."
+  no_star          | "Star the correct choice."
+  all_starred      | "Every choice is starred."
+}
+
+// `offset` is the start of the line that's at fault.
+pub data Problem { fault: Fault, offset: Size }
+
+pub data ChoiceSource { passage: Passage, lines: List<Line> }
+
+// Where a question is in the typed text, and what's wrong with it.
+pub data QuestionSource {
+  span: Span,
+  stem: Passage = Passage.new(),
+  choices: List<ChoiceSource> = [],
+  problems: List<Problem> = [],
+}
+
+pub data Draft { exam: Exam, sources: List<QuestionSource> }
+  where sources.size == exam.questions.size
+
+pub fn QuestionSource.passage(self, part: Part) -> read Passage {
+  match part {
+    :stem => @stem
+    :choice(position) => @choices[position].passage
+  }
+}
+
+pub fn Draft.problems(self) -> List<Problem> { @sources.flat_map(source => source.problems) }
+
+pub fn parse(text: Str) -> Draft {
+  var typed_lines = lines.split(text), title = ""
+  first = typed_lines.find_where(line => line.label is not :blank | :note)
+  if first is some(index)
+      and typed_lines[index].content.of(text).strip_prefix("# ") is some(heading) {
+    title = heading.trim()
+    _ = typed_lines.remove(index)
+  }
+
+  var questions = List<Question>(), sources = List<QuestionSource>()
+  for block in blocks(typed_lines) {
+    var source = read_block(text, block)
+    question = Question {
+      stem: source.stem.text,
+      choices: source.choices.map(choice => Choice {
+        text: choice.passage.text,
+        is_correct: choice.lines.any(line => line.is_starred()),
+      }),
+    }
+
+    source.check(question)
+    questions.push(question)
+    sources.push(source)
+  }
+
+  Draft { exam: Exam { title, questions }, sources }
+}
+
+fn is_choice_label(label: Label) -> Bool { label is :lettered(_) | :bullet }
+
+// Groups the lines by question. One starts after a blank line, or at a number that follows choices.
+fn blocks(typed_lines: [Line]) -> List<List<Line>> {
+  var found = List<List<Line>>(), is_after_blank = false, has_choices = false
+  for line in typed_lines {
+    if line.label is :blank { is_after_blank = true }
+    if line.label is :blank | :note { continue }
+
+    is_choice = is_choice_label(line.label)
+    is_next_number = has_choices and line.label is :number(_)
+    if found.is_empty() or is_next_number or (is_after_blank and not is_choice) {
+      found.push([])
+      has_choices = false
+    }
+
+    found[found.size - 1].push(line)
+    has_choices = has_choices or is_choice
+    is_after_blank = false
+  }
+
+  found
+}
+
+fn read_block(text: Str, block: [Line]) -> QuestionSource {
+  span = Span { start: block[0].whole.start, end: block[block.size - 1].whole.end }
+  var source = QuestionSource { span }
+
+  // Looking for A first lets a stem have a list of its own, such as "I." and "II.".
+  first_labeled = block.find_where(line => line.label is :lettered(0))
+    else block.find_where(line => line.label is :lettered(_))
+    else block.find_where(line => line.label is :bullet)
+  stem_size = first_labeled else 1
+
+  for index, line in block[..stem_size] {
+    has_number = index == 0 and line.label is :number(_)
+    source.stem.add(text, if has_number { line.body } else { line.content }, "\n")
+    if line.is_starred() { source.report(:stray_star, line) }
+  }
+
+  for line in block[stem_size..] {
+    if first_labeled is none or is_choice_label(line.label) {
+      source.add_choice(text, line)
+    } else {
+      source.continue_choice(text, line)
+    }
+  }
+
+  source
+}
+
+fn QuestionSource.report(edit self, fault: Fault, line: Line) {
+  @problems.push(Problem { fault, offset: line.whole.start })
+}
+
+fn QuestionSource.add_choice(edit self, text: Str, line: Line) {
+  if @choices.size == max_choices { return @report(:too_many_choices, line) }
+  if line.label is :number(_) { @report(:numbered_choice, line) }
+
+  // A paper goes by position, so after a wrong letter, "Both A and B" would mean something else.
+  if line.label is :lettered(position) and position != @choices.size {
+    @report(:wrong_letter, line)
+  }
+
+  var passage = Passage.new()
+  passage.add(text, line.body, " ")
+  @choices.push(ChoiceSource { passage, lines: [line] })
+}
+
+// Only an indented line continues a choice, or a line such as "Answer: B" would reach the papers.
+fn QuestionSource.continue_choice(edit self, text: Str, line: Line) {
+  if not line.is_indented or line.has_leading_star { @report(:stray_line, line) }
+  if not line.is_indented { return }
+
+  edit choice = @choices[@choices.size - 1]
+  choice.passage.add(text, line.content, " ")
+  choice.lines.push(line)
+}
+
+fn QuestionSource.check(edit self, question: Question) {
+  if whole_question_fault(question) is some(fault) {
+    @problems.insert(0, Problem { fault, offset: @span.start })
+  }
+
+  for position, choice in question.choices {
+    line = @choices[position].lines[0]
+    if choice.text.is_empty() {
+      @report(:empty_choice, line)
+    } else if question.choices[..position].any(earlier => earlier.text == choice.text) {
+      @report(:repeated_choice, line)
+    }
+  }
+}
+
+fn whole_question_fault(question: Question) -> Fault? {
+  if question.stem.is_empty() { return :no_stem }
+  if question.choices.size < 2 { return :too_few_choices }
+  if question.correct_count() == 0 { return :no_star }
+  if question.correct_count() == question.choices.size { return :all_starred }
+  none
+}

@@ -1,0 +1,71 @@
+// Writes each question on one line, as "stem | choice | *correct choice".
+fn outline(text: Str) -> List<Text> {
+  parse(text).exam.questions.map(question => {
+    choices =
+      question.choices.map(choice => if choice.is_correct { "*{choice.text}" } else { choice.text })
+    "{question.stem} | {choices.join(" | ")}"
+  })
+}
+
+// Returns each fault with the line that it's on.
+fn faults(text: Str) -> List<(Fault, Text)> {
+  parse(text).problems().map(problem => (problem.fault, "{text[problem.offset..].cut('\n').0}"))
+}
+
+test "the usual layouts all give the same questions" {
+  text = each(
+    "1. Why?\nA. Heat\n*B. Smoke\n\n2. How?\n*A. Axe\nB. Saw\n",
+    "1) Why?\n  a) Heat\n  b) Smoke *\n2) How?\n  a) *Axe\n  b) Saw",
+    "\nWhy?\n\nA. Heat\n\nB. Smoke*\n\n\nHow?\n\nA. Axe*\n\nB. Saw\n\n",
+    "Why?\n- Heat\n- *Smoke\n// Ask the chief.\n\n// New.\nHow?\n*- Axe\n- Saw",
+    "Why?\nHeat\n*Smoke\n\nHow?\n*Axe\nSaw",
+  )
+  expect outline(text) == ["Why? | Heat | *Smoke", "How? | *Axe | Saw"]
+  expect faults(text) == []
+}
+
+test "a heading at the top is the title" {
+  expect parse("\n# Ladders\nWhy?\n*A. x\nB. y").exam.title == "Ladders"
+  expect outline("# Ladders\nWhy?\n*A. x\nB. y") == ["Why? | *x | y"]
+}
+
+test "a stem may have several lines, and a list of its own" {
+  text = "1. Which burn?\nI. Wood\nII. Stone\n*A. I only\nB. II only"
+  expect outline(text) == ["Which burn?\nI. Wood\nII. Stone | *I only | II only"]
+}
+
+test "an indented line continues a choice, whichever line has the star" {
+  text = each("Why?\nA. Heat *\n   and smoke\nB. No", "Why?\nA. Heat\n   and smoke*\nB. No")
+  expect outline(text) == ["Why? | *Heat and smoke | No"] and faults(text) == []
+}
+
+test "a line that gives the answer doesn't become part of a choice" {
+  text = "Why?\n*A. x\nB. y\nAnswer: A"
+  expect outline(text) == ["Why? | *x | y"] and faults(text) == [(:stray_line, "Answer: A")]
+}
+
+test "each problem is reported at its line" {
+  expect faults("*A. x\nB. y") == [(:no_stem, "*A. x")]
+  expect faults("Why?\n*A. x") == [(:too_few_choices, "Why?")]
+  expect faults("Why?\nA. x\nB. y") == [(:no_star, "Why?")]
+  expect faults("Why?\n* x\n* y") == [(:all_starred, "Why?")]
+  expect faults("*Why?\n*A. x\nB. y") == [(:stray_star, "*Why?")]
+  expect faults("Why?\n*A. x\nC. y") == [(:wrong_letter, "C. y")]
+  expect faults("Why?\n*A. x\nB.") == [(:empty_choice, "B.")]
+  expect faults("Why?\n*A. x\nB. x") == [(:repeated_choice, "B. x")]
+  expect faults("Why?\n*x\ny\n2. How?") == [(:numbered_choice, "2. How?")]
+  expect faults("Why?\n  A. x\n  B. y\n  *z") == [(:stray_line, "  *z")]
+}
+
+test "a question has room for 26 choices" {
+  var text = "Why?\n*first"
+  for number in 2..=26 { text.add("\nchoice {number}") }
+  expect faults(text) == [] and faults("{text}\nlast") == [(:too_many_choices, "last")]
+}
+
+expect outline(each("", " \n\n", "// Nothing yet.", "# Title")) == []
+
+test "any text can be read" (pieces: List<Text>) {
+  text = pieces.join("\n")
+  for problem in parse(text).problems() { expect problem.offset <= text.size }
+}

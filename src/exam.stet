@@ -1,0 +1,15 @@
+// A test as the instructor knows it, with the correct answers.
+import ./wording { Wording, max_choices }
+
+pub data Choice { text: Text, is_correct: Bool }
+
+pub data Question { stem: Text, choices: List<Choice> } where choices.size <= max_choices
+
+pub data Exam { title: Text, questions: List<Question> }
+
+// Returns what a student sees, which leaves out the stars.
+pub fn Question.wording(self) -> Wording {
+  Wording { stem: @stem, choices: @choices.map(choice => choice.text) }
+}
+
+pub fn Question.correct_count(self) -> Int { @choices.count(choice => choice.is_correct) }
