@@ -23,3 +23,10 @@ pub fn letter(position: Int) -> Char {
 pub fn position_of_letter(byte: u8) -> Size? {
   if byte.is_letter() { Size(byte.lower_ascii() - 'a') } else { none }
 }
+
+pub fn Wording.text_of(self, part: Part) -> Str {
+  match part {
+    :stem => @stem
+    :choice(position) => @choices[position]
+  }
+}
