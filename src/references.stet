@@ -1,0 +1,197 @@
+// Finds wording that refers to other choices. A false alarm only holds a choice in place, while a
+// miss would change its meaning, so whatever is doubtful counts as a reference.
+import ./wording { Wording, position_of_letter }
+import ./words { Word, word_set }
+
+pub type Reference =
+  | group                // "All of the above" speaks of every choice on one side of it.
+  | letters(List<Size>)  // "Both A and B" speaks of these positions.
+  | unclear              // "Same as the previous answer" may depend on the whole order.
+
+const whole_group = word_set("all none any each every no")
+const pair = word_set("both neither either")
+const directions = word_set("above below preceding previous foregoing following")
+const pointers = word_set("these those them others other listed choices options answers")
+const choice_nouns = word_set("""
+  choice choices option options answer answers response responses statement statements alternative
+  alternatives item items
+  """)
+const verdicts = word_set("""
+  are is correct true right wrong false incorrect apply applies of them two three four five
+  """)
+const counts = word_set("one ones two three four")
+const ordinals = word_set("""
+  first second third fourth fifth last final next previous preceding prior earlier following top
+  bottom other opposite reverse
+  """)
+const always_unclear = word_set("former latter ditto foregoing aforementioned versa")
+const connectors = word_set("""
+  and or nor but plus only alone except then is are apply with without if when unless through thru
+  to followed before after
+  """)
+const range_words = word_set("to through thru")
+
+// After these, "above" and "below" are about a place or an amount.
+const places = word_set("""
+  from or and floor floors story stories room rooms level levels area attic ceiling roof space
+  basement unit
+  """)
+
+// After these, a letter is a name, as in "Class A" or "Side C".
+const lettered_things = word_set("""
+  class classes type types side sides level levels division divisions group groups sector zone
+  shift grade category plan hepatitis vitamin appendix figure exposure
+  """)
+
+// A choice's text, and its words.
+type Phrase { text: Str, words: List<Word> }
+
+// Returns "" past either end.
+fn Phrase.word(self, index: Int) -> Str {
+  if 0 <= index < @words.size { @words[index].lower } else { "" }
+}
+
+// Returns the next word, or "" if there's none or punctuation comes first.
+fn Phrase.word_after(self, index: Int) -> Str {
+  next = @words.get(index + 1) else return ""
+  if @text[@words[index].span.end..next.span.start].trim() is "" | "-" { next.lower } else { "" }
+}
+
+pub fn in_choice(question: Wording, position: Size) -> List<Reference> {
+  text = question.choices[position]
+  phrase = Phrase { text, words: words.split(text) }
+  var found = List<Reference>(), group_end = 0
+  if phrase.is_bare_group() { found.push(:group) }
+
+  for index in 0..phrase.words.size {
+    if phrase.end_of_group(index, position) is some(end) {
+      found.push_unique(:group)
+      group_end = end
+    }
+
+    if index >= group_end and phrase.points_elsewhere(index) { found.push_unique(:unclear) }
+  }
+
+  if phrase.lists_positions(question) { found.push_unique(:unclear) }
+  named = phrase.named_letters(question.choices.size)
+  if not named.is_empty() { found.push(:letters(named)) }
+  found
+}
+
+// "Both", "Neither is correct" or "All three".
+fn Phrase.is_bare_group(self) -> Bool {
+  (whole_group.has(@word(0)) or pair.has(@word(0)))
+    and @word(0) != "no"
+    and @words[1..].all(word => verdicts.has(word.lower))
+}
+
+// If words such as "none of the above" begin at `index`, returns where they end.
+fn Phrase.end_of_group(self, index: Int, position: Size) -> Int? {
+  is_pair = pair.has(@word(index))
+  if not is_pair and not whole_group.has(@word(index)) { return none }
+
+  var at = index + 1
+  while @word(at) is "of" | "the" { at += 1 }
+
+  // Below three choices, "both of the above" means the nearest two and not the whole group.
+  is_whole = not is_pair or (position <= 2 and @word(at) is not "below" | "following")
+  is_group = pointers.has(@word(at)) or (is_whole and directions.has(@word(at)))
+  if not is_group { return none }
+  if is_whole and pointers.has(@word(at)) and directions.has(@word(at + 1)) {
+    at + 2
+  } else {
+    at + 1
+  }
+}
+
+fn Phrase.points_elsewhere(self, index: Int) -> Bool {
+  (before, word, after) = (@word(index - 1), @word(index), @word_after(index))
+  has_no_object = after == "" or connectors.has(after) or choice_nouns.has(after)
+  if word is "above" | "below" {
+    return before is "the" | "as" | "see" or (has_no_object and not places.has(before))
+  }
+
+  if ordinals.has(word) {
+    is_counted = counts.has(after) and (index == 0 or before is "the" | "both" | "only")
+    return choice_nouns.has(after) or is_counted or (before == "the" and has_no_object)
+  }
+
+  if word == "same" {
+    return @word(index + 1) is "but" | "except" or @word(index + 2) == "before"
+  }
+
+  always_unclear.has(word)
+    or (choice_nouns.has(word) and (@word(index + 1).to_int() is not none or counts.has(after)))
+}
+
+// "Both 1 and 2" is about the choices, unless the stem has a numbered list.
+fn Phrase.lists_positions(self, question: Wording) -> Bool {
+  numbers =
+    @words.count(word => word.lower.to_int() is some(number) and number <= question.choices.size)
+  joins = @words.count(word => pair.has(word.lower) or word.lower is "and" | "or" | "nor" | "only")
+  numbers >= 2
+    and joins >= 1
+    and numbers + joins == @words.size
+    and not words.split(question.stem).any(word => word.lower == "1")
+}
+
+fn letter_position(word: Str) -> Size? {
+  name = word.trim_suffix("'s")
+  if name.size == 1 { position_of_letter(name[0]) } else { none }
+}
+
+// Returns the positions that are named by letter, in order.
+fn Phrase.named_letters(self, choice_count: Size) -> List<Size> {
+  var named = List<Size>(), is_name = false, has_article = false
+  for index, word in @words {
+    position = letter_position(word.lower) else {
+      // In "Class A, B or C", each letter is a name.
+      is_name = (is_name and word.lower is "and" | "or")
+        or (lettered_things.has(word.lower) and @word_after(index) != "")
+      continue
+    }
+
+    if is_name or position >= choice_count or @text[..word.span.start].ends_with("°") { continue }
+    if @may_be_article(index) { has_article = true } else { named.push_unique(position) }
+  }
+
+  if has_article and not named.is_empty() { named.push_unique(0) }
+  named.sort()
+  is_range = @text.contains("-")
+    or @text.contains("–")
+    or @text.contains("..")
+    or @words.any(word => range_words.has(word.lower))
+  if is_range and named is [first, .., last] {
+    return List.filled_by(last - first + 1, step => first + step)
+  }
+
+  named
+}
+
+fn Phrase.may_be_article(self, index: Int) -> Bool {
+  after = @word_after(index)
+  can_be_spelled_so = @words[index].span.of(@text) == "a" or (index == 0 and @word(0) == "a")
+  can_be_spelled_so
+    and after != ""
+    and not connectors.has(after)
+    and letter_position(after) is none
+    and not choice_nouns.has(@word(index - 1))
+}
+
+// Returns whether a stem speaks of a choice by its place, as in "Unlike option B, …".
+pub fn names_a_choice(stem: Str) -> Bool {
+  phrase = Phrase { text: stem, words: words.split(stem) }
+  for index, word in phrase.words {
+    if not choice_nouns.has(word.lower) { continue }
+    if ordinals.has(phrase.word(index - 1)) and phrase.word(index - 1) != "following" {
+      return true
+    }
+
+    if letter_position(phrase.word(index + 1)) is not none
+        and not phrase.may_be_article(index + 1) {
+      return true
+    }
+  }
+
+  false
+}

@@ -1,0 +1,119 @@
+// Returns what this text refers to as the last of four choices.
+fn as_choice_d(text: Str) -> List<Reference> {
+  in_choice(Wording { stem: "Why?", choices: ["w", "x", "y", text] }, 3)
+}
+
+test "these speak of a whole group of choices" {
+  text = each(
+    "All of the above",
+    "NONE OF THE ABOVE.",
+    "All the above are correct",
+    "Any of these",
+    "None of the answers above",
+    "All of the previous answers",
+    "None of the below",
+    "Both",
+    "Neither is correct",
+    "All three",
+    "None of them",
+    "All answers are correct",
+    "Neither of these",
+  )
+  expect as_choice_d(text) == [:group]
+}
+
+test "these name choices by their letters" {
+  text = each(
+    "Both A and C",
+    "a and c",
+    "(a) and (c) only",
+    "Neither A nor C",
+    "A & C",
+    "C, then A",
+    "A+C",
+    "Answers A, C",
+    "A followed by C",
+    "A using C's method",
+    "Class B foam, as in A and C",
+  )
+  expect as_choice_d(text) == [:letters([0, 2])]
+  expect as_choice_d(each("A through C", "A-C", "a to c", "A, B, and C")) == [:letters([0, 1, 2])]
+  expect as_choice_d(each("Same as A using foam", "A only", "A, but slower", "choice a done twice"))
+    == [:letters([0])]
+  expect as_choice_d("All of the above except B") == [:group, :letters([1])]
+}
+
+test "these depend on the order in some other way" {
+  text = each(
+    "Same as above",
+    "As above, with foam",
+    "The previous answer, but slower",
+    "The first two",
+    "Both of the above",
+    "Two of the above",
+    "The latter",
+    "Ditto",
+    "Both the first and the third",
+    "Option 2",
+    "Both 1 and 2",
+    "Same, but with foam",
+    "The above plus gloves",
+    "The opposite",
+    "The one above",
+    "Both choices above",
+    "The next choice",
+  )
+  expect as_choice_d(text).has(:unclear)
+}
+
+test "both of the above is a group if only two are above it" {
+  expect in_choice(Wording { stem: "Why?", choices: ["x", "y", "Both of the above"] }, 2)
+    == [:group]
+}
+
+test "the fire service's own letters and directions aren't references" {
+  text = each(
+    "Class A",
+    "Class A and B",
+    "Classes A, B, or C",
+    "Side C",
+    "A Level B suit",
+    "A ladder",
+    "Use a fog nozzle",
+    "100 °C",
+    "Above the fire",
+    "The floor above",
+    "No",
+    "Ventilate from above",
+    "50 psi or below",
+    "Search first",
+    "The second floor",
+    "Type II",
+    "K",
+    "All doors",
+    "Both hands on the rails",
+  )
+  expect as_choice_d(text) == []
+}
+
+test "numbers are about the stem's own list, if it has one" {
+  expect in_choice(Wording { stem: "Which? 1. Wood 2. Oil", choices: ["1 and 2", "1 only"] }, 0)
+    == []
+}
+
+expect names_a_choice(
+  each("Unlike option B, which is safe?", "If the first choice fails, what then?")
+)
+
+expect not names_a_choice(
+  each("Which of the following statements is true?", "Class B fires burn what?")
+)
+
+test "any wording can be searched" (question: Wording) {
+  _ = names_a_choice(question.stem)
+  for position in 0..question.choices.size {
+    for reference in in_choice(question, position) {
+      if reference is :letters(named) { expect named.all(other => other < question.choices.size) }
+    }
+  }
+}
