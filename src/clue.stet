@@ -2,9 +2,19 @@
 import ./wording { Part, Span }
 
 // Every two points double his odds of picking the choice.
-pub table Kind | points: Int | title: Str {
-  longest      | 3           | "longest"
-  echo         | 3           | "echo"
+pub table Kind    | points: Int | title: Str {
+  longest         | 3           | "longest"
+  echo            | 3           | "echo"
+  article_fits    | 8           | "fits a/an"
+  article_clashes | -8          | "clashes with a/an"
+  absolute        | -4          | "too absolute"
+  hedged          | 2           | "sounds careful"
+  absolute_wanted | 4           | "sounds wrong, as asked"
+  hedged_unwanted | -2          | "too careful to be wrong"
+  all_of_them     | 3           | "catch-all"
+  combination     | 2           | "combination"
+  none_of_them    | -2          | "filler"
+  extreme_number  | -2          | "extreme number"
 }
 
 // Words somewhere in the test. `question` is a position, from 0.

@@ -1,10 +1,13 @@
 // The student who knows nothing. He's given only the wording, and looks for clues in it.
 import unicode
+import ./articles
 import ./clue { Clue, Kind, Quote }
+import ./references { Reference }
+import ./tone { Tone }
 import ./wording { Span, Wording }
 import ./words { Word }
 
-type ReadChoice { text: Str, words: List<Word>, roots: Set<Text> }
+type ReadChoice { text: Str, words: List<Word>, roots: Set<Text>, references: List<Reference> }
 
 // One question, split into words. `index` is its position in the test.
 type Reading { index: Size, stem: Str, stem_words: List<Word>, choices: List<ReadChoice> }
@@ -18,16 +21,22 @@ pub fn find_clues(questions: [Wording]) -> List<List<Clue>> uses nothing {
 }
 
 fn read_question(index: Size, question: Wording) -> Reading {
-  choices = question.choices.map(text => {
+  choices = List.filled_by(question.choices.size, position => {
+    text = question.choices[position]
     found = words.split(text)
-    ReadChoice { text, roots: words.roots(found), words: found }
+    ReadChoice {
+      text,
+      roots: words.roots(found),
+      words: found,
+      references: references.in_choice(question, position),
+    }
   })
 
   Reading { index, stem: question.stem, stem_words: words.split(question.stem), choices }
 }
 
 fn Reading.clues(self) -> List<Clue> {
-  found = @longest() + @echoes()
+  found = @longest() + @echoes() + @grammar() + @tones() + @catch_alls() + @extreme_numbers()
 
   // Something that every choice has is no reason to pick one.
   found
@@ -52,6 +61,8 @@ fn Reading.longest(self) -> List<Clue> {
 
   position = lengths.find(top) else panic("the top length is one of the lengths")
   choice = @choices[position]
+  if choice.catch_all_kind() is not none { return [] }
+
   (cut, _) = unicode.char_indices(choice.text).get(runner_up) else panic("it's the longer one")
   start = choice.words.first_where(word => word.span.end > cut)?.span.start else cut
   [Clue { kind: :longest, choice: position, marks: [Span { start, end: choice.text.size }] }]
@@ -81,4 +92,115 @@ fn Reading.echoes(self) -> List<Clue> {
   }
 
   found
+}
+
+// Notices when only some of the choices can follow the stem's "a" or "an".
+fn Reading.grammar(self) -> List<Clue> {
+  (article, span) = articles.before_answer(@stem, @stem_words) else return []
+  var fitting = List<Clue>(), clashing = List<Clue>()
+  for position, choice in @choices {
+    if choice.catch_all_kind() is not none { continue }
+    first = choice.words.first() else continue
+    found = Clue {
+      kind: :article_fits,
+      choice: position,
+      marks: [first.span],
+      evidence: [@quote_stem(span)],
+    }
+
+    if article.fits(first.span.of(choice.text)) {
+      fitting.push(found)
+    } else {
+      clashing.push(Clue { ..found, kind: :article_clashes })
+    }
+  }
+
+  // He points at whichever are the odd ones out.
+  if fitting.size <= clashing.size { fitting } else { clashing }
+}
+
+table tone_kind(sound: Tone, wants_wrong_statement: Bool) -> Kind {
+  :absolute | false => :absolute
+  :hedged   | false => :hedged
+  :absolute | true  => :absolute_wanted
+  :hedged   | true  => :hedged_unwanted
+}
+
+fn Reading.tones(self) -> List<Clue> {
+  negation = tone.negation(@stem, @stem_words)
+  evidence: List<Quote> = if negation is some(word) { [@quote_stem(word.span)] } else { [] }
+  var found = List<Clue>()
+  for position, choice in @choices {
+    if choice.is_about_others() { continue }
+    for sound in Tone.all {
+      marks = choice.words.filter(word => tone.of(word) == sound).map(word => word.span)
+      if marks.is_empty() { continue }
+      found.push(Clue {
+        kind: tone_kind(sound, negation is not none),
+        choice: position,
+        marks,
+        evidence,
+      })
+    }
+  }
+
+  found
+}
+
+// The "all" of "All of the above" and the "only" of "B only" aren't sweeping statements.
+fn ReadChoice.is_about_others(self) -> Bool {
+  @catch_all_kind() is not none or (not @references.is_empty() and @roots.is_empty())
+}
+
+fn ReadChoice.catch_all_kind(self) -> Kind? {
+  first = try @words.first()
+  names_several = @references.any(reference => reference is :letters(named) and named.size > 1)
+  match first.lower {
+    _ if @references.is_empty() => none
+    "none" | "neither" => :none_of_them
+    "all" | "any" if @references.has(:group) => :all_of_them
+    "both" => :combination
+    else => if names_several and @roots.is_empty() { :combination } else { none }
+  }
+}
+
+fn Reading.catch_alls(self) -> List<Clue> {
+  var found = List<Clue>()
+  for position, choice in @choices {
+    kind = choice.catch_all_kind() else continue
+    found.push(Clue { kind, choice: position, marks: [Span { start: 0, end: choice.text.size }] })
+  }
+
+  found
+}
+
+// A choice that's one number. `form` is the text on each side of it, such as ("", " psi").
+type Amount { choice: Size, span: Span, value: F64, form: (Text, Text) }
+
+fn ReadChoice.amount(self, position: Size) -> Amount? {
+  [word] = @words.filter(word => word.lower[0].is_digit()) else return none
+  (digits, _) = unicode.split_prefix_where(word.lower, char => char.is_digit() or char is '.' | ',')
+  value = try digits.replace(",", "").to_float()
+  (before, after) = (@text[..word.span.start], @text[word.span.start + digits.size..])
+  is_negative = before == "-"
+  Amount {
+    choice: position,
+    span: word.span,
+    value: if is_negative { -value } else { value },
+    form: (if is_negative { "" } else { before }, after.trim_suffix("s")),
+  }
+}
+
+// Writers tend to put wrong numbers on both sides of the right one, so he avoids the two ends.
+fn Reading.extreme_numbers(self) -> List<Clue> {
+  var amounts = List<Amount>()
+  for position, choice in @choices {
+    if choice.catch_all_kind() is none { amounts.push(choice.amount(position) else return []) }
+  }
+
+  [lowest, _, .., highest] = amounts.sorted_by(amount => amount.value) else return []
+  if amounts.any(amount => amount.form != lowest.form) { return [] }
+  amounts
+    .filter(amount => amount.value == lowest.value or amount.value == highest.value)
+    .map(amount => Clue { kind: :extreme_number, choice: amount.choice, marks: [amount.span] })
 }

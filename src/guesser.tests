@@ -46,3 +46,40 @@ test "a word isn't an echo if it's filler, or if most choices have it" {
 test "a half-written question has no clues" {
   expect find_clues(wordings([each("", "Why?", "Why smoke? | Smoke", "Why? | | ")])) == [[]]
 }
+
+test "he notices a telltale an" {
+  expect noticed(:article_fits, ["Force it with an: | pike | axe | saw"]) == ["B: axe < an"]
+  expect noticed(:article_clashes, ["Use a ___ here. | pike | axe | saw"]) == ["B: axe < a"]
+  expect noticed(each(Kind.all), [each("Use a(n): | pike | axe | saw", "Use an | axe | adze")])
+    == []
+}
+
+test "he distrusts absolutes and likes hedges" {
+  question = "What's safe? | Always go in | Usually wait | Vent"
+  expect noticed(:absolute, [question]) == ["A: Always"]
+  expect noticed(:hedged, [question]) == ["B: Usually"]
+  expect noticed(:absolute, ["What's safe? | Always go | Never go"]) == []
+}
+
+test "he turns that round when the question asks for the wrong statement" {
+  question = "What is NOT safe? | Always go in | Usually wait | Vent"
+  expect noticed(:absolute_wanted, [question]) == ["A: Always < NOT"]
+  expect noticed(:hedged_unwanted, [question]) == ["B: Usually < NOT"]
+  expect noticed(each(Kind.absolute, Kind.hedged), [question]) == []
+}
+
+test "a choice about other choices has one clue of its own" {
+  question = "Use an | axe | adze | B only | A and B | All of the above | None of these"
+  expect noticed(:combination, [question]) == ["D: A and B"]
+  expect noticed(:all_of_them, [question]) == ["E: All of the above"]
+  expect noticed(:none_of_them, [question]) == ["F: None of these"]
+  expect noticed(:absolute, [question]) == []
+  expect noticed(:longest, ["Why? | x | y | All of the above"]) == []
+}
+
+test "he avoids the lowest and highest numbers, wherever they're listed" {
+  expect noticed(:extreme_number, ["Flow? | 1,000 gpm | 95 gpm | 12.5 gpm | 150 gpm"])
+    == ["A: 1,000", "C: 12.5"]
+  expect noticed(:extreme_number, ["Cold? | -20 F | 0 F | 10 F"]) == ["A: 20", "C: 10"]
+  expect noticed(:extreme_number, [each("Time? | 30 s | 2 min | 1 hour", "Crew? | 2 | 4")]) == []
+}
