@@ -5,6 +5,7 @@ import ./wording { Part, Span }
 pub table Kind    | points: Int | title: Str {
   longest         | 3           | "longest"
   echo            | 3           | "echo"
+  leak            | 4           | "seen elsewhere"
   article_fits    | 8           | "fits a/an"
   article_clashes | -8          | "clashes with a/an"
   absolute        | -4          | "too absolute"

@@ -1,10 +1,12 @@
 // The student who knows nothing. He's given only the wording, and looks for clues in it.
+part leaks
+
 import unicode
 import ./articles
 import ./clue { Clue, Kind, Quote }
 import ./references { Reference }
 import ./tone { Tone }
-import ./wording { Span, Wording }
+import ./wording { Part, Span, Wording }
 import ./words { Word }
 
 type ReadChoice { text: Str, words: List<Word>, roots: Set<Text>, references: List<Reference> }
@@ -17,7 +19,8 @@ pub fn find_clues(questions: [Wording]) -> List<List<Clue>> uses nothing {
   claim result.size == questions.size
 
   readings = List.filled_by(questions.size, index => read_question(index, questions[index]))
-  readings.map(reading => reading.clues())
+  concordance = Concordance.of(readings)
+  readings.map(reading => reading.clues(readings, concordance))
 }
 
 fn read_question(index: Size, question: Wording) -> Reading {
@@ -35,8 +38,14 @@ fn read_question(index: Size, question: Wording) -> Reading {
   Reading { index, stem: question.stem, stem_words: words.split(question.stem), choices }
 }
 
-fn Reading.clues(self) -> List<Clue> {
-  found = @longest() + @echoes() + @grammar() + @tones() + @catch_alls() + @extreme_numbers()
+fn Reading.clues(self, readings: [Reading], concordance: Concordance) -> List<Clue> {
+  found = @longest()
+    + @echoes()
+    + @grammar()
+    + @tones()
+    + @catch_alls()
+    + @extreme_numbers()
+    + @leaks(readings, concordance)
 
   // Something that every choice has is no reason to pick one.
   found

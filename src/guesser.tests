@@ -83,3 +83,42 @@ test "he avoids the lowest and highest numbers, wherever they're listed" {
   expect noticed(:extreme_number, ["Cold? | -20 F | 0 F | 10 F"]) == ["A: 20", "C: 10"]
   expect noticed(:extreme_number, [each("Time? | 30 s | 2 min | 1 hour", "Crew? | 2 | 4")]) == []
 }
+
+const prying = "What pries a door? | Pike pole | Halligan bar | Bolt cutters"
+
+test "he finds a choice's wording in another question's stem" {
+  expect noticed(:leak, [prying, "Who carries the Halligan bars? | x | y"])
+    == ["B: Halligan bar < Halligan bars"]
+  expect noticed(:leak, [prying, "How long is a halligan? | x | y"]) == ["B: Halligan < halligan"]
+  expect noticed(:leak, [prying]) == []
+}
+
+test "another question's choice counts only if it's about the same thing" {
+  expect noticed(:leak, [prying, "What next? | Pry with a Halligan bar | Wait"])
+    == ["B: Halligan bar < Halligan bar"]
+  expect noticed(:leak, [prying, "What's heaviest? | Halligan bar | Axe"]) == []
+}
+
+test "wording that's all over the test gives nothing away" {
+  other = "How long is a halligan? | x | y"
+  expect noticed(:leak, [prying, other, other, other, other]).size == 1
+  expect noticed(:leak, [prying, other, other, other, other, other]) == []
+}
+
+test "a word that another choice shares gives nothing away" {
+  expect noticed(:leak, [
+    "Which? | Roof ladder | Attic ladder | Rope",
+    "Who holds the ladder? | x | y",
+  ]) == []
+}
+
+test "every clue points at words that are there, whatever the wording" (exam: List<Wording>) {
+  for index, clues in find_clues(exam) {
+    for found in clues {
+      expect found.marks.all(span => not span.of(exam[index].choices[found.choice]).is_empty())
+      expect found.evidence.all(
+        quote => not quote.span.of(exam[quote.question].text_of(quote.part)).is_blank()
+      )
+    }
+  }
+}

@@ -67,7 +67,8 @@ fn without_ending(word: Str) -> Text {
     if word.strip_suffix(ending) is some(root) and root.size >= min_root_size { return root }
   }
 
-  word
+  // A short word keeps its y, and has to match its other forms, as "pry" does "pries".
+  if word.strip_suffix("y") is some(root) { "{root}i" } else { word }
 }
 
 pub fn roots(list: [Word]) -> Set<Text> { Set.of(list.filter_map(word => word.root)) }
@@ -76,5 +77,6 @@ expect split("Don’t use 2.5-inch hose, café.").map(word => word.lower)
   == ["don't", "use", "2.5", "inch", "hose", "café"]
 
 expect roots(split("ventilate Ventilation ventilating ventilates")).size == 1
+expect roots(split("pry pries pried")).size == 1
 expect roots(split("hose hoses gas gases glass glasses supply supplies")).size == 4
 expect roots(split("Which of the following is CO at 50?")).keys() == ["co", "50"]

@@ -1,0 +1,104 @@
+// Finds a choice's wording in other questions.
+part of guesser
+
+// Wording that turns up in more places than this is just the subject's vocabulary.
+const max_sightings = 4
+
+// One or two words that aren't filler, by their roots.
+type Phrase { first: Str, second: Str?, span: Span }
+
+fn Phrase.key(self) -> Text {
+  if @second is some(second) { "{@first} {second}" } else { @first }
+}
+
+// Where each phrase is in the whole test. A list stops growing once its phrase is too common.
+type Concordance {
+  in_stems: Map<Text, List<Quote>> = Map(),
+  in_choices: Map<Text, List<Quote>> = Map(),
+}
+
+// Returns the pairs of neighboring words, and then the single words.
+fn phrases(list: [Word]) -> List<Phrase> {
+  var pairs = List<Phrase>(), singles = List<Phrase>()
+  for word in list {
+    some(root) = word.root else continue
+    if singles.last() is some(previous) {
+      span = Span { start: previous.span.start, end: word.span.end }
+      pairs.push(Phrase { first: previous.first, second: root, span })
+    }
+
+    singles.push(Phrase { first: root, second: none, span: word.span })
+  }
+
+  pairs + singles
+}
+
+fn Concordance.of(readings: [Reading]) -> Concordance {
+  var concordance = Concordance {}
+  for reading in readings {
+    record(edit concordance.in_stems, reading.stem_words, reading.index, :stem)
+    for position, choice in reading.choices {
+      record(edit concordance.in_choices, choice.words, reading.index, :choice(position))
+    }
+  }
+
+  concordance
+}
+
+fn record(edit sightings: Map<Text, List<Quote>>, list: [Word], question: Size, place: Part) {
+  for phrase in phrases(list) {
+    edit quotes = sightings.get_or_insert(phrase.key(), [])
+    is_repeat = quotes.last() is some(last) and last.question == question and last.part == place
+    if not is_repeat and quotes.size <= max_sightings {
+      quotes.push(Quote { question, part: place, span: phrase.span })
+    }
+  }
+}
+
+fn Concordance.rare_sightings(self, phrase: Phrase) -> List<Quote> {
+  key = phrase.key()
+  var found = List<Quote>()
+  if @in_stems.get(key) is some(quotes) and quotes.size <= max_sightings { found.extend(quotes) }
+  if @in_choices.get(key) is some(quotes) and quotes.size <= max_sightings { found.extend(quotes) }
+  found
+}
+
+fn Phrase.is_among(self, roots: Set<Text>) -> Bool {
+  roots.has(@first) and roots.has(@second else @first)
+}
+
+fn Reading.leaks(self, readings: [Reading], concordance: Concordance) -> List<Clue> {
+  stem_roots = words.roots(@stem_words)
+  var found = List<Clue>()
+  for position, choice in @choices {
+    for phrase in phrases(choice.words) {
+      if not @is_telling(choice, phrase, stem_roots) { continue }
+      sightings = concordance.rare_sightings(phrase)
+      quote = sightings.first_where(quote => {
+        quote.question != @index
+          and readings[quote.question].gives_away(quote.part, phrase, stem_roots)
+      }) else continue
+
+      found.push(Clue { kind: :leak, choice: position, marks: [phrase.span], evidence: [quote] })
+      break
+    }
+  }
+
+  found
+}
+
+// A phrase has to set its choice apart. One word can only if it's most of the choice.
+fn Reading.is_telling(self, choice: ReadChoice, phrase: Phrase, stem_roots: Set<Text>) -> Bool {
+  (phrase.second is not none or (choice.roots.size <= 2 and not phrase.first[0].is_digit()))
+    and not phrase.is_among(stem_roots)
+    and @choices.count(other => phrase.is_among(other.roots)) == 1
+}
+
+// What a stem says is taken as fact. Another question's choice may just be a reused wrong answer,
+// so it has to link the phrase to the subject that's being asked about.
+fn Reading.gives_away(self, place: Part, phrase: Phrase, subject: Set<Text>) -> Bool {
+  :choice(position) = place else return true
+  @choices[position].roots.any(
+    root => subject.has(root) and root != phrase.first and root != (phrase.second else "")
+  )
+}
