@@ -4,6 +4,8 @@ part leaks
 import unicode
 import ./articles
 import ./clue { Clue, Kind, Quote }
+import ./guess { Guess }
+import ./instruction
 import ./references { Reference }
 import ./tone { Tone }
 import ./wording { Part, Span, Wording }
@@ -14,13 +16,16 @@ type ReadChoice { text: Str, words: List<Word>, roots: Set<Text>, references: Li
 // One question, split into words. `index` is its position in the test.
 type Reading { index: Size, stem: Str, stem_words: List<Word>, choices: List<ReadChoice> }
 
-// Returns the clues for each question, in the order of its choices.
-pub fn find_clues(questions: [Wording]) -> List<List<Clue>> uses nothing {
+// Returns his guess at each question.
+pub fn take_test(questions: [Wording]) -> List<Guess> uses nothing {
   claim result.size == questions.size
 
   readings = List.filled_by(questions.size, index => read_question(index, questions[index]))
   concordance = Concordance.of(readings)
-  readings.map(reading => reading.clues(readings, concordance))
+  readings.map(reading => {
+    clues = reading.clues(readings, concordance)
+    Guess.new(instruction.in_stem(reading.stem), reading.choices.size, clues)
+  })
 }
 
 fn read_question(index: Size, question: Wording) -> Reading {

@@ -8,6 +8,8 @@ fn wordings(questions: [Str]) -> List<Wording> {
   })
 }
 
+fn find_clues(exam: [Wording]) -> List<List<Clue>> { take_test(exam).map(each => each.clues) }
+
 // Describes the first question's clues of one kind, as "letter: marked words < evidence".
 fn noticed(kind: Kind, questions: [Str]) -> List<Text> {
   exam = wordings(questions)
