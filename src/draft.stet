@@ -1,6 +1,7 @@
 // Reads the typed text as a test. Any text can be read, since it's usually half written, and what's
 // wrong with it is listed as problems.
 import ./exam { Choice, Exam, Question }
+import ./instruction
 import ./lines { Label, Line }
 import ./passage { Passage }
 import ./wording { Part, Span, max_choices }
@@ -17,6 +18,7 @@ pub table Fault    | message: Str {
   stray_star       | "A star belongs on a choice."
   no_star          | "Star the correct choice."
   all_starred      | "Every choice is starred."
+  wrong_star_count | "Star as many choices as the question asks for."
 }
 
 // `offset` is the start of the line that's at fault.
@@ -170,6 +172,9 @@ fn whole_question_fault(question: Question) -> Fault? {
   if question.stem.is_empty() { return :no_stem }
   if question.choices.size < 2 { return :too_few_choices }
   if question.correct_count() == 0 { return :no_star }
-  if question.correct_count() == question.choices.size { return :all_starred }
-  none
+  match instruction.in_stem(question.stem) {
+    :pick_all_that_apply => none
+    :pick_exactly(count) if question.correct_count() != count => :wrong_star_count
+    else => if question.correct_count() == question.choices.size { :all_starred } else { none }
+  }
 }

@@ -57,6 +57,12 @@ test "each problem is reported at its line" {
   expect faults("Why?\n  A. x\n  B. y\n  *z") == [(:stray_line, "  *z")]
 }
 
+test "the stars have to match what the question asks for" {
+  expect faults("Choose two.\n*x\ny\nz") == [(:wrong_star_count, "Choose two.")]
+  expect faults(each("Choose two.\n*x\n*y\nz", "Select all that apply.\n*x\n*y", "Why?\n*x\n*y\nz"))
+    == []
+}
+
 test "a question has room for 26 choices" {
   var text = "Why?\n*first"
   for number in 2..=26 { text.add("\nchoice {number}") }

@@ -13,3 +13,20 @@ pub fn Question.wording(self) -> Wording {
 }
 
 pub fn Question.correct_count(self) -> Int { @choices.count(choice => choice.is_correct) }
+
+// Returns the positions of the correct choices, in order.
+pub fn Question.key(self) -> List<Size> {
+  claim every position in result { position < @choices.size and @choices[position].is_correct }
+  claim every position, choice in @choices {
+    if choice.is_correct { result.has(position) }
+  }
+
+  var positions = List<Size>()
+  for position, choice in @choices {
+    if choice.is_correct { positions.push(position) }
+  }
+
+  positions
+}
+
+pub fn Exam.wordings(self) -> List<Wording> { @questions.map(question => question.wording()) }

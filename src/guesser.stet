@@ -100,6 +100,7 @@ fn Reading.echoes(self) -> List<Clue> {
     found.push(Clue {
       kind: :echo,
       choice: position,
+      // allow(slow-guard): it's a few words of one choice.
       marks: echoed.map(word => word.span),
       evidence: sources.map(word => @quote_stem(word.span)),
     })

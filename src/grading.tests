@@ -1,0 +1,64 @@
+import ./drafts { Star, Typed }
+
+fn is_close(a: F64, b: F64) -> Bool { (a - b).abs() < 1e-9 }
+fn score_of(text: Str) -> Score { grade(text, 70).score else panic("nothing was scored") }
+
+const fair = "Why?\n*Heat\nWind\nRain\nFuel\n\n"
+
+test "on a fair question he does no better than luck" {
+  expect score_of(fair)
+    == Score { question_count: 1, expected: 0.25, by_luck: 0.25, pass_chance: 0.25 }
+}
+
+test "a clue works or backfires, depending on the star" {
+  helped = grade("Use an\n*axe\nsaw", 70)
+  fooled = grade("Use an\naxe\n*saw", 70)
+  expect is_close(helped.score?.expected else 0.0, 16.0 / 17.0) and helped.is_giveaway(0)
+  expect is_close(fooled.score?.expected else 0.0, 1.0 / 17.0) and not fooled.is_giveaway(0)
+}
+
+test "several stars are alternatives, unless the question asks for them all" {
+  expect score_of("Why?\n*Heat\n*Wind\nRain\nFuel").expected == 0.5
+  expect is_close(score_of("Choose two.\n*Heat\n*Wind\nRain\nFuel").expected, 1.0 / 6.0)
+  expect is_close(score_of("Select all that apply.\n*Heat\n*Wind\nRain\nFuel").expected, 1.0 / 15.0)
+}
+
+test "a question with a problem isn't scored" {
+  expect score_of("{fair}Use an\naxe\nsaw") == score_of(fair)
+  expect grade("Use an\naxe\nsaw", 70).score is none
+}
+
+test "passing takes at least the pass mark" {
+  // That's 3 of 4: four ways to miss one, and one way to miss none.
+  expect is_close(score_of(fair.repeat(4)).pass_chance, (4.0 * 3.0 + 1.0) / 256.0)
+  expect is_close(grade(fair.repeat(2), 50).score?.pass_chance else 0.0, 7.0 / 16.0)
+  expect is_close(grade(fair, 0).score?.pass_chance else 0.0, 1.0)
+}
+
+test "taking out the typed stars never changes a guess" (questions: List<Typed>) {
+  bare = questions.map(question => Typed {
+    ..question,
+    choices: question.choices.map(((answer, _)) => (answer, Star.absent)),
+  })
+
+  with_stars = grade(drafts.text_of(questions), 70).marked.map(each => each.guess)
+  expect with_stars == grade(drafts.text_of(bare), 70).marked.map(each => each.guess)
+}
+
+test "a clue is said to have worked just when he'd do worse without it" (
+  questions: List<(Typed, u8)>,
+) {
+  report = grade(
+    drafts.text_of(questions.map(((question, correct)) => drafts.finished(question, correct))),
+    70,
+  )
+  for index, each in report.marked {
+    chance = each.chance else panic("a finished question has a problem")
+    for found in each.guess.clues {
+      others = each.guess.clues.filter(other => other != found)
+      without = Guess.new(each.guess.instruction, each.guess.leanings.size, others)
+      is_worse = chance_right(report.draft.exam.questions[index], without) < chance.with_clues
+      expect report.has_worked(index, found) == is_worse
+    }
+  }
+}
