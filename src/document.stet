@@ -1,0 +1,40 @@
+// The test's file. Saving never replaces what another program has written there, unless it's told
+// to.
+import io
+
+const byte_order_mark = "\u{feff}"
+
+pub type ChangedElsewhere {}
+
+// `contents` is what the file held when it was last read or saved, or none if there was no file.
+pub type Document { contents: Frozen<Text>?, has_byte_order_mark: Bool, uses_crlf: Bool }
+
+// Returns the file's text, which is empty if there's no file yet.
+pub fn open(path: Path) -> (Document, Text) {
+  contents = io.read_text(path) catch io.Error { reason: :missing, .. } {
+    return (Document { contents: none, has_byte_order_mark: false, uses_crlf: false }, "")
+  }
+
+  opened = Document {
+    contents: Frozen.of(contents),
+    has_byte_order_mark: contents.starts_with(byte_order_mark),
+    uses_crlf: contents.contains("\r\n"),
+  }
+
+  (opened, contents.trim_prefix(byte_order_mark).replace("\r\n", "\n").replace("\r", "\n"))
+}
+
+pub fn Document.save(edit self, path: Path, text: Str, overwrites: Bool = false) {
+  mark = if @has_byte_order_mark { byte_order_mark } else { "" }
+  contents = mark + (if @uses_crlf { text.replace("\n", "\r\n") } else { Text(text) })
+  io.update(path, found => {
+    if found is some(bytes) and not overwrites {
+      is_known = bytes == contents.bytes or (@contents is some(known) and bytes == known.bytes)
+      if not is_known { fail ChangedElsewhere {} }
+    }
+
+    copy contents.bytes
+  })
+
+  @contents = Frozen.of(contents)
+}
