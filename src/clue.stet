@@ -26,3 +26,8 @@ pub type Marks = List<Span> where it.size > 0 and it.all(span => span.start < sp
 
 // `marks` are in the choice's own text. `evidence` is any wording elsewhere that they go with.
 pub data Clue { kind: Kind, choice: Size, marks: Marks, evidence: List<Quote> = [] }
+
+// Returns all of the wording that this clue rests on, given the question that it's in.
+pub fn Clue.quotes(self, question: Size) -> List<Quote> {
+  @marks.map(span => Quote { question, part: :choice(@choice), span }) + @evidence
+}

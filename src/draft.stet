@@ -46,6 +46,11 @@ pub fn QuestionSource.passage(self, part: Part) -> read Passage {
 
 pub fn Draft.problems(self) -> List<Problem> { @sources.flat_map(source => source.problems) }
 
+// Returns the last question that starts at or before this offset.
+pub fn Draft.question_at(self, offset: Size) -> Size? {
+  Size.of(@sources.partition_point(source => source.span.start <= offset) - 1)
+}
+
 pub fn parse(text: Str) -> Draft {
   var typed_lines = lines.split(text), title = ""
   first = typed_lines.find_where(line => line.label is not :blank | :note)

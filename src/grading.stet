@@ -7,6 +7,8 @@ import ./guesser
 
 pub type Percent = Int where 0 <= it <= 100
 
+pub const usual_pass_mark = 70
+
 // His chance of getting a question right, and that of a student who notices nothing.
 pub data Chance { with_clues: F64, by_luck: F64 }
 

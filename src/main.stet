@@ -9,14 +9,16 @@ import terminal
 import extra/term_ui as ui
 import ./app { App }
 import ./document { ChangedElsewhere, Document }
+import ./grading
 import ./view
 
 // Edits a multiple-choice test, while a student who knows nothing tries to pass it.
 data Options {
-  file: cli.File,  // the test, which is created if it's new
+  file: cli.File,                                        // the test, which is created if it's new
+  pass_mark: grading.Percent = grading.usual_pass_mark,  // the percentage that passes
 }
 
-Options is cli.Cli { file as "FILE" }
+Options is cli.Cli { file as "FILE", pass_mark as "--pass PERCENT" }
 
 // How long the program has to finish after a signal such as SIGTERM.
 const time_to_stop = 5s
@@ -77,7 +79,8 @@ fn main() -> u8 {
   options = cli.read<Options>("guesser") catch e { return cli.report(e) }
   path = options.file.path()
   (file, text) = document.open(path) catch e { return io.report(1, "guesser: {e}") }
-  var state = State { app: App.new(options.file.text(), text), file }, exit_code: u8 = 0
+  var state = State { app: App.new(options.file.text(), text, options.pass_mark), file }
+  var exit_code: u8 = 0
   run_on_screen(edit state, path) catch e {
     exit_code = io.report(1, "guesser: can't use the terminal: {e}")
   }

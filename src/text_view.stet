@@ -1,16 +1,23 @@
 // Draws the typed text, and passes keys and clicks on to it.
 import extra/term_ui as ui
-import extra/tui { Frame }
+import extra/tui { Frame, Run, Style, StyledRange }
 import ./app { App }
+import ./clue { Quote }
+import ./grading { Report }
+import ./look
 import ./text_area
+import ./wording { Span }
+
+// The margin has his chance on each question, and a mark on each line that has a problem.
+const margin = 5
 
 pub fn show(edit state: App) {
   ui.with_size((columns, rows) => {
-    state.resize(columns, rows)
+    state.resize(max(columns - margin, 0), rows)
     ui.canvas((edit frame) => draw(edit frame, state))
     ui.on_event(event => {
       if event is :mouse(mouse) and mouse.act is :press(:left) {
-        state.click(mouse.column, mouse.row)
+        state.click(mouse.column - margin, mouse.row)
         return true
       }
 
@@ -21,10 +28,80 @@ pub fn show(edit state: App) {
 
 fn draw(edit frame: Frame, state: App) {
   area = state.area
-  for row, span in area.rows[area.top..].first_items(frame.rows) {
-    frame.put(0, row, text_area.as_shown(span.of(area.text.value)), tui.Style {})
+  rows = area.rows[area.top..].first_items(frame.rows)
+  if rows.is_empty() { return }
+
+  visible = Span { start: rows[0].start, end: rows[rows.size - 1].end }
+  ranges = styles(state.report.value, state.current_question(), visible)
+  for row, span in rows {
+    text = text_area.as_shown(span.of(area.text.value))
+    frame.put_row(margin, row, tui.styled_runs(text, ranges, span.start))
+    if margin_mark(state.report.value, span.start) is some(mark) {
+      frame.put(0, row, mark.text.pad_start(margin - 1), mark.style)
+    }
   }
 
   (column, row) = area.cursor_cell()
-  if state.dialog is none { frame.cursor = (column, row - area.top) }
+  if state.dialog is none { frame.cursor = (margin + column, row - area.top) }
+}
+
+fn margin_mark(report: Report, row_start: Size) -> Run? {
+  index = try report.draft.question_at(row_start)
+  source = report.draft.sources[index]
+  if source.problems.any(problem => problem.offset == row_start) {
+    return Run { text: "!", style: look.problem }
+  }
+
+  if source.span.start != row_start { return none }
+
+  chance = try report.marked[index].chance
+  Run {
+    text: look.percent(chance.with_clues),
+    style: look.for_chance(chance.with_clues, chance.by_luck),
+  }
+}
+
+// Clues that worked are always shown, and the others only in the current question. Later ranges
+// win.
+fn styles(report: Report, current: Size?, visible: Span) -> List<StyledRange> {
+  var ranges = List<StyledRange>(), worked = List<StyledRange>()
+  for source in report.draft.sources {
+    if not source.span.touches(visible) { continue }
+    for line in source.choices.flat_map(choice => choice.lines) {
+      if line.is_starred() { ranges.push(styled(line.whole, look.correct)) }
+    }
+  }
+
+  // A question that's out of sight may have found its evidence in one that's in view.
+  for index, marked in report.marked {
+    for found in marked.guess.clues {
+      has_worked = report.has_worked(index, found)
+      if not has_worked and index != current { continue }
+
+      for quote in found.quotes(index) {
+        for span in visible_spans(report, quote, visible) {
+          if has_worked {
+            worked.push(styled(span, look.worked))
+          } else {
+            ranges.push(styled(span, look.did_not_work))
+          }
+        }
+      }
+    }
+  }
+
+  ranges + worked
+}
+
+fn visible_spans(report: Report, quote: Quote, visible: Span) -> List<Span> {
+  source = report.draft.sources[quote.question]
+  if source.span.touches(visible) {
+    source.passage(quote.part).source_spans(quote.span)
+  } else {
+    []
+  }
+}
+
+fn styled(span: Span, style: Style) -> StyledRange {
+  StyledRange { start: span.start, end: span.end, style }
 }

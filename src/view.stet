@@ -1,12 +1,15 @@
 // What the screen shows, and what each key does.
 import extra/term_ui as ui
-import extra/tui { Style }
+import extra/tui { Run, Style }
 import ./app { App }
+import ./look
 import ./text_view
 
 // This runs again after every key or timer, so the state changes only inside a handler.
 pub fn show(edit state: App) {
   header(state)
+  score_line(state)
+  ui.separator()
   text_view.show(edit state)
   footer(state)
   shortcuts(edit state)
@@ -28,10 +31,32 @@ fn header(state: App) {
   })
 }
 
-fn footer(state: App) {
-  if state.save_error is some(message) {
-    return ui.text(message, style: Style { color: :red, bold: true })
+fn score_line(state: App) {
+  score = state.report.score
+    else return ui.label(" No score yet. He needs a question with a starred choice.")
+  style = look.for_chance(score.expected, score.by_luck)
+  expected = look.percent(score.expected)
+  was = if state.first_score is some(first) and look.percent(first.expected) != expected {
+    " (was {look.percent(first.expected)})"
+  } else {
+    ""
   }
+
+  ui.styled_text(
+    [
+      Run { text: " Expected score " },
+      Run { text: expected, style: Style { ..style, bold: true } },
+      Run { text: "{was} " },
+      Run { text: look.bar(score.expected), style },
+      Run { text: "  Luck {look.percent(score.by_luck)}" },
+      Run { text: "  Chance to pass {look.percent(score.pass_chance)}" },
+    ],
+    wraps: false,
+  )
+}
+
+fn footer(state: App) {
+  if state.save_error is some(message) { return ui.text(message, style: look.problem) }
 
   ui.label("^Q quit", style: Style { dim: true })
 }

@@ -13,6 +13,8 @@ pub data Span { start: Size, end: Size } where start <= end
 
 pub fn Span.of(self, text: Str) -> Str { text[@start..@end] }
 
+pub fn Span.touches(self, other: Span) -> Bool { @start <= other.end and other.start <= @end }
+
 pub fn letter(position: Int) -> Char {
   require 0 <= position < max_choices
 
