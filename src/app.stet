@@ -6,7 +6,7 @@ import ./text_area { TextArea }
 // Work on the disk that a key has asked for.
 pub type Request = save | save_and_quit
 
-pub type Dialog = unsaved
+pub type Dialog = notes | unsaved
 
 // `report` is always about the text in `area`. `first_score` is from when the file was opened, and
 // `saved_revision` is the revision of the text that the file holds.

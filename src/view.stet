@@ -3,21 +3,30 @@ import extra/term_ui as ui
 import extra/tui { Run, Style }
 import ./app { App }
 import ./look
+import ./question_view
 import ./text_view
+
+// On a screen narrower than this, the guesser goes below the text.
+const min_columns_side_by_side = 76
 
 // This runs again after every key or timer, so the state changes only inside a handler.
 pub fn show(edit state: App) {
   header(state)
   score_line(state)
   ui.separator()
-  text_view.show(edit state)
+  body(edit state)
   footer(state)
   shortcuts(edit state)
-  if state.dialog is :unsaved { unsaved_dialog(edit state) }
+  match state.dialog {
+    some(:notes) => notes_dialog(edit state)
+    some(:unsaved) => unsaved_dialog(edit state)
+    none => {}
+  }
 }
 
 fn shortcuts(edit state: App) {
   if ui.is_pressed(:char('s'), mods: :ctrl) { state.request = :save }
+  if ui.is_pressed(:char('g'), mods: :ctrl) { state.dialog = :notes }
   if ui.is_pressed(:char('q'), mods: :ctrl) or ui.is_pressed(:char('c'), mods: :ctrl) {
     state.request = :save_and_quit
   }
@@ -55,10 +64,48 @@ fn score_line(state: App) {
   )
 }
 
+fn body(edit state: App) {
+  ui.with_size((columns, _) => {
+    if columns >= min_columns_side_by_side {
+      ui.row(height: :fill, () => {
+        text_view.show(edit state)
+        ui.panel(notes_title(state), width: :percent(45), height: :fill, () => notes(state))
+      })
+    } else {
+      text_view.show(edit state)
+      ui.panel(notes_title(state), height: :percent(50), () => notes(state))
+    }
+  })
+}
+
+fn notes_title(state: App) -> Text {
+  index = state.current_question() else return "The guesser"
+  "Question {index + 1} of {state.report.marked.size}"
+}
+
+fn notes(state: App) {
+  index = state.current_question() else return question_view.welcome()
+  question_view.show(state.report.value, index)
+}
+
+// The same notes, for when the panel has no room for them all.
+fn notes_dialog(edit state: App) {
+  ui.dialog("notes", notes_title(state), width: :fill, () => {
+    notes(state)
+    close_on_escape(edit state)
+  })
+}
+
+fn close_on_escape(edit state: App) {
+  ui.label("")
+  if ui.is_pressed(:escape, help: "close") or ui.is_pressed(:enter) { state.dialog = none }
+  ui.key_help()
+}
+
 fn footer(state: App) {
   if state.save_error is some(message) { return ui.text(message, style: look.problem) }
 
-  ui.label("^Q quit", style: Style { dim: true })
+  ui.label(" ^G all his notes  ^Q quit", style: Style { dim: true })
 }
 
 fn unsaved_dialog(edit state: App) {

@@ -23,12 +23,13 @@ test "a click moves the cursor" {
   expect state.area.text.value == "Why?\nHeat!"
 }
 
-// Returns the highlighted wording, with a line for each row. The first row is the title bar.
+// Returns what's highlighted in the typed text, with a line for each row.
 fn highlights(text: Str, keys: Str = "") -> List<Text> {
-  var state = App.new("quiz.txt", text)
-  copy ui.highlighted_text(frame_after(edit state, keys))
-    .lines()[1..]
-    .map(line => Text(line.trim()))
+  var state = App.new("quiz.txt", text), session = ui.Session.new((60, 20))
+  session.send_keys(keys)
+  frame =
+    session.render((edit provider) => with ui.View = edit provider { text_view.show(edit state) })
+  ui.highlighted_text(frame).lines().map(line => Text(line.trim()))
 }
 
 test "a clue is highlighted only if it worked" {
@@ -52,4 +53,24 @@ test "the score and the highlights follow a rewrite" {
 
 test "a line that has a problem is marked" {
   expect screen_after("Why?\n*A. x\nC. y", "").contains("! C. y")
+}
+
+test "the panel has his odds and his reasons for the question at the cursor" {
+  text = "Use an\n*axe\nsaw\n\nWhat's safe?\n*Never go\nWait now"
+  first = screen_after(text, "")
+  expect first.contains("*A █████████░  94% axe") and first.contains("A: “axe” fits after “an”.")
+  second = screen_after(text, "\x1b[1;5F")
+  expect second.contains("Question 2 of 2") and second.contains("Clues that fooled him")
+  expect second.contains("Not A: “Never” is too sweeping.")
+}
+
+test "the panel explains a problem, or how to begin" {
+  expect screen_after("Why?\nHeat\nWind", "").contains("! Star the correct choice.")
+  expect screen_after("", "").contains("*B. axe")
+}
+
+test "keys don't reach the text while his notes are open" {
+  var state = App.new("quiz.txt", "Why?")
+  _ = frame_after(edit state, "\x07x\ry")
+  expect state.area.text.value == "yWhy?"
 }

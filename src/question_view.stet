@@ -1,0 +1,110 @@
+// What the guesser makes of one question.
+import extra/term_ui as ui
+import extra/tui { Run, Style }
+import ./grading { Chance, Report }
+import ./look
+import ./voice
+import ./wording { letter }
+
+const example = """
+  1. Force the door with an
+  A. pike pole
+  *B. axe
+  C. hose strap
+  """
+
+pub fn welcome() {
+  says("(o_o)", "I know nothing, and I'm going to pass.")
+  ui.text("\nType a question and its choices, and star the correct one:\n")
+  ui.text(example, style: look.muted)
+  ui.text("\nLeave a blank line before the next question.")
+}
+
+pub fn show(report: Report, index: Size) {
+  marked = report.marked[index]
+  says(face(marked.chance), voice.verdict(marked.guess))
+  for problem in report.draft.sources[index].problems {
+    item("!", look.problem, problem.fault.message)
+  }
+
+  ui.label("")
+
+  question = report.draft.exam.questions[index]
+  for position, share in marked.guess.shares() {
+    choice = question.choices[position]
+    ui.label(
+      "{if choice.is_correct { "*" } else { " " }}{letter(position)} {look.bar(share)} {look.percent(share).pad_start(4)} {choice.text}",
+      style: if choice.is_correct { look.correct } else { Style {} },
+    )
+  }
+
+  if marked.chance is some(chance) {
+    ui.label(
+      "Right {look.percent(chance.with_clues)} of the time. Luck: {look.percent(chance.by_luck)}.",
+      style: look.for_chance(chance.with_clues, chance.by_luck),
+    )
+    if marked.guess.instruction is :pick_one and question.correct_count() > 1 {
+      ui.text(
+        "Any one starred choice counts. To need them all, say “select all that apply”.",
+        style: look.muted,
+      )
+    }
+  }
+
+  clues(report, index)
+}
+
+// The face is the editor's comment on how he did, which he himself never finds out.
+fn face(chance: Chance?) -> Str {
+  Chance { with_clues, by_luck } = chance else return "(o_o)"
+  match look.advantage(with_clues, by_luck) {
+    :large => "(^o^)"
+    :some_help => "(^_^)"
+    :slight => if with_clues < by_luck * 0.9 { "(x_x)" } else { "(?_?)" }
+  }
+}
+
+fn says(expression: Str, words: Str) {
+  ui.row(gap: 1, () => {
+    ui.label(expression, style: Style { bold: true }, width: :fixed(5))
+    ui.text(words, style: Style { italic: true }, width: :fill)
+  })
+}
+
+fn item(bullet: Str, style: Style, text: Str) {
+  ui.row(gap: 1, () => {
+    ui.label(bullet, style: style, width: :fixed(1))
+    ui.text(text, width: :fill)
+  })
+}
+
+fn heading(title: Str, style: Style) {
+  ui.label("")
+  ui.styled_text([Run { text: title, style }], wraps: false)
+}
+
+fn clues(report: Report, index: Size) {
+  marked = report.marked[index]
+  worked = marked.guess.clues.filter(found => report.has_worked(index, found))
+  others = marked.guess.clues.filter(found => not report.has_worked(index, found))
+  if not worked.is_empty() { heading("Clues that worked", look.worked) }
+  for found in worked {
+    item("•", Style {}, voice.reason(report.draft.exam, index, found))
+  }
+
+  if not others.is_empty() {
+    heading(
+      if marked.chance is none { "Clues" } else { "Clues that fooled him" },
+      look.did_not_work,
+    )
+  }
+
+  for found in others {
+    item("•", Style {}, voice.reason(report.draft.exam, index, found))
+  }
+
+  if not worked.is_empty() { heading("To fix it", Style { bold: true }) }
+  for tip in Set.of(worked.map(found => Text(voice.advice(found.kind)))) {
+    item("•", Style {}, tip)
+  }
+}

@@ -1,0 +1,31 @@
+import ./drafts { Typed }
+import ./grading
+
+fn verdict_on(text: Str) -> Text { verdict(grading.grade(text, 70).marked[0].guess) }
+
+expect verdict_on("Why?") == "Where are the choices?"
+expect verdict_on("Why?\nHeat\nWind") == "No idea. Eeny, meeny…"
+expect verdict_on("Use an\naxe\nsaw\nadze") == "Could be A or C."
+expect verdict_on("Why?\nRain now\nMay rain") == "I'm leaning toward B."
+expect verdict_on("Use an\naxe\nsaw").starts_with("It's A.")
+
+test "every reason names its choice, and quotes words that are on the screen" (
+  questions: List<Typed>,
+) {
+  text = drafts.text_of(questions)
+  report = grading.grade(text, 70)
+  for index, marked in report.marked {
+    for found in marked.guess.clues {
+      said = reason(report.draft.exam, index, found)
+      expect said.trim_prefix("Not ").starts_with("{letter(found.choice)}")
+      (_, some(rest)) = said.cut_text("“") else panic("nothing is quoted in {said}")
+      expect text.replace("\n", " ").contains(rest.cut_text("”").0.trim_suffix("…"))
+
+      for quote in found.quotes(index) {
+        spans = report.draft.sources[quote.question].passage(quote.part).source_spans(quote.span)
+        typed = spans.map(span => span.of(text)).join("\n")
+        expect not typed.is_blank() and typed == words_of(report.draft.exam, quote)
+      }
+    }
+  }
+}
