@@ -6,7 +6,7 @@ import ./text_area { TextArea }
 // Work on the disk that a key has asked for.
 pub type Request = save | save_and_quit
 
-pub type Dialog = notes | unsaved
+pub type Dialog = help | notes | unsaved
 
 // `report` is always about the text in `area`. `first_score` is from when the file was opened, and
 // `saved_revision` is the revision of the text that the file holds.
@@ -18,6 +18,7 @@ pub type App {
   pub readonly first_score: Score?,
   pub saved_revision: Int = 0,
   pub save_error: Text? = none,
+  pub notice: Text? = none,
   pub request: Request? = none,
   pub dialog: Dialog? = none,
 }
@@ -53,3 +54,49 @@ fn App.regrade(edit self) {
 
 // Returns the question that the cursor is in, or else the nearest one above it.
 pub fn App.current_question(self) -> Size? { @report.draft.question_at(@area.cursor()) }
+
+// Puts the cursor at the start of a question, with as much of it in view as will fit.
+fn App.go_to(edit self, index: Size) {
+  span = @report.draft.sources[index].span
+  @area.bring_into_view(span.end)
+  @area.move_to(span.start)
+}
+
+// Goes to the nearest question after the cursor that's wanted, starting again from the top.
+fn App.go_to_next(edit self, is_wanted: fn(Report, Size) -> Bool) -> Bool {
+  count = @report.marked.size
+  first = (@current_question() else -1) + 1
+  for step in 0..count {
+    index = (first + step) % count
+    if is_wanted(@report.value, index) {
+      @go_to(index)
+      return true
+    }
+  }
+
+  false
+}
+
+pub fn App.next_question(edit self) { _ = @go_to_next((_, _) => true) }
+
+pub fn App.previous_question(edit self) {
+  count = @report.marked.size
+  if count > 0 { @go_to(((@current_question() else 0) + count - 1) % count) }
+}
+
+pub fn App.next_to_fix(edit self) {
+  has_found =
+    @go_to_next((report, index) => report.marked[index].chance is none or report.is_giveaway(index))
+  if not has_found { @notice = "Nothing to fix. No clue is helping him." }
+}
+
+// Stars the choice at the cursor, or takes its star away.
+pub fn App.toggle_star(edit self) {
+  choice = @report.draft.choice_at(@area.cursor()) else {
+    @notice = "Put the cursor on a choice to star it."
+    return
+  }
+
+  @area.replace(choice.span(), choice.with_star_toggled(@area.text.value))
+  @regrade()
+}

@@ -37,6 +37,28 @@ pub data QuestionSource {
 pub data Draft { exam: Exam, sources: List<QuestionSource> }
   where sources.size == exam.questions.size
 
+pub fn ChoiceSource.is_starred(self) -> Bool { @lines.any(line => line.is_starred()) }
+
+pub fn ChoiceSource.span(self) -> Span { span_of(@lines) }
+
+fn span_of(block: [Line]) -> Span {
+  Span { start: block[0].whole.start, end: block[block.size - 1].whole.end }
+}
+
+// Returns what to type in place of this choice's span to star it, or to take its star away.
+pub fn ChoiceSource.with_star_toggled(self, text: Str) -> Text {
+  var toggled = Text(@span().of(text))
+  start = @span().start
+  if not @is_starred() { toggled.insert(@lines[0].content.start - start, "*") }
+  for line in reverse @lines {
+    if not line.is_starred() { continue }
+    toggled =
+      toggled[..line.whole.start - start] + line.unstarred(text) + toggled[line.whole.end - start..]
+  }
+
+  toggled
+}
+
 pub fn QuestionSource.passage(self, part: Part) -> read Passage {
   match part {
     :stem => @stem
@@ -49,6 +71,11 @@ pub fn Draft.problems(self) -> List<Problem> { @sources.flat_map(source => sourc
 // Returns the last question that starts at or before this offset.
 pub fn Draft.question_at(self, offset: Size) -> Size? {
   Size.of(@sources.partition_point(source => source.span.start <= offset) - 1)
+}
+
+pub fn Draft.choice_at(self, offset: Size) -> ChoiceSource? {
+  source = @sources[try @question_at(offset)]
+  source.choices.first_where(choice => choice.span().start <= offset <= choice.span().end)
 }
 
 pub fn parse(text: Str) -> Draft {
@@ -67,7 +94,7 @@ pub fn parse(text: Str) -> Draft {
       stem: source.stem.text,
       choices: source.choices.map(choice => Choice {
         text: choice.passage.text,
-        is_correct: choice.lines.any(line => line.is_starred()),
+        is_correct: choice.is_starred(),
       }),
     }
 
@@ -104,8 +131,7 @@ fn blocks(typed_lines: [Line]) -> List<List<Line>> {
 }
 
 fn read_block(text: Str, block: [Line]) -> QuestionSource {
-  span = Span { start: block[0].whole.start, end: block[block.size - 1].whole.end }
-  var source = QuestionSource { span }
+  var source = QuestionSource { span: span_of(block) }
 
   // Looking for A first lets a stem have a list of its own, such as "I." and "II.".
   first_labeled = block.find_where(line => line.label is :lettered(0))

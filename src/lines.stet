@@ -24,6 +24,13 @@ pub data Line {
 
 pub fn Line.is_starred(self) -> Bool { @has_leading_star or @has_trailing_star }
 
+// Returns the line as it would be with no star.
+pub fn Line.unstarred(self, source: Str) -> Text {
+  indent = source[@whole.start..@content.start].cut('*').0
+  label = source[@content.start..@body.start].replace("*", " ")
+  "{indent}{label.trim()}{if label.is_empty() { "" } else { " " }}{@body.of(source)}"
+}
+
 pub fn split(source: Str) -> List<Line> {
   var lines = List<Line>(), start = 0
   for text in source.split('\n') {

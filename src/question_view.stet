@@ -13,9 +13,35 @@ const example = """
   C. hose strap
   """
 
-pub fn welcome() {
+const overview_size = 8
+
+// For when the cursor isn't in any question.
+pub fn overview(report: Report) {
   says("(o_o)", "I know nothing, and I'm going to pass.")
-  ui.text("\nType a question and its choices, and star the correct one:\n")
+  if report.marked.is_empty() { return welcome() }
+
+  var giveaways = List<(Size, Chance)>()
+  for index, marked in report.marked {
+    if marked.chance is some(chance) and report.is_giveaway(index) {
+      giveaways.push((index, chance))
+    }
+  }
+
+  giveaways.sort_by(((_, chance)) => chance.by_luck - chance.with_clues)
+  if not giveaways.is_empty() { heading("His easiest questions", Style { bold: true }) }
+  for (index, chance) in giveaways.first_items(overview_size) {
+    ui.label(
+      "{look.bar(chance.with_clues)} {look.percent(chance.with_clues).pad_start(4)} question {index + 1}",
+      style: look.for_chance(chance.with_clues, chance.by_luck),
+    )
+  }
+
+  ui.text("\nTab goes to the first question.", style: look.muted)
+}
+
+fn welcome() {
+  ui.text("\nType a question and its choices, and star the correct one:")
+  ui.label("")
   ui.text(example, style: look.muted)
   ui.text("\nLeave a blank line before the next question.")
 }

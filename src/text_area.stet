@@ -114,6 +114,14 @@ fn TextArea.scroll(edit self, count: Int) {
 
 pub fn TextArea.click(edit self, column: Int, row: Int) { @move_to(@offset_at(column, @top + row)) }
 
+// This is one step to undo, and leaves the cursor after the new text.
+pub fn TextArea.replace(edit self, span: Span, replacement: Str) {
+  @editor.end_undo_step()
+  _ = @editor.replace(span.start, span.end, replacement)
+  @editor.end_undo_step()
+  @after_edit()
+}
+
 fn TextArea.after_edit(edit self) {
   current = @editor.text()
   if current != @text.value {

@@ -9,15 +9,38 @@ import ./text_view
 // On a screen narrower than this, the guesser goes below the text.
 const min_columns_side_by_side = 76
 
+const help = """
+  Type a question, then a choice on each line, with * on the correct one.
+  Letters are optional. Indent a line to continue a lettered choice. Leave a
+  blank line between questions. Begin with "# Title", and use // for notes.
+
+  Highlighted words helped him. Underlined words didn't.
+
+  Tab, Shift-Tab   next or previous question
+  Ctrl-F           next question that has a problem or a giveaway
+  Ctrl-T           star or unstar this choice
+  Ctrl-G           all his notes on this question
+  Ctrl-Z, Ctrl-R   undo, redo
+  Ctrl-K, Ctrl-Y   cut to the end of the line, paste
+  Ctrl-S, Ctrl-Q   save now (it also saves by itself), save and quit
+  """
+
 // This runs again after every key or timer, so the state changes only inside a handler.
 pub fn show(edit state: App) {
+  // A notice stays until the next key.
+  ui.intercept_keys(_ => {
+    state.notice = none
+    false
+  })
+
+  shortcuts(edit state)  // These come first, since the text has its own uses for some of the keys.
   header(state)
   score_line(state)
   ui.separator()
   body(edit state)
   footer(state)
-  shortcuts(edit state)
   match state.dialog {
+    some(:help) => help_dialog(edit state)
     some(:notes) => notes_dialog(edit state)
     some(:unsaved) => unsaved_dialog(edit state)
     none => {}
@@ -27,6 +50,11 @@ pub fn show(edit state: App) {
 fn shortcuts(edit state: App) {
   if ui.is_pressed(:char('s'), mods: :ctrl) { state.request = :save }
   if ui.is_pressed(:char('g'), mods: :ctrl) { state.dialog = :notes }
+  if ui.is_pressed(:function(1)) { state.dialog = :help }
+  if ui.is_pressed(:char('t'), mods: :ctrl) { state.toggle_star() }
+  if ui.is_pressed(:tab) { state.next_question() }
+  if ui.is_pressed(:tab, mods: :shift) { state.previous_question() }
+  if ui.is_pressed(:char('f'), mods: :ctrl) { state.next_to_fix() }
   if ui.is_pressed(:char('q'), mods: :ctrl) or ui.is_pressed(:char('c'), mods: :ctrl) {
     state.request = :save_and_quit
   }
@@ -51,6 +79,13 @@ fn score_line(state: App) {
     ""
   }
 
+  problem_count = state.report.draft.problems().size
+  problems = if problem_count == 0 {
+    ""
+  } else {
+    "  {problem_count.with_noun("problem", "problems")}"
+  }
+
   ui.styled_text(
     [
       Run { text: " Expected score " },
@@ -58,7 +93,8 @@ fn score_line(state: App) {
       Run { text: "{was} " },
       Run { text: look.bar(score.expected), style },
       Run { text: "  Luck {look.percent(score.by_luck)}" },
-      Run { text: "  Chance to pass {look.percent(score.pass_chance)}" },
+      Run { text: "  Pass chance {look.percent(score.pass_chance)}" },
+      Run { text: problems, style: look.problem },
     ],
     wraps: false,
   )
@@ -84,7 +120,7 @@ fn notes_title(state: App) -> Text {
 }
 
 fn notes(state: App) {
-  index = state.current_question() else return question_view.welcome()
+  index = state.current_question() else return question_view.overview(state.report.value)
   question_view.show(state.report.value, index)
 }
 
@@ -92,6 +128,13 @@ fn notes(state: App) {
 fn notes_dialog(edit state: App) {
   ui.dialog("notes", notes_title(state), width: :fill, () => {
     notes(state)
+    close_on_escape(edit state)
+  })
+}
+
+fn help_dialog(edit state: App) {
+  ui.dialog("help", "Help", width: :fill, () => {
+    ui.text(help)
     close_on_escape(edit state)
   })
 }
@@ -105,7 +148,10 @@ fn close_on_escape(edit state: App) {
 fn footer(state: App) {
   if state.save_error is some(message) { return ui.text(message, style: look.problem) }
 
-  ui.label(" ^G all his notes  ^Q quit", style: Style { dim: true })
+  if state.notice is some(notice) { return ui.text(" {notice}", style: Style { bold: true }) }
+  ui.label(" F1 help  Tab next  ^F next to fix  ^T star  ^G notes  ^Q quit", style: Style {
+    dim: true,
+  })
 }
 
 fn unsaved_dialog(edit state: App) {

@@ -1,4 +1,6 @@
 // A Session runs the view with no terminal.
+import ./draft
+import ./drafts { Typed }
 
 fn frame_after(edit state: App, keys: Str, size: (Int, Int) = (100, 24)) -> tui.Frame {
   var session = ui.Session.new(size)
@@ -73,4 +75,51 @@ test "keys don't reach the text while his notes are open" {
   var state = App.new("quiz.txt", "Why?")
   _ = frame_after(edit state, "\x07x\ry")
   expect state.area.text.value == "yWhy?"
+}
+
+fn question_after(text: Str, keys: Str) -> Size? {
+  var state = App.new("quiz.txt", text)
+  _ = frame_after(edit state, keys)
+  state.current_question()
+}
+
+const fair_giveaway_unstarred =
+  "# Quiz\n\nWhy?\n*Heat\nWind\n\nUse an\n*axe\nsaw\n\nHow?\nRain\nSnow"
+
+test "Tab and Shift-Tab go round the questions" {
+  expect ["", "\t", "\t\t\t", "\t\t\t\t", "\t\x1b[Z"].map(
+    keys => question_after(fair_giveaway_unstarred, keys)
+  ) == [none, 0, 2, 0, 2]
+  expect question_after("", "\t\x1b[Z\x06\x14") is none
+}
+
+test "Ctrl-F goes to the next giveaway or problem" {
+  expect ["\x06", "\x06\x06", "\x06\x06\x06"].map(
+    keys => question_after(fair_giveaway_unstarred, keys)
+  ) == [1, 2, 1]
+  expect screen_after("Why?\n*Heat\nWind", "\x06").contains("Nothing to fix")
+  expect not screen_after("Why?\n*Heat\nWind", "\x06\t").contains("Nothing to fix")
+}
+
+test "above the first question, the panel lists his easiest ones" {
+  screen = screen_after(fair_giveaway_unstarred, "")
+  expect screen.contains("94% question 2") and screen.contains("1 problem")
+}
+
+expect screen_after("", "\x1bOP").contains("undo, redo")
+
+test "any keys can be pressed on a screen of any size" (
+  questions: List<Typed>,
+  keys: List<(tui.Key, Bool)>,
+  columns: u8,
+  rows: u8,
+) {
+  var state = App.new("quiz.txt", drafts.text_of(questions.first_items(3)))
+  var session = ui.Session.new((Int(columns), Int(rows) / 4))
+  for (key, is_ctrl) in keys {
+    session.send_event(:key(key, if is_ctrl { :ctrl } else { :plain }))
+  }
+
+  _ = session.render((edit provider) => with ui.View = edit provider { show(edit state) })
+  expect state.report.draft.exam == draft.parse(state.area.text.value).exam
 }
