@@ -87,6 +87,7 @@ pub fn parse(text: Str) -> Draft {
     _ = typed_lines.remove(index)
   }
 
+  order_notes = typed_lines.filter(line => is_note(text, line, "keep order"))
   var questions = List<Question>(), sources = List<QuestionSource>()
   for block in blocks(typed_lines) {
     var source = read_block(text, block)
@@ -96,6 +97,7 @@ pub fn parse(text: Str) -> Draft {
         text: choice.passage.text,
         is_correct: choice.is_starred(),
       }),
+      keeps_order: order_notes.any(note => is_beside(note, source.span)),
     }
 
     source.check(question)
@@ -104,6 +106,15 @@ pub fn parse(text: Str) -> Draft {
   }
 
   Draft { exam: Exam { title, questions }, sources }
+}
+
+fn is_note(text: Str, line: Line, words: Str) -> Bool {
+  line.label is :note and line.body.of(text).lower_ascii().starts_with(words)
+}
+
+// A note goes with the lines that it's among, or on the line next to.
+fn is_beside(note: Line, span: Span) -> Bool {
+  note.whole.start <= span.end + 1 and span.start <= note.whole.end + 1
 }
 
 fn is_choice_label(label: Label) -> Bool { label is :lettered(_) | :bullet }

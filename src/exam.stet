@@ -3,7 +3,9 @@ import ./wording { Wording, max_choices }
 
 pub data Choice { text: Text, is_correct: Bool }
 
-pub data Question { stem: Text, choices: List<Choice> } where choices.size <= max_choices
+// `keeps_order` is true if the instructor has asked for the choices not to be shuffled.
+pub data Question { stem: Text, choices: List<Choice>, keeps_order: Bool = false }
+  where choices.size <= max_choices
 
 pub data Exam { title: Text, questions: List<Question> }
 

@@ -4,11 +4,13 @@ import extra/tui { Frame, Run, Style, StyledRange }
 import ./app { App }
 import ./clue { Quote }
 import ./grading { Report }
+import ./holds
 import ./look
 import ./text_area
 import ./wording { Span }
 
-// The margin has his chance on each question, and a mark on each line that has a problem.
+// The margin has his chance on each question, and marks each problem and each choice that
+// shuffling leaves in place.
 const margin = 5
 
 pub fn show(edit state: App) {
@@ -52,7 +54,11 @@ fn margin_mark(report: Report, row_start: Size) -> Run? {
     return Run { text: "!", style: look.problem }
   }
 
-  if source.span.start != row_start { return none }
+  if source.span.start != row_start {
+    position = try source.choices.find_where(choice => choice.span().start == row_start)
+    is_free = holds.of(report.draft.exam.questions[index])[position] is :free
+    return if is_free { none } else { Run { text: "pin", style: look.muted } }
+  }
 
   chance = try report.marked[index].chance
   Run {

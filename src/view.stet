@@ -15,6 +15,7 @@ const help = """
   blank line between questions. Begin with "# Title", and use // for notes.
 
   Highlighted words helped him. Underlined words didn't.
+  A choice marked "pin" isn't shuffled. "// keep order" pins a whole question.
 
   Tab, Shift-Tab   next or previous question
   Ctrl-F           next question that has a problem or a giveaway

@@ -123,3 +123,8 @@ test "any keys can be pressed on a screen of any size" (
   _ = session.render((edit provider) => with ui.View = edit provider { show(edit state) })
   expect state.report.draft.exam == draft.parse(state.area.text.value).exam
 }
+
+test "the choices that won't be shuffled are marked" {
+  screen = screen_after("Why?\nA. x\nB. y\n*C. A only", "")
+  expect screen.contains("pin A. x") and screen.contains("    B. y") and screen.contains("pin *C.")
+}
