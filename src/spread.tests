@@ -1,0 +1,99 @@
+import ./draft
+
+fn evened(text: Str, seed: u8) -> List<Shuffled> {
+  var questions = draft.parse(text).exam.questions.map(question => Shuffled.new(1, question))
+  var rng = random.new(seed)
+  even_out(edit questions, edit rng)
+  questions
+}
+
+fn tally(questions: [Shuffled], letter_count: Size) -> List<Int> {
+  List.filled_by(
+    letter_count,
+    position => questions.count(question => question.printed.key().has(position)),
+  )
+}
+
+const four = "Why?\n*w\nx\ny\nz\n\n"
+
+test "a test whose answers are all A comes out even" (count: u8, seed: u8) {
+  for total in tally(evened(four.repeat(count), seed), 4) {
+    expect Int(count) / 4 <= total <= Int(count).ceil_div(4)
+  }
+}
+
+test "the other answers make room for ones that can't move" {
+  stuck = "Why?\nw\nx\ny\n*All of the above\n\n"
+  expect tally(evened(four.repeat(6) + stuck.repeat(2), 1), 4) == [2, 2, 2, 2]
+  expect tally(evened(four.repeat(3) + stuck.repeat(5), 1), 4) == [1, 1, 1, 5]
+}
+
+test "an answer moves by way of another question if it has to" {
+  (a_or_b, b_or_c) = ("Why?\n*x\ny\nBoth\n\n", "Why?\nNone of the below\n*x\ny\n\n")
+  stuck_at_a = "Why?\n*x\ny\nz\n// keep order\n\n"
+  expect tally(evened(stuck_at_a + a_or_b + b_or_c, 1), 3) == [1, 1, 1]
+}
+
+test "true-or-false questions don't push the others to C and D" {
+  questions = evened(four.repeat(8) + "So?\n*True\nFalse\n\n".repeat(8), 1)
+  expect tally(questions[..8], 4) == [2, 2, 2, 2] and tally(questions[8..], 2) == [4, 4]
+}
+
+test "answers that are left over go to different letters" {
+  expect tally(evened(four + "Why?\n*x\ny\nz\n\n" + "So?\n*True\nFalse", 1), 4).max() == 1
+}
+
+// Tries all 24 orders of four choices, and returns the keys of those that respect the holds.
+fn possible_keys(question: Shuffled) -> Set<List<Int>> {
+  var keys = Set<List<Int>>()
+  for code in 0..256 {
+    order = List.filled_by(4, position => (code >> (2 * position)) & 3)
+    var is_allowed = Set.of(order).size == 4
+    for position, hold in question.held {
+      if hold is not :free and order[position] != position { is_allowed = false }
+      if hold is :divider and order[..position].any(from => from > position) { is_allowed = false }
+    }
+
+    if is_allowed {
+      keys.add(order.map(from => if question.original.choices[from].is_correct { 1 } else { 0 }))
+    }
+  }
+
+  keys
+}
+
+table Wording | text: Str {
+  w           | "w"
+  x           | "x"
+  y           | "y"
+  z           | "z"
+  all_above   | "All of the above"
+  b_only      | "B only"
+}
+
+test "no arrangement is more even" (typed: List<[(Wording, Bool); 4]>, seed: u8) {
+  var text = ""
+  for choices in typed.first_items(8) {
+    text.add("\nWhy?\n")
+    for (choice, is_starred) in choices {
+      text.add("{if is_starred { "*" } else { "" }}{choice.text}\n")
+    }
+  }
+
+  questions = evened(text, seed)
+  var tallies = Set<List<Int>>()
+  tallies.add([0, 0, 0, 0])
+  for question in questions {
+    var next = Set<List<Int>>()
+    for key in possible_keys(question) {
+      for counts in tallies {
+        next.add(List.filled_by(4, position => counts[position] + key[position]))
+      }
+    }
+
+    tallies = next
+  }
+
+  best = tallies.map(counts => counts.sum(count => count * count)).min()
+  expect tally(questions, 4).sum(count => count * count) == best
+}
