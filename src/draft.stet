@@ -13,6 +13,7 @@ pub table Fault    | message: Str {
   empty_choice     | "This choice is empty."
   repeated_choice  | "This choice repeats an earlier one."
   wrong_letter     | "The letters must run A, B, C in order."
+  wrong_number     | "Questions refer to each other, so their numbers must run 1, 2, 3."
   stray_line       | "Give this line a letter, indent it, or put a blank line above it."
   numbered_choice  | "Use letters for choices, and a blank line between questions."
   stray_star       | "A star belongs on a choice."
@@ -29,6 +30,7 @@ pub data ChoiceSource { passage: Passage, lines: List<Line> }
 // Where a question is in the typed text, and what's wrong with it.
 pub data QuestionSource {
   span: Span,
+  number: Int? = none,
   stem: Passage = Passage.new(),
   choices: List<ChoiceSource> = [],
   problems: List<Problem> = [],
@@ -105,7 +107,23 @@ pub fn parse(text: Str) -> Draft {
     sources.push(source)
   }
 
-  Draft { exam: Exam { title, questions }, sources }
+  keeps_order = typed_lines.any(line => is_note(text, line, "keep question order"))
+  whole_test = Exam { title, questions, keeps_order }
+  check_numbers(whole_test, edit sources)
+  Draft { exam: whole_test, sources }
+}
+
+// A paper numbers its questions afresh, which is harmless unless one of them refers to another.
+fn check_numbers(whole_test: Exam, edit sources: [QuestionSource]) {
+  for index, source in sources {
+    if source.number is some(number) and number != index + 1 {
+      if whole_test.has_cross_references() {
+        sources[index].problems.push(Problem { fault: :wrong_number, offset: source.span.start })
+      }
+
+      return
+    }
+  }
 }
 
 fn is_note(text: Str, line: Line, words: Str) -> Bool {
@@ -143,6 +161,7 @@ fn blocks(typed_lines: [Line]) -> List<List<Line>> {
 
 fn read_block(text: Str, block: [Line]) -> QuestionSource {
   var source = QuestionSource { span: span_of(block) }
+  if block[0].label is :number(number) { source.number = number }
 
   // Looking for A first lets a stem have a list of its own, such as "I." and "II.".
   first_labeled = block.find_where(line => line.label is :lettered(0))

@@ -57,6 +57,11 @@ test "each problem is reported at its line" {
   expect faults("Why?\n  A. x\n  B. y\n  *z") == [(:stray_line, "  *z")]
 }
 
+test "the questions' numbers matter only if one refers to another" {
+  expect faults("5. Why?\n*x\ny\n\n6. How?\n*x\ny") == []
+  expect faults("5. Why?\n*x\ny\n\n6. How, in question 5?\n*x\ny") == [(:wrong_number, "5. Why?")]
+}
+
 test "the stars have to match what the question asks for" {
   expect faults("Choose two.\n*x\ny\nz") == [(:wrong_star_count, "Choose two.")]
   expect faults(each("Choose two.\n*x\n*y\nz", "Select all that apply.\n*x\n*y", "Why?\n*x\n*y\nz"))

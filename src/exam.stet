@@ -1,4 +1,5 @@
 // A test as the instructor knows it, with the correct answers.
+import ./references
 import ./wording { Wording, max_choices }
 
 pub data Choice { text: Text, is_correct: Bool }
@@ -7,7 +8,8 @@ pub data Choice { text: Text, is_correct: Bool }
 pub data Question { stem: Text, choices: List<Choice>, keeps_order: Bool = false }
   where choices.size <= max_choices
 
-pub data Exam { title: Text, questions: List<Question> }
+// Here `keeps_order` is about the questions.
+pub data Exam { title: Text, questions: List<Question>, keeps_order: Bool = false }
 
 // Returns what a student sees, which leaves out the stars.
 pub fn Question.wording(self) -> Wording {
@@ -32,3 +34,12 @@ pub fn Question.key(self) -> List<Size> {
 }
 
 pub fn Exam.wordings(self) -> List<Wording> { @questions.map(question => question.wording()) }
+
+pub fn Exam.has_cross_references(self) -> Bool {
+  @questions.any(question => {
+    references.names_a_question(question.stem)
+      or question.choices.any(choice => references.names_a_question(choice.text))
+  })
+}
+
+pub fn Exam.keeps_question_order(self) -> Bool { @keeps_order or @has_cross_references() }

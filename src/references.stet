@@ -195,3 +195,27 @@ pub fn names_a_choice(stem: Str) -> Bool {
 
   false
 }
+
+const question_nouns = word_set("question questions scenario scenarios problem problems")
+const backward = word_set("previous preceding prior earlier above same")
+
+// Returns whether wording depends on the order of the questions, as "In question 3, …" does.
+pub fn names_a_question(text: Str) -> Bool {
+  phrase = Phrase { text, words: words.split(text) }
+  for index, word in phrase.words {
+    if word.lower.strip_prefix("q") is some(number) and number.to_int() is not none { return true }
+    if not question_nouns.has(word.lower) { continue }
+
+    (before, after) = (phrase.word(index - 1), phrase.word(index + 1))
+    is_numbered = after.to_int() is not none or counts.has(after) or after is "number" | "no"
+    is_placed = backward.has(before) or after is "above" | "below" or before is "next" | "last"
+    is_counted = word.lower.starts_with("question") and (counts.has(before) or ordinals.has(before))
+    if is_numbered
+        or is_placed
+        or (is_counted and (before, word.lower) != ("following", "question")) {
+      return true
+    }
+  }
+
+  false
+}

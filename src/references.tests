@@ -117,3 +117,22 @@ test "any wording can be searched" (question: Wording) {
     }
   }
 }
+
+test "wording may depend on the order of the questions" {
+  expect names_a_question(
+    each(
+      "See question #3.",
+      "As in Q3",
+      "In the scenario above, why?",
+      "For the next two questions",
+      "In the first question",
+    )
+  )
+  expect not names_a_question(
+    each(
+      "In the following scenario, why?",
+      "Answer the following question.",
+      "Question the witness",
+    )
+  )
+}

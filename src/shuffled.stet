@@ -24,6 +24,7 @@ pub type Shuffled {
   claim @printed.stem == @original.stem and is_permutation(@printed.choices, @original.choices)
 
   // A choice that's held keeps its letter.
+  claim @held == holds.of(@original)
   claim every position, hold in @held {
     if hold is not :free { @order[position] == position }
   }
@@ -36,7 +37,7 @@ pub type Shuffled {
   }
 
 pub fn Shuffled.new(number: Int, question: Question) -> Shuffled {
-  claim result.original == question and result.held == holds.of(question)
+  claim result.original == question
 
   order = List.filled_by(question.choices.size, position => Size(position))
   Shuffled { number, original: question, held: holds.of(question), order, printed: question }
@@ -48,7 +49,7 @@ pub fn Shuffled.can_trade(self, a: Size, b: Size) -> Bool {
 
 pub fn Shuffled.trade(edit self, a: Size, b: Size) {
   require a < @order.size and b < @order.size and @can_trade(a, b)
-  claim @original == old @original and @held == old @held
+  claim @original == old @original
 
   @order.swap(a, b)
   @printed.choices.swap(a, b)
@@ -56,7 +57,7 @@ pub fn Shuffled.trade(edit self, a: Size, b: Size) {
 
 // Every order that's allowed is equally likely.
 pub fn Shuffled.shuffle(edit self, edit rng: Rng) {
-  claim @original == old @original and @held == old @held
+  claim @original == old @original
 
   for position in 0..@order.size {
     var partners = List<Size>()

@@ -1,0 +1,24 @@
+import ./draft
+
+// Returns how many different question orders come up on 50 papers.
+fn order_count(text: Str) -> Int {
+  var seen = Set<List<Int>>(), rng = random.new(1)
+  for _ in 0..50 {
+    seen.add(deal(draft.parse(text).exam, edit rng).map(question => question.number))
+  }
+
+  seen.size
+}
+
+const two_questions = "Why?\n*x\ny\n\nHow?\n*x\ny\n\n"
+
+expect order_count("{two_questions}When?\n*x\ny") == 6
+
+test "questions stay in order if one refers to another, or a note says so" {
+  last = each(
+    "In question 1, when?\n*x\ny",
+    "When?\n*As in the previous question\ny",
+    "When?\n*x\ny\n// keep question order",
+  )
+  expect order_count(two_questions + last) == 1
+}
