@@ -1,0 +1,66 @@
+// Lays out a paper and its answer key as plain text.
+import unicode
+import unicode/wrapping
+import ./exam { Question }
+import ./instruction
+import ./shuffled { Shuffled }
+import ./wording { letter }
+
+const page_columns = 78
+
+// `form` is printed on both a paper and its key, so that they can be matched.
+pub data Heading { title: Str, form: Text }
+
+fn Heading.lines(self, kind: Str) -> Text {
+  title = if @title.is_empty() { "" } else { "{@title}\n" }
+  "{title}{kind} {@form}\n\n"
+}
+
+// Returns the text after a label, with its other rows indented to match.
+fn hanging(label: Str, text: Str) -> Text {
+  width = F64(page_columns - label.size)
+  rows = text.lines()
+    .flat_map(line => wrapping.at_spaces(line, width, word => F64(unicode.display_width(word))))
+  "{label}{rows.join("\n{" ".repeat(label.size)}")}\n"
+}
+
+fn number_label(index: Int, count: Int) -> Text { "{"{index + 1}".pad_start("{count}".size)}. " }
+
+pub fn paper(heading: Heading, questions: [Shuffled]) -> Text {
+  var page = heading.lines("Form") + "Name: {"_".repeat(36)}   Date: {"_".repeat(16)}\n"
+  for index, question in questions {
+    label = number_label(index, questions.size)
+    page.add("\n{hanging(label, question.printed.stem)}")
+    for position, choice in question.printed.choices {
+      page.add(hanging("{" ".repeat(label.size)}{letter(position)}. ", choice.text))
+    }
+  }
+
+  page
+}
+
+pub fn answer_key(heading: Heading, questions: [Shuffled]) -> Text {
+  var page = heading.lines("ANSWER KEY for form")
+  for index, question in questions {
+    printed = question.printed
+    answers = printed.key().map(position => printed.choices[position].text).join(" / ")
+    label = "{number_label(index, questions.size)}{correct_letters(printed)}  "
+    page.add(hanging(label, "{answers} (question {question.number} in the editor)"))
+  }
+
+  page + "\nCorrect letters: {tally(questions)}\n"
+}
+
+fn correct_letters(question: Question) -> Text {
+  separator = if instruction.in_stem(question.stem) is :pick_one { " or " } else { " and " }
+  question.key().map(position => "{letter(position)}").join(separator)
+}
+
+fn tally(questions: [Shuffled]) -> Text {
+  letter_count = questions.map(question => question.order.size).max() else 0
+  List
+    .filled_by(letter_count, position => {
+      "{letter(position)} {questions.count(question => question.printed.key().has(position))}"
+    })
+    .join(", ")
+}
