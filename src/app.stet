@@ -1,12 +1,13 @@
 // The editor's state. This module knows nothing about the screen or the disk.
 import extra/tui { Event }
+import ./exporting { PaperCount }
 import ./grading { Percent, Report, Score }
 import ./text_area { TextArea }
 
 // Work on the disk that a key has asked for.
-pub type Request = save | save_and_quit
+pub type Request = save | save_and_quit | write_papers(PaperCount)
 
-pub type Dialog = help | notes | unsaved
+pub type Dialog = help | notes | exporting | unsaved
 
 // `report` is always about the text in `area`. `first_score` is from when the file was opened, and
 // `saved_revision` is the revision of the text that the file holds.
@@ -19,6 +20,7 @@ pub type App {
   pub saved_revision: Int = 0,
   pub save_error: Text? = none,
   pub notice: Text? = none,
+  pub typed_paper_count: Text = "",
   pub request: Request? = none,
   pub dialog: Dialog? = none,
 }
@@ -99,4 +101,31 @@ pub fn App.toggle_star(edit self) {
 
   @area.replace(choice.span(), choice.with_star_toggled(@area.text.value))
   @regrade()
+}
+
+// A question that has a problem could get a wrong key, so nothing is exported until it's fixed.
+pub fn App.begin_export(edit self) {
+  if @report.draft.problems().first() is some(problem) {
+    @area.move_to(problem.offset)
+    @notice = "Can't export yet. {problem.fault.message}"
+  } else if @report.marked.is_empty() {
+    @notice = "There are no questions to export."
+  } else {
+    @typed_paper_count = ""
+    @dialog = :exporting
+  }
+}
+
+pub const usual_paper_count = 2
+
+// Returns none if what's typed isn't a number of papers.
+pub fn App.paper_count(self) -> PaperCount? {
+  if @typed_paper_count.is_blank() { return usual_paper_count }
+  PaperCount.of(try @typed_paper_count.trim().to_int())
+}
+
+pub fn App.confirm_export(edit self) {
+  count = @paper_count() else return
+  @request = :write_papers(count)
+  @dialog = none
 }

@@ -9,16 +9,20 @@ import terminal
 import extra/term_ui as ui
 import ./app { App }
 import ./document { ChangedElsewhere, Document }
+import ./exporting { PaperCount }
 import ./grading
 import ./view
 
 // Edits a multiple-choice test, while a student who knows nothing tries to pass it.
 data Options {
-  file: cli.File,                                        // the test, which is created if it's new
+  file: cli.File,  // the test, which is created if it's new
+  out: cli.File?,  // the folder for exported papers (default: papers)
   pass_mark: grading.Percent = grading.usual_pass_mark,  // the percentage that passes
 }
 
-Options is cli.Cli { file as "FILE", pass_mark as "--pass PERCENT" }
+Options is cli.Cli {
+  file as "FILE", out as "--out FOLDER", pass_mark as "--pass PERCENT"
+}
 
 // How long the program has to finish after a signal such as SIGTERM.
 const time_to_stop = 5s
@@ -49,12 +53,22 @@ fn State.save_changes(edit self, path: Path) {
   if not @app.is_saved() { @save(path) }
 }
 
-fn State.do_disk_work(edit self, path: Path) {
+fn State.write_papers(edit self, count: PaperCount, out: Path) {
+  name = exporting.write(@app.report.draft.exam, count, out) catch e {
+    @app.notice = "Not exported: {e.unquoted()}"
+    return
+  }
+
+  @app.notice = "Exported {count.with_noun("paper and its key", "papers and their keys")} to {out.display()}/{name}"
+}
+
+fn State.do_disk_work(edit self, path: Path, out: Path) {
   if not @app.is_saved() and ui.every("save", save_interval) { @save(path) }
 
   request = @app.request.take() else return
   match request {
     :save => @save(path, overwrites: @has_conflict)
+    :write_papers(count) => @write_papers(count, out)
     :save_and_quit => {
       @save_changes(path)
       if @app.is_saved() { ui.quit() } else { @app.dialog = :unsaved }
@@ -63,11 +77,11 @@ fn State.do_disk_work(edit self, path: Path) {
 }
 
 // Takes over the terminal, runs the view until it ends, and then puts the terminal back.
-fn run_on_screen(edit state: State, path: Path) {
+fn run_on_screen(edit state: State, path: Path, out: Path) {
   (_, received) = terminal.full_screen(time_to_stop, screen => with ScreenIo = screen.io() {
     ui.run(edit state, (edit draft, edit provider) => with ui.View = edit provider {
       view.show(edit draft.app)
-      draft.do_disk_work(path)
+      draft.do_disk_work(path, out)
     })
   })
 
@@ -78,10 +92,11 @@ fn run_on_screen(edit state: State, path: Path) {
 fn main() -> u8 {
   options = cli.read<Options>("guesser") catch e { return cli.report(e) }
   path = options.file.path()
+  out: Path = if options.out is some(folder) { folder.path() } else { "papers" }
   (file, text) = document.open(path) catch e { return io.report(1, "guesser: {e}") }
   var state = State { app: App.new(options.file.text(), text, options.pass_mark), file }
   var exit_code: u8 = 0
-  run_on_screen(edit state, path) catch e {
+  run_on_screen(edit state, path, out) catch e {
     exit_code = io.report(1, "guesser: can't use the terminal: {e}")
   }
 

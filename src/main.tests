@@ -105,3 +105,21 @@ test "it says so if there's no terminal" {
   Terminal.attached = false
   expect main() == 1 and Log.lines.any(line => line.contains("can't use the terminal"))
 }
+
+test "what has just been typed is exported" {
+  run_as_written()
+  Env.arguments = ["quiz.txt", "--out", "week3"]
+  Stdin.after(1s, "Why?\r*Heat\rWind\x051\r")
+  Stdin.after(2s, ctrl_q)
+  expect main() == 0 and Stdout.out.contains("week3/set-1")
+  expect io.read_text("week3/set-1/key-1.txt").contains("Heat (question 1 in the editor)")
+}
+
+test "an export that fails says why, and editing goes on" {
+  run_as_written()
+  Fs.files["papers"] = []
+  Stdin.after(1s, "Why?\r*Heat\rWind\x05\r")
+  Stdin.after(2s, "y{ctrl_q}")
+  expect main() == 0 and Stdout.out.contains("Not exported")
+  expect Fs.files["quiz.txt"] == "Why?\n*Heat\nWindy"
+}

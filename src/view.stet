@@ -2,6 +2,7 @@
 import extra/term_ui as ui
 import extra/tui { Run, Style }
 import ./app { App }
+import ./exporting
 import ./look
 import ./question_view
 import ./text_view
@@ -21,6 +22,7 @@ const help = """
   Ctrl-F           next question that has a problem or a giveaway
   Ctrl-T           star or unstar this choice
   Ctrl-G           all his notes on this question
+  Ctrl-E           export shuffled papers and their keys
   Ctrl-Z, Ctrl-R   undo, redo
   Ctrl-K, Ctrl-Y   cut to the end of the line, paste
   Ctrl-S, Ctrl-Q   save now (it also saves by itself), save and quit
@@ -43,6 +45,7 @@ pub fn show(edit state: App) {
   match state.dialog {
     some(:help) => help_dialog(edit state)
     some(:notes) => notes_dialog(edit state)
+    some(:exporting) => export_dialog(edit state)
     some(:unsaved) => unsaved_dialog(edit state)
     none => {}
   }
@@ -51,6 +54,7 @@ pub fn show(edit state: App) {
 fn shortcuts(edit state: App) {
   if ui.is_pressed(:char('s'), mods: :ctrl) { state.request = :save }
   if ui.is_pressed(:char('g'), mods: :ctrl) { state.dialog = :notes }
+  if ui.is_pressed(:char('e'), mods: :ctrl) { state.begin_export() }
   if ui.is_pressed(:function(1)) { state.dialog = :help }
   if ui.is_pressed(:char('t'), mods: :ctrl) { state.toggle_star() }
   if ui.is_pressed(:tab) { state.next_question() }
@@ -147,11 +151,41 @@ fn close_on_escape(edit state: App) {
 }
 
 fn footer(state: App) {
-  if state.save_error is some(message) { return ui.text(message, style: look.problem) }
+  if state.save_error is some(message) { ui.text(" {message}", style: look.problem) }
 
   if state.notice is some(notice) { return ui.text(" {notice}", style: Style { bold: true }) }
-  ui.label(" F1 help  Tab next  ^F next to fix  ^T star  ^G notes  ^Q quit", style: Style {
-    dim: true,
+  ui.label(
+    " F1 help  Tab next  ^F next to fix  ^T star  ^G notes  ^E export  ^Q quit",
+    style: Style { dim: true },
+  )
+}
+
+fn export_dialog(edit state: App) {
+  ui.dialog("export", "Export papers and keys", () => {
+    ui.row(gap: 1, () => {
+      ui.label("How many different papers?")
+      if ui.text_input(
+        "count",
+        edit state.typed_paper_count,
+        placeholder: "{app.usual_paper_count}",
+      ) {
+        state.confirm_export()
+      }
+    })
+
+    if state.paper_count() is none {
+      ui.text("Type a number from 1 to {exporting.max_papers}.", style: look.problem)
+    }
+
+    if state.report.draft.exam.keeps_question_order() {
+      ui.text(
+        "The questions will stay in order, since one refers to another or a note asks for it."
+      )
+    }
+
+    ui.label("")
+    ui.label("enter export  escape cancel", style: look.muted)
+    if ui.is_pressed(:escape) { state.dialog = none }
   })
 }
 

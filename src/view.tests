@@ -128,3 +128,23 @@ test "the choices that won't be shuffled are marked" {
   screen = screen_after("Why?\nA. x\nB. y\n*C. A only", "")
   expect screen.contains("pin A. x") and screen.contains("    B. y") and screen.contains("pin *C.")
 }
+
+fn request_after(text: Str, keys: Str) -> app.Request? {
+  var state = App.new("quiz.txt", text)
+  _ = frame_after(edit state, keys)
+  state.request
+}
+
+test "Ctrl-E asks how many papers to export" {
+  text = "Why?\n*Heat\nWind"
+  expect request_after(text, "\x05\r") == :write_papers(2)
+  expect request_after(text, "\x0530\r") == :write_papers(30)
+  expect request_after(text, each("\x050\r", "\x051000\r", "\x05x\r", "\x053\x1b")) is none
+}
+
+test "a test that has a problem can't be exported, and the cursor goes to it" {
+  expect request_after(each("", fair_giveaway_unstarred), "\x05\r") is none
+  expect question_after(fair_giveaway_unstarred, "\x05") == 2
+  expect screen_after(fair_giveaway_unstarred, "\x05")
+    .contains("Can't export yet. Star the correct")
+}

@@ -1,0 +1,53 @@
+import system { FakeDisk }
+import tasks
+import ./draft
+
+with Fs, Disk, FileInfo, FileControl = FakeDisk.new()
+
+fn sample() -> Exam { draft.parse("Why?\n*w\nx\ny\nz\n\n".repeat(8)).exam }
+
+// Returns the form that's printed at the top of a paper or a key.
+fn form_of(path: Path) -> Text {
+  io.read_text(path).lines()[0].cut_last(' ').1 else panic("no form")
+}
+
+fn expect_complete(name: Str) {
+  expect io.list_names("out/{name}") == ["key-1.txt", "key-2.txt", "paper-1.txt", "paper-2.txt"]
+  for number in 1..=2 {
+    expect form_of("out/{name}/key-{number}.txt") == form_of("out/{name}/paper-{number}.txt")
+    expect io.read_text("out/{name}/key-{number}.txt").ends_with("A 2, B 2, C 2, D 2\n")
+  }
+}
+
+test "each paper is different, and a second export leaves the first alone" {
+  run_as_written()
+  expect write(sample(), 2, "out") == "set-1"
+  first_key = io.read("out/set-1/key-1.txt")
+  expect write(sample(), 2, "out") == "set-2"
+  expect io.read("out/set-1/key-1.txt") == first_key and io.list_names("out") == ["set-1", "set-2"]
+  expect_complete("set-1")
+
+  papers = [io.read_text("out/set-1/paper-1.txt"), io.read_text("out/set-1/paper-2.txt")]
+  expect papers[0].cut('\n').1 != papers[1].cut('\n').1
+}
+
+test "two editors can export at the same time" {
+  (first, second) = tasks.all(() => write(sample(), 2, "out"), () => write(sample(), 2, "out"))
+  expect [first, second].sorted() == ["set-1", "set-2"]
+  expect_complete("set-1")
+  expect_complete("set-2")
+}
+
+test "a full disk leaves no papers without keys" {
+  Fs.free_bytes = 500
+  expect write(sample(), 2, "out") fails io.Error { reason: :full, .. }
+  expect io.list_names("out") == []
+}
+
+test "after a power cut, a set is either complete or missing" {
+  io.make_folders("out")
+  Disk.power_loss_after = each(0..30)
+  was_reported = { write(sample(), 2, "out") == "set-1" } catch _ { false }
+  Disk.restart(each(0..4))
+  if was_reported or io.exists("out/set-1") { expect_complete("set-1") }
+}
