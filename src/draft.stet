@@ -17,6 +17,7 @@ pub table Fault    | message: Str {
   stray_line       | "Give this line a letter, indent it, or put a blank line above it."
   numbered_choice  | "Use letters for choices, and a blank line between questions."
   stray_star       | "A star belongs on a choice."
+  inner_star       | "Put the star at the start or the end of the choice."
   no_star          | "Star the correct choice."
   all_starred      | "Every choice is starred."
   wrong_star_count | "Star as many choices as the question asks for."
@@ -225,8 +226,22 @@ fn QuestionSource.check(edit self, question: Question) {
       @report(:empty_choice, line)
     } else if question.choices[..position].any(earlier => earlier.text == choice.text) {
       @report(:repeated_choice, line)
+    } else if has_inner_star(choice.text) {
+      @report(:inner_star, line)
     }
   }
+}
+
+// A star that clings to one word, as in "Heat* (mostly)", may be meant to mark the answer. It would
+// be left off the key, and shown to the guesser and the class. One as in "2 * Q" is just wording.
+fn has_inner_star(text: Str) -> Bool {
+  for at, byte in text.bytes {
+    if byte != '*' { continue }
+    (before, after) = (text[at - 1], text[at + 1])  // A choice never begins or ends with a star.
+    if before.is_space() != after.is_space() or ".,;:)]".has(after) { return true }
+  }
+
+  false
 }
 
 fn whole_question_fault(question: Question) -> Fault? {

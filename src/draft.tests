@@ -57,6 +57,12 @@ test "each problem is reported at its line" {
   expect faults("Why?\n  A. x\n  B. y\n  *z") == [(:stray_line, "  *z")]
 }
 
+test "a star in the middle of a choice is refused, unless it multiplies" {
+  line = each("B. Heat*.", "B. Heat* (mostly)", "B. Heat (*)", "B. Do *not*")
+  expect faults("Why?\n*A. x\n{line}\nC. y") == [(:inner_star, line)]
+  expect faults("Why?\n*A. C * Q\nB. C*L") == []
+}
+
 test "the questions' numbers matter only if one refers to another" {
   expect faults("5. Why?\n*x\ny\n\n6. How?\n*x\ny") == []
   expect faults("5. Why?\n*x\ny\n\n6. How, in question 5?\n*x\ny") == [(:wrong_number, "5. Why?")]
