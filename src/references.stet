@@ -27,7 +27,7 @@ const ordinals = word_set("""
 const always_unclear = word_set("former latter ditto foregoing aforementioned versa")
 const connectors = word_set("""
   and or nor but plus only alone except then is are apply with without if when unless through thru
-  to followed before after
+  to followed before after using combined together instead also again would will can could works
   """)
 const range_words = word_set("to through thru")
 
@@ -82,7 +82,8 @@ pub fn in_choice(question: Wording, position: Size) -> List<Reference> {
 fn Phrase.is_bare_group(self) -> Bool {
   (whole_group.has(@word(0)) or pair.has(@word(0)))
     and @word(0) != "no"
-    and @words[1..].all(word => verdicts.has(word.lower))
+    and (@word(1) is "are" | "is" | "would" | "will" | "can"
+      or @words[1..].all(word => verdicts.has(word.lower)))
 }
 
 // If words such as "none of the above" begin at `index`, returns where they end.
@@ -113,11 +114,13 @@ fn Phrase.points_elsewhere(self, index: Int) -> Bool {
 
   if ordinals.has(word) {
     is_counted = counts.has(after) and (index == 0 or before is "the" | "both" | "only")
-    return choice_nouns.has(after) or is_counted or (before == "the" and has_no_object)
+    is_paired = after is "and" | "or" and ordinals.has(@word(index + 2))
+    return choice_nouns.has(after) or is_counted or is_paired or (before == "the" and has_no_object)
   }
 
   if word == "same" {
-    return @word(index + 1) is "but" | "except" or @word(index + 2) == "before"
+    is_compared = after == "as" and letter_position(@word(index + 2)) is none
+    return is_compared or @word(index + 1) is "but" | "except"
   }
 
   always_unclear.has(word)
@@ -176,21 +179,22 @@ fn Phrase.may_be_article(self, index: Int) -> Bool {
     and not connectors.has(after)
     and letter_position(after) is none
     and not choice_nouns.has(@word(index - 1))
+    and @word(index - 2) != "same"
 }
 
 // Returns whether a stem speaks of a choice by its place, as in "Unlike option B, …".
 pub fn names_a_choice(stem: Str) -> Bool {
   phrase = Phrase { text: stem, words: words.split(stem) }
   for index, word in phrase.words {
-    if not choice_nouns.has(word.lower) { continue }
+    if word.lower.trim_suffix("s") is not "choice" | "option" | "answer" { continue }
     if ordinals.has(phrase.word(index - 1)) and phrase.word(index - 1) != "following" {
       return true
     }
 
-    if letter_position(phrase.word(index + 1)) is not none
-        and not phrase.may_be_article(index + 1) {
-      return true
-    }
+    // In "Pick the best answer. A ladder…", the letter starts a new sentence.
+    next = phrase.words.get(index + 1) else break
+    is_next_to_it = stem[word.span.end..next.span.start] is " " | " (" | " \"" | " “"
+    if is_next_to_it and letter_position(next.lower) is not none { return true }
   }
 
   false

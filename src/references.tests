@@ -15,6 +15,7 @@ test "these speak of a whole group of choices" {
     "Both",
     "Neither is correct",
     "All three",
+    "All are acceptable",
     "None of them",
     "All answers are correct",
     "Neither of these",
@@ -38,8 +39,16 @@ test "these name choices by their letters" {
   )
   expect as_choice_d(text) == [:letters([0, 2])]
   expect as_choice_d(each("A through C", "A-C", "a to c", "A, B, and C")) == [:letters([0, 1, 2])]
-  expect as_choice_d(each("Same as A using foam", "A only", "A, but slower", "choice a done twice"))
-    == [:letters([0])]
+  expect as_choice_d(
+    each(
+      "Same as A using foam",
+      "A only",
+      "A would work too",
+      "same as a done twice",
+      "A, but slower",
+      "choice a done twice",
+    )
+  ) == [:letters([0])]
   expect as_choice_d("All of the above except B") == [:group, :letters([1])]
 }
 
@@ -53,6 +62,9 @@ test "these depend on the order in some other way" {
     "Two of the above",
     "The latter",
     "Ditto",
+    "First and third",
+    "Same as 2",
+    "Same as the one before",
     "Both the first and the third",
     "Option 2",
     "Both 1 and 2",
@@ -102,11 +114,20 @@ test "numbers are about the stem's own list, if it has one" {
 }
 
 expect names_a_choice(
-  each("Unlike option B, which is safe?", "If the first choice fails, what then?")
+  each(
+    "Unlike option B, which is safe?",
+    "Why is answer (a) wrong?",
+    "If the first choice fails, what then?",
+  )
 )
 
 expect not names_a_choice(
-  each("Which of the following statements is true?", "Class B fires burn what?")
+  each(
+    "Which of the following statements is true?",
+    "Class B fires burn what?",
+    "Pick the best answer. A ladder is what?",
+    "What is your first response?",
+  )
 )
 
 test "any wording can be searched" (question: Wording) {
