@@ -112,7 +112,7 @@ test "what has just been typed is exported" {
   Stdin.after(1s, "Why?\r*Heat\rWind\x051\r")
   Stdin.after(2s, ctrl_q)
   expect main() == 0 and Stdout.out.contains("week3/set-1")
-  expect io.read_text("week3/set-1/key-1.txt").contains("Heat (question 1 in the editor)")
+  expect io.read_text("week3/set-1/key-1.txt").contains("[Heat] (question 1 in the editor)")
 }
 
 test "an export that fails says why, and editing goes on" {

@@ -44,8 +44,10 @@ pub fn answer_key(heading: Heading, questions: [Shuffled]) -> Text {
   for index, question in questions {
     printed = question.printed
     answers = printed.key().map(position => printed.choices[position].text).join(" / ")
+
+    // The brackets keep an answer such as "A and C" apart from the letter to mark.
     label = "{number_label(index, questions.size)}{correct_letters(printed)}  "
-    page.add(hanging(label, "{answers} (question {question.number} in the editor)"))
+    page.add(hanging(label, "[{answers}] (question {question.number} in the editor)"))
   }
 
   page + "\nCorrect letters: {tally(questions)}\n"

@@ -51,9 +51,9 @@ test "a paper and its key look like this" {
     Week 3
     ANSWER KEY for form AB12-1
 
-    1. A or B  axe / saw (question 3 in the editor)
-    2. B  Cool it (question 1 in the editor)
-    3. A and C  axe / saw (question 2 in the editor)
+    1. A or B  [axe / saw] (question 3 in the editor)
+    2. B  [Cool it] (question 1 in the editor)
+    3. A and C  [axe / saw] (question 2 in the editor)
 
     Correct letters: A 2, B 2, C 1
 
