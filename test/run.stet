@@ -1,6 +1,6 @@
 // Types into the built program, PROGRAM, on a terminal of its own, and checks what it draws.
 //
-// Keep this to starting, a key or two and quitting. Test whole screens with a ui.Session.
+// Whole screens are tested in src/view.tests. This is for the real disk, and for large tests.
 import exec
 import io
 import net
@@ -11,12 +11,14 @@ import extra/tui
 // Plays the program's output on `screen`, which is a terminal emulator, until that shows `text`.
 fn wait_for(terminal: net.Conn, edit screen: tui.Pane, text: Str) {
   while not screen.frame(0).text().contains(text) {
-    output = tasks.limit_waits(10s, () => terminal.next()) catch _ { none }
+    output = tasks.limit_waits(60s, () => terminal.next()) catch _ { none }
     _ = screen.push(output else panic("it didn't show {text}, but {screen.frame(0).text()}"))
   }
 }
 
-fn main() {
+// Opens quiz.txt, types each group of keys and waits for the text that goes with it, and then
+// quits.
+fn edit_quiz(steps: [(Str, Str)]) {
   program = settings.program("PROGRAM") else panic("PROGRAM isn't set")
   options = exec.Start {
     input: :terminal,
@@ -30,12 +32,47 @@ fn main() {
   terminal = Exec.stream(child, :input) else panic("it has no terminal")
   var screen = tui.Pane.new(80, 24, 0)
   wait_for(terminal, edit screen, "The Clever Guesser")
-  terminal.add("Use an\r*axe\rsaw".bytes)
-  wait_for(terminal, edit screen, "saw")
+  for (keys, expected) in steps {
+    terminal.add(keys.bytes)
+    wait_for(terminal, edit screen, expected)
+  }
+
   terminal.add("\x11".bytes)
 
   // Read to the end, since it can't end while the terminal's buffer is full.
   while tasks.limit_waits(10s, () => terminal.next()) is not none {}
   if not exec.wait_for_end(child) is :exited(0) { panic("it didn't end cleanly") }
+}
+
+// Returns a test in which every answer is A, apart from a fifth that are "All of the above".
+fn question_bank(count: Int) -> Text {
+  var text = ""
+  for number in 1..=count {
+    (first, last) = if number % 5 == 0 {
+      ("A.", "*D. All of the above")
+    } else {
+      ("*A.", "D. Wait")
+    }
+
+    text.add("{number}. What does crew {number} do when smoke banks down in room {number % 97}?\n")
+    text.add(
+      "{first} Usually cool the smoke\nB. Never vent\nC. Search room {number % 89}\n{last}\n\n"
+    )
+  }
+
+  text
+}
+
+fn main() {
+  edit_quiz([("Use an\r*axe\rsaw", "Expected score 94%")])
   if io.read_text("quiz.txt") != "Use an\n*axe\nsaw" { panic("it didn't save the test") }
+
+  io.save("quiz.txt", question_bank(100))
+  edit_quiz([("\x05999\r", "papers/set-1")])
+  if io.list_names("papers/set-1").size != 2 * 999 { panic("some papers or keys are missing") }
+
+  io.save("quiz.txt", question_bank(5000))
+  edit_quiz([("\x1b[Z", "Question 5000 of 5000"), ("\x051\r", "papers/set-2")])
+  key = io.read_text("papers/set-2/key-1.txt")
+  if not key.ends_with("A 1250, B 1250, C 1250, D 1250\n") { panic("the letters aren't even") }
 }
