@@ -17,3 +17,28 @@
 4. A choice such as "All of the above" or "Both A and B" means the same on every paper.
 5. The correct letters on a paper are as even as rule 4 allows.
 6. I never lose what I typed, and an export never replaces the key to papers that I've printed.
+
+## Other rules
+- A question starts after a blank line, or at a number that follows lettered choices. If its choices
+  have no letters or dashes, its first line is the question and each other line is a choice.
+- A question has 2 to 26 different choices, lettered in order if at all. It needs a star, and also
+  an unstarred choice unless it says "select all". "Choose two" needs exactly two stars.
+- A star that clings to a word in the middle of a choice is a problem. One as in "2 * Q" is wording.
+- A question that has a problem is left out of the score, and nothing can be exported until it's
+  fixed. The guesser still reads it, so that a missing star tells him nothing.
+- Each clue multiplies his odds of a choice by a fixed amount (src/clue.stet). He never learns which
+  clues worked, and has no favorite letter. There's no partial credit.
+- A clue worked if it favors a starred choice, or counts against an unstarred one.
+- If a question asks what's NOT true, he favors absolutes and avoids hedges.
+- Wording in another question's choice is a clue only if that choice also has a word from this
+  question. Wording that's in more than four stems, or more than four choices, is no clue there.
+- "Was 64%" is the score when the file was opened.
+- A reference that isn't clear, such as "Same as above", pins all of that question's choices.
+- Questions are shuffled too, unless one refers to another. Then they all stay in order, and any
+  numbers that were typed have to run 1, 2, 3.
+- True and False are shuffled like any other choices.
+- An export has 1 to 999 papers, shuffled afresh each time. A paper and its key share a form code.
+- The file is saved within a second of a change, and on the way out. It keeps its line endings.
+- If another program changes the file, saving stops until Ctrl-S is pressed to replace it.
+- A test that can't be saved on the way out is printed in the terminal, and the exit code is 1.
+  Ctrl-C saves and quits as Ctrl-Q does.
