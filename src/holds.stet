@@ -5,30 +5,41 @@ import ./references { Reference }
 // A divider stays in place as a pinned choice does, and no other choice may move past it.
 pub type Hold = free | pinned | divider
 
-pub fn of(question: Question) -> List<Hold> {
-  claim result.size == question.choices.size
-
+// Returns the references in each choice.
+fn references_in(question: Question) -> List<List<Reference>> {
   wording = question.wording()
-  found = List.filled_by(question.choices.size, position => references.in_choice(wording, position))
-  for_references(found, question.keeps_order or references.names_a_choice(question.stem))
+  List.filled_by(question.choices.size, position => references.in_choice(wording, position))
 }
 
-// `found` has the references in each choice.
-fn for_references(found: [List<Reference>], keeps_order: Bool) -> List<Hold> {
-  claim result.size == found.size
-  claim if keeps_order { result.all(hold => hold is not :free) }
-  claim every position, list in found {
+// Every choice that has a reference is held, and so is whatever that reference depends on.
+spec fn protects(held: [Hold], found: [List<Reference>]) -> Bool {
+  held.size == found.size and every position, list in found {
     every reference in list {
-      result[position] is not :free and match reference {
-        :group => result[position] is :divider
+      held[position] is not :free and match reference {
+        :group => held[position] is :divider
         :letters(named) => every other in named {
-          if other < found.size { result[other] is not :free }
+          if other < held.size { held[other] is not :free }
         }
-        :unclear => result.all(hold => hold is not :free)
+        :unclear => held.all(hold => hold is not :free)
       }
     }
   }
+}
 
+pub fn of(question: Question) -> List<Hold> {
+  claim result.size == question.choices.size
+  claim protects(result, references_in(question))
+  claim if question.keeps_order { result.all(hold => hold is not :free) }
+
+  for_references(
+    references_in(question),
+    question.keeps_order or references.names_a_choice(question.stem),
+  )
+}
+
+fn for_references(found: [List<Reference>], keeps_order: Bool) -> List<Hold> {
+  claim protects(result, found)
+  claim if keeps_order { result.all(hold => hold is not :free) }
   claim if not keeps_order and found.all(list => list.is_empty()) {
     result.all(hold => hold is :free)
   }
