@@ -148,3 +148,16 @@ test "a test that has a problem can't be exported, and the cursor goes to it" {
   expect screen_after(fair_giveaway_unstarred, "\x05")
     .contains("Can't export yet. Star the correct")
 }
+
+const two_starred = "*A. Wood\n*B. Oil\nC. Sand\nD. Water"
+
+test "several stars stop an export if nothing says what they mean" {
+  stem = each(
+    "Which TWO of the following are fuels?",
+    "Please choose two.",
+    "Which are fuels? Check all correct answers.",
+    "Identify two fuels.",
+    "Which is a fuel?",
+  )
+  expect request_after("{stem}\n{two_starred}", "\x05\r") is none
+}
