@@ -82,6 +82,13 @@ pub fn Draft.choice_at(self, offset: Size) -> ChoiceSource? {
 }
 
 pub fn parse(text: Str) -> Draft {
+  // A question that's fit to print accepts one choice or another only if the instructor said so.
+  claim every index, question in result.exam.questions {
+    if result.sources[index].problems.is_empty() and question.has_alternatives() {
+      question.any_one_counts
+    }
+  }
+
   var typed_lines = lines.split(text), title = ""
   first = typed_lines.find_where(line => line.label is not :blank | :note)
   if first is some(index)

@@ -1,12 +1,18 @@
 // A test as the instructor knows it, with the correct answers.
+import ./instruction
 import ./references
 import ./wording { Wording, max_choices }
 
 pub data Choice { text: Text, is_correct: Bool }
 
-// `keeps_order` is true if the instructor has asked for the choices not to be shuffled.
-pub data Question { stem: Text, choices: List<Choice>, keeps_order: Bool = false }
-  where choices.size <= max_choices
+// `keeps_order` is true if the instructor has asked for the choices not to be shuffled, and
+// `any_one_counts` if the instructor has written that one starred choice is enough.
+pub data Question {
+  stem: Text,
+  choices: List<Choice>,
+  keeps_order: Bool = false,
+  any_one_counts: Bool = false,
+} where choices.size <= max_choices
 
 // Here `keeps_order` is about the questions.
 pub data Exam { title: Text, questions: List<Question>, keeps_order: Bool = false }
@@ -17,6 +23,12 @@ pub fn Question.wording(self) -> Wording {
 }
 
 pub fn Question.correct_count(self) -> Int { @choices.count(choice => choice.is_correct) }
+
+// Returns whether several choices are starred though a student is asked for one, so that a key
+// would have to accept any of them.
+pub fn Question.has_alternatives(self) -> Bool {
+  @correct_count() > 1 and instruction.in_stem(@stem) is :pick_one
+}
 
 // Returns the positions of the correct choices, in order.
 pub fn Question.key(self) -> List<Size> {

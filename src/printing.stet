@@ -2,7 +2,6 @@
 import unicode
 import unicode/wrapping
 import ./exam { Question }
-import ./instruction
 import ./shuffled { Shuffled }
 import ./wording { letter }
 
@@ -54,7 +53,7 @@ pub fn answer_key(heading: Heading, questions: [Shuffled]) -> Text {
 }
 
 fn correct_letters(question: Question) -> Text {
-  separator = if instruction.in_stem(question.stem) is :pick_one { " or " } else { " and " }
+  separator = if question.has_alternatives() { " or " } else { " and " }
   question.key().map(position => "{letter(position)}").join(separator)
 }
 

@@ -69,7 +69,7 @@ pub fn show(report: Report, index: Size) {
       "Right {look.percent(chance.with_clues)} of the time. Luck: {look.percent(chance.by_luck)}.",
       style: look.for_chance(chance.with_clues, chance.by_luck),
     )
-    if marked.guess.instruction is :pick_one and question.correct_count() > 1 {
+    if question.has_alternatives() {
       ui.text(
         "Any one starred choice counts. To need them all, say “select all that apply”.",
         style: look.muted,
