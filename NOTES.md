@@ -1,28 +1,28 @@
 # Notes
 
 ## Open questions
-- **What do several stars in one question mean?** The spec doesn't say. The question's own wording
-  decides, since that's all that a student sees. After "select all that apply" or "choose two", he
-  needs exactly the starred choices. Otherwise any one of them counts, and the key says "A or C".
-- **What is "evenly spread" when questions have different numbers of choices?** Questions with the
-  same number are evened out together. Evening out only the total would let ten true-or-false
-  questions use up A and B, so that every other answer was C or D.
-- **Should "Both A and B" get new letters when it's shuffled?** It doesn't. At a fire academy it may
-  mean classes of fire, so no wording is ever rewritten. That choice stays in place, with A and B.
+- **Whose is a note that touches two questions?** Numbered questions need no blank line between
+  them, and a `// keep order` on the only line between two belongs to both. `// any one counts`
+  belongs just as that does, so it would also excuse a stray star in the question that it wasn't
+  meant for. A blank line settles it. Should such a note be a problem instead?
 
 ## Rules that must always hold
-1. The guesser never sees my stars. Moving one never changes what he picks.
+1. The guesser never sees my stars or my notes. Neither changes what he picks.
 2. Whenever he prefers one choice to another, he can point to the words that made him.
 3. The key is right for its paper, and the paper has every question and choice exactly once.
 4. A choice such as "All of the above" or "Both A and B" means the same on every paper.
 5. The correct letters on a paper are as even as rule 4 allows.
 6. I never lose what I typed, and an export never replaces the key to papers that I've printed.
+7. A key accepts one choice or another only where I've written that any one counts.
 
 ## Other rules
 - A question starts after a blank line, or at a number that follows lettered choices. If its choices
   have no letters or dashes, its first line is the question and each other line is a choice.
 - A question has 2 to 26 different choices, lettered in order if at all. It needs a star, and also
   an unstarred choice unless it says "select all". "Choose two" needs exactly two stars.
+- Several stars are a problem unless the wording is understood to ask for several, or the question
+  has the note `// any one counts`. The note does nothing on a question that has one star or asks
+  for several, and doesn't excuse starring every choice.
 - A star that clings to a word in the middle of a choice is a problem. One as in "2 * Q" is wording.
 - A question that has a problem is left out of the score, and nothing can be exported until it's
   fixed. The guesser still reads it, so that a missing star tells him nothing.
@@ -33,6 +33,8 @@
 - Wording in another question's choice is a clue only if that choice also has a word from this
   question. Wording that's in more than four stems, or more than four choices, is no clue there.
 - "Was 64%" is the score when the file was opened.
+- Correct letters are evened among the questions that have the same number of choices.
+- No wording is ever rewritten. "Both A and B" stays in place, with A and B, and keeps its letters.
 - A reference that isn't clear, such as "Same as above", pins all of that question's choices.
 - Questions are shuffled too, unless one refers to another. Then they all stay in order, and any
   numbers that were typed have to run 1, 2, 3.

@@ -21,6 +21,7 @@ pub table Fault    | message: Str {
   no_star          | "Star the correct choice."
   all_starred      | "Every choice is starred."
   wrong_star_count | "Star as many choices as the question asks for."
+  several_stars    | "Several choices are starred. Add “Select all that apply” to the question, or the note “// any one counts”."
 }
 
 // `offset` is the start of the line that's at fault.
@@ -98,6 +99,7 @@ pub fn parse(text: Str) -> Draft {
   }
 
   order_notes = typed_lines.filter(line => is_note(text, line, "keep order"))
+  any_one_notes = typed_lines.filter(line => is_note(text, line, "any one counts"))
   var questions = List<Question>(), sources = List<QuestionSource>()
   for block in blocks(typed_lines) {
     var source = read_block(text, block)
@@ -108,6 +110,7 @@ pub fn parse(text: Str) -> Draft {
         is_correct: choice.is_starred(),
       }),
       keeps_order: order_notes.any(note => is_beside(note, source.span)),
+      any_one_counts: any_one_notes.any(note => is_beside(note, source.span)),
     }
 
     source.check(question)
@@ -123,6 +126,10 @@ pub fn parse(text: Str) -> Draft {
 
 // A paper numbers its questions afresh, which is harmless unless one of them refers to another.
 fn check_numbers(whole_test: Exam, edit sources: [QuestionSource]) {
+  claim every index, source in sources {
+    source.problems.size >= (old sources)[index].problems.size
+  }
+
   for index, source in sources {
     if source.number is some(number) and number != index + 1 {
       if whole_test.has_cross_references() {
@@ -223,6 +230,8 @@ fn QuestionSource.continue_choice(edit self, text: Str, line: Line) {
 }
 
 fn QuestionSource.check(edit self, question: Question) {
+  claim if @problems.is_empty() and question.has_alternatives() { question.any_one_counts }
+
   if whole_question_fault(question) is some(fault) {
     @problems.insert(0, Problem { fault, offset: @span.start })
   }
@@ -258,6 +267,8 @@ fn whole_question_fault(question: Question) -> Fault? {
   match instruction.in_stem(question.stem) {
     :pick_all_that_apply => none
     :pick_exactly(count) if question.correct_count() != count => :wrong_star_count
-    else => if question.correct_count() == question.choices.size { :all_starred } else { none }
+    _ if question.correct_count() == question.choices.size => :all_starred
+    _ if question.has_alternatives() and not question.any_one_counts => :several_stars
+    else => none
   }
 }

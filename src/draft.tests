@@ -58,8 +58,10 @@ test "each problem is reported at its line" {
 }
 
 test "a star in the middle of a choice is refused, unless it multiplies" {
-  line = each("B. Heat*.", "B. Heat* (mostly)", "B. Heat (*)", "B. Do *not*")
+  line = each("B. Heat*.", "B. Heat* (mostly)", "B. Heat (*)")
   expect faults("Why?\n*A. x\n{line}\nC. y") == [(:inner_star, line)]
+  expect faults("Why?\n*A. x\nB. Do *not*\nC. y")
+    == [(:several_stars, "Why?"), (:inner_star, "B. Do *not*")]
   expect faults("Why?\n*A. C * Q\nB. C*L") == []
 }
 
@@ -70,8 +72,15 @@ test "the questions' numbers matter only if one refers to another" {
 
 test "the stars have to match what the question asks for" {
   expect faults("Choose two.\n*x\ny\nz") == [(:wrong_star_count, "Choose two.")]
-  expect faults(each("Choose two.\n*x\n*y\nz", "Select all that apply.\n*x\n*y", "Why?\n*x\n*y\nz"))
-    == []
+  expect faults(each("Choose two.\n*x\n*y\nz", "Select all that apply.\n*x\n*y")) == []
+  expect faults("Why?\n*x\n*y\nz") == [(:several_stars, "Why?")]
+  expect faults("Why?\n*x\n*y\nz\n// any one counts") == []
+}
+
+test "a note that any one counts excuses no other mistake with the stars" {
+  expect faults("Why?\n*x\n*y\n// any one counts") == [(:all_starred, "Why?")]
+  expect faults("Why?\nx\ny\n// any one counts") == [(:no_star, "Why?")]
+  expect faults("Pick 2.\n*x\ny\nz\n// any one counts") == [(:wrong_star_count, "Pick 2.")]
 }
 
 test "a question has room for 26 choices" {

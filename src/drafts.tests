@@ -31,23 +31,32 @@ pub table Star  | before: Str | inside: Str | after: Str {
   at_end        | ""          | ""          | " *"
 }
 
-pub data Typed { stem: Stem, choices: List<(Answer, Star)> }
+pub table Note  | above: Str            | below: Str {
+  absent        | ""                    | ""
+  any_one_above | "// ANY ONE COUNTS\n" | ""
+  any_one_below | ""                    | "// any one counts\n"
+  keep_order    | ""                    | "// keep order\n"
+  remark        | "// Always the Halligan bar. Choose two?\n" | ""
+}
+
+pub data Typed { stem: Stem, choices: List<(Answer, Star)>, note: Note }
 
 pub fn text_of(questions: [Typed]) -> Text {
   var text = ""
   for index, question in questions {
-    text.add("{index + 1}. {question.stem.text}\n")
+    text.add("{question.note.above}{index + 1}. {question.stem.text}\n")
     for position, (answer, star) in question.choices.first_items(6) {
       text.add("{star.before}{Char(u8('A' + position))}. {star.inside}{answer.text}{star.after}\n")
     }
 
-    text.add("\n")
+    text.add("{question.note.below}\n")
   }
 
   text
 }
 
-// Makes a question fit to print: its choices differ, and some but not all of them are starred.
+// Makes a question fit to print: its choices differ, some but not all of them are starred, and if
+// several may be, a note says that any one counts.
 pub fn finished(question: Typed, correct: u8) -> Typed {
   var answers = Set.of(question.choices.first_items(4).map(((answer, _)) => answer))
   answers.extend([Answer.axe, Answer.bar].first_items(if answers.size < 2 { 2 } else { 0 }))
@@ -60,5 +69,5 @@ pub fn finished(question: Typed, correct: u8) -> Typed {
     )
   })
 
-  Typed { stem: question.stem, choices }
+  Typed { stem: question.stem, choices, note: if correct > 200 { :any_one_below } else { :absent } }
 }

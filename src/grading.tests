@@ -17,8 +17,8 @@ test "a clue works or backfires, depending on the star" {
   expect is_close(fooled.score?.expected else 0.0, 1.0 / 17.0) and not fooled.is_giveaway(0)
 }
 
-test "several stars are alternatives, unless the question asks for them all" {
-  expect score_of("Why?\n*Heat\n*Wind\nRain\nFuel").expected == 0.5
+test "several stars are alternatives if a note says so and the question doesn't ask for them all" {
+  expect score_of("Why?\n*Heat\n*Wind\nRain\nFuel\n// any one counts").expected == 0.5
   expect is_close(score_of("Choose two.\n*Heat\n*Wind\nRain\nFuel").expected, 1.0 / 6.0)
   expect is_close(score_of("Select all that apply.\n*Heat\n*Wind\nRain\nFuel").expected, 1.0 / 15.0)
 }
@@ -35,10 +35,11 @@ test "passing takes at least the pass mark" {
   expect is_close(grade(fair, 0).score?.pass_chance else 0.0, 1.0)
 }
 
-test "taking out the typed stars never changes a guess" (questions: List<Typed>) {
+test "taking out the typed stars and notes never changes a guess" (questions: List<Typed>) {
   bare = questions.map(question => Typed {
     ..question,
     choices: question.choices.map(((answer, _)) => (answer, Star.absent)),
+    note: :absent,
   })
 
   with_stars = grade(drafts.text_of(questions), 70).marked.map(each => each.guess)

@@ -21,6 +21,7 @@ test "a paper and its key look like this" {
     *axe
     *saw
     rope
+    // any one counts
     """
   source = draft.parse(text).exam.questions
   questions = [2, 0, 1].map(index => Shuffled.new(index + 1, source[index]))
