@@ -23,6 +23,8 @@
 - Several stars are a problem unless the wording is understood to ask for several, or the question
   has the note `// any one counts`. The note does nothing on a question that has one star or asks
   for several, and doesn't excuse starring every choice.
+- `// keep order` and `// any one counts` belong to the question that they're in or on the line next
+  to. If the two are stacked, one that touches no question goes with the other.
 - A star that clings to a word in the middle of a choice is a problem. One as in "2 * Q" is wording.
 - A question that has a problem is left out of the score, and nothing can be exported until it's
   fixed. The guesser still reads it, so that a missing star tells him nothing.

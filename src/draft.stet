@@ -82,6 +82,10 @@ pub fn Draft.choice_at(self, offset: Size) -> ChoiceSource? {
   source.choices.first_where(choice => choice.span().start <= offset <= choice.span().end)
 }
 
+// The notes that belong to one question.
+const keep_order = "keep order"
+const any_one_counts = "any one counts"
+
 pub fn parse(text: Str) -> Draft {
   // A question that's fit to print accepts one choice or another only if the instructor said so.
   claim every index, question in result.exam.questions {
@@ -98,8 +102,8 @@ pub fn parse(text: Str) -> Draft {
     _ = typed_lines.remove(index)
   }
 
-  order_notes = typed_lines.filter(line => is_note(text, line, "keep order"))
-  any_one_notes = typed_lines.filter(line => is_note(text, line, "any one counts"))
+  order_notes = note_spans(text, typed_lines, keep_order, partner: any_one_counts)
+  any_one_notes = note_spans(text, typed_lines, any_one_counts, partner: keep_order)
   var questions = List<Question>(), sources = List<QuestionSource>()
   for block in blocks(typed_lines) {
     var source = read_block(text, block)
@@ -145,9 +149,28 @@ fn is_note(text: Str, line: Line, words: Str) -> Bool {
   line.label is :note and line.body.of(text).lower_ascii().starts_with(words)
 }
 
+// Returns where the notes with these words are. Only one of two stacked notes can be next to their
+// question, so a note that's next to none takes in its partner's line too.
+fn note_spans(text: Str, typed_lines: [Line], words: Str, partner: Str) -> List<Span> {
+  var spans = List<Span>()
+  for index, line in typed_lines {
+    if not is_note(text, line, words) { continue }
+
+    nearby = typed_lines[max(index - 1, 0)..].first_items(3)
+      .filter(other => is_beside(line.whole, other.whole))
+    if nearby.all(other => other.label is :blank | :note) {
+      spans.push(span_of(nearby.filter(other => other == line or is_note(text, other, partner))))
+    } else {
+      spans.push(line.whole)
+    }
+  }
+
+  spans
+}
+
 // A note goes with the lines that it's among, or on the line next to.
-fn is_beside(note: Line, span: Span) -> Bool {
-  note.whole.start <= span.end + 1 and span.start <= note.whole.end + 1
+fn is_beside(note: Span, span: Span) -> Bool {
+  note.start <= span.end + 1 and span.start <= note.end + 1
 }
 
 fn is_choice_label(label: Label) -> Bool { label is :lettered(_) | :bullet }

@@ -83,6 +83,37 @@ test "a note that any one counts excuses no other mistake with the stars" {
   expect faults("Pick 2.\n*x\ny\nz\n// any one counts") == [(:wrong_star_count, "Pick 2.")]
 }
 
+// Returns whether each question keeps its order, and whether any one of its stars counts.
+fn notes(text: Str) -> List<(Bool, Bool)> {
+  parse(text).exam.questions.map(question => (question.keeps_order, question.any_one_counts))
+}
+
+test "a question may have both notes, in either order" {
+  (first, second) =
+    each(("// keep order", "// any one counts"), ("// Any one counts.", "//KEEP ORDER"))
+  text = each(
+    "{first}\nWhy?\nx\ny\n{second}",
+    "{first}\n{second}\nWhy?\nx\ny",
+    "# Title\n{first}\n{second}\nWhy?\nx\ny",
+    "Why?\n{first}\n{second}\nx\ny",
+    "Why?\nx\ny\n{first}\n{second}",
+  )
+  expect notes(text) == [(true, true)]
+  expect notes("{text}\n\nHow?\nx\ny") == [(true, true), (false, false)]
+}
+
+test "a note doesn't reach past a blank line or a remark" {
+  (note, gap) = (each("// keep order", "// any one counts"), each("", "// Ask the chief."))
+  expect notes(each("{note}\n{gap}\nWhy?\nx\ny", "Why?\nx\ny\n{gap}\n{note}")) == [(false, false)]
+}
+
+test "a note between two questions belongs to each that it touches" {
+  (why, how) = ("1. Why?\nA. x\nB. y", "2. How?\nA. x\nB. y")
+  expect notes("{why}\n// keep order\n{how}") == [(true, false), (true, false)]
+  expect notes("{why}\n// any one counts\n{how}") == [(false, true), (false, true)]
+  expect notes("{why}\n// any one counts\n// keep order\n{how}") == [(false, true), (true, false)]
+}
+
 test "a question has room for 26 choices" {
   var text = "Why?\n*first"
   for number in 2..=26 { text.add("\nchoice {number}") }
