@@ -123,3 +123,74 @@ test "an export that fails says why, and editing goes on" {
   expect main() == 0 and Stdout.out.contains("Not exported")
   expect Fs.files["quiz.txt"] == "Why?\n*Heat\nWindy"
 }
+
+const fuels = "*A. Wood\n*B. Oil\nC. Sand\nD. Water"
+const export_twelve = "\x0512\r"
+
+// Opens a test, presses these keys and quits. Returns each paper that was exported, with its key.
+fn exported(text: Str, keys: Str = export_twelve) -> List<(Text, Text)> {
+  run_as_written()
+  Fs.files["quiz.txt"] = copy text.bytes
+  Stdin.after(1s, keys)
+  Stdin.after(2s, ctrl_q)
+  expect main() == 0
+
+  var pages = List<(Text, Text)>()
+  if not io.exists("papers") { return pages }
+  for name in io.list_names("papers/set-1") {
+    number = name.strip_prefix("paper-") else continue
+    pages.push((io.read_text("papers/set-1/{name}"), io.read_text("papers/set-1/key-{number}")))
+  }
+
+  pages
+}
+
+// Expects twelve papers, each with a key that joins just the letters that these choices have there.
+fn expect_keys(pages: [(Text, Text)], correct: [Str], separator: Str = "") {
+  expect pages.size == 12
+  for (page, key) in pages {
+    letters = page.lines()
+      .filter(line => correct.any(choice => line.ends_with(". {choice}")))
+      .map(line => line.trim().first_bytes(1))
+    expect letters.size == correct.size and key.contains("\n1. {letters.join(separator)}  [")
+    expect not (page + key).lower_ascii().contains("any one")
+  }
+}
+
+test "nothing is written while several stars are unexplained" {
+  expect exported("Which TWO of the following are fuels?\n{fuels}") == []
+}
+
+test "a question that asks for several is keyed with “and”, whatever its note says" {
+  stem = each(
+    "Which TWO of the following are fuels? (Choose two.)",
+    "Which are fuels? Select all that apply.",
+  )
+  expect_keys(
+    exported("{stem}\n{fuels}\n{each("", "// any one counts")}"),
+    ["Wood", "Oil"],
+    " and ",
+  )
+}
+
+test "a question on which any one counts is keyed with “or”" {
+  expect_keys(exported("Which is a fuel?\n{fuels}\n// any one counts"), ["Wood", "Oil"], " or ")
+}
+
+test "any one can count while the choices keep their order" {
+  pages = exported("// ANY ONE COUNTS\nWhich is a fuel?\n{fuels}\n// keep order")
+  expect_keys(pages, ["Wood", "Oil"], " or ")
+  expect pages.all(((_, key)) => key.contains("1. A or B  ["))
+}
+
+const one_fuel = "Which is a fuel?\n*A. Wood\nB. Oil\nC. Sand\nD. Water"
+const down_to_oil = "\x1b[B\x1b[B"
+
+test "a star that's moved leaves one letter in the key" {
+  expect_keys(exported(one_fuel, "{down_to_oil}\x14\x1b[A\x14{export_twelve}"), ["Oil"])
+}
+
+test "a second star that's typed once an export has begun doesn't reach its keys" {
+  keys = each("\x05\x1412\r", "\x0512\x14\r", "\x0512\r\x14")
+  expect_keys(exported(one_fuel, down_to_oil + keys), ["Wood"])
+}

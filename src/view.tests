@@ -159,5 +159,55 @@ test "several stars stop an export if nothing says what they mean" {
     "Identify two fuels.",
     "Which is a fuel?",
   )
-  expect request_after("{stem}\n{two_starred}", "\x05\r") is none
+  text = "{stem}\n{two_starred}"
+  expect request_after(text, "\x05\r") is none
+
+  screen = screen_after(text, "\x05")
+  expect screen.contains("! {stem}") and screen.contains("No score yet")
+  expect screen.words()
+    .list()
+    .join(" ")
+    .contains(
+      "Can't export yet. Several choices are starred. Add “Select all that apply” to the question, or the note “// any one counts”."
+    )
+  for choice in ["Wood", "Oil", "Sand", "Water"] { expect screen.contains("25% {choice}") }
+}
+
+// Returns whether the test has no problem, and both the expected score and luck are this
+// percentage.
+fn scores(text: Str, percent: Int) -> Bool {
+  line = Text(screen_after(text, "").lines()[1])
+  line.contains("Expected score {percent}%")
+    and line.contains("Luck {percent}%")
+    and not line.contains("problem")
+}
+
+const one_starred = "*A. Wood\nB. Oil\nC. Sand\nD. Water"
+const any_one = "Which is a fuel?\n{two_starred}\n// any one counts"
+
+test "the note changes the score only where several stars answer a question that asks for one" {
+  note = each("", "\n// any one counts")
+  expect scores("Which TWO of the following are fuels? (Choose two.)\n{two_starred}{note}", 17)
+  expect scores("Which are fuels? Select all that apply.\n{two_starred}{note}", 7)
+  expect scores("Which is a fuel?\n{one_starred}{note}", 25)
+  expect scores(any_one, 50) and screen_after(any_one, "").contains("Any one starred choice counts")
+}
+
+expect screen_after(
+  "Which is a fuel?\n*A. Wood\n*B. Oil\n*C. Sand\n*D. Water\n// any one counts",
+  "",
+).contains("! Every choice is starred.")
+
+test "a second star is a problem until the first is taken away" {
+  (text, star_oil) = ("Which is a fuel?\n{one_starred}", "\x1b[B\x1b[B\x14")
+  expect screen_after(text, star_oil).contains("! Several choices are starred.")
+  expect screen_after(text, "{star_oil}\x1b[A\x14").contains("Expected score 25%")
+}
+
+test "one question's note doesn't excuse the next question's stars" {
+  text = "{any_one}\n\nWhich one cuts?\n*A. Axe\n*B. Saw\nC. Rope\nD. Hose"
+  screen = screen_after(text, "")
+  expect screen.contains("Expected score 50%") and screen.contains("1 problem")
+  expect screen.contains("50% Which is a fuel?") and screen.contains("! Which one cuts?")
+  expect request_after(text, "\x05\r") is none and question_after(text, "\x05") == 1
 }
