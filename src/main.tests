@@ -194,3 +194,11 @@ test "a second star that's typed once an export has begun doesn't reach its keys
   keys = each("\x05\x1412\r", "\x0512\x14\r", "\x0512\r\x14")
   expect_keys(exported(one_fuel, down_to_oil + keys), ["Wood"])
 }
+
+test "a question about a two-person carry or a 3-inch hose has one letter in its key" {
+  (text, correct) = each(
+    ("Select the two-person carry.\n*A. Seat\nB. Drag\nC. Cradle", "Seat"),
+    ("Select the 3-inch hose's main use.\n*A. Supply\nB. Booster\nC. Attack", "Supply"),
+  )
+  expect_keys(exported(text), [correct])
+}

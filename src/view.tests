@@ -211,3 +211,14 @@ test "one question's note doesn't excuse the next question's stars" {
   expect screen.contains("50% Which is a fuel?") and screen.contains("! Which one cuts?")
   expect request_after(text, "\x05\r") is none and question_after(text, "\x05") == 1
 }
+
+test "a number in a hyphenated word doesn't ask for that many choices" {
+  text = each(
+    "Select the two-person carry.\n*A. Seat\nB. Drag\nC. Cradle",
+    "Select the 3-inch hose's main use.\n*A. Supply\nB. Booster\nC. Attack",
+  )
+  expect request_after(text, "\x05\r") == :write_papers(2) and scores(text, 33)
+}
+
+expect screen_after("Select the two fuels.\n{one_starred}", "\x05")
+  .contains("Can't export yet. Star as many choices as the question asks for.")
