@@ -25,6 +25,8 @@
   for several, and doesn't excuse starring every choice.
 - `// keep order` and `// any one counts` belong to the question that they're in or on the line next
   to. If the two are stacked, one that touches no question goes with the other.
+- A number that a hyphen joins to the next word isn't a count of choices, even if it has a fraction
+  as in "2 1/2-inch", or the line breaks after the hyphen. Nor is the "all" of "all-purpose".
 - A star that clings to a word in the middle of a choice is a problem. One as in "2 * Q" is wording.
 - A question that has a problem is left out of the score, and nothing can be exported until it's
   fixed. The guesser still reads it, so that a missing star tells him nothing.

@@ -1,5 +1,6 @@
 // How many choices a question asks for. Its wording decides, since a student can't count the stars.
-import ./words
+import unicode
+import ./words { Word }
 
 pub type Count = Int where 2 <= it <= 5
 pub type Instruction = pick_one | pick_exactly(Count) | pick_all_that_apply
@@ -17,15 +18,28 @@ pub fn in_stem(stem: Str) -> Instruction {
     // It has to be an order, unlike "When you select two hoses, …".
     starts_sentence = index == 0 or stem[list[index - 1].span.end..word.span.start] != " "
     rest = list[index + 1..].first_items(2).filter(next => next.lower != "the")
-    if not starts_sentence { continue }
-    if rest.first() is some(next) and count_of(next.lower) is some(count) {
-      return :pick_exactly(count)
-    }
-
-    if rest.first()?.lower == "all" { return :pick_all_that_apply }
+    amount = rest.first() else continue
+    if not starts_sentence or is_hyphenated(stem, amount) { continue }
+    if count_of(amount.lower) is some(count) { return :pick_exactly(count) }
+    if amount.lower == "all" { return :pick_all_that_apply }
   }
 
   :pick_one
+}
+
+// "two-person", "2 1/2-inch" and "all-purpose" say what to pick, and not how many.
+fn is_hyphenated(stem: Str, word: Word) -> Bool {
+  rest = stem[word.span.end..]
+  after = if word.lower.to_int() is none { rest } else { without_fraction(rest) }
+  (hyphen, next) = unicode.split_prefix_where(after, char => not words.is_word_char(char))
+  hyphen.trim_suffix("\n") is "-" | "\u{2010}" | "\u{2011}" and not next.is_empty()
+}
+
+// Given what follows the first digit of "2 1/2", "2½" or "3/4", skips the rest of that number.
+fn without_fraction(text: Str) -> Str {
+  (fraction, rest) =
+    unicode.split_prefix_where(text.trim_prefix(" "), char => char is '0'..='9' | '/' | '¼'..='¾')
+  if fraction.has('/') or fraction is "¼" | "½" | "¾" { rest } else { text }
 }
 
 table count_of(word: Str) -> Count? {

@@ -34,8 +34,12 @@ test "a hyphenated word says what to pick, and never how many" (
 ) {
   thing = "{measure.text}{each("-", "\u{2010}", "\u{2011}", "-\n")}{each("inch", "Way")} line"
   expect in_stem("{order.text} {thing}.") == :pick_one
-  expect in_stem("{order.text} {amount.text} {thing}s.") == amount.asks
   expect in_stem("{order.text} {thing}s. {order.text} {amount.text}.") == amount.asks
+
+  // "5 3/4-inch" is a single number, as "2 1/2-inch" is.
+  is_one_number = amount is :four | :five and measure is :fraction
+  expect in_stem("{order.text} {amount.text} {thing}s.")
+    == if is_one_number { :pick_one } else { amount.asks }
 }
 
 test "a count is still a count before a dash" (order: Order, amount: Amount) {
@@ -43,4 +47,6 @@ test "a count is still a count before a dash" (order: Order, amount: Amount) {
   expect in_stem("{order.text} {amount.text}{rest}") == amount.asks
 }
 
+expect in_stem("Circle 5 3/4-inch lines.") == :pick_one
+expect in_stem("Circle five 3/4-inch lines.") == :pick_exactly(5)
 expect in_stem("Select all-that-apply.") == :pick_all_that_apply

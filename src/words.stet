@@ -33,7 +33,7 @@ pub fn split(text: Str) -> List<Word> {
   found
 }
 
-fn is_word_char(char: Char) -> Bool {
+pub fn is_word_char(char: Char) -> Bool {
   unicode.is_letter(char) or char.is_digit() or char is '\u{300}'..='\u{36f}'  // Those are accents.
 }
 
