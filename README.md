@@ -49,21 +49,47 @@ The margin shows his chance on each question, `!` on a line that has to be fixed
 and `pin` on a choice that shuffling leaves in place. If it misses a choice that refers to another,
 put `// keep order` under that question. `// keep question order` stops the questions from moving.
 
+## Several stars
+If a question asks for several choices, a student needs exactly the starred ones, and the key says
+"A and B". These wordings are understood, in upper or lower case, and no others are:
+
+- "all that apply", anywhere in the question.
+- "Choose", "Select", "Pick", "Mark" or "Circle", with or without "the", and then "all", "two",
+  "three", "four", "five", "2", "3", "4" or "5". The verb has to begin the question or a line, or
+  come after punctuation or more than one space. A hyphenated word such as "two-person", "3-inch" or
+  "all-purpose" isn't a count.
+
+So "Which TWO are fuels?", "Please choose two" and "Check all correct answers" aren't understood.
+If such a question, or any other, has more than one star, it's marked `!`, is left out of the score
+and stops an export. Add a wording from the list, such as "(Choose two.)". Or, if one starred choice
+is enough, put `// any one counts` on the line above or below the question, and the key will say
+"A or B". A question may have both that note and `// keep order`.
+
+    Which is a fuel?
+    *A. Wood
+    *B. Oil
+    C. Sand
+    // any one counts
+
 ## What's proved
 These are about the questions once they've been read from your text.
 
-- He guesses the same on any two tests with the same wording, wherever the stars are.
+- He guesses the same on any two tests with the same wording, whatever their stars and notes.
 - If he leans toward one choice more than another, one of the two has a clue that says so, and that
   clue marks a part of it. That a clue's marks aren't empty is checked on every call.
 - A shuffled paper has every question once. Each question has each of its choices once, with its
   own words and star, and its key is exactly the starred positions.
 - A choice that's found to refer to others keeps its letter, and so does each choice that it names.
   No choice moves past "All of the above". Finding those references is only tested.
+- A question that has several stars, and isn't found to ask for several, has a problem unless it's
+  found to have `// any one counts`. Finding that wording and that note is only tested, and so is
+  that a problem stops an export.
 
 ## What's only tested
-- Reading the text, including that a typed star doesn't end up in the wording that he sees.
+- Reading the text, including that a typed star or note doesn't end up in the wording that he sees.
 - Finding each clue and highlighting the right words, and turning his leanings into percentages.
-- The printed papers and keys, which a test reads back and compares with what was typed.
+- The printed papers and keys, which a test reads back and compares with what was typed. That
+  includes whether a key says "and" or "or".
 - That correct letters are as even as the pins allow, against a search of every arrangement.
 - Editing, saving and exporting, including signals, a full disk, a power cut during an export, and
   another program changing the file.

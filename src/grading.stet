@@ -24,7 +24,7 @@ pub data Report { draft: Draft, marked: List<Marked>, score: Score? }
 
 fn guesses_at(test_paper: Exam) -> List<Guess> { guesser.take_test(test_paper.wordings()) }
 
-// He guesses the same on any two tests that read the same, wherever their stars are.
+// He guesses the same on any two tests that read the same, whatever their stars and notes.
 pub proof fn stars_are_never_seen(a: Exam, b: Exam) {
   require a.questions.size == b.questions.size
   require every index, question in a.questions {

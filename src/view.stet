@@ -14,6 +14,7 @@ const help = """
   Type a question, then a choice on each line, with * on the correct one.
   Letters are optional. Indent a line to continue a lettered choice. Leave a
   blank line between questions. Begin with "# Title", and use // for notes.
+  For several stars, ask "Select all that apply" or note "// any one counts".
 
   Highlighted words helped him. Underlined words didn't.
   A choice marked "pin" isn't shuffled. "// keep order" pins a whole question.

@@ -106,7 +106,13 @@ test "above the first question, the panel lists his easiest ones" {
   expect screen.contains("94% question 2") and screen.contains("1 problem")
 }
 
-expect screen_after("", "\x1bOP").contains("undo, redo")
+test "the help has the notes and the keys, and fits a small terminal" {
+  var state = App.new("quiz.txt", "")
+  screen = frame_after(edit state, "\x1bOP", (80, 24)).text()
+  for words in ["// any one counts", "undo, redo", "save and quit", "close"] {
+    expect screen.contains(words)
+  }
+}
 
 test "any keys can be pressed on a screen of any size" (
   questions: List<Typed>,
