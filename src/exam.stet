@@ -27,6 +27,8 @@ pub fn Question.correct_count(self) -> Int { @choices.count(choice => choice.is_
 // Returns whether several choices are starred though a student is asked for one, so that a key
 // would have to accept any of them.
 pub fn Question.has_alternatives(self) -> Bool {
+  claim result == (@key().size > 1 and instruction.in_stem(@stem) is :pick_one)
+
   @correct_count() > 1 and instruction.in_stem(@stem) is :pick_one
 }
 
