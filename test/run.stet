@@ -75,4 +75,12 @@ fn main() {
   edit_quiz([("\x1b[Z", "Question 5000 of 5000"), ("\x051\r", "papers/set-2")])
   key = io.read_text("papers/set-2/key-1.txt")
   if not key.ends_with("A 1250, B 1250, C 1250, D 1250\n") { panic("the letters aren't even") }
+
+  notes = "\n// keep order\n// any one counts\n\n"
+  io.save("quiz.txt", question_bank(5000).replace("\nB.", "\n*B.").replace("\n\n", notes))
+  edit_quiz([("\x051\r", "papers/set-3")])
+  alternatives = io.read_text("papers/set-3/key-1.txt")
+  if alternatives.count("A or B") != 4000 or alternatives.count("B or D") != 1000 {
+    panic("some question lost a note")
+  }
 }
