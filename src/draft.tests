@@ -1,3 +1,5 @@
+import ./drafts { Typed }
+
 // Writes each question on one line, as "stem | choice | *correct choice".
 fn outline(text: Str) -> List<Text> {
   parse(text).exam.questions.map(question => {
@@ -22,6 +24,15 @@ test "the usual layouts all give the same questions" {
   )
   expect outline(text) == ["Why? | Heat | *Smoke", "How? | *Axe | Saw"]
   expect faults(text) == []
+}
+
+test "in any layout, each question has the wording and the stars that were typed" (
+  questions: List<Typed>,
+) {
+  exam = parse(each("", "# Title\n") + drafts.text_of(questions)).exam
+  expect exam.wordings() == questions.map(question => question.wording())
+  expect exam.questions.map(question => question.choices.map(choice => choice.is_correct))
+    == questions.map(question => question.stars())
 }
 
 test "a heading at the top is the title" {

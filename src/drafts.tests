@@ -1,4 +1,6 @@
-// Builds tests from a few phrases, so that generated ones are full of clues and references.
+// Builds tests from a few phrases, so that generated ones are full of clues and references, and
+// types them in each of the ways that an instructor may.
+import ./wording { Wording }
 
 pub table Stem | text: Str {
   plain        | "What comes first?"
@@ -24,50 +26,164 @@ pub table Answer | text: Str {
   previous       | "Same as the previous answer"
 }
 
-pub table Star  | before: Str | inside: Str | after: Str {
-  absent        | ""          | ""          | ""
-  before_letter | "*"         | ""          | ""
-  after_letter  | ""          | "* "        | ""
-  at_end        | ""          | ""          | " *"
+// `in_margin` goes before a line's indent, and `before` goes after it.
+pub table Star  | in_margin: Str | before: Str | inside: Str | after_first_line: Str | after: Str {
+  absent        | ""             | ""          | ""          | ""                    | ""
+  before_letter | ""             | "*"         | ""          | ""                    | ""
+  margin        | "* "           | ""          | ""          | ""                    | ""
+  after_letter  | ""             | ""          | "* "        | ""                    | ""
+  first_line    | ""             | ""          | ""          | "*"                   | ""
+  at_end        | ""             | ""          | ""          | ""                    | " *"
+  bold          | ""             | ""          | "**"        | ""                    | "**"
 }
 
-pub table Note  | above: Str            | below: Str {
-  absent        | ""                    | ""
-  any_one_above | "// ANY ONE COUNTS\n" | ""
-  any_one_below | ""                    | "// any one counts\n"
-  keep_order    | ""                    | "// keep order\n"
-  remark        | "// Always the Halligan bar. Choose two?\n" | ""
+pub table Layout | indent: Str {
+  lettered       | ""
+  indented       | "  "
+  bracketed      | "\t"
+  dashed         | ""
+  bulleted       | " "
+  unlettered     | ""
 }
 
-pub data Typed { stem: Stem, choices: List<(Answer, Star)>, note: Note }
+fn Layout.label(self, position: Int) -> Text {
+  letter = Char(u8('A' + position))
+  match self {
+    :lettered => "{letter}. "
+    :indented => "{letter.lower_ascii()}) "
+    :bracketed => "({letter})"
+    :dashed => "- "
+    :bulleted => "•\t"
+    :unlettered => ""
+  }
+}
 
-pub fn text_of(questions: [Typed]) -> Text {
-  var text = ""
-  for index, question in questions {
-    text.add("{question.note.above}{index + 1}. {question.stem.text}\n")
-    for position, (answer, star) in question.choices.first_items(6) {
-      text.add("{star.before}{Char(u8('A' + position))}. {star.inside}{answer.text}{star.after}\n")
-    }
+pub table Note     | text: Str {
+  any_one          | "// any one counts"
+  keep_order       | "// keep order"
+  shouted_any_one  | "  //ANY ONE COUNTS."
+  remark           | "// Always the Halligan bar. Choose two?"
+  remark_with_star | "   // *B. axe *"
+}
 
-    text.add("{question.note.below}\n")
+// A note that's `apart` is above its question, with a blank line after it.
+pub type Place = above | below | inside(u8) | apart
+
+// `tight` leaves out the blank line above the question, and `loose` puts one above each choice, if
+// the layout allows it.
+pub type Spacing = usual | tight | loose
+
+// A choice that `is_continued` goes on to a second line, if the layout allows it.
+pub data TypedChoice { answer: Answer, star: Star, is_continued: Bool }
+
+pub data Typed {
+  stem: Stem,
+  choices: List<TypedChoice>,
+  notes: List<(Note, Place)>,
+  layout: Layout,
+  spacing: Spacing,
+  has_number: Bool,
+}
+
+const most_choices = 6
+
+fn Typed.has_labels(self) -> Bool { @layout is not :unlettered and not @choices.is_empty() }
+
+// Returns what a student should see. Without labels, only the first line is the question.
+pub fn Typed.wording(self) -> Wording {
+  choices = @choices.first_items(most_choices).map(choice => Text(choice.answer.text))
+  if not @has_labels() and @stem.text.cut('\n') is (first, some(second)) {
+    return Wording { stem: first, choices: [Text(second)] + choices }
   }
 
-  text
+  Wording { stem: @stem.text, choices }
+}
+
+// Returns whether each choice of that wording is starred.
+pub fn Typed.stars(self) -> List<Bool> {
+  typed = @choices.first_items(most_choices).map(choice => choice.star is not :absent)
+  List.filled(@wording().choices.size - typed.size, false) + typed
+}
+
+// What a line was typed as. A question is given by its position.
+pub type Role = question(Size) | note(Note) | blank
+
+pub data Row { text: Text, role: Role }
+
+fn blank_row() -> Row { Row { text: "", role: :blank } }
+
+fn Typed.choice_lines(self, position: Int) -> List<Text> {
+  TypedChoice { answer, star, is_continued } = @choices[position]
+  start = "{star.in_margin}{@layout.indent}{star.before}{@layout.label(position)}{star.inside}"
+  if is_continued and @has_labels() and answer.text.cut(' ') is (first, some(rest)) {
+    return ["{start}{first}{star.after_first_line}", "{@layout.indent}   {rest}{star.after}"]
+  }
+
+  ["{start}{answer.text}{star.after_first_line}{star.after}"]
+}
+
+fn Typed.rows(self, index: Size) -> List<Row> {
+  number = if @has_number { "{index + 1}. " } else { "" }
+  var rows = "{number}{@stem.text}".lines().map(line => Row { text: line, role: :question(index) })
+  for position in 0..min(@choices.size, most_choices) {
+    if @spacing is :loose and @has_labels() { rows.push(blank_row()) }
+    for line in @choice_lines(position) { rows.push(Row { text: line, role: :question(index) }) }
+  }
+
+  for (note, place) in @notes.first_items(4) {
+    row = Row { text: note.text, role: :note(note) }
+    match place {
+      :above => rows.insert(0, row)
+      :below => rows.push(row)
+      :inside(at) => rows.insert(1 + Int(at) % rows.size, row)
+      :apart => rows = [row, blank_row()] + rows
+    }
+  }
+
+  rows
+}
+
+pub fn rows_of(questions: [Typed]) -> List<Row> {
+  var rows = List<Row>()
+  for index, question in questions {
+    is_tight = question.spacing is :tight and question.has_number
+    if index > 0 and not (is_tight and questions[index - 1].has_labels()) { rows.push(blank_row()) }
+    rows.append(question.rows(index))
+  }
+
+  rows
+}
+
+pub fn text_of(questions: [Typed]) -> Text {
+  rows_of(questions).map(row => "{row.text}\n").join("")
 }
 
 // Makes a question fit to print: its choices differ, some but not all of them are starred, and if
 // several may be, a note says that any one counts.
 pub fn finished(question: Typed, correct: u8) -> Typed {
-  var answers = Set.of(question.choices.first_items(4).map(((answer, _)) => answer))
-  answers.extend([Answer.axe, Answer.bar].first_items(if answers.size < 2 { 2 } else { 0 }))
-  right = correct % answers.size
-  choices = List.filled_by(answers.size, position => {
-    is_also_right = correct > 200 and position == 0 and answers.size > 2
-    (
-      answers.keys()[position],
-      if position == right or is_also_right { Star.before_letter } else { Star.absent },
-    )
-  })
+  var choices = List<TypedChoice>()
+  for choice in question.choices.first_items(4) {
+    if not choices.any(other => other.answer == choice.answer) { choices.push(choice) }
+  }
 
-  Typed { stem: question.stem, choices, note: if correct > 200 { :any_one_below } else { :absent } }
+  for answer in [Answer.axe, Answer.bar] {
+    if choices.size < 2 and not choices.any(other => other.answer == answer) {
+      choices.push(TypedChoice { answer, star: :absent, is_continued: false })
+    }
+  }
+
+  right = correct % choices.size
+  has_second = correct > 200 and choices.size > 2
+  for position, edit choice in choices {
+    if position != right and not (has_second and position == 0) {
+      choice.star = :absent
+    } else if choice.star is :absent {
+      choice.star = :before_letter
+    }
+  }
+
+  var notes = copy question.notes.first_items(3)
+  if correct > 200 { notes.insert(0, (:any_one, :inside(0))) }
+  is_too_long = question.layout is :unlettered and question.stem is :two_lines
+  Typed { ..question, stem: if is_too_long { :plain } else { question.stem }, choices, notes }
 }

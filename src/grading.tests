@@ -1,4 +1,4 @@
-import ./drafts { Star, Typed }
+import ./drafts { Typed, TypedChoice }
 
 fn is_close(a: F64, b: F64) -> Bool { (a - b).abs() < 1e-9 }
 fn score_of(text: Str) -> Score { grade(text, 70).score else panic("nothing was scored") }
@@ -38,8 +38,8 @@ test "passing takes at least the pass mark" {
 test "taking out the typed stars and notes never changes a guess" (questions: List<Typed>) {
   bare = questions.map(question => Typed {
     ..question,
-    choices: question.choices.map(((answer, _)) => (answer, Star.absent)),
-    note: :absent,
+    choices: question.choices.map(choice => TypedChoice { ..choice, star: :absent }),
+    notes: [],
   })
 
   with_stars = grade(drafts.text_of(questions), 70).marked.map(each => each.guess)

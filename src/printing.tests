@@ -112,9 +112,8 @@ test "the printed key marks just the starred choices, and each means what it did
     == List.filled_by(questions.size, index => index + 1)
 
   for index, (letters, number) in entries {
-    written = questions[number - 1].choices
-    texts = written.map(((answer, _)) => Text(answer.text))
-    expected = List.filled_by(texts.size, at => (meaning(texts, at), written[at].1 is not :absent))
+    (texts, stars) = (questions[number - 1].wording().choices, questions[number - 1].stars())
+    expected = List.filled_by(texts.size, at => (meaning(texts, at), stars[at]))
     actual = List.filled_by(
       printed[index].size,
       at => (meaning(printed[index], at), letters.has("ABCD"[at])),

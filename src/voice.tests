@@ -13,17 +13,19 @@ test "every reason names its choice, and quotes words that are on the screen" (
   questions: List<Typed>,
 ) {
   text = drafts.text_of(questions)
+  written = questions.flat_map(question => [question.wording().stem] + question.wording().choices)
   report = grading.grade(text, 70)
   for index, marked in report.marked {
     for found in marked.guess.clues {
       said = reason(report.draft.exam, index, found)
       expect said.trim_prefix("Not ").starts_with("{letter(found.choice)}")
       (_, some(rest)) = said.cut_text("“") else panic("nothing is quoted in {said}")
-      expect text.replace("\n", " ").contains(rest.cut_text("”").0.trim_suffix("…"))
+      quoted = rest.cut_text("”").0.trim_suffix("…")
+      expect written.any(wording => wording.replace("\n", " ").contains(quoted))
 
       for quote in found.quotes(index) {
         spans = report.draft.sources[quote.question].passage(quote.part).source_spans(quote.span)
-        typed = spans.map(span => span.of(text)).join("\n")
+        typed = spans.map(span => span.of(text)).join(if quote.part is :stem { "\n" } else { " " })
         expect not typed.is_blank() and typed == words_of(report.draft.exam, quote)
       }
     }
