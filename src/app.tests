@@ -16,6 +16,7 @@ expect toggled(each("Why?\n*A. Heat", "Why?\n* A. Heat", "Why?\nA.*Heat", "Why?\
   == "Why?\nA. Heat"
 
 expect toggled("Why?\nA. Heat*\n// Hm.\n  rises *") == "Why?\nA. Heat\n// Hm.\n  rises"
+expect toggled("Why?\nA. Heat\n*   rises") == "Why?\nA. Heat\n  rises"
 expect toggled("Why?") == "Why?"
 
 test "toggling a star changes that one choice, and no wording" (

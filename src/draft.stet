@@ -209,7 +209,11 @@ fn read_block(text: Str, block: [Line]) -> QuestionSource {
 
   for index, line in block[..stem_size] {
     has_number = index == 0 and line.label is :number(_)
-    source.stem.add(text, if has_number { line.body } else { line.content }, "\n")
+    pieces: List<Span> = if has_number { [line.body] } else { line.content_without_star(text) }
+    for at, piece in pieces {
+      source.stem.add(text, piece, if at == 0 { "\n" } else { " " })
+    }
+
     if line.is_starred() { source.report(:stray_star, line) }
   }
 

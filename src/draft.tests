@@ -45,9 +45,21 @@ test "a stem may have several lines, and a list of its own" {
   expect outline(text) == ["Which burn?\nI. Wood\nII. Stone | *I only | II only"]
 }
 
+test "a star in a stem's own list is a problem, and isn't part of the wording" {
+  line = each("- *Wood", "-* Wood", "*- Wood", "- Wood *")
+  text = "Which burn?\n{line}\n*A. x\nB. y"
+  expect outline(text) == ["Which burn?\n- Wood | *x | y"] and faults(text) == [(:stray_star, line)]
+}
+
 test "an indented line continues a choice, whichever line has the star" {
   text = each("Why?\nA. Heat *\n   and smoke\nB. No", "Why?\nA. Heat\n   and smoke*\nB. No")
   expect outline(text) == ["Why? | *Heat and smoke | No"] and faults(text) == []
+}
+
+test "a star ahead of a continued line is a problem, and leaves the line in its choice" {
+  line = each("*   and smoke", "*\tand smoke", "   *and smoke")
+  text = "Why?\nA. Heat\n{line}\nB. No"
+  expect outline(text) == ["Why? | *Heat and smoke | No"] and faults(text) == [(:stray_line, line)]
 }
 
 test "a line that gives the answer doesn't become part of a choice" {

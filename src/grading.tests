@@ -1,4 +1,4 @@
-import ./drafts { Typed, TypedChoice }
+import ./drafts { Answer, Note, Star, Typed, TypedChoice }
 
 fn is_close(a: F64, b: F64) -> Bool { (a - b).abs() < 1e-9 }
 fn score_of(text: Str) -> Score { grade(text, 70).score else panic("nothing was scored") }
@@ -44,6 +44,36 @@ test "taking out the typed stars and notes never changes a guess" (questions: Li
 
   with_stars = grade(drafts.text_of(questions), 70).marked.map(each => each.guess)
   expect with_stars == grade(drafts.text_of(bare), 70).marked.map(each => each.guess)
+}
+
+// How a line begins, in a test that's half written and may have its lines in any order.
+table Opening | indent: Str | label: Str {
+  plain       | ""          | ""
+  indented    | "   "       | ""
+  tabbed      | "\t"        | ""
+  number      | ""          | "1. "
+  first       | ""          | "A. "
+  second      | "  "        | "b) "
+  dash        | ""          | "- "
+}
+
+data Scribble { opening: Opening, words: Answer, star: Star, note: Note?, is_after_blank: Bool }
+
+test "a star or a note on any line of a half-written test leaves his guesses alone" (
+  scribbles: List<Scribble>,
+) {
+  var marked = "", bare = ""
+  for Scribble { opening, words, star, note, is_after_blank } in scribbles {
+    gap = if is_after_blank { "\n" } else { "" }
+    bare.add("{gap}{opening.indent}{opening.label}{words.text}\n")
+    marked.add("{gap}{star.in_margin}{opening.indent}{star.before}{opening.label}{star.inside}")
+    marked.add("{words.text}{star.after_first_line}{star.after}\n")
+    if note is some(below) { marked.add("{below.text}\n") }
+  }
+
+  (with_stars, without) = (grade(marked, 70), grade(bare, 70))
+  expect with_stars.draft.exam.wordings() == without.draft.exam.wordings()
+  expect with_stars.marked.map(each => each.guess) == without.marked.map(each => each.guess)
 }
 
 test "a clue is said to have worked just when he'd do worse without it" (

@@ -24,9 +24,15 @@ pub data Line {
 
 pub fn Line.is_starred(self) -> Bool { @has_leading_star or @has_trailing_star }
 
+// Returns the label and the words, in two pieces if a star comes between them.
+pub fn Line.content_without_star(self, source: Str) -> List<Span> {
+  label = Span { start: @content.start, end: @body.start }
+  if label.of(source).has('*') { [without_padding(source, label), @body] } else { [@content] }
+}
+
 // Returns the line as it would be with no star.
 pub fn Line.unstarred(self, source: Str) -> Text {
-  indent = source[@whole.start..@content.start].cut('*').0
+  indent = past_margin_star(source[@whole.start..@content.start]).cut('*').0
   label = source[@content.start..@body.start].replace("*", " ")
   "{indent}{label.trim()}{if label.is_empty() { "" } else { " " }}{@body.of(source)}"
 }
@@ -45,15 +51,22 @@ fn read_line(source: Str, whole: Span) -> Line {
   content = without_padding(source, whole)
   (label, label_size) = read_label(content.of(source))
   body = without_padding(source, Span { start: content.start + label_size, end: content.end })
+  indented = past_margin_star(whole.of(source))
   Line {
     whole,
     content,
     body,
     label: if whole.of(source).chars.all(char => char.is_space()) { :blank } else { label },
-    is_indented: whole.of(source).starts_with(" ") or whole.of(source).starts_with("\t"),
+    is_indented: indented.starts_with(" ") or indented.starts_with("\t"),
     has_leading_star: source[whole.start..body.start].has('*'),
     has_trailing_star: source[body.end..whole.end].has('*'),
   }
+}
+
+// A star that's typed ahead of an indent mustn't hide it, or it would change what the guesser
+// reads. One space goes with the star, as in "* Axe".
+fn past_margin_star(line: Str) -> Str {
+  if line.starts_with("*") { line.trim_start_chars("*").trim_prefix(" ") } else { line }
 }
 
 fn is_padding(char: Char) -> Bool { char == '*' or char.is_space() }
