@@ -9,6 +9,8 @@ pub table Stem | text: Str {
   leaky        | "Who carries the Halligan bar?"
   two_lines    | "Smoke is banking down.\nWhat about the door?"
   several      | "Which tools cut? Select all that apply."
+  choose_two   | "Which tools pry? (Choose two.)"
+  names_choice | "Unlike option B, which is safe once the smoke has banked down to the floor of the hall?"
 }
 
 pub table Answer | text: Str {
@@ -16,6 +18,7 @@ pub table Answer | text: Str {
   bar            | "Halligan bar"
   door           | "Always shut the door"
   ladder         | "Usually a roof ladder, footed by a second firefighter"
+  long           | "Wait at the foot of the stairs until the line is charged, and then go up together"
   accented       | "échelle 消防"
   low            | "50 psi"
   middle         | "100 psi"
@@ -166,16 +169,18 @@ pub fn finished(question: Typed, correct: u8) -> Typed {
     if not choices.any(other => other.answer == choice.answer) { choices.push(choice) }
   }
 
-  for answer in [Answer.axe, Answer.bar] {
-    if choices.size < 2 and not choices.any(other => other.answer == answer) {
+  wants_two = question.stem is :choose_two
+  fewest = if wants_two { 3 } else { 2 }
+  for answer in [Answer.axe, Answer.bar, Answer.door] {
+    if choices.size < fewest and not choices.any(other => other.answer == answer) {
       choices.push(TypedChoice { answer, star: :absent, is_continued: false })
     }
   }
 
   right = correct % choices.size
-  has_second = correct > 200 and choices.size > 2
+  has_second = wants_two or (correct > 200 and choices.size > 2)
   for position, edit choice in choices {
-    if position != right and not (has_second and position == 0) {
+    if position != right and not (has_second and position == (right + 2) % choices.size) {
       choice.star = :absent
     } else if choice.star is :absent {
       choice.star = :before_letter

@@ -1,0 +1,94 @@
+// Reads printed papers and keys as a student and a grader would, and compares them with what was
+// typed. Nothing here calls the program's own code.
+import ./drafts { Typed }
+
+data PrintedQuestion { stem: Text, choices: List<Text> = [] }
+
+// `number` is the question's number in the editor.
+data KeyEntry { letters: Text, answers: Text, number: Int }
+
+const alphabet = "ABCDEFGHIJKLMNOPQRSTUVWXYZ"
+
+fn letter_at(position: Int) -> Str { alphabet[position..position + 1] }
+
+fn on_one_line(text: Str) -> Text { text.words().list().join(" ") }
+
+// Returns what follows each label, with the rows under it. A row is labeled if it begins as
+// `label_at` says that the next one should.
+fn labeled(rows: [Str], label_at: fn(Int) -> Text) -> List<List<Str>> {
+  var items = List<List<Str>>()
+  for row in rows {
+    if row.trim_start().strip_prefix(label_at(items.size)) is some(rest) {
+      items.push([rest])
+    } else if not items.is_empty() {
+      items[items.size - 1].push(row)
+    }
+  }
+
+  items
+}
+
+fn questions_on(page: Str) -> List<PrintedQuestion> {
+  labeled(page.lines(), index => "{index + 1}. ").map(rows => {
+    choices = labeled(rows, position => "{letter_at(position)}. ")
+    PrintedQuestion {
+      stem: on_one_line(rows[..rows.size - choices.sum(choice => choice.size)].join(" ")),
+      choices: choices.map(choice => on_one_line(choice.join(" "))),
+    }
+  })
+}
+
+fn entries_on(key: Str) -> List<KeyEntry> {
+  labeled(key.lines(), index => "{index + 1}. ").map(rows => {
+    entry = on_one_line(rows.join(" "))
+    (letters, some(rest)) = entry.cut_text(" [") else panic("no answers in {entry}")
+    (answers, some(ending)) = rest.cut_text("] (question ") else panic("no number in {entry}")
+    KeyEntry { letters, answers, number: ending.cut(' ').0.to_int() else panic("no number") }
+  })
+}
+
+// What a choice says, with each reference replaced by the choices that it points to.
+fn meaning(choices: [Text], position: Int) -> Text {
+  others = match choices[position] {
+    "All of the above" | "None of the above" => choices[..position].sorted()
+    "Both A and C" => [0, 2].filter_map(at => choices.get(at).map(text => Text(text)))
+    "Same as the previous answer" => copy choices[..position].last_items(1)
+    else => []
+  }
+
+  "{choices[position]} {others}"
+}
+
+// Returns the positions on the paper of the choices that were starred.
+fn expect_as_typed(typed: Typed, printed: PrintedQuestion, entry: KeyEntry) -> List<Int> {
+  (texts, stars) = (typed.wording().choices, typed.stars())
+  expect printed.stem == on_one_line(typed.stem.text)
+  expect List.filled_by(printed.choices.size, at => meaning(printed.choices, at)).sorted()
+    == List.filled_by(texts.size, at => meaning(texts, at)).sorted()
+
+  starred = List
+    .filled_by(texts.size, at => Int(at))
+    .filter(at => stars[texts.find(printed.choices[at]) else panic("it's one of those typed")])
+  separator = if typed.stem is :several | :choose_two { " and " } else { " or " }
+  expect entry.letters == starred.map(at => letter_at(at)).join(separator)
+  expect entry.answers == starred.map(at => printed.choices[at]).join(" / ")
+  starred
+}
+
+// Expects each question once, with its own choices, and a key that marks just the starred ones.
+pub fn expect_paper_and_key(questions: [Typed], page: Str, key: Str) {
+  (printed, entries) = (questions_on(page), entries_on(key))
+  expect not page.has('*') and not page.contains("//") and printed.size == questions.size
+  expect entries.map(entry => entry.number).sorted()
+    == List.filled_by(questions.size, index => index + 1)
+
+  var counts = List.filled(printed.map(question => question.choices.size).max() else 0, 0)
+  for index, entry in entries {
+    (typed, shown) = (questions[entry.number - 1], printed[index])
+    for position in expect_as_typed(typed, shown, entry) { counts[position] += 1 }
+    if typed.stem is :names_choice { expect shown.choices == typed.wording().choices }
+  }
+
+  tally = List.filled_by(counts.size, position => "{letter_at(position)} {counts[position]}")
+  expect key.ends_with("\nCorrect letters: {tally.join(", ")}\n")
+}
