@@ -1,5 +1,6 @@
 // Reads the typed text as a test. Any text can be read, since it's usually half written, and what's
 // wrong with it is listed as problems.
+import unicode
 import ./exam { Choice, Exam, Question }
 import ./instruction
 import ./lines { Label, Line }
@@ -263,11 +264,13 @@ fn QuestionSource.check(edit self, question: Question) {
     @problems.insert(0, Problem { fault, offset: @span.start })
   }
 
+  // A paper has one space between words, however many were typed.
+  printed_words = question.choices.map(choice => unicode.words(choice.text))
   for position, choice in question.choices {
     line = @choices[position].lines[0]
     if choice.text.is_empty() {
       @report(:empty_choice, line)
-    } else if question.choices[..position].any(earlier => earlier.text == choice.text) {
+    } else if printed_words[..position].has(printed_words[position]) {
       @report(:repeated_choice, line)
     } else if has_inner_star(choice.text) {
       @report(:inner_star, line)

@@ -80,6 +80,12 @@ test "each problem is reported at its line" {
   expect faults("Why?\n  A. x\n  B. y\n  *z") == [(:stray_line, "  *z")]
 }
 
+test "choices that would look the same on paper are repeats" {
+  line = each("B. Fire  hose", "B. Fire\those", "B. Fire\u{a0}hose", "B. Fire \u{2003}hose")
+  expect faults("Why?\n*A. Fire hose\n{line}") == [(:repeated_choice, line)]
+  expect faults("Why?\n*A. Fire hose\nB. Firehose\nC. fire hose") == []
+}
+
 test "a star in the middle of a choice is refused, unless it multiplies" {
   line = each("B. Heat*.", "B. Heat* (mostly)", "B. Heat (*)")
   expect faults("Why?\n*A. x\n{line}\nC. y") == [(:inner_star, line)]
