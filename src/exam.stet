@@ -19,6 +19,9 @@ pub data Exam { title: Text, questions: List<Question>, keeps_order: Bool = fals
 
 // Returns what a student sees, which leaves out the stars.
 pub fn Question.wording(self) -> Wording {
+  claim result.stem == @stem and result.choices.size == @choices.size
+  claim every position, choice in @choices { result.choices[position] == choice.text }
+
   Wording { stem: @stem, choices: @choices.map(choice => choice.text) }
 }
 

@@ -7,6 +7,11 @@ pub type Hold = free | pinned | divider
 
 // Returns the references in each choice.
 fn references_in(question: Question) -> List<List<Reference>> {
+  claim result.size == question.choices.size
+  claim every position, list in result {
+    list == references.in_choice(question.wording(), position)
+  }
+
   wording = question.wording()
   List.filled_by(question.choices.size, position => references.in_choice(wording, position))
 }
@@ -26,10 +31,32 @@ spec fn protects(held: [Hold], found: [List<Reference>]) -> Bool {
   }
 }
 
+// A choice is held only if it has a reference or one depends on it, and only a choice that speaks
+// of a group is a divider.
+spec fn holds_no_more(held: [Hold], found: [List<Reference>]) -> Bool {
+  held.size == found.size and every position, hold in held {
+    match hold {
+      :free => true
+      :divider => found[position].has(:group)
+      :pinned => found[position].size > 0 or any list in found {
+        any reference in list {
+          reference is :unclear or (reference is :letters(named) and named.has(position))
+        }
+      }
+    }
+  }
+}
+
 pub fn of(question: Question) -> List<Hold> {
   claim result.size == question.choices.size
   claim protects(result, references_in(question))
   claim if question.keeps_order { result.all(hold => hold is not :free) }
+  claim if references.names_a_choice(question.stem) { result.all(hold => hold is not :free) }
+
+  // Nothing is held without a reason, since it would keep the correct letters from being evened.
+  claim if not question.keeps_order and not references.names_a_choice(question.stem) {
+    holds_no_more(result, references_in(question))
+  }
 
   for_references(
     references_in(question),
@@ -40,6 +67,7 @@ pub fn of(question: Question) -> List<Hold> {
 fn for_references(found: [List<Reference>], keeps_order: Bool) -> List<Hold> {
   claim protects(result, found)
   claim if keeps_order { result.all(hold => hold is not :free) }
+  claim if not keeps_order { holds_no_more(result, found) }
   claim if not keeps_order and found.all(list => list.is_empty()) {
     result.all(hold => hold is :free)
   }

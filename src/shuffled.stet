@@ -3,6 +3,7 @@
 import random { Rng }
 import ./exam { Question }
 import ./holds { Hold }
+import ./references
 
 // `number` is the question's number in the editor, and `order` has the original position of the
 // choice that's at each position now.
@@ -35,6 +36,13 @@ pub type Shuffled {
       every position, from in @order { (position < divider) == (from < divider) }
     }
   }
+
+// A question that's asked to keep its order, or whose stem names a choice, is printed as typed.
+pub proof fn named_choices_stay(question: Shuffled) {
+  require question.original.keeps_order or references.names_a_choice(question.original.stem)
+
+  claim question.printed.choices == question.original.choices
+}
 
 pub fn Shuffled.new(number: Int, question: Question) -> Shuffled {
   claim result.original == question
