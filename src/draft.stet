@@ -2,7 +2,7 @@
 // wrong with it is listed as problems.
 import unicode
 import ./exam { Choice, Exam, Question }
-import ./instruction
+import ./instruction { Instruction }
 import ./lines { Label, Line }
 import ./passage { Passage }
 import ./wording { Part, Span, max_choices }
@@ -39,8 +39,31 @@ pub data QuestionSource {
   problems: List<Problem> = [],
 }
 
-pub data Draft { exam: Exam, sources: List<QuestionSource> }
+// Only `parse` makes one, so a question can't be parted from its problems.
+pub type Draft { pub readonly exam: Exam, pub readonly sources: List<QuestionSource> }
   where sources.size == exam.questions.size
+  claim every index, question in @exam.questions {
+    if @sources[index].problems.is_empty() {
+      is_fit_to_print(question, instruction.in_stem(question.stem))
+    }
+  }
+
+// A student can answer the question as it's asked, and its key can tell right from wrong.
+pub spec fn is_fit_to_print(question: Question, asked: Instruction) -> Bool {
+  can_be_keyed(question, asked) and every position, choice in question.choices {
+    choice.text.size > 0
+      and every earlier in 0..position { question.choices[earlier].text != choice.text }
+  }
+}
+
+pub spec fn can_be_keyed(question: Question, asked: Instruction) -> Bool {
+  (stars, choices) = (question.choices.count(choice => choice.is_correct), question.choices.size)
+  question.stem.size > 0 and choices >= 2 and match asked {
+    :pick_one => stars == 1 or (1 < stars < choices and question.any_one_counts)
+    :pick_exactly(count) => stars == count and stars < choices
+    :pick_all_that_apply => stars >= 1
+  }
+}
 
 pub fn ChoiceSource.is_starred(self) -> Bool { @lines.any(line => line.is_starred()) }
 
@@ -259,6 +282,9 @@ fn QuestionSource.continue_choice(edit self, text: Str, line: Line) {
 
 fn QuestionSource.check(edit self, question: Question) {
   claim if @problems.is_empty() and question.has_alternatives() { question.any_one_counts }
+  claim if @problems.is_empty() {
+    is_fit_to_print(question, instruction.in_stem(question.stem))
+  }
 
   if whole_question_fault(question) is some(fault) {
     @problems.insert(0, Problem { fault, offset: @span.start })
@@ -291,6 +317,8 @@ fn has_inner_star(text: Str) -> Bool {
 }
 
 fn whole_question_fault(question: Question) -> Fault? {
+  claim (result is none) == can_be_keyed(question, instruction.in_stem(question.stem))
+
   if question.stem.is_empty() { return :no_stem }
   if question.choices.size < 2 { return :too_few_choices }
   if question.correct_count() == 0 { return :no_star }
