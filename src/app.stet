@@ -1,5 +1,6 @@
 // The editor's state. This module knows nothing about the screen or the disk.
 import extra/tui { Event }
+import ./draft
 import ./exporting { PaperCount }
 import ./grading { Percent, Report, Score }
 import ./text_area { TextArea }
@@ -24,6 +25,7 @@ pub type App {
   pub request: Request? = none,
   pub dialog: Dialog? = none,
 }
+  claim @report.draft == draft.parse(@area.text.value)
 
 pub fn App.new(file_name: Str, text: Str, pass_mark: Percent = grading.usual_pass_mark) -> App {
   report = grading.grade(text, pass_mark)
@@ -46,12 +48,12 @@ pub fn App.click(edit self, column: Int, row: Int) { @area.click(column, row) }
 pub fn App.handle(edit self, event: Event) -> Bool {
   revision = @area.revision
   is_handled = @area.handle(event)
-  if @area.revision != revision { @regrade() }
+  if @area.revision != revision { @report = graded(@area, @pass_mark) }
   is_handled
 }
 
-fn App.regrade(edit self) {
-  @report = Frozen.of(grading.grade(@area.text.value, @pass_mark))
+fn graded(area: TextArea, pass_mark: Percent) -> Frozen<Report> {
+  Frozen.of(grading.grade(area.text.value, pass_mark))
 }
 
 // Returns the question that the cursor is in, or else the nearest one above it.
@@ -100,7 +102,7 @@ pub fn App.toggle_star(edit self) {
   }
 
   @area.replace(choice.span(), choice.with_star_toggled(@area.text.value))
-  @regrade()
+  @report = graded(@area, @pass_mark)
 }
 
 // A question that has a problem could get a wrong key, so nothing is exported until it's fixed.

@@ -96,6 +96,10 @@ pub fn QuestionSource.passage(self, part: Part) -> read Passage {
 
 pub fn Draft.problems(self) -> List<Problem> { @sources.flat_map(source => source.problems) }
 
+pub fn Draft.is_ready(self) -> Bool {
+  not @sources.is_empty() and @sources.all(source => source.problems.is_empty())
+}
+
 // Returns the last question that starts at or before this offset.
 pub fn Draft.question_at(self, offset: Size) -> Size? {
   Size.of(@sources.partition_point(source => source.span.start <= offset) - 1)

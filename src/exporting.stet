@@ -2,20 +2,39 @@
 // may be in students' hands, and its keys can't be made again.
 import io
 import random
+import ./draft { Draft }
 import ./exam { Exam }
+import ./instruction
 import ./paper
 import ./printing { Heading }
 
 pub const max_papers = 999
 pub type PaperCount = Int where 1 <= it <= max_papers
 
+// The test has a problem, or has no questions.
+pub type NotReady {}
+
 // Returns the name of the new folder, which appears only once it's complete.
-pub fn write(source: Exam, count: PaperCount, folder: Path) -> Text {
+pub fn write(source: Draft, count: PaperCount, folder: Path) -> Text {
+  // A test is refused just if it's empty or has a problem, and then nothing is written.
+  spec has_problem = any each in source.sources { each.problems.size > 0 }
+  claim (fails NotReady) == (has_problem or source.exam.questions.size == 0)
+  claim if has_problem { io.make_folders never called and io.save never called }
+
+  // Whatever was counted as a problem, no paper has a question that can't be marked.
+  claim before paper.deal(dealt, _) {
+    dealt == source.exam and every question in dealt.questions {
+      draft.is_fit_to_print(question, instruction.in_stem(question.stem))
+    }
+  }
+
+  if not source.is_ready() { fail NotReady {} }
+
   seed = Random.bytes(8).load_le64(0)
   unfinished: Path = "{folder}/unfinished-{seed.hex(16)}"
   io.make_folders(unfinished)
   {
-    write_papers(source, count, seed, unfinished)
+    write_papers(source.exam, count, seed, unfinished)
     publish(unfinished, folder)
   } catch e {
     io.remove_tree(unfinished) catch _ {}  // The first failure is the one to report.

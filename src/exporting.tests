@@ -1,10 +1,11 @@
 import system { FakeDisk }
 import tasks
-import ./draft
 
 with Fs, Disk, FileInfo, FileControl = FakeDisk.new()
 
-fn sample() -> Exam { draft.parse("Why?\n*w\nx\ny\nz\n\n".repeat(8)).exam }
+const eight_questions = "Why?\n*w\nx\ny\nz\n\n".repeat(8)
+
+fn sample() -> Draft { draft.parse(eight_questions) }
 
 // Returns the form that's printed at the top of a paper or a key.
 fn form_of(path: Path) -> Text {
@@ -29,6 +30,12 @@ test "each paper is different, and a second export leaves the first alone" {
 
   papers = [io.read_text("out/set-1/paper-1.txt"), io.read_text("out/set-1/paper-2.txt")]
   expect papers[0].cut('\n').1 != papers[1].cut('\n').1
+}
+
+test "a test that's empty or has a problem leaves nothing on the disk" {
+  text = each("", "{eight_questions}How?\nx\ny", "How?\n*x\n*y\nz\n\n{eight_questions}")
+  expect write(draft.parse(text), 2, "out") fails NotReady {}
+  expect not io.exists("out")
 }
 
 test "two editors can export at the same time" {

@@ -39,6 +39,8 @@ pub proof fn stars_are_never_seen(a: Exam, b: Exam) {
 }
 
 pub fn grade(text: Str, pass_mark: Percent) -> Report {
+  claim result.draft == draft.parse(text)
+
   parsed = draft.parse(text)
   var marked = List<Marked>()
   for index, attempt in take guesses_at(parsed.exam) {

@@ -9,9 +9,14 @@ import terminal
 import extra/term_ui as ui
 import ./app { App }
 import ./document { ChangedElsewhere, Document }
-import ./exporting { PaperCount }
+import ./draft
+import ./exporting { NotReady, PaperCount }
 import ./grading
 import ./view
+
+// Nothing but the test's own file is written, except by an export, which refuses a test that has a
+// problem.
+claim never uses files except [document.open, document.Document.save, exporting.write]
 
 // Edits a multiple-choice test, while a student who knows nothing tries to pass it.
 data Options {
@@ -54,8 +59,17 @@ fn State.save_changes(edit self, path: Path) {
 }
 
 fn State.write_papers(edit self, count: PaperCount, out: Path) {
-  name = exporting.write(@app.report.draft.exam, count, out) catch e {
-    @app.notice = "Not exported: {e.unquoted()}"
+  // What's exported is the text that's in the editor now.
+  claim before exporting.write(source, _, _) {
+    source == draft.parse((old self).app.area.text.value)
+  }
+
+  name = exporting.write(@app.report.draft, count, out) catch e {
+    @app.notice = match e {
+      NotReady(_) => "Not exported: the test has a problem."
+      io.Error(reason) => "Not exported: {reason.unquoted()}"
+    }
+
     return
   }
 
@@ -79,9 +93,9 @@ fn State.do_disk_work(edit self, path: Path, out: Path) {
 // Takes over the terminal, runs the view until it ends, and then puts the terminal back.
 fn run_on_screen(edit state: State, path: Path, out: Path) {
   (_, received) = terminal.full_screen(time_to_stop, screen => with ScreenIo = screen.io() {
-    ui.run(edit state, (edit draft, edit provider) => with ui.View = edit provider {
-      view.show(edit draft.app)
-      draft.do_disk_work(path, out)
+    ui.run(edit state, (edit current, edit provider) => with ui.View = edit provider {
+      view.show(edit current.app)
+      current.do_disk_work(path, out)
     })
   })
 
