@@ -1,4 +1,4 @@
-import ./drafts { Typed }
+import ./drafts { Answer, Note, Typed, TypedChoice }
 
 // Writes each question on one line, as "stem | choice | *correct choice".
 fn outline(text: Str) -> List<Text> {
@@ -141,6 +141,41 @@ test "a note between two questions belongs to each that it touches" {
   expect notes("{why}\n// keep order\n{how}") == [(true, false), (true, false)]
   expect notes("{why}\n// any one counts\n{how}") == [(false, true), (false, true)]
   expect notes("{why}\n// any one counts\n// keep order\n{how}") == [(false, true), (true, false)]
+}
+
+fn expect_own_notes(questions: [Typed]) {
+  in_order = drafts.with_note(questions, :keep_order)
+  any_one = drafts.with_note(questions, :any_one)
+  expect notes(each("", "# Title\n") + drafts.text_of(questions))
+    == List.filled_by(questions.size, index => (in_order.has(index), any_one.has(index)))
+}
+
+test "in any layout, each question has just its own notes" (questions: List<Typed>) {
+  expect_own_notes(questions)
+}
+
+test "every stack of up to four notes between two questions goes to the right ones" {
+  choices = [Answer.axe, Answer.bar].map(answer => TypedChoice {
+    answer,
+    star: :absent,
+    is_continued: false,
+  })
+
+  second = Typed {
+    stem: :plain,
+    choices,
+    notes: [],
+    layout: :lettered,
+    spacing: each(:tight, :usual),
+    has_number: true,
+  }
+
+  var first = second
+  for _ in 0..each(1..=4) {
+    first.notes.push((each(Note.any_one, :keep_order, :remark), :below))
+  }
+
+  expect_own_notes([first, second])
 }
 
 test "a question has room for 26 choices" {

@@ -61,12 +61,15 @@ fn Layout.label(self, position: Int) -> Text {
   }
 }
 
-pub table Note     | text: Str {
-  any_one          | "// any one counts"
-  keep_order       | "// keep order"
-  shouted_any_one  | "  //ANY ONE COUNTS."
-  remark           | "// Always the Halligan bar. Choose two?"
-  remark_with_star | "   // *B. axe *"
+pub type Meaning = any_one | keep_order
+
+pub table Note     | text: Str                                 | meaning: Meaning? {
+  any_one          | "// any one counts"                       | :any_one
+  keep_order       | "// keep order"                           | :keep_order
+  shouted_any_one  | "  //ANY ONE COUNTS."                     | :any_one
+  remark           | "// Always the Halligan bar. Choose two?" | none
+  remark_with_star | "   // *B. axe *"                         | none
+  doubt            | "// Not sure that any one counts, or whether to keep order." | none
 }
 
 // A note that's `apart` is above its question, with a blank line after it.
@@ -159,6 +162,39 @@ pub fn rows_of(questions: [Typed]) -> List<Row> {
 
 pub fn text_of(questions: [Typed]) -> Text {
   rows_of(questions).map(row => "{row.text}\n").join("")
+}
+
+// Returns the questions that each row is in, or is on the line next to.
+fn touched_by_each(rows: [Row], question_count: Size) -> List<List<Size>> {
+  var touched = List.filled(rows.size, List<Size>())
+  for index in 0..question_count {
+    first = rows.find_where(row => row.role == :question(index)) else panic("it has a stem")
+    last = rows.find_last_where(row => row.role == :question(index)) else panic("it has a stem")
+    for at in max(first - 1, 0)..min(last + 2, rows.size) { touched[at].push(index) }
+  }
+
+  touched
+}
+
+fn Row.meaning(self) -> Meaning? {
+  if @role is :note(note) { note.meaning } else { none }
+}
+
+// Returns the questions that have this note, by the rule in NOTES.md.
+pub fn with_note(questions: [Typed], meaning: Meaning) -> Set<Size> {
+  rows = rows_of(questions)
+  touched = touched_by_each(rows, questions.size)
+  var owners = Set<Size>()
+  for at, row in rows {
+    if row.meaning() != meaning { continue }
+    owners.extend(touched[at])
+    for next in [at - 1, at + 1] {
+      is_stacked = rows.get(next)?.meaning() is some(other) and other != meaning
+      if touched[at].is_empty() and is_stacked { owners.extend(touched[next]) }
+    }
+  }
+
+  owners
 }
 
 // Makes a question fit to print: its choices differ, some but not all of them are starred, and if

@@ -82,11 +82,14 @@ pub fn expect_paper_and_key(questions: [Typed], page: Str, key: Str) {
   expect entries.map(entry => entry.number).sorted()
     == List.filled_by(questions.size, index => index + 1)
 
+  in_order = drafts.with_note(questions, :keep_order)
   var counts = List.filled(printed.map(question => question.choices.size).max() else 0, 0)
   for index, entry in entries {
     (typed, shown) = (questions[entry.number - 1], printed[index])
     for position in expect_as_typed(typed, shown, entry) { counts[position] += 1 }
-    if typed.stem is :names_choice { expect shown.choices == typed.wording().choices }
+    if typed.stem is :names_choice or in_order.has(entry.number - 1) {
+      expect shown.choices == typed.wording().choices
+    }
   }
 
   tally = List.filled_by(counts.size, position => "{letter_at(position)} {counts[position]}")
