@@ -4,6 +4,7 @@ import unicode
 import ./exam { Choice, Exam, Question }
 import ./instruction { Instruction }
 import ./lines { Label, Line }
+import ./notes
 import ./passage { Passage }
 import ./wording { Part, Span, max_choices }
 
@@ -110,9 +111,31 @@ pub fn Draft.choice_at(self, offset: Size) -> ChoiceSource? {
   source.choices.first_where(choice => choice.span().start <= offset <= choice.span().end)
 }
 
-// The notes that belong to one question.
-const keep_order = "keep order"
-const any_one_counts = "any one counts"
+// Each choice comes from lines of wording within the question's span, and is starred if one is.
+spec fn is_read_from(question: Question, source: QuestionSource, typed_lines: [Line]) -> Bool {
+  question.stem == source.stem.text
+    and question.choices.size == source.choices.size
+    and every position, choice in source.choices {
+      question.choices[position].text == choice.passage.text
+        and question.choices[position].is_correct
+          == (any line in choice.lines { line.is_starred() })
+        and every line in choice.lines {
+          typed_lines.has(line)
+            and line.is_wording()
+            and source.span.start <= line.whole.start
+            and line.whole.end <= source.span.end
+        }
+    }
+}
+
+spec fn has_own_notes(questions: [Question], spans: [Span], typed_lines: [Line]) -> Bool {
+  questions.size == spans.size and every index, question in questions {
+    question.any_one_counts
+        == notes.has(typed_lines, spans, spans[index], :any_one_counts, :keep_order)
+      and question.keeps_order
+        == notes.has(typed_lines, spans, spans[index], :keep_order, :any_one_counts)
+  }
+}
 
 pub fn parse(text: Str) -> Draft {
   // A question that's fit to print accepts one choice or another only if the instructor said so.
@@ -122,18 +145,78 @@ pub fn parse(text: Str) -> Draft {
     }
   }
 
-  var typed_lines = lines.split(text), title = ""
-  first = typed_lines.find_where(line => line.label is not :blank | :note)
-  if first is some(index)
-      and typed_lines[index].content.of(text).strip_prefix("# ") is some(heading) {
-    title = heading.trim()
-    _ = typed_lines.remove(index)
+  // Each question has its own stars and its own notes, and nobody else's.
+  claim every index, question in result.exam.questions {
+    is_read_from(question, result.sources[index], lines.split(text))
   }
 
-  order_notes = note_spans(text, typed_lines, keep_order, partner: any_one_counts)
-  any_one_notes = note_spans(text, typed_lines, any_one_counts, partner: keep_order)
+  claim has_own_notes(
+    result.exam.questions,
+    result.sources.map(source => source.span),
+    lines.split(text),
+  )
+
+  claim result.exam.keeps_order
+    == (any line in lines.split(text) { line.label is :note(:keep_question_order) })
+
+  var typed_lines = lines.split(text)
+  title = take_title(text, edit typed_lines)
+  var (questions, sources) = read_questions(text, typed_lines)
+  keeps_order = typed_lines.any(line => line.label is :note(:keep_question_order))
+  whole_test = Exam { title, questions, keeps_order }
+  spec spans = sources.map(source => source.span)
+  check_numbers(whole_test, edit sources)
+  prove spans == sources.map(source => source.span)
+  prove every span in spans {
+    notes.has(typed_lines, spans, span, :any_one_counts, :keep_order)
+      == notes.has(lines.split(text), spans, span, :any_one_counts, :keep_order)
+  }
+
+  prove every span in spans {
+    notes.has(typed_lines, spans, span, :keep_order, :any_one_counts)
+      == notes.has(lines.split(text), spans, span, :keep_order, :any_one_counts)
+  }
+
+  Draft { exam: whole_test, sources }
+}
+
+// If the first line of wording is a heading, removes it and returns its words.
+fn take_title(text: Str, edit typed_lines: List<Line>) -> Text {
+  claim if lines.are_in_order(old typed_lines) { lines.are_in_order(typed_lines) }
+  claim every line in typed_lines { (old typed_lines).has(line) }
+  claim every line in old typed_lines { line.is_wording() or typed_lines.has(line) }
+
+  index = typed_lines.find_where(line => line.is_wording()) else return ""
+  heading = typed_lines[index].content.of(text).strip_prefix("# ") else return ""
+  _ = typed_lines.remove(index)
+  heading.trim()
+}
+
+fn read_questions(text: Str, typed_lines: [Line]) -> (List<Question>, List<QuestionSource>) {
+  proved require lines.are_in_order(typed_lines)
+  claim has_own_notes(result.0, result.1.map(source => source.span), typed_lines)
+  claim every index, question in result.0 { is_read_from(question, result.1[index], typed_lines) }
+  claim every index, question in result.0 {
+    if result.1[index].problems.is_empty() {
+      is_fit_to_print(question, instruction.in_stem(question.stem))
+    }
+  }
+
+  found = blocks(typed_lines)
+  spans = found.map(block => span_of(block))
+  keep_order = notes.find(typed_lines, spans, :keep_order, partner: :any_one_counts)
+  any_one_counts = notes.find(typed_lines, spans, :any_one_counts, partner: :keep_order)
   var questions = List<Question>(), sources = List<QuestionSource>()
-  for block in blocks(typed_lines) {
+  for index, block in found {
+    invariant questions.size == index and sources.size == index
+    invariant every at, question in questions {
+      sources[at].span == spans[at]
+        and question.keeps_order == keep_order[at]
+        and question.any_one_counts == any_one_counts[at]
+    }
+
+    invariant every at, question in questions { is_read_from(question, sources[at], typed_lines) }
+
     var source = read_block(text, block)
     question = Question {
       stem: source.stem.text,
@@ -141,25 +224,35 @@ pub fn parse(text: Str) -> Draft {
         text: choice.passage.text,
         is_correct: choice.is_starred(),
       }),
-      keeps_order: order_notes.any(note => is_beside(note, source.span)),
-      any_one_counts: any_one_notes.any(note => is_beside(note, source.span)),
+      keeps_order: keep_order[index],
+      any_one_counts: any_one_counts[index],
     }
 
+    prove every line in block {
+      typed_lines.has(line)
+        and line.is_wording()
+        and source.span.start <= line.whole.start
+        and line.whole.end <= source.span.end
+    }
+
+    prove is_read_from(question, source, typed_lines)
     source.check(question)
     questions.push(question)
     sources.push(source)
   }
 
-  keeps_order = typed_lines.any(line => is_note(text, line, "keep question order"))
-  whole_test = Exam { title, questions, keeps_order }
-  check_numbers(whole_test, edit sources)
-  Draft { exam: whole_test, sources }
+  prove sources.map(source => source.span) == spans
+  (questions, sources)
 }
 
 // A paper numbers its questions afresh, which is harmless unless one of them refers to another.
 fn check_numbers(whole_test: Exam, edit sources: [QuestionSource]) {
   claim every index, source in sources {
     source.problems.size >= (old sources)[index].problems.size
+  }
+
+  claim every index, source in sources {
+    source == QuestionSource { ..(old sources)[index], problems: source.problems }
   }
 
   for index, source in sources {
@@ -173,42 +266,40 @@ fn check_numbers(whole_test: Exam, edit sources: [QuestionSource]) {
   }
 }
 
-fn is_note(text: Str, line: Line, words: Str) -> Bool {
-  line.label is :note and line.body.of(text).lower_ascii().starts_with(words)
-}
-
-// Returns where the notes with these words are. Only one of two stacked notes can be next to their
-// question, so a note that's next to none takes in its partner's line too.
-fn note_spans(text: Str, typed_lines: [Line], words: Str, partner: Str) -> List<Span> {
-  var spans = List<Span>()
-  for index, line in typed_lines {
-    if not is_note(text, line, words) { continue }
-
-    nearby = typed_lines[max(index - 1, 0)..].first_items(3)
-      .filter(other => is_beside(line.whole, other.whole))
-    if nearby.all(other => other.label is :blank | :note) {
-      spans.push(span_of(nearby.filter(other => other == line or is_note(text, other, partner))))
-    } else {
-      spans.push(line.whole)
-    }
-  }
-
-  spans
-}
-
-// A note goes with the lines that it's among, or on the line next to.
-fn is_beside(note: Span, span: Span) -> Bool {
-  note.start <= span.end + 1 and span.start <= note.end + 1
-}
-
 fn is_choice_label(label: Label) -> Bool { label is :lettered(_) | :bullet }
+
+// The blocks have every line of wording once and in order, and have no note.
+spec fn groups_the_wording(found: [List<Line>], typed_lines: [Line]) -> Bool {
+  (every block in found {
+    block.size > 0
+      and lines.are_in_order(block)
+      and every line in block { line.is_wording() and typed_lines.has(line) }
+  })
+    and (every index, block in found {
+      every earlier in 0..index {
+        every above in found[earlier] {
+          every line in block { above.whole.end < line.whole.start }
+        }
+      }
+    })
+    and every line in typed_lines {
+      if line.is_wording() {
+        any block in found { block.has(line) }
+      }
+    }
+}
 
 // Groups the lines by question. One starts after a blank line, or at a number that follows choices.
 fn blocks(typed_lines: [Line]) -> List<List<Line>> {
+  proved require lines.are_in_order(typed_lines)
+  claim groups_the_wording(result, typed_lines)
+
   var found = List<List<Line>>(), is_after_blank = false, has_choices = false
-  for line in typed_lines {
+  for at, line in typed_lines {
+    invariant groups_the_wording(found, typed_lines[..at])
+
     if line.label is :blank { is_after_blank = true }
-    if line.label is :blank | :note { continue }
+    if not line.is_wording() { continue }
 
     is_choice = is_choice_label(line.label)
     is_next_number = has_choices and line.label is :number(_)
@@ -226,6 +317,11 @@ fn blocks(typed_lines: [Line]) -> List<List<Line>> {
 }
 
 fn read_block(text: Str, block: [Line]) -> QuestionSource {
+  claim result.span == span_of(block)
+  claim every choice in result.choices {
+    every line in choice.lines { block.has(line) }
+  }
+
   var source = QuestionSource { span: span_of(block) }
   if block[0].label is :number(number) { source.number = number }
 

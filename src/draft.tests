@@ -113,7 +113,7 @@ test "a note that any one counts excuses no other mistake with the stars" {
 }
 
 // Returns whether each question keeps its order, and whether any one of its stars counts.
-fn notes(text: Str) -> List<(Bool, Bool)> {
+fn notes_in(text: Str) -> List<(Bool, Bool)> {
   parse(text).exam.questions.map(question => (question.keeps_order, question.any_one_counts))
 }
 
@@ -127,26 +127,28 @@ test "a question may have both notes, in either order" {
     "Why?\n{first}\n{second}\nx\ny",
     "Why?\nx\ny\n{first}\n{second}",
   )
-  expect notes(text) == [(true, true)]
-  expect notes("{text}\n\nHow?\nx\ny") == [(true, true), (false, false)]
+  expect notes_in(text) == [(true, true)]
+  expect notes_in("{text}\n\nHow?\nx\ny") == [(true, true), (false, false)]
 }
 
 test "a note doesn't reach past a blank line or a remark" {
   (note, gap) = (each("// keep order", "// any one counts"), each("", "// Ask the chief."))
-  expect notes(each("{note}\n{gap}\nWhy?\nx\ny", "Why?\nx\ny\n{gap}\n{note}")) == [(false, false)]
+  expect notes_in(each("{note}\n{gap}\nWhy?\nx\ny", "Why?\nx\ny\n{gap}\n{note}"))
+    == [(false, false)]
 }
 
 test "a note between two questions belongs to each that it touches" {
   (why, how) = ("1. Why?\nA. x\nB. y", "2. How?\nA. x\nB. y")
-  expect notes("{why}\n// keep order\n{how}") == [(true, false), (true, false)]
-  expect notes("{why}\n// any one counts\n{how}") == [(false, true), (false, true)]
-  expect notes("{why}\n// any one counts\n// keep order\n{how}") == [(false, true), (true, false)]
+  expect notes_in("{why}\n// keep order\n{how}") == [(true, false), (true, false)]
+  expect notes_in("{why}\n// any one counts\n{how}") == [(false, true), (false, true)]
+  expect notes_in("{why}\n// any one counts\n// keep order\n{how}")
+    == [(false, true), (true, false)]
 }
 
 fn expect_own_notes(questions: [Typed]) {
   in_order = drafts.with_note(questions, :keep_order)
   any_one = drafts.with_note(questions, :any_one)
-  expect notes(each("", "# Title\n") + drafts.text_of(questions))
+  expect notes_in(each("", "# Title\n") + drafts.text_of(questions))
     == List.filled_by(questions.size, index => (in_order.has(index), any_one.has(index)))
 }
 

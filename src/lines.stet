@@ -2,10 +2,12 @@
 import unicode
 import ./wording { Span, position_of_letter }
 
+pub type Note = keep_order | any_one_counts | keep_question_order | remark
+
 pub type Label =
   | unlabeled
   | blank
-  | note            // "// for the instructor only"
+  | note(Note)      // "// for the instructor only"
   | number(Int)     // "12." or "12)"
   | lettered(Size)  // "B.", "b)" or "(b)"
   | bullet          // "-"
@@ -22,6 +24,8 @@ pub data Line {
   has_trailing_star: Bool,
 }
 
+pub fn Line.is_wording(self) -> Bool { @label is not :blank | :note(_) }
+
 pub fn Line.is_starred(self) -> Bool { @has_leading_star or @has_trailing_star }
 
 // Returns the label and the words, in two pieces if a star comes between them.
@@ -37,7 +41,15 @@ pub fn Line.unstarred(self, source: Str) -> Text {
   "{indent}{label.trim()}{if label.is_empty() { "" } else { " " }}{@body.of(source)}"
 }
 
+pub spec fn are_in_order(typed_lines: [Line]) -> Bool {
+  every index, line in typed_lines {
+    every earlier in 0..index { typed_lines[earlier].whole.end < line.whole.start }
+  }
+}
+
 pub fn split(source: Str) -> List<Line> {
+  claim are_in_order(result)
+
   var lines = List<Line>(), start = 0
   for text in source.split('\n') {
     lines.push(read_line(source, Span { start, end: start + text.size }))
@@ -77,9 +89,17 @@ fn without_padding(source: Str, span: Span) -> Span {
   Span { start, end: start + unicode.trim_where(rest, is_padding).size }
 }
 
+// A note is known by how it begins.
+fn read_note(text: Str) -> Note {
+  words = unicode.trim_where(text, is_padding).lower_ascii()
+  if words.starts_with("keep order") { return :keep_order }
+  if words.starts_with("any one counts") { return :any_one_counts }
+  if words.starts_with("keep question order") { :keep_question_order } else { :remark }
+}
+
 // Returns the label that the text begins with, and its size.
 fn read_label(text: Str) -> (Label, Size) {
-  if text.starts_with("//") { return (:note, 2) }
+  if text.starts_with("//") { return (:note(read_note(text[2..])), 2) }
   (first, _) = unicode.split_prefix_where(text, char => not is_padding(char))
   if first is "-" | "•" { return (:bullet, first.size) }
 

@@ -25,7 +25,7 @@ test "a period inside a word doesn't make a label" {
 
 expect parts("12. Why?") == (:number(12), "Why?", false)
 expect parts("- Axe") == (:bullet, "Axe", false)
-expect parts("// check this") == (:note, "check this", false)
+expect parts("// check this") == (:note(:remark), "check this", false)
 expect parts(" \t") == (:blank, "", false)
 expect parts("*") == (:unlabeled, "", true)
 
