@@ -197,6 +197,27 @@ pub fn with_note(questions: [Typed], meaning: Meaning) -> Set<Size> {
   owners
 }
 
+// Returns whether a test may be exported, by the rules in NOTES.md.
+pub fn is_ready(questions: [Typed]) -> Bool {
+  any_one = with_note(questions, :any_one)
+  for index, question in questions {
+    Wording { stem, choices } = question.wording()
+    stars = question.stars().count(is_starred => is_starred)
+    if choices.size < 2 or Set.of(choices).size < choices.size or stars == 0 { return false }
+    if stem.contains("Select all") { continue }
+
+    is_explained = if stem.contains("Choose two") {
+      stars == 2
+    } else {
+      stars == 1 or any_one.has(index)
+    }
+
+    if stars == choices.size or not is_explained { return false }
+  }
+
+  not questions.is_empty()
+}
+
 // Makes a question fit to print: its choices differ, some but not all of them are starred, and if
 // several may be, a note says that any one counts.
 pub fn finished(question: Typed, correct: u8) -> Typed {

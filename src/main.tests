@@ -3,6 +3,8 @@ import sockets { FakeSignals }
 import system { FakeDisk, FakeEnv, FakeLog, FakeStdin, FakeStdout }
 import tasks
 import unix { FakeTerminal }
+import ./drafts { Typed }
+import ./pages as reader
 
 with Env = FakeEnv { vars: Map(), arguments: ["quiz.txt"] },
   Fs, Disk, FileInfo, FileControl = FakeDisk.new(),
@@ -201,4 +203,33 @@ test "a question about a two-person carry or a 3-inch hose has one letter in its
     ("Select the 3-inch hose's main use.\n*A. Supply\nB. Booster\nC. Attack", "Supply"),
   )
   expect_keys(exported(text), [correct])
+}
+
+// What may go wrong with one question of a test that was finished.
+type Slip = nothing | star(u8) | star_without_note(u8) | unstar | replaced_by(Typed)
+
+fn Slip.apply(self, edit question: Typed) {
+  match self {
+    :nothing => {}
+    :star(at) | :star_without_note(at) =>
+      question.choices[at % question.choices.size].star = :at_end
+    :unstar => for edit choice in question.choices { choice.star = :absent }
+    :replaced_by(other) => question = other
+  }
+
+  if self is :star_without_note(_) { question.notes.clear() }
+}
+
+test "a test is exported as it was typed, unless any one of its questions has a problem" (
+  typed: [(Typed, u8); 4],
+  slip: Slip,
+  place: u8,
+) {
+  var questions = List<Typed>()
+  for (question, correct) in typed { questions.push(drafts.finished(question, correct)) }
+  slip.apply(edit questions[place % 4])
+
+  pages = exported(drafts.text_of(questions), "\x05\r")
+  expect pages.size == if drafts.is_ready(questions) { 2 } else { 0 }
+  for (page, key) in pages { reader.expect_paper_and_key(questions, page, key) }
 }

@@ -62,7 +62,7 @@ fn meaning(choices: [Text], position: Int) -> Text {
 // Returns the positions on the paper of the choices that were starred.
 fn expect_as_typed(typed: Typed, printed: PrintedQuestion, entry: KeyEntry) -> List<Int> {
   (texts, stars) = (typed.wording().choices, typed.stars())
-  expect printed.stem == on_one_line(typed.stem.text)
+  expect printed.stem == on_one_line(typed.wording().stem)
   expect List.filled_by(printed.choices.size, at => meaning(printed.choices, at)).sorted()
     == List.filled_by(texts.size, at => meaning(texts, at)).sorted()
 
