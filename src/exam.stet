@@ -42,6 +42,8 @@ pub fn Question.key(self) -> List<Size> {
     if choice.is_correct { result.has(position) }
   }
 
+  claim every at in 1..result.size { result[at - 1] < result[at] }
+
   var positions = List<Size>()
   for position, choice in @choices {
     if choice.is_correct { positions.push(position) }

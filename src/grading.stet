@@ -41,6 +41,14 @@ pub proof fn stars_are_never_seen(a: Exam, b: Exam) {
 pub fn grade(text: Str, pass_mark: Percent) -> Report {
   claim result.draft == draft.parse(text)
 
+  // What's shown as his guess is the one that he made from the wording alone.
+  claim identical(result.marked.map(each => each.guess), guesses_at(result.draft.exam))
+
+  // A question is left out of the score just if it has a problem.
+  claim every index, each in result.marked {
+    (each.chance is none) == (result.draft.sources[index].problems.size > 0)
+  }
+
   parsed = draft.parse(text)
   var marked = List<Marked>()
   for index, attempt in take guesses_at(parsed.exam) {

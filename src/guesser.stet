@@ -12,6 +12,7 @@ import ./wording { Part, Span, Wording }
 import ./words { Word }
 
 type ReadChoice { text: Str, words: List<Word>, roots: Set<Text>, references: List<Reference> }
+  claim every word in @words { word.span.end <= @text.size }
 
 // One question, split into words. `index` is its position in the test.
 type Reading { index: Size, stem: Str, stem_words: List<Word>, choices: List<ReadChoice> }
@@ -19,6 +20,16 @@ type Reading { index: Size, stem: Str, stem_words: List<Word>, choices: List<Rea
 // Returns his guess at each question.
 pub fn take_test(questions: [Wording]) -> List<Guess> uses nothing {
   claim result.size == questions.size
+
+  claim every index, attempt in result { attempt.leanings.size == questions[index].choices.size }
+
+  // Each clue marks wording that's there, in the choice that it's about.
+  claim every index, attempt in result {
+    every found in attempt.clues {
+      found.choice < questions[index].choices.size
+        and every span in found.marks { span.end <= questions[index].choices[found.choice].size }
+    }
+  }
 
   readings = List.filled_by(questions.size, index => read_question(index, questions[index]))
   concordance = Concordance.of(readings)
@@ -29,6 +40,9 @@ pub fn take_test(questions: [Wording]) -> List<Guess> uses nothing {
 }
 
 fn read_question(index: Size, question: Wording) -> Reading {
+  claim result.choices.size == question.choices.size
+  claim every position, choice in result.choices { choice.text == question.choices[position] }
+
   choices = List.filled_by(question.choices.size, position => {
     text = question.choices[position]
     found = words.split(text)
@@ -43,7 +57,17 @@ fn read_question(index: Size, question: Wording) -> Reading {
   Reading { index, stem: question.stem, stem_words: words.split(question.stem), choices }
 }
 
+// Each clue is about one of these choices, and its marks are within that choice's text.
+spec fn are_within(clues: [Clue], choices: [ReadChoice]) -> Bool {
+  every found in clues {
+    found.choice < choices.size
+      and every span in found.marks { span.end <= choices[found.choice].text.size }
+  }
+}
+
 fn Reading.clues(self, readings: [Reading], concordance: Concordance) -> List<Clue> {
+  claim are_within(result, @choices)
+
   found = @longest()
     + @echoes()
     + @grammar()
@@ -69,6 +93,8 @@ fn is_visibly_longer(length: Int, other: Int) -> Bool {
 
 // Marks the words that stick out past the other choices, which is how much there is to cut.
 fn Reading.longest(self) -> List<Clue> {
+  claim are_within(result, @choices)
+
   lengths = @choices.map(choice => choice.text.char_count())
   [.., runner_up, top] = lengths.sorted() else return []
   if not is_visibly_longer(top, runner_up) { return [] }
@@ -84,6 +110,8 @@ fn Reading.longest(self) -> List<Clue> {
 
 // Finds the question's words in its choices, unless most of the choices have them.
 fn Reading.echoes(self) -> List<Clue> {
+  claim are_within(result, @choices)
+
   stem_roots = words.roots(@stem_words)
   var found = List<Clue>()
   for position, choice in @choices {
@@ -111,6 +139,8 @@ fn Reading.echoes(self) -> List<Clue> {
 
 // Notices when only some of the choices can follow the stem's "a" or "an".
 fn Reading.grammar(self) -> List<Clue> {
+  claim are_within(result, @choices)
+
   (article, span) = articles.before_answer(@stem, @stem_words) else return []
   var fitting = List<Clue>(), clashing = List<Clue>()
   for position, choice in @choices {
@@ -142,6 +172,8 @@ table tone_kind(sound: Tone, wants_wrong_statement: Bool) -> Kind {
 }
 
 fn Reading.tones(self) -> List<Clue> {
+  claim are_within(result, @choices)
+
   negation = tone.negation(@stem, @stem_words)
   evidence: List<Quote> = if negation is some(word) { [@quote_stem(word.span)] } else { [] }
   var found = List<Clue>()
@@ -180,6 +212,8 @@ fn ReadChoice.catch_all_kind(self) -> Kind? {
 }
 
 fn Reading.catch_alls(self) -> List<Clue> {
+  claim are_within(result, @choices)
+
   var found = List<Clue>()
   for position, choice in @choices {
     kind = choice.catch_all_kind() else continue
@@ -208,8 +242,14 @@ fn ReadChoice.amount(self, position: Size) -> Amount? {
 
 // Writers tend to put wrong numbers on both sides of the right one, so he avoids the two ends.
 fn Reading.extreme_numbers(self) -> List<Clue> {
+  claim are_within(result, @choices)
+
   var amounts = List<Amount>()
   for position, choice in @choices {
+    invariant every amount in amounts {
+      amount.choice < @choices.size and amount.span.end <= @choices[amount.choice].text.size
+    }
+
     if choice.catch_all_kind() is none { amounts.push(choice.amount(position) else return []) }
   }
 

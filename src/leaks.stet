@@ -19,6 +19,10 @@ type Concordance {
 
 // Returns the pairs of neighboring words, and then the single words.
 fn phrases(list: [Word]) -> List<Phrase> {
+  claim every phrase in result {
+    any word in list { phrase.span.end == word.span.end }
+  }
+
   var pairs = List<Phrase>(), singles = List<Phrase>()
   for word in list {
     some(root) = word.root else continue
@@ -68,6 +72,8 @@ fn Phrase.is_among(self, roots: Set<Text>) -> Bool {
 }
 
 fn Reading.leaks(self, readings: [Reading], concordance: Concordance) -> List<Clue> {
+  claim are_within(result, @choices)
+
   stem_roots = words.roots(@stem_words)
   var found = List<Clue>()
   for position, choice in @choices {

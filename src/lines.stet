@@ -47,11 +47,24 @@ pub spec fn are_in_order(typed_lines: [Line]) -> Bool {
   }
 }
 
+spec fn has_no_outer_star(source: Str, span: Span) -> Bool {
+  span.end <= source.size
+    and (span.start == span.end or (source[span.start] != '*' and source[span.end - 1] != '*'))
+}
+
 pub fn split(source: Str) -> List<Line> {
   claim are_in_order(result)
 
+  // A star that marks a line is never part of the words that are taken from it.
+  claim every line in result {
+    has_no_outer_star(source, line.content) and has_no_outer_star(source, line.body)
+  }
+
   var lines = List<Line>(), start = 0
   for text in source.split('\n') {
+    // Every line so far ends before this one starts.
+    invariant are_in_order(lines) and every line in lines { line.whole.end < start }
+
     lines.push(read_line(source, Span { start, end: start + text.size }))
     start += text.size + 1
   }
@@ -84,9 +97,12 @@ fn past_margin_star(line: Str) -> Str {
 fn is_padding(char: Char) -> Bool { char == '*' or char.is_space() }
 
 fn without_padding(source: Str, span: Span) -> Span {
+  claim span.start <= result.start and result.end <= span.end
+  claim has_no_outer_star(source, result)
+
   (padding, rest) = unicode.split_prefix_where(span.of(source), is_padding)
   start = span.start + padding.size
-  Span { start, end: start + unicode.trim_where(rest, is_padding).size }
+  Span { start, end: start + unicode.split_suffix_where(rest, is_padding).0.size }
 }
 
 // A note is known by how it begins.

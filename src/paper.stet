@@ -11,6 +11,12 @@ pub fn deal(source: Exam, edit rng: Rng) -> List<Shuffled> {
     result.map(question => question.original) == source.questions
   }
 
+  // The number in the key leads to that question in the editor.
+  claim every question in result {
+    1 <= question.number <= source.questions.size
+      and question.original == source.questions[question.number - 1]
+  }
+
   var questions = List<Shuffled>()
   for index, original in source.questions {
     var question = Shuffled.new(index + 1, original)

@@ -12,6 +12,7 @@ type Move { question: Size, from: Size, to: Size }
 pub fn even_out(edit questions: List<Shuffled>, edit rng: Rng) {
   claim questions.size == old questions.size
   claim every index, question in questions { question.original == (old questions)[index].original }
+  claim every index, question in questions { question.number == (old questions)[index].number }
 
   var earlier = List.filled(max_choices, 0)
   for letter_count in 2..=max_choices {

@@ -22,6 +22,8 @@ const endings = ["ions", "ings", "ion", "ing", "ies", "ied", "'s", "es", "ed", "
 const min_root_size = 3
 
 pub fn split(text: Str) -> List<Word> {
+  claim every word in result { word.span.end <= text.size }
+
   var found = List<Word>(), start = 0
   for (at, char) in unicode.char_indices(text) {
     if is_word_char(char) or (at > start and joins_word(text, at, char)) { continue }
