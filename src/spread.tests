@@ -1,4 +1,6 @@
 import ./draft
+import ./drafts { Typed }
+import ./paper
 
 fn evened(text: Str, seed: u8) -> List<Shuffled> {
   var questions = draft.parse(text).exam.questions.map(question => Shuffled.new(1, question))
@@ -43,12 +45,13 @@ test "answers that are left over go to different letters" {
   expect tally(evened(four + "Why?\n*x\ny\nz\n\n" + "So?\n*True\nFalse", 1), 4).max() == 1
 }
 
-// Tries all 24 orders of four choices, and returns the keys of those that respect the holds.
+// Tries every order of the choices, and returns the keys of those that respect the holds.
 fn possible_keys(question: Shuffled) -> Set<List<Int>> {
   var keys = Set<List<Int>>()
-  for code in 0..256 {
-    order = List.filled_by(4, position => (code >> (2 * position)) & 3)
-    var is_allowed = Set.of(order).size == 4
+  size = question.order.size
+  for code in 0..size.pow(size) {
+    order = List.filled_by(size, position => code / size.pow(position) % size)
+    var is_allowed = Set.of(order).size == size
     for position, hold in question.held {
       if hold is not :free and order[position] != position { is_allowed = false }
       if hold is :divider and order[..position].any(from => from > position) { is_allowed = false }
@@ -60,6 +63,25 @@ fn possible_keys(question: Shuffled) -> Set<List<Int>> {
   }
 
   keys
+}
+
+// Compares the correct letters with those of every other arrangement of these questions.
+fn expect_most_even(questions: [Shuffled], letter_count: Size) {
+  var tallies = Set<List<Int>>()
+  tallies.add(List.filled(letter_count, 0))
+  for question in questions {
+    var next = Set<List<Int>>()
+    for key in possible_keys(question) {
+      for counts in tallies {
+        next.add(List.filled_by(letter_count, position => counts[position] + key[position]))
+      }
+    }
+
+    tallies = next
+  }
+
+  best = tallies.map(counts => counts.sum(count => count * count)).min()
+  expect tally(questions, letter_count).sum(count => count * count) == best
 }
 
 table Wording | text: Str {
@@ -80,20 +102,17 @@ test "no arrangement is more even" (typed: List<[(Wording, Bool); 4]>, seed: u8)
     }
   }
 
-  questions = evened(text, seed)
-  var tallies = Set<List<Int>>()
-  tallies.add([0, 0, 0, 0])
-  for question in questions {
-    var next = Set<List<Int>>()
-    for key in possible_keys(question) {
-      for counts in tallies {
-        next.add(List.filled_by(4, position => counts[position] + key[position]))
-      }
-    }
+  expect_most_even(evened(text, seed), 4)
+}
 
-    tallies = next
+test "on a whole paper, the questions of each size are as even as they can be" (
+  typed: [(Typed, u8); 10],
+  seed: u8,
+) {
+  text = drafts.text_of(typed.map(((question, correct)) => drafts.finished(question, correct)))
+  var rng = random.new(seed)
+  dealt = paper.deal(draft.parse(text).exam, edit rng)
+  for size in 2..=4 {
+    expect_most_even(dealt.filter(question => question.order.size == size), size)
   }
-
-  best = tallies.map(counts => counts.sum(count => count * count)).min()
-  expect tally(questions, 4).sum(count => count * count) == best
 }
