@@ -58,3 +58,17 @@ test "after a power cut, a set is either complete or missing" {
   Disk.restart(each(0..4))
   if was_reported or io.exists("out/set-1") { expect_complete("set-1") }
 }
+
+fn files_in(folder: Path) -> List<(Text, Text)> {
+  io.list_names(folder).map(name => (Text(name), io.read_text("{folder}/{name}")))
+}
+
+test "an export that's cut short leaves an earlier set as it was" {
+  run_as_written()
+  _ = write(sample(), 2, "out")
+  printed = files_in("out/set-1")
+  if each(true, false) { Disk.power_loss_after = each(0..30) } else { Fs.free_bytes = 500 }
+  _ = write(sample(), 2, "out") catch _ { "" }
+  Disk.restart(each(0..4))
+  expect files_in("out/set-1") == printed
+}

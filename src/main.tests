@@ -97,6 +97,13 @@ test "Ctrl-S replaces another program's change, once the instructor has been tol
   expect main_with_outside_change(1s, "theirs") == 0 and Fs.files["quiz.txt"] == "mine"
 }
 
+test "Ctrl-S doesn't replace a change that the instructor hasn't been told about" {
+  run_as_written()
+  Stdin.after(2s, "mine{ctrl_s}{ctrl_q}y")
+  expect main_with_outside_change(1s, "theirs") == 1
+  expect Fs.files["quiz.txt"] == "theirs" and Stdout.out.ends_with("mine\n")
+}
+
 test "a file that isn't text is left alone" {
   run_as_written()
   Fs.files["quiz.txt"] = [0xff, 0xfe]
