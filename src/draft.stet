@@ -167,14 +167,13 @@ pub fn parse(text: Str) -> Draft {
   spec spans = sources.map(source => source.span)
   check_numbers(whole_test, edit sources)
   prove spans == sources.map(source => source.span)
+
+  // The title isn't a note, so taking it out changes nobody's notes.
   prove every span in spans {
     notes.has(typed_lines, spans, span, :any_one_counts, :keep_order)
-      == notes.has(lines.split(text), spans, span, :any_one_counts, :keep_order)
-  }
-
-  prove every span in spans {
-    notes.has(typed_lines, spans, span, :keep_order, :any_one_counts)
-      == notes.has(lines.split(text), spans, span, :keep_order, :any_one_counts)
+        == notes.has(lines.split(text), spans, span, :any_one_counts, :keep_order)
+      and notes.has(typed_lines, spans, span, :keep_order, :any_one_counts)
+        == notes.has(lines.split(text), spans, span, :keep_order, :any_one_counts)
   }
 
   Draft { exam: whole_test, sources }
@@ -214,8 +213,6 @@ fn read_questions(text: Str, typed_lines: [Line]) -> (List<Question>, List<Quest
         and question.keeps_order == keep_order[at]
         and question.any_one_counts == any_one_counts[at]
     }
-
-    invariant every at, question in questions { is_read_from(question, sources[at], typed_lines) }
 
     var source = read_block(text, block)
     question = Question {

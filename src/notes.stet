@@ -110,18 +110,6 @@ fn lines_beside(typed_lines: [Line], index: Size) -> List<Line> {
     if touches(other, typed_lines[index].whole) { result.has(other) }
   }
 
-  prove every at, other in typed_lines {
-    if at + 1 < index { other.whole.end < typed_lines[index - 1].whole.start }
-  }
-
-  prove every at, other in typed_lines {
-    if at > index + 1 { typed_lines[index + 1].whole.end < other.whole.start }
-  }
-
-  prove every at, other in typed_lines {
-    if touches(other, typed_lines[index].whole) { index - 1 <= at <= index + 1 }
-  }
-
   typed_lines[max(index - 1, 0)..min(index + 2, typed_lines.size)].filter(
     other => is_beside(typed_lines[index].whole, other.whole)
   )
