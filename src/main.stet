@@ -14,9 +14,9 @@ import ./exporting { NotReady, PaperCount }
 import ./grading
 import ./view
 
-// Nothing but the test's own file is written, except by an export, which refuses a test that has a
-// problem.
+// There's no second way to write papers, which could miss a problem or export an older text.
 claim never uses files except [document.open, document.Document.save, exporting.write]
+claim never uses exporting.write except [State.write_papers]
 
 // Edits a multiple-choice test, while a student who knows nothing tries to pass it.
 data Options {
