@@ -5,6 +5,10 @@
   them, and a `// keep order` on the only line between two belongs to both. `// any one counts`
   belongs just as that does, so it would also excuse a stray star in the question that it wasn't
   meant for. A blank line settles it. Should such a note be a problem instead?
+- **Should a reference to another question's choice pin that question?** "As in option B of question
+  1" stays in place and keeps the questions in order, but question 1's choices are still shuffled
+  unless it has `// keep order`, so its B can change. The wording doesn't always say which question
+  is meant, and pinning them all would stop the letters from being evened.
 
 ## Rules that must always hold
 1. The guesser never sees my stars or my notes. Neither changes what he picks.
@@ -29,6 +33,8 @@
 - A number that a hyphen joins to the next word isn't a count of choices, even if it has a fraction
   as in "2 1/2-inch", or the line breaks after the hyphen. Nor is the "all" of "all-purpose".
 - A star that clings to a word in the middle of a choice is a problem. One as in "2 * Q" is wording.
+- A star on a line of the stem, or ahead of a choice's continued line, is a problem. It's left out
+  of the wording, and doesn't undo the line's indent.
 - A question that has a problem is left out of the score, and nothing can be exported until it's
   fixed. The guesser still reads it, so that a missing star tells him nothing.
 - Each clue multiplies his odds of a choice by a fixed amount (src/clue.stet). He never learns which

@@ -72,26 +72,50 @@ is enough, put `// any one counts` on the line above or below the question, and 
     // any one counts
 
 ## What's proved
-These are about the questions once they've been read from your text.
+Each of these holds whenever the code finishes. That it never panics isn't proved.
 
-- He guesses the same on any two tests with the same wording, whatever their stars and notes.
-- If he leans toward one choice more than another, one of the two has a clue that says so, and that
-  clue marks a part of it. That a clue's marks aren't empty is checked on every call.
-- A shuffled paper has every question once. Each question has each of its choices once, with its
-  own words and star, and its key is exactly the starred positions.
-- A choice that's found to refer to others keeps its letter, and so does each choice that it names.
-  No choice moves past "All of the above". Finding those references is only tested.
-- A question that has several stars, and isn't found to ask for several, has a problem unless it's
-  found to have `// any one counts`. Finding that wording and that note is only tested, and so is
-  that a problem stops an export.
+- **The guesser doesn't see stars.** He guesses the same on any two tests that are read as the same
+  wording, whatever their stars and notes. The words that are taken from a line never begin or end
+  with a star, and no note is one of a question's lines. That adding a star or a note leaves the
+  rest of the wording alone is only tested.
+- **He has a reason.** If he leans toward one choice more than another, one of the two has a clue
+  that says so, and that clue marks a part of its text. That those are the right words is only
+  tested.
+- **A shuffle keeps the key.** A paper has every question once. Each has its own stem, and each of
+  its choices once, with its own words and star. Its key is exactly the starred positions, and its
+  number leads to that question in the editor. Laying all that out as text is only tested.
+- **References stay put.** A choice that's found to refer to others keeps its letter, and so does
+  each choice that it names. No choice moves past "All of the above". Nothing moves in a question
+  that has `// keep order`, or whose stem is found to name a choice. No other choice is pinned,
+  except beside a reference that isn't clear. Finding those references is only tested.
+- **A test with a problem is never exported.** What's exported is read from the text that's in the
+  editor at that moment. Every question in it has a stem, at least two choices that differ and
+  aren't empty, and as many stars as it's found to ask for. Finding what it asks for is only tested,
+  and so is finding the other problems, such as a wrong letter.
+- **Several stars need a reason.** An exported question that has several stars is found to ask for
+  several, or has `// any one counts`. Whether the key then prints "and" or "or" is only tested.
+- **A question has just its own notes.** It has a note exactly when that note is among its lines or
+  directly above or below them, or touches no question and is stacked on the other note, which does.
+  So it never has one from inside another question, but a note on the only line between two belongs
+  to both. Telling a note by its words, and where one question ends, are only tested.
+
+## What's checked as it runs
+- A clue always marks something, and no mark is empty.
+- A shuffle never trades a pinned choice, or moves one past "All of the above".
 
 ## What's only tested
-- Reading the text, including that a typed star or note doesn't end up in the wording that he sees.
+- Reading the text. Generated tests are typed with letters, dashes or no labels, with continued
+  lines, with and without numbers and blank lines, and with notes anywhere. Each has to give back
+  the wording, stars and notes that were typed.
+- That a star at either end of a line's words, or a note on any line, changes none of his guesses,
+  even in a half-written test. A star in the middle of a line is wording, so he does see that, and
+  one on a line by itself makes that line no longer blank.
 - Finding each clue and highlighting the right words, and turning his leanings into percentages.
-- The printed papers and keys, which a test reads back and compares with what was typed. That
-  includes whether a key says "and" or "or".
-- That correct letters are as even as the pins allow, against a search of every arrangement.
-- Editing, saving and exporting, including signals, a full disk, a power cut during an export, and
-  another program changing the file.
+- The printed papers and keys. Generated tests are exported through the whole program, and each
+  stem, choice and key entry on the disk is compared with what was typed.
+- That correct letters are as even as the pins allow, against a search of every arrangement, on
+  questions of up to four choices.
+- Editing, saving and exporting, including signals, a full disk, a power cut during a save or an
+  export, and another program changing the file.
 
 A key takes about 3 ms on a test of 100 questions, 30 ms on 1,000 and 150 ms on 5,000.
