@@ -34,7 +34,7 @@
   as in "2 1/2-inch", or the line breaks after the hyphen. Nor is the "all" of "all-purpose".
 - A star that clings to a word in the middle of a choice is a problem. One as in "2 * Q" is wording.
 - A star on a line of the stem, or ahead of a choice's continued line, is a problem. It's left out
-  of the wording, and doesn't undo the line's indent.
+  of the wording, with one space after it, and the rest of the line's indent still counts.
 - A question that has a problem is left out of the score, and nothing can be exported until it's
   fixed. The guesser still reads it, so that a missing star tells him nothing.
 - Each clue multiplies his odds of a choice by a fixed amount (src/clue.stet). He never learns which
