@@ -18,6 +18,8 @@ test "questions stay in order if one refers to another, or a note says so" {
   last = each(
     "In question 1, when?\n*x\ny",
     "When?\n*As in the previous question\ny",
+    "Given question five, when?\n*x\ny",
+    "A shed is burning. Use this for the next 3 questions. When?\n*x\ny",
     "When?\n*x\ny\n// keep question order",
   )
   expect order_count(two_questions + last) == 1
