@@ -157,3 +157,53 @@ test "wording may depend on the order of the questions" {
     )
   )
 }
+
+table Number | digits: Str | word: Str | short_ordinal: Str | ordinal: Str {
+  two        | "2"         | "two"     | "2nd"              | "second"
+  three      | "3"         | "THREE"   | "3rd"              | "third"
+  five       | "5"         | "five"    | "5th"              | "Fifth"
+  six        | "6"         | "Six"     | "6TH"              | "sixth"
+  twelve     | "12"        | "twelve"  | "12th"             | "twelfth"
+  twenty     | "20"        | "twenty"  | "20th"             | "twentieth"
+}
+
+fn Number.count(self) -> Str { each(@digits, @word) }
+fn Number.place(self) -> Str { each(@short_ordinal, @ordinal) }
+
+test "a question is named by its number, however that's written" (number: Number) {
+  (count, place) = (number.count(), number.place())
+  expect names_a_question(
+    each(
+      "In question {count}, why?",
+      "As in question {number.digits}a",
+      "See {each("Q", "Q ", "Q.", "Q. ", "Q#")}{number.digits}.",
+      "Use this for the next {count} questions.",
+      "In the {place} question, why?",
+    )
+  )
+}
+
+test "a choice is named by its number, however that's written" (number: Number) {
+  (count, place) = (number.count(), number.place())
+  expect names_a_choice(
+    each(
+      "Unlike option {count}, why?",
+      "If the {place} choice fails?",
+      "Of the first {count} options?",
+    )
+  )
+
+  text = each(
+    "Option {count}",
+    "The {place} option",
+    "The first {count}",
+    "1st and {place}",
+    "All {count}",
+  )
+  choices = List.filled(25, Text("x")) + [text]
+  expect in_choice(Wording { stem: "Why?", choices }, 25) != []
+}
+
+expect as_choice_d(each("The first 30 seconds", "The 2nd floor", "All 4 sides", "Q = 150")) == []
+expect names_a_question(each("In question thirty-one", "In the forty-first question"))
+expect not names_a_question("If Q = 150, what's the loss?")
