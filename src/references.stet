@@ -1,5 +1,6 @@
 // Finds wording that refers to other choices. A false alarm only holds a choice in place, while a
 // miss would change its meaning, so whatever is doubtful counts as a reference.
+import ./numerals
 import ./wording { Wording, position_of_letter }
 import ./words { Word, word_set }
 
@@ -16,13 +17,9 @@ const choice_nouns = word_set("""
   choice choices option options answer answers response responses statement statements alternative
   alternatives item items
   """)
-const verdicts = word_set("""
-  are is correct true right wrong false incorrect apply applies of them two three four five
-  """)
-const counts = word_set("one ones two three four")
-const ordinals = word_set("""
-  first second third fourth fifth last final next previous preceding prior earlier following top
-  bottom other opposite reverse
+const verdicts = word_set("are is correct true right wrong false incorrect apply applies of them")
+const relative_ordinals = word_set("""
+  last final next previous preceding prior earlier following top bottom other opposite reverse
   """)
 const always_unclear = word_set("former latter ditto foregoing aforementioned versa")
 const connectors = word_set("""
@@ -42,6 +39,13 @@ const lettered_things = word_set("""
   class classes type types side sides level levels division divisions group groups sector zone
   shift grade category plan hepatitis vitamin appendix figure exposure
   """)
+
+fn is_ordinal(word: Str) -> Bool { relative_ordinals.has(word) or numerals.is_ordinal(word) }
+
+// "The first 2" may count choices, but "The first 30 seconds" can't.
+fn can_count_choices(word: Str, choice_count: Size) -> Bool {
+  word == "ones" or (numerals.value(word) is some(count) and count <= choice_count)
+}
 
 // A choice's text, and its words.
 type Phrase { text: Str, words: List<Word> }
@@ -69,7 +73,9 @@ pub fn in_choice(question: Wording, position: Size) -> List<Reference> {
       group_end = end
     }
 
-    if index >= group_end and phrase.points_elsewhere(index) { found.push_unique(:unclear) }
+    if index >= group_end and phrase.points_elsewhere(index, question.choices.size) {
+      found.push_unique(:unclear)
+    }
   }
 
   if phrase.lists_positions(question) { found.push_unique(:unclear) }
@@ -83,7 +89,7 @@ fn Phrase.is_bare_group(self) -> Bool {
   (whole_group.has(@word(0)) or pair.has(@word(0)))
     and @word(0) != "no"
     and (@word(1) is "are" | "is" | "would" | "will" | "can"
-      or @words[1..].all(word => verdicts.has(word.lower)))
+      or @words[1..].all(word => verdicts.has(word.lower) or numerals.is_number(word.lower)))
 }
 
 // If words such as "none of the above" begin at `index`, returns where they end.
@@ -105,16 +111,17 @@ fn Phrase.end_of_group(self, index: Int, position: Size) -> Int? {
   }
 }
 
-fn Phrase.points_elsewhere(self, index: Int) -> Bool {
+fn Phrase.points_elsewhere(self, index: Int, choice_count: Size) -> Bool {
   (before, word, after) = (@word(index - 1), @word(index), @word_after(index))
   has_no_object = after == "" or connectors.has(after) or choice_nouns.has(after)
   if word is "above" | "below" {
     return before is "the" | "as" | "see" or (has_no_object and not places.has(before))
   }
 
-  if ordinals.has(word) {
-    is_counted = counts.has(after) and (index == 0 or before is "the" | "both" | "only")
-    is_paired = after is "and" | "or" and ordinals.has(@word(index + 2))
+  if is_ordinal(word) {
+    is_counted =
+      can_count_choices(after, choice_count) and (index == 0 or before is "the" | "both" | "only")
+    is_paired = after is "and" | "or" and is_ordinal(@word(index + 2))
     return choice_nouns.has(after) or is_counted or is_paired or (before == "the" and has_no_object)
   }
 
@@ -123,14 +130,12 @@ fn Phrase.points_elsewhere(self, index: Int) -> Bool {
     return is_compared or @word(index + 1) is "but" | "except"
   }
 
-  always_unclear.has(word)
-    or (choice_nouns.has(word) and (@word(index + 1).to_int() is not none or counts.has(after)))
+  always_unclear.has(word) or (choice_nouns.has(word) and numerals.is_number(@word(index + 1)))
 }
 
 // "Both 1 and 2" is about the choices, unless the stem has a numbered list.
 fn Phrase.lists_positions(self, question: Wording) -> Bool {
-  numbers =
-    @words.count(word => word.lower.to_int() is some(number) and number <= question.choices.size)
+  numbers = @words.count(word => can_count_choices(word.lower, question.choices.size))
   joins = @words.count(word => pair.has(word.lower) or word.lower is "and" | "or" | "nor" | "only")
   numbers >= 2
     and joins >= 1
@@ -187,14 +192,14 @@ pub fn names_a_choice(stem: Str) -> Bool {
   phrase = Phrase { text: stem, words: words.split(stem) }
   for index, word in phrase.words {
     if word.lower.trim_suffix("s") is not "choice" | "option" | "answer" { continue }
-    if ordinals.has(phrase.word(index - 1)) and phrase.word(index - 1) != "following" {
-      return true
-    }
+    before = phrase.word(index - if numerals.is_number(phrase.word(index - 1)) { 2 } else { 1 })
+    if is_ordinal(before) and before != "following" { return true }
 
     // In "Pick the best answer. A ladder…", the letter starts a new sentence.
     next = phrase.words.get(index + 1) else break
     is_next_to_it = stem[word.span.end..next.span.start] is " " | " (" | " \"" | " “"
-    if is_next_to_it and letter_position(next.lower) is not none { return true }
+    is_label = letter_position(next.lower) is not none or numerals.is_number(next.lower)
+    if is_next_to_it and is_label { return true }
   }
 
   false
@@ -203,17 +208,32 @@ pub fn names_a_choice(stem: Str) -> Bool {
 const question_nouns = word_set("question questions scenario scenarios problem problems")
 const backward = word_set("previous preceding prior earlier above same")
 
+// Reads "Q3", "Q 3", "Q.3" or "Q#3", but not a flow such as "Q = 150".
+fn Phrase.number_after_q(self, index: Size) -> Int? {
+  word = @words[index]
+  if word.lower != "q" { return (try word.lower.strip_prefix("q")).to_int() }
+  next = try @words.get(index + 1)
+  gap = @text[word.span.end..next.span.start]
+  if gap.chars.all(char => char.is_space() or char is '.' | '#') {
+    next.lower.to_int()
+  } else {
+    none
+  }
+}
+
 // Returns whether wording depends on the order of the questions, as "In question 3, …" does.
 pub fn names_a_question(text: Str) -> Bool {
   phrase = Phrase { text, words: words.split(text) }
   for index, word in phrase.words {
-    if word.lower.strip_prefix("q") is some(number) and number.to_int() is not none { return true }
+    if phrase.number_after_q(index) is not none { return true }
     if not question_nouns.has(word.lower) { continue }
 
     (before, after) = (phrase.word(index - 1), phrase.word(index + 1))
-    is_numbered = after.to_int() is not none or counts.has(after) or after is "number" | "no"
+    is_numbered =
+      numerals.is_number(after) or after.get(0)?.is_digit() == true or after is "number" | "no"
     is_placed = backward.has(before) or after is "above" | "below" or before is "next" | "last"
-    is_counted = word.lower.starts_with("question") and (counts.has(before) or ordinals.has(before))
+    is_counted =
+      word.lower.starts_with("question") and (numerals.is_number(before) or is_ordinal(before))
     if is_numbered
         or is_placed
         or (is_counted and (before, word.lower) != ("following", "question")) {
