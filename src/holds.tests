@@ -7,6 +7,8 @@ expect holds_in("Why?\nx\ny\nAll of the above\nz") == [:free, :free, :divider, :
 expect holds_in("Why?\nx\ny\nz\nBoth A and C") == [:pinned, :free, :pinned, :pinned]
 expect holds_in("Why?\nx\ny\nSame as above") == [:pinned, :pinned, :pinned]
 expect holds_in("Why is option B wrong?\nx\ny") == [:pinned, :pinned]
+expect holds_in("Why is option\nB wrong?\nA. x\nB. y") == [:pinned, :pinned]
+expect holds_in("Why?\nw\nx\ny\nz\nA—C") == [:pinned, :pinned, :pinned, :free, :pinned]
 expect holds_in("Why is option 2 wrong?\nx\ny") == [:pinned, :pinned]
 expect holds_in("Why?\nx\ny\n{each("The first 2", "1st and 2nd")}") == [:pinned, :pinned, :pinned]
 
