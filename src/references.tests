@@ -207,3 +207,25 @@ test "a choice is named by its number, however that's written" (number: Number) 
 expect as_choice_d(each("The first 30 seconds", "The 2nd floor", "All 4 sides", "Q = 150")) == []
 expect names_a_question(each("In question thirty-one", "In the forty-first question"))
 expect not names_a_question("If Q = 150, what's the loss?")
+
+table Gap    | text: Str {
+  space      | " "
+  two_spaces | "  "
+  tab        | "\t"
+  line_break | "\n"
+  no_break   | "\u{a0}"
+}
+
+test "what's between the words of a reference doesn't hide it" (gap: Gap) {
+  label = each("B", "(b)", "[B]", "\"B\"", "“B”", "'B'", "‘B’", "#2")
+  expect names_a_choice("Unlike option {label}, why?".replace(" ", gap.text))
+  expect names_a_question("In the previous question, why?".replace(" ", gap.text))
+
+  text = each("First two", "Next choice", "All of the above", "Both A and C", "Class B", "A ladder")
+  expect as_choice_d(text.replace(" ", gap.text)) == as_choice_d(text)
+}
+
+test "a range names each choice in it, whatever joins its ends" {
+  (joint, space) = (each("-", "‐", "‑", "–", "—", "−", "...", "…"), each("", " "))
+  expect as_choice_d("A{space}{joint}{space}C") == [:letters([0, 1, 2])]
+}
