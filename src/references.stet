@@ -1,5 +1,6 @@
 // Finds wording that refers to other choices. A false alarm only holds a choice in place, while a
 // miss would change its meaning, so whatever is doubtful counts as a reference.
+import unicode
 import ./numerals
 import ./wording { Wording, position_of_letter }
 import ./words { Word, word_set }
@@ -55,10 +56,15 @@ fn Phrase.word(self, index: Int) -> Str {
   if 0 <= index < @words.size { @words[index].lower } else { "" }
 }
 
+// Returns the punctuation between this word and the next, or none after the last word.
+fn Phrase.marks_after(self, index: Int) -> Text? {
+  next = try @words.get(index + 1)
+  unicode.words(@text[@words[index].span.end..next.span.start]).join("")
+}
+
 // Returns the next word, or "" if there's none or punctuation comes first.
 fn Phrase.word_after(self, index: Int) -> Str {
-  next = @words.get(index + 1) else return ""
-  if @text[@words[index].span.end..next.span.start].trim() is "" | "-" { next.lower } else { "" }
+  if @marks_after(index) is some("" | "-") { @word(index + 1) } else { "" }
 }
 
 pub fn in_choice(question: Wording, position: Size) -> List<Reference> {
@@ -165,8 +171,7 @@ fn Phrase.named_letters(self, choice_count: Size) -> List<Size> {
 
   if has_article and not named.is_empty() { named.push_unique(0) }
   named.sort()
-  is_range = @text.contains("-")
-    or @text.contains("–")
+  is_range = @text.chars.any(char => char is '-' | '\u{2010}'..='\u{2015}' | '−' | '…')
     or @text.contains("..")
     or @words.any(word => range_words.has(word.lower))
   if is_range and named is [first, .., last] {
@@ -196,10 +201,11 @@ pub fn names_a_choice(stem: Str) -> Bool {
     if is_ordinal(before) and before != "following" { return true }
 
     // In "Pick the best answer. A ladder…", the letter starts a new sentence.
-    next = phrase.words.get(index + 1) else break
-    is_next_to_it = stem[word.span.end..next.span.start] is " " | " (" | " \"" | " “"
-    is_label = letter_position(next.lower) is not none or numerals.is_number(next.lower)
-    if is_next_to_it and is_label { return true }
+    is_next_to_it = phrase.marks_after(index) is some("" | "(" | "[" | "\"" | "“" | "'" | "‘" | "#")
+    next = phrase.word(index + 1)
+    if is_next_to_it and (letter_position(next) is not none or numerals.is_number(next)) {
+      return true
+    }
   }
 
   false
@@ -210,15 +216,9 @@ const backward = word_set("previous preceding prior earlier above same")
 
 // Reads "Q3", "Q 3", "Q.3" or "Q#3", but not a flow such as "Q = 150".
 fn Phrase.number_after_q(self, index: Size) -> Int? {
-  word = @words[index]
-  if word.lower != "q" { return (try word.lower.strip_prefix("q")).to_int() }
-  next = try @words.get(index + 1)
-  gap = @text[word.span.end..next.span.start]
-  if gap.chars.all(char => char.is_space() or char is '.' | '#') {
-    next.lower.to_int()
-  } else {
-    none
-  }
+  rest = try @word(index).strip_prefix("q")
+  is_apart = rest.is_empty() and @marks_after(index) is some("" | "." | "#")
+  if is_apart { @word(index + 1).to_int() } else { rest.to_int() }
 }
 
 // Returns whether wording depends on the order of the questions, as "In question 3, …" does.
