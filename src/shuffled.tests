@@ -16,3 +16,5 @@ expect orders("Why?\nx\ny\nz") == ["xyz", "xzy", "yxz", "yzx", "zxy", "zyx"]
 expect orders("Why?\nw\nx\nAll of the above\ny\nz") == ["wxAyz", "wxAzy", "xwAyz", "xwAzy"]
 expect orders("Why?\nw\nx\ny\nBoth A and C\nz") == ["wxyBz", "wzyBx"]
 expect orders("Why?\nx\ny\nThe latter") == ["xyT"]
+expect orders("Why?\nx\ny\nz\nNone of the previous two") == ["xyzN"]
+expect orders("Why?\nx\ny\nz\nThe two preceding") == ["xyzT"]
