@@ -229,3 +229,14 @@ test "a range names each choice in it, whatever joins its ends" {
   (joint, space) = (each("-", "‐", "‑", "–", "—", "−", "...", "…"), each("", " "))
   expect as_choice_d("A{space}{joint}{space}C") == [:letters([0, 1, 2])]
 }
+
+test "a choice that counts its neighbors depends on the order" (number: Number) {
+  (count, side) = (number.count(), each("above", "below", "previous", "preceding", "following"))
+  opening = each("", "The ", "All ", "None of the ", "Any of the ", "Either of the ")
+  text = opening + each("{count} {side}", "{side} {count}") + each("", " are correct", " options")
+  expect in_choice(Wording { stem: "Why?", choices: List.filled(25, Text("x")) + [text] }, 25)
+    .has(:unclear)
+}
+
+expect as_choice_d("Either of these two").has(:unclear)
+expect as_choice_d(each("Above 3 feet", "Below 2 psi", "One above the fire", "Above 500")) == []
