@@ -79,6 +79,7 @@ pub fn in_choice(question: Wording, position: Size) -> List<Reference> {
       group_end = end
     }
 
+    if phrase.counts_neighbors(index, question.choices.size) { found.push_unique(:unclear) }
     if index >= group_end and phrase.points_elsewhere(index, question.choices.size) {
       found.push_unique(:unclear)
     }
@@ -117,9 +118,29 @@ fn Phrase.end_of_group(self, index: Int, position: Size) -> Int? {
   }
 }
 
+// "The floor above" has none, and "above the fire" has one.
+fn Phrase.has_no_object(self, index: Int) -> Bool {
+  after = @word_after(index)
+  after == "" or connectors.has(after) or choice_nouns.has(after)
+}
+
+// "The previous two" are the nearest two, even in a group such as "None of the previous two".
+fn Phrase.counts_neighbors(self, index: Int, choice_count: Size) -> Bool {
+  (before, word) = (@word(index - 1), @word(index))
+  if not directions.has(word) and word is not "these" | "those" { return false }
+
+  is_before_count = can_count_choices(@word_after(index), choice_count)
+  is_after_count = can_count_choices(before, choice_count)
+  if word is not "above" | "below" { return is_before_count or is_after_count }
+
+  // "Above 3 feet" and "one above the fire" are about places.
+  (is_before_count and (before == "the" or @has_no_object(index + 1)))
+    or (is_after_count and @has_no_object(index))
+}
+
 fn Phrase.points_elsewhere(self, index: Int, choice_count: Size) -> Bool {
   (before, word, after) = (@word(index - 1), @word(index), @word_after(index))
-  has_no_object = after == "" or connectors.has(after) or choice_nouns.has(after)
+  has_no_object = @has_no_object(index)
   if word is "above" | "below" {
     return before is "the" | "as" | "see" or (has_no_object and not places.has(before))
   }
