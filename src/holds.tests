@@ -6,6 +6,8 @@ expect holds_in("Why?\nClass A\nClass B") == [:free, :free]
 expect holds_in("Why?\nx\ny\nAll of the above\nz") == [:free, :free, :divider, :free]
 expect holds_in("Why?\nx\ny\nz\nBoth A and C") == [:pinned, :free, :pinned, :pinned]
 expect holds_in("Why?\nx\ny\nSame as above") == [:pinned, :pinned, :pinned]
+expect holds_in("What does Engine 1 carry?\nx\ny\nBoth 1 and 2") == [:pinned, :pinned, :pinned]
+expect holds_in("Why?\nx\ny\n1 and 2 are correct") == [:pinned, :pinned, :pinned]
 expect holds_in("Why is option B wrong?\nx\ny") == [:pinned, :pinned]
 expect holds_in("Why is option\nB wrong?\nA. x\nB. y") == [:pinned, :pinned]
 expect holds_in("Why?\nw\nx\ny\nz\nA—C") == [:pinned, :pinned, :pinned, :free, :pinned]
