@@ -108,9 +108,21 @@ test "the fire service's own letters and directions aren't references" {
   expect as_choice_d(text) == []
 }
 
-test "numbers are about the stem's own list, if it has one" {
-  expect in_choice(Wording { stem: "Which? 1. Wood 2. Oil", choices: ["1 and 2", "1 only"] }, 0)
-    == []
+table Numbered | stem: Str                                | has_list: Bool {
+  no_numbers   | "Which?"                                 | false
+  engine       | "What does Engine 1 carry?"              | false
+  two_rigs     | "You ride Engine 1. It follows Truck 2." | false
+  hose         | "Hose: 1 1/2 inch, or 2 inch?"           | false
+  staffing     | "Crew: 1. What now?"                     | false
+  in_line      | "Which? 1. Wood 2. Oil"                  | true
+  bracketed    | "Which of (1) wood and (2) oil?"         | true
+  on_lines     | "Which burn\n1) Wood\n2) Oil"            | true
+}
+
+test "numbers are about the choices, unless the stem has a list of its own" (numbered: Numbered) {
+  text = each("1 and 2", "Both 1 and 2", "1 & 2", "#1 or #2", "Only one and two are correct")
+  expect in_choice(Wording { stem: numbered.stem, choices: ["x", "y", text] }, 2)
+    == if numbered.has_list { [] } else { [Reference.unclear] }
 }
 
 expect names_a_choice(
