@@ -165,9 +165,20 @@ fn Phrase.lists_positions(self, question: Wording) -> Bool {
   numbers = @words.count(word => can_count_choices(word.lower, question.choices.size))
   joins = @words.count(word => pair.has(word.lower) or word.lower is "and" | "or" | "nor" | "only")
   numbers >= 2
-    and joins >= 1
-    and numbers + joins == @words.size
-    and not words.split(question.stem).any(word => word.lower == "1")
+    and (joins >= 1 or @text.has('&'))
+    and numbers + joins + @words.count(word => verdicts.has(word.lower)) == @words.size
+    and not has_numbered_list(question.stem)
+}
+
+// The "1." of "Engine 1." doesn't begin a list, since it goes on from the word before it.
+fn has_numbered_list(stem: Str) -> Bool {
+  list = words.split(stem)
+  list.any(word => word.lower == "2") and list.any(word => {
+    (before, after) = (stem[..word.span.start].trim_end_chars(" "), stem[word.span.end..])
+    word.lower == "1"
+      and after.get(0) is some('.' | ')')
+      and before.last_bytes(1) is "" | "\n" | "(" | "." | "?" | ":"
+  })
 }
 
 fn letter_position(word: Str) -> Size? {
