@@ -252,3 +252,27 @@ test "a choice that counts its neighbors depends on the order" (number: Number) 
 
 expect as_choice_d("Either of these two").has(:unclear)
 expect as_choice_d(each("Above 3 feet", "Below 2 psi", "One above the fire", "Above 500")) == []
+
+test "A is a letter as B is, before any word that can't follow an article" {
+  rest = each(
+    "as well",
+    "too",
+    "in reverse",
+    "at 50 psi",
+    "from the roof",
+    "on the stairs",
+    "by hand",
+    "for longer",
+    "into the wind",
+    "twice",
+    "once it's charged",
+    "the other way round",
+    "does it",
+    "has failed",
+    "was right",
+    "should work",
+    "while venting",
+    "under cover",
+  )
+  expect as_choice_d("B {rest}").has(:letters([1])) and as_choice_d("A {rest}").has(:letters([0]))
+}
