@@ -27,6 +27,10 @@ const connectors = word_set("""
   and or nor but plus only alone except then is are apply with without if when unless through thru
   to followed before after using combined together instead also again would will can could works
   """)
+const never_after_article = word_set("""
+  as at by during for from in into of on onto over under until while because so than that the which
+  it too once twice does has had was were may might must should
+  """)
 const range_words = word_set("to through thru")
 
 // After these, "above" and "below" are about a place or an amount.
@@ -219,6 +223,7 @@ fn Phrase.may_be_article(self, index: Int) -> Bool {
   can_be_spelled_so
     and after != ""
     and not connectors.has(after)
+    and not never_after_article.has(after)
     and letter_position(after) is none
     and not choice_nouns.has(@word(index - 1))
     and @word(index - 2) != "same"
