@@ -24,3 +24,19 @@ test "questions stay in order if one refers to another, or a note says so" {
   )
   expect order_count(two_questions + last) == 1
 }
+
+// Returns how many different orders each question's choices come in, on 50 papers.
+fn choice_order_counts(text: Str) -> List<Int> {
+  source = draft.parse(text).exam
+  var seen = source.questions.map(_ => Set<List<Size>>()), rng = random.new(1)
+  for _ in 0..50 {
+    for question in deal(source, edit rng) { seen[question.number - 1].add(question.order) }
+  }
+
+  seen.map(orders => orders.size)
+}
+
+test "option B of question 1 is the same on every paper" {
+  text = "What cuts?\nRope\n*Axe\nHose\n\nWhat pries?\n*As in option B of question 1\nRope"
+  expect choice_order_counts(text)[0] == 1
+}
