@@ -5,10 +5,6 @@
   them, and a `// keep order` on the only line between two belongs to both. `// any one counts`
   belongs just as that does, so it would also excuse a stray star in the question that it wasn't
   meant for. A blank line settles it. Should such a note be a problem instead?
-- **Should a reference to another question's choice pin that question?** "As in option B of question
-  1" stays in place and keeps the questions in order, but question 1's choices are still shuffled
-  unless it has `// keep order`, so its B can change. The wording doesn't always say which question
-  is meant, and pinning them all would stop the letters from being evened.
 
 ## Rules that must always hold
 1. The guesser never sees my stars or my notes. Neither changes what he picks.
@@ -47,6 +43,8 @@
 - Correct letters are evened among the questions that have the same number of choices.
 - No wording is ever rewritten. "Both A and B" stays in place, with A and B, and keeps its letters.
 - A reference that isn't clear, such as "Same as above", pins all of that question's choices.
+- Naming a choice of another question, as in "option B of question 1", pins all of that question's
+  choices. It has to be named by its number or its place, such as "the previous question".
 - Questions are shuffled too, unless one refers to another. Then they all stay in order, and any
   numbers that were typed have to run 1, 2, 3.
 - True and False are shuffled like any other choices.

@@ -86,8 +86,9 @@ Each of these holds whenever the code finishes. That it never panics isn't prove
   number leads to that question in the editor. Laying all that out as text is only tested.
 - **References stay put.** A choice that's found to refer to others keeps its letter, and so does
   each choice that it names. No choice moves past "All of the above". Nothing moves in a question
-  that has `// keep order`, or whose stem is found to name a choice. No other choice is pinned,
-  except beside a reference that isn't clear. Finding those references is only tested.
+  that has `// keep order`, or if its stem or another question is found to name one of its choices.
+  No other choice is pinned, except beside a reference that isn't clear. Finding those references is
+  only tested.
 - **A test with a problem is never exported.** What's exported is read from the text that's in the
   editor at that moment. Every question in it has a stem, at least two choices that differ and
   aren't empty, and as many stars as it's found to ask for. Finding what it asks for is only tested,

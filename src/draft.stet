@@ -6,6 +6,7 @@ import ./instruction { Instruction }
 import ./lines { Label, Line }
 import ./notes
 import ./passage { Passage }
+import ./references
 import ./wording { Part, Span, max_choices }
 
 pub table Fault    | message: Str {
@@ -159,11 +160,16 @@ pub fn parse(text: Str) -> Draft {
   claim result.exam.keeps_order
     == (any line in lines.split(text) { line.label is :note(:keep_question_order) })
 
+  claim every index, question in result.exam.questions {
+    question.is_cited == references.cited_questions(result.exam.wordings()).has(index)
+  }
+
   var typed_lines = lines.split(text)
   title = take_title(text, edit typed_lines)
   var (questions, sources) = read_questions(text, typed_lines)
   keeps_order = typed_lines.any(line => line.label is :note(:keep_question_order))
-  whole_test = Exam { title, questions, keeps_order }
+  var whole_test = Exam { title, questions, keeps_order }
+  whole_test.mark_cited()
   spec spans = sources.map(source => source.span)
   check_numbers(whole_test, edit sources)
   prove spans == sources.map(source => source.span)

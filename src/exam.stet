@@ -6,12 +6,14 @@ import ./wording { Wording, max_choices }
 pub data Choice { text: Text, is_correct: Bool }
 
 // `keeps_order` is true if the instructor has asked for the choices not to be shuffled, and
-// `any_one_counts` if the instructor has written that one starred choice is enough.
+// `any_one_counts` if the instructor has written that one starred choice is enough. `is_cited` is
+// true if some question names a choice of this one, as in "option B of question 1".
 pub data Question {
   stem: Text,
   choices: List<Choice>,
   keeps_order: Bool = false,
   any_one_counts: Bool = false,
+  is_cited: Bool = false,
 } where choices.size <= max_choices
 
 // Here `keeps_order` is about the questions.
@@ -53,6 +55,20 @@ pub fn Question.key(self) -> List<Size> {
 }
 
 pub fn Exam.wordings(self) -> List<Wording> { @questions.map(question => question.wording()) }
+
+pub fn Exam.mark_cited(edit self) {
+  claim @title == old @title and @keeps_order == old @keeps_order
+  claim @questions.size == old @questions.size and @wordings() == old @wordings()
+  claim every index, question in @questions {
+    question == Question {
+      ..(old @questions)[index],
+      is_cited: references.cited_questions(old @wordings()).has(index),
+    }
+  }
+
+  cited = references.cited_questions(@wordings())
+  for index, edit question in @questions { question.is_cited = cited.has(index) }
+}
 
 pub fn Exam.has_cross_references(self) -> Bool {
   @questions.any(question => {

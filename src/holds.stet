@@ -50,17 +50,19 @@ spec fn holds_no_more(held: [Hold], found: [List<Reference>]) -> Bool {
 pub fn of(question: Question) -> List<Hold> {
   claim result.size == question.choices.size
   claim protects(result, references_in(question))
-  claim if question.keeps_order { result.all(hold => hold is not :free) }
+  claim if question.keeps_order or question.is_cited { result.all(hold => hold is not :free) }
   claim if references.names_a_choice(question.stem) { result.all(hold => hold is not :free) }
 
   // Nothing is held without a reason, since it would keep the correct letters from being evened.
-  claim if not question.keeps_order and not references.names_a_choice(question.stem) {
+  claim if not question.keeps_order
+      and not question.is_cited
+      and not references.names_a_choice(question.stem) {
     holds_no_more(result, references_in(question))
   }
 
   for_references(
     references_in(question),
-    question.keeps_order or references.names_a_choice(question.stem),
+    question.keeps_order or question.is_cited or references.names_a_choice(question.stem),
   )
 }
 

@@ -1,5 +1,7 @@
 // Finds wording that refers to other choices. A false alarm only holds a choice in place, while a
 // miss would change its meaning, so whatever is doubtful counts as a reference.
+part citations
+
 import unicode
 import ./numerals
 import ./wording { Wording, position_of_letter }
@@ -55,6 +57,8 @@ fn can_count_choices(word: Str, choice_count: Size) -> Bool {
 // A choice's text, and its words.
 type Phrase { text: Str, words: List<Word> }
 
+fn Phrase.of(text: Str) -> Phrase { Phrase { text, words: words.split(text) } }
+
 // Returns "" past either end.
 fn Phrase.word(self, index: Int) -> Str {
   if 0 <= index < @words.size { @words[index].lower } else { "" }
@@ -72,8 +76,7 @@ fn Phrase.word_after(self, index: Int) -> Str {
 }
 
 pub fn in_choice(question: Wording, position: Size) -> List<Reference> {
-  text = question.choices[position]
-  phrase = Phrase { text, words: words.split(text) }
+  phrase = Phrase.of(question.choices[position])
   var found = List<Reference>(), group_end = 0
   if phrase.is_bare_group() { found.push(:group) }
 
@@ -231,7 +234,7 @@ fn Phrase.may_be_article(self, index: Int) -> Bool {
 
 // Returns whether a stem speaks of a choice by its place, as in "Unlike option B, …".
 pub fn names_a_choice(stem: Str) -> Bool {
-  phrase = Phrase { text: stem, words: words.split(stem) }
+  phrase = Phrase.of(stem)
   for index, word in phrase.words {
     if word.lower.trim_suffix("s") is not "choice" | "option" | "answer" { continue }
     before = phrase.word(index - if numerals.is_number(phrase.word(index - 1)) { 2 } else { 1 })
@@ -260,7 +263,7 @@ fn Phrase.number_after_q(self, index: Size) -> Int? {
 
 // Returns whether wording depends on the order of the questions, as "In question 3, …" does.
 pub fn names_a_question(text: Str) -> Bool {
-  phrase = Phrase { text, words: words.split(text) }
+  phrase = Phrase.of(text)
   for index, word in phrase.words {
     if phrase.number_after_q(index) is not none { return true }
     if not question_nouns.has(word.lower) { continue }

@@ -37,9 +37,12 @@ pub type Shuffled {
     }
   }
 
-// A question that's asked to keep its order, or whose stem names a choice, is printed as typed.
+// A question is printed as typed if it's asked to keep its order, or its stem or another question
+// names one of its choices.
 pub proof fn named_choices_stay(question: Shuffled) {
-  require question.original.keeps_order or references.names_a_choice(question.original.stem)
+  require question.original.keeps_order
+    or question.original.is_cited
+    or references.names_a_choice(question.original.stem)
 
   claim question.printed.choices == question.original.choices
 }
