@@ -56,6 +56,11 @@ test "an indented line continues a choice, whichever line has the star" {
   expect outline(text) == ["Why? | *Heat and smoke | No"] and faults(text) == []
 }
 
+test "an indented dash continues a lettered choice" {
+  text = "Why?\nA. Wait\n*B. Do these:\n   - vent\n   - search"
+  expect outline(text) == ["Why? | Wait | *Do these: - vent - search"] and faults(text) == []
+}
+
 test "a star ahead of a continued line is a problem, and leaves the line in its choice" {
   line = each("*   and smoke", "*\tand smoke", "   *and smoke")
   text = "Why?\nA. Heat\n{line}\nB. No"
