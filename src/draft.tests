@@ -61,6 +61,26 @@ test "an indented dash continues a lettered choice" {
   expect outline(text) == ["Why? | Wait | *Do these: - vent - search"] and faults(text) == []
 }
 
+table Added | opening: Str {
+  words     | ""
+  dash      | "- "
+  bullet    | "• "
+  negative  | "-"
+}
+
+test "a line with no letter never adds a choice to a lettered question" (added: Added, place: u8) {
+  var typed = ["*A. x", "B. y", "C. z"].map(line => Text(line))
+  var expected = typed.map(line => Text(line.last_bytes(1)))
+  (at, indent) = (place % 3, each("", "  ", "\t"))
+  line = "{indent}{added.opening}more"
+  typed.insert(at + 1, line)
+  if indent != "" { expected[at].add(" {added.opening}more") }
+
+  text = "Why?\n{typed.join("\n")}"
+  expect outline(text) == ["Why? | *{expected.join(" | ")}"]
+  expect faults(text) == if indent == "" { [(Fault.stray_line, line)] } else { [] }
+}
+
 test "a star ahead of a continued line is a problem, and leaves the line in its choice" {
   line = each("*   and smoke", "*\tand smoke", "   *and smoke")
   text = "Why?\nA. Heat\n{line}\nB. No"
