@@ -20,6 +20,8 @@
   have no letters or dashes, its first line is the question and each other line is a choice.
 - A question has 2 to 26 different choices, lettered in order if at all. It needs a star, and also
   an unstarred choice unless it says "select all". "Choose two" needs exactly two stars.
+- Among lettered choices, a line that begins with a dash continues the choice above if it's
+  indented, and is a problem if it isn't.
 - Choices that differ only in the spacing between their words are the same choice.
 - Several stars are a problem unless the wording is understood to ask for several, or the question
   has the note `// any one counts`. The note does nothing on a question that has one star or asks

@@ -344,8 +344,11 @@ fn read_block(text: Str, block: [Line]) -> QuestionSource {
     if line.is_starred() { source.report(:stray_star, line) }
   }
 
+  // Among lettered choices, a dash doesn't begin another one.
+  is_lettered = block.any(line => line.label is :lettered(_))
   for line in block[stem_size..] {
-    if first_labeled is none or is_choice_label(line.label) {
+    has_label = if is_lettered { line.label is :lettered(_) } else { line.label is :bullet }
+    if first_labeled is none or has_label {
       source.add_choice(text, line)
     } else {
       source.continue_choice(text, line)
@@ -379,7 +382,7 @@ fn QuestionSource.continue_choice(edit self, text: Str, line: Line) {
   if not line.is_indented { return }
 
   edit choice = @choices[@choices.size - 1]
-  choice.passage.add(text, line.content, " ")
+  for piece in line.content_without_star(text) { choice.passage.add(text, piece, " ") }
   choice.lines.push(line)
 }
 
