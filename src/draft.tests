@@ -119,6 +119,29 @@ test "a star in the middle of a choice is refused, unless it multiplies" {
   expect faults("Why?\n*A. C * Q\nB. C*L") == []
 }
 
+test "a star that clings to a word is refused, whatever punctuation is around the word" {
+  (opening, closing) = each(
+    ("", "!"),
+    ("", "?"),
+    ("", "…"),
+    ("", "\u{a0}now"),
+    ("\"", "\""),
+    ("“", "”"),
+    ("'", "'"),
+    ("‘", "’"),
+    ("(", ")"),
+    ("[", "]"),
+    ("(“", "”)"),
+  )
+  line = "B. Call {opening}{each("*Mayday", "Mayday*", "**Mayday**")}{closing}"
+  expect faults("Select all that apply.\n*A. x\n{line}") == [(:inner_star, line)]
+}
+
+test "a star between two terms of a formula is wording" {
+  formula = each("29.7*d²*√P", "(a + b)*2", "2*(a + b)", "½*Q", "Q**2", "12\"*3", "5%*Q", "C * Q")
+  expect faults("Why?\n*A. x\nB. {formula}") == []
+}
+
 test "the questions' numbers matter only if one refers to another" {
   expect faults("5. Why?\n*x\ny\n\n6. How?\n*x\ny") == []
   expect faults("5. Why?\n*x\ny\n\n6. How, in question 5?\n*x\ny") == [(:wrong_number, "5. Why?")]
