@@ -413,13 +413,16 @@ fn QuestionSource.check(edit self, question: Question) {
 // A star that clings to one word, as in "Heat* (mostly)", may be meant to mark the answer. It would
 // be left off the key, and shown to the guesser and the class. One as in "2 * Q" is just wording.
 fn has_inner_star(text: Str) -> Bool {
-  for at, byte in text.bytes {
-    if byte != '*' { continue }
-    (before, after) = (text[at - 1], text[at + 1])  // A choice never begins or ends with a star.
-    if before.is_space() != after.is_space() or ".,;:)]".has(after) { return true }
-  }
+  unicode.words(text).any(word => {
+    bare = unicode.trim_where(word, is_punctuation)
+    (word != "*" and (bare.starts_with("*") or bare.ends_with("*")))
+      or ["*.", "*,", "*;", "*:", "*)", "*]"].any(ending => word.contains(ending))
+  })
+}
 
-  false
+fn is_punctuation(char: Char) -> Bool {
+  char is '.' | ',' | ';' | ':' | '!' | '?' | '…' | '(' | ')' | '[' | ']' | '"' | '“' | '”' | '\''
+    | '‘' | '’'
 }
 
 fn whole_question_fault(question: Question) -> Fault? {

@@ -112,7 +112,8 @@ test "choices that would look the same on paper are repeats" {
 }
 
 test "a star in the middle of a choice is refused, unless it multiplies" {
-  line = each("B. Heat*.", "B. Heat* (mostly)", "B. Heat (*)", "B. Call \"Mayday*\"")
+  line =
+    each("B. Heat*.", "B. Heat* (mostly)", "B. Heat (*)", "B. Heat*,gas", "B. Call \"Mayday*\"")
   expect faults("Why?\n*A. x\n{line}\nC. y") == [(:inner_star, line)]
   expect faults("Why?\n*A. x\nB. Do *not*\nC. y")
     == [(:several_stars, "Why?"), (:inner_star, "B. Do *not*")]
