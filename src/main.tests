@@ -81,6 +81,14 @@ test "a test that can't be saved is printed, after a warning" {
   expect Stdout.out.contains("Not saved") and Stdout.out.ends_with("Why?\nHeat\n")
 }
 
+test "a test that's printed keeps its tabs" {
+  run_as_written()
+  Fs.files["quiz.txt"] = copy "?\n*A.\tHeat\n\trises\nB.\tWind".bytes
+  Fs.free_bytes = 0
+  Stdin.after(1s, "Why{ctrl_q}y")
+  expect main() == 1 and Stdout.out.ends_with("Why?\n*A.\tHeat\n\trises\nB.\tWind\n")
+}
+
 test "another program's change isn't replaced" {
   run_as_written()
   Stdin.after(2s, "mine")
