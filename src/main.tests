@@ -89,6 +89,23 @@ test "a test that's printed keeps its tabs" {
   expect main() == 1 and Stdout.out.ends_with("Why?\n*A.\tHeat\n\trises\nB.\tWind\n")
 }
 
+test "a test that can't be saved is printed just as it was typed" (questions: [Typed; 3]) {
+  run_as_written()
+  text = drafts.text_of(questions)
+  Fs.files["quiz.txt"] = copy text.bytes
+  Fs.free_bytes = 0
+  Stdin.after(1s, "x{ctrl_q}y")
+  expect main() == 1 and Stdout.out.ends_with("x{text}")
+}
+
+test "what's printed can't control the terminal" {
+  run_as_written()
+  Fs.files["quiz.txt"] = copy "\t\x1b[2J".bytes
+  Fs.free_bytes = 0
+  Stdin.after(1s, "x{ctrl_q}y")
+  expect main() == 1 and Stdout.out.ends_with("\u{fffd}[2J\n")
+}
+
 test "another program's change isn't replaced" {
   run_as_written()
   Stdin.after(2s, "mine")
