@@ -117,6 +117,9 @@ fn main() -> u8 {
   // However it ended, the instructor's work has to go somewhere.
   state.save_changes(path)
   if state.app.is_saved() { return exit_code }
-  for line in state.app.area.text.lines() { Console.print(printf.replace_control_chars(line)) }
+  for line in state.app.area.text.lines() {
+    Console.print(line.split('\t').map(cell => printf.replace_control_chars(cell)).join("\t"))
+  }
+
   io.report(1, "guesser: the test couldn't be saved, so it's printed above")
 }
