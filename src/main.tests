@@ -149,6 +149,18 @@ test "what has just been typed is exported" {
   expect io.read_text("week3/set-1/key-1.txt").contains("[Heat] (question 1 in the editor)")
 }
 
+test "what was typed before an export is on the disk if the export is killed" {
+  run_as_written()
+  Fs.snapshot_at = 60
+  Stdin.after(1s, "Why?\r*Heat\rWind\x0599\r")
+  Stdin.after(20s, ctrl_q)
+  expect main() == 0
+
+  killed = Fs.at_snapshot()
+  expect killed.is_folder("papers") and not killed.is_folder("papers/set-1")
+  expect killed.files.has("quiz.txt") and killed.files["quiz.txt"] == "Why?\n*Heat\nWind"
+}
+
 test "an export that fails says why, and editing goes on" {
   run_as_written()
   Fs.files["papers"] = []
