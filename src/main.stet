@@ -77,6 +77,11 @@ fn State.write_papers(edit self, count: PaperCount, out: Path) {
 }
 
 fn State.do_disk_work(edit self, path: Path, out: Path) {
+  // Nothing can be saved during an export, so the text is saved first, or the screen says why not.
+  claim before State.write_papers(state, _, _) {
+    state.app.is_saved() or state.app.save_error is not none
+  }
+
   if not @app.is_saved() and ui.every("save", save_interval) { @save(path) }
 
   request = @app.request.take() else return
