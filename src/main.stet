@@ -38,6 +38,8 @@ type State { app: App, file: Document, has_conflict: Bool = false }
 
 // A failure is shown until a later save succeeds.
 fn State.save(edit self, path: Path, overwrites: Bool = false) {
+  claim @app.is_saved() or @app.save_error is not none
+
   @file.save(path, @app.area.text.value, overwrites) catch e {
     @has_conflict = e is ChangedElsewhere(_)
     @app.save_error = match e {
@@ -55,6 +57,8 @@ fn State.save(edit self, path: Path, overwrites: Bool = false) {
 }
 
 fn State.save_changes(edit self, path: Path) {
+  claim @app.is_saved() or @app.save_error is not none
+
   if not @app.is_saved() { @save(path) }
 }
 
@@ -87,7 +91,10 @@ fn State.do_disk_work(edit self, path: Path, out: Path) {
   request = @app.request.take() else return
   match request {
     :save => @save(path, overwrites: @has_conflict)
-    :write_papers(count) => @write_papers(count, out)
+    :write_papers(count) => {
+      @save_changes(path)
+      @write_papers(count, out)
+    }
     :save_and_quit => {
       @save_changes(path)
       if @app.is_saved() { ui.quit() } else { @app.dialog = :unsaved }
