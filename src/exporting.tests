@@ -1,3 +1,4 @@
+import sim
 import system { FakeDisk }
 import tasks
 
@@ -71,4 +72,14 @@ test "an export that's cut short leaves an earlier set as it was" {
   _ = write(sample(), 2, "out") catch _ { "" }
   Disk.restart(each(0..4))
   expect files_in("out/set-1") == printed
+}
+
+test "an export that's stopped, as by a signal, leaves no stray keys" {
+  io.make_folders("out")
+  simulate(only: [:slow], () => {
+    _ = tasks.limit_waits(1ms * Sim.below(100), () => write(sample(), 2, "out")) catch _ { "" }
+  })
+
+  names = io.list_names("out")
+  expect names == [] or names == ["set-1"]
 }
