@@ -32,12 +32,13 @@ pub fn write(source: Draft, count: PaperCount, folder: Path) -> Text {
 
   seed = Random.bytes(8).load_le64(0)
   unfinished: Path = "{folder}/unfinished-{seed.hex(16)}"
-  io.make_folders(unfinished)
   {
+    io.make_folders(unfinished)
     write_papers(source.exam, count, seed, unfinished)
     publish(unfinished, folder)
   } catch e {
-    io.remove_tree(unfinished) catch _ {}  // The first failure is the one to report.
+    // The first failure is the one to report.
+    as_cleanup(() => io.remove_tree(unfinished)) catch _ {}
     fail e
   }
 }
