@@ -148,6 +148,10 @@ test "Ctrl-E asks how many papers to export" {
   expect request_after(text, each("\x050\r", "\x051000\r", "\x05x\r", "\x053\x1b")) is none
 }
 
+test "Ctrl-Q quits from the help page that lists it" {
+  expect request_after("", "\x1bOP\x11") == :save_and_quit
+}
+
 test "a test that has a problem can't be exported, and the cursor goes to it" {
   expect request_after(each("", fair_giveaway_unstarred), "\x05\r") is none
   expect question_after(fair_giveaway_unstarred, "\x05") == 2
