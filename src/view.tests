@@ -152,6 +152,13 @@ test "Ctrl-Q quits from the help page that lists it" {
   expect request_after("", "\x1bOP\x11") == :save_and_quit
 }
 
+test "Ctrl-Q and Ctrl-C save and quit, whatever is open" (dialog: app.Dialog?) {
+  var state = App.new("quiz.txt", "Why?\n*Heat\nWind")
+  state.dialog = dialog
+  _ = frame_after(edit state, each("\x11", "\x03"))
+  expect state.request == :save_and_quit
+}
+
 test "a test that has a problem can't be exported, and the cursor goes to it" {
   expect request_after(each("", fair_giveaway_unstarred), "\x05\r") is none
   expect question_after(fair_giveaway_unstarred, "\x05") == 2
