@@ -31,10 +31,12 @@ const help = """
 
 // This runs again after every key or timer, so the state changes only inside a handler.
 pub fn show(edit state: App) {
-  // A notice stays until the next key.
-  ui.intercept_keys(_ => {
+  // A notice stays until the next key, and the keys that quit work even in a dialog.
+  ui.intercept_keys(event => {
     state.notice = none
-    false
+    is_quit = event is :key(:char('q' | 'c'), :ctrl)
+    if is_quit { state.request = :save_and_quit }
+    is_quit
   })
 
   shortcuts(edit state)  // These come first, since the text has its own uses for some of the keys.
@@ -61,9 +63,6 @@ fn shortcuts(edit state: App) {
   if ui.is_pressed(:tab) { state.next_question() }
   if ui.is_pressed(:tab, mods: :shift) { state.previous_question() }
   if ui.is_pressed(:char('f'), mods: :ctrl) { state.next_to_fix() }
-  if ui.is_pressed(:char('q'), mods: :ctrl) or ui.is_pressed(:char('c'), mods: :ctrl) {
-    state.request = :save_and_quit
-  }
 }
 
 fn header(state: App) {
