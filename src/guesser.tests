@@ -56,6 +56,11 @@ test "he notices a telltale an" {
     == []
 }
 
+test "he notices an An that begins a later sentence" {
+  expect noticed(:article_fits, ["It's locked. An ___ opens it. | pike | axe | saw"])
+    == ["B: axe < An"]
+}
+
 test "he distrusts absolutes and likes hedges" {
   question = "What's safe? | Always go in | Usually wait | Vent"
   expect noticed(:absolute, [question]) == ["A: Always"]
