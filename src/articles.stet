@@ -66,3 +66,9 @@ expect ending(each("It's called an", "It's called an:", "Use an ____ on a door."
 expect ending(
   each("It's a(n):", "It's a/an", "It's a or an", "Which is Class A?", "Is a door open?")
 ) is none
+
+test "what comes before its sentence doesn't hide an article" {
+  sentence = each("An ___ cuts.", "A ___ cuts.", "Use an", "Is it Class A?", "Side A ___ first.")
+  story = each("It's locked. ", "Ready? ", "Mayday!  ", "Complete this: ", "It's locked\n", "\"")
+  expect ending(story + sentence) == ending(sentence)
+}
