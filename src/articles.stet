@@ -13,9 +13,14 @@ const sounds_like_you = [
 // Returns the article that the answer has to follow: the stem's last word, or one before a blank.
 pub fn before_answer(stem: Str, stem_words: [Word]) -> (Article, Span)? {
   for index, word in stem_words {
-    // A capital A is a name, as in "Class A", unless it starts the stem.
-    is_article = word.span.of(stem) is "a" | "an" or index == 0
     article = Article.from_name(word.lower) else continue
+
+    // A capital A is a name, as in "Class A", unless it starts a sentence.
+    is_article = word.span.of(stem) is "a" | "an"
+      or index == 0
+      or stem[stem_words[index - 1].span.end..word.span.start].chars.any(
+        char => char is '.' | '?' | '!' | ':' | '\n'
+      )
     is_either = stem[..word.span.start].trim_end().ends_with("/")
       or (index >= 2 and stem_words[index - 2].lower == "a" and stem_words[index - 1].lower == "or")
     is_followed_by_blank = stem[word.span.end..].trim_start().starts_with("_")
