@@ -61,6 +61,10 @@ test "he notices an An that begins a later sentence" {
     == ["B: axe < An"]
 }
 
+test "he knows that it's an 11mm rope" {
+  expect noticed(:article_fits, ["Use an | 9mm rope | 11mm rope | 13mm rope"]) == ["B: 11mm < an"]
+}
+
 test "he distrusts absolutes and likes hedges" {
   question = "What's safe? | Always go in | Usually wait | Vent"
   expect noticed(:absolute, [question]) == ["A: Always"]
