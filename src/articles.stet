@@ -63,6 +63,10 @@ expect article_for(each("axe", "Engine", "hour", "SCBA", "IC", "8", "18", "X", "
 expect article_for(each("halligan", "unit", "one", "PPV", "UL", "24", "180", "European")) != :an
 expect article_for(each("RIT", "SOP", "échelle")) is none
 
+test "a number's unit or ending doesn't change its article" (number: u8) {
+  expect article_for("{number}{each("mm", "th", "L", ".5in")}") == article_for("{number}")
+}
+
 fn ending(stem: Str) -> Article? { before_answer(stem, words.split(stem))?.0 }
 
 expect ending(each("It's called an", "It's called an:", "Use an ____ on a door.", "An ___ cuts."))
