@@ -1,4 +1,5 @@
 // Whether "a" or "an" sounds right before an answer.
+import unicode
 import ./wording { Span }
 import ./words { Word }
 
@@ -39,7 +40,8 @@ fn article_for(word: Str) -> Article? {
   lower = word.lower_ascii()
   if not lower[0].is_letter() and not lower[0].is_digit() { return none }
   if lower[0].is_digit() {
-    return an_if(lower[0] == '8' or lower.cut(',').0.cut('.').0 is "11" | "18")
+    (digits, _) = unicode.split_prefix_where(lower, char => char.is_digit())
+    return an_if(lower[0] == '8' or digits is "11" | "18")
   }
 
   if word == word.upper_ascii() {
