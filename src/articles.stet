@@ -19,9 +19,7 @@ pub fn before_answer(stem: Str, stem_words: [Word]) -> (Article, Span)? {
     // A capital A is a name, as in "Class A", unless it starts a sentence.
     is_article = word.span.of(stem) is "a" | "an"
       or index == 0
-      or stem[stem_words[index - 1].span.end..word.span.start].chars.any(
-        char => char is '.' | '?' | '!' | ':' | '\n'
-      )
+      or ends_sentence(stem[stem_words[index - 1].span.end..word.span.start])
     is_either = stem[..word.span.start].trim_end().ends_with("/")
       or (index >= 2 and stem_words[index - 2].lower == "a" and stem_words[index - 1].lower == "or")
     is_followed_by_blank = stem[word.span.end..].trim_start().starts_with("_")
@@ -31,6 +29,11 @@ pub fn before_answer(stem: Str, stem_words: [Word]) -> (Article, Span)? {
   }
 
   none
+}
+
+// The periods of "N.F.P.A." don't, since no space follows them.
+fn ends_sentence(gap: Str) -> Bool {
+  gap.has('\n') or (gap.has(' ') and gap.chars.any(char => char is '.' | '?' | '!' | ':'))
 }
 
 pub fn Article.fits(self, word: Str) -> Bool { (article_for(word) else self) == self }
@@ -75,7 +78,14 @@ expect ending(each("It's called an", "It's called an:", "Use an ____ on a door."
   == :an
 
 expect ending(
-  each("It's a(n):", "It's a/an", "It's a or an", "Which is Class A?", "Is a door open?")
+  each(
+    "It's a(n):",
+    "It's a/an",
+    "It's a or an",
+    "Which is Class A?",
+    "Is a door open?",
+    "What is the N.F.P.A.?",
+  )
 ) is none
 
 test "what comes before its sentence doesn't hide an article" {
