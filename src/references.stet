@@ -241,9 +241,13 @@ pub fn names_a_choice(stem: Str) -> Bool {
     if is_ordinal(before) and before != "following" { return true }
 
     // In "Pick the best answer. A ladder…", the letter starts a new sentence.
-    is_next_to_it = phrase.marks_after(index) is some("" | "(" | "[" | "\"" | "“" | "'" | "‘" | "#")
+    marks = phrase.marks_after(index) else break
+    if marks is not "" | "#" | "(" | "[" | "\"" | "“" | "'" | "‘" { continue }
     next = phrase.word(index + 1)
-    if is_next_to_it and (letter_position(next) is not none or numerals.is_number(next)) {
+    if letter_position(next) is not none { return true }
+
+    // In "the best answer (2 points)", the number belongs to the word after it.
+    if numerals.is_number(next) and (marks is "" | "#" or phrase.word_after(index + 1) == "") {
       return true
     }
   }

@@ -139,6 +139,8 @@ expect not names_a_choice(
     "Class B fires burn what?",
     "Pick the best answer. A ladder is what?",
     "What is your first response?",
+    "Choose the best answer (2 points).",
+    "Which is the safest option [1 pt]",
   )
 )
 
@@ -229,7 +231,7 @@ table Gap    | text: Str {
 }
 
 test "what's between the words of a reference doesn't hide it" (gap: Gap) {
-  label = each("B", "(b)", "[B]", "\"B\"", "“B”", "'B'", "‘B’", "#2")
+  label = each("B", "(b)", "[B]", "\"B\"", "“B”", "'B'", "‘B’", "#2", "(2)")
   expect names_a_choice("Unlike option {label}, why?".replace(" ", gap.text))
   expect names_a_question("In the previous question, why?".replace(" ", gap.text))
 
