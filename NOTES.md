@@ -1,10 +1,21 @@
 # Notes
 
 ## Open questions
-- **Whose is a note that touches two questions?** Numbered questions need no blank line between
-  them, and a `// keep order` on the only line between two belongs to both. `// any one counts`
-  belongs just as that does, so it would also excuse a stray star in the question that it wasn't
-  meant for. A blank line settles it. Should such a note be a problem instead?
+- **Should `// any one counts` be a problem when it touches two questions?** Numbered questions need
+  no blank line between them, and a note on the only line between two belongs to both, as you asked.
+  So one that's meant for question 1 also keys "Which TWO cut?" below it as "A or B", against
+  rule 7. A blank line settles it. Refusing it would stop some files from exporting until then.
+- **Should a note work at the end of a line?** A note has to have a line to itself. In "B. Run //
+  wrong, per the chief", it's wording, so the guesser reads it and the class sees it. It could be a
+  note, or a problem.
+- **Should work that can't be saved go to a second file?** It's printed in the terminal, so it's
+  lost if the terminal itself is closed while "Not saved" is showing, against rule 6. And if another
+  program replaces or removes the file after the last change was saved, Ctrl-Q doesn't warn you.
+- **Is `// keep order` enough for the references that are missed?** They're found by their wording,
+  so some aren't, against rule 4. These need it: "The previous method, with foam", "As before", "1
+  only", and in a stem "Unlike B" or "statement B". So does a question that's only described, as in
+  "option B of the ladder question". These need `// keep question order`: "In #3", "item 3", "your
+  previous answer" and "the scenario described above". Finding more would pin ordinary wording too.
 
 ## Rules that must always hold
 1. The guesser never sees my stars or my notes. Neither changes what he picks.
@@ -51,7 +62,8 @@
   numbers that were typed have to run 1, 2, 3.
 - True and False are shuffled like any other choices.
 - An export has 1 to 999 papers, shuffled afresh each time. A paper and its key share a form code.
-- The file is saved within a second of a change, and on the way out. It keeps its line endings.
+- The file is saved within a second of a change, before an export, and on the way out. If any of its
+  lines ended in CR LF, they all do, and otherwise they end in LF.
 - If another program changes the file, saving stops until Ctrl-S is pressed to replace it.
 - A test that can't be saved on the way out is printed in the terminal, and the exit code is 1.
-  Ctrl-C saves and quits as Ctrl-Q does.
+  Ctrl-C saves and quits as Ctrl-Q does, and both work while a dialog is open.

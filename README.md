@@ -48,6 +48,7 @@ question's other clues are underlined. He only knows English.
 The margin shows his chance on each question, `!` on a line that has to be fixed before an export,
 and `pin` on a choice that shuffling leaves in place. If it misses a choice that refers to another,
 put `// keep order` under that question. `// keep question order` stops the questions from moving.
+A note has to be on a line of its own, or it's printed.
 
 ## Several stars
 If a question asks for several choices, a student needs exactly the starred ones, and the key says
