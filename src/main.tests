@@ -277,3 +277,15 @@ test "a test is exported as it was typed, unless any one of its questions has a 
   expect pages.size == if drafts.is_ready(questions) { 2 } else { 0 }
   for (page, key) in pages { reader.expect_paper_and_key(questions, page, key) }
 }
+
+test "nothing is written while the title or a stem ends in a note" {
+  text = each(
+    "# Week 3 // draft\n{one_fuel}",
+    "1. Which is first? // keep order\n*A. Size-up\nB. Attack",
+  )
+  expect exported(text) == []
+}
+
+test "a web address is printed as it was typed" {
+  expect_keys(exported("Where?\nA. Ask\n*B. See https://example.org"), ["See https://example.org"])
+}

@@ -239,3 +239,17 @@ test "a number in a hyphenated word doesn't ask for that many choices" {
 
 expect screen_after("Select the two fuels.\n{one_starred}", "\x05")
   .contains("Can't export yet. Star as many choices as the question asks for.")
+
+const flashover = "1. What do you do in a flashover?"
+
+test "a note at the end of a line is marked, stops an export and tells him nothing" {
+  text = "{flashover}\n*A. Get out // the right one\nB. Run in // wrong, per the chief\nC. Wait"
+  screen = screen_after(text, "\x05")
+  expect screen.contains("! *A. Get out") and screen.contains("! B. Run in")
+  expect screen.contains("Can't export yet. Put the note on its own line.")
+  expect request_after(text, "\x05\r") is none
+
+  bare = "{flashover}\n*A. Get out\nB. Run in\nC. Wait"
+  expect App.new("quiz.txt", text).report.marked[0].guess
+    == App.new("quiz.txt", bare).report.marked[0].guess
+}
