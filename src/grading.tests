@@ -76,6 +76,44 @@ test "a star or a note on any line of a half-written test leaves his guesses alo
   expect with_stars.marked.map(each => each.guess) == without.marked.map(each => each.guess)
 }
 
+// How a note may be set off from the words before it.
+table Aside   | mark: Str {
+  spaced      | " // "
+  space_first | " //"
+  space_after | "// "
+  tab_first   | "\t//"
+  tab_after   | "//\t"
+  tripled     | " ///"
+}
+
+test "a note at the end of any line is never read, and is a problem on that line" (
+  scribbles: List<(Scribble, (Aside, Note)?)>,
+) {
+  heading = each("", "# Week 3\n")
+  var noted = heading.replace("\n", " // draft\n"), bare = Text(heading)
+  var noted_lines: List<Int> = if heading.is_empty() { [] } else { [0] }
+  for (Scribble { opening, words, star, is_after_blank, .. }, ending) in scribbles {
+    gap = if is_after_blank { "\n" } else { "" }
+    start = "{star.in_margin}{opening.indent}{star.before}{opening.label}{star.inside}"
+    line = "{start}{words.text}{star.after_first_line}{star.after}"
+    bare.add("{gap}{line}\n")
+    if ending is some((aside, note)) {
+      noted_lines.push(noted.size + gap.size)
+      noted.add("{gap}{line}{aside.mark}{note.text.trim().trim_prefix("//").trim()}\n")
+    } else {
+      noted.add("{gap}{line}\n")
+    }
+  }
+
+  (with_notes, without) = (grade(noted, 70), grade(bare, 70))
+  expect with_notes.draft.exam == without.draft.exam
+  expect with_notes.marked.map(each => each.guess) == without.marked.map(each => each.guess)
+
+  found = with_notes.draft.problems().filter(problem => problem.fault.message.contains("own line"))
+  expect found.map(problem => Int(problem.offset)).sorted() == noted_lines
+  if not noted_lines.is_empty() { expect not with_notes.draft.is_ready() }
+}
+
 test "a clue is said to have worked just when he'd do worse without it" (
   questions: List<(Typed, u8)>,
 ) {
