@@ -5,9 +5,6 @@
   no blank line between them, and a note on the only line between two belongs to both, as you asked.
   So one that's meant for question 1 also keys "Which TWO cut?" below it as "A or B", against
   rule 7. A blank line settles it. Refusing it would stop some files from exporting until then.
-- **Should a note work at the end of a line?** A note has to have a line to itself. In "B. Run //
-  wrong, per the chief", it's wording, so the guesser reads it and the class sees it. It could be a
-  note, or a problem.
 - **Should work that can't be saved go to a second file?** It's printed in the terminal, so it's
   lost if the terminal itself is closed while "Not saved" is showing, against rule 6. And if another
   program replaces or removes the file after the last change was saved, Ctrl-Q doesn't warn you.
@@ -18,7 +15,8 @@
   previous answer" and "the scenario described above". Finding more would pin ordinary wording too.
 
 ## Rules that must always hold
-1. The guesser never sees my stars or my notes. Neither changes what he picks.
+1. The guesser never sees my stars or my notes. Neither changes what he picks, and no paper prints
+   a note.
 2. Whenever he prefers one choice to another, he can point to the words that made him.
 3. The key is right for its paper, and the paper has every question and choice exactly once.
 4. A choice such as "All of the above" or "Both A and B" means the same on every paper.
@@ -39,6 +37,10 @@
   for several, and doesn't excuse starring every choice.
 - `// keep order` and `// any one counts` belong to the question that they're in or on the line next
   to. If the two are stacked, one that touches no question goes with the other.
+- A note at the end of a line does nothing but make a problem. A star inside it doesn't count, and
+  Ctrl-T leaves it as it is. One on the title leaves every question in the score.
+- By rule 1, a star beside a `//` doesn't change what he reads. "Get out *//right" ends in a note.
+  "http:// *" is a problem for its space, but he reads "http://", as he does with no star.
 - A number that a hyphen joins to the next word isn't a count of choices, even if it has a fraction
   as in "2 1/2-inch", or the line breaks after the hyphen. Nor is the "all" of "all-purpose".
 - A star that clings to a word in the middle of a choice is a problem. One as in "2 * Q" is wording.

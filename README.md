@@ -48,7 +48,10 @@ question's other clues are underlined. He only knows English.
 The margin shows his chance on each question, `!` on a line that has to be fixed before an export,
 and `pin` on a choice that shuffling leaves in place. If it misses a choice that refers to another,
 put `// keep order` under that question. `// keep question order` stops the questions from moving.
-A note has to be on a line of its own, or it's printed.
+
+A note has to be on a line of its own. On any other line, the title included, a `//` with a space or
+a tab directly before or after it is marked `!`, and he reads the line as if it ended there. Any
+other `//`, as in "https://example.org", is wording.
 
 ## Several stars
 If a question asks for several choices, a student needs exactly the starred ones, and the key says
@@ -112,6 +115,7 @@ Each of these holds whenever the code finishes. That it never panics isn't prove
 - That a star at either end of a line's words, or a note on any line, changes none of his guesses,
   even in a half-written test. A star in the middle of a line is wording, so he does see that, and
   one on a line by itself makes that line no longer blank.
+- That a note at the end of a line is a problem, and that he reads none of it.
 - Finding each clue and highlighting the right words, and turning his leanings into percentages.
 - The printed papers and keys. Generated tests are exported through the whole program, and each
   stem, choice and key entry on the disk is compared with what was typed.

@@ -91,7 +91,9 @@ pub fn App.previous_question(edit self) {
 pub fn App.next_to_fix(edit self) {
   has_found =
     @go_to_next((report, index) => report.marked[index].chance is none or report.is_giveaway(index))
-  if not has_found { @notice = "Nothing to fix. No clue is helping him." }
+  if has_found { return }
+  if @report.draft.title_problem is some(problem) { return @area.move_to(problem.offset) }
+  @notice = "Nothing to fix. No clue is helping him."
 }
 
 // Stars the choice at the cursor, or takes its star away.

@@ -19,6 +19,14 @@ expect toggled("Why?\nA. Heat*\n// Hm.\n  rises *") == "Why?\nA. Heat\n// Hm.\n 
 expect toggled("Why?\nA. Heat\n*   rises") == "Why?\nA. Heat\n  rises"
 expect toggled("Why?") == "Why?"
 
+test "toggling a star keeps a note that's at the end of the line" {
+  note = each(" // right", "// right", "\t//right *")
+  expect toggled("Why?\nA. Heat{note}") == "Why?\n*A. Heat{note}"
+  expect toggled("Why?\n*A. Heat{note}") == "Why?\nA. Heat{note}"
+  expect toggled("Why?\nA. Heat * // right") == "Why?\nA. Heat // right"
+  expect toggled("Why?\nA. http:// *") == "Why?\nA. http://"
+}
+
 test "toggling a star changes that one choice, and no wording" (
   questions: List<Typed>,
   place: u16,

@@ -21,6 +21,7 @@ pub table Fault    | message: Str {
   numbered_choice  | "Use letters for choices, and a blank line between questions."
   stray_star       | "A star belongs on a choice."
   inner_star       | "Put the star at the start or the end of the choice."
+  trailing_note    | "Put the note on its own line."
   no_star          | "Star the correct choice."
   all_starred      | "Every choice is starred."
   wrong_star_count | "Star as many choices as the question asks for."
@@ -42,8 +43,11 @@ pub data QuestionSource {
 }
 
 // Only `parse` makes one, so a question can't be parted from its problems.
-pub type Draft { pub readonly exam: Exam, pub readonly sources: List<QuestionSource> }
-  where sources.size == exam.questions.size
+pub type Draft {
+  pub readonly exam: Exam,
+  pub readonly sources: List<QuestionSource>,
+  pub readonly title_problem: Problem?,
+} where sources.size == exam.questions.size
   claim every index, question in @exam.questions {
     if @sources[index].problems.is_empty() {
       is_fit_to_print(question, instruction.in_stem(question.stem))
@@ -96,10 +100,16 @@ pub fn QuestionSource.passage(self, part: Part) -> read Passage {
   }
 }
 
-pub fn Draft.problems(self) -> List<Problem> { @sources.flat_map(source => source.problems) }
+pub fn Draft.problems(self) -> List<Problem> {
+  var found = @sources.flat_map(source => source.problems)
+  if @title_problem is some(problem) { found.insert(0, problem) }
+  found
+}
 
 pub fn Draft.is_ready(self) -> Bool {
-  not @sources.is_empty() and @sources.all(source => source.problems.is_empty())
+  @title_problem is none
+    and not @sources.is_empty()
+    and @sources.all(source => source.problems.is_empty())
 }
 
 // Returns the last question that starts at or before this offset.
@@ -165,7 +175,7 @@ pub fn parse(text: Str) -> Draft {
   }
 
   var typed_lines = lines.split(text)
-  title = take_title(text, edit typed_lines)
+  (title, title_problem) = take_title(text, edit typed_lines)
   var (questions, sources) = read_questions(text, typed_lines)
   keeps_order = typed_lines.any(line => line.label is :note(:keep_question_order))
   var whole_test = Exam { title, questions, keeps_order }
@@ -182,19 +192,22 @@ pub fn parse(text: Str) -> Draft {
         == notes.has(lines.split(text), spans, span, :keep_order, :any_one_counts)
   }
 
-  Draft { exam: whole_test, sources }
+  Draft { exam: whole_test, sources, title_problem }
 }
 
-// If the first line of wording is a heading, removes it and returns its words.
-fn take_title(text: Str, edit typed_lines: List<Line>) -> Text {
+// If the first line of wording is a heading, removes it and returns its words and any problem.
+fn take_title(text: Str, edit typed_lines: List<Line>) -> (Text, Problem?) {
   claim if lines.are_in_order(old typed_lines) { lines.are_in_order(typed_lines) }
   claim every line in typed_lines { (old typed_lines).has(line) }
   claim every line in old typed_lines { line.is_wording() or typed_lines.has(line) }
 
-  index = typed_lines.find_where(line => line.is_wording()) else return ""
-  heading = typed_lines[index].content.of(text).strip_prefix("# ") else return ""
-  _ = typed_lines.remove(index)
-  heading.trim()
+  index = typed_lines.find_where(line => line.is_wording()) else return ("", none)
+  heading = typed_lines[index].content.of(text).strip_prefix("# ") else return ("", none)
+  (heading.trim(), trailing_note_problem(typed_lines.remove(index)))
+}
+
+fn trailing_note_problem(line: Line) -> Problem? {
+  line.trailing_note.map(_ => Problem { fault: :trailing_note, offset: line.whole.start })
 }
 
 fn read_questions(text: Str, typed_lines: [Line]) -> (List<Question>, List<QuestionSource>) {
@@ -326,6 +339,7 @@ fn read_block(text: Str, block: [Line]) -> QuestionSource {
   }
 
   var source = QuestionSource { span: span_of(block) }
+  source.problems = block.filter_map(line => trailing_note_problem(line))
   if block[0].label is :number(number) { source.number = number }
 
   // Looking for A first lets a stem have a list of its own, such as "I." and "II.".

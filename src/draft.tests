@@ -143,6 +143,21 @@ test "a star between two terms of a formula is wording" {
   expect faults("Why?\n*A. x\nB. {formula}") == []
 }
 
+test "slashes with no space beside them are wording, even ahead of a note" {
+  words = each("See https://example.org", "a//b", "file:///c")
+  expect outline("Why?\n*A. x\nB. {words}{each("", " // Ask.")}") == ["Why? | *x | {words}"]
+  expect faults("Why?\n*A. x\nB. {words}") == []
+}
+
+expect faults("Why?\n*A. x\nB. http://") == []
+expect outline("Why?\n*A. x\nB. http:// // Ask.") == ["Why? | *x | http:"]
+
+test "a star beside the slashes doesn't change what's read" {
+  (line, words) = each(("B. y *//right", "y"), ("B. y* // right", "y"), ("B. http:// *", "http://"))
+  text = "Why?\nA. x\n{line}"
+  expect outline(text) == ["Why? | x | *{words}"] and faults(text) == [(:trailing_note, line)]
+}
+
 test "the questions' numbers matter only if one refers to another" {
   expect faults("5. Why?\n*x\ny\n\n6. How?\n*x\ny") == []
   expect faults("5. Why?\n*x\ny\n\n6. How, in question 5?\n*x\ny") == [(:wrong_number, "5. Why?")]

@@ -17,7 +17,8 @@ pub type NotReady {}
 // Returns the name of the new folder, which appears only once it's complete.
 pub fn write(source: Draft, count: PaperCount, folder: Path) -> Text {
   // A test is refused just if it's empty or has a problem, and then nothing is written.
-  spec has_problem = any each in source.sources { each.problems.size > 0 }
+  spec has_problem = source.title_problem is not none
+    or any each in source.sources { each.problems.size > 0 }
   claim (fails NotReady) == (has_problem or source.exam.questions.size == 0)
   claim if has_problem { io.make_folders never called and io.save never called }
 

@@ -34,7 +34,12 @@ test "each paper is different, and a second export leaves the first alone" {
 }
 
 test "a test that's empty or has a problem leaves nothing on the disk" {
-  text = each("", "{eight_questions}How?\nx\ny", "How?\n*x\n*y\nz\n\n{eight_questions}")
+  text = each(
+    "",
+    "# Quiz // draft\n{eight_questions}",
+    "{eight_questions}How?\nx\ny",
+    "How?\n*x\n*y\nz\n\n{eight_questions}",
+  )
   expect write(draft.parse(text), 2, "out") fails NotReady {}
   expect not io.exists("out")
 }

@@ -13,11 +13,13 @@ pub type Label =
   | bullet          // "-"
 
 // The spans are offsets in the whole test, and neither begins or ends with a star or a space.
-// `content` includes the label, and `body` is what follows it.
+// `content` includes the label, and `body` is what follows it. Both stop short of `trailing_note`,
+// which is a note that was typed after them.
 pub data Line {
   whole: Span,
   content: Span,
   body: Span,
+  trailing_note: Span?,
   label: Label,
   is_indented: Bool,
   has_leading_star: Bool,
@@ -38,7 +40,12 @@ pub fn Line.content_without_star(self, source: Str) -> List<Span> {
 pub fn Line.unstarred(self, source: Str) -> Text {
   indent = past_margin_star(source[@whole.start..@content.start]).cut('*').0
   label = source[@content.start..@body.start].replace("*", " ")
-  "{indent}{label.trim()}{if label.is_empty() { "" } else { " " }}{@body.of(source)}"
+  words = "{indent}{label.trim()}{if label.is_empty() { "" } else { " " }}{@body.of(source)}"
+  note = @trailing_note else return words
+  if note.start == note.end { return words }
+
+  gap = source[@body.end..note.start]
+  "{words}{if gap.has('*') { " " } else { gap }}{note.of(source)}"
 }
 
 pub spec fn are_in_order(typed_lines: [Line]) -> Bool {
@@ -73,7 +80,9 @@ pub fn split(source: Str) -> List<Line> {
 }
 
 fn read_line(source: Str, whole: Span) -> Line {
-  content = without_padding(source, whole)
+  trailing_note = find_trailing_note(source, whole)
+  end = trailing_note?.start else whole.end
+  content = without_padding(source, Span { start: whole.start, end })
   (label, label_size) = read_label(content.of(source))
   body = without_padding(source, Span { start: content.start + label_size, end: content.end })
   indented = past_margin_star(whole.of(source))
@@ -81,11 +90,37 @@ fn read_line(source: Str, whole: Span) -> Line {
     whole,
     content,
     body,
+    trailing_note,
     label: if whole.of(source).chars.all(char => char.is_space()) { :blank } else { label },
     is_indented: indented.starts_with(" ") or indented.starts_with("\t"),
     has_leading_star: source[whole.start..body.start].has('*'),
-    has_trailing_star: source[body.end..whole.end].has('*'),
+    has_trailing_star: source[body.end..end].has('*'),
   }
+}
+
+fn find_trailing_note(source: Str, whole: Span) -> Span? {
+  if find_note_mark(whole.of(source)) is none { return none }
+  typed = without_padding(source, whole)
+  if typed.of(source).starts_with("//") { return none }
+
+  // In "http:// *" the note is empty, or the star would change what the guesser reads.
+  at = find_note_mark(typed.of(source)) else return Span { start: whole.end, end: whole.end }
+  Span { start: typed.start + at, end: whole.end }
+}
+
+const gaps = ascii_set(" \t")
+
+// Finds the first "//" that has a space or a tab beside it. A star ahead of it doesn't hide one.
+fn find_note_mark(text: Str) -> Size? {
+  var from = 0
+  while text[from..].find_bytes("//") is some(distance) {
+    at = from + distance
+    beside = [text[..at].trim_end_chars("*").bytes.last(), text.get(at + 2)]
+    if beside.any(byte => byte is some(found) and gaps.has(found)) { return at }
+    from = at + 1
+  }
+
+  none
 }
 
 // A star that's typed ahead of an indent mustn't hide it, or it would change what the guesser

@@ -18,6 +18,7 @@ const overview_size = 8
 // For when the cursor isn't in any question.
 pub fn overview(report: Report) {
   says("(o_o)", "I know nothing, and I'm going to pass.")
+  if report.draft.title_problem is some(problem) { item("!", look.problem, problem.fault.message) }
   if report.marked.is_empty() { return welcome() }
 
   var giveaways = List<(Size, Chance)>()

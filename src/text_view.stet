@@ -48,11 +48,12 @@ fn draw(edit frame: Frame, state: App) {
 }
 
 fn margin_mark(report: Report, row_start: Size) -> Run? {
+  problem_mark = Run { text: "!", style: look.problem }
+  if report.draft.title_problem?.offset == row_start { return problem_mark }
+
   index = try report.draft.question_at(row_start)
   source = report.draft.sources[index]
-  if source.problems.any(problem => problem.offset == row_start) {
-    return Run { text: "!", style: look.problem }
-  }
+  if source.problems.any(problem => problem.offset == row_start) { return problem_mark }
 
   if source.span.start != row_start {
     position = try source.choices.find_where(choice => choice.span().start == row_start)

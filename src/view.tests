@@ -253,3 +253,10 @@ test "a note at the end of a line is marked, stops an export and tells him nothi
   expect App.new("quiz.txt", text).report.marked[0].guess
     == App.new("quiz.txt", bare).report.marked[0].guess
 }
+
+test "a note at the end of the title is marked and explained, and Ctrl-F goes to it" {
+  text = "# Week 3 // draft\n\nWhy?\n*Heat\nWind"
+  screen = screen_after(text, each("", "\t\x06"))
+  expect screen.contains("! # Week 3") and screen.contains("! Put the note on its own line.")
+  expect screen.contains("Expected score 50%") and screen.contains("1 problem")
+}
