@@ -289,3 +289,28 @@ test "nothing is written while the title or a stem ends in a note" {
 test "a web address is printed as it was typed" {
   expect_keys(exported("Where?\nA. Ask\n*B. See https://example.org"), ["See https://example.org"])
 }
+
+test "a note that any one counts doesn't reach the key of the question below" {
+  first = "1. Which is a fuel?\n*A. Wood\n*B. Oil\nC. Sand\n// any one counts"
+  second = "2. Which TWO cut? (Choose two.)\nA. Rope\nB. Hose\n*C. Saw\n*D. Axe"
+  pages = exported("{first}\n\n{second}")
+  expect pages.size == 12
+  for (_, key) in pages {
+    expect key.lines().any(row => row.contains(" or ") and row.contains("(question 1 "))
+    expect key.lines().any(row => row.contains(" and ") and row.contains("(question 2 "))
+  }
+}
+
+fn with_note_between(note: Str) -> Text {
+  "1. Which is a fuel?\n*A. Wood\nB. Sand\n{note}\n2. Which cuts?\nA. Rope\n*B. Saw"
+}
+
+test "two questions may share a note to keep their order" {
+  pages = exported(with_note_between("// keep order"))
+  expect pages.size == 12
+  expect pages.all(((page, _)) => page.contains("A. Wood") and page.contains("A. Rope"))
+}
+
+test "two questions may not share a note that any one counts, whatever their stars" {
+  expect exported(with_note_between("// any one counts")) == []
+}

@@ -260,3 +260,22 @@ test "a note at the end of the title is marked and explained, and Ctrl-F goes to
   expect screen.contains("! # Week 3") and screen.contains("! Put the note on its own line.")
   expect screen.contains("Expected score 50%") and screen.contains("1 problem")
 }
+
+const fuel = "1. Which is a fuel?\n*A. Wood\n*B. Oil\nC. Sand"
+const two_cut = "2. Which TWO cut?\nA. Rope\nB. Hose\n*C. Saw\n*D. Axe"
+
+test "a note that any one counts is a problem on the only line between two questions" {
+  text = "{fuel}\n// any one counts\n{two_cut}"
+  expect request_after(text, "\x05\r") is none
+
+  screen = screen_after(text, "\x05")
+  expect screen.contains("! // any one counts") and screen.contains("No score yet")
+  expect screen.contains("Can't export yet. Put a blank line")
+  expect not screen.contains("! 1. Which") and not screen.contains("! 2. Which")
+}
+
+test "a blank line under that note gives it to the question above" {
+  screen = screen_after("{fuel}\n// any one counts\n\n{two_cut}", "")
+  expect screen.contains("! 2. Which TWO cut?") and screen.contains("1 problem")
+  expect screen.contains("% 1. Which is a fuel?")
+}
