@@ -156,6 +156,19 @@ pub fn parse(text: Str) -> Draft {
     }
   }
 
+  // Nor could that note have been meant for another question.
+  claim every index, source in result.sources {
+    if source.problems.is_empty() {
+      not notes.shares(
+        lines.split(text),
+        result.sources.map(each => each.span),
+        index,
+        :any_one_counts,
+        :keep_order,
+      )
+    }
+  }
+
   // Each question has its own stars and its own notes, and nobody else's.
   claim every index, question in result.exam.questions {
     is_read_from(question, result.sources[index], lines.split(text))

@@ -9,6 +9,19 @@ spec fn touches(line: Line, question: Span) -> Bool {
 
 // The rule in NOTES.md: a note belongs to each question that it touches. If it touches none, it
 // goes with a `partner` note on the line next to it.
+spec fn belongs(
+  typed_lines: [Line],
+  questions: [Span],
+  line: Line,
+  question: Span,
+  partner: Note,
+) -> Bool {
+  touches(line, question)
+    or ((every other in questions { not touches(line, other) }) and any next in typed_lines {
+      next.label == :note(partner) and touches(next, line.whole) and touches(next, question)
+    })
+}
+
 pub spec fn has(
   typed_lines: [Line],
   questions: [Span],
@@ -17,11 +30,24 @@ pub spec fn has(
   partner: Note,
 ) -> Bool {
   any line in typed_lines {
+    line.label == :note(wanted) and belongs(typed_lines, questions, line, question, partner)
+  }
+}
+
+// One of this question's notes belongs to another question too.
+pub spec fn shares(
+  typed_lines: [Line],
+  questions: [Span],
+  index: Size,
+  wanted: Note,
+  partner: Note,
+) -> Bool {
+  any line in typed_lines {
     line.label == :note(wanted)
-      and (touches(line, question)
-        or ((every other in questions { not touches(line, other) }) and any next in typed_lines {
-          next.label == :note(partner) and touches(next, line.whole) and touches(next, question)
-        }))
+      and belongs(typed_lines, questions, line, questions[index], partner)
+      and any at, other in questions {
+        at != index and belongs(typed_lines, questions, line, other, partner)
+      }
   }
 }
 
