@@ -1,10 +1,6 @@
 # Notes
 
 ## Open questions
-- **Should `// any one counts` be a problem when it touches two questions?** Numbered questions need
-  no blank line between them, and a note on the only line between two belongs to both, as you asked.
-  So one that's meant for question 1 also keys "Which TWO cut?" below it as "A or B", against
-  rule 7. A blank line settles it. Refusing it would stop some files from exporting until then.
 - **Should work that can't be saved go to a second file?** It's printed in the terminal, so it's
   lost if the terminal itself is closed while "Not saved" is showing, against rule 6. And if another
   program replaces or removes the file after the last change was saved, Ctrl-Q doesn't warn you.
@@ -22,7 +18,8 @@
 4. A choice such as "All of the above" or "Both A and B" means the same on every paper.
 5. The correct letters on a paper are as even as rule 4 allows.
 6. I never lose what I typed, and an export never replaces the key to papers that I've printed.
-7. A key accepts one choice or another only where I've written that any one counts.
+7. A key accepts one choice or another only where I've written, for that question, that any one
+   counts.
 
 ## Other rules
 - A question starts after a blank line, or at a number that follows lettered choices. If its choices
@@ -36,7 +33,9 @@
   has the note `// any one counts`. The note does nothing on a question that has one star or asks
   for several, and doesn't excuse starring every choice.
 - `// keep order` and `// any one counts` belong to the question that they're in or on the line next
-  to. If the two are stacked, one that touches no question goes with the other.
+  to. If the two are stacked, one that touches no question goes with the other. So by rule 7,
+  `// any one counts` is also a problem if it reaches two questions that way, with `// keep order`
+  above and below it. A shared note counts as one problem.
 - A note at the end of a line does nothing but make a problem. A star inside it doesn't count, and
   Ctrl-T leaves it as it is. One on the title leaves every question in the score.
 - By rule 1, a star beside a `//` doesn't change what he reads. "Get out *//right" ends in a note.

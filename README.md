@@ -75,6 +75,10 @@ is enough, put `// any one counts` on the line above or below the question, and 
     C. Sand
     // any one counts
 
+That note is for one question. If it touches two, whatever their stars, it's marked `!` and both are
+left out of the score, until a blank line parts it from one of them. Two questions may share
+`// keep order`.
+
 ## What's proved
 Each of these holds whenever the code finishes. That it never panics isn't proved.
 
@@ -98,7 +102,8 @@ Each of these holds whenever the code finishes. That it never panics isn't prove
   aren't empty, and as many stars as it's found to ask for. Finding what it asks for is only tested,
   and so is finding the other problems, such as a wrong letter.
 - **Several stars need a reason.** An exported question that has several stars is found to ask for
-  several, or has `// any one counts`. Whether the key then prints "and" or "or" is only tested.
+  several, or has a `// any one counts` that belongs to no other question. Whether the key then
+  prints "and" or "or" is only tested.
 - **A question has just its own notes.** It has a note exactly when that note is among its lines or
   directly above or below them, or touches no question and is stacked on the other note, which does.
   So it never has one from inside another question, but a note on the only line between two belongs

@@ -22,6 +22,7 @@ pub table Fault    | message: Str {
   stray_star       | "A star belongs on a choice."
   inner_star       | "Put the star at the start or the end of the choice."
   trailing_note    | "Put the note on its own line."
+  shared_note      | "Put a blank line between “// any one counts” and the question that it isn't for."
   no_star          | "Star the correct choice."
   all_starred      | "Every choice is starred."
   wrong_star_count | "Star as many choices as the question asks for."
@@ -100,8 +101,9 @@ pub fn QuestionSource.passage(self, part: Part) -> read Passage {
   }
 }
 
+// A problem that two questions share is listed once.
 pub fn Draft.problems(self) -> List<Problem> {
-  var found = @sources.flat_map(source => source.problems)
+  var found = Set.of(@sources.flat_map(source => source.problems)).keys()
   if @title_problem is some(problem) { found.insert(0, problem) }
   found
 }
@@ -233,10 +235,23 @@ fn read_questions(text: Str, typed_lines: [Line]) -> (List<Question>, List<Quest
     }
   }
 
+  claim every index, source in result.1 {
+    if source.problems.is_empty() {
+      not notes.shares(
+        typed_lines,
+        result.1.map(each => each.span),
+        index,
+        :any_one_counts,
+        :keep_order,
+      )
+    }
+  }
+
   found = blocks(typed_lines)
   spans = found.map(block => span_of(block))
   keep_order = notes.find(typed_lines, spans, :keep_order, partner: :any_one_counts)
   any_one_counts = notes.find(typed_lines, spans, :any_one_counts, partner: :keep_order)
+  shared_notes = notes.find_shared(typed_lines, spans, :any_one_counts, partner: :keep_order)
   var questions = List<Question>(), sources = List<QuestionSource>()
   for index, block in found {
     invariant questions.size == index and sources.size == index
@@ -244,9 +259,15 @@ fn read_questions(text: Str, typed_lines: [Line]) -> (List<Question>, List<Quest
       sources[at].span == spans[at]
         and question.keeps_order == keep_order[at]
         and question.any_one_counts == any_one_counts[at]
+        and sources[at].problems.size >= shared_notes[at].size
     }
 
     var source = read_block(text, block)
+    source.problems += shared_notes[index].map(line => Problem {
+      fault: :shared_note,
+      offset: line.whole.start,
+    })
+
     question = Question {
       stem: source.stem.text,
       choices: source.choices.map(choice => Choice {
@@ -414,6 +435,7 @@ fn QuestionSource.continue_choice(edit self, text: Str, line: Line) {
 }
 
 fn QuestionSource.check(edit self, question: Question) {
+  claim @problems.size >= old @problems.size
   claim if @problems.is_empty() and question.has_alternatives() { question.any_one_counts }
   claim if @problems.is_empty() {
     is_fit_to_print(question, instruction.in_stem(question.stem))

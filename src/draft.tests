@@ -209,11 +209,24 @@ test "a note between two questions belongs to each that it touches" {
     == [(false, true), (true, false)]
 }
 
+test "a note that any one counts is one problem if two questions would have it" {
+  (why, how, note) = ("1. Why?\n*A. x\nB. y", "2. How?\n*A. x\nB. y", "// any one counts")
+  between = each(note, "// keep order\n{note}\n// keep order")
+  expect faults("{why}\n{between}\n{how}") == [(:shared_note, note)]
+  expect faults("{why}\n{between}\n{how}\n{between}\n{why}").size == 2
+  expect faults(each("{why}\n{between}\n\n{how}", "{why}\n{note}\n{note}\n{how}")) == []
+}
+
 fn expect_own_notes(questions: [Typed]) {
   in_order = drafts.with_note(questions, :keep_order)
   any_one = drafts.with_note(questions, :any_one)
   expect notes_in(each("", "# Title\n") + drafts.text_of(questions))
     == List.filled_by(questions.size, index => (in_order.has(index), any_one.has(index)))
+
+  sharing = drafts.with_shared_note(questions)
+  for index, source in parse(drafts.text_of(questions)).sources {
+    expect source.problems.any(problem => problem.fault is :shared_note) == sharing.has(index)
+  }
 }
 
 test "in any layout, each question has just its own notes" (questions: List<Typed>) {

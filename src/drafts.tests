@@ -180,21 +180,34 @@ fn Row.meaning(self) -> Meaning? {
   if @role is :note(note) { note.meaning } else { none }
 }
 
-// Returns the questions that have this note, by the rule in NOTES.md.
-pub fn with_note(questions: [Typed], meaning: Meaning) -> Set<Size> {
+// Returns the questions that each such note belongs to, by the rule in NOTES.md.
+fn owners_of_each(questions: [Typed], meaning: Meaning) -> List<List<Size>> {
   rows = rows_of(questions)
   touched = touched_by_each(rows, questions.size)
-  var owners = Set<Size>()
+  var found = List<List<Size>>()
   for at, row in rows {
     if row.meaning() != meaning { continue }
-    owners.extend(touched[at])
+    var owners = Set.of(touched[at])
     for next in [at - 1, at + 1] {
       is_stacked = rows.get(next)?.meaning() is some(other) and other != meaning
       if touched[at].is_empty() and is_stacked { owners.extend(touched[next]) }
     }
+
+    found.push(owners.keys())
   }
 
-  owners
+  found
+}
+
+pub fn with_note(questions: [Typed], meaning: Meaning) -> Set<Size> {
+  Set.of(owners_of_each(questions, meaning).flat_map(owners => owners))
+}
+
+// Returns the questions whose note that any one counts belongs to another question too.
+pub fn with_shared_note(questions: [Typed]) -> Set<Size> {
+  Set.of(
+    owners_of_each(questions, :any_one).filter(owners => owners.size > 1).flat_map(owners => owners)
+  )
 }
 
 // Returns whether a test may be exported, by the rules in NOTES.md.
@@ -215,7 +228,7 @@ pub fn is_ready(questions: [Typed]) -> Bool {
     if stars == choices.size or not is_explained { return false }
   }
 
-  not questions.is_empty()
+  not questions.is_empty() and with_shared_note(questions).is_empty()
 }
 
 // Makes a question fit to print: its choices differ, some but not all of them are starred, and if
@@ -248,4 +261,15 @@ pub fn finished(question: Typed, correct: u8) -> Typed {
   if correct > 200 { notes.insert(0, (:any_one, :inside(0))) }
   is_too_long = question.layout is :unlettered and question.stem is :two_lines
   Typed { ..question, stem: if is_too_long { :plain } else { question.stem }, choices, notes }
+}
+
+// Finishes each question, and puts a blank line between any two that would share a note that any
+// one counts.
+pub fn finished_test(typed: [(Typed, u8)]) -> List<Typed> {
+  var questions = typed.map(((question, correct)) => finished(question, correct))
+  for index in with_shared_note(questions) {
+    if questions[index].spacing is :tight { questions[index].spacing = :usual }
+  }
+
+  questions
 }

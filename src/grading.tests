@@ -117,10 +117,7 @@ test "a note at the end of any line is never read, and is a problem on that line
 test "a clue is said to have worked just when he'd do worse without it" (
   questions: List<(Typed, u8)>,
 ) {
-  report = grade(
-    drafts.text_of(questions.map(((question, correct)) => drafts.finished(question, correct))),
-    70,
-  )
+  report = grade(drafts.text_of(drafts.finished_test(questions)), 70)
   for index, each in report.marked {
     chance = each.chance else panic("a finished question has a problem")
     for found in each.guess.clues {

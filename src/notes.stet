@@ -34,7 +34,19 @@ pub spec fn has(
   }
 }
 
-// One of this question's notes belongs to another question too.
+// The note on this line belongs to the question at `index`, and to another one too.
+spec fn is_shared(
+  typed_lines: [Line],
+  questions: [Span],
+  line: Line,
+  index: Size,
+  partner: Note,
+) -> Bool {
+  belongs(typed_lines, questions, line, questions[index], partner) and any at, other in questions {
+    at != index and belongs(typed_lines, questions, line, other, partner)
+  }
+}
+
 pub spec fn shares(
   typed_lines: [Line],
   questions: [Span],
@@ -43,11 +55,7 @@ pub spec fn shares(
   partner: Note,
 ) -> Bool {
   any line in typed_lines {
-    line.label == :note(wanted)
-      and belongs(typed_lines, questions, line, questions[index], partner)
-      and any at, other in questions {
-        at != index and belongs(typed_lines, questions, line, other, partner)
-      }
+    line.label == :note(wanted) and is_shared(typed_lines, questions, line, index, partner)
   }
 }
 
@@ -75,14 +83,68 @@ pub fn find(typed_lines: [Line], questions: [Span], wanted: Note, partner: Note)
   questions.map(question => spans.any(note => is_beside(note, question)))
 }
 
+// Returns each question's notes of this kind that belong to another question too.
+pub fn find_shared(
+  typed_lines: [Line],
+  questions: [Span],
+  wanted: Note,
+  partner: Note,
+) -> List<List<Line>> {
+  proved require lines.are_in_order(typed_lines)
+  proved require are_whole_questions(typed_lines, questions)
+  claim result.size == questions.size
+  claim every index, found in result {
+    if found.is_empty() { not shares(typed_lines, questions, index, wanted, partner) }
+  }
+
+  var found = List.filled(questions.size, List<Line>())
+  for index, line in typed_lines {
+    invariant found.size == questions.size
+    invariant every at, shared in found {
+      every earlier in typed_lines[..index] {
+        if shared.is_empty() and earlier.label == :note(wanted) {
+          not is_shared(typed_lines, questions, earlier, at, partner)
+        }
+      }
+    }
+
+    if line.label != :note(wanted) { continue }
+    (first, end) = questions_beside(spans_of_note(typed_lines, index, partner), questions)
+    prove every at, question in questions {
+      if belongs(typed_lines, questions, line, question, partner) { first <= at < end }
+    }
+
+    if end - first < 2 { continue }
+    for at in first..end { found[at].push(line) }
+  }
+
+  found
+}
+
+// Returns the range of questions that these neighboring lines are in or next to.
+fn questions_beside(spans: [Span], questions: [Span]) -> (Size, Size) {
+  proved require every index, question in questions {
+    every earlier in 0..index { questions[earlier].end < question.start }
+  }
+
+  claim result.1 <= questions.size
+  claim every index, question in questions {
+    if spans.any(span => is_beside(span, question)) { result.0 <= index < result.1 }
+  }
+
+  (
+    questions.partition_point(question => spans.all(span => question.end + 1 < span.start)),
+    questions.partition_point(question => spans.any(span => question.start <= span.end + 1)),
+  )
+}
+
 spec fn is_alone(typed_lines: [Line], line: Line) -> Bool {
   every other in typed_lines {
     if touches(other, line.whole) { not other.is_wording() }
   }
 }
 
-// Returns where the wanted notes are. Only one of two stacked notes can be next to their question,
-// so a note that's next to none takes in its partner's line too.
+// Returns where the wanted notes are.
 fn note_spans(typed_lines: [Line], wanted: Note, partner: Note) -> List<Span> {
   proved require lines.are_in_order(typed_lines)
   claim every span in result {
@@ -112,14 +174,36 @@ fn note_spans(typed_lines: [Line], wanted: Note, partner: Note) -> List<Span> {
 
   var spans = List<Span>()
   for index, line in typed_lines {
-    if line.label != :note(wanted) { continue }
-    spans.push(line.whole)
+    if line.label == :note(wanted) { spans.append(spans_of_note(typed_lines, index, partner)) }
+  }
 
-    nearby = lines_beside(typed_lines, index)
-    if nearby.any(other => other.is_wording()) { continue }
-    for other in nearby {
-      if other.label == :note(partner) { spans.push(other.whole) }
+  spans
+}
+
+// Only one of two stacked notes can be next to their question, so a note that's next to none takes
+// in its partner's line too.
+fn spans_of_note(typed_lines: [Line], index: Size, partner: Note) -> List<Span> {
+  proved require lines.are_in_order(typed_lines) and index < typed_lines.size
+  spec line = typed_lines[index]
+  claim every span in result {
+    span == line.whole
+      or (is_alone(typed_lines, line) and any next in typed_lines {
+        next.label == :note(partner) and touches(next, line.whole) and span == next.whole
+      })
+  }
+
+  claim result.has(line.whole)
+  claim every next in typed_lines {
+    if is_alone(typed_lines, line) and next.label == :note(partner) and touches(next, line.whole) {
+      result.has(next.whole)
     }
+  }
+
+  var spans: List<Span> = [typed_lines[index].whole]
+  nearby = lines_beside(typed_lines, index)
+  if nearby.any(other => other.is_wording()) { return spans }
+  for other in nearby {
+    if other.label == :note(partner) { spans.push(other.whole) }
   }
 
   spans
