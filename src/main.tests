@@ -17,13 +17,13 @@ with Env = FakeEnv { vars: Map(), arguments: ["quiz.txt"] },
 const ctrl_q = "\x11"
 const ctrl_s = "\x13"
 
-// Runs main while another program writes the file.
-fn main_with_outside_change(delay: Duration, text: Str) -> u8 {
+// Runs main while another program writes the file, or removes it if there's no text.
+fn main_with_outside_change(delay: Duration, text: Str?) -> u8 {
   (exit_code, _) = tasks.all(
     () => main(),
     () => {
       _ = tasks.sleep(delay)
-      io.save("quiz.txt", text)
+      if text is some(theirs) { io.save("quiz.txt", theirs) } else { io.remove("quiz.txt") }
     },
   )
 
@@ -127,6 +127,31 @@ test "Ctrl-S doesn't replace a change that the instructor hasn't been told about
   Stdin.after(2s, "mine{ctrl_s}{ctrl_q}y")
   expect main_with_outside_change(1s, "theirs") == 1
   expect Fs.files["quiz.txt"] == "theirs" and Stdout.out.ends_with("mine\n")
+}
+
+const quiz = "Why?\n*A. Heat\nB. Wind"
+const add_choice = "\x1b[1;5F\rC. Rain"
+const edited_quiz = "{quiz}\nC. Rain"
+
+test "Ctrl-Q asks first if the file was replaced after the last save" {
+  run_as_written()
+  Fs.files["quiz.txt"] = copy quiz.bytes
+  Stdin.after(1s, add_choice)
+  Stdin.after(6s, ctrl_q)
+  Stdin.after(7s, "y")
+  expect main_with_outside_change(4s, "older copy") == 1
+  expect Stdout.out.contains("Your changes aren't saved")
+    and Stdout.out.ends_with("{edited_quiz}\n")
+  expect Fs.files["quiz.txt"] == "older copy"
+}
+
+test "Ctrl-Q writes the file again if it was removed after the last save" {
+  run_as_written()
+  Fs.files["quiz.txt"] = copy quiz.bytes
+  Stdin.after(1s, add_choice)
+  Stdin.after(6s, ctrl_q)
+  expect main_with_outside_change(4s, none) == 0
+  expect io.list_names(".") == ["quiz.txt"] and Fs.files["quiz.txt"] == edited_quiz
 }
 
 test "a file that isn't text is left alone" {
