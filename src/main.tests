@@ -154,6 +154,67 @@ test "Ctrl-Q writes the file again if it was removed after the last save" {
   expect io.list_names(".") == ["quiz.txt"] and Fs.files["quiz.txt"] == edited_quiz
 }
 
+// The keys that quit are followed by a yes to any question.
+type WayOut = quit_key | interrupt_key | signal(unix.SignalKind)
+
+fn leave_after(delay: Duration, way_out: WayOut) {
+  match way_out {
+    :quit_key | :interrupt_key => {
+      Stdin.after(delay, if way_out is :quit_key { ctrl_q } else { "\x03" })
+      Stdin.after(delay + 1s, "y")
+    }
+    :signal(kind) => Signals.after(delay, kind)
+  }
+}
+
+fn each_way_out() -> WayOut {
+  each(WayOut.quit_key, :interrupt_key, :signal(:hup), :signal(:term), :signal(:int))
+}
+
+test "every way out leaves the typing in the file, or says that it isn't saved" {
+  run_as_written()
+  Fs.files["quiz.txt"] = copy quiz.bytes
+  typed_at = each(1s, 3900ms, 5s, 5950ms)
+  Stdin.after(typed_at, add_choice)
+  leave_after(6s, each_way_out())
+
+  // The file may be put back just as it was opened, or be given the very text that's typed.
+  theirs: Str? = each(none, "other", "", quiz, edited_quiz)
+  exit_code = main_with_outside_change(4s, theirs)
+  found = io.read_text("quiz.txt")
+  last_saved = if typed_at == 1s { edited_quiz } else { quiz }
+  if theirs is none or theirs == last_saved or theirs == edited_quiz {
+    expect exit_code == 0 and found == edited_quiz
+  } else {
+    expect exit_code == 1 and theirs == found and Stdout.out.ends_with("{edited_quiz}\n")
+  }
+}
+
+test "no way out writes anything if nothing was typed" {
+  run_as_written()
+  Fs.files["quiz.txt"] = copy quiz.bytes
+  leave_after(6s, each_way_out())
+  theirs: Str? = each(none, "other")
+  expect main_with_outside_change(4s, theirs) == 0
+  expect io.list_names(".").map(name => io.read_text("./{name}"))
+    == if theirs is none { [] } else { ["other"] }
+}
+
+test "a test that's saved needs no room on the disk to quit" {
+  run_as_written()
+  Stdin.after(1s, "Why?")
+  Stdin.after(6s, ctrl_q)
+  (exit_code, _) = tasks.all(
+    () => main(),
+    () => {
+      _ = tasks.sleep(4s)
+      Fs.free_bytes = 0
+      Fs.failing_changes = [0, 0, 0, 0]
+    },
+  )
+  expect exit_code == 0 and Fs.files["quiz.txt"] == "Why?"
+}
+
 test "a file that isn't text is left alone" {
   run_as_written()
   Fs.files["quiz.txt"] = [0xff, 0xfe]
