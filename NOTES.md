@@ -2,8 +2,7 @@
 
 ## Open questions
 - **Should work that can't be saved go to a second file?** It's printed in the terminal, so it's
-  lost if the terminal itself is closed while "Not saved" is showing, against rule 6. And if another
-  program replaces or removes the file after the last change was saved, Ctrl-Q doesn't warn you.
+  lost if the terminal itself is closed while "Not saved" is showing, against rule 6.
 - **Is `// keep order` enough for the references that are missed?** They're found by their wording,
   so some aren't, against rule 4. These need it: "The previous method, with foam", "As before", "1
   only", and in a stem "Unlike B" or "statement B". So does a question that's only described, as in
@@ -66,5 +65,8 @@
 - The file is saved within a second of a change, before an export, and on the way out. If any of its
   lines ended in CR LF, they all do, and otherwise they end in LF.
 - If another program changes the file, saving stops until Ctrl-S is pressed to replace it.
+- Once the text has been changed, even if that was undone, every way out checks that the file still
+  holds it. A removed file is written again. A replaced one is left alone, and the text isn't saved,
+  so Ctrl-Q asks first. If nothing was changed, quitting writes nothing.
 - A test that can't be saved on the way out is printed in the terminal, and the exit code is 1.
   Ctrl-C saves and quits as Ctrl-Q does, and both work while a dialog is open.

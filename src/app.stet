@@ -11,14 +11,14 @@ pub type Request = save | save_and_quit | write_papers(PaperCount)
 pub type Dialog = help | notes | exporting | unsaved
 
 // `report` is always about the text in `area`. `first_score` is from when the file was opened, and
-// `saved_revision` is the revision of the text that the file holds.
+// `saved_revision` is the revision of the text that the file holds, or none if it has lost that.
 pub type App {
   pub readonly file_name: Text,
   pub readonly area: TextArea,
   pub readonly pass_mark: Percent,
   pub readonly report: Frozen<Report>,
   pub readonly first_score: Score?,
-  pub saved_revision: Int = 0,
+  pub saved_revision: Int? = 0,
   pub save_error: Text? = none,
   pub notice: Text? = none,
   pub typed_paper_count: Text = "",
@@ -39,6 +39,8 @@ pub fn App.new(file_name: Str, text: Str, pass_mark: Percent = grading.usual_pas
 }
 
 pub fn App.is_saved(self) -> Bool { @saved_revision == @area.revision }
+
+pub fn App.was_edited(self) -> Bool { @area.revision > 0 }
 
 pub fn App.resize(edit self, columns: Size, rows: Size) { @area.resize(columns, rows) }
 

@@ -24,6 +24,13 @@ pub fn open(path: Path) -> (Document, Text) {
   (opened, contents.trim_prefix(byte_order_mark).replace("\r\n", "\n").replace("\r", "\n"))
 }
 
+// Returns whether the file is known to be as it was when it was last read or saved. This only
+// reads, so it works on a disk that has since filled up.
+pub fn Document.is_intact(self, path: Path) -> Bool {
+  known = @contents else return false
+  (io.read(path, max_bytes: known.size) == known.bytes) catch _ { false }
+}
+
 pub fn Document.save(edit self, path: Path, text: Str, overwrites: Bool = false) {
   mark = if @has_byte_order_mark { byte_order_mark } else { "" }
   contents = mark + (if @uses_crlf { text.replace("\n", "\r\n") } else { Text(text) })

@@ -15,7 +15,13 @@ import ./grading
 import ./view
 
 // There's no second way to write papers, which could miss a problem or export an older text.
-claim never uses files except [document.open, document.Document.save, exporting.write]
+claim never uses files except [
+  document.open,
+  document.Document.is_intact,
+  document.Document.save,
+  exporting.write,
+]
+
 claim never uses exporting.write except [State.write_papers]
 
 // Edits a multiple-choice test, while a student who knows nothing tries to pass it.
@@ -62,6 +68,12 @@ fn State.save_changes(edit self, path: Path) {
   if not @app.is_saved() { @save(path) }
 }
 
+// Another program may have replaced or removed the file since the last save.
+fn State.save_to_leave(edit self, path: Path) {
+  if @app.was_edited() and not @file.is_intact(path) { @app.saved_revision = none }
+  @save_changes(path)
+}
+
 fn State.write_papers(edit self, count: PaperCount, out: Path) {
   // What's exported is the text that's in the editor now.
   claim before exporting.write(source, _, _) {
@@ -96,7 +108,7 @@ fn State.do_disk_work(edit self, path: Path, out: Path) {
       @write_papers(count, out)
     }
     :save_and_quit => {
-      @save_changes(path)
+      @save_to_leave(path)
       if @app.is_saved() { ui.quit() } else { @app.dialog = :unsaved }
     }
   }
@@ -127,7 +139,7 @@ fn main() -> u8 {
   }
 
   // However it ended, the instructor's work has to go somewhere.
-  state.save_changes(path)
+  state.save_to_leave(path)
   if state.app.is_saved() { return exit_code }
   for line in state.app.area.text.lines() {
     Console.print(line.split('\t').map(cell => printf.replace_control_chars(cell)).join("\t"))
