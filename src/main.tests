@@ -154,6 +154,17 @@ test "Ctrl-Q writes the file again if it was removed after the last save" {
   expect io.list_names(".") == ["quiz.txt"] and Fs.files["quiz.txt"] == edited_quiz
 }
 
+test "closing the terminal while “Not saved” is showing leaves a rescue copy" {
+  run_as_written()
+  Fs.files["quiz.txt"] = copy quiz.bytes
+  Stdin.after(2s, add_choice)
+  Signals.after(6s, :hup)
+  _ = main_with_outside_change(1s, "other")
+  expect Stdout.out.contains("Not saved") and Signals.exit_signal == :hup
+  expect io.list_names(".") == ["quiz.txt", "quiz.txt.rescued-1"]
+  expect Fs.files["quiz.txt"] == "other" and Fs.files["quiz.txt.rescued-1"] == edited_quiz
+}
+
 // The keys that quit are followed by a yes to any question.
 type WayOut = quit_key | interrupt_key | signal(unix.SignalKind)
 
