@@ -178,11 +178,15 @@ fn leave_after(delay: Duration, way_out: WayOut) {
   }
 }
 
+type Obstacle = other_text | not_text | no_access | folder
+
+fn last_message() -> Text { Log.lines.last() else "" }
+
 fn each_way_out() -> WayOut {
   each(WayOut.quit_key, :interrupt_key, :signal(:hup), :signal(:term), :signal(:int))
 }
 
-test "every way out leaves the typing in the file, or says that it isn't saved" {
+test "every way out leaves the typing in the file, or else in a new copy that it names" {
   run_as_written()
   Fs.files["quiz.txt"] = copy quiz.bytes
   typed_at = each(1s, 3900ms, 5s, 5950ms)
@@ -195,9 +199,51 @@ test "every way out leaves the typing in the file, or says that it isn't saved" 
   found = io.read_text("quiz.txt")
   last_saved = if typed_at == 1s { edited_quiz } else { quiz }
   if theirs is none or theirs == last_saved or theirs == edited_quiz {
-    expect exit_code == 0 and found == edited_quiz
+    expect exit_code == 0 and found == edited_quiz and io.list_names(".") == ["quiz.txt"]
   } else {
     expect exit_code == 1 and theirs == found and Stdout.out.ends_with("{edited_quiz}\n")
+    expect io.list_names(".") == ["quiz.txt", "quiz.txt.rescued-1"]
+    expect Fs.files["quiz.txt.rescued-1"] == edited_quiz
+      and last_message().ends_with("quiz.txt.rescued-1")
+  }
+}
+
+test "whatever stops a save, the typing goes to the first free name, and no file is replaced" (
+  is_taken: [Bool; 3],
+) {
+  run_as_written()
+  Env.arguments = ["week 3/quiz.txt"]
+  io.make_folders("week 3")
+  io.save("week 3/quiz.txt", quiz)
+  for index, taken in is_taken {
+    if taken { io.save("week 3/quiz.txt.rescued-{index + 1}", "earlier") }
+  }
+
+  Stdin.after(2s, add_choice)
+  leave_after(6s, each_way_out())
+  (exit_code, _) = tasks.all(
+    () => main(),
+    () => {
+      _ = tasks.sleep(1s)
+      match each(Obstacle.all) {
+        :other_text => io.save("week 3/quiz.txt", "other")
+        :not_text => io.save("week 3/quiz.txt", [0xff])
+        :no_access => Fs.denied = ["week 3/quiz.txt"]
+        :folder => {
+          io.remove("week 3/quiz.txt")
+          io.make_folders("week 3/quiz.txt")
+        }
+      }
+    },
+  )
+
+  name = "week 3/quiz.txt.rescued-{(is_taken.find(false) else 3) + 1}"
+  expect exit_code == 1 and Fs.files.has(name) and Fs.files[name] == edited_quiz
+  expect last_message().contains(name)
+  for index, taken in is_taken {
+    if taken {
+      expect Fs.files["week 3/quiz.txt.rescued-{index + 1}"] == "earlier"
+    }
   }
 }
 
