@@ -1,8 +1,10 @@
 # Notes
 
 ## Open questions
-- **Should work that can't be saved go to a second file?** It's printed in the terminal, so it's
-  lost if the terminal itself is closed while "Not saved" is showing, against rule 6.
+- **May the program be allowed to edit any file?** A rescue copy goes beside the test, and Stet's
+  limits can't name that place, so package.stet now says `may edit anything`. The code writes only
+  the test, its copies and the papers. If your tests are all under one folder, the limit could name
+  it, but then a test anywhere else would get no copy, against rule 6.
 - **Is `// keep order` enough for the references that are missed?** They're found by their wording,
   so some aren't, against rule 4. These need it: "The previous method, with foam", "As before", "1
   only", and in a stem "Unlike B" or "statement B". So does a question that's only described, as in
@@ -16,7 +18,8 @@
 3. The key is right for its paper, and the paper has every question and choice exactly once.
 4. A choice such as "All of the above" or "Both A and B" means the same on every paper.
 5. The correct letters on a paper are as even as rule 4 allows.
-6. I never lose what I typed, and an export never replaces the key to papers that I've printed.
+6. I never lose what I typed while its folder can be written to, and an export never replaces the
+   key to papers that I've printed.
 7. A key accepts one choice or another only where I've written, for that question, that any one
    counts.
 
@@ -68,5 +71,7 @@
 - Once the text has been changed, even if that was undone, every way out checks that the file still
   holds it. A removed file is written again. A replaced one is left alone, and the text isn't saved,
   so Ctrl-Q asks first. If nothing was changed, quitting writes nothing.
-- A test that can't be saved on the way out is printed in the terminal, and the exit code is 1.
-  Ctrl-C saves and quits as Ctrl-Q does, and both work while a dialog is open.
+- A test that can't be saved on the way out gives exit code 1, unless a signal ended the program.
+  Its rescue copy has the file's line endings, and the permissions of any new file.
+- Ctrl-C saves and quits as Ctrl-Q does, and both work while a dialog is open. A signal that comes
+  after the screen has closed is ignored, so that it can't stop the last save or the rescue copy.

@@ -11,6 +11,12 @@ score as you rewrite, and exports shuffled papers with answer keys.
 The file is created if it's new, and saves itself as you type. `--pass 80` changes the pass mark
 from 70%, and `--out FOLDER` changes where papers go from `papers`.
 
+If the program ends with text that isn't saved, by a key, a signal or a closed terminal, it writes a
+rescue copy beside the file: `quiz.txt.rescued-1`, or the first free number. It also prints the
+text, and its last message names the copy. If no copy can be written, as on a full disk or in a
+read-only folder, it says so, and the printed text is all there is. That's lost if the terminal is
+closed. Nor is there a copy after a power cut or a `kill -9`.
+
 ## Writing a test
 
     # Week 3 Quiz
@@ -108,6 +114,10 @@ Each of these holds whenever the code finishes. That it never panics isn't prove
   directly above or below them, or touches no question and is stacked on the other note, which does.
   So it never has one from inside another question, but a note on the only line between two belongs
   to both. Telling a note by its words, and where one question ends, are only tested.
+- **Changed text is never just dropped.** The last step, once the screen has closed, finds that the
+  file is as it was last saved, or saves the text, or tries a rescue copy of it before printing it.
+  A copy is written only by a call that replaces no file. That every way out reaches that step,
+  comparing the file, and what the file or the copy then holds, are only tested.
 
 ## What's checked as it runs
 - A clue always marks something, and no mark is empty.
@@ -126,7 +136,7 @@ Each of these holds whenever the code finishes. That it never panics isn't prove
   stem, choice and key entry on the disk is compared with what was typed.
 - That correct letters are as even as the pins allow, against a search of every arrangement, on
   questions of up to four choices.
-- Editing, saving and exporting, including signals, a full disk, a power cut during a save or an
-  export, and another program changing the file.
+- Editing, saving and exporting, including signals, a closed terminal, a full disk, a power cut
+  during a save, a rescue copy or an export, and another program changing or removing the file.
 
 A key takes about 3 ms on a test of 100 questions, 30 ms on 1,000 and 150 ms on 5,000.

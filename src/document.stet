@@ -1,5 +1,5 @@
-// The test's file. Saving never replaces what another program has written there, unless it's told
-// to.
+// The test's file, and its rescue copies. Saving never replaces what another program has written
+// there, unless it's told to.
 import io
 
 const byte_order_mark = "\u{feff}"
@@ -31,9 +31,13 @@ pub fn Document.is_intact(self, path: Path) -> Bool {
   (io.read(path, max_bytes: known.size) == known.bytes) catch _ { false }
 }
 
-pub fn Document.save(edit self, path: Path, text: Str, overwrites: Bool = false) {
+fn Document.encode(self, text: Str) -> Text {
   mark = if @has_byte_order_mark { byte_order_mark } else { "" }
-  contents = mark + (if @uses_crlf { text.replace("\n", "\r\n") } else { Text(text) })
+  mark + (if @uses_crlf { text.replace("\n", "\r\n") } else { Text(text) })
+}
+
+pub fn Document.save(edit self, path: Path, text: Str, overwrites: Bool = false) {
+  contents = @encode(text)
   io.update(path, found => {
     if found is some(bytes) and not overwrites {
       is_known = bytes == contents.bytes or (@contents is some(known) and bytes == known.bytes)
@@ -44,4 +48,20 @@ pub fn Document.save(edit self, path: Path, text: Str, overwrites: Bool = false)
   })
 
   @contents = Frozen.of(contents)
+}
+
+// Writes text that can't be saved to a new file beside the test's, and returns its path.
+pub fn Document.rescue(self, path: Path, text: Str) -> Path {
+  // No file is ever replaced.
+  claim never uses files except [io.save_new]
+  claim if succeeds { io.save_new returned _ }
+
+  contents = @encode(text)
+  var number = 0
+  loop {
+    number += 1
+    rescued: Path = "{path}.rescued-{number}"
+    io.save_new(rescued, contents) catch io.Error { reason: :exists, .. } { continue }
+    return rescued
+  }
 }

@@ -1,3 +1,4 @@
+import file_details
 import system { FakeDisk }
 import tasks
 
@@ -41,5 +42,38 @@ test "of two editors that save at the same time, one is told about the other" {
     })
 
     expect saved.join("") == io.read_text("quiz.txt")
+  })
+}
+
+test "a rescue copy has the file's line endings" {
+  io.save("quiz.txt", "{byte_order_mark}old\r\n")
+  expect io.read_text(open("quiz.txt").0.rescue("quiz.txt", "a\nb")) == "{byte_order_mark}a\r\nb"
+}
+
+test "a name that a folder or a link has isn't free for a rescue copy" {
+  io.make_folders("quiz.txt.rescued-1")
+  file_details.make_symlink(
+    each("missing", "/tmp/missing", "quiz.txt.rescued-1"),
+    "quiz.txt.rescued-2",
+  )
+  _ = open("quiz.txt").0.rescue("quiz.txt", "mine")
+  expect io.read_text("quiz.txt.rescued-3") == "mine"
+}
+
+test "after a power cut, a rescue copy is either whole or missing" {
+  (file, _) = open("quiz.txt")
+  Disk.power_loss_after = each(0..12)
+  was_reported = { file.rescue("quiz.txt", "new text").is_valid() } catch _ { false }
+  Disk.restart(each(0..4))
+  if was_reported or io.exists("quiz.txt.rescued-1") {
+    expect io.read_text("quiz.txt.rescued-1") == "new text"
+  }
+}
+
+test "two editors that end at the same time each get a rescue copy" {
+  (file, _) = open("quiz.txt")
+  simulate(only: [], () => {
+    copies = tasks.map(["first", "second"], text => file.rescue("quiz.txt", text))
+    expect copies.map(rescued => io.read_text(rescued)) == ["first", "second"]
   })
 }

@@ -5,6 +5,7 @@ import cli
 import io
 import printf
 import screen_io { ScreenIo }
+import sockets
 import terminal
 import extra/term_ui as ui
 import ./app { App }
@@ -19,6 +20,7 @@ claim never uses files except [
   document.open,
   document.Document.is_intact,
   document.Document.save,
+  document.Document.rescue,
   exporting.write,
 ]
 
@@ -114,6 +116,36 @@ fn State.do_disk_work(edit self, path: Path, out: Path) {
   }
 }
 
+// However the program ends, the instructor's work has to go somewhere. Returns false if that isn't
+// the test's own file.
+fn State.keep_work(edit self, path: Path) -> Bool {
+  spec typed = (old self).app.area.text.value
+  claim if (old self).app.was_edited() {
+    ((old self).app.is_saved() and Document.is_intact returned true)
+      or Document.save(text: typed) returned _
+      or Document.rescue(text: typed) called
+  }
+
+  claim before Console.print(_) { Document.rescue called }
+
+  @save_to_leave(path)
+  if @app.is_saved() { return true }
+
+  // The copy comes first, since the terminal may be gone.
+  outcome: LogLine = {
+    "A rescue copy is in {@file.rescue(path, @app.area.text.value).display()}"
+  } catch e {
+    "No rescue copy could be written: {e}"
+  }
+
+  for line in @app.area.text.lines() {
+    Console.print(line.split('\t').map(cell => printf.replace_control_chars(cell)).join("\t"))
+  }
+
+  Log.line("guesser: the test couldn't be saved, so it's printed above. {outcome}")
+  false
+}
+
 // Takes over the terminal, runs the view until it ends, and then puts the terminal back.
 fn run_on_screen(edit state: State, path: Path, out: Path) {
   (_, received) = terminal.full_screen(time_to_stop, screen => with ScreenIo = screen.io() {
@@ -133,17 +165,15 @@ fn main() -> u8 {
   out: Path = if options.out is some(folder) { folder.path() } else { "papers" }
   (file, text) = document.open(path) catch e { return io.report(1, "guesser: {e}") }
   var state = State { app: App.new(options.file.text(), text, options.pass_mark), file }
-  var exit_code: u8 = 0
-  run_on_screen(edit state, path, out) catch e {
-    exit_code = io.report(1, "guesser: can't use the terminal: {e}")
-  }
 
-  // However it ended, the instructor's work has to go somewhere.
-  state.save_to_leave(path)
-  if state.app.is_saved() { return exit_code }
-  for line in state.app.area.text.lines() {
-    Console.print(line.split('\t').map(cell => printf.replace_control_chars(cell)).join("\t"))
-  }
+  // The screen takes these signals while it's open. One that came just after it would lose the
+  // work.
+  sockets.ignore_signals([:hup, :term, :int, :quit], () => {
+    var exit_code: u8 = 0
+    run_on_screen(edit state, path, out) catch e {
+      exit_code = io.report(1, "guesser: can't use the terminal: {e}")
+    }
 
-  io.report(1, "guesser: the test couldn't be saved, so it's printed above")
+    if state.keep_work(path) { exit_code } else { 1 }
+  })
 }

@@ -79,6 +79,7 @@ test "a test that can't be saved is printed, after a warning" {
   Stdin.after(3s, "y")
   expect main() == 1
   expect Stdout.out.contains("Not saved") and Stdout.out.ends_with("Why?\nHeat\n")
+  expect last_message().contains("No rescue copy could be written") and io.list_names(".") == []
 }
 
 test "a test that's printed keeps its tabs" {
@@ -142,7 +143,7 @@ test "Ctrl-Q asks first if the file was replaced after the last save" {
   expect main_with_outside_change(4s, "older copy") == 1
   expect Stdout.out.contains("Your changes aren't saved")
     and Stdout.out.ends_with("{edited_quiz}\n")
-  expect Fs.files["quiz.txt"] == "older copy"
+  expect Fs.files["quiz.txt"] == "older copy" and Fs.files["quiz.txt.rescued-1"] == edited_quiz
 }
 
 test "Ctrl-Q writes the file again if it was removed after the last save" {

@@ -191,7 +191,9 @@ fn export_dialog(edit state: App) {
 
 fn unsaved_dialog(edit state: App) {
   ui.dialog("unsaved", "Your changes aren't saved", gap: 1, () => {
-    ui.text("If you quit now, the test will be printed in the terminal for you to copy.")
+    ui.text(
+      "If you quit now, the test will be printed in the terminal, and a rescue copy will be written beside its file if that's possible."
+    )
     if ui.is_pressed(:char('y'), help: "quit anyway") { ui.quit() }
     if ui.is_pressed(:escape, help: "go back") { state.dialog = none }
     ui.key_help()

@@ -16,10 +16,7 @@ fn wait_for(terminal: net.Conn, edit screen: tui.Pane, text: Str) {
   }
 }
 
-// Opens quiz.txt, types each group of keys and waits for the text that goes with it, and then
-// quits.
-fn edit_quiz(steps: [(Str, Str)]) {
-  program = settings.program("PROGRAM") else panic("PROGRAM isn't set")
+fn start(command: exec.Command) -> exec.Child {
   options = exec.Start {
     input: :terminal,
     output: :terminal,
@@ -28,7 +25,15 @@ fn edit_quiz(steps: [(Str, Str)]) {
     input_permit: exec.any_input(),
   }
 
-  :started(child) = exec.start("{program} quiz.txt", options) else panic("it didn't start")
+  :started(child) = exec.start(command, options) else panic("it didn't start")
+  child
+}
+
+// Opens quiz.txt, types each group of keys and waits for the text that goes with it, and then
+// quits.
+fn edit_quiz(steps: [(Str, Str)]) {
+  program = settings.program("PROGRAM") else panic("PROGRAM isn't set")
+  child = start("{program} quiz.txt")
   terminal = Exec.stream(child, :input) else panic("it has no terminal")
   var screen = tui.Pane.new(80, 24, 0)
   wait_for(terminal, edit screen, "The Clever Guesser")
@@ -42,6 +47,35 @@ fn edit_quiz(steps: [(Str, Str)]) {
   // Read to the end, since it can't end while the terminal's buffer is full.
   while tasks.limit_waits(10s, () => terminal.next()) is not none {}
   if not exec.wait_for_end(child) is :exited(0) { panic("it didn't end cleanly") }
+}
+
+// Only the built program has limits on its files, and a terminal that can really be closed.
+fn close_terminal_while_not_saved(text: Str, quits_first: Bool) {
+  io.remove_tree("week3")
+  io.make_folders("week3")
+  io.save("week3/quiz.txt", text)
+  program = settings.program("PROGRAM") else panic("PROGRAM isn't set")
+  child = start("{program} week3/quiz.txt")
+  terminal = Exec.stream(child, :input) else panic("it has no terminal")
+  var screen = tui.Pane.new(80, 24, 0)
+  wait_for(terminal, edit screen, "The Clever Guesser")
+  io.save("week3/quiz.txt", "other")
+  terminal.add("x".bytes)
+  wait_for(terminal, edit screen, "Not saved")
+  if quits_first {
+    terminal.add("\x11".bytes)
+    wait_for(terminal, edit screen, "quit anyway")
+    terminal.add("y".bytes)
+
+    // Close it in the moment between the end of the screen and the writing of the copy.
+    while terminal.next() is some(output) and not output.contains("\x1b[?1049l") {}
+  }
+
+  _ = Net.close(terminal)
+  ending = exec.wait_for_end(child)
+  if not quits_first and ending is not :killed(1) { panic("it didn't end by the hangup") }
+  if io.read_text("week3/quiz.txt") != "other" { panic("it replaced another program's change") }
+  if io.read_text("week3/quiz.txt.rescued-1") != "x{text}" { panic("the typing was lost") }
 }
 
 // Returns a test in which every answer is A, apart from a fifth that are "All of the above".
@@ -82,5 +116,9 @@ fn main() {
   alternatives = io.read_text("papers/set-3/key-1.txt")
   if alternatives.count("A or B") != 4000 or alternatives.count("B or D") != 1000 {
     panic("some question lost a note")
+  }
+
+  for quits_first in [false, true] {
+    close_terminal_while_not_saved(question_bank(5000), quits_first)
   }
 }
