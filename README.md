@@ -17,6 +17,9 @@ text, and its last message names the copy. If no copy can be written, as on a fu
 read-only folder, it says so, and the printed text is all there is. That's lost if the terminal is
 closed. Nor is there a copy after a power cut or a `kill -9`.
 
+Opening a test that has rescue copies names the highest-numbered one, until you press a key. They're
+never removed, so delete each when you're done with it.
+
 ## Writing a test
 
     # Week 3 Quiz

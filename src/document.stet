@@ -1,6 +1,7 @@
 // The test's file, and its rescue copies. Saving never replaces what another program has written
 // there, unless it's told to.
 import io
+import system { Setting }
 
 const byte_order_mark = "\u{feff}"
 
@@ -64,4 +65,17 @@ pub fn Document.rescue(self, path: Path, text: Str) -> Path {
     io.save_new(rescued, contents) catch io.Error { reason: :exists, .. } { continue }
     return rescued
   }
+}
+
+// Returns the name of the highest-numbered rescue copy of this test.
+pub fn last_rescue(file: Setting) -> Text? {
+  path: Path = "{file}"
+  prefix = "{try (try path.name()).bytes.utf8()}.rescued-"
+  names = io.list_names("{file.parent_folder()}")
+  copies = names.filter_map(name => {
+    number = try (try name.strip_prefix(prefix)).parse_digits(10)
+    (number, Text(name))
+  })
+
+  copies.max()?.1
 }

@@ -18,6 +18,7 @@ import ./view
 // There's no second way to write papers, which could miss a problem or export an older text.
 claim never uses files except [
   document.open,
+  document.last_rescue,
   document.Document.is_intact,
   document.Document.save,
   document.Document.rescue,
@@ -165,6 +166,10 @@ fn main() -> u8 {
   out: Path = if options.out is some(folder) { folder.path() } else { "papers" }
   (file, text) = document.open(path) catch e { return io.report(1, "guesser: {e}") }
   var state = State { app: App.new(options.file.text(), text, options.pass_mark), file }
+
+  // A test opens even if its folder is missing or can't be listed.
+  rescued = document.last_rescue(options.file.setting()) catch _ { none }
+  state.app.notice = rescued.map(name => "Unsaved work was rescued to {name}, beside this file.")
 
   // The screen takes these signals while it's open. One that came just after it would lose the
   // work.

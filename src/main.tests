@@ -166,6 +166,43 @@ test "closing the terminal while “Not saved” is showing leaves a rescue copy
   expect Fs.files["quiz.txt"] == "other" and Fs.files["quiz.txt.rescued-1"] == edited_quiz
 }
 
+test "opening a test names its rescue copy, and the next copy leaves that one alone" {
+  run_as_written()
+  Fs.files["quiz.txt"] = copy quiz.bytes
+  Fs.files["quiz.txt.rescued-1"] = copy "earlier".bytes
+  Stdin.after(2s, add_choice)
+  Signals.after(6s, :hup)
+  _ = main_with_outside_change(1s, "other")
+  expect Stdout.out.contains("rescued to quiz.txt.rescued-1")
+  expect Fs.files["quiz.txt.rescued-1"] == "earlier"
+    and Fs.files["quiz.txt.rescued-2"] == edited_quiz
+}
+
+test "only the highest-numbered of a test's own rescue copies is named" {
+  run_as_written()
+  Env.arguments = ["week3/quiz.txt"]
+  for name in ["quiz.txt.rescued-99.bak", "quiz.txt.rescued-", "old quiz.txt.rescued-99"] {
+    Fs.files["week3/{name}"] = []
+  }
+
+  Fs.files["quiz.txt.rescued-99"] = []
+  has_copies = each(true, false)
+  if has_copies {
+    for number in [2, 9, 10] { Fs.files["week3/quiz.txt.rescued-{number}"] = [] }
+  }
+
+  Stdin.after(1s, ctrl_q)
+  expect main() == 0 and Stdout.out.contains("rescued") == has_copies
+  expect Stdout.out.contains("quiz.txt.rescued-10,") == has_copies
+}
+
+test "a test opens in a folder that isn't there" {
+  run_as_written()
+  Env.arguments = ["week3/quiz.txt"]
+  Stdin.after(1s, ctrl_q)
+  expect main() == 0
+}
+
 // The keys that quit are followed by a yes to any question.
 type WayOut = quit_key | interrupt_key | signal(unix.SignalKind)
 
