@@ -495,3 +495,23 @@ test "two questions may share a note to keep their order" {
 test "two questions may not share a note that any one counts, whatever their stars" {
   expect exported(with_note_between("// any one counts")) == []
 }
+
+const which_first = "1. Which is first?\n*A. Size-up\nB. Attack"
+
+test "a heading directly above question 1 isn't printed as its stem" {
+  expect exported("Week 3 Quiz\n{which_first}") == []
+}
+
+test "that heading is printed once it's a title" {
+  pages = exported("# Week 3 Quiz\n{which_first}")
+  expect_keys(pages, ["Size-up"])
+  expect pages.all(((page, _)) => page.starts_with("Week 3 Quiz\n") and page.contains("\n1. Which"))
+}
+
+test "a stem with two numbered lines is printed as a list" {
+  pages = exported("Which come first?\n1. Size-up\n2. Attack\n*A. Step 1\nB. Step 2")
+  expect pages.size == 12
+  expect pages.all(
+    ((page, _)) => page.contains("1. Which come first?\n   1. Size-up\n   2. Attack\n")
+  )
+}
