@@ -45,6 +45,32 @@ test "a stem may have several lines, and a list of its own" {
   expect outline(text) == ["Which burn?\nI. Wood\nII. Stone | *I only | II only"]
 }
 
+table StemLine | text: Str          | is_numbered: Bool {
+  words        | "Week 3 Quiz"      | false
+  numbered     | "1. Which burns?"  | true
+  bracketed    | "  12) Which?"     | true
+  roman        | "II. Stone"        | false
+  decimal      | "2.5 inch hose"    | false
+  note         | "// 3. Ask first." | false
+}
+
+test "a stem's only number has to be on its first line" (first: StemLine, later: List<StemLine>) {
+  rows: List<StemLine> = [first] + later.first_items(4)
+  stem = rows.filter(line => line is not :note)
+  if stem.is_empty() { return }
+
+  typed = rows.map(line => line.text).join("\n")
+  before = each("", "# Title\n", "Why?\n*x\ny\n\n")
+  found = faults("{before}{typed}\n{each("*A. x\nB. y", "- *x\n- y")}")
+  numbered = stem.filter(line => line.is_numbered)
+  if numbered.size == 1 and not stem[0].is_numbered {
+    expect found.size == 1 and found[0].1 == numbered[0].text
+    expect found[0].0.message.starts_with("Remove the line above")
+  } else {
+    expect found == []
+  }
+}
+
 test "a star in a stem's own list is a problem, and isn't part of the wording" {
   line = each("- *Wood", "-* Wood", "*- Wood", "- Wood *")
   text = "Which burn?\n{line}\n*A. x\nB. y"
