@@ -38,6 +38,12 @@ never removed, so delete each when you're done with it.
 Star a choice at its start or its end. The title, numbers and letters are optional, and an indented
 line continues a lettered choice.
 
+A heading directly above "1. Which is first?" would be printed as part of that question. So if a
+question has no number of its own, and exactly one later line of its stem begins with one, that
+line is marked `!`. Remove the line above it, or make that a title or a note. Two or more numbered
+lines are taken for a list. So a heading is still printed with its question if that question has a
+numbered list or has no number, or if the heading itself begins with a number such as "3.".
+
 | Key | What it does |
 |-|-|
 | Tab, Shift-Tab | Go to the next or previous question |

@@ -19,6 +19,7 @@ pub table Fault    | message: Str {
   wrong_number     | "Questions refer to each other, so their numbers must run 1, 2, 3."
   stray_line       | "Give this line a letter, indent it, or put a blank line above it."
   numbered_choice  | "Use letters for choices, and a blank line between questions."
+  late_number      | "Remove the line above this one, or make it a title or a note."
   stray_star       | "A star belongs on a choice."
   inner_star       | "Put the star at the start or the end of the choice."
   trailing_note    | "Put the note on its own line."
@@ -391,6 +392,10 @@ fn read_block(text: Str, block: [Line]) -> QuestionSource {
 
     if line.is_starred() { source.report(:stray_star, line) }
   }
+
+  // A single number further down is the question's own, under a heading. Several are a list.
+  numbered = block[..stem_size].filter(line => line.label is :number(_))
+  if source.number is none and numbered.size == 1 { source.report(:late_number, numbered[0]) }
 
   // Among lettered choices, a dash doesn't begin another one.
   is_lettered = block.any(line => line.label is :lettered(_))
