@@ -137,6 +137,23 @@ test "choices that would look the same on paper are repeats" {
   expect faults("Why?\n*A. Fire hose\nB. Firehose\nC. fire hose") == []
 }
 
+test "choices that differ only in how an accent is encoded are repeats" {
+  (one, other) = each(
+    ("Caf\u{e9}", "Cafe\u{301}"),
+    ("Cafe\u{301}", "Caf\u{e9}"),
+    ("Vi\u{1ec7}t", "Vie\u{302}\u{323}t"),
+    ("q\u{307}\u{323}", "q\u{323}\u{307}"),
+    ("a  caf\u{e9}", "a cafe\u{301}"),
+  )
+  expect faults("1. Which room?\n*A. {one}\nB. {other}\nC. Hall")
+    == [(:repeated_choice, "B. {other}")]
+}
+
+test "choices that look different aren't repeats" {
+  (one, other) = each(("Caf\u{e9}", "Cafe"), ("Caf\u{e9}", "Cafe\u{300}"), ("d²", "d2"))
+  expect faults("1. Which room?\n*A. {one}\nB. {other}\nC. Hall") == []
+}
+
 test "a star in the middle of a choice is refused, unless it multiplies" {
   line =
     each("B. Heat*.", "B. Heat* (mostly)", "B. Heat (*)", "B. Heat*,gas", "B. Call \"Mayday*\"")
