@@ -30,7 +30,8 @@
   an unstarred choice unless it says "select all". "Choose two" needs exactly two stars.
 - Among lettered choices, a line that begins with a dash continues the choice above if it's
   indented, and is a problem if it isn't.
-- Choices that differ only in the spacing between their words are the same choice.
+- Choices that differ only in the spacing between their words, or in how an accent is encoded, are
+  the same choice.
 - Several stars are a problem unless the wording is understood to ask for several, or the question
   has the note `// any one counts`. The note does nothing on a question that has one star or asks
   for several, and doesn't excuse starring every choice.

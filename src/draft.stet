@@ -450,8 +450,9 @@ fn QuestionSource.check(edit self, question: Question) {
     @problems.insert(0, Problem { fault, offset: @span.start })
   }
 
-  // A paper has one space between words, however many were typed.
-  printed_words = question.choices.map(choice => unicode.words(choice.text))
+  // A paper has one space between words, however many were typed, and doesn't show how an accent is
+  // encoded.
+  printed_words = question.choices.map(choice => unicode.words(unicode.nfc(choice.text)).join(" "))
   for position, choice in question.choices {
     line = @choices[position].lines[0]
     if choice.text.is_empty() {
