@@ -84,3 +84,21 @@ test "a paper and its key still agree when their numbers have three digits" (typ
     1,
   )
 }
+
+// Returns the rows of the last entry, in the key to `count` questions that are all this one.
+fn entry_rows(text: Str, count: Size = 1) -> List<Text> {
+  question = Shuffled.new(1, draft.parse(text).exam.questions[0])
+  rows = answer_key(heading, List.filled(count, question)).lines().map(row => Text(row))
+  first = rows.find_where(row => row.starts_with("{count}. ")) else panic("no entry")
+  copy rows[first..rows.size - 2]
+}
+
+test "an entry with 14 correct letters wraps at the page's width" {
+  tools = "axe saw rope hose pike maul hook lamp mask wrench nozzle ladder radio helmet"
+  text = "Select all that apply.\n*{tools.replace(" ", "\n*")}\nspoon\nfork"
+  expect entry_rows(text) == [
+    "1. A and B and C and D and E and F and G and H and I and J and K and L and M",
+    "      and N  [axe / saw / rope / hose / pike / maul / hook / lamp / mask /",
+    "      wrench / nozzle / ladder / radio / helmet] (question 1 in the editor)",
+  ]
+}
