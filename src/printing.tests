@@ -102,3 +102,29 @@ test "an entry with 14 correct letters wraps at the page's width" {
     "      wrench / nozzle / ladder / radio / helmet] (question 1 in the editor)",
   ]
 }
+
+test "any entry has all of its words, in full rows that fit the page" (
+  sizes: [u8; 26],
+  choice_count: u8,
+  has_alternatives: Bool,
+) {
+  stars = 1 + choice_count % 25
+  letters = List.filled_by(stars, position => "{letter(position)}")
+  answers = List.filled_by(stars, at => "{letters[at]}{"x".repeat(sizes[at] % 30)}")
+  stem = if has_alternatives { "Which?\n// any one counts" } else { "Select all that apply." }
+  count = each(1, 100)
+  rows = entry_rows("{stem}\n*{answers.join("\n*")}\nwrong", count)
+
+  keyed = letters.join(if has_alternatives { " or " } else { " and " })
+  whole = "{count}. {keyed}  [{answers.join(" / ")}] (question 1 in the editor)"
+  expect rows.join(" ").words().list() == whole.words().list()
+  expect rows.all(row => row.size <= 78)
+  if whole.size <= 78 { expect rows == [whole] }
+
+  // Each later row is under a single letter's answer, and begins with a word that didn't fit above.
+  for at in 1..rows.size {
+    word = rows[at].trim_start().cut(' ').0
+    expect rows[at].size - rows[at].trim_start().size == "{count}. A  ".size
+    expect rows[at - 1].size + (if word.starts_with("[") { 2 } else { 1 }) + word.size > 78
+  }
+}
