@@ -66,6 +66,8 @@
   numbers that were typed have to run 1, 2, 3.
 - True and False are shuffled like any other choices.
 - An export has 1 to 999 papers, shuffled afresh each time. A paper and its key share a form code.
+- A key entry wraps at 78 columns, letters and all. Its later rows begin three columns past its
+  first letter.
 - The file is saved within a second of a change, before an export, and on the way out. If any of its
   lines ended in CR LF, they all do, and otherwise they end in LF.
 - If another program changes the file, saving stops until Ctrl-S is pressed to replace it.

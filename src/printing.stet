@@ -45,11 +45,36 @@ pub fn answer_key(heading: Heading, questions: [Shuffled]) -> Text {
     answers = printed.key().map(position => printed.choices[position].text).join(" / ")
 
     // The brackets keep an answer such as "A and C" apart from the letter to mark.
-    label = "{number_label(index, questions.size)}{correct_letters(printed)}  "
-    page.add(hanging(label, "[{answers}] (question {question.number} in the editor)"))
+    details = "[{answers}] (question {question.number} in the editor)"
+    page.add(key_entry(number_label(index, questions.size), correct_letters(printed), details))
   }
 
   page + "\nCorrect letters: {tally(questions)}\n"
+}
+
+// The letters wrap too, since they may fill a row. Later rows are indented as for a single letter.
+fn key_entry(label: Str, letters: Str, details: Str) -> Text {
+  indent = "{label}A  ".size
+  var entry = Text(label), column = label.size, gap = ""
+  for part in [letters, details] {
+    for word in part.words() {
+      width = unicode.display_width(word)
+      start = column + gap.size
+      if start > indent and start + width > page_columns {
+        entry.add("\n{" ".repeat(indent)}{word}")
+        column = indent + width
+      } else {
+        entry.add("{gap}{word}")
+        column = start + width
+      }
+
+      gap = " "
+    }
+
+    gap = "  "
+  }
+
+  entry + "\n"
 }
 
 fn correct_letters(question: Question) -> Text {

@@ -128,3 +128,9 @@ test "any entry has all of its words, in full rows that fit the page" (
     expect rows[at - 1].size + (if word.starts_with("[") { 2 } else { 1 }) + word.size > 78
   }
 }
+
+test "an entry with one letter wraps just as a choice on the paper does" (details: List<Text>) {
+  text = "[{details.join(" ")}]".replace("\n", " ").replace("\r", " ")
+  expect key_entry("1. ", "B", text) == hanging("1. B  ", text)
+  expect key_entry("1. ", "B", "x".repeat(80) + text) == hanging("1. B  ", "x".repeat(80) + text)
+}
