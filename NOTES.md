@@ -5,18 +5,14 @@
   limits can't name that place, so package.stet now says `may edit anything`. The code writes only
   the test, its copies and the papers. If your tests are all under one folder, the limit could name
   it, but then a test anywhere else would get no copy, against rule 6.
-- **Is `// keep order` enough for the references that are missed?** They're found by their wording,
-  so some aren't, against rule 4. These need it: "The previous method, with foam", "As before", "1
-  only", and in a stem "Unlike B" or "statement B". So does a question that's only described, as in
-  "option B of the ladder question". These need `// keep question order`: "In #3", "item 3", "your
-  previous answer" and "the scenario described above". Finding more would pin ordinary wording too.
 
 ## Rules that must always hold
 1. The guesser never sees my stars or my notes. Neither changes what he picks, and no paper prints
    a note.
 2. Whenever he prefers one choice to another, he can point to the words that made him.
 3. The key is right for its paper, and the paper has every question and choice exactly once.
-4. A choice such as "All of the above" or "Both A and B" means the same on every paper.
+4. A choice such as "All of the above" or "Both A and B" means the same on every paper. Where the
+   reference isn't found, `// keep order` or `// keep question order` sees to that.
 5. The correct letters on a paper are as even as rule 4 allows.
 6. I never lose what I typed while its folder can be written to, and an export never replaces the
    key to papers that I've printed.

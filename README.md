@@ -64,6 +64,14 @@ The margin shows his chance on each question, `!` on a line that has to be fixed
 and `pin` on a choice that shuffling leaves in place. If it misses a choice that refers to another,
 put `// keep order` under that question. `// keep question order` stops the questions from moving.
 
+References are found by their wording, so some are missed:
+
+- These need `// keep order`: "The previous method, with foam", "As before", "1 only", and in a stem
+  "Unlike B" or "statement B". So does a question that another only describes, as in "option B of
+  the ladder question".
+- These need `// keep question order`: "In #3", "item 3", "your previous answer" and "the scenario
+  described above".
+
 A note has to be on a line of its own. On any other line, the title included, a `//` with a space or
 a tab directly before or after it is marked `!`, and he reads the line as if it ended there. Any
 other `//`, as in "https://example.org", is wording.
@@ -99,8 +107,8 @@ Each of these holds whenever the code finishes. That it never panics isn't prove
 
 - **The guesser doesn't see stars.** He guesses the same on any two tests that are read as the same
   wording, whatever their stars and notes. The words that are taken from a line never begin or end
-  with a star, and no note is one of a question's lines. That adding a star or a note leaves the
-  rest of the wording alone is only tested.
+  with a star, and no line that's just a note is one of a question's lines. That adding a star or a
+  note leaves the rest of the wording alone is only tested.
 - **He has a reason.** If he leans toward one choice more than another, one of the two has a clue
   that says so, and that clue marks a part of its text. That those are the right words is only
   tested.
