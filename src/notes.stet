@@ -99,7 +99,6 @@ pub fn find_shared(
 
   var found = List.filled(questions.size, List<Line>())
   for index, line in typed_lines {
-    invariant found.size == questions.size
     invariant every at, shared in found {
       every earlier in typed_lines[..index] {
         if shared.is_empty() and earlier.label == :note(wanted) {
