@@ -1,10 +1,7 @@
 # Notes
 
 ## Open questions
-- **May the program be allowed to edit any file?** A rescue copy goes beside the test, and Stet's
-  limits can't name that place, so package.stet now says `may edit anything`. The code writes only
-  the test, its copies and the papers. If your tests are all under one folder, the limit could name
-  it, but then a test anywhere else would get no copy, against rule 6.
+None.
 
 ## Rules that must always hold
 1. The guesser never sees my stars or my notes. Neither changes what he picks, and no paper prints
@@ -18,10 +15,23 @@
    key to papers that I've printed.
 7. A key accepts one choice or another only where I've written, for that question, that any one
    counts.
+8. On every paper, each question is in its own section, and each scenario is printed once, directly
+   above exactly its own questions, in order, and gives their numbers.
+9. A test with no heading, scenario or `---` is scored and exported as if those didn't exist.
 
 ## Other rules
-- A question starts after a blank line, or at a number that follows lettered choices. If its choices
-  have no letters or dashes, its first line is the question and each other line is a choice.
+- A question starts after a blank line, a heading, a scenario's text or `---`, or at a number that
+  follows lettered choices. If its choices have no letters or dashes, its first line is the question
+  and each other line is a choice.
+- An indented `##`, `>` or `---` is wording, so it can still continue a choice. The title has to come
+  before any heading or scenario.
+- By rule 1, a star or a note doesn't change what a line is. `*## Hose` is a heading and
+  `--- // end` ends a scenario, though each is a problem. A note between two lines of a scenario's
+  text doesn't part them.
+- A scenario that has no words, or no questions, is marked on its first line. He still reads it.
+- Ctrl-F stops at questions, headings, scenarios and `---` in the order that they're typed. It goes
+  to a problem in the title only when there's nothing else to fix.
+- A section's number of questions includes those that have a problem, and its score leaves them out.
 - A question has 2 to 26 different choices, lettered in order if at all. It needs a star, and also
   an unstarred choice unless it says "select all". "Choose two" needs exactly two stars.
 - Among lettered choices, a line that begins with a dash continues the choice above if it's
@@ -34,7 +44,8 @@
 - `// keep order` and `// any one counts` belong to the question that they're in or on the line next
   to. If the two are stacked, one that touches no question goes with the other. So by rule 7,
   `// any one counts` is also a problem if it reaches two questions that way, with `// keep order`
-  above and below it. A shared note counts as one problem.
+  above and below it. A shared note counts as one problem. Neither note reaches past a heading, a
+  scenario's text or `---`.
 - A note at the end of a line does nothing but make a problem. A star inside it doesn't count, and
   Ctrl-T leaves it as it is. One on the title leaves every question in the score.
 - By rule 1, a star beside a `//` doesn't change what he reads. "Get out *//right" ends in a note.
@@ -52,14 +63,23 @@
 - If a question asks what's NOT true, he favors absolutes and avoids hedges.
 - Wording in another question's choice is a clue only if that choice also has a word from this
   question. Wording that's in more than four stems, or more than four choices, is no clue there.
+- In a scenario's own questions, its wording is an echo and never also "seen elsewhere", as a stem's
+  is. But its words don't count as "a word from this question" in the rule above.
 - "Was 64%" is the score when the file was opened.
-- Correct letters are evened among the questions that have the same number of choices.
+- Correct letters are evened over the whole paper, among the questions that have the same number of
+  choices.
 - No wording is ever rewritten. "Both A and B" stays in place, with A and B, and keeps its letters.
 - A reference that isn't clear, such as "Same as above", pins all of that question's choices.
 - Naming a choice of another question, as in "option B of question 1", pins all of that question's
   choices. It has to be named by its number or its place, such as "the previous question".
-- Questions are shuffled too, unless one refers to another. Then they all stay in order, and any
-  numbers that were typed have to run 1, 2, 3.
+- If a scenario's text names a choice, as in "option B", or has a choice's letter in the same
+  sentence as "the following questions", that pins the choices of all its questions. In the text,
+  "the previous question" is the one above the scenario, and "the next question" is its first.
+- Questions are shuffled too, unless a question or a scenario's text refers to a question, in words
+  that aren't known to stay inside the scenario. Then they all stay in order, in every section, and
+  any numbers that were typed have to run 1, 2, 3 through the whole test. Headings aren't searched.
+- Those words don't stay inside if they go on to give a number, as in "the following questions
+  (4-6)", or reach further, as in "the one before the previous question".
 - True and False are shuffled like any other choices.
 - An export has 1 to 999 papers, shuffled afresh each time. A paper and its key share a form code.
 - A key entry wraps at 78 columns, letters and all. Its later rows begin three columns past its
@@ -71,6 +91,7 @@
   holds it. A removed file is written again. A replaced one is left alone, and the text isn't saved,
   so Ctrl-Q asks first. If nothing was changed, quitting writes nothing.
 - A test that can't be saved on the way out gives exit code 1, unless a signal ended the program.
-  Its rescue copy has the file's line endings, and the permissions of any new file.
+  Its rescue copy has the file's line endings, and the permissions of any new file. It's written
+  beside the test, wherever that is.
 - Ctrl-C saves and quits as Ctrl-Q does, and both work while a dialog is open. A signal that comes
   after the screen has closed is ignored, so that it can't stop the last save or the rescue copy.
