@@ -190,8 +190,8 @@ pub fn parse(text: Str) -> Draft {
     question.is_cited == references.cited_questions(result.exam.wordings()).has(index)
   }
 
-  var typed_lines = lines.split(text)
-  (title, title_problem) = take_title(text, edit typed_lines)
+  typed_lines = lines.split(text)
+  (title, title_problem) = read_title(text, typed_lines)
   var (questions, sources) = read_questions(text, typed_lines)
   keeps_order = typed_lines.any(line => line.label is :note(:keep_question_order))
   var whole_test = Exam { title, questions, keeps_order }
@@ -199,27 +199,13 @@ pub fn parse(text: Str) -> Draft {
   spec spans = sources.map(source => source.span)
   check_numbers(whole_test, edit sources)
   prove spans == sources.map(source => source.span)
-
-  // The title isn't a note, so taking it out changes nobody's notes.
-  prove every span in spans {
-    notes.has(typed_lines, spans, span, :any_one_counts, :keep_order)
-        == notes.has(lines.split(text), spans, span, :any_one_counts, :keep_order)
-      and notes.has(typed_lines, spans, span, :keep_order, :any_one_counts)
-        == notes.has(lines.split(text), spans, span, :keep_order, :any_one_counts)
-  }
-
   Draft { exam: whole_test, sources, title_problem }
 }
 
-// If the first line of wording is a heading, removes it and returns its words and any problem.
-fn take_title(text: Str, edit typed_lines: List<Line>) -> (Text, Problem?) {
-  claim if lines.are_in_order(old typed_lines) { lines.are_in_order(typed_lines) }
-  claim every line in typed_lines { (old typed_lines).has(line) }
-  claim every line in old typed_lines { line.is_wording() or typed_lines.has(line) }
-
-  index = typed_lines.find_where(line => line.is_wording()) else return ("", none)
-  heading = typed_lines[index].content.of(text).strip_prefix("# ") else return ("", none)
-  (heading.trim(), trailing_note_problem(typed_lines.remove(index)))
+// Returns the title's words, and any problem with it.
+fn read_title(text: Str, typed_lines: [Line]) -> (Text, Problem?) {
+  line = typed_lines.first_where(each => each.label is :title) else return ("", none)
+  (line.content.of(text).trim_prefix("#").trim(), trailing_note_problem(line))
 }
 
 fn trailing_note_problem(line: Line) -> Problem? {

@@ -8,6 +8,7 @@ pub type Label =
   | unlabeled
   | blank
   | note(Note)      // "// for the instructor only"
+  | title           // "# Week 3", above everything but blank lines and notes
   | number(Int)     // "12." or "12)"
   | lettered(Size)  // "B.", "b)" or "(b)"
   | bullet          // "-"
@@ -26,7 +27,8 @@ pub data Line {
   has_trailing_star: Bool,
 }
 
-pub fn Line.is_wording(self) -> Bool { @label is not :blank | :note(_) }
+// Returns whether the line is part of a question.
+pub fn Line.is_wording(self) -> Bool { @label is :unlabeled | :number(_) | :lettered(_) | :bullet }
 
 pub fn Line.is_starred(self) -> Bool { @has_leading_star or @has_trailing_star }
 
@@ -67,23 +69,34 @@ pub fn split(source: Str) -> List<Line> {
     has_no_outer_star(source, line.content) and has_no_outer_star(source, line.body)
   }
 
-  var lines = List<Line>(), start = 0
+  var lines = List<Line>(), start = 0, context = Context.top
   for text in source.split('\n') {
     // Every line so far ends before this one starts.
     invariant are_in_order(lines) and every line in lines { line.whole.end < start }
 
-    lines.push(read_line(source, Span { start, end: start + text.size }))
+    line = read_line(source, Span { start, end: start + text.size }, context)
+    context = context_after(context, line.label)
+    lines.push(line)
     start += text.size + 1
   }
 
   lines
 }
 
-fn read_line(source: Str, whole: Span) -> Line {
+// What's above a line decides what it can be. Notes make no difference.
+type Context = top | elsewhere
+
+table context_after(context: Context, label: Label) -> Context {
+  _    | :note(_) => context
+  :top | :blank   => :top
+  _    | _        => :elsewhere
+}
+
+fn read_line(source: Str, whole: Span, context: Context) -> Line {
   trailing_note = find_trailing_note(source, whole)
   end = trailing_note?.start else whole.end
   content = without_padding(source, Span { start: whole.start, end })
-  (label, label_size) = read_label(content.of(source))
+  (label, label_size) = read_label(content.of(source), context)
   body = without_padding(source, Span { start: content.start + label_size, end: content.end })
   indented = past_margin_star(whole.of(source))
   Line {
@@ -149,8 +162,9 @@ fn read_note(text: Str) -> Note {
 }
 
 // Returns the label that the text begins with, and its size.
-fn read_label(text: Str) -> (Label, Size) {
+fn read_label(text: Str, context: Context) -> (Label, Size) {
   if text.starts_with("//") { return (:note(read_note(text[2..])), 2) }
+  if context is :top and text.starts_with("# ") { return (:title, 1) }
   (first, _) = unicode.split_prefix_where(text, char => not is_padding(char))
   if first is "-" | "•" { return (:bullet, first.size) }
 

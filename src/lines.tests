@@ -35,3 +35,11 @@ test "no star is left at either end of a line's words" (text: Text) {
     expect not body.starts_with("*") and not body.ends_with("*")
   }
 }
+
+fn labels(text: Str) -> List<Label> { split(text).map(line => line.label) }
+
+test "the title has only blank lines and notes above it" {
+  expect labels("\n// Draft.\n# Week 3\n\n# Week 4")
+    == [:blank, :note(:remark), :title, :blank, :unlabeled]
+  expect labels("Why?\n# Week 3") == [:unlabeled, :unlabeled]
+}
