@@ -1,5 +1,7 @@
 // Reads the typed text as a test. Any text can be read, since it's usually half written, and what's
 // wrong with it is listed as problems.
+part outline
+
 import unicode
 import ./exam { Choice, Exam, Question }
 import ./instruction { Instruction }
@@ -28,6 +30,8 @@ pub table Fault    | message: Str {
   all_starred      | "Every choice is starred."
   wrong_star_count | "Star as many choices as the question asks for."
   several_stars    | "Several choices are starred. Add “Select all that apply” to the question, or the note “// any one counts”."
+  empty_heading    | "This heading has no words."
+  unused_heading   | "This heading has no questions."
 }
 
 // `offset` is the start of the line that's at fault.
@@ -48,6 +52,7 @@ pub data QuestionSource {
 pub type Draft {
   pub readonly exam: Exam,
   pub readonly sources: List<QuestionSource>,
+  pub readonly outline: Outline,
   pub readonly title_problem: Problem?,
 } where sources.size == exam.questions.size
   claim every index, question in @exam.questions {
@@ -104,13 +109,14 @@ pub fn QuestionSource.passage(self, part: Part) -> read Passage {
 
 // A problem that two questions share is listed once.
 pub fn Draft.problems(self) -> List<Problem> {
-  var found = Set.of(@sources.flat_map(source => source.problems)).keys()
+  var found = @outline.problems() + Set.of(@sources.flat_map(source => source.problems)).keys()
   if @title_problem is some(problem) { found.insert(0, problem) }
   found
 }
 
 pub fn Draft.is_ready(self) -> Bool {
   @title_problem is none
+    and @outline.dividers.all(divider => divider.problems.is_empty())
     and not @sources.is_empty()
     and @sources.all(source => source.problems.is_empty())
 }
@@ -118,6 +124,16 @@ pub fn Draft.is_ready(self) -> Bool {
 // Returns the last question that starts at or before this offset.
 pub fn Draft.question_at(self, offset: Size) -> Size? {
   Size.of(@sources.partition_point(source => source.span.start <= offset) - 1)
+}
+
+// Returns the last divider that starts at or before this offset, unless a question has since begun.
+pub fn Draft.divider_at(self, offset: Size) -> read Divider? {
+  divider = try @outline.divider_above(offset)
+  if @question_at(offset) is some(index) and @sources[index].span.start > divider.span.start {
+    return none
+  }
+
+  divider
 }
 
 pub fn Draft.choice_at(self, offset: Size) -> ChoiceSource? {
@@ -192,14 +208,15 @@ pub fn parse(text: Str) -> Draft {
 
   typed_lines = lines.split(text)
   (title, title_problem) = read_title(text, typed_lines)
-  var (questions, sources) = read_questions(text, typed_lines)
+  outline = read_outline(text, typed_lines)
+  var (questions, sources) = read_questions(text, typed_lines, outline)
   keeps_order = typed_lines.any(line => line.label is :note(:keep_question_order))
-  var whole_test = Exam { title, questions, keeps_order }
+  var whole_test = Exam { title, questions, headings: outline.headings, keeps_order }
   whole_test.mark_cited()
   spec spans = sources.map(source => source.span)
   check_numbers(whole_test, edit sources)
   prove spans == sources.map(source => source.span)
-  Draft { exam: whole_test, sources, title_problem }
+  Draft { exam: whole_test, sources, outline, title_problem }
 }
 
 // Returns the title's words, and any problem with it.
@@ -212,7 +229,11 @@ fn trailing_note_problem(line: Line) -> Problem? {
   line.trailing_note.map(_ => Problem { fault: :trailing_note, offset: line.whole.start })
 }
 
-fn read_questions(text: Str, typed_lines: [Line]) -> (List<Question>, List<QuestionSource>) {
+fn read_questions(
+  text: Str,
+  typed_lines: [Line],
+  outline: Outline,
+) -> (List<Question>, List<QuestionSource>) {
   proved require lines.are_in_order(typed_lines)
   claim has_own_notes(result.0, result.1.map(source => source.span), typed_lines)
   claim every index, question in result.0 { is_read_from(question, result.1[index], typed_lines) }
@@ -263,6 +284,7 @@ fn read_questions(text: Str, typed_lines: [Line]) -> (List<Question>, List<Quest
       }),
       keeps_order: keep_order[index],
       any_one_counts: any_one_counts[index],
+      section: outline.divider_above(source.span.start)?.section else 0,
     }
 
     prove every line in block {
@@ -326,22 +348,25 @@ spec fn groups_the_wording(found: [List<Line>], typed_lines: [Line]) -> Bool {
     }
 }
 
-// Groups the lines by question. One starts after a blank line, or at a number that follows choices.
+// Groups the lines by question. One starts after a blank line or a divider, or at a number that
+// follows choices.
 fn blocks(typed_lines: [Line]) -> List<List<Line>> {
   proved require lines.are_in_order(typed_lines)
   claim groups_the_wording(result, typed_lines)
 
-  var found = List<List<Line>>(), is_after_blank = false, has_choices = false
+  var found = List<List<Line>>(), is_open = false, is_after_blank = false, has_choices = false
   for at, line in typed_lines {
     invariant groups_the_wording(found, typed_lines[..at])
 
+    if line.is_divider() { is_open = false }
     if line.label is :blank { is_after_blank = true }
     if not line.is_wording() { continue }
 
     is_choice = is_choice_label(line.label)
     is_next_number = has_choices and line.label is :number(_)
-    if found.is_empty() or is_next_number or (is_after_blank and not is_choice) {
+    if not is_open or is_next_number or (is_after_blank and not is_choice) {
       found.push([])
+      is_open = true
       has_choices = false
     }
 

@@ -312,3 +312,36 @@ test "any text can be read" (pieces: List<Text>) {
   text = pieces.join("\n")
   for problem in parse(text).problems() { expect problem.offset <= text.size }
 }
+
+const plain = "Why?\n*A. x\nB. y"
+
+test "a question is in the section of the heading above it" {
+  exam = parse("# Exam\n{plain}\n## Ladders\n{plain}\n\n{plain}\n\n## Hose\n\n{plain}").exam
+  expect exam.title == "Exam" and exam.headings == ["Ladders", "Hose"]
+  expect exam.questions.map(question => question.section) == [0, 1, 1, 2]
+}
+
+test "a heading ends a question" {
+  expect outline("Which cuts?\n*saw\nrope\n## Hose\nWhich sprays?\n*nozzle\nladder")
+    == ["Which cuts? | *saw | rope", "Which sprays? | *nozzle | ladder"]
+  expect outline("{plain}\n## Hose\nC. z") == ["Why? | *x | y", " | z"]
+}
+
+expect outline("{plain}\n  ## 2") == ["Why? | *x | y ## 2"]
+expect parse("## Hose\n# Exam\n{plain}").exam.title == ""
+
+test "a heading needs words and questions, and has no star or note" {
+  expect faults("## Ladders\n## Hose\n{plain}") == [(:unused_heading, "## Ladders")]
+  expect faults("{plain}\n## Hose\n// Later.") == [(:unused_heading, "## Hose")]
+  expect faults("##\n{plain}") == [(:empty_heading, "##")]
+  expect faults("## Hose // draft\n{plain}") == [(:trailing_note, "## Hose // draft")]
+
+  starred = each("*## Hose", "## *Hose", "## Hose *")
+  expect faults("{starred}\n{plain}") == [(:stray_star, starred)]
+}
+
+test "a note doesn't reach past a heading" {
+  expect notes_in("{plain}\n// any one counts\n## Hose\n{plain}") == [(false, true), (false, false)]
+  expect notes_in("{plain}\n## Hose\n// any one counts\n// keep order\n{plain}")
+    == [(false, false), (true, true)]
+}

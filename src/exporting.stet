@@ -18,6 +18,7 @@ pub type NotReady {}
 pub fn write(source: Draft, count: PaperCount, folder: Path) -> Text {
   // A test is refused just if it's empty or has a problem, and then nothing is written.
   spec has_problem = source.title_problem is not none
+    or (any each in source.outline.dividers { each.problems.size > 0 })
     or any each in source.sources { each.problems.size > 0 }
   claim (fails NotReady) == (has_problem or source.exam.questions.size == 0)
   claim if has_problem { io.make_folders never called and io.save never called }

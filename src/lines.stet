@@ -9,6 +9,7 @@ pub type Label =
   | blank
   | note(Note)      // "// for the instructor only"
   | title           // "# Week 3", above everything but blank lines and notes
+  | heading         // "## Ladders"
   | number(Int)     // "12." or "12)"
   | lettered(Size)  // "B.", "b)" or "(b)"
   | bullet          // "-"
@@ -29,6 +30,8 @@ pub data Line {
 
 // Returns whether the line is part of a question.
 pub fn Line.is_wording(self) -> Bool { @label is :unlabeled | :number(_) | :lettered(_) | :bullet }
+
+pub fn Line.is_divider(self) -> Bool { @label is :heading }
 
 pub fn Line.is_starred(self) -> Bool { @has_leading_star or @has_trailing_star }
 
@@ -96,16 +99,17 @@ fn read_line(source: Str, whole: Span, context: Context) -> Line {
   trailing_note = find_trailing_note(source, whole)
   end = trailing_note?.start else whole.end
   content = without_padding(source, Span { start: whole.start, end })
-  (label, label_size) = read_label(content.of(source), context)
-  body = without_padding(source, Span { start: content.start + label_size, end: content.end })
   indented = past_margin_star(whole.of(source))
+  is_indented = indented.starts_with(" ") or indented.starts_with("\t")
+  (label, label_size) = read_label(content.of(source), context, is_indented)
+  body = without_padding(source, Span { start: content.start + label_size, end: content.end })
   Line {
     whole,
     content,
     body,
     trailing_note,
     label: if whole.of(source).chars.all(char => char.is_space()) { :blank } else { label },
-    is_indented: indented.starts_with(" ") or indented.starts_with("\t"),
+    is_indented,
     has_leading_star: source[whole.start..body.start].has('*'),
     has_trailing_star: source[body.end..end].has('*'),
   }
@@ -161,10 +165,17 @@ fn read_note(text: Str) -> Note {
   if words.starts_with("keep question order") { :keep_question_order } else { :remark }
 }
 
+// A star doesn't hide a heading, even in "##* Hose".
+fn is_heading(text: Str) -> Bool {
+  rest = text.strip_prefix("##") else return false
+  rest.is_empty() or rest.trim_start_chars("*").starts_with(" ")
+}
+
 // Returns the label that the text begins with, and its size.
-fn read_label(text: Str, context: Context) -> (Label, Size) {
+fn read_label(text: Str, context: Context, is_indented: Bool) -> (Label, Size) {
   if text.starts_with("//") { return (:note(read_note(text[2..])), 2) }
   if context is :top and text.starts_with("# ") { return (:title, 1) }
+  if not is_indented and is_heading(text) { return (:heading, 2) }
   (first, _) = unicode.split_prefix_where(text, char => not is_padding(char))
   if first is "-" | "•" { return (:bullet, first.size) }
 

@@ -43,3 +43,13 @@ test "the title has only blank lines and notes above it" {
     == [:blank, :note(:remark), :title, :blank, :unlabeled]
   expect labels("Why?\n# Week 3") == [:unlabeled, :unlabeled]
 }
+
+test "a heading begins its line with two hashes, and a star doesn't hide it" {
+  expect parts(each("## Hose", "##   Hose ", "## Hose // draft")) == (:heading, "Hose", false)
+  expect parts(each("##", "## ")) == (:heading, "", false)
+  expect parts(each("*## Hose", "* ## Hose", "##* Hose", "## *Hose", "## Hose *"))
+    == (:heading, "Hose", true)
+
+  text = each("##Hose", "### Hose", "#2 oil", "  ## Hose", "##\tHose")
+  expect parts(text) == (:unlabeled, text.trim(), false)
+}

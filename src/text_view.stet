@@ -50,6 +50,10 @@ fn draw(edit frame: Frame, state: App) {
 fn margin_mark(report: Report, row_start: Size) -> Run? {
   problem_mark = Run { text: "!", style: look.problem }
   if report.draft.title_problem?.offset == row_start { return problem_mark }
+  if report.draft.divider_at(row_start) is some(divider)
+      and divider.problems.any(problem => problem.offset == row_start) {
+    return problem_mark
+  }
 
   index = try report.draft.question_at(row_start)
   source = report.draft.sources[index]

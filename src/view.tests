@@ -279,3 +279,23 @@ test "a blank line under that note gives it to the question above" {
   expect screen.contains("! 2. Which TWO cut?") and screen.contains("1 problem")
   expect screen.contains("% 1. Which is a fuel?")
 }
+
+const q1 = "1. Which is a fuel?\n{one_starred}"
+
+// Expects one mark, on this line, which stops an export and leaves the score alone.
+fn expect_one_problem(text: Str, line: Str, message: Str) {
+  screen = screen_after(text, "")
+  expect screen.lines().filter(row => row.starts_with("   ! ")).map(row => row.cut_text("│").0)
+      is [marked]
+    and marked.trim().starts_with("! {line}")
+  expect screen.contains("Expected score 25%") and screen.contains("1 problem")
+  expect request_after(text, "\x05\r") is none
+  expect screen_after(text, "\x05").contains("Can't export yet. {message}")
+}
+
+test "a problem with a heading is marked and stops an export, but isn't a question's" {
+  expect_one_problem("## Ladders\n## Hose\n{q1}", "## Ladders", "This heading has no questions.")
+  expect_one_problem("##\n{q1}", "##", "This heading has no words.")
+  expect_one_problem("## Hose // draft\n{q1}", "## Hose", "Put the note on its own line.")
+  expect_one_problem("## Hose *\n{q1}", "## Hose", "A star belongs on a choice.")
+}
