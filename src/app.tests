@@ -1,5 +1,5 @@
 import ./drafts { Typed }
-import ./printing { Heading }
+import ./printing
 import ./shuffled { Shuffled }
 
 // Returns the text after the star is toggled on its last line.
@@ -56,7 +56,7 @@ fn keyed_letters(text: Str) -> Text? {
   if state.dialog is none { return none }
 
   question = Shuffled.new(1, state.report.draft.exam.questions[0])
-  key = printing.answer_key(Heading { title: "", form: "1" }, [question])
+  key = printing.answer_key(state.report.draft.exam, "1", [question])
   key.cut_text("1. ").1?.cut_text("  ").0
 }
 

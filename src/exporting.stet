@@ -6,7 +6,7 @@ import ./draft { Draft }
 import ./exam { Exam }
 import ./instruction
 import ./paper
-import ./printing { Heading }
+import ./printing
 
 pub const max_papers = 999
 pub type PaperCount = Int where 1 <= it <= max_papers
@@ -50,10 +50,14 @@ fn write_papers(source: Exam, count: PaperCount, seed: u64, folder: Path) {
   var rng = random.new(seed)
   for number in 1..=count {
     questions = paper.deal(source, edit rng)
-    heading = Heading { title: source.title, form: "{set_code}-{number}" }
+    form = "{set_code}-{number}"
     padded = number.zero_pad("{count}".size)
-    io.save("{folder}/paper-{padded}.txt", printing.paper(heading, questions), durable: false)
-    io.save("{folder}/key-{padded}.txt", printing.answer_key(heading, questions), durable: false)
+    io.save("{folder}/paper-{padded}.txt", printing.paper(source, form, questions), durable: false)
+    io.save(
+      "{folder}/key-{padded}.txt",
+      printing.answer_key(source, form, questions),
+      durable: false,
+    )
   }
 
   io.sync_tree(folder)

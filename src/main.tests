@@ -515,3 +515,78 @@ test "a stem with two numbered lines is printed as a list" {
     ((page, _)) => page.contains("1. Which come first?\n   1. Size-up\n   2. Attack\n")
   )
 }
+
+const export_sixty = "\x0560\r"
+
+const stems = [
+  "Which is first?", "What is next?", "Who goes in?", "Where is it?", "When is it over?",
+]
+
+// Types a test that has " | " for each line break, and Q1 to Q5 for questions that have no clue.
+fn spelled_out(outline: Str) -> Text {
+  var text = outline.split('|').map(line => line.trim()).join("\n")
+  for index, stem in stems {
+    text = text.replace("Q{index + 1}", "{index + 1}. {stem}\n*A. w\nB. x\nC. y\nD. z")
+  }
+
+  text
+}
+
+// Returns a paper or a key in the same way, without its choices, its blank rows or its top rows.
+fn in_brief(page: Str) -> Text {
+  var rows = List<Text>(), count = 0
+  for row in page.cut_text(if page.contains("Date: ") { "_\n" } else { "\n\n" }).1?.lines()
+      else [] {
+    if row.strip_prefix("{count + 1}. ") is some(rest) {
+      count += 1
+      number = stems.find_where(stem => rest == stem).map(index => index + 1)
+        else rest.cut_text("(question ").1?.cut(' ').0.to_int()
+      rows.push(if number is some(typed) { "Q{typed}" } else { rest })
+    } else if not row.is_empty() and not row.starts_with(" ") and not row.starts_with("Correct") {
+      rows.push(row)
+    }
+  }
+
+  rows.join(" | ")
+}
+
+// Returns the different papers among sixty, in brief and sorted.
+fn sixty_papers(outline: Str) -> List<Text> {
+  pages = exported(spelled_out(outline), export_sixty)
+  expect pages.size == 60
+  for (page, key) in pages { expect in_brief(key) == in_brief(page) }
+
+  Set.of(pages.map(((page, _)) => in_brief(page))).keys().sorted()
+}
+
+const two_sections = "# Exam | ## Ladders | Q1 | Q2 | Q3 | ## Hose | Q4 | Q5"
+
+test "sections keep their order, and questions move only within theirs" {
+  sections = sixty_papers(two_sections).map(paper => paper.split('|').map(row => Text(row.trim())))
+  for rows in sections {
+    expect rows[0] == "Ladders" and rows[1..4].sorted() == ["Q1", "Q2", "Q3"]
+    expect rows[4] == "Hose" and rows[5..].sorted() == ["Q4", "Q5"]
+  }
+
+  expect sections.any(rows => rows[..4] != sections[0][..4])
+  expect sections.any(rows => rows[4..] != sections[0][4..])
+}
+
+test "headings are printed when the questions keep their order" {
+  expect sixty_papers("{two_sections} | // keep question order")
+    == ["Ladders | Q1 | Q2 | Q3 | Hose | Q4 | Q5"]
+}
+
+test "a heading needs no blank line around it" {
+  pages =
+    exported(spelled_out("Which cuts? | *saw | rope | ## Hose | Which sprays? | *nozzle | ladder"))
+  expect pages.size == 12
+  for (page, _) in pages {
+    expect in_brief(page) == "Which cuts? | Hose | Which sprays?"
+    expect page.count("   B. ") == 2 and not page.contains("   C. ")
+  }
+}
+
+test "a choice may begin with a hash" {
+  expect_keys(exported("Which fuel?\n#2 oil\n*#4 oil"), ["#4 oil"])
+}

@@ -25,6 +25,11 @@ pub fn deal(source: Exam, edit rng: Rng) -> List<Shuffled> {
   }
 
   spread.even_out(edit questions, edit rng)
-  if not source.keeps_question_order() { rng.shuffle(edit questions) }
+  if not source.keeps_question_order() { reorder(edit questions, edit rng) }
   questions
+}
+
+fn reorder(edit questions: List<Shuffled>, edit rng: Rng) {
+  rng.shuffle(edit questions)
+  questions.sort_by(question => question.original.section)
 }

@@ -1,18 +1,16 @@
 // Lays out a paper and its answer key as plain text.
 import unicode
 import unicode/wrapping
-import ./exam { Question }
+import ./exam { Exam, Question }
 import ./shuffled { Shuffled }
 import ./wording { letter }
 
 const page_columns = 78
 
 // `form` is printed on both a paper and its key, so that they can be matched.
-pub data Heading { title: Str, form: Text }
-
-fn Heading.lines(self, kind: Str) -> Text {
-  title = if @title.is_empty() { "" } else { "{@title}\n" }
-  "{title}{kind} {@form}\n\n"
+fn top_lines(source: Exam, kind: Str, form: Str) -> Text {
+  title = if source.title.is_empty() { "" } else { "{source.title}\n" }
+  "{title}{kind} {form}\n\n"
 }
 
 // Returns the text after a label, with its other rows indented to match.
@@ -25,9 +23,18 @@ fn hanging(label: Str, text: Str) -> Text {
 
 fn number_label(index: Int, count: Int) -> Text { "{"{index + 1}".pad_start("{count}".size)}. " }
 
-pub fn paper(heading: Heading, questions: [Shuffled]) -> Text {
-  var page = heading.lines("Form") + "Name: {"_".repeat(36)}   Date: {"_".repeat(16)}\n"
+// Returns the heading that goes above the question at `index`, if it's the first of its section.
+fn heading_above(source: Exam, questions: [Shuffled], index: Size) -> Text? {
+  section = questions[index].original.section
+  if section == (questions.get(index - 1)?.original.section else 0) { return none }
+  hanging("", source.headings[section - 1])
+}
+
+pub fn paper(source: Exam, form: Str, questions: [Shuffled]) -> Text {
+  var page = top_lines(source, "Form", form) + "Name: {"_".repeat(36)}   Date: {"_".repeat(16)}\n"
   for index, question in questions {
+    if heading_above(source, questions, index) is some(heading) { page.add("\n{heading}") }
+
     label = number_label(index, questions.size)
     page.add("\n{hanging(label, question.printed.stem)}")
     for position, choice in question.printed.choices {
@@ -38,9 +45,13 @@ pub fn paper(heading: Heading, questions: [Shuffled]) -> Text {
   page
 }
 
-pub fn answer_key(heading: Heading, questions: [Shuffled]) -> Text {
-  var page = heading.lines("ANSWER KEY for form")
+pub fn answer_key(source: Exam, form: Str, questions: [Shuffled]) -> Text {
+  var page = top_lines(source, "ANSWER KEY for form", form)
   for index, question in questions {
+    if heading_above(source, questions, index) is some(heading) {
+      page.add(if index == 0 { heading } else { "\n{heading}" })
+    }
+
     printed = question.printed
     answers = printed.key().map(position => printed.choices[position].text).join(" / ")
 

@@ -4,7 +4,7 @@ import ./drafts { Typed }
 import ./pages
 import ./paper as dealer
 
-const heading = Heading { title: "Week 3", form: "AB12-1" }
+const form = "AB12-1"
 
 test "a paper and its key look like this" {
   text = """
@@ -24,9 +24,9 @@ test "a paper and its key look like this" {
     rope
     // any one counts
     """
-  source = draft.parse(text).exam.questions
-  questions = [2, 0, 1].map(index => Shuffled.new(index + 1, source[index]))
-  expect paper(heading, questions) == """
+  source = draft.parse("# Week 3\n{text}").exam
+  questions = [2, 0, 1].map(index => Shuffled.new(index + 1, source.questions[index]))
+  expect paper(source, form, questions) == """
     Week 3
     Form AB12-1
 
@@ -49,7 +49,7 @@ test "a paper and its key look like this" {
        C. saw
 
     """
-  expect answer_key(heading, questions) == """
+  expect answer_key(source, form, questions) == """
     Week 3
     ANSWER KEY for form AB12-1
 
@@ -62,10 +62,57 @@ test "a paper and its key look like this" {
     """
 }
 
+// Returns the paper and the key that have the questions in their typed order, without their top
+// rows.
+fn printed_in_order(text: Str) -> (Text, Text) {
+  source = draft.parse(text).exam
+  questions =
+    List.filled_by(source.questions.size, at => Shuffled.new(at + 1, source.questions[at]))
+  (page, key) = (paper(source, form, questions), answer_key(source, form, questions))
+  (page.lines()[4..].join("\n"), key.lines()[2..].join("\n"))
+}
+
+test "a heading is above its section on a paper and its key, and wraps as a stem does" {
+  long =
+    "Hose lines, nozzles and the appliances that go between them, with their flows and pressures"
+  (page, key) = printed_in_order("Why?\n*x\ny\n## Ladders\nHow?\n*x\ny\n## {long}\nWhen?\nx\n*y")
+  expect page == """
+    1. Why?
+       A. x
+       B. y
+
+    Ladders
+
+    2. How?
+       A. x
+       B. y
+
+    Hose lines, nozzles and the appliances that go between them, with their flows
+    and pressures
+
+    3. When?
+       A. x
+       B. y
+    """
+  expect key == """
+    1. A  [x] (question 1 in the editor)
+
+    Ladders
+    2. A  [x] (question 2 in the editor)
+
+    Hose lines, nozzles and the appliances that go between them, with their flows
+    and pressures
+    3. B  [y] (question 3 in the editor)
+
+    Correct letters: A 2, B 1
+    """
+}
+
 fn expect_printed_as_typed(questions: [Typed], seed: u8) {
   var rng = random.new(seed)
-  dealt = dealer.deal(draft.parse(drafts.text_of(questions)).exam, edit rng)
-  pages.expect_paper_and_key(questions, paper(heading, dealt), answer_key(heading, dealt))
+  source = draft.parse("# Week 3\n{drafts.text_of(questions)}").exam
+  dealt = dealer.deal(source, edit rng)
+  pages.expect_paper_and_key(questions, paper(source, form, dealt), answer_key(source, form, dealt))
 }
 
 test "each stem is printed with its own choices, and the key marks just the starred ones" (
@@ -87,8 +134,9 @@ test "a paper and its key still agree when their numbers have three digits" (typ
 
 // Returns the rows of the last entry, in the key to `count` questions that are all this one.
 fn entry_rows(text: Str, count: Size = 1) -> List<Text> {
-  question = Shuffled.new(1, draft.parse(text).exam.questions[0])
-  rows = answer_key(heading, List.filled(count, question)).lines().map(row => Text(row))
+  source = draft.parse(text).exam
+  question = Shuffled.new(1, source.questions[0])
+  rows = answer_key(source, form, List.filled(count, question)).lines().map(row => Text(row))
   first = rows.find_where(row => row.starts_with("{count}. ")) else panic("no entry")
   copy rows[first..rows.size - 2]
 }
