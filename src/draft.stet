@@ -32,6 +32,9 @@ pub table Fault    | message: Str {
   several_stars    | "Several choices are starred. Add “Select all that apply” to the question, or the note “// any one counts”."
   empty_heading    | "This heading has no words."
   unused_heading   | "This heading has no questions."
+  empty_scenario   | "This scenario has no words."
+  unused_scenario  | "This scenario has no questions."
+  stray_end        | "There's no scenario for this line to end."
 }
 
 // `offset` is the start of the line that's at fault.
@@ -211,7 +214,14 @@ pub fn parse(text: Str) -> Draft {
   outline = read_outline(text, typed_lines)
   var (questions, sources) = read_questions(text, typed_lines, outline)
   keeps_order = typed_lines.any(line => line.label is :note(:keep_question_order))
-  var whole_test = Exam { title, questions, headings: outline.headings, keeps_order }
+  var whole_test = Exam {
+    title,
+    questions,
+    headings: outline.headings,
+    scenarios: outline.scenarios.map(passage => passage.text),
+    keeps_order,
+  }
+
   whole_test.mark_cited()
   spec spans = sources.map(source => source.span)
   check_numbers(whole_test, edit sources)
@@ -276,6 +286,7 @@ fn read_questions(
       offset: line.whole.start,
     })
 
+    divider = outline.divider_above(source.span.start)
     question = Question {
       stem: source.stem.text,
       choices: source.choices.map(choice => Choice {
@@ -284,7 +295,8 @@ fn read_questions(
       }),
       keeps_order: keep_order[index],
       any_one_counts: any_one_counts[index],
-      section: outline.divider_above(source.span.start)?.section else 0,
+      section: divider?.section else 0,
+      scenario: divider?.scenario(),
     }
 
     prove every line in block {

@@ -345,3 +345,41 @@ test "a note doesn't reach past a heading" {
   expect notes_in("{plain}\n## Hose\n// any one counts\n// keep order\n{plain}")
     == [(false, false), (true, true)]
 }
+
+test "a scenario has the questions up to a line of dashes, another scenario, a heading or the end" {
+  exam = parse(
+    "> a\n{plain}\n\n{plain}\n---\n{plain}\n\n> b\n\n{plain}\n\n> c\n{plain}\n## d\n{plain}\n\n> e\n{plain}"
+  ).exam
+  expect exam.scenarios == ["a", "b", "c", "e"]
+  expect exam.questions.map(question => question.scenario) == [0, 0, none, 1, 2, none, 3]
+  expect exam.questions.map(question => question.section) == [0, 0, 0, 0, 0, 1, 1]
+}
+
+test "a scenario's text keeps its empty rows, and has no notes" {
+  expect parse(">\n> One.\n// Ask.\n>\n>Two.\n>\n{plain}").exam.scenarios == ["\nOne.\n\nTwo.\n"]
+}
+
+test "a line of dashes ends a question" {
+  text = "> Smoke.\nWhy?\n*x\ny\n---\nHow?\n*x\ny"
+  expect outline(text) == ["Why? | *x | y", "How? | *x | y"] and faults(text) == []
+}
+
+test "a scenario needs words and questions, and has no star or note" {
+  expect faults("{each(">", ">\n>")}\n{plain}") == [(:empty_scenario, ">")]
+  expect faults(
+    each("{plain}\n\n> a\n> b", "> a\n\n> b\n{plain}", "> a\n---\n{plain}", "> a\n## b\n{plain}")
+  ) == [(:unused_scenario, "> a")]
+  expect faults("> a\n> b // drill\n{plain}") == [(:trailing_note, "> b // drill")]
+
+  starred = each("*> b", "> *b", "> b *", "> *")
+  expect faults("> a\n{starred}\n{plain}") == [(:stray_star, starred)]
+}
+
+test "a line of dashes has to end a scenario, and has no star or note" {
+  above = each("", "{plain}\n", "> a\n{plain}\n---\n", "> a\n{plain}\n## b\n")
+  expect faults("{above}---\n{plain}") == [(:stray_end, "---")]
+  expect faults("> a\n{plain}\n*---") == [(:stray_star, "*---")]
+  expect faults("> a\n{plain}\n--- // end") == [(:trailing_note, "--- // end")]
+}
+
+expect faults("## Hose\n> a") == [(:unused_heading, "## Hose"), (:unused_scenario, "> a")]

@@ -8,7 +8,7 @@ pub data Choice { text: Text, is_correct: Bool }
 // `keeps_order` is true if the instructor has asked for the choices not to be shuffled, and
 // `any_one_counts` if the instructor has written that one starred choice is enough. `is_cited` is
 // true if some question names a choice of this one, as in "option B of question 1". `section` is
-// the number of headings above it.
+// the number of headings above it, and `scenario` is a position among the test's scenarios.
 pub data Question {
   stem: Text,
   choices: List<Choice>,
@@ -16,6 +16,7 @@ pub data Question {
   any_one_counts: Bool = false,
   is_cited: Bool = false,
   section: Size = 0,
+  scenario: Size? = none,
 } where choices.size <= max_choices
 
 // Here `keeps_order` is about the questions.
@@ -23,6 +24,7 @@ pub data Exam {
   title: Text,
   questions: List<Question>,
   headings: List<Text> = [],
+  scenarios: List<Text> = [],
   keeps_order: Bool = false,
 }
 
@@ -64,7 +66,7 @@ pub fn Question.key(self) -> List<Size> {
 pub fn Exam.wordings(self) -> List<Wording> { @questions.map(question => question.wording()) }
 
 pub fn Exam.mark_cited(edit self) {
-  claim @title == old @title and @headings == old @headings and @keeps_order == old @keeps_order
+  claim self == Exam { ..old self, questions: @questions }
   claim @questions.size == old @questions.size and @wordings() == old @wordings()
   claim every index, question in @questions {
     question == Question {

@@ -38,6 +38,7 @@ test "a test that's empty or has a problem leaves nothing on the disk" {
     "",
     "# Quiz // draft\n{eight_questions}",
     "{eight_questions}## Hose",
+    "{eight_questions}---",
     "{eight_questions}How?\nx\ny",
     "How?\n*x\n*y\nz\n\n{eight_questions}",
   )

@@ -10,6 +10,8 @@ pub type Label =
   | note(Note)      // "// for the instructor only"
   | title           // "# Week 3", above everything but blank lines and notes
   | heading         // "## Ladders"
+  | scenario        // "> You arrive."
+  | scenario_end    // "---"
   | number(Int)     // "12." or "12)"
   | lettered(Size)  // "B.", "b)" or "(b)"
   | bullet          // "-"
@@ -31,7 +33,7 @@ pub data Line {
 // Returns whether the line is part of a question.
 pub fn Line.is_wording(self) -> Bool { @label is :unlabeled | :number(_) | :lettered(_) | :bullet }
 
-pub fn Line.is_divider(self) -> Bool { @label is :heading }
+pub fn Line.is_divider(self) -> Bool { @label is :heading | :scenario | :scenario_end }
 
 pub fn Line.is_starred(self) -> Bool { @has_leading_star or @has_trailing_star }
 
@@ -87,12 +89,13 @@ pub fn split(source: Str) -> List<Line> {
 }
 
 // What's above a line decides what it can be. Notes make no difference.
-type Context = top | elsewhere
+type Context = top | between_questions | in_question
 
 table context_after(context: Context, label: Label) -> Context {
   _    | :note(_) => context
   :top | :blank   => :top
-  _    | _        => :elsewhere
+  _    | :blank or :title or :heading or :scenario or :scenario_end => :between_questions
+  _    | _        => :in_question
 }
 
 fn read_line(source: Str, whole: Span, context: Context) -> Line {
@@ -175,7 +178,12 @@ fn is_heading(text: Str) -> Bool {
 fn read_label(text: Str, context: Context, is_indented: Bool) -> (Label, Size) {
   if text.starts_with("//") { return (:note(read_note(text[2..])), 2) }
   if context is :top and text.starts_with("# ") { return (:title, 1) }
-  if not is_indented and is_heading(text) { return (:heading, 2) }
+  if not is_indented {
+    if is_heading(text) { return (:heading, 2) }
+    if text == "---" { return (:scenario_end, 3) }
+    if text.starts_with(">") and context is not :in_question { return (:scenario, 1) }
+  }
+
   (first, _) = unicode.split_prefix_where(text, char => not is_padding(char))
   if first is "-" | "•" { return (:bullet, first.size) }
 

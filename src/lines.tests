@@ -53,3 +53,20 @@ test "a heading begins its line with two hashes, and a star doesn't hide it" {
   text = each("##Hose", "### Hose", "#2 oil", "  ## Hose", "##\tHose")
   expect parts(text) == (:unlabeled, text.trim(), false)
 }
+
+test "a scenario's text comes at the top or between questions, whatever notes are above it" {
+  above = each("", "Why?\n\n", "# Title\n", "Why?\n## Hose\n", "Why?\n---\n", "> Smoke.\n")
+  text =
+    "{above}{each("", "// Ask.\n")}{each("> Go.", ">Go.", "*> Go.", "> *Go.", "> Go. // Ask.")}"
+  line = split(text).last() else panic("there's always a line")
+  expect line.label is :scenario and line.body.of(text) == "Go."
+}
+
+test "elsewhere, or when it's indented, > is wording" {
+  text = each("Why?\n> 500", "Why?\n// Ask.\n> 500", "Why?\n> 400\n> 500", "  > 500")
+  line = split(text).last() else panic("there's always a line")
+  expect line.label is :unlabeled and line.body.of(text) == "> 500"
+}
+
+expect parts(each("---", "--- ", "*---", "--- *", "--- // end")).0 is :scenario_end
+expect parts(each("----", "--", "--- or not", "  ---")).0 is :unlabeled

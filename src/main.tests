@@ -590,3 +590,9 @@ test "a heading needs no blank line around it" {
 test "a choice may begin with a hash" {
   expect_keys(exported("Which fuel?\n#2 oil\n*#4 oil"), ["#4 oil"])
 }
+
+test "a choice may begin with >" {
+  pages = exported("What flow is needed?\n> 500 gpm\n*< 500 gpm")
+  expect_keys(pages, ["< 500 gpm"])
+  expect pages.all(((page, _)) => page.contains(". > 500 gpm\n"))
+}

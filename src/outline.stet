@@ -1,19 +1,36 @@
-// Reads the lines that divide a test's questions into sections.
+// Reads the lines that divide a test's questions into sections and scenarios.
 part of draft
 
-pub type Role = heading
+// A scenario is given by its position among the test's scenarios.
+pub type Role = heading | scenario(Size) | scenario_end
 
-// A heading, and what's wrong with it. Its problems take no question out of the score. `section` is
-// the number of headings so far, including this one.
+// A heading, a scenario's text or a "---", and what's wrong with it. Its problems take no question
+// out of the score. `section` is the number of headings so far, including any that's here.
 pub data Divider { role: Role, span: Span, section: Size, problems: List<Problem> = [] }
 
-// Both lists are in the order that they're typed.
-pub data Outline { dividers: List<Divider> = [], headings: List<Text> = [] }
+// Each list is in the order that it's typed.
+pub data Outline {
+  dividers: List<Divider> = [],
+  headings: List<Text> = [],
+  scenarios: List<Passage> = [],
+}
 
 fn read_outline(text: Str, typed_lines: [Line]) -> Outline {
-  var outline = Outline {}
+  var outline = Outline {}, text_end = 0
   for at, line in typed_lines {
-    if line.label is :heading { outline.add_heading(text, line, typed_lines[at + 1..]) }
+    match line.label {
+      :heading => outline.add_heading(text, line, typed_lines[at + 1..])
+      :scenario if at >= text_end => {
+        // A note between two lines of the text doesn't part them.
+        rest = typed_lines[at..]
+        size = rest.find_where(other => other.label is not :scenario | :note(_)) else rest.size
+        rows = rest[..size].filter(other => other.label is :scenario)
+        outline.add_scenario(text, rows, rest[size..])
+        text_end = at + size
+      }
+      :scenario_end => outline.end_scenario(line)
+      else => {}
+    }
   }
 
   outline
@@ -28,6 +45,35 @@ fn Outline.add_heading(edit self, text: Str, line: Line, below: [Line]) {
   if next?.is_wording() != true { divider.report(:unused_heading, line) }
   divider.check_marks(line)
   @dividers.push(divider)
+}
+
+fn Outline.add_scenario(edit self, text: Str, rows: [Line], below: [Line]) {
+  passage = Passage.of_rows(text, rows.map(line => line.body))
+  var divider = Divider {
+    role: :scenario(@scenarios.size),
+    span: span_of(rows),
+    section: @headings.size,
+  }
+
+  if passage.text.is_blank() { divider.report(:empty_scenario, rows[0]) }
+
+  next = below.first_where(other => other.is_wording() or other.is_divider())
+  if next?.is_wording() != true { divider.report(:unused_scenario, rows[0]) }
+  for line in rows { divider.check_marks(line) }
+  @scenarios.push(passage)
+  @dividers.push(divider)
+}
+
+fn Outline.end_scenario(edit self, line: Line) {
+  var divider = Divider { role: :scenario_end, span: line.whole, section: @headings.size }
+  if @dividers.last()?.scenario() is none { divider.report(:stray_end, line) }
+  divider.check_marks(line)
+  @dividers.push(divider)
+}
+
+// Returns the scenario that has the questions between this divider and the next.
+pub fn Divider.scenario(self) -> Size? {
+  if @role is :scenario(index) { index } else { none }
 }
 
 fn Divider.report(edit self, fault: Fault, line: Line) {

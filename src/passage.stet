@@ -8,6 +8,17 @@ pub type Passage { pub readonly text: Text = "", pieces: List<Piece> = [] }
 
 pub fn Passage.new() -> Passage { Passage {} }
 
+// Each span is a row, even if it's empty.
+pub fn Passage.of_rows(source: Str, rows: [Span]) -> Passage {
+  var passage = Passage.new()
+  for index, row in rows {
+    if index > 0 { passage.text.add("\n") }
+    passage.add(source, row, "")
+  }
+
+  passage
+}
+
 pub fn Passage.add(edit self, source: Str, span: Span, separator: Str) {
   if not @text.is_empty() { @text.add(separator) }
   @pieces.push(Piece { offset: @text.size, source: span })

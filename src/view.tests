@@ -299,3 +299,13 @@ test "a problem with a heading is marked and stops an export, but isn't a questi
   expect_one_problem("## Hose // draft\n{q1}", "## Hose", "Put the note on its own line.")
   expect_one_problem("## Hose *\n{q1}", "## Hose", "A star belongs on a choice.")
 }
+
+test "so is a problem with a scenario" {
+  (arrive, no_questions) = ("> You arrive.", "This scenario has no questions.")
+  expect_one_problem(">\n{q1}", ">", "This scenario has no words.")
+  expect_one_problem("{q1}\n\n{arrive}", arrive, no_questions)
+  expect_one_problem("{arrive}\n\n> It is dark.\n{q1}", arrive, no_questions)
+  expect_one_problem("{q1}\n---\n2. Why?\n*w\nx\ny\nz", "---", "There's no scenario for this line")
+  expect_one_problem("{arrive} *\n{q1}", arrive, "A star belongs on a choice.")
+  expect_one_problem("{arrive} // from the drill\n{q1}", arrive, "Put the note on its own line.")
+}
