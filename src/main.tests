@@ -550,13 +550,16 @@ fn in_brief(page: Str) -> Text {
   rows.join(" | ")
 }
 
-// Returns the different papers among sixty, in brief and sorted.
+// Returns the different pages among these, in brief and sorted.
+fn different(pages: [Text]) -> List<Text> {
+  Set.of(pages.map(page => in_brief(page))).keys().sorted()
+}
+
+// Returns the different papers among sixty, for a test whose keys have all that its papers do.
 fn sixty_papers(outline: Str) -> List<Text> {
   pages = exported(spelled_out(outline), export_sixty)
-  expect pages.size == 60
-  for (page, key) in pages { expect in_brief(key) == in_brief(page) }
-
-  Set.of(pages.map(((page, _)) => in_brief(page))).keys().sorted()
+  expect pages.size == 60 and pages.all(((page, key)) => in_brief(key) == in_brief(page))
+  different(pages.map(((page, _)) => page))
 }
 
 const two_sections = "# Exam | ## Ladders | Q1 | Q2 | Q3 | ## Hose | Q4 | Q5"
@@ -595,4 +598,61 @@ test "a choice may begin with >" {
   pages = exported("What flow is needed?\n> 500 gpm\n*< 500 gpm")
   expect_keys(pages, ["< 500 gpm"])
   expect pages.all(((page, _)) => page.contains(". > 500 gpm\n"))
+}
+
+const house_fire =
+  "Q1 | | > You arrive at a house fire. | > | > The door is locked. | Q2 | Q3 | --- | Q4"
+
+const story = "refer to this scenario: | You arrive at a house fire. | The door is locked."
+
+test "a scenario moves as one piece, and the letters are even over the whole paper" {
+  pages = exported(spelled_out(house_fire), export_sixty)
+  expect pages.size == 60
+  for (page, key) in pages {
+    expect page.contains("\nYou arrive at a house fire.\n\nThe door is locked.\n")
+    expect not page.has('>') and not page.contains("---")
+    expect key.ends_with("A 1, B 1, C 1, D 1\n")
+    expect in_brief(key)
+      == in_brief(page).split('|').map(row => row.trim()).filter(row => row.size == 2).join(" | ")
+  }
+
+  expect different(pages.map(((page, _)) => page)) == [
+    "Q1 | Q4 | Questions 3 and 4 {story} | Q2 | Q3",
+    "Q1 | Questions 2 and 3 {story} | Q2 | Q3 | Q4",
+    "Q4 | Q1 | Questions 3 and 4 {story} | Q2 | Q3",
+    "Q4 | Questions 2 and 3 {story} | Q2 | Q3 | Q1",
+    "Questions 1 and 2 {story} | Q2 | Q3 | Q1 | Q4",
+    "Questions 1 and 2 {story} | Q2 | Q3 | Q4 | Q1",
+  ]
+}
+
+test "without its line of dashes, a scenario has the questions up to the end" {
+  pages = exported(spelled_out(house_fire.replace("--- | ", "")), export_sixty)
+  expect different(pages.map(((page, _)) => page)) == [
+    "Q1 | Questions 2 to 4 {story} | Q2 | Q3 | Q4",
+    "Questions 1 to 3 {story} | Q2 | Q3 | Q4 | Q1",
+  ]
+}
+
+test "a scenario may have one question" {
+  pages = exported(spelled_out("> Smoke is showing. | Q1 | --- | Q2"), export_sixty)
+  expect different(pages.map(((page, _)) => page)) == [
+    "Q2 | Question 2 refers to this scenario: | Smoke is showing. | Q1",
+    "Question 1 refers to this scenario: | Smoke is showing. | Q1 | Q2",
+  ]
+}
+
+test "a scenario doesn't say how many choices to mark" {
+  text = "> Two crews arrive. Choose two. | 1. Which cuts? | *A. Saw | B. Rope | C. Hose"
+  expect_keys(exported(spelled_out(text)), ["Saw"])
+}
+
+test "a long scenario is printed whole, in rows that fit the page" {
+  long = List.filled_by(200, at => "smoke{at}").join(" ")
+  pages = exported(spelled_out("> {long} | Q1"))
+  expect pages.size == 12
+  for (page, key) in pages {
+    expect page.replace("\n", " ").contains(long) and page.lines().all(row => row.size <= 78)
+    expect not key.contains("smoke") and not key.contains("scenario")
+  }
 }

@@ -25,11 +25,16 @@ pub fn deal(source: Exam, edit rng: Rng) -> List<Shuffled> {
   }
 
   spread.even_out(edit questions, edit rng)
-  if not source.keeps_question_order() { reorder(edit questions, edit rng) }
+  if not source.keeps_question_order() { reorder(edit questions, source.scenarios.size, edit rng) }
   questions
 }
 
-fn reorder(edit questions: List<Shuffled>, edit rng: Rng) {
-  rng.shuffle(edit questions)
-  questions.sort_by(question => question.original.section)
+// Each scenario draws a lot, and so does each question that has none. The lots order each section.
+fn reorder(edit questions: List<Shuffled>, scenario_count: Size, edit rng: Rng) {
+  var lots = List.filled_by(scenario_count + questions.size, lot => lot)
+  rng.shuffle(edit lots)
+  questions.sort_by(question => {
+    piece = question.original.scenario else (scenario_count + question.number - 1)
+    (question.original.section, lots[piece], question.number)
+  })
 }

@@ -3,7 +3,7 @@ import unicode
 import unicode/wrapping
 import ./exam { Exam, Question }
 import ./shuffled { Shuffled }
-import ./wording { letter }
+import ./wording { letter, question_numbers }
 
 const page_columns = 78
 
@@ -30,10 +30,25 @@ fn heading_above(source: Exam, questions: [Shuffled], index: Size) -> Text? {
   hanging("", source.headings[section - 1])
 }
 
+// Returns the scenario that goes above the question at `index`, if it's the first to have it.
+fn scenario_above(source: Exam, questions: [Shuffled], index: Size) -> Text? {
+  scenario = try questions[index].original.scenario
+  if questions.get(index - 1)?.original.scenario == scenario { return none }
+
+  rest = questions[index..]
+  count = rest.find_where(question => question.original.scenario != scenario) else rest.size
+  verb = if count == 1 { "refers" } else { "refer" }
+
+  // Without a final line break, an empty last row would be dropped.
+  rows = hanging("", "{source.scenarios[scenario]}\n")
+  "{question_numbers(index + 1, count)} {verb} to this scenario:\n{rows}"
+}
+
 pub fn paper(source: Exam, form: Str, questions: [Shuffled]) -> Text {
   var page = top_lines(source, "Form", form) + "Name: {"_".repeat(36)}   Date: {"_".repeat(16)}\n"
   for index, question in questions {
     if heading_above(source, questions, index) is some(heading) { page.add("\n{heading}") }
+    if scenario_above(source, questions, index) is some(scenario) { page.add("\n{scenario}") }
 
     label = number_label(index, questions.size)
     page.add("\n{hanging(label, question.printed.stem)}")

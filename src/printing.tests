@@ -108,6 +108,45 @@ test "a heading is above its section on a paper and its key, and wraps as a stem
     """
 }
 
+test "a scenario is above its questions on a paper, with their numbers, and isn't in the key" {
+  (page, key) = printed_in_order(
+    "## Fires\n> You arrive.\n>\n> It's dark.\nWhy?\n*x\ny\n\nHow?\n*x\ny\n\n>\n> Later.\n>\nWhen?\nx\n*y"
+  )
+  expect page == """
+    Fires
+
+    Questions 1 and 2 refer to this scenario:
+    You arrive.
+
+    It's dark.
+
+    1. Why?
+       A. x
+       B. y
+
+    2. How?
+       A. x
+       B. y
+
+    Question 3 refers to this scenario:
+
+    Later.
+
+
+    3. When?
+       A. x
+       B. y
+    """
+  expect key == """
+    Fires
+    1. A  [x] (question 1 in the editor)
+    2. A  [x] (question 2 in the editor)
+    3. B  [y] (question 3 in the editor)
+
+    Correct letters: A 2, B 1
+    """
+}
+
 fn expect_printed_as_typed(questions: [Typed], seed: u8) {
   var rng = random.new(seed)
   source = draft.parse("# Week 3\n{drafts.text_of(questions)}").exam

@@ -21,6 +21,15 @@ pub fn letter(position: Int) -> Char {
   Char(u8('A' + position))
 }
 
+// Names a run of questions by their numbers, as in "Questions 4 to 6".
+pub fn question_numbers(first: Int, count: Int) -> Text {
+  match count {
+    1 => "Question {first}"
+    2 => "Questions {first} and {first + 1}"
+    else => "Questions {first} to {first + count - 1}"
+  }
+}
+
 // Returns the position of the choice that has this letter, in either case.
 pub fn position_of_letter(byte: u8) -> Size? {
   if byte.is_letter() { Size(byte.lower_ascii() - 'a') } else { none }
