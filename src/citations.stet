@@ -1,28 +1,58 @@
 // Finds wording that names a choice of another question, as "option B of question 1" does.
 part of references
 
-// Returns the positions of the questions that have a choice named in that way.
-pub fn cited_questions(questions: [Wording]) -> Set<Int> {
+// Returns the positions of the questions that have a choice named in that way, or by their own
+// scenario's text.
+pub fn cited_questions(questions: [Wording], scenarios: [Text]) -> Set<Int> {
   var cited = Set<Int>()
   for index, question in questions {
     cited.extend(cited_by(question.stem, index + 1, questions))
     for choice in question.choices { cited.extend(cited_by(choice, index + 1, questions)) }
   }
 
+  var first = 0
+  for run in questions.chunks_by(question => question.scenario) {
+    if run[0].scenario is some(scenario) {
+      cited.extend(cited_by(scenarios[scenario], first + 1, questions, is_scenario: true))
+      if names_own_choice(scenarios[scenario], run) {
+        for index in first..first + run.size { cited.add(index) }
+      }
+    }
+
+    first += run.size
+  }
+
   cited
 }
 
-// `own_number` is that of the question that this text is in.
-fn cited_by(text: Str, own_number: Int, questions: [Wording]) -> List<Int> {
+// A story is full of letters, as in "3 a.m." or "the C side", so a bare one counts only in the
+// sentence that speaks of "the following questions".
+fn names_own_choice(text: Str, questions: [Wording]) -> Bool {
+  choice_count = questions.map(question => question.choices.size).max() else 0
+  names_a_choice(text) or text.split_in(sentence_ends).any(sentence => {
+    unicode.words(sentence.lower_ascii()).join(" ").contains("the following questions")
+      and may_name_a_choice(sentence, choice_count)
+  })
+}
+
+// `own_number` is that of the question that this text is in, or of a scenario's first question.
+fn cited_by(
+  text: Str,
+  own_number: Int,
+  questions: [Wording],
+  is_scenario: Bool = false,
+) -> List<Int> {
   // This runs at every key, and most wording can be passed over without splitting it.
   lower = text.lower_ascii()
   if not lower.has('q') and not lower.contains("problem") { return [] }
   if not names_a_question(text) { return [] }
 
   phrase = Phrase.of(text)
+  neighbors = (own_number - 1, if is_scenario { own_number } else { own_number + 1 })
   var cited = List<Int>()
   for index in 0..phrase.words.size {
-    for (first, last) in phrase.question_ranges(index, own_number, questions.size) {
+    if is_scenario and phrase.stays_inside(index, :scenario_text) { continue }
+    for (first, last) in phrase.question_ranges(index, neighbors, questions.size) {
       for number in max(first, 1)..=min(last, questions.size) {
         if may_name_a_choice(text, questions[number - 1].choices.size) { cited.push(number - 1) }
       }
@@ -32,18 +62,21 @@ fn cited_by(text: Str, own_number: Int, questions: [Wording]) -> List<Int> {
   cited
 }
 
+const sentence_ends = ascii_set(".?!:\n")
+
 // Each sentence is read by itself, since it may begin with the article A.
 fn may_name_a_choice(text: Str, choice_count: Size) -> Bool {
   names_a_choice(text)
-    or text.split_in(ascii_set(".?!:\n"))
+    or text.split_in(sentence_ends)
       .any(sentence => not Phrase.of(sentence).named_letters(choice_count).is_empty())
 }
 
-// Returns the first and last number of each run of questions that this word may name.
+// Returns the first and last number of each run of questions that this word may name. `neighbors`
+// has the numbers of the previous question and the next.
 fn Phrase.question_ranges(
   self,
   index: Size,
-  own_number: Int,
+  neighbors: (Int, Int),
   question_count: Size,
 ) -> List<(Int, Int)> {
   if @number_after_q(index) is some(number) { return [(number, number)] }
@@ -58,13 +91,12 @@ fn Phrase.question_ranges(
   count = min(stated_count else 1, question_count)
   place_index = index - if stated_count is none { 1 } else { 2 }
   (place, after) = (@word(place_index), @word_after(index))
+  (previous, next) = neighbors
   if backward.has(place) or place == "last" or after == "above" {
-    ranges.push((own_number - count, own_number - 1))
+    ranges.push((previous - count + 1, previous))
   }
 
-  if place is "next" | "following" or after == "below" {
-    ranges.push((own_number + 1, own_number + count))
-  }
+  if place is "next" | "following" or after == "below" { ranges.push((next, next + count - 1)) }
 
   if place is "last" | "final" { ranges.push((question_count - count + 1, question_count)) }
   if numerals.is_ordinal(place)

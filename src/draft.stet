@@ -206,7 +206,8 @@ pub fn parse(text: Str) -> Draft {
     == (any line in lines.split(text) { line.label is :note(:keep_question_order) })
 
   claim every index, question in result.exam.questions {
-    question.is_cited == references.cited_questions(result.exam.wordings()).has(index)
+    question.is_cited
+      == references.cited_questions(result.exam.wordings(), result.exam.scenarios).has(index)
   }
 
   typed_lines = lines.split(text)

@@ -383,3 +383,8 @@ test "a line of dashes has to end a scenario, and has no star or note" {
 }
 
 expect faults("## Hose\n> a") == [(:unused_heading, "## Hose"), (:unused_scenario, "> a")]
+
+test "the questions' numbers matter only if a reference leaves its scenario" {
+  expect faults("> For the following questions.\n5. In the same scenario?\n*x\ny") == []
+  expect faults("> For question 5.\n5. Why?\n*x\ny") == [(:wrong_number, "5. Why?")]
+}

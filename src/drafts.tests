@@ -214,7 +214,7 @@ pub fn with_shared_note(questions: [Typed]) -> Set<Size> {
 pub fn is_ready(questions: [Typed]) -> Bool {
   any_one = with_note(questions, :any_one)
   for index, question in questions {
-    Wording { stem, choices } = question.wording()
+    Wording { stem, choices, .. } = question.wording()
     stars = question.stars().count(is_starred => is_starred)
     if choices.size < 2 or Set.of(choices).size < choices.size or stars == 0 { return false }
     if stem.contains("Select all") { continue }

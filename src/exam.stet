@@ -1,14 +1,14 @@
 // A test as the instructor knows it, with the correct answers.
 import ./instruction
-import ./references
+import ./references { Standing }
 import ./wording { Wording, max_choices }
 
 pub data Choice { text: Text, is_correct: Bool }
 
 // `keeps_order` is true if the instructor has asked for the choices not to be shuffled, and
 // `any_one_counts` if the instructor has written that one starred choice is enough. `is_cited` is
-// true if some question names a choice of this one, as in "option B of question 1". `section` is
-// the number of headings above it, and `scenario` is a position among the test's scenarios.
+// true if some question or scenario names a choice of this one, as in "option B of question 1".
+// `section` is the number of headings above it, and `scenario` is a position among the scenarios.
 pub data Question {
   stem: Text,
   choices: List<Choice>,
@@ -30,10 +30,12 @@ pub data Exam {
 
 // Returns what a student sees, which leaves out the stars.
 pub fn Question.wording(self) -> Wording {
-  claim result.stem == @stem and result.choices.size == @choices.size
+  claim result.stem == @stem
+    and result.scenario == @scenario
+    and result.choices.size == @choices.size
   claim every position, choice in @choices { result.choices[position] == choice.text }
 
-  Wording { stem: @stem, choices: @choices.map(choice => choice.text) }
+  Wording { stem: @stem, choices: @choices.map(choice => choice.text), scenario: @scenario }
 }
 
 pub fn Question.correct_count(self) -> Int { @choices.count(choice => choice.is_correct) }
@@ -71,19 +73,32 @@ pub fn Exam.mark_cited(edit self) {
   claim every index, question in @questions {
     question == Question {
       ..(old @questions)[index],
-      is_cited: references.cited_questions(old @wordings()).has(index),
+      is_cited: references.cited_questions(old @wordings(), @scenarios).has(index),
     }
   }
 
-  cited = references.cited_questions(@wordings())
+  cited = references.cited_questions(@wordings(), @scenarios)
   for index, edit question in @questions { question.is_cited = cited.has(index) }
 }
 
+fn Exam.standing(self, index: Size) -> Standing {
+  scenario = @questions[index].scenario else return :outside
+  :in_scenario(
+    is_first: @questions.get(index - 1)?.scenario != scenario,
+    is_last: @questions.get(index + 1)?.scenario != scenario,
+  )
+}
+
 pub fn Exam.has_cross_references(self) -> Bool {
-  @questions.any(question => {
-    references.names_a_question(question.stem)
-      or question.choices.any(choice => references.names_a_question(choice.text))
-  })
+  for index, question in @questions {
+    standing = @standing(index)
+    if references.names_a_question(question.stem, standing)
+        or question.choices.any(choice => references.names_a_question(choice.text, standing)) {
+      return true
+    }
+  }
+
+  @scenarios.any(text => references.names_a_question(text, :scenario_text))
 }
 
 pub fn Exam.keeps_question_order(self) -> Bool { @keeps_order or @has_cross_references() }

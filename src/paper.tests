@@ -80,3 +80,52 @@ test "a question keeps its order just if another one names a choice of it" (nami
 test "naming a question doesn't hold its choices, unless one of them is named" (naming: Naming) {
   expect unshuffled_beside("Use this for {naming.text}. A shed burns on side B. I see a dog.") == []
 }
+
+// A scenario that has the second and third of four questions.
+fn around_scenario(text: Str, second: Str = "Who?", third: Str = "When?") -> Text {
+  choices = "\nA. x\n*B. y\nC. z\n"
+  "Why?{choices}\n> You arrive.\n> {text}\n{second}{choices}\n{third}{choices}---\nHow?{choices}"
+}
+
+// Returns the numbers of the questions whose choices never move.
+fn unshuffled(text: Str) -> List<Int> {
+  counts = choice_order_counts(text)
+  List.filled_by(counts.size, index => index + 1).filter(number => counts[number - 1] == 1)
+}
+
+const looks_back = "In the scenario above, was option B of the previous question safe?"
+
+test "a reference that stays inside a scenario lets it move, and still holds the choices it names" {
+  text = around_scenario("", third: looks_back)
+  expect order_count(text) == 6 and unshuffled(text) == [2, 3]
+}
+
+test "a reference that leaves a scenario keeps every question in order" {
+  text = around_scenario("", second: looks_back)
+  expect order_count(text) == 1 and unshuffled(text) == [1, 2]
+  expect order_count(around_scenario("", third: "As in the next question?")) == 1
+  expect order_count(around_scenario("", second: "As in the next question?")) == 6
+}
+
+test "a choice may refer to its own scenario too" {
+  (first, second) = ("Why?\n*x\ny\n\n", "How?\n*As in the previous question\ny\n\n")
+  expect order_count("{first}> Smoke.\n{first}{second}") == 2
+  expect order_count("> Smoke.\n{first}> Heat.\n{second}") == 1
+}
+
+test "references are found in a scenario's text" {
+  expect order_count(around_scenario("Use this for questions 2 and 3.")) == 1
+  expect order_count(around_scenario("Use this for the following questions.")) == 6
+}
+
+test "a scenario's text holds the choices that it names" {
+  (text, numbers) = each(
+    ("Crews did as in C of question 4.", [4][..]),
+    ("Crews did as in C of the previous question.", [1][..]),
+    ("In the next question, C is slow.", [2][..]),
+    ("Option B is always slow.", [2, 3][..]),
+    ("In the following questions, B is slow.", [2, 3][..]),
+    ("Use this for the following questions. At 3 a.m. the C side is dark.", [0][..0]),
+  )
+  expect unshuffled(around_scenario(text)) == numbers
+}

@@ -278,3 +278,67 @@ test "A is a letter as B is, before any word that can't follow an article" {
   )
   expect as_choice_d("B {rest}").has(:letters([1])) and as_choice_d("A {rest}").has(:letters([0]))
 }
+
+// Returns whether this wording stops the questions from moving: outside a scenario, in its text,
+// and in its only, first, middle and last question.
+fn stops(text: Str) -> List<Bool> {
+  standings: List<Standing> = [
+    :outside,
+    :scenario_text,
+    :in_scenario(is_first: true, is_last: true),
+    :in_scenario(is_first: true, is_last: false),
+    :in_scenario(is_first: false, is_last: false),
+    :in_scenario(is_first: false, is_last: true),
+  ]
+  standings.map(standing => names_a_question(text, standing))
+}
+
+fn in_a_sentence(words: Str) -> Text {
+  ending =
+    each("", ", why?", ", two crews go.", " 2 crews go.", ", no one goes.", ". 14:30 is late.")
+  sentence = "{each("In", "After", "Choose one. After")} {words}{ending}"
+  each(sentence, sentence.upper_ascii(), sentence.replace(" ", "\n"))
+}
+
+test "any of a scenario's questions may refer to its text" {
+  text = in_a_sentence(each("the scenario above", "the above scenario", "the same scenario"))
+  expect stops(text) == [true, true, false, false, false, false]
+}
+
+test "any but its first may refer to the question above" {
+  text = in_a_sentence(each("the previous question", "the question above"))
+  expect stops(text) == [true, true, true, true, false, false]
+}
+
+test "any but its last may refer to the next question" {
+  expect stops(in_a_sentence("the next question")) == [true, true, true, false, false, true]
+}
+
+test "its text may refer to the following questions" {
+  expect stops(in_a_sentence("the following questions")) == [true, false, true, true, true, true]
+}
+
+test "any other reference stops the questions from moving, wherever it is" {
+  text = each(
+    "the previous scenario",
+    "the scenario below",
+    "the previous questions",
+    "the previous two questions",
+    "the second question above",
+    "the above question",
+    "the last question",
+    "the question below",
+    "the following two questions",
+    "a previous question",
+    "the scenario above and question 1",
+    "the same scenario as Q2",
+    "the following questions (4-6)",
+    "the following questions: 2 and 3",
+    "the following questions, four to six",
+    "the previous question, number 3",
+    "the next question #4 asks",
+    "the one before the previous question",
+    "the question after the next question",
+  )
+  expect stops("See {text}.") == List.filled(6, true)
+}

@@ -3,7 +3,9 @@
 // Choices are lettered from A to Z.
 pub const max_choices = 26
 
-pub data Wording { stem: Text, choices: List<Text> } where choices.size <= max_choices
+// `scenario` is a position among the test's scenarios.
+pub data Wording { stem: Text, choices: List<Text>, scenario: Size? = none }
+  where choices.size <= max_choices
 
 // The question itself, or one of its choices.
 pub type Part = stem | choice(Size)
