@@ -18,8 +18,11 @@ pub table Kind    | points: Int | title: Str {
   extreme_number  | -2          | "extreme number"
 }
 
-// Words somewhere in the test. `question` is a position, from 0.
-pub data Quote { question: Size, part: Part, span: Span }
+// A question or a scenario is given by its position, from 0.
+pub type Place = question(Size, Part) | scenario(Size)
+
+// Words somewhere in the test.
+pub data Quote { place: Place, span: Span }
 
 // There's no such thing as a hunch: a clue has to point at some words.
 pub type Marks = List<Span> where it.size > 0 and it.all(span => span.start < span.end)
@@ -29,5 +32,5 @@ pub data Clue { kind: Kind, choice: Size, marks: Marks, evidence: List<Quote> = 
 
 // Returns all of the wording that this clue rests on, given the question that it's in.
 pub fn Clue.quotes(self, question: Size) -> List<Quote> {
-  @marks.map(span => Quote { question, part: :choice(@choice), span }) + @evidence
+  @marks.map(span => Quote { place: :question(question, :choice(@choice)), span }) + @evidence
 }

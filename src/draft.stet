@@ -3,13 +3,14 @@
 part outline
 
 import unicode
+import ./clue { Place }
 import ./exam { Choice, Exam, Question }
 import ./instruction { Instruction }
 import ./lines { Label, Line }
 import ./notes
 import ./passage { Passage }
 import ./references
-import ./wording { Part, Span, max_choices }
+import ./wording { Span, max_choices }
 
 pub table Fault    | message: Str {
   no_stem          | "These choices have no question."
@@ -103,10 +104,11 @@ pub fn ChoiceSource.with_star_toggled(self, text: Str) -> Text {
   toggled
 }
 
-pub fn QuestionSource.passage(self, part: Part) -> read Passage {
-  match part {
-    :stem => @stem
-    :choice(position) => @choices[position].passage
+pub fn Draft.passage(self, place: Place) -> read Passage {
+  match place {
+    :question(index, :stem) => @sources[index].stem
+    :question(index, :choice(position)) => @sources[index].choices[position].passage
+    :scenario(index) => @outline.scenarios[index]
   }
 }
 

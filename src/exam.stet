@@ -81,6 +81,12 @@ pub fn Exam.mark_cited(edit self) {
   for index, edit question in @questions { question.is_cited = cited.has(index) }
 }
 
+// Returns the position of a scenario's first question and how many it has, or none if it has none.
+pub fn Exam.questions_of(self, scenario: Size) -> (Size, Size)? {
+  first = try @questions.find_where(question => question.scenario == scenario)
+  (first, @questions[first..].count(question => question.scenario == scenario))
+}
+
 fn Exam.standing(self, index: Size) -> Standing {
   scenario = @questions[index].scenario else return :outside
   :in_scenario(

@@ -22,13 +22,17 @@ pub data Score { question_count: Size, expected: F64, by_luck: F64, pass_chance:
 pub data Report { draft: Draft, marked: List<Marked>, score: Score? }
   where marked.size == draft.sources.size
 
-fn guesses_at(test_paper: Exam) -> List<Guess> { guesser.take_test(test_paper.wordings()) }
+fn guesses_at(test_paper: Exam) -> List<Guess> {
+  guesser.take_test(test_paper.wordings(), test_paper.scenarios)
+}
 
-// He guesses the same on any two tests that read the same, whatever their stars and notes.
+// He guesses the same on any two tests that read the same, whatever their stars, notes and
+// headings.
 pub proof fn stars_are_never_seen(a: Exam, b: Exam) {
-  require a.questions.size == b.questions.size
+  require a.questions.size == b.questions.size and a.scenarios == b.scenarios
   require every index, question in a.questions {
     question.stem == b.questions[index].stem
+      and question.scenario == b.questions[index].scenario
       and question.choices.size == b.questions[index].choices.size
       and every position, choice in question.choices {
         choice.text == b.questions[index].choices[position].text

@@ -3,22 +3,30 @@ part leaks
 
 import unicode
 import ./articles
-import ./clue { Clue, Kind, Quote }
+import ./clue { Clue, Kind, Place, Quote }
 import ./guess { Guess }
 import ./instruction
 import ./references { Reference }
 import ./tone { Tone }
-import ./wording { Part, Span, Wording }
+import ./wording { Span, Wording }
 import ./words { Word }
 
 type ReadChoice { text: Str, words: List<Word>, roots: Set<Text>, references: List<Reference> }
   claim every word in @words { word.span.end <= @text.size }
 
+type ReadScenario { index: Size, words: List<Word>, roots: Set<Text> }
+
 // One question, split into words. `index` is its position in the test.
-type Reading { index: Size, stem: Str, stem_words: List<Word>, choices: List<ReadChoice> }
+type Reading {
+  index: Size,
+  scenario: read ReadScenario?,
+  stem: Str,
+  stem_words: List<Word>,
+  choices: List<ReadChoice>,
+}
 
 // Returns his guess at each question.
-pub fn take_test(questions: [Wording]) -> List<Guess> uses nothing {
+pub fn take_test(questions: [Wording], scenarios: [Text]) -> List<Guess> uses nothing {
   claim result.size == questions.size
 
   claim every index, attempt in result { attempt.leanings.size == questions[index].choices.size }
@@ -31,15 +39,21 @@ pub fn take_test(questions: [Wording]) -> List<Guess> uses nothing {
     }
   }
 
-  readings = List.filled_by(questions.size, index => read_question(index, questions[index]))
-  concordance = Concordance.of(readings)
+  texts = List.filled_by(scenarios.size, index => read_scenario(index, scenarios[index]))
+  readings = List.filled_by(questions.size, index => read_question(index, questions[index], texts))
+  concordance = Concordance.of(readings, texts)
   readings.map(reading => {
     clues = reading.clues(readings, concordance)
     Guess.new(instruction.in_stem(reading.stem), reading.choices.size, clues)
   })
 }
 
-fn read_question(index: Size, question: Wording) -> Reading {
+fn read_scenario(index: Size, text: Str) -> ReadScenario {
+  found = words.split(text)
+  ReadScenario { index, roots: words.roots(found), words: found }
+}
+
+fn read_question(index: Size, question: Wording, scenarios: [ReadScenario]) -> Reading {
   claim result.choices.size == question.choices.size
   claim every position, choice in result.choices { choice.text == question.choices[position] }
 
@@ -54,7 +68,13 @@ fn read_question(index: Size, question: Wording) -> Reading {
     }
   })
 
-  Reading { index, stem: question.stem, stem_words: words.split(question.stem), choices }
+  Reading {
+    index,
+    scenario: if question.scenario is some(at) { scenarios[at] } else { none },
+    stem: question.stem,
+    stem_words: words.split(question.stem),
+    choices,
+  }
 }
 
 // Each clue is about one of these choices, and its marks are within that choice's text.
@@ -82,7 +102,12 @@ fn Reading.clues(self, readings: [Reading], concordance: Concordance) -> List<Cl
     .sorted_by(each => each.choice)
 }
 
-fn Reading.quote_stem(self, span: Span) -> Quote { Quote { question: @index, part: :stem, span } }
+fn Reading.quote_stem(self, span: Span) -> Quote { Quote { place: :question(@index, :stem), span } }
+
+// Returns whether a choice's word would be an echo of the stem, or of its scenario's text.
+fn Reading.has_heard(self, root: Str, stem_roots: Set<Text>) -> Bool {
+  stem_roots.has(root) or (@scenario is some(scenario) and scenario.roots.has(root))
+}
 
 fn Reading.is_minority(self, count: Int) -> Bool { count * 2 <= @choices.size }
 
@@ -108,7 +133,7 @@ fn Reading.longest(self) -> List<Clue> {
   [Clue { kind: :longest, choice: position, marks: [Span { start, end: choice.text.size }] }]
 }
 
-// Finds the question's words in its choices, unless most of the choices have them.
+// Finds the words of the stem or the scenario in the choices, unless most of the choices have them.
 fn Reading.echoes(self) -> List<Clue> {
   claim are_within(result, @choices)
 
@@ -117,24 +142,38 @@ fn Reading.echoes(self) -> List<Clue> {
   for position, choice in @choices {
     echoed = choice.words.filter(word => {
       word.root is some(root)
-        and stem_roots.has(root)
+        and @has_heard(root, stem_roots)
         and @is_minority(@choices.count(other => other.roots.has(root)))
     })
 
     if echoed.is_empty() { continue }
 
     echoed_roots = words.roots(echoed)
-    sources = @stem_words.filter(word => word.root is some(root) and echoed_roots.has(root))
+    var evidence = quotes_of(echoed_roots, @stem_words, :question(@index, :stem))
+    if @scenario is some(scenario) {
+      evidence += quotes_of(echoed_roots, scenario.words, :scenario(scenario.index))
+    }
+
     found.push(Clue {
       kind: :echo,
       choice: position,
       // allow(slow-guard): it's a few words of one choice.
       marks: echoed.map(word => word.span),
-      evidence: sources.map(word => @quote_stem(word.span)),
+      evidence,
     })
   }
 
   found
+}
+
+fn quotes_of(roots: Set<Text>, list: [Word], place: Place) -> List<Quote> {
+  list.filter_map(word => {
+    if word.root is some(root) and roots.has(root) {
+      Quote { place, span: word.span }
+    } else {
+      none
+    }
+  })
 }
 
 // Notices when only some of the choices can follow the stem's "a" or "an".

@@ -8,14 +8,24 @@ fn wordings(questions: [Str]) -> List<Wording> {
   })
 }
 
-fn find_clues(exam: [Wording]) -> List<List<Clue>> { take_test(exam).map(each => each.clues) }
+fn find_clues(exam: [Wording], scenarios: [Text] = []) -> List<List<Clue>> {
+  take_test(exam, scenarios).map(each => each.clues)
+}
+
+fn quoted_words(exam: [Wording], scenarios: [Text], quote: Quote) -> Text {
+  match quote.place {
+    :question(index, part) => quote.span.of(exam[index].text_of(part))
+    :scenario(index) => quote.span.of(scenarios[index])
+  }
+}
 
 // Describes the first question's clues of one kind, as "letter: marked words < evidence".
-fn noticed(kind: Kind, questions: [Str]) -> List<Text> {
-  exam = wordings(questions)
-  find_clues(exam)[0].filter(found => found.kind == kind).map(found => {
+fn noticed(kind: Kind, questions: [Str]) -> List<Text> { noticed_in(kind, wordings(questions), []) }
+
+fn noticed_in(kind: Kind, exam: [Wording], scenarios: [Text]) -> List<Text> {
+  find_clues(exam, scenarios)[0].filter(found => found.kind == kind).map(found => {
     marked = found.marks.map(span => span.of(exam[0].choices[found.choice])).join(", ")
-    quoted = found.evidence.map(quote => quote.span.of(exam[quote.question].text_of(quote.part)))
+    quoted = found.evidence.map(quote => quoted_words(exam, scenarios, quote))
     because = if quoted.is_empty() { "" } else { " < {quoted.join(", ")}" }
     "{wording.letter(found.choice)}: {marked}{because}"
   })
@@ -123,13 +133,57 @@ test "a word that another choice shares gives nothing away" {
   ]) == []
 }
 
-test "every clue points at words that are there, whatever the wording" (exam: List<Wording>) {
-  for index, clues in find_clues(exam) {
+// The same, when the questions at these positions have one scenario.
+fn noticed_with(kind: Kind, text: Str, members: [Int], questions: [Str]) -> List<Text> {
+  var exam = wordings(questions)
+  for index in members { exam[index].scenario = 0 }
+  noticed_in(kind, exam, [Text(text)])
+}
+
+const carrying = "You carry the Halligan bars."
+
+test "a scenario's words are echoes in its own questions, and are seen elsewhere in the others" {
+  questions = [prying, "Why? | x | y"]
+  expect noticed_with(:echo, carrying, [0, 1], questions) == ["B: Halligan, bar < Halligan, bars"]
+  expect noticed_with(:leak, carrying, [0, 1], questions) == []
+  expect noticed_with(:echo, carrying, [1], questions) == []
+  expect noticed_with(:leak, carrying, [1], questions) == ["B: Halligan bar < Halligan bars"]
+}
+
+test "a word in both the stem and its scenario is one echo" {
+  expect noticed_with(:echo, "The attic burns.", [0], ["Attic? | Attic | Porch"])
+    == ["A: Attic < Attic, attic"]
+}
+
+test "an echo of a scenario isn't also seen elsewhere, just as an echo of a stem isn't" {
+  expect noticed_with(:leak, carrying, [0], [prying, "Who has the Halligan bar? | x | y"]) == []
+}
+
+test "a scenario counts as one stem, however many questions it has" {
+  (own, other) = ("Why? | x | y", "How long is a halligan? | x | y")
+  (text, members) = ("A halligan, and another halligan.", [1, 2, 3, 4, 5])
+  questions = [prying] + List.filled(5, own) + List.filled(3, other)
+  expect noticed_with(:leak, text, members, questions).size == 1
+  expect noticed_with(:leak, text, members, questions + [other]) == []
+}
+
+test "NOT, a telltale an and a count of choices count only in a stem" {
+  var exam = wordings(["Which? | Always go in | Usually wait | Vent"])
+  plain = take_test(exam, [])
+  exam[0].scenario = 0
+  expect take_test(exam, ["It is NOT safe. Choose two. Bring an"]) == plain
+}
+
+test "every clue points at words that are there, whatever the wording" (
+  questions: List<Wording>,
+  scenarios: [Text; 2],
+) {
+  exam =
+    questions.map(question => Wording { ..question, scenario: question.scenario.map(at => at % 2) })
+  for index, clues in find_clues(exam, scenarios) {
     for found in clues {
       expect found.marks.all(span => not span.of(exam[index].choices[found.choice]).is_empty())
-      expect found.evidence.all(
-        quote => not quote.span.of(exam[quote.question].text_of(quote.part)).is_blank()
-      )
+      expect found.evidence.all(quote => not quoted_words(exam, scenarios, quote).is_blank())
     }
   }
 }

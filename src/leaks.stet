@@ -1,4 +1,4 @@
-// Finds a choice's wording in other questions.
+// Finds a choice's wording in other questions, and in their scenarios.
 part of guesser
 
 // Wording that turns up in more places than this is just the subject's vocabulary.
@@ -37,24 +37,29 @@ fn phrases(list: [Word]) -> List<Phrase> {
   pairs + singles
 }
 
-fn Concordance.of(readings: [Reading]) -> Concordance {
+// A scenario's text counts as one stem, however many questions it has.
+fn Concordance.of(readings: [Reading], scenarios: [ReadScenario]) -> Concordance {
   var concordance = Concordance {}
+  for scenario in scenarios {
+    record(edit concordance.in_stems, scenario.words, :scenario(scenario.index))
+  }
+
   for reading in readings {
-    record(edit concordance.in_stems, reading.stem_words, reading.index, :stem)
+    record(edit concordance.in_stems, reading.stem_words, :question(reading.index, :stem))
     for position, choice in reading.choices {
-      record(edit concordance.in_choices, choice.words, reading.index, :choice(position))
+      record(edit concordance.in_choices, choice.words, :question(reading.index, :choice(position)))
     }
   }
 
   concordance
 }
 
-fn record(edit sightings: Map<Text, List<Quote>>, list: [Word], question: Size, place: Part) {
+fn record(edit sightings: Map<Text, List<Quote>>, list: [Word], place: Place) {
   for phrase in phrases(list) {
     edit quotes = sightings.get_or_insert(phrase.key(), [])
-    is_repeat = quotes.last() is some(last) and last.question == question and last.part == place
+    is_repeat = quotes.last()?.place == place
     if not is_repeat and quotes.size <= max_sightings {
-      quotes.push(Quote { question, part: place, span: phrase.span })
+      quotes.push(Quote { place, span: phrase.span })
     }
   }
 }
@@ -80,10 +85,9 @@ fn Reading.leaks(self, readings: [Reading], concordance: Concordance) -> List<Cl
     for phrase in phrases(choice.words) {
       if not @is_telling(choice, phrase, stem_roots) { continue }
       sightings = concordance.rare_sightings(phrase)
-      quote = sightings.first_where(quote => {
-        quote.question != @index
-          and readings[quote.question].gives_away(quote.part, phrase, stem_roots)
-      }) else continue
+      quote = sightings.first_where(
+        quote => @is_given_away(readings, quote.place, phrase, stem_roots)
+      ) else continue
 
       found.push(Clue { kind: :leak, choice: position, marks: [phrase.span], evidence: [quote] })
       break
@@ -96,15 +100,27 @@ fn Reading.leaks(self, readings: [Reading], concordance: Concordance) -> List<Cl
 // A phrase has to set its choice apart. One word can only if it's most of the choice.
 fn Reading.is_telling(self, choice: ReadChoice, phrase: Phrase, stem_roots: Set<Text>) -> Bool {
   (phrase.second is not none or (choice.roots.size <= 2 and not phrase.first[0].is_digit()))
-    and not phrase.is_among(stem_roots)
+    and not [phrase.first, phrase.second else phrase.first].all(
+      root => @has_heard(root, stem_roots)
+    )
     and @choices.count(other => phrase.is_among(other.roots)) == 1
 }
 
-// What a stem says is taken as fact. Another question's choice may just be a reused wrong answer,
-// so it has to link the phrase to the subject that's being asked about.
-fn Reading.gives_away(self, place: Part, phrase: Phrase, subject: Set<Text>) -> Bool {
-  :choice(position) = place else return true
-  @choices[position].roots.any(
-    root => subject.has(root) and root != phrase.first and root != (phrase.second else "")
-  )
+// What a stem or a scenario says is taken as fact. Another question's choice may just be a reused
+// wrong answer, so it has to link the phrase to the subject that's being asked about.
+fn Reading.is_given_away(
+  self,
+  readings: [Reading],
+  place: Place,
+  phrase: Phrase,
+  subject: Set<Text>,
+) -> Bool {
+  match place {
+    :scenario(index) => index != @scenario?.index
+    :question(index, :stem) => index != @index
+    :question(index, :choice(position)) => index != @index
+      and readings[index].choices[position].roots.any(
+        root => subject.has(root) and root != phrase.first and root != (phrase.second else "")
+      )
+  }
 }

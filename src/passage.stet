@@ -25,6 +25,12 @@ pub fn Passage.add(edit self, source: Str, span: Span, separator: Str) {
   @text.add(span.of(source))
 }
 
+// Returns whether any of this passage is in this part of the typed text.
+pub fn Passage.touches(self, source: Span) -> Bool {
+  (first, last) = (@pieces.first() else return false, @pieces[@pieces.size - 1])
+  Span { start: first.source.start, end: last.source.end }.touches(source)
+}
+
 // Returns where a part of this passage is in the typed text, with a span for each line that it's
 // on.
 pub fn Passage.source_spans(self, span: Span) -> List<Span> {

@@ -105,12 +105,8 @@ fn styles(report: Report, current: Size?, visible: Span) -> List<StyledRange> {
 }
 
 fn visible_spans(report: Report, quote: Quote, visible: Span) -> List<Span> {
-  source = report.draft.sources[quote.question]
-  if source.span.touches(visible) {
-    source.passage(quote.part).source_spans(quote.span)
-  } else {
-    []
-  }
+  passage = report.draft.passage(quote.place)
+  if passage.touches(visible) { passage.source_spans(quote.span) } else { [] }
 }
 
 fn styled(span: Span, style: Style) -> StyledRange {

@@ -309,3 +309,22 @@ test "so is a problem with a scenario" {
   expect_one_problem("{arrive} *\n{q1}", arrive, "A star belongs on a choice.")
   expect_one_problem("{arrive} // from the drill\n{q1}", arrive, "Put the note on its own line.")
 }
+
+const smoke = "Smoke is showing from the attic."
+const what_first = "1. What is first?\n*A. Radio\nB. Water"
+const where_look = "2. Where do you look?\n*A. Attic\nB. Porch\nC. Lobby\nD. Shed"
+
+test "he finds a scenario's wording in its own questions and in others, but reads no heading" {
+  (text, chance, marked) = each(
+    ("> {smoke}\n{what_first}\n{where_look}", 49, "attic Attic"),
+    ("> {smoke}\n{what_first}\n---\n{where_look}", 57, "attic Attic"),
+    ("## {smoke}\n{what_first}\n{where_look}", 25, ""),
+  )
+  expect screen_after(text, "").contains("{chance}% 2. Where do you look?")
+  expect highlights(text).join(" ") == marked
+}
+
+test "a scenario's wording is highlighted on each row that it's on" {
+  text = "> Bring the Halligan\n// Ask.\n>\n> bar.\n{what_first}\n---\nWhat pries?\n*Halligan bar\nBolt cutters"
+  expect highlights(text) == ["Halligan", "bar", "Halligan bar"]
+}

@@ -1,9 +1,9 @@
 // What the guesser says about a clue, and what the instructor can do about it.
 import unicode
-import ./clue { Clue, Kind, Quote }
+import ./clue { Clue, Kind, Place, Quote }
 import ./guess { Guess }
 import ./exam { Exam }
-import ./wording { letter }
+import ./wording { letter, question_numbers }
 
 const max_quote_columns = 28
 
@@ -14,10 +14,21 @@ fn quoted(texts: [Str]) -> Text {
 }
 
 fn words_of(test_paper: Exam, quote: Quote) -> Str {
-  question = test_paper.questions[quote.question]
-  match quote.part {
-    :stem => quote.span.of(question.stem)
-    :choice(position) => quote.span.of(question.choices[position].text)
+  match quote.place {
+    :question(index, :stem) => quote.span.of(test_paper.questions[index].stem)
+    :question(index, :choice(position)) =>
+      quote.span.of(test_paper.questions[index].choices[position].text)
+    :scenario(index) => quote.span.of(test_paper.scenarios[index])
+  }
+}
+
+fn name_of(test_paper: Exam, place: Place) -> Text {
+  match place {
+    :question(index, _) => "question {index + 1}"
+    :scenario(index) => {
+      (first, count) = test_paper.questions_of(index) else return "a scenario"
+      "the scenario for {question_numbers(first + 1, count).lower_ascii()}"
+    }
   }
 }
 
@@ -29,8 +40,10 @@ pub fn reason(test_paper: Exam, index: Size, found: Clue) -> Text {
   evidence = quoted(found.evidence.map(quote => words_of(test_paper, quote)))
   match found.kind {
     :longest => "{name} is the longest, by {marks}."
+    :echo if found.evidence.all(quote => quote.place is :scenario(_)) =>
+      "{name} echoes the scenario: {marks}."
     :echo => "{name} echoes the question: {marks}."
-    :leak => "{name}: I saw {evidence} in question {found.evidence[0].question + 1}."
+    :leak => "{name}: I saw {evidence} in {name_of(test_paper, found.evidence[0].place)}."
     :article_fits => "{name}: {marks} fits after {evidence}."
     :article_clashes => "Not {name}: {marks} can't follow {evidence}."
     :absolute => "Not {name}: {marks} is too sweeping."

@@ -24,10 +24,28 @@ test "every reason names its choice, and quotes words that are on the screen" (
       expect written.any(wording => wording.replace("\n", " ").contains(quoted))
 
       for quote in found.quotes(index) {
-        spans = report.draft.sources[quote.question].passage(quote.part).source_spans(quote.span)
-        typed = spans.map(span => span.of(text)).join(if quote.part is :stem { "\n" } else { " " })
+        spans = report.draft.passage(quote.place).source_spans(quote.span)
+        typed = spans
+          .map(span => span.of(text))
+          .join(if quote.place is :question(_, :choice(_)) { " " } else { "\n" })
         expect not typed.is_blank() and typed == words_of(report.draft.exam, quote)
       }
     }
   }
+}
+
+// Returns his reason for the first clue in the last question.
+fn last_reason(text: Str) -> Text {
+  report = grading.grade(text, 70)
+  index = report.marked.size - 1
+  reason(report.draft.exam, index, report.marked[index].guess.clues[0])
+}
+
+test "he says when his words come from a scenario" {
+  (text, why, look) = ("> The attic burns.\n", "Why?\n*x\ny\n\n", "Where?\n*Attic\nPorch")
+  expect last_reason("{text}{look}") == "A echoes the scenario: “Attic”."
+  expect last_reason("{text}Attic? {look}") == "A echoes the question: “Attic”."
+  expect last_reason("{why}{text}{why}{why}---\n{look}")
+    == "A: I saw “attic” in the scenario for questions 2 and 3."
+  expect last_reason("{text}---\n{look}") == "A: I saw “attic” in a scenario."
 }
