@@ -1,6 +1,6 @@
 // The editor's state. This module knows nothing about the screen or the disk.
 import extra/tui { Event }
-import ./draft
+import ./draft { Divider }
 import ./exporting { PaperCount }
 import ./grading { Percent, Report, Score }
 import ./text_area { TextArea }
@@ -58,8 +58,17 @@ fn graded(area: TextArea, pass_mark: Percent) -> Frozen<Report> {
   Frozen.of(grading.grade(area.text.value, pass_mark))
 }
 
-// Returns the question that the cursor is in, or else the nearest one above it.
-pub fn App.current_question(self) -> Size? { @report.draft.question_at(@area.cursor()) }
+// Returns the heading, scenario's text or "---" that the cursor is in, or that's nearer above it
+// than any question.
+pub fn App.current_divider(self) -> read Divider? { @report.draft.divider_at(@area.cursor()) }
+
+// Returns the question that the cursor is in, or else the nearest one above it, unless a divider is
+// nearer.
+pub fn App.current_question(self) -> Size? {
+  if @current_divider() is none { @question_above() } else { none }
+}
+
+fn App.question_above(self) -> Size? { @report.draft.question_at(@area.cursor()) }
 
 // Puts the cursor at the start of a question, with as much of it in view as will fit.
 fn App.go_to(edit self, index: Size) {
@@ -68,34 +77,38 @@ fn App.go_to(edit self, index: Size) {
   @area.move_to(span.start)
 }
 
-// Goes to the nearest question after the cursor that's wanted, starting again from the top.
-fn App.go_to_next(edit self, is_wanted: fn(Report, Size) -> Bool) -> Bool {
+pub fn App.next_question(edit self) {
   count = @report.marked.size
-  first = (@current_question() else -1) + 1
-  for step in 0..count {
-    index = (first + step) % count
-    if is_wanted(@report.value, index) {
-      @go_to(index)
-      return true
-    }
-  }
-
-  false
+  if count > 0 { @go_to(((@question_above() else -1) + 1) % count) }
 }
-
-pub fn App.next_question(edit self) { _ = @go_to_next((_, _) => true) }
 
 pub fn App.previous_question(edit self) {
   count = @report.marked.size
-  if count > 0 { @go_to(((@current_question() else 0) + count - 1) % count) }
+  start = @current_question() else ((@question_above() else -1) + 1)
+  if count > 0 { @go_to((start + count - 1) % count) }
 }
 
+// Goes to the nearest place after the cursor that needs fixing, starting again from the top.
 pub fn App.next_to_fix(edit self) {
-  has_found =
-    @go_to_next((report, index) => report.marked[index].chance is none or report.is_giveaway(index))
-  if has_found { return }
-  if @report.draft.title_problem is some(problem) { return @area.move_to(problem.offset) }
-  @notice = "Nothing to fix. No clue is helping him."
+  var stops = @report.draft.outline.problems().map(problem => problem.offset)
+  for index, source in @report.draft.sources {
+    if @report.marked[index].chance is none or @report.is_giveaway(index) {
+      stops.push(source.span.start)
+    }
+  }
+
+  if stops.min_by(offset => (offset <= @area.cursor(), offset)) is some(offset) {
+    if @report.draft.divider_at(offset) is none
+        and @report.draft.question_at(offset) is some(index) {
+      @go_to(index)
+    } else {
+      @area.move_to(offset)
+    }
+  } else if @report.draft.title_problem is some(problem) {
+    @area.move_to(problem.offset)
+  } else {
+    @notice = "Nothing to fix. No clue is helping him."
+  }
 }
 
 // Stars the choice at the cursor, or takes its star away.

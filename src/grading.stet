@@ -80,12 +80,20 @@ fn chance_right(question: Question, attempt: Guess) -> F64 {
   }
 }
 
-fn total_score(chances: [Chance], pass_mark: Percent) -> Score? {
+fn average(chances: [Chance]) -> Chance? {
   if chances.is_empty() { return none }
+  Chance {
+    with_clues: chances.sum(chance => chance.with_clues) / F64(chances.size),
+    by_luck: chances.sum(chance => chance.by_luck) / F64(chances.size),
+  }
+}
+
+fn total_score(chances: [Chance], pass_mark: Percent) -> Score? {
+  Chance { with_clues, by_luck } = try average(chances)
   Score {
     question_count: chances.size,
-    expected: chances.sum(chance => chance.with_clues) / F64(chances.size),
-    by_luck: chances.sum(chance => chance.by_luck) / F64(chances.size),
+    expected: with_clues,
+    by_luck,
     pass_chance: chance_of_at_least(
       (chances.size * pass_mark).ceil_div(100),
       chances.map(chance => chance.with_clues),
@@ -105,6 +113,18 @@ fn chance_of_at_least(needed: Int, chances: [F64]) -> F64 {
   }
 
   by_count[needed..].sum()
+}
+
+// Returns his average chance on the questions of one section, or none if none of them is ready.
+pub fn Report.section_chance(self, section: Size) -> Chance? {
+  var chances = List<Chance>()
+  for index, question in @draft.exam.questions {
+    if question.section == section and @marked[index].chance is some(chance) {
+      chances.push(chance)
+    }
+  }
+
+  average(chances)
 }
 
 // A clue worked if it led him toward a correct choice, or away from a wrong one.

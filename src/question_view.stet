@@ -1,10 +1,11 @@
-// What the guesser makes of one question.
+// What the guesser makes of one question, or of a section or a scenario.
 import extra/term_ui as ui
 import extra/tui { Run, Style }
+import ./draft { Divider }
 import ./grading { Chance, Report }
 import ./look
 import ./voice
-import ./wording { letter }
+import ./wording { letter, question_numbers }
 
 const example = """
   1. Force the door with an
@@ -47,7 +48,39 @@ fn welcome() {
   ui.text("\nLeave a blank line before the next question.")
 }
 
+pub fn show_divider(report: Report, divider: Divider) {
+  for problem in divider.problems { item("!", look.problem, problem.fault.message) }
+
+  match divider.role {
+    :heading => section_score(report, divider.section)
+    :scenario(scenario) => sharing(report, scenario)
+    :scenario_end => if divider.problems.is_empty() { ui.text("The scenario above ends here.") }
+  }
+}
+
+fn section_score(report: Report, section: Size) {
+  count = report.draft.exam.questions.count(question => question.section == section)
+  ui.label(count.with_noun("question", "questions"))
+
+  chance = report.section_chance(section) else return ui.label("No score yet")
+  ui.label(
+    "Expected score {look.percent(chance.with_clues)}",
+    style: look.for_chance(chance.with_clues, chance.by_luck),
+  )
+  ui.label("Luck {look.percent(chance.by_luck)}")
+}
+
+// This is how the instructor notices a forgotten "---".
+fn sharing(report: Report, scenario: Size) {
+  (first, count) = report.draft.exam.questions_of(scenario) else return
+  verb = if count == 1 { "alone has" } else { "share" }
+  ui.text("{question_numbers(first + 1, count)} {verb} the scenario's text.")
+}
+
 pub fn show(report: Report, index: Size) {
+  question = report.draft.exam.questions[index]
+  if question.scenario is some(scenario) { sharing(report, scenario) }
+
   marked = report.marked[index]
   says(face(marked.chance), voice.verdict(marked.guess))
   for problem in report.draft.sources[index].problems {
@@ -56,7 +89,6 @@ pub fn show(report: Report, index: Size) {
 
   ui.label("")
 
-  question = report.draft.exam.questions[index]
   for position, share in marked.guess.shares() {
     choice = question.choices[position]
     ui.label(

@@ -15,12 +15,15 @@ const help = """
   Letters are optional. Indent a line to continue a lettered choice. Leave a
   blank line between questions. Begin with "# Title", and use // for notes.
   For several stars, ask "Select all that apply" or note "// any one counts".
+  "## Hose" begins a section, and questions are shuffled only within theirs.
+  After a blank line, lines that begin with > are a scenario. It stays with
+  the questions below it, up to a line of ---, another scenario or a heading.
 
   Highlighted words helped him. Underlined words didn't.
   A choice marked "pin" isn't shuffled. "// keep order" pins a whole question.
 
   Tab, Shift-Tab   next or previous question
-  Ctrl-F           next question that has a problem or a giveaway
+  Ctrl-F           next problem or giveaway
   Ctrl-T           star or unstar this choice
   Ctrl-G           all his notes on this question
   Ctrl-E           export shuffled papers and their keys
@@ -120,11 +123,19 @@ fn body(edit state: App) {
 }
 
 fn notes_title(state: App) -> Text {
+  if state.current_divider() is some(divider) {
+    return if divider.role is :heading { "Section" } else { "Scenario" }
+  }
+
   index = state.current_question() else return "The guesser"
   "Question {index + 1} of {state.report.marked.size}"
 }
 
 fn notes(state: App) {
+  if state.current_divider() is some(divider) {
+    return question_view.show_divider(state.report.value, divider)
+  }
+
   index = state.current_question() else return question_view.overview(state.report.value)
   question_view.show(state.report.value, index)
 }

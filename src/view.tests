@@ -109,7 +109,10 @@ test "above the first question, the panel lists his easiest ones" {
 test "the help has the notes and the keys, and fits a small terminal" {
   var state = App.new("quiz.txt", "")
   screen = frame_after(edit state, "\x1bOP", (80, 24)).text()
-  for words in ["// any one counts", "undo, redo", "save and quit", "close"] {
+  for words in [
+    "// any one counts", "\"## Hose\"", "with > are", "line of ---", "undo, redo", "save and quit",
+    "close",
+  ] {
     expect screen.contains(words)
   }
 }
@@ -282,6 +285,13 @@ test "a blank line under that note gives it to the question above" {
 
 const q1 = "1. Which is a fuel?\n{one_starred}"
 
+// Returns the panel's title and its words, on one line.
+fn panel_after(text: Str, keys: Str) -> Text {
+  rows = screen_after(text, keys).lines().map(row => Text(row))
+  top = rows.filter_map(row => row.cut_text("╭ ").1?.cut_text(" ─").0)
+  (top + rows.filter_map(row => row.split_text("│").get(1))).join(" ").words().list().join(" ")
+}
+
 // Expects one mark, on this line, which stops an export and leaves the score alone.
 fn expect_one_problem(text: Str, line: Str, message: Str) {
   screen = screen_after(text, "")
@@ -291,6 +301,7 @@ fn expect_one_problem(text: Str, line: Str, message: Str) {
   expect screen.contains("Expected score 25%") and screen.contains("1 problem")
   expect request_after(text, "\x05\r") is none
   expect screen_after(text, "\x05").contains("Can't export yet. {message}")
+  expect panel_after(text, "\x06").contains("! {message}")
 }
 
 test "a problem with a heading is marked and stops an export, but isn't a question's" {
@@ -327,4 +338,51 @@ test "he finds a scenario's wording in its own questions and in others, but read
 test "a scenario's wording is highlighted on each row that it's on" {
   text = "> Bring the Halligan\n// Ask.\n>\n> bar.\n{what_first}\n---\nWhat pries?\n*Halligan bar\nBolt cutters"
   expect highlights(text) == ["Halligan", "bar", "Halligan bar"]
+}
+
+const down = "\x1b[B"
+
+test "on a heading, the panel has that section's questions, score and luck" {
+  expect panel_after("## {smoke}\n{what_first}\n{where_look}", "")
+    == "Section 2 questions Expected score 38% Luck 38%"
+
+  text = "Why?\n*x\ny\n## Tools\nUse an\n*axe\nsaw\n\nHow?\nx\ny\n## Later\nWhen?\nx\ny"
+  expect panel_after(text, down.repeat(3)) == "Section 2 questions Expected score 94% Luck 50%"
+  expect panel_after(text, down.repeat(11)) == "Section 1 question No score yet"
+}
+
+const why = "Why?\n*x\ny\n"
+
+test "on a scenario's text or its questions, the panel says which questions share the text" {
+  text = "{why}\n> You arrive.\n>\n> It's locked.\n{why}\n{why}---\n{why}"
+  for row in 4..14 {
+    expect panel_after(text, down.repeat(row))
+      .contains("Questions 2 and 3 share the scenario's text.")
+  }
+
+  expect panel_after(text, down.repeat(14)) == "Scenario The scenario above ends here."
+  expect not panel_after(text, down.repeat(each(0, 15))).contains("scenario")
+  expect panel_after(text.replace("---", ""), down.repeat(15))
+    .starts_with("Question 4 of 4 Questions 2 to 4 share the scenario's text.")
+  expect panel_after("> Go.\n{why}", "") == "Scenario Question 1 alone has the scenario's text."
+}
+
+// Returns the line that the cursor is on.
+fn line_after(text: Str, keys: Str) -> Text {
+  var state = App.new("quiz.txt", text)
+  _ = frame_after(edit state, keys)
+  text[state.area.cursor()..].cut('\n').0
+}
+
+test "Ctrl-F goes round questions, headings and scenarios in their typed order" {
+  text = "# Quiz\n##\nUse an\n*axe\nsaw\n---\n> *a\n> b\n> c *\n{why}\nHow?\nx\ny\n## Later"
+  expect List.filled_by(8, presses => line_after(text, "\x06".repeat(presses + 1)))
+    == ["##", "Use an", "---", "> *a", "> c *", "How?", "## Later", "##"]
+  expect line_after("## Later", "\x06") == "## Later" and line_after("\n---", "\x06") == "---"
+}
+
+test "from a heading or a scenario, Tab and Shift-Tab go to the nearest question" {
+  text = "{why}\nHow?\n*x\ny\n\n{each("## Hose", "> Smoke.")}\nWhen?\n*x\ny"
+  expect line_after(text, "{down.repeat(8)}\t") == "When?"
+  expect line_after(text, "{down.repeat(8)}\x1b[Z") == "How?"
 }
