@@ -273,3 +273,20 @@ pub fn finished_test(typed: [(Typed, u8)]) -> List<Typed> {
 
   questions
 }
+
+// Lines for a half-written test that has sections and scenarios, and may have them in any order.
+pub table Scrap | text: Str {
+  blank         | ""
+  title         | "# Week 3"
+  heading       | "## Halligan bar"
+  bare_heading  | "##"
+  story         | "> You force the door with a Halligan bar."
+  second_story  | ">Smoke fills the attic."
+  empty_row     | ">"
+  dashes        | "---"
+  indented      | "  > Attic"
+  stem          | "1. What pries a door?"
+  first_choice  | "A. Halligan bar"
+  second_choice | "B. Attic"
+  plain         | "Porch"
+}

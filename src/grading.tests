@@ -1,4 +1,4 @@
-import ./drafts { Answer, Note, Star, Typed, TypedChoice }
+import ./drafts { Answer, Note, Scrap, Star, Typed, TypedChoice }
 
 fn is_close(a: F64, b: F64) -> Bool { (a - b).abs() < 1e-9 }
 fn score_of(text: Str) -> Score { grade(text, 70).score else panic("nothing was scored") }
@@ -112,6 +112,35 @@ test "a note at the end of any line is never read, and is a problem on that line
   found = with_notes.draft.problems().filter(problem => problem.fault.message.contains("own line"))
   expect found.map(problem => Int(problem.offset)).sorted() == noted_lines
   if not noted_lines.is_empty() { expect not with_notes.draft.is_ready() }
+}
+
+table Marking | before: Str  | after: Str {
+  unmarked    | ""           | ""
+  star_first  | "*"          | ""
+  star_apart  | "* "         | ""
+  star_last   | ""           | " *"
+  note_last   | ""           | " // Porch"
+  note_above  | "// Porch\n" | ""
+}
+
+test "no star or note changes the sections, the scenarios or his guesses" (
+  scraps: List<(Scrap, Marking)>,
+) {
+  var marked = "", bare = ""
+  for (scrap, marking) in scraps {
+    bare.add("{scrap.text}\n")
+
+    // A line that has just a star or a note is no longer blank.
+    is_blank = scrap is :blank and marking is not :note_above
+    marked.add(if is_blank { "\n" } else { "{marking.before}{scrap.text}{marking.after}\n" })
+  }
+
+  (with_marks, without) = (grade(marked, 70), grade(bare, 70))
+  (exam, plain) = (with_marks.draft.exam, without.draft.exam)
+  expect (exam.headings, exam.scenarios, exam.wordings())
+    == (plain.headings, plain.scenarios, plain.wordings())
+  expect exam.questions.map(each => each.section) == plain.questions.map(each => each.section)
+  expect with_marks.marked.map(each => each.guess) == without.marked.map(each => each.guess)
 }
 
 test "a clue is said to have worked just when he'd do worse without it" (

@@ -4,6 +4,7 @@ import system { FakeDisk, FakeEnv, FakeLog, FakeStdin, FakeStdout }
 import tasks
 import unix { FakeTerminal }
 import ./drafts { Typed }
+import ./outlines { Entry }
 import ./pages as reader
 
 with Env = FakeEnv { vars: Map(), arguments: ["quiz.txt"] },
@@ -655,4 +656,11 @@ test "a long scenario is printed whole, in rows that fit the page" {
     expect page.replace("\n", " ").contains(long) and page.lines().all(row => row.size <= 78)
     expect not key.contains("smoke") and not key.contains("scenario")
   }
+}
+
+test "a test with sections and scenarios is exported as it was typed" (entries: [Entry; 6]) {
+  typed = outlines.typed_test(entries)
+  pages = exported(typed.text, "\x05\r")
+  expect pages.size == 2
+  for (page, key) in pages { reader.expect_outlined_paper_and_key(typed, page, key) }
 }

@@ -1,6 +1,7 @@
 // Reads printed papers and keys as a student and a grader would, and compares them with what was
 // typed. Nothing here calls the program's own code.
 import ./drafts { Typed }
+import ./outlines { Home, TypedTest }
 
 data PrintedQuestion { stem: Text, choices: List<Text> = [] }
 
@@ -94,4 +95,64 @@ pub fn expect_paper_and_key(questions: [Typed], page: Str, key: Str) {
 
   tally = List.filled_by(counts.size, position => "{letter_at(position)} {counts[position]}")
   expect key.ends_with("\nCorrect letters: {tally.join(", ")}\n")
+}
+
+// Returns the rows that should come between the question before `index` and its own.
+fn rows_above(homes: [Home], index: Size, has_scenarios: Bool) -> List<Text> {
+  (home, before) = (homes[index], homes.get(index - 1) else Home {})
+  var rows = List<Text>()
+  if home.heading is some(heading) and before.heading != heading { rows.push(heading) }
+  if has_scenarios and home.scenario is some(text) and before.scenario != text {
+    numbers =
+      List.filled_by(homes.size, at => at + 1).filter(number => homes[number - 1].scenario == text)
+    rows.push(match numbers {
+      [only] => "Question {only} refers to this scenario:"
+      [first, second] => "Questions {first} and {second} refer to this scenario:"
+      else => "Questions {numbers[0]} to {numbers[numbers.size - 1]} refer to this scenario:"
+    })
+
+    rows.append(text.filter(row => not row.is_empty()))
+  }
+
+  rows
+}
+
+// Expects the right headings and scenarios above each question, and returns the page without them.
+fn without_outline(page: Str, homes: [Home], is_paper: Bool) -> Text {
+  var rest = "", above = List<Text>(), index = 0
+  for row in page.lines() {
+    if row.trim_start().starts_with("{index + 1}. ") {
+      expect above == rows_above(homes, index, has_scenarios: is_paper)
+      above.clear()
+      index += 1
+    } else if not ["Form", "Name", "ANSWER", "Correct", " "].any(start => row.starts_with(start))
+        and not row.is_empty() {
+      above.push(row)
+      continue
+    }
+
+    rest.add("{row}\n")
+  }
+
+  expect above == [] and index == homes.size
+  rest
+}
+
+// Expects all that, and each question in its own section, and each scenario once, directly above
+// exactly its own questions, in order.
+pub fn expect_outlined_paper_and_key(typed: TypedTest, page: Str, key: Str) {
+  numbers = entries_on(key).map(entry => entry.number)
+  homes = numbers.map(number => typed.homes[number - 1])
+  expect homes.map(home => home.heading) == typed.homes.map(home => home.heading)
+  for index, home in homes {
+    if home.scenario is not none and typed.homes.get(numbers[index]) == home {
+      expect numbers.get(index + 1) == numbers[index] + 1
+    }
+  }
+
+  expect_paper_and_key(
+    typed.questions,
+    without_outline(page, homes, is_paper: true),
+    without_outline(key, homes, is_paper: false),
+  )
 }

@@ -1,6 +1,7 @@
 import random
 import ./draft
 import ./drafts { Typed }
+import ./outlines { Entry }
 import ./pages
 import ./paper as dealer
 
@@ -161,6 +162,23 @@ test "each stem is printed with its own choices, and the key marks just the star
   expect_printed_as_typed(
     typed.map(((question, correct)) => drafts.finished(question, correct)),
     seed,
+  )
+}
+
+test "in any layout, each question is printed in its own section and under its own scenario" (
+  entries: List<Entry>,
+  seed: u8,
+) {
+  typed = outlines.typed_test(entries)
+  parsed = draft.parse(typed.text + each("", "\n// keep question order"))
+  expect parsed.problems() == []
+
+  var rng = random.new(seed)
+  (source, dealt) = (parsed.exam, dealer.deal(parsed.exam, edit rng))
+  pages.expect_outlined_paper_and_key(
+    typed,
+    paper(source, form, dealt),
+    answer_key(source, form, dealt),
   )
 }
 

@@ -1,6 +1,6 @@
 // A Session runs the view with no terminal.
 import ./draft
-import ./drafts { Typed }
+import ./drafts { Scrap, Typed }
 
 fn frame_after(edit state: App, keys: Str, size: (Int, Int) = (100, 24)) -> tui.Frame {
   var session = ui.Session.new(size)
@@ -385,4 +385,20 @@ test "from a heading or a scenario, Tab and Shift-Tab go to the nearest question
   text = "{why}\nHow?\n*x\ny\n\n{each("## Hose", "> Smoke.")}\nWhen?\n*x\ny"
   expect line_after(text, "{down.repeat(8)}\t") == "When?"
   expect line_after(text, "{down.repeat(8)}\x1b[Z") == "How?"
+}
+
+test "the panel can be shown on any line of a half-written test" (scraps: List<Scrap>) {
+  rows = scraps.first_items(12).map(scrap => scrap.text)
+  var state = App.new("quiz.txt", rows.join("\n"))
+  for _ in rows { _ = frame_after(edit state, down) }
+
+  // Each problem outside a question is reached within one round.
+  problems = state.report.draft.outline.problems()
+  var reached = Set<Size>()
+  for _ in rows {
+    _ = frame_after(edit state, "\x06")
+    reached.add(state.area.cursor())
+  }
+
+  expect problems.all(problem => reached.has(problem.offset))
 }
