@@ -97,6 +97,21 @@ fn question_bank(count: Int) -> Text {
   text
 }
 
+// Returns the same with a heading above every 100 questions, and a scenario above every 5.
+fn outlined_bank(count: Int) -> Text {
+  var text = ""
+  for index, question in question_bank(count).trim().split_text("\n\n") {
+    if index % 100 == 0 { text.add("## Part {index / 100}\n") }
+    if index % 5 == 0 {
+      text.add("> Smoke fills house {index}. Use this for the following questions.\n")
+    }
+
+    text.add("{question.replace("What", "In the same scenario, what")}\n\n")
+  }
+
+  text
+}
+
 fn main() {
   edit_quiz([("Use an\r*axe\rsaw", "Expected score 94%")])
   if io.read_text("quiz.txt") != "Use an\n*axe\nsaw" { panic("it didn't save the test") }
@@ -116,6 +131,17 @@ fn main() {
   alternatives = io.read_text("papers/set-3/key-1.txt")
   if alternatives.count("A or B") != 4000 or alternatives.count("B or D") != 1000 {
     panic("some question lost a note")
+  }
+
+  io.save("quiz.txt", outlined_bank(5000))
+  edit_quiz([
+    ("", "100 questions"),
+    ("\x1b[Z", "Questions 4996 to 5000 share"),
+    ("\x051\r", "papers/set-4"),
+  ])
+  outlined = io.read_text("papers/set-4/paper-1.txt")
+  if outlined.count("\nPart ") != 50 or outlined.count(" refer to this scenario:") != 1000 {
+    panic("a heading or a scenario isn't printed once")
   }
 
   for quits_first in [false, true] {
