@@ -29,8 +29,8 @@ None.
   `--- // end` ends a scenario, though each is a problem. A note between two lines of a scenario's
   text doesn't part them.
 - A scenario that has no words, or no questions, is marked on its first line. He still reads it.
-- Ctrl-F stops at questions, headings, scenarios and `---` in the order that they're typed. It goes
-  to a problem in the title only when there's nothing else to fix.
+- Ctrl-F goes through problems and giveaways in the order that they're typed. It goes to a
+  problem in the title only when there's nothing else to fix.
 - A section's number of questions includes those that have a problem, and its score leaves them out.
 - A question has 2 to 26 different choices, lettered in order if at all. It needs a star, and also
   an unstarred choice unless it says "select all". "Choose two" needs exactly two stars.

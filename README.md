@@ -38,16 +38,17 @@ never removed, so delete each when you're done with it.
 Star a choice at its start or its end. The title, numbers and letters are optional, and an indented
 line continues a lettered choice.
 
-A heading directly above "1. Which is first?" would be printed as part of that question. So if a
-question has no number of its own, and exactly one later line of its stem begins with one, that
-line is marked `!`. Remove the line above it, or make that a title or a note. Two or more numbered
-lines are taken for a list. So a heading is still printed with its question if that question has a
-numbered list or has no number, or if the heading itself begins with a number such as "3.".
+A plain line such as "Ladders" directly above "1. Which is first?" would be printed as part of that
+question. So if a question has no number of its own, and exactly one later line of its stem begins
+with one, that line is marked `!`. Remove the line above it, or make that a title, a `##` heading or
+a note. Two or more numbered lines are taken for a list. So such a line is still printed with its
+question if that question has a numbered list or has no number, or if the line itself begins with a
+number such as "3.".
 
 | Key | What it does |
 |-|-|
 | Tab, Shift-Tab | Go to the next or previous question |
-| Ctrl-F | Go to the next question that has a problem or a giveaway |
+| Ctrl-F | Go to the next problem or giveaway |
 | Ctrl-T | Star or unstar this choice |
 | Ctrl-G | Show all his notes on this question |
 | Ctrl-E | Export papers and keys, as text files in a new folder such as `papers/set-1` |
@@ -75,6 +76,66 @@ References are found by their wording, so some are missed:
 A note has to be on a line of its own. On any other line, the title included, a `//` with a space or
 a tab directly before or after it is marked `!`, and he reads the line as if it ended there. Any
 other `//`, as in "https://example.org", is wording.
+
+## Sections and scenarios
+
+    ## Ladders
+
+    1. Which ladder has hooks?
+    *A. Roof
+    B. Attic
+
+    ## Size-up
+
+    > You arrive at a house fire.
+    >
+    > The door is locked.
+    2. What comes first?
+    *A. A walk-around
+    B. Forcing it
+
+    3. In the same scenario, who goes in?
+    A. One firefighter
+    *B. A pair
+    ---
+
+    4. Which gas is in smoke?
+    *A. CO
+    B. Neon
+
+A line that begins with `## ` is a heading, and its section runs to the next one. Questions above the
+first heading are a section too. Sections keep their order, and questions move only within theirs.
+Papers and keys print each heading, and the numbers run on. With the cursor on a heading, the panel
+shows that section's number of questions, expected score and luck. He doesn't read headings.
+
+Lines that begin with `>` are a scenario's text, and a lone `>` is an empty row. The text has to begin
+the test, or follow a blank line, the title, a heading or `---`. Anywhere else `>` is wording, as in
+the choice "> 500 gpm". So is an indented `>`, `##` or `---`.
+
+A scenario has the questions below it, up to a line of just `---`, another scenario, a heading or the
+end. The panel says which questions share the text, so look there for a forgotten `---`. They move
+as one piece, in their typed order. A paper prints "Questions 2 and 3 refer to this scenario:", with
+its own numbers, and then the text. A key leaves that out.
+
+These references stay inside a scenario, so the questions can still move:
+
+| Wording | Where |
+|-|-|
+| "the scenario above", "the above scenario", "the same scenario" | any of its questions |
+| "the previous question", "the question above" | any but its first |
+| "the next question" | any but its last |
+| "the following questions" | its text |
+
+Any other reference to a question that's found, there or in the text, keeps the whole test in order.
+So write "the following questions", and not "questions 2 and 3". If the text names a choice, as in
+"option B", the choices of all its questions are pinned.
+
+He looks for echoes of the text in the scenario's own questions. For the others it's wording seen
+elsewhere, and counts as one stem. "NOT", a telltale "an" and "Choose two" count only in a stem.
+
+A heading or a scenario that has no words or no questions is marked `!`. So is a `---` that ends no
+scenario, and a star at either end of any of these lines, or a note at its end. Each stops an export,
+but takes no question out of the score.
 
 ## Several stars
 If a question asks for several choices, a student needs exactly the starred ones, and the key says
@@ -106,24 +167,29 @@ left out of the score, until a blank line parts it from one of them. Two questio
 Each of these holds whenever the code finishes. That it never panics isn't proved.
 
 - **The guesser doesn't see stars.** He guesses the same on any two tests that are read as the same
-  wording, whatever their stars and notes. The words that are taken from a line never begin or end
-  with a star, and no line that's just a note is one of a question's lines. That adding a star or a
-  note leaves the rest of the wording alone is only tested.
+  wording and scenarios, whatever their stars, notes and headings. The words that are taken from a
+  line never begin or end with a star, and no line that's just a note is one of a question's lines.
+  That adding a star or a note leaves the rest of the wording alone is only tested, and so is that a
+  scenario's text has no note in it.
 - **He has a reason.** If he leans toward one choice more than another, one of the two has a clue
   that says so, and that clue marks a part of its text. That those are the right words is only
   tested.
 - **A shuffle keeps the key.** A paper has every question once. Each has its own stem, and each of
   its choices once, with its own words and star. Its key is exactly the starred positions, and its
   number leads to that question in the editor. Laying all that out as text is only tested.
+- **Sections and scenarios hold together.** A paper has its questions in their typed order, or else
+  has the sections in order, and within a section has each scenario's questions next to each other
+  and in order. Finding each question's section and scenario is only tested, and so is printing the
+  headings, the text and the numbers above it.
 - **References stay put.** A choice that's found to refer to others keeps its letter, and so does
   each choice that it names. No choice moves past "All of the above". Nothing moves in a question
-  that has `// keep order`, or if its stem or another question is found to name one of its choices.
-  No other choice is pinned, except beside a reference that isn't clear. Finding those references is
-  only tested.
+  that has `// keep order`, or if its stem, another question or a scenario is found to name one of
+  its choices. No other choice is pinned, except beside a reference that isn't clear. Finding those
+  references is only tested, and so is telling which stay inside a scenario.
 - **A test with a problem is never exported.** What's exported is read from the text that's in the
   editor at that moment. Every question in it has a stem, at least two choices that differ and
   aren't empty, and as many stars as it's found to ask for. Finding what it asks for is only tested,
-  and so is finding the other problems, such as a wrong letter.
+  and so is finding the other problems, such as a wrong letter or a heading with no questions.
 - **Several stars need a reason.** An exported question that has several stars is found to ask for
   several, or has a `// any one counts` that belongs to no other question. Whether the key then
   prints "and" or "or" is only tested.
@@ -150,7 +216,8 @@ Each of these holds whenever the code finishes. That it never panics isn't prove
 - That a note at the end of a line is a problem, and that he reads none of it.
 - Finding each clue and highlighting the right words, and turning his leanings into percentages.
 - The printed papers and keys. Generated tests are exported through the whole program, and each
-  stem, choice and key entry on the disk is compared with what was typed.
+  stem, choice and key entry on the disk is compared with what was typed, as are the headings and
+  scenarios above them.
 - That correct letters are as even as the pins allow, against a search of every arrangement, on
   questions of up to four choices.
 - Editing, saving and exporting, including signals, a closed terminal, a full disk, a power cut
