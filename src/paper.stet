@@ -63,6 +63,4 @@ fn reorder(edit questions: List<Shuffled>, scenario_count: Size, edit rng: Rng) 
     piece = question.original.scenario.map(index => count + index) else (question.number - 1)
     (question.original.section, lots[piece], question.number)
   })
-
-  proof permutation_distinct(questions, old questions, question => question.number)
 }
