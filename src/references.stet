@@ -300,10 +300,12 @@ fn Phrase.gives_own_number(self, noun: Size) -> Bool {
   }
 
   next = @word_after(at)
-  next is "" | "and" | "or"
-    or range_words.has(next)
-    or numerals.is_number(next)
-    or @marks_after(at - 1)?.has('#') == true
+  if @word(noun) == "questions" {
+    return next is "" | "and" | "or" or range_words.has(next) or numerals.is_number(next)
+  }
+
+  marks = @marks_after(at - 1) else ""
+  marks.has('#') or (next == "" and marks != ",")
 }
 
 // Returns whether wording depends on the order of the questions, as "In question 3, …" does. The

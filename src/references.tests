@@ -310,6 +310,11 @@ test "any but its first may refer to the question above" {
   expect stops(text) == [true, true, true, true, false, false]
 }
 
+test "an amount that follows isn't the question's number" {
+  amount = each("2 1/2-inch hose", "50% of the crew", "two or three crews")
+  expect stops("In the previous question, {amount} failed.") == stops("In the previous question")
+}
+
 test "any but its last may refer to the next question" {
   expect stops(in_a_sentence("the next question")) == [true, true, true, false, false, true]
 }
