@@ -23,8 +23,8 @@ None.
 - A question starts after a blank line, a heading, a scenario's text or `---`, or at a number that
   follows lettered choices. If its choices have no letters or dashes, its first line is the question
   and each other line is a choice.
-- An indented `##`, `>` or `---` is wording, so it can still continue a choice. The title has to come
-  before any heading or scenario.
+- An indented `##`, `>` or `---` is wording, so it can still continue a choice. The title has to
+  come before any heading or scenario.
 - By rule 1, a star or a note doesn't change what a line is. `*## Hose` is a heading and
   `--- // end` ends a scenario, though each is a problem. A note between two lines of a scenario's
   text doesn't part them.

@@ -103,19 +103,20 @@ other `//`, as in "https://example.org", is wording.
     *A. CO
     B. Neon
 
-A line that begins with `## ` is a heading, and its section runs to the next one. Questions above the
-first heading are a section too. Sections keep their order, and questions move only within theirs.
-Papers and keys print each heading, and the numbers run on. With the cursor on a heading, the panel
-shows that section's number of questions, expected score and luck. He doesn't read headings.
+A line that begins with `## ` is a heading, and its section runs to the next one. Questions above
+the first heading are a section too. Sections keep their order, and questions move only within
+theirs. Papers and keys print each heading, and the numbers run on. With the cursor on a heading,
+the panel shows that section's number of questions, expected score and luck. He doesn't read
+headings.
 
-Lines that begin with `>` are a scenario's text, and a lone `>` is an empty row. The text has to begin
-the test, or follow a blank line, the title, a heading or `---`. Anywhere else `>` is wording, as in
-the choice "> 500 gpm". So is an indented `>`, `##` or `---`.
+Lines that begin with `>` are a scenario's text, and a lone `>` is an empty row. The text has to
+begin the test, or follow a blank line, the title, a heading or `---`. Anywhere else `>` is wording,
+as in the choice "> 500 gpm". So is an indented `>`, `##` or `---`.
 
-A scenario has the questions below it, up to a line of just `---`, another scenario, a heading or the
-end. The panel says which questions share the text, so look there for a forgotten `---`. They move
-as one piece, in their typed order. A paper prints "Questions 2 and 3 refer to this scenario:", with
-its own numbers, and then the text. A key leaves that out.
+A scenario has the questions below it, up to a line of just `---`, another scenario, a heading or
+the end. The panel says which questions share the text, so look there for a forgotten `---`. They
+move as one piece, in their typed order. A paper prints "Questions 2 and 3 refer to this scenario:",
+with its own numbers, and then the text. A key leaves that out.
 
 These references stay inside a scenario, so the questions can still move:
 
@@ -134,8 +135,8 @@ He looks for echoes of the text in the scenario's own questions. For the others 
 elsewhere, and counts as one stem. "NOT", a telltale "an" and "Choose two" count only in a stem.
 
 A heading or a scenario that has no words or no questions is marked `!`. So is a `---` that ends no
-scenario, and a star at either end of any of these lines, or a note at its end. Each stops an export,
-but takes no question out of the score.
+scenario, and a star at either end of any of these lines, or a note at its end. Each stops an
+export, but takes no question out of the score.
 
 ## Several stars
 If a question asks for several choices, a student needs exactly the starred ones, and the key says
