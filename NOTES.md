@@ -1,7 +1,10 @@
 # Notes
 
 ## Open questions
-None.
+- Should a pinned amount, True or False ever be moved into order? Amounts are to rise "however I
+  typed them", but moving a pinned one can break rule 4, and the margin would still say `pin`. So
+  for now the pin wins. It does so even where a move would be harmless: "Both A and B" would mean
+  the same with A and B traded, and "15 A" is pinned only because its unit looks like a letter.
 
 ## Rules that must always hold
 1. The guesser never sees my stars or my notes. Neither changes what he picks, and no paper prints
@@ -10,7 +13,7 @@ None.
 3. The key is right for its paper, and the paper has every question and choice exactly once.
 4. A choice such as "All of the above" or "Both A and B" means the same on every paper. Where the
    reference isn't found, `// keep order` or `// keep question order` sees to that.
-5. The correct letters on a paper are as even as rule 4 allows.
+5. The correct letters on a paper are as even as rules 4 and 10 allow.
 6. I never lose what I typed while its folder can be written to, and an export never replaces the
    key to papers that I've printed.
 7. A key accepts one choice or another only where I've written, for that question, that any one
@@ -18,6 +21,9 @@ None.
 8. On every paper, each question is in its own section, and each scenario is printed once, directly
    above exactly its own questions, in order, and gives their numbers.
 9. A test with no heading, scenario or `---` is scored and exported as if those didn't exist.
+10. As far as rule 4 allows, if a question has two or more amounts and they all have the same unit,
+    they're printed first, from lowest to highest, and equal ones in their typed order. If its only
+    choices are True and False, True is A.
 
 ## Other rules
 - A question starts after a blank line, a heading, a scenario's text or `---`, or at a number that
@@ -80,7 +86,12 @@ None.
   any numbers that were typed have to run 1, 2, 3 through the whole test. Headings aren't searched.
 - Those words don't stay inside if they go on to give a number, as in "the following questions
   (4-6)", or reach further, as in "the one before the previous question".
-- True and False are shuffled like any other choices.
+- Where some of a question's choices are pinned, rule 10 orders the rest in the places that are
+  left, and separately on each side of a choice such as "All of the above".
+- An amount's minus sign is "-", "−" or "–", directly before its number, and covers all of "-1 3/4".
+  ".5" is an amount. "+5", "1,00" and "1/0" aren't. Amounts are compared exactly, at any length.
+- A unit's added "s" or "es" may end any of its words, as in "gallons per minute". Every two of a
+  question's units have to be the same, so "mil", "mile" and "miles" are mixed.
 - An export has 1 to 999 papers, shuffled afresh each time. A paper and its key share a form code.
 - A key entry wraps at 78 columns, letters and all. Its later rows begin three columns past its
   first letter.
