@@ -1,0 +1,99 @@
+// Reads a choice that's a number and a unit, such as "1,000 gpm" or "1 3/4 inches".
+import big { Integer }
+import unicode
+
+// A number is kept exactly, so that "1 1/3" ties with "4/3". The denominator is above zero.
+type Fraction { numerator: Integer, denominator: Integer }
+
+// `unit` is in lower case, in pieces that are each a word or some punctuation.
+pub type Amount { value: Fraction, unit: List<Text> }
+
+const minus_signs = ["-", "−", "–"]
+
+pub fn parse(text: Str) -> Amount? {
+  sign = minus_signs.first_where(each => text.starts_with(each)) else ""
+  last_digit = try text.bytes.find_last_where(byte => byte.is_digit())
+  var value = try parse_number(text[sign.size..last_digit + 1])
+  if not sign.is_empty() { value.numerator = value.numerator.neg() }
+  Amount { value, unit: split_unit(text[last_digit + 1..]) }
+}
+
+fn parse_number(text: Str) -> Fraction? {
+  (before, some(after)) = text.cut('/') else return parse_decimal(text)
+  denominator = try parse_whole(after)
+  if denominator.is_zero() or before != unicode.trim(before) { return none }
+
+  numerator = match unicode.words(before) {
+    [part] => try parse_whole(part)
+    [whole, part] => (try parse_whole(whole)).mul(denominator).add(try parse_whole(part))
+    else => return none
+  }
+
+  Fraction { numerator, denominator }
+}
+
+fn parse_decimal(text: Str) -> Fraction? {
+  (before, some(decimals)) = text.cut('.')
+    else return Fraction { numerator: try parse_whole(text), denominator: Integer.from_int(1) }
+
+  whole = if before.is_empty() { Integer.from_int(0) } else { try parse_whole(before) }
+  denominator = Integer.from_int(10).pow(decimals.size)
+  Fraction { numerator: whole.mul(denominator).add(try parse_digits(decimals)), denominator }
+}
+
+// Commas have to be where thousands commas go, so "1,5" isn't taken for 15.
+fn parse_whole(text: Str) -> Integer? {
+  (first, some(rest)) = text.cut(',') else return parse_digits(text)
+  if not 1 <= first.size <= 3 or rest.split(',').any(group => group.size != 3) { return none }
+  parse_digits(text.replace(",", ""))
+}
+
+fn parse_digits(text: Str) -> Integer? {
+  if not text.bytes.all(byte => byte.is_digit()) { return none }
+  Integer.parse_decimal(text, max_digits: text.size)
+}
+
+fn split_unit(text: Str) -> List<Text> {
+  var pieces = List<Text>()
+  for word in unicode.words(unicode.name_key(text)) {
+    var rest = word
+    while rest.chars.first() is some(first) {
+      is_letter = unicode.is_letter(first)
+      (piece, after) =
+        unicode.split_prefix_where(rest, char => unicode.is_letter(char) == is_letter)
+      pieces.push(piece)
+      rest = after
+    }
+  }
+
+  pieces
+}
+
+// Returns -1, 0 or 1, as this amount's number is lower than the other's, equal to it or higher.
+pub fn Amount.compare(self, other: Amount) -> Int {
+  @value.numerator.mul(other.value.denominator)
+    .compare(other.value.numerator.mul(@value.denominator))
+}
+
+pub fn Amount.has_same_unit(self, other: Amount) -> Bool {
+  @unit == other.unit or is_plural_of(@unit, other.unit) or is_plural_of(other.unit, @unit)
+}
+
+// Returns whether the two are spelled alike, once any of the first one's words have lost an "s" or
+// an "es". Dropping those from both would make "miles" the same as "mils".
+fn is_plural_of(plural: [Text], singular: [Text]) -> Bool {
+  spelling = singular.join("")
+  var ends: List<Int> = [0]  // Where in `spelling` the pieces so far may end.
+  for piece in plural {
+    var next = List<Int>()
+    for form in [piece[..], piece.trim_suffix("s"), piece.trim_suffix("es")] {
+      for end in ends {
+        if spelling[end..].starts_with(form) { next.push_unique(end + form.size) }
+      }
+    }
+
+    ends = next
+  }
+
+  ends.has(spelling.size)
+}
