@@ -29,6 +29,17 @@ pub table Answer | text: Str {
   previous       | "Same as the previous answer"
 }
 
+// Returns whether the choices at these positions may be printed in this order: amounts first, by
+// their size and then as they were typed.
+pub fn are_in_order(choices: [Text], positions: [Int]) -> Bool {
+  pressures = ["50 psi", "100 psi", "150 psi"]
+  places = positions.map(at => {
+    if pressures.find(choices[at]) is some(size) { (size, at) } else { (pressures.size, 0) }
+  })
+
+  choices.count(choice => choice.ends_with(" psi")) < 2 or places.is_sorted()
+}
+
 // `in_margin` goes before a line's indent, and `before` goes after it.
 pub table Star  | in_margin: Str | before: Str | inside: Str | after_first_line: Str | after: Str {
   absent        | ""             | ""          | ""          | ""                    | ""

@@ -664,3 +664,59 @@ test "a test with sections and scenarios is exported as it was typed" (entries: 
   expect pages.size == 2
   for (page, key) in pages { reader.expect_outlined_paper_and_key(typed, page, key) }
 }
+
+// Returns the different rows that list the choices of a test's only question on sixty papers, each
+// with the letters in its key.
+fn choices_on_sixty(question: Str) -> List<Text> {
+  text = spelled_out(question)
+  pages = exported(text, export_sixty)
+  expect pages.size == 60 and io.read_text("quiz.txt") == text
+  Set.of(pages.map(((page, key)) => reader.choices_and_letters(page, key)[0])).keys().sorted()
+}
+
+const climbing_angle =
+  "What is the climbing angle? | *A. 75 degrees | B. 45 degrees | C. 90 degrees | D. 60 degrees"
+
+const hose_size = "Which hose? | A. 2 1/2 inches | *B. 1 3/4 inches | C. 1 inch | D. 3/4 inch"
+
+test "every paper has the amounts first, from lowest to highest, and the key follows the star" {
+  (typed, printed) = each(
+    (climbing_angle, "45 degrees | 60 degrees | 75 degrees | 90 degrees: C"),
+    (
+      "What flow? | *A. 95 gpm | B. 1,000 gpm | C. 250 GPM | D. 12.5gpm",
+      "12.5gpm | 95 gpm | 250 GPM | 1,000 gpm: B",
+    ),
+    ("How cold? | A. 32°F | *B. -40°F | C. 212°F | D. -4°F", "-40°F | -4°F | 32°F | 212°F: A"),
+    (hose_size, "3/4 inch | 1 inch | 1 3/4 inches | 2 1/2 inches: C"),
+    ("How much? | A. 12 | *B. 1/2 | C. 0.5", "1/2 | 0.5 | 12: A"),
+    (
+      "What pressure? | A. It depends | B. 100 psi | *C. 50 psi | D. 80 psi",
+      "50 psi | 80 psi | 100 psi | It depends: A",
+    ),
+    (
+      "Which flows? Choose two. | *A. 150 gpm | B. 200 gpm | *C. 100 gpm",
+      "100 gpm | 150 gpm | 200 gpm: A and B",
+    ),
+  )
+  expect choices_on_sixty(typed) == [printed]
+}
+
+test "mixed units, ranges, names and a lone amount are still shuffled" {
+  typed = each(
+    "How long? | A. 10 seconds | *B. 30 seconds | C. 1 minute | D. 2 minutes",
+    "How far? | *A. 5 to 10 feet | B. 10 to 15 feet | C. 15 to 20 feet",
+    "Which standard? | *A. NFPA 1001 | B. NFPA 472",
+    "How hard? | *A. 50 psi | B. Gently | C. Fully",
+  )
+  expect Set.of(choices_on_sixty(typed).map(row => Text(row.last_bytes(1)))).size > 1
+}
+
+test "the other questions make up for the letters that amounts take" {
+  others = "Q1 | Q2 | Q3 | Q4 | Q5 | | Why? | *w | x | y | z"
+  pages = exported(spelled_out("{climbing_angle} | | {hose_size} | | {others}"), export_sixty)
+  expect pages.size == 60
+  for (page, key) in pages {
+    expect key.ends_with("A 2, B 2, C 2, D 2\n")
+    expect reader.choices_and_letters(page, key).all(row => row.ends_with("C") == row[0].is_digit())
+  }
+}

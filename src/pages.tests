@@ -48,6 +48,12 @@ fn entries_on(key: Str) -> List<KeyEntry> {
   })
 }
 
+// Returns a row such as "w | x | y: B" for each question, in the paper's order.
+pub fn choices_and_letters(page: Str, key: Str) -> List<Text> {
+  (printed, entries) = (questions_on(page), entries_on(key))
+  List.filled_by(printed.size, at => "{printed[at].choices.join(" | ")}: {entries[at].letters}")
+}
+
 // What a choice says, with each reference replaced by the choices that it points to.
 fn meaning(choices: [Text], position: Int) -> Text {
   others = match choices[position] {

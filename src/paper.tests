@@ -41,6 +41,12 @@ test "option B of question 1 is the same on every paper" {
   expect choice_order_counts(text)[0] == 1
 }
 
+test "amounts stay as typed if another question names one of them" {
+  source = draft.parse("How much?\n9 psi\n*5 psi\n\nWhy not option B of question 1?\n*x\ny").exam
+  var rng = random.new(1)
+  expect deal(source, edit rng)[0].printed == source.questions[0]
+}
+
 // Ways for the fourth of 25 questions to name others.
 table Naming  | text: Str                     | numbers: List<Int> {
   digits      | "question 2"                  | [2]

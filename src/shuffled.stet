@@ -3,18 +3,21 @@
 import random { Rng }
 import ./exam { Question }
 import ./holds { Hold }
+import ./ranks
 import ./references
 
 // `number` is the question's number in the editor, and `order` has the original position of the
-// choice that's at each position now.
+// choice that's at each position now. `ranked` has the choices' ranks, by their original positions.
 pub type Shuffled {
   pub readonly number: Int,
   pub readonly original: Question,
   pub readonly held: List<Hold>,
+  pub readonly ranked: List<Int>,
   pub readonly order: List<Size>,
   pub readonly printed: Question,
 }
   claim @held.size == @original.choices.size
+    and @ranked.size == @held.size
     and @order.size == @held.size
     and @printed.choices.size == @held.size
   claim every position, from in @order {
@@ -47,15 +50,30 @@ pub proof fn named_choices_stay(question: Shuffled) {
   claim question.printed.choices == question.original.choices
 }
 
+// The choices start in order of rank, as far as the holds allow, and no trade upsets that.
 pub fn Shuffled.new(number: Int, question: Question) -> Shuffled {
   claim result.original == question
 
-  order = List.filled_by(question.choices.size, position => Size(position))
-  Shuffled { number, original: question, held: holds.of(question), order, printed: question }
+  (held, ranked) = (holds.of(question), ranks.of(question.wording()))
+  var order = List.filled_by(held.size, position => Size(position)), printed = question
+  for first in 0..order.size {
+    for later in first + 1..order.size {
+      if ranked[order[later]] < ranked[order[first]] and holds_allow(held, first, later) {
+        order.swap(first, later)
+        printed.choices.swap(first, later)
+      }
+    }
+  }
+
+  Shuffled { number, original: question, held, ranked, order, printed }
+}
+
+fn holds_allow(held: [Hold], a: Size, b: Size) -> Bool {
+  held[a] is :free and held[b] is :free and not held[min(a, b)..max(a, b)].has(:divider)
 }
 
 pub fn Shuffled.can_trade(self, a: Size, b: Size) -> Bool {
-  @held[a] is :free and @held[b] is :free and not @held[min(a, b)..max(a, b)].has(:divider)
+  holds_allow(@held, a, b) and @ranked[@order[a]] == @ranked[@order[b]]
 }
 
 pub fn Shuffled.trade(edit self, a: Size, b: Size) {

@@ -1,4 +1,4 @@
-// Evens out the correct letters on a paper, as far as the choices that are held allow.
+// Evens out the correct letters on a paper, as far as the choices' holds and ranks allow.
 //
 // Questions with the same number of choices are evened out together. If only the total counted, a
 // few true-or-false questions would use up A and B, and every other answer would be C or D.

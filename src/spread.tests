@@ -30,6 +30,13 @@ test "the other answers make room for ones that can't move" {
   expect tally(evened(four.repeat(3) + stuck.repeat(5), 1), 4) == [1, 1, 1, 5]
 }
 
+test "the other answers make room for amounts, and so do the words that come after amounts" {
+  (amount, word) = ("Why?\n4\n3\n2\n*1\n\n", "Why?\n*x\ny\n2\n1\n\n")
+  expect tally(evened(amount.repeat(2) + four.repeat(6), 1), 4) == [2, 2, 2, 2]
+  expect tally(evened(amount.repeat(5) + four.repeat(3), 1), 4) == [5, 1, 1, 1]
+  expect tally(evened(word.repeat(4), 1), 4) == [0, 0, 2, 2]
+}
+
 test "an answer moves by way of another question if it has to" {
   (a_or_b, b_or_c) = ("Why?\n*x\ny\nBoth\n\n", "Why?\nNone of the below\n*x\ny\n\n")
   stuck_at_a = "Why?\n*x\ny\nz\n// keep order\n\n"
@@ -45,7 +52,16 @@ test "answers that are left over go to different letters" {
   expect tally(evened(four + "Why?\n*x\ny\nz\n\n" + "So?\n*True\nFalse", 1), 4).max() == 1
 }
 
-// Tries every order of the choices, and returns the keys of those that respect the holds.
+// Returns whether the choices that aren't held are in order, on each side of any divider.
+fn is_in_order(question: Shuffled, order: [Int]) -> Bool {
+  typed = question.original.wording().choices
+  order.split_where(from => question.held[from] is :divider).all(side => {
+    drafts.are_in_order(typed, side.filter(from => question.held[from] is :free))
+  })
+}
+
+// Tries every order of the choices, and returns the keys of those that respect the holds and have
+// the amounts in order.
 fn possible_keys(question: Shuffled) -> Set<List<Int>> {
   var keys = Set<List<Int>>()
   size = question.order.size
@@ -57,7 +73,7 @@ fn possible_keys(question: Shuffled) -> Set<List<Int>> {
       if hold is :divider and order[..position].any(from => from > position) { is_allowed = false }
     }
 
-    if is_allowed {
+    if is_allowed and is_in_order(question, order) {
       keys.add(order.map(from => if question.original.choices[from].is_correct { 1 } else { 0 }))
     }
   }
@@ -89,6 +105,8 @@ table Wording | text: Str {
   x           | "x"
   y           | "y"
   z           | "z"
+  low         | "50 psi"
+  high        | "150 psi"
   all_above   | "All of the above"
   b_only      | "B only"
 }

@@ -138,6 +138,13 @@ test "the choices that won't be shuffled are marked" {
   expect screen.contains("pin A. x") and screen.contains("    B. y") and screen.contains("pin *C.")
 }
 
+test "amounts are shown as they were typed, with his chance and no pin" {
+  choices = ["*A. 75 degrees", "B. 45 degrees", "C. 90 degrees", "D. 60 degrees"]
+  rows = screen_after("What is the climbing angle?\n{choices.join("\n")}", "").lines()[3..8]
+  expect rows[0].starts_with(" 33% What is")
+  for position, choice in choices { expect rows[position + 1].starts_with("     {choice}") }
+}
+
 fn request_after(text: Str, keys: Str) -> app.Request? {
   var state = App.new("quiz.txt", text)
   _ = frame_after(edit state, keys)
