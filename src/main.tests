@@ -720,3 +720,13 @@ test "the other questions make up for the letters that amounts take" {
     expect reader.choices_and_letters(page, key).all(row => row.ends_with("C") == row[0].is_digit())
   }
 }
+
+test "True is A on every paper, as it was typed, and its question still moves" {
+  text = "Heat rises. | False | *True | | Smoke kills. | *TRUE | FALSE | | Water cools. | false. | *true."
+  pages = exported(spelled_out(text), export_sixty)
+  expect pages.size == 60 and different(pages.map(((page, _)) => page)).size > 1
+  for (page, key) in pages {
+    expect reader.choices_and_letters(page, key).sorted()
+      == ["TRUE | FALSE: A", "True | False: A", "true. | false.: A"]
+  }
+}

@@ -7,8 +7,16 @@ pub fn of(question: Wording) -> List<Int> {
   claim result.size == question.choices.size
 
   choices = question.choices
-  by_amount(choices) else List.filled(choices.size, 0)
+  true_first(choices) else by_amount(choices) else List.filled(choices.size, 0)
 }
+
+fn true_first(choices: [Text]) -> List<Int>? {
+  [first, second] = choices else return none
+  if says(first, "true") and says(second, "false") { return [0, 1] }
+  if says(first, "false") and says(second, "true") { [1, 0] } else { none }
+}
+
+fn says(choice: Str, word: Str) -> Bool { choice.trim_suffix(".").equals_no_case_ascii(word) }
 
 // Each amount has a rank of its own, and the other choices share the last.
 fn by_amount(choices: [Text]) -> List<Int>? {

@@ -35,3 +35,14 @@ expect orders("Why is option B wrong?\n3 psi\n2 psi\n1 psi") == ["321"]
 expect orders("Why?\n3 psi\n2 psi\nSame as above") == ["32S"]
 expect orders("Why?\n4 psi\n3 psi\n2 psi\n1 psi\nBoth A and C") == ["4123B"]
 expect orders("Why?\nx\n4 psi\nAll of the above\n2 psi\n1 psi") == ["4xA12"]
+
+test "True is above False if they're the only choices" {
+  (yes, no) = (each("True", "TRUE.", "TrUe"), each("False", "False.", "FALSE"))
+  expect orders("So?\n{each("{yes}\n{no}", "{no}\n{yes}")}") == ["TF"]
+}
+
+expect orders("So?\nFalse\nTrue\nMaybe").size == 6
+expect orders("So?\n{each("False", "True")}\n{each("true, at night", "true..", "yes")}").size == 2
+expect orders("So?\ntrue.\nTrue").size == 2
+expect orders("So?\nFalse\nTrue\n// keep order") == ["FT"]
+expect orders("Option A is wrong.\nFalse\nTrue") == ["FT"]

@@ -43,9 +43,14 @@ test "an answer moves by way of another question if it has to" {
   expect tally(evened(stuck_at_a + a_or_b + b_or_c, 1), 3) == [1, 1, 1]
 }
 
-test "true-or-false questions don't push the others to C and D" {
-  questions = evened(four.repeat(8) + "So?\n*True\nFalse\n\n".repeat(8), 1)
-  expect tally(questions[..8], 4) == [2, 2, 2, 2] and tally(questions[8..], 2) == [4, 4]
+test "questions with two choices don't push the others to C and D" {
+  (choices, letters) = each(("*Yes\nNo", [4, 4]), ("*True\nFalse", [8, 0]))
+  questions = evened(four.repeat(8) + "So?\n{choices}\n\n".repeat(8), 1)
+  expect tally(questions[..8], 4) == [2, 2, 2, 2] and tally(questions[8..], 2) == letters
+}
+
+test "other questions with two choices make up for True and False" {
+  expect tally(evened("So?\nFalse\n*True\n\nSo?\n*Yes\nNo\n\n".repeat(3), 1), 2) == [3, 3]
 }
 
 test "answers that are left over go to different letters" {
