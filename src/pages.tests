@@ -82,6 +82,14 @@ fn expect_as_typed(typed: Typed, printed: PrintedQuestion, entry: KeyEntry) -> L
   starred
 }
 
+// A choice that names others holds them in place, so such a question is passed over.
+fn expect_amounts_in_order(typed: [Text], printed: [Text]) {
+  if typed.any(text => text is "Both A and C" | "Same as the previous answer") { return }
+  for side in printed.split_where(text => text.ends_with(" of the above")) {
+    expect drafts.are_in_order(typed, side.filter_map(text => typed.find(text)))
+  }
+}
+
 // Expects each question once, with its own choices, and a key that marks just the starred ones.
 pub fn expect_paper_and_key(questions: [Typed], page: Str, key: Str) {
   (printed, entries) = (questions_on(page), entries_on(key))
@@ -96,6 +104,8 @@ pub fn expect_paper_and_key(questions: [Typed], page: Str, key: Str) {
     for position in expect_as_typed(typed, shown, entry) { counts[position] += 1 }
     if typed.stem is :names_choice or in_order.has(entry.number - 1) {
       expect shown.choices == typed.wording().choices
+    } else {
+      expect_amounts_in_order(typed.wording().choices, shown.choices)
     }
   }
 
