@@ -112,6 +112,22 @@ fn outlined_bank(count: Int) -> Text {
   text
 }
 
+// Returns a test in which a fifth of the answers are the lowest of four amounts, and a fifth True.
+fn ordered_bank(count: Int) -> Text {
+  var text = ""
+  for number in 1..=count {
+    choices = match number % 5 {
+      0 => "1,000 gpm\n*1 3/4 gpm\n95 gpm\n12.5 gpm"
+      1 => "False\n*True"
+      else => "*Cool\nVent\nSearch\nWait"
+    }
+
+    text.add("{number}. What does crew {number} need?\n{choices}\n\n")
+  }
+
+  text
+}
+
 fn main() {
   edit_quiz([("Use an\r*axe\rsaw", "Expected score 94%")])
   if io.read_text("quiz.txt") != "Use an\n*axe\nsaw" { panic("it didn't save the test") }
@@ -142,6 +158,18 @@ fn main() {
   outlined = io.read_text("papers/set-4/paper-1.txt")
   if outlined.count("\nPart ") != 50 or outlined.count(" refer to this scenario:") != 1000 {
     panic("a heading or a scenario isn't printed once")
+  }
+
+  io.save("quiz.txt", ordered_bank(5000))
+  edit_quiz([("\x051\r", "papers/set-5")])
+  ordered = io.read_text("papers/set-5/paper-1.txt").words().list().join(" ")
+  if ordered.count("A. 1 3/4 gpm B. 12.5 gpm C. 95 gpm D. 1,000 gpm") != 1000
+      or ordered.count("A. True B. False") != 1000 {
+    panic("some choices are out of order")
+  }
+
+  if not io.read_text("papers/set-5/key-1.txt").ends_with("A 2000, B 1000, C 1000, D 1000\n") {
+    panic("the other questions don't make up for the amounts")
   }
 
   for quits_first in [false, true] {
