@@ -40,6 +40,29 @@ pub type Shuffled {
     }
   }
 
+  // The choices that aren't held are in order of rank, on each side of a divider.
+  claim @ranked == ranks.of(@original.wording())
+  claim every first in 0..@order.size { ranks_lowest(@held, @ranked, @order, first, @order.size) }
+
+// No choice from `first` up to `end` has a lower rank than the first, unless a hold is in the way.
+spec fn ranks_lowest(held: [Hold], ranked: [Int], order: [Size], first: Int, end: Int) -> Bool {
+  order.size == held.size and every later in first..end {
+    if are_movable(held, first, later) {
+      order[first] < ranked.size
+        and order[later] < ranked.size
+        and ranked[order[first]] <= ranked[order[later]]
+    }
+  }
+}
+
+// Neither position is held, and there's no divider between them.
+spec fn are_movable(held: [Hold], first: Int, later: Int) -> Bool {
+  0 <= first <= later < held.size
+    and held[first] is :free
+    and held[later] is :free
+    and every at in first..later { held[at] is not :divider }
+}
+
 // A question is printed as typed if it's asked to keep its order, or its stem or another question
 // names one of its choices.
 pub proof fn named_choices_stay(question: Shuffled) {
@@ -57,7 +80,12 @@ pub fn Shuffled.new(number: Int, question: Question) -> Shuffled {
   (held, ranked) = (holds.of(question), ranks.of(question.wording()))
   var order = List.filled_by(held.size, position => Size(position)), printed = question
   for first in 0..order.size {
+    invariant every done in 0..first { ranks_lowest(held, ranked, order, done, order.size) }
+
     for later in first + 1..order.size {
+      invariant every done in 0..first { ranks_lowest(held, ranked, order, done, order.size) }
+      invariant ranks_lowest(held, ranked, order, first, later)
+
       if ranked[order[later]] < ranked[order[first]] and holds_allow(held, first, later) {
         order.swap(first, later)
         printed.choices.swap(first, later)
@@ -69,6 +97,8 @@ pub fn Shuffled.new(number: Int, question: Question) -> Shuffled {
 }
 
 fn holds_allow(held: [Hold], a: Size, b: Size) -> Bool {
+  claim result == are_movable(held, min(a, b), max(a, b))
+
   held[a] is :free and held[b] is :free and not held[min(a, b)..max(a, b)].has(:divider)
 }
 
