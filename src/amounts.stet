@@ -2,8 +2,8 @@
 import big { Integer }
 import unicode
 
-// A number is kept exactly, so that "1 1/3" ties with "4/3". The denominator is above zero.
-type Fraction { numerator: Integer, denominator: Integer }
+// A number is kept exactly, so that "1 1/3" ties with "4/3".
+type Fraction { numerator: Integer, denominator: Integer } where denominator.sign() > 0
 
 // `unit` is in lower case, in pieces that are each a word or some punctuation.
 pub type Amount { value: Fraction, unit: List<Text> }
@@ -69,8 +69,15 @@ fn split_unit(text: Str) -> List<Text> {
   pieces
 }
 
+pub spec fn is_lower(a: Amount, b: Amount) -> Bool {
+  a.value.numerator.value() * b.value.denominator.value()
+    < b.value.numerator.value() * a.value.denominator.value()
+}
+
 // Returns -1, 0 or 1, as this amount's number is lower than the other's, equal to it or higher.
 pub fn Amount.compare(self, other: Amount) -> Int {
+  claim (result < 0) == is_lower(self, other) and (result > 0) == is_lower(other, self)
+
   @value.numerator.mul(other.value.denominator)
     .compare(other.value.numerator.mul(@value.denominator))
 }
