@@ -77,6 +77,25 @@ A note has to be on a line of its own. On any other line, the title included, a 
 a tab directly before or after it is marked `!`, and he reads the line as if it ended there. Any
 other `//`, as in "https://example.org", is wording.
 
+## Amounts, True and False
+If a question has two or more amounts, all with the same unit, every paper prints them first, from
+lowest to highest. Equal ones keep their typed order, and its other choices are shuffled after them.
+If its only choices are "True" and "False", in any case and with or without a period, True is A.
+Your text isn't rearranged. This order comes before the even spread of correct letters, and the
+other questions with the same number of choices make up for it as far as they can.
+
+An amount begins with a number in digits, such as "-40", "1,000", "12.5", "3/4" or "1 3/4", and has
+no other digit. The rest is its unit, which may be empty. So "5 to 10 feet", "1-3/4 inch", "½ inch",
+"$5" and "NFPA 472" aren't amounts, and "120/80" is a fraction.
+
+Units are the same if they differ only in case, in spaces, or by an added "s" or "es". **Nothing is
+converted.** A question that mixes "30 seconds" with "1 minute", or "1 foot" with "2 feet", is
+shuffled like any other. Type it in the order that you want, and add `// keep order`.
+
+A choice marked `pin` stays where you typed it, even if it's an amount, True or False, and nothing
+moves past "All of the above". The rest are put in order in the places that are left. A unit can be
+taken for a choice's letter, as in "15 A" or "40 degrees C", so type those in order.
+
 ## Sections and scenarios
 
     ## Ladders
@@ -187,6 +206,10 @@ Each of these holds whenever the code finishes. That it never panics isn't prove
   that has `// keep order`, or if its stem, another question or a scenario is found to name one of
   its choices. No other choice is pinned, except beside a reference that isn't clear. Finding those
   references is only tested, and so is telling which stay inside a scenario.
+- **Amounts rise.** If a question's amounts are found to have one unit, its choices that aren't
+  pinned have the amounts first, from lowest to highest, and equal ones as typed, on each side of a
+  choice such as "All of the above". Reading a choice's number and comparing units are only tested,
+  and so is putting True first.
 - **A test with a problem is never exported.** What's exported is read from the text that's in the
   editor at that moment. Every question in it has a stem, at least two choices that differ and
   aren't empty, and as many stars as it's found to ask for. Finding what it asks for is only tested,
@@ -205,7 +228,8 @@ Each of these holds whenever the code finishes. That it never panics isn't prove
 
 ## What's checked as it runs
 - A clue always marks something, and no mark is empty.
-- A shuffle never trades a pinned choice, or moves one past "All of the above".
+- A shuffle never trades a pinned choice, moves one past "All of the above", or upsets the order of
+  amounts, or of True and False.
 
 ## What's only tested
 - Reading the text. Generated tests are typed with letters, dashes or no labels, with continued
@@ -219,8 +243,8 @@ Each of these holds whenever the code finishes. That it never panics isn't prove
 - The printed papers and keys. Generated tests are exported through the whole program, and each
   stem, choice and key entry on the disk is compared with what was typed, as are the headings and
   scenarios above them.
-- That correct letters are as even as the pins allow, against a search of every arrangement, on
-  questions of up to four choices.
+- That correct letters are as even as the pins and the order of amounts allow, against a search of
+  every arrangement, on questions of up to four choices.
 - Editing, saving and exporting, including signals, a closed terminal, a full disk, a power cut
   during a save, a rescue copy or an export, and another program changing or removing the file.
 

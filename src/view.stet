@@ -20,6 +20,7 @@ const help = """
   the questions below it, up to a line of ---, another scenario or a heading.
 
   Highlighted words helped him. Underlined words didn't.
+  Papers print amounts from lowest to highest, and True before False.
   A choice marked "pin" isn't shuffled. "// keep order" pins a whole question.
 
   Tab, Shift-Tab   next or previous question

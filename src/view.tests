@@ -110,8 +110,15 @@ test "the help has the notes and the keys, and fits a small terminal" {
   var state = App.new("quiz.txt", "")
   screen = frame_after(edit state, "\x1bOP", (80, 24)).text()
   for words in [
-    "// any one counts", "\"## Hose\"", "with > are", "line of ---", "undo, redo", "save and quit",
+    "// any one counts",
+    "\"## Hose\"",
+    "with > are",
+    "line of ---",
+    "undo, redo",
+    "save and quit",
     "close",
+    "amounts from lowest to highest, and True before False",
+    "Type a question",
   ] {
     expect screen.contains(words)
   }
