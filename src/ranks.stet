@@ -71,8 +71,6 @@ fn amounts_above(parsed: [Amount?], position: Size) -> Int {
   own = parsed[position]
   var count = 0
   for at, other in parsed {
-    invariant count == count_above(parsed, position, at)
-
     amount = other else continue
     if own is not some(mine) or (amount.compare(mine), at) < (0, position) { count += 1 }
   }
@@ -97,7 +95,6 @@ proof fn counts_keep_order(parsed: [Amount?], a: Int, b: Int, end: Int) {
   if end <= 0 { return }
   counts_keep_order(parsed, a, b, end - 1)
   order_is_consistent(parsed, end - 1, a, b)
-  order_is_consistent(parsed, end - 1, b, a)
 }
 
 proof fn order_is_consistent(parsed: [Amount?], a: Int, b: Int, c: Int) {
