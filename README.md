@@ -184,47 +184,47 @@ left out of the score, until a blank line parts it from one of them. Two questio
 `// keep order`.
 
 ## What's proved
-Each of these holds whenever the code finishes. That it never panics isn't proved.
+The proofs are about a test as the program has read it. **Reading your text and printing the papers
+and keys are only tested.** Reading includes telling what each line is, where each question and
+choice ends, and which section and scenario a question is in. So look over one paper and its key
+before you hand them out. Nor is it proved that the program never crashes or hangs.
 
-- **The guesser doesn't see stars.** He guesses the same on any two tests that are read as the same
-  wording and scenarios, whatever their stars, notes and headings. The words that are taken from a
-  line never begin or end with a star, and no line that's just a note is one of a question's lines.
-  That adding a star or a note leaves the rest of the wording alone is only tested, and so is that a
-  scenario's text has no note in it.
+- **The guesser doesn't see stars.** If two tests are read as the same wording and scenarios, he
+  guesses the same on both, whatever their stars, notes and headings. A star at either end of a line
+  is left out of its words, and a line that's a note is left out of its question. That adding a star
+  or a note changes nothing else that he reads is only tested.
 - **He has a reason.** If he leans toward one choice more than another, one of the two has a clue
-  that says so, and that clue marks a part of its text. That those are the right words is only
-  tested.
+  that says so, and that clue marks a part of its text. That the clue is true, and marks the right
+  words, is only tested.
 - **A shuffle keeps the key.** A paper has every question once. Each has its own stem, and each of
-  its choices once, with its own words and star. Its key is exactly the starred positions, and its
-  number leads to that question in the editor. Laying all that out as text is only tested.
-- **Sections and scenarios hold together.** A paper has its questions in their typed order, or else
-  has the sections in order, and within a section has each scenario's questions next to each other
-  and in order. Finding each question's section and scenario is only tested, and so is printing the
-  headings, the text and the numbers above it.
-- **References stay put.** A choice that's found to refer to others keeps its letter, and so does
-  each choice that it names. No choice moves past "All of the above". Nothing moves in a question
-  that has `// keep order`, or if its stem, another question or a scenario is found to name one of
-  its choices. No other choice is pinned, except beside a reference that isn't clear. Finding those
-  references is only tested, and so is telling which stay inside a scenario.
-- **Amounts rise.** If a question's amounts are found to have one unit, its choices that aren't
-  pinned have the amounts first, from lowest to highest, and equal ones as typed, on each side of a
-  choice such as "All of the above". Reading a choice's number and comparing units are only tested,
-  and so is putting True first.
-- **A test with a problem is never exported.** What's exported is read from the text that's in the
-  editor at that moment. Every question in it has a stem, at least two choices that differ and
-  aren't empty, and as many stars as it's found to ask for. Finding what it asks for is only tested,
-  and so is finding the other problems, such as a wrong letter or a heading with no questions.
+  its choices once, with its own words and star. The key has exactly the starred choices, and says
+  which question that is in the editor.
+- **Sections and scenarios hold together.** Either the questions all stay as you typed them, or the
+  sections stay in order and each scenario's questions stay together and in order.
+- **References that are found stay put.** A choice that refers to others keeps its letter, and so do
+  the choices that it names by letter. No choice moves past "All of the above". All of a question's
+  choices stay in place if it has `// keep order`, if a reference in it isn't clear, or if a stem, a
+  scenario or another question names one of them. Nothing else is pinned. Finding references is only
+  tested: some are missed, and some ordinary wording is taken for one. That a question's number in
+  the wording, such as "#3", still means the same question on a paper isn't proved.
+- **Amounts rise.** If a question's amounts are found to share a unit, they come before its other
+  choices, from lowest to highest, with equal ones as typed. That leaves out any choice marked
+  `pin`, and holds separately on each side of "All of the above". Reading numbers, comparing units
+  and putting True first are only tested.
+- **A test that's found to have a problem is never exported.** An export is of the text that's in
+  the editor at that moment. Each question in it has a stem, and two or more choices, none of them
+  empty or an exact repeat. It has as many stars as it asks for, except as the next rule allows.
+  Finding how many it asks for is only tested, and so is finding other problems, such as a wrong
+  letter.
 - **Several stars need a reason.** An exported question that has several stars is found to ask for
-  several, or has a `// any one counts` that belongs to no other question. Whether the key then
-  prints "and" or "or" is only tested.
-- **A question has just its own notes.** It has a note exactly when that note is among its lines or
-  directly above or below them, or touches no question and is stacked on the other note, which does.
-  So it never has one from inside another question, but a note on the only line between two belongs
-  to both. Telling a note by its words, and where one question ends, are only tested.
-- **Changed text is never just dropped.** The last step, once the screen has closed, finds that the
-  file is as it was last saved, or saves the text, or tries a rescue copy of it before printing it.
-  A copy is written only by a call that replaces no file. That every way out reaches that step,
-  comparing the file, and what the file or the copy then holds, are only tested.
+  several, or has a `// any one counts` that belongs to no other question.
+- **`// keep order` and `// any one counts` go to the right question.** Each belongs to just the
+  questions that it's in, or directly above or below. If the two are stacked and only one touches a
+  question, the other goes with it.
+- **On the way out, it tries to keep your changes.** Its last step finds the file as it was last
+  saved, or saves the text, or tries to write a rescue copy, which never replaces a file. The rest
+  is only tested: noticing that the text or the file has changed, reaching that step by every way
+  out, what the file or the copy then holds, and printing text that couldn't be saved.
 
 ## What's checked as it runs
 - A clue always marks something, and no mark is empty.
