@@ -116,3 +116,91 @@ each could hurt.
 - **Should repeated Ctrl-K add up?** After cutting three lines with it, Ctrl-Y pastes only the last
   line break. Ctrl-Z brings the rest back, until the program is closed.
 - **Should keys and rescue copies be as private as the test?** For a test with mode 600, they had 644.
+
+## 2027-01-09, second review, at a204e1d
+The code is the same as above, so I looked elsewhere, and don't repeat those findings. On a terminal
+I tried about 50 editing keys, keys inside dialogs, Ctrl-T with undo, pastes, control characters,
+long file names, a file size limit, `--out` and `--pass`. I tried about 80 small tests on the
+guesser or as 60 papers, and the spread of letters on up to 1,000 questions or 26 choices. I also
+sent a signal, and closed the terminal, during a long export with unsaved text.
+
+Nothing panicked or lost typed text, and a stopped export left nothing behind. 999 papers of 300
+questions took 3 seconds. I couldn't try a folder that refuses writing, since I ran as root.
+
+### Bugs, worst first
+1. **A choice that's named by its letter is shuffled, so the keyed answer changes its meaning.**
+   `Which pattern do you use? | A. Fog | B. Straight stream | C. Foam | *D. A at ground level and B on the roof`
+   - Right: A, B and D are pinned, as they are with "ground height". SPEC.md says that such a choice
+     keeps its meaning, and README.md that the choices it names keep their letters.
+   - Seen: A and D are marked `pin`, so the reference looks found, but B moves. B was Foam on 27 of
+     60 papers, and every key says D. "A on the windward side and B on the leeward side" and "A for
+     the day shift or B for nights" do the same.
+
+2. **The end of an answer is printed as the start of another question.**
+
+       1. Which coat is approved?
+       A. Any coat that fits
+       *B. One that meets NFPA
+          1971. Check its label.
+       2. Which gas is in smoke?
+       *A. CO
+       B. Neon
+
+   - Right: B is whole, or there's a `!`, as there is with a blank line above question 2. README.md
+     says that an indented line continues a lettered choice. NOTES.md lets a number begin a
+     question, but then that question has no choices.
+   - Seen: no warning. The paper and the key have "One that meets NFPA", "1971" is printed nowhere,
+     and the gas question begins "Check its label.", above "2. Which gas is in smoke?". With just
+     "1971." on that line, it prints as "2. 2. Which gas is in smoke?".
+
+3. **He takes "All other crews" for "All of the above".**
+   `Who leaves? | A. The chief | *B. The entry team | C. All other crews | D. The medic`
+   - Right: "All" is an absolute, so he avoids C. With "All nearby crews" he gives C 8%, and the
+     clue is shown as one that worked.
+   - Seen: he says "“All other crews” is usually it", gives C 49%, and gets 17%. So a giveaway is
+     shown as a question that fools him. README.md warns that ordinary wording may be pinned, but
+     not that it may turn a clue around.
+
+4. **He misses the highest and lowest numbers in amounts that the papers put in order.**
+   `How far? | A. 1 inch | *B. 4 inches | C. 6 inches | D. 12 inches`
+   - Right: he avoids the two ends and gets 33%, as he does if A is "2 inches". README.md says that
+     he notices them, and "1 gallon" beside "2 gallons" works.
+   - Seen: he gets 25%, and Ctrl-F says "Nothing to fix. No clue is helping him." He also finds no
+     clue in `1 1/2 inch | 1 3/4 inch | 2 1/2 inch`, or in `−40°F | 0°F | 32°F` with U+2212.
+
+5. **He sees a telltale "an" where there's none, and misses one that's there.**
+   `A door is forced with a (an): | A. pike pole | *B. axe | C. hose strap`
+   - Right: 33%, as with "a/an", since the stem allows either.
+   - Seen: 89%, because "“axe” fits after “an”". He reads "a(an)" that way too.
+   - With the same choices, "A door is forced with an" rightly gives 89%. But it gives 33% and no
+     clue if it ends "an (2 points)", or if the question is typed in capitals.
+
+### For the owner to decide
+I saw each of these. They follow README.md, NOTES.md or the ticket, or nothing rules them out, but
+each could hurt.
+
+- **Should an indented line below a note continue the choice above it?** A note that runs onto a
+  second line is then printed, on the answer that it explains.
+  `*B. Saw | // The saw is right because |    it has teeth` prints "Saw it has teeth".
+- **Should a mistyped letter be caught where all the choices are indented?**
+  `Which cuts? |    A. Rope |    B. Hose |    C.Saw*` exports two choices, and the key says "Hose
+  C.Saw". Choices in two columns, as in `A. Rope    C. Hose | *B. Saw    D. Mop`, export as two also.
+- **Should a numbered question that has no choices be caught?** With no blank line between them,
+  `2. Name the four parts of the fire tetrahedron. | 3. Which gas is in smoke? | *A. CO | B. Neon`
+  is exported as one question, with "3." in its stem.
+- **Should scenarios keep their order?** One that begins "Ten minutes later, the same roof sags" was
+  printed before the fire that it continues on 29 of 60 papers.
+- **Should there be a way to say that wording isn't a reference?** "What is the first question to
+  ask a patient?" stops every question from moving. The export dialog says so, but not which one did
+  it. With a gap in the numbers, the export is refused because "Questions refer to each other".
+- **Should the same question twice be a problem?** `Which cuts? | A. Rope | *B. Saw` and a copy with
+  the star on Rope both export, so no student can get both right. The choices "saw", "Saw" and
+  "Saw." aren't repeats either, and the key takes only one.
+- **Should the even spread give way when it fixes a letter?** Beside four questions whose answer is
+  True, a Yes or No question was keyed B on all 60 papers. Beside ten True or False questions, two
+  with four choices were only ever keyed C or D. A test of True or False questions that keep their
+  order gives 60 identical "different papers".
+- **Should a plain "not" or "least" ask for the wrong statement?** For
+  `Which of these is not safe? | *A. Always jump | B. Usually climb` he gets 11%, and with "NOT" he
+  gets 89%. README.md names only "NOT".
+- **Should a save keep a hard link?** The other name silently keeps the old text.
