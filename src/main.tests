@@ -6,6 +6,7 @@ import unix { FakeTerminal }
 import ./drafts { Typed }
 import ./outlines { Entry }
 import ./pages as reader
+import ./text_view
 
 with Env = FakeEnv { vars: Map(), arguments: ["quiz.txt"] },
   Fs, Disk, FileInfo, FileControl = FakeDisk.new(),
@@ -730,3 +731,41 @@ test "True is A on every paper, as it was typed, and its question still moves" {
       == ["TRUE | FALSE: A", "True | False: A", "true. | false.: A"]
   }
 }
+
+// Returns the lines that have this mark in the editor's margin.
+fn lines_marked(mark: Str, outline: Str) -> List<Text> {
+  var state = App.new("quiz.txt", spelled_out(outline)), session = ui.Session.new((100, 30))
+  frame =
+    session.render((edit provider) => with ui.View = edit provider { text_view.show(edit state) })
+  frame.text()
+    .lines()
+    .filter_map(row => { Text((try row.strip_prefix("{mark.pad_start(4)} ")).trim()) })
+}
+
+// Returns the letters of the choices that are marked "pin".
+fn pins(question: Str) -> Text {
+  lines_marked("pin", question).map(line => line.trim_prefix("*").first_bytes(1)).join("")
+}
+
+const which_pattern = "Which pattern do you use? | A. Fog | B. Straight stream | C. Foam"
+
+test "a letter that comes some way after “level”, “side” or “shift” keeps its choice in place" {
+  last = each(
+    "A at ground level and B on the roof",
+    "A on the windward side and B on the leeward side",
+    "A for the day shift or B for nights",
+  )
+  question = "{which_pattern} | *D. {last}"
+  expect pins(question) == "ABD"
+  expect choices_on_sixty(question) == ["Fog | Straight stream | Foam | {last}: D"]
+}
+
+test "such a letter is a reference even if it's the only one" {
+  last = "Fog at ground level and B on the roof"
+  question = "{which_pattern} | *D. {last}"
+  expect pins(question) == "BD"
+  expect choices_on_sixty(question)
+    == ["Foam | Straight stream | Fog | {last}: D", "Fog | Straight stream | Foam | {last}: D"]
+}
+
+expect pins("Which fires? | A. Class A or B | *B. Class A, B or C | C. Class D | D. Side C") == ""
