@@ -108,6 +108,60 @@ test "the fire service's own letters and directions aren't references" {
   expect as_choice_d(text) == []
 }
 
+table Thing | word: Str {
+  class     | "Class"
+  level     | "level"
+  side      | "side"
+  shift     | "shift"
+  types     | "TYPES"
+}
+
+// A joint that `can_list` may come between two names, as in "Class A or B".
+table Joint    | text: Str | can_list: Bool {
+  also         | " and "   | true
+  otherwise    | " or "    | true
+  comma        | ", "      | true
+  last_comma   | ", and "  | true
+  aside        | " (or "   | true
+  slash        | "/"       | true
+  dash         | " - "     | true
+  semicolon    | "; "      | false
+  sentence     | ". "      | false
+  new_sentence | ". Or "   | false
+  colon        | ": "      | false
+  opening      | " ("      | false
+  closing      | ") and "  | false
+  later        | ", then " | false
+}
+
+type Letter = a | b | c
+
+// These are typed as "B", "side B", "the far side" and "foam".
+type Clause = letter(Letter) | name(Thing, Letter) | place(Thing) | plain
+
+test "a choice names each letter that isn't listed directly after a word such as Class" (
+  clauses: List<(Joint, Clause)>,
+) {
+  var text = "Fog", named = Set<Size>(), is_listing = false
+  for (joint, clause) in clauses {
+    text.add(joint.text)
+    text.add(match clause {
+      :letter(letter) => letter.name.upper_ascii()
+      :name(thing, letter) => "{thing.word} {letter.name.upper_ascii()}"
+      :place(thing) => "the far {thing.word}"
+      :plain => "foam"
+    })
+
+    is_listing = clause is :name(_, _) or (clause is :letter(_) and is_listing and joint.can_list)
+    if clause is :letter(letter) and not is_listing { named.add(Int(letter)) }
+  }
+
+  // A dash makes a range.
+  if text.has('-') and named.has(0) and named.has(2) { named.add(1) }
+  expect as_choice_d(text)
+    == if named.is_empty() { [] } else { [Reference.letters(named.keys().sorted())] }
+}
+
 table Numbered | stem: Str                                | has_list: Bool {
   no_numbers   | "Which?"                                 | false
   engine       | "What does Engine 1 carry?"              | false
