@@ -1,6 +1,9 @@
 # Notes
 
 ## Open questions
+- In "A on side C and B on the roof", should B be pinned? It's listed directly after "side", as it
+  is in "A for Class C and B fires", so for now it's a name. But the choice is marked `pin` for its
+  A, while B moves.
 - Should a pinned amount, True or False ever be moved into order? Amounts are to rise "however I
   typed them", but moving a pinned one can break rule 4, and the margin would still say `pin`. So
   for now the pin wins. It does so even where a move would be harmless: "Both A and B" would mean
@@ -75,6 +78,10 @@
 - Correct letters are evened over the whole paper, among the questions that have the same number of
   choices.
 - No wording is ever rewritten. "Both A and B" stays in place, with A and B, and keeps its letters.
+- A word such as "Class", "level", "side" or "shift" makes a name only of the letters that are
+  listed directly after it, as in "Class A, B or C". The list ends at any word but "and" or "or",
+  and at the end of a sentence, a colon, a semicolon or a bracket, though "Class A (or B)" is one
+  list.
 - A reference that isn't clear, such as "Same as above", pins all of that question's choices.
 - Naming a choice of another question, as in "option B of question 1", pins all of that question's
   choices. It has to be named by its number or its place, such as "the previous question".

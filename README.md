@@ -69,7 +69,8 @@ References are found by their wording, so some are missed:
 
 - These need `// keep order`: "The previous method, with foam", "As before", "1 only", and in a stem
   "Unlike B" or "statement B". So does a question that another only describes, as in "option B of
-  the ladder question".
+  the ladder question". Letters listed directly after a word such as "Class" or "side" are taken
+  for names, so the B of "A on side C and B on the roof" needs it too.
 - These need `// keep question order`: "In #3", "item 3", "your previous answer" and "the scenario
   described above".
 

@@ -41,7 +41,7 @@ const places = word_set("""
   basement unit
   """)
 
-// After these, a letter is a name, as in "Class A" or "Side C".
+// Directly after these, a letter is a name, as in "Class A" or "Side C".
 const lettered_things = word_set("""
   class classes type types side sides level levels division divisions group groups sector zone
   shift grade category plan hepatitis vitamin appendix figure exposure
@@ -197,13 +197,8 @@ fn letter_position(word: Str) -> Size? {
 fn Phrase.named_letters(self, choice_count: Size) -> List<Size> {
   var named = List<Size>(), is_name = false, has_article = false
   for index, word in @words {
-    position = letter_position(word.lower) else {
-      // In "Class A, B or C", each letter is a name.
-      is_name = (is_name and word.lower is "and" | "or")
-        or (lettered_things.has(word.lower) and @word_after(index) != "")
-      continue
-    }
-
+    is_name = @begins_names(index) or (is_name and @continues_names(index))
+    position = letter_position(word.lower) else continue
     if is_name or position >= choice_count or @text[..word.span.start].ends_with("°") { continue }
     if @may_be_article(index) { has_article = true } else { named.push_unique(position) }
   }
@@ -218,6 +213,22 @@ fn Phrase.named_letters(self, choice_count: Size) -> List<Size> {
   }
 
   named
+}
+
+// The A of "Class A" or "Class-A" does, but not the B of "at ground level - B on the roof".
+fn Phrase.begins_names(self, index: Int) -> Bool {
+  if not lettered_things.has(@word(index - 1)) { return false }
+  gap = @text[@words[index - 1].span.end..@words[index].span.start]
+  letter_position(@word(index)) is not none and (gap == "-" or unicode.trim(gap).is_empty())
+}
+
+const clause_ends = ascii_set(".;:?!()[]")
+
+// The list in "Class A, B or C" goes on to its last letter, but "Side C; B is slower" ends at C.
+fn Phrase.continues_names(self, index: Int) -> Bool {
+  marks = @marks_after(index - 1) else return false
+  if @word(index) is "and" | "or" { return marks.trim_suffix("(").find_in(clause_ends) is none }
+  letter_position(@word(index)) is not none and marks.find_in(clause_ends) is none
 }
 
 fn Phrase.may_be_article(self, index: Int) -> Bool {
