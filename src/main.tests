@@ -769,3 +769,34 @@ test "such a letter is a reference even if it's the only one" {
 }
 
 expect pins("Which fires? | A. Class A or B | *B. Class A, B or C | C. Class D | D. Side C") == ""
+
+test "a choice that speaks of the tools above it, or of those before C, keeps them all in place" {
+  (question, pinned, printed) = each(
+    (
+      "What cuts steel? | A. Axe | B. Pole | C. Rope | *D. None of the tools above cut steel",
+      "ABCD",
+      "Axe | Pole | Rope | None of the tools above cut steel: D",
+    ),
+    (
+      "What cuts steel? | A. Axe | B. Pole | C. Rope | *D. All of the tools listed above should be carried",
+      "ABCD",
+      "Axe | Pole | Rope | All of the tools listed above should be carried: D",
+    ),
+    (
+      "Which cuts? | A. Axe | B. Saw | C. Rope | D. Pole | *E. Any choice before C",
+      "ABCDE",
+      "Axe | Saw | Rope | Pole | Any choice before C: E",
+    ),
+  )
+  expect pins(question) == pinned
+  expect choices_on_sixty(question) == [printed]
+}
+
+test "the choices above “All of the above” still move" {
+  question = "What goes? | A. Axe | B. Saw | C. Rope | *D. All of the above"
+  rows = choices_on_sixty(question)
+  expect pins(question) == "D"
+  expect rows.size > 1 and rows.all(row => row.ends_with("All of the above: D"))
+}
+
+expect pins("Who leaves? | A. The chief | B. The medic | *C. All crews before the collapse") == ""
