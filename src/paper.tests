@@ -1,4 +1,5 @@
 import ./draft
+import ./wording
 
 // Returns how many different question orders come up on 50 papers.
 fn order_count(text: Str) -> Int {
@@ -134,4 +135,65 @@ test "a scenario's text holds the choices that it names" {
     ("Use this for the following questions. At 3 a.m. the C side is dark.", [0][..0]),
   )
   expect unshuffled(around_scenario(text)) == numbers
+}
+
+// The words of a choice that speaks of the choices on one side of itself, or of a letter.
+table Opening | text: Str {
+  all_of      | "All of the"
+  none_of     | "none of"
+  any_one     | "Any"
+  shouted     | "ALL"
+}
+
+table Subject  | text: Str {
+  tools        | "tools"
+  tools_listed | "tools listed"
+  choice       | "choice"
+  choices      | "choices"
+  others       | "other tools"
+  long         | "hand tools that you see"
+}
+
+table Ending | text: Str {
+  nothing    | ""
+  verb       | " cut steel"
+  modal      | " should be carried"
+  aside      | ", if sharp"
+}
+
+type Side = above_it | above(u8) | before(u8) | after(u8)
+
+test "a choice that begins with All, None or Any speaks of the same choices on every paper" (
+  opening: Opening,
+  subject: Subject,
+  side: Side,
+  ending: Ending,
+  place: u8,
+  seed: u8,
+) {
+  own = Int(place % 6)
+  (word, edge) = match side {
+    :above_it => ("above", own)
+    :above(at) => ("above", Int(at % 6))
+    :before(at) => ("before", Int(at % 6))
+    :after(at) => ("after", Int(at % 6))
+  }
+
+  // In "All of the choices above (A, B and C)", the bracket only explains.
+  name = wording.letter(edge)
+  letter = match side {
+    :above_it => ""
+    :above(_) => " {name}"
+    else => each(" {name}", " ({name})")
+  }
+
+  var choices = ["Axe", "Saw", "Rope", "Pole", "Hook"].map(tool => Text(tool))
+  choices.insert(own, "*{opening.text} {subject.text} {word}{letter}{ending.text}")
+
+  var rng = random.new(seed)
+  source = draft.parse("Which?\n{choices.join("\n")}\n\n".repeat(6)).exam
+  for question in deal(source, edit rng) {
+    expect question.order[own] == own and question.order[edge] == edge
+    expect question.order[..edge].all(from => from < edge)
+  }
 }

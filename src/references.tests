@@ -108,6 +108,20 @@ test "the fire service's own letters and directions aren't references" {
   expect as_choice_d(text) == []
 }
 
+test "All, None or Any depends on the order only beside “above”, or a side of a capital letter" {
+  opening = each("All", "None of the", "Any")
+  ending =
+    each("before the collapse", "after a flashover", "before E", "before Class B", "below grade")
+  expect as_choice_d("{opening} crews {ending}") == []
+  expect as_choice_d("{opening} crews {each("after c", "go before. C is last")}") == [:letters([2])]
+  expect as_choice_d("{each("Send all", "Every", "Anyone's", "No")} crew above the fire") == []
+}
+
+expect as_choice_d(each("All of the above tools", "None of these tools above cut steel"))
+  == [:group]
+
+expect as_choice_d("All of the above (A and B)") == [:group, :letters([0, 1])]
+
 table Thing | word: Str {
   class     | "Class"
   level     | "level"
