@@ -83,6 +83,9 @@
   and at the end of a sentence, a colon, a semicolon or a bracket, though "Class A (or B)" is one
   list.
 - A reference that isn't clear, such as "Same as above", pins all of that question's choices.
+- So does a choice that begins with "All", "None" or "Any" and speaks of one side of a letter, even
+  if it would otherwise act as "All of the above" does, as in "All choices before C" or "None of the
+  options above C". After "before" or "after", the letter may be in brackets or quotes.
 - Naming a choice of another question, as in "option B of question 1", pins all of that question's
   choices. It has to be named by its number or its place, such as "the previous question".
 - If a scenario's text names a choice, as in "option B", or has a choice's letter in the same

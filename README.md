@@ -65,12 +65,17 @@ The margin shows his chance on each question, `!` on a line that has to be fixed
 and `pin` on a choice that shuffling leaves in place. If it misses a choice that refers to another,
 put `// keep order` under that question. `// keep question order` stops the questions from moving.
 
+A choice that begins with "All", "None" or "Any" pins all of its question's choices if it later has
+"above", or has "before" or "after" directly ahead of a choice's capital letter, as in "Any choice
+before C". That also pins some harmless ones, such as "All crews above the fire", so reword those if
+you want them shuffled. "All of the above" and wordings like it still let the others move.
+
 References are found by their wording, so some are missed:
 
-- These need `// keep order`: "The previous method, with foam", "As before", "1 only", and in a stem
-  "Unlike B" or "statement B". So does a question that another only describes, as in "option B of
-  the ladder question". Letters listed directly after a word such as "Class" or "side" are taken
-  for names, so the B of "A on side C and B on the roof" needs it too.
+- These need `// keep order`: "The previous method, with foam", "As before", "Every choice before
+  C", "1 only", and in a stem "Unlike B" or "statement B". So does a question that another only
+  describes, as in "option B of the ladder question". Letters listed directly after a word such as
+  "Class" or "side" are taken for names, so the B of "A on side C and B on the roof" needs it too.
 - These need `// keep question order`: "In #3", "item 3", "your previous answer" and "the scenario
   described above".
 

@@ -92,7 +92,11 @@ pub fn in_choice(question: Wording, position: Size) -> List<Reference> {
     }
   }
 
-  if phrase.lists_positions(question) { found.push_unique(:unclear) }
+  if phrase.lists_positions(question)
+      or phrase.speaks_of_a_side(question.choices.size, is_group: found.has(:group)) {
+    found.push_unique(:unclear)
+  }
+
   named = phrase.named_letters(question.choices.size)
   if not named.is_empty() { found.push(:letters(named)) }
   found
@@ -123,6 +127,30 @@ fn Phrase.end_of_group(self, index: Int, position: Size) -> Int? {
   } else {
     at + 1
   }
+}
+
+// "None of the tools above cut steel" does, and so does "Any choice before C". A group already
+// keeps the same choices above it, but not the same ones on each side of a letter.
+fn Phrase.speaks_of_a_side(self, choice_count: Size, is_group: Bool) -> Bool {
+  if @word(0) is not "all" | "none" | "any" { return false }
+  for index, word in @words {
+    if word.lower is not "above" | "before" | "after" { continue }
+    if word.lower == "above" and not is_group { return true }
+
+    // In "All of the above (A and B)", the bracket only explains.
+    marks = @marks_after(index) else break
+    is_ahead = if word.lower == "above" { marks == "" } else { can_open_label(marks) }
+    if is_ahead and @is_capital_letter(index + 1, choice_count) { return true }
+  }
+
+  false
+}
+
+fn can_open_label(marks: Str) -> Bool { marks is "" | "#" | "(" | "[" | "\"" | "“" | "'" | "‘" }
+
+fn Phrase.is_capital_letter(self, index: Size, choice_count: Size) -> Bool {
+  position = letter_position(@word(index)) else return false
+  position < choice_count and @text[@words[index].span.start] is 'A'..='Z'
 }
 
 // "The floor above" has none, and "above the fire" has one.
@@ -253,7 +281,7 @@ pub fn names_a_choice(stem: Str) -> Bool {
 
     // In "Pick the best answer. A ladder…", the letter starts a new sentence.
     marks = phrase.marks_after(index) else break
-    if marks is not "" | "#" | "(" | "[" | "\"" | "“" | "'" | "‘" { continue }
+    if not can_open_label(marks) { continue }
     next = phrase.word(index + 1)
     if letter_position(next) is not none { return true }
 
