@@ -800,3 +800,33 @@ test "the choices above “All of the above” still move" {
 }
 
 expect pins("Who leaves? | A. The chief | B. The medic | *C. All crews before the collapse") == ""
+
+// The last three questions have these numbers, and the last one refers to the second.
+fn kept_in_order(second: Int, third: Int, fourth: Int) -> Text {
+  "// keep question order | 1. Which ladder has hooks? | *A. Roof | B. Attic"
+    + " | {second}. Which tool cuts? | *A. Saw | B. Rope"
+    + " | {third}. Which gas is in smoke? | *A. CO | B. Neon"
+    + " | {fourth}. Who carries the tool in #{second}? | *A. Truck | B. Medic"
+}
+
+test "a gap in the numbers stops an export if a note keeps the questions in order" {
+  expect lines_marked("!", kept_in_order(3, 4, 5)) == ["3. Which tool cuts?"]
+  expect exported(spelled_out(kept_in_order(3, 4, 5)), export_sixty) == []
+  expect Stdout.out.contains("must run 1, 2, 3") and not Stdout.out.contains("refer")
+}
+
+test "without the gap, every paper has the numbers that were typed" {
+  pages = exported(spelled_out(kept_in_order(2, 3, 4)), export_sixty)
+  expect pages.size == 60
+    and different(pages.map(((page, _)) => page)) == [
+      "Which ladder has hooks? | Which tool cuts? | Which gas is in smoke? | Who carries the tool in #2?",
+    ]
+}
+
+test "a gap needs no mending without the note, and the note needs no numbers" {
+  outline = each(
+    "1. Which cuts? | *A. Saw | B. Rope | 3. Which gas? | *A. CO | B. Neon",
+    "// keep question order | Which cuts? | *A. Saw | B. Rope | | Which gas? | *A. CO | B. Neon",
+  )
+  expect exported(spelled_out(outline), export_sixty).size == 60
+}
