@@ -65,6 +65,15 @@ pub type Draft {
     }
   }
 
+  claim if @exam.keeps_question_order() { keeps_typed_numbers(@sources) }
+
+// Unless there's a problem, a paper that has the questions in order gives each the number that was
+// typed for it.
+spec fn keeps_typed_numbers(sources: [QuestionSource]) -> Bool {
+  (any source in sources { source.problems.size > 0 })
+    or every index, source in sources { source.number is none or source.number == index + 1 }
+}
+
 // A student can answer the question as it's asked, and its key can tell right from wrong.
 pub spec fn is_fit_to_print(question: Question, asked: Instruction) -> Bool {
   can_be_keyed(question, asked) and every position, choice in question.choices {
@@ -321,6 +330,7 @@ fn read_questions(
 
 // A paper numbers its questions afresh, which is harmless unless one of them refers to another.
 fn check_numbers(whole_test: Exam, edit sources: [QuestionSource]) {
+  claim if whole_test.keeps_question_order() { keeps_typed_numbers(sources) }
   claim every index, source in sources {
     source.problems.size >= (old sources)[index].problems.size
   }

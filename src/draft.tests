@@ -206,6 +206,25 @@ test "the questions' numbers matter only if one refers to another" {
   expect faults("5. Why?\n*x\ny\n\n6. How, in question 5?\n*x\ny") == [(:wrong_number, "5. Why?")]
 }
 
+// A slip gives how far a question's number is from its place, or is none if it has no number.
+test "whatever keeps the questions in order, just the first wrong number is a problem" (
+  slips: List<u8?>,
+) {
+  var text = "", wrong = List<Text>()
+  for index, slip in slips {
+    line = if slip is some(gap) { "{index + 1 + Int(gap % 3)}. Why?" } else { "Why?" }
+    if slip is some(gap) and gap % 3 != 0 { wrong.push(line) }
+    text.add("{if index % 3 == 2 { "## Part\n" } else { "" }}{line}\n*A. x\nB. y\n\n")
+  }
+
+  expect faults(text) == []
+
+  ending = each("// keep question order", "As in question 1?\n*x\ny")
+  found = faults(text + ending)
+  expect found.map(((_, line)) => line) == wrong.first_items(1)
+  expect found.all(((fault, _)) => fault.message.contains("refer") == ending.starts_with("As"))
+}
+
 test "the stars have to match what the question asks for" {
   expect faults("Choose two.\n*x\ny\nz") == [(:wrong_star_count, "Choose two.")]
   expect faults(each("Choose two.\n*x\n*y\nz", "Select all that apply.\n*x\n*y")) == []
