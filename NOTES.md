@@ -15,7 +15,8 @@
 2. Whenever he prefers one choice to another, he can point to the words that made him.
 3. The key is right for its paper, and the paper has every question and choice exactly once.
 4. A choice such as "All of the above" or "Both A and B" means the same on every paper. Where the
-   reference isn't found, `// keep order` or `// keep question order` sees to that.
+   reference isn't found, `// keep order` or `// keep question order` sees to that. A number that
+   I've kept with that note means the same question on every paper.
 5. The correct letters on a paper are as even as rules 4 and 10 allow.
 6. I never lose what I typed while its folder can be written to, and an export never replaces the
    key to papers that I've printed.
@@ -96,6 +97,7 @@
   any numbers that were typed have to run 1, 2, 3 through the whole test. Headings aren't searched.
 - Those words don't stay inside if they go on to give a number, as in "the following questions
   (4-6)", or reach further, as in "the one before the previous question".
+- Where the numbers have to run 1, 2, 3, a question that has none still takes up a number.
 - Where some of a question's choices are pinned, rule 10 orders the rest in the places that are
   left, and separately on each side of a choice such as "All of the above".
 - An amount's minus sign is "-", "−" or "–", directly before its number, and covers all of "-1 3/4".

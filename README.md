@@ -64,6 +64,8 @@ question's other clues are underlined. He only knows English.
 The margin shows his chance on each question, `!` on a line that has to be fixed before an export,
 and `pin` on a choice that shuffling leaves in place. If it misses a choice that refers to another,
 put `// keep order` under that question. `// keep question order` stops the questions from moving.
+With that note, or a reference to a question, any numbers that you type have to run 1, 2, 3 through
+the whole test. The first wrong one is marked `!`.
 
 A choice that begins with "All", "None" or "Any" pins all of its question's choices if it later has
 "above", or has "before" or "after" directly ahead of a choice's capital letter, as in "Any choice
@@ -211,8 +213,10 @@ before you hand them out. Nor is it proved that the program never crashes or han
   the choices that it names by letter. No choice moves past "All of the above". All of a question's
   choices stay in place if it has `// keep order`, if a reference in it isn't clear, or if a stem, a
   scenario or another question names one of them. Nothing else is pinned. Finding references is only
-  tested: some are missed, and some ordinary wording is taken for one. That a question's number in
-  the wording, such as "#3", still means the same question on a paper isn't proved.
+  tested: some are missed, and some ordinary wording is taken for one.
+- **Typed numbers stay true.** If a test has `// keep question order`, or a reference to a question
+  is found that stops them from moving, it's exported only if each question's typed number is its
+  place on every paper. Reading those numbers and printing them are only tested.
 - **Amounts rise.** If a question's amounts are found to share a unit, they come before its other
   choices, from lowest to highest, with equal ones as typed. That leaves out any choice marked
   `pin`, and holds separately on each side of "All of the above". Reading numbers, comparing units

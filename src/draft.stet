@@ -20,6 +20,7 @@ pub table Fault    | message: Str {
   repeated_choice  | "This choice repeats an earlier one."
   wrong_letter     | "The letters must run A, B, C in order."
   wrong_number     | "Questions refer to each other, so their numbers must run 1, 2, 3."
+  unkept_number    | "A note keeps the questions in order, so their numbers must run 1, 2, 3."
   stray_line       | "Give this line a letter, indent it, or put a blank line above it."
   numbered_choice  | "Use letters for choices, and a blank line between questions."
   late_number      | "Remove the line above this one, or make it a title or a note."
@@ -328,7 +329,7 @@ fn read_questions(
   (questions, sources)
 }
 
-// A paper numbers its questions afresh, which is harmless unless one of them refers to another.
+// A paper numbers its questions afresh, which is harmless unless one of them may refer to another.
 fn check_numbers(whole_test: Exam, edit sources: [QuestionSource]) {
   claim if whole_test.keeps_question_order() { keeps_typed_numbers(sources) }
   claim every index, source in sources {
@@ -341,8 +342,9 @@ fn check_numbers(whole_test: Exam, edit sources: [QuestionSource]) {
 
   for index, source in sources {
     if source.number is some(number) and number != index + 1 {
-      if whole_test.has_cross_references() {
-        sources[index].problems.push(Problem { fault: :wrong_number, offset: source.span.start })
+      if whole_test.keeps_question_order() {
+        fault = if whole_test.keeps_order { Fault.unkept_number } else { Fault.wrong_number }
+        sources[index].problems.push(Problem { fault, offset: source.span.start })
       }
 
       return

@@ -201,7 +201,7 @@ test "a star beside the slashes doesn't change what's read" {
   expect outline(text) == ["Why? | x | *{words}"] and faults(text) == [(:trailing_note, line)]
 }
 
-test "the questions' numbers matter only if one refers to another" {
+test "with no note, the questions' numbers matter only if one refers to another" {
   expect faults("5. Why?\n*x\ny\n\n6. How?\n*x\ny") == []
   expect faults("5. Why?\n*x\ny\n\n6. How, in question 5?\n*x\ny") == [(:wrong_number, "5. Why?")]
 }

@@ -95,7 +95,7 @@ fn Exam.standing(self, index: Size) -> Standing {
   )
 }
 
-pub fn Exam.has_cross_references(self) -> Bool {
+fn Exam.has_cross_references(self) -> Bool {
   for index, question in @questions {
     standing = @standing(index)
     if references.names_a_question(question.stem, standing)

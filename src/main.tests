@@ -801,6 +801,13 @@ test "the choices above “All of the above” still move" {
 
 expect pins("Who leaves? | A. The chief | B. The medic | *C. All crews before the collapse") == ""
 
+// Returns what the editor says in place of beginning an export.
+fn refusal(outline: Str) -> Text? {
+  var state = App.new("quiz.txt", spelled_out(outline))
+  state.begin_export()
+  state.notice
+}
+
 // The last three questions have these numbers, and the last one refers to the second.
 fn kept_in_order(second: Int, third: Int, fourth: Int) -> Text {
   "// keep question order | 1. Which ladder has hooks? | *A. Roof | B. Attic"
@@ -812,7 +819,8 @@ fn kept_in_order(second: Int, third: Int, fourth: Int) -> Text {
 test "a gap in the numbers stops an export if a note keeps the questions in order" {
   expect lines_marked("!", kept_in_order(3, 4, 5)) == ["3. Which tool cuts?"]
   expect exported(spelled_out(kept_in_order(3, 4, 5)), export_sixty) == []
-  expect Stdout.out.contains("must run 1, 2, 3") and not Stdout.out.contains("refer")
+  expect refusal(kept_in_order(3, 4, 5))
+    == "Can't export yet. A note keeps the questions in order, so their numbers must run 1, 2, 3."
 }
 
 test "without the gap, every paper has the numbers that were typed" {

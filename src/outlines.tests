@@ -13,7 +13,8 @@ pub data Home { heading: Text? = none, scenario: List<Text>? = none }
 pub data TypedTest { text: Text, questions: List<Typed>, homes: List<Home> }
 
 // Returns a test that has no problem, in which no two headings or scenarios have the same words.
-pub fn typed_test(entries: [Entry]) -> TypedTest {
+// Every number that's typed is 1, unless they `run_on`.
+pub fn typed_test(entries: [Entry], run_on: Bool = false) -> TypedTest {
   var whole = TypedTest { text: "", questions: [], homes: [] }, home = Home {}
   for index, Entry { opening, question, correct, is_tight } in entries {
     gap = if is_tight { "" } else { "\n" }
@@ -35,7 +36,8 @@ pub fn typed_test(entries: [Entry]) -> TypedTest {
     // Something always parts it from the question above, so the two can't share a note.
     var finished = drafts.finished(question, correct)
     if finished.spacing is :tight { finished.spacing = :usual }
-    whole.text.add(drafts.text_of([finished]))
+    (stem, number) = (finished.stem.text.cut('\n').0, if run_on { index + 1 } else { 1 })
+    whole.text.add(drafts.text_of([finished]).replace("1. {stem}", "{number}. {stem}"))
     whole.questions.push(finished)
     whole.homes.push(home)
   }

@@ -169,8 +169,9 @@ test "in any layout, each question is printed in its own section and under its o
   entries: List<Entry>,
   seed: u8,
 ) {
-  typed = outlines.typed_test(entries)
-  parsed = draft.parse(typed.text + each("", "\n// keep question order"))
+  note = each("", "\n// keep question order")
+  typed = outlines.typed_test(entries, run_on: note != "")
+  parsed = draft.parse(typed.text + note)
   expect parsed.problems() == []
 
   var rng = random.new(seed)
