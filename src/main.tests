@@ -524,9 +524,10 @@ const stems = [
   "Which is first?", "What is next?", "Who goes in?", "Where is it?", "When is it over?",
 ]
 
-// Types a test that has " | " for each line break, and Q1 to Q5 for questions that have no clue.
+// Types a test that has " | " for each line break, "␣" for a space of indent, and Q1 to Q5 for
+// questions that have no clue.
 fn spelled_out(outline: Str) -> Text {
-  var text = outline.split('|').map(line => line.trim()).join("\n")
+  var text = outline.split('|').map(line => line.trim()).join("\n").replace("␣", " ")
   for index, stem in stems {
     text = text.replace("Q{index + 1}", "{index + 1}. {stem}\n*A. w\nB. x\nC. y\nD. z")
   }
@@ -837,4 +838,43 @@ test "a gap needs no mending without the note, and the note needs no numbers" {
     "// keep question order | Which cuts? | *A. Saw | B. Rope | | Which gas? | *A. CO | B. Neon",
   )
   expect exported(spelled_out(outline), export_sixty).size == 60
+}
+
+const floodwater = "What is the risk in floodwater? | A. Burns | B. Falls | C. Smoke"
+
+const which_coat = "1. Which coat is approved? | A. Any coat that fits | *B. One that meets NFPA"
+
+test "an indented line that begins as a choice or a question does is refused" {
+  (outline, line) = each(
+    ("{floodwater} | *D. Infection with | ␣␣␣E. coli", "E. coli"),
+    (
+      "{which_coat} | ␣␣␣1971. Check its label. | 2. Which gas is in smoke? | *A. CO | B. Neon",
+      "1971. Check its label.",
+    ),
+  )
+  expect lines_marked("!", outline) == [line]
+  expect exported(spelled_out(outline), export_sixty) == []
+  expect refusal(outline)
+    == "Can't export yet. Join this line to the line above, or remove its indent."
+}
+
+test "with no indented line, that answer is printed whole" {
+  for row in choices_on_sixty("{floodwater} | *D. Infection with E. coli") {
+    expect row.cut(':').0.split_text(" | ").sorted()
+      == ["Burns", "Falls", "Infection with E. coli", "Smoke"]
+  }
+}
+
+test "choices that are lined up aren't refused for the indent that a star gives them" {
+  choices = each(
+    "*A. Saw | ␣B. Rope | ␣C. Hose",
+    "* A. Saw | ␣␣B. Rope | ␣␣C. Hose",
+    "A. Rope | * B. Saw | C. Hose",
+    "␣␣␣A. Rope | ␣␣␣*B. Saw | ␣␣␣C. Hose",
+  )
+  for row in choices_on_sixty("Which cuts? | {choices}") {
+    printed = row.cut(':').0.split_text(" | ")
+    expect printed.sorted() == ["Hose", "Rope", "Saw"]
+    expect printed[row[row.size - 1] - 'A'] == "Saw"
+  }
 }
