@@ -107,6 +107,85 @@ test "a line with no letter never adds a choice to a lettered question" (added: 
   expect faults(text) == if indent == "" { [(Fault.stray_line, line)] } else { [] }
 }
 
+// What's typed ahead of a choice's letter or a question's number, and the columns at which the line
+// and that label start.
+table Margin    | text: Str      | line_column: Int | label_column: Int {
+  flush         | ""             | 0                | 0
+  one           | " "            | 1                | 1
+  two           | "  "           | 2                | 2
+  no_break      | "\u{a0}\u{a0}" | 2                | 2
+  five          | "     "        | 5                | 5
+  six           | "      "       | 6                | 6
+  tab           | "\t"           | 4                | 4
+  space_and_tab | " \t"          | 5                | 5
+  star          | "*"            | 0                | 1
+  star_apart    | "* "           | 0                | 2
+  star_and_tab  | "*\t"          | 0                | 5
+  indented_star | "  *"          | 2                | 3
+}
+
+// What comes between a choice's first line and the line that's being tried.
+table Between    | text: Str       | may_continue: Bool {
+  nothing        | ""              | true
+  second_line    | "   and more\n" | true
+  note           | "// Ask.\n"     | true
+  blank          | "\n"            | false
+  blank_and_note | "\n// Ask.\n"   | false
+  heading        | "## Hose\n"     | false
+  question       | "2. How?\n"     | false
+}
+
+fn overhanging_lines(text: Str) -> List<Text> {
+  faults(text).filter(((fault, _)) => fault.message.starts_with("Join")).map(((_, line)) => line)
+}
+
+test "a labeled line is refused just if it's two columns right of a choice that it may continue" {
+  for above in Margin.all {
+    for below in Margin.all {
+      for between in Between.all {
+        for (letter, label) in [("B.", "C."), ("b)", "s."), ("(B)", "(C)"), ("B.", "1971.")] {
+          line = "{below.text}{label} z"
+          is_refused = between.may_continue and below.line_column >= above.label_column + 2
+          text = "Why?\nA. x\n\n{above.text}{letter} y\n{between.text}{line}"
+          expect overhanging_lines(text) == if is_refused { [line] } else { [] }
+        }
+      }
+    }
+  }
+}
+
+test "a line is never refused for its indent below a stem's letter, or a choice that has none" {
+  above = each("E. coli is where?", "Which burn?\nI. Wood", "Why?\n- *x\n- y", "Why?\n*x\ny")
+  expect overhanging_lines("{above}\n   {each("*A. x\n   B. y", "2. How?")}") == []
+}
+
+// How the second line of a choice may begin.
+type Start = words | dash | letter(u8) | bracketed(u8) | number(u16)
+
+test "a choice that goes on under its own words is kept whole, or the test is refused there" (
+  margin: Margin,
+  start: Start,
+  place: u8,
+) {
+  rest = match start {
+    :words => "more words"
+    :dash => "- more"
+    :letter(at) => "{Char(u8('B' + at % 4))}. coli"
+    :bracketed(at) => "({Char(u8('b' + at % 4))}) more"
+    :number(number) => "{number}. Check it."
+  }
+
+  var typed = ["A. x", "B. y", "*C. z"].map(line => "{margin.text.replace("*", " ")}{line}")
+  (at, line) = (place % 3, "{" ".repeat(margin.label_column + 3)}{rest}")
+  typed.insert(at + 1, line)
+  text = "1. Why?\n{typed.join("\n")}{each("", "\n", "\n\n")}{each("", "\n2. How?\n*A. x\nB. y")}"
+  if start is :words | :dash {
+    expect faults(text) == [] and parse(text).exam.questions[0].choices[at].text.ends_with(rest)
+  } else {
+    expect overhanging_lines(text) == [line] and not parse(text).is_ready()
+  }
+}
+
 test "a star ahead of a continued line is a problem, and leaves the line in its choice" {
   line = each("*   and smoke", "*\tand smoke", "   *and smoke")
   text = "Why?\nA. Heat\n{line}\nB. No"
