@@ -13,7 +13,8 @@
 1. The guesser never sees my stars or my notes. Neither changes what he picks, and no paper prints
    a note.
 2. Whenever he prefers one choice to another, he can point to the words that made him.
-3. The key is right for its paper, and the paper has every question and choice exactly once.
+3. The key is right for its paper, and the paper has every question and choice exactly once, and
+   whole.
 4. A choice such as "All of the above" or "Both A and B" means the same on every paper. Where the
    reference isn't found, `// keep order` or `// keep question order` sees to that. A number that
    I've kept with that note means the same question on every paper.
@@ -46,6 +47,10 @@
   an unstarred choice unless it says "select all". "Choose two" needs exactly two stars.
 - Among lettered choices, a line that begins with a dash continues the choice above if it's
   indented, and is a problem if it isn't.
+- A line that's refused for being indented past a choice's letter is still read as a new choice or
+  question, by rule 1. It's measured from its first mark, which may be a star, against the nearest
+  lettered choice above it, whose letter includes the bracket of "(b)". A heading or `---` parts the
+  two, and a note doesn't.
 - Choices that differ only in the spacing between their words, or in how an accent is encoded, are
   the same choice.
 - Several stars are a problem unless the wording is understood to ask for several, or the question

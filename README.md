@@ -38,6 +38,11 @@ never removed, so delete each when you're done with it.
 Star a choice at its start or its end. The title, numbers and letters are optional, and an indented
 line continues a lettered choice.
 
+An indented line that begins with a letter or a number of its own, such as "E. coli" or "1971. Check
+its label.", could be meant either way. So it's marked `!` if it's below a lettered choice, with no
+blank line between, and starts two or more columns to the right of that choice's letter. A star
+takes a column, and a tab takes four. Join it to the line above, or remove its indent.
+
 A plain line such as "Ladders" directly above "1. Which is first?" would be printed as part of that
 question. So if a question has no number of its own, and exactly one later line of its stem begins
 with one, that line is marked `!`. Remove the line above it, or make that a title, a `##` heading or

@@ -22,6 +22,7 @@ pub table Fault    | message: Str {
   wrong_number     | "Questions refer to each other, so their numbers must run 1, 2, 3."
   unkept_number    | "A note keeps the questions in order, so their numbers must run 1, 2, 3."
   stray_line       | "Give this line a letter, indent it, or put a blank line above it."
+  overhanging_line | "Join this line to the line above, or remove its indent."
   numbered_choice  | "Use letters for choices, and a blank line between questions."
   late_number      | "Remove the line above this one, or make it a title or a note."
   stray_star       | "A star belongs on a choice."
@@ -237,6 +238,7 @@ pub fn parse(text: Str) -> Draft {
 
   whole_test.mark_cited()
   spec spans = sources.map(source => source.span)
+  check_indents(text, typed_lines, edit sources)
   check_numbers(whole_test, edit sources)
   prove spans == sources.map(source => source.span)
   Draft { exam: whole_test, sources, outline, title_problem }
@@ -329,16 +331,49 @@ fn read_questions(
   (questions, sources)
 }
 
+spec fn only_adds_problems(before: [QuestionSource], after: [QuestionSource]) -> Bool {
+  before.size == after.size and every index, source in after {
+    source.problems.size >= before[index].problems.size
+      and source == QuestionSource { ..before[index], problems: source.problems }
+  }
+}
+
+// An indented "E. coli" may go on with the choice above, or begin another. It's read as another
+// either way, since a star moves the columns and mustn't change what the guesser reads.
+fn check_indents(text: Str, typed_lines: [Line], edit sources: [QuestionSource]) {
+  claim only_adds_problems(old sources, sources)
+
+  // Each goes ahead of its question's other problems, since it may be their cause.
+  for (index, offset) in reverse find_overhangs(text, typed_lines, sources) {
+    sources[index].problems.insert(0, Problem { fault: :overhanging_line, offset })
+  }
+}
+
+// Returns the question and the offset of each line that has a letter or a number, and is indented
+// as if it continued a lettered choice.
+fn find_overhangs(text: Str, typed_lines: [Line], sources: [QuestionSource]) -> List<(Size, Size)> {
+  var found = List<(Size, Size)>(), index = 0, open_choice: Line? = none
+  for line in typed_lines {
+    if line.label is :blank or line.is_divider() { open_choice = none }
+    if line.label is not :lettered(_) | :number(_) { continue }
+
+    while sources[index].span.end < line.whole.end { index += 1 }
+    if open_choice is some(above) and line.overhangs(above, text) {
+      found.push((index, line.whole.start))
+    }
+
+    // A stem may have letters of its own.
+    is_choice = sources[index].choices.any(choice => choice.lines[0].whole == line.whole)
+    open_choice = if is_choice and line.label is :lettered(_) { line } else { none }
+  }
+
+  found
+}
+
 // A paper numbers its questions afresh, which is harmless unless one of them may refer to another.
 fn check_numbers(whole_test: Exam, edit sources: [QuestionSource]) {
   claim if whole_test.keeps_question_order() { keeps_typed_numbers(sources) }
-  claim every index, source in sources {
-    source.problems.size >= (old sources)[index].problems.size
-  }
-
-  claim every index, source in sources {
-    source == QuestionSource { ..(old sources)[index], problems: source.problems }
-  }
+  claim only_adds_problems(old sources, sources)
 
   for index, source in sources {
     if source.number is some(number) and number != index + 1 {

@@ -155,8 +155,11 @@ test "a labeled line is refused just if it's two columns right of a choice that 
 }
 
 test "a line is never refused for its indent below a stem's letter, or a choice that has none" {
-  above = each("E. coli is where?", "Which burn?\nI. Wood", "Why?\n- *x\n- y", "Why?\n*x\ny")
-  expect overhanging_lines("{above}\n   {each("*A. x\n   B. y", "2. How?")}") == []
+  stem = each("E. coli is where?", "Which burn?\nI. Wood")
+  expect faults("{stem}\n   *A. x\n   B. y") == []
+
+  choices = each("- *x\n- y", "*x\ny")
+  expect overhanging_lines("Why?\n{choices}\n   {each("*A. x\n   B. y", "2. How?")}") == []
 }
 
 // How the second line of a choice may begin.

@@ -37,6 +37,17 @@ pub fn Line.is_divider(self) -> Bool { @label is :heading | :scenario | :scenari
 
 pub fn Line.is_starred(self) -> Bool { @has_leading_star or @has_trailing_star }
 
+// Returns whether this line starts two or more columns to the right of the other's label. A line
+// starts at its star if it has one there, so "* B." doesn't overhang "A.".
+pub fn Line.overhangs(self, above: Line, source: Str) -> Bool {
+  (indent, _) = unicode.split_prefix_where(@whole.of(source), char => char.is_space())
+  columns(indent) >= columns(source[above.whole.start..above.content.start]) + 2
+}
+
+const tab_columns = 4
+
+fn columns(margin: Str) -> Int { margin.char_count() + margin.count("\t") * (tab_columns - 1) }
+
 // Returns the label and the words, in two pieces if a star comes between them.
 pub fn Line.content_without_star(self, source: Str) -> List<Span> {
   label = Span { start: @content.start, end: @body.start }
