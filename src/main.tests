@@ -878,3 +878,22 @@ test "choices that are lined up aren't refused for the indent that a star gives 
     expect printed[row[row.size - 1] - 'A'] == "Saw"
   }
 }
+
+test "hose sizes rise, whether their fractions have a hyphen or a symbol" {
+  (typed, printed) = each(
+    (
+      "Which hose? | A. 2-1/2 inch | *B. 1-3/4 inch | C. 3 inch | D. 1 inch",
+      "1 inch | 1-3/4 inch | 2-1/2 inch | 3 inch: B",
+    ),
+    (
+      "Which hose? | A. 2 ½ inches | *B. 1¾ inches | C. ¾ inch | D. 1 inch",
+      "¾ inch | 1 inch | 1¾ inches | 2 ½ inches: C",
+    ),
+  )
+  expect choices_on_sixty(typed) == [printed]
+}
+
+test "a hyphen between whole numbers makes a range, which is shuffled" {
+  rows = choices_on_sixty("How far? | A. 10-15 feet | *B. 5-10 feet | C. 15-20 feet")
+  expect Set.of(rows.map(row => Text(row.last_bytes(1)))).size > 1
+}
