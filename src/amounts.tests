@@ -65,6 +65,33 @@ test "a decimal and a fraction compare as their values do" (
     == (Int(thousandths) * under - Int(top) * 1000).sign()
 }
 
+// Returns a way to write this many quarters.
+fn in_quarters(count: Int) -> Text {
+  (whole, part) = (count / 4, count % 4)
+  if part == 0 { return whole.with_commas() }
+
+  (slashed, symbol) = (["1/4", "1/2", "3/4"][part - 1], ["¼", "½", "¾"][part - 1])
+  if whole == 0 { return each(slashed, symbol) }
+  joined = "{each(" ", "\u{a0}", "-", "‑")}{each(slashed, symbol)}"
+  whole.with_commas() + each(joined, Text(symbol))
+}
+
+test "a number of quarters is the same amount, however it's written" (
+  count: u16,
+  is_negative: Bool,
+) {
+  (sign, unit) = (if is_negative { "-" } else { "" }, each("", " inch", "-inch", "\""))
+  decimal = amount("{sign}{count / 4}.{Int(count % 4) * 25}{unit}")
+  expect parse("{sign}{in_quarters(count)}{unit}") is some(found)
+    and found.compare(decimal) == 0
+    and found.has_same_unit(decimal)
+}
+
+test "a range isn't an amount, however its ends are written" (low: u8, gap: u8) {
+  (from, to) = (1 + Int(low % 8), 4 + Int(low % 8) + Int(gap % 8))
+  expect parse("{in_quarters(from)}{each("-", "–", " - ", " to ")}{in_quarters(to)} inch") is none
+}
+
 fn are_same_unit(first: Str, second: Str) -> Bool {
   (a, b) = (amount("1{first}"), amount("2{second}"))
   expect a.has_same_unit(b) == b.has_same_unit(a)
