@@ -107,6 +107,8 @@
   left, and separately on each side of a choice such as "All of the above".
 - An amount's minus sign is "-", "−" or "–", directly before its number, and covers all of "-1 3/4".
   ".5" is an amount. "+5", "1,00" and "1/0" aren't. Amounts are compared exactly, at any length.
+- "1-½" is an amount, as "1-1/2" is. "1–1/2" with a dash isn't, and nor is "¼ to ½ inch". A ¼, ½ or
+  ¾ that comes later, as in "2 turns of ½ inch rope", is part of the unit.
 - A unit's added "s" or "es" may end any of its words, as in "gallons per minute". Every two of a
   question's units have to be the same, so "mil", "mile" and "miles" are mixed.
 - An export has 1 to 999 papers, shuffled afresh each time. A paper and its key share a form code.

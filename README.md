@@ -97,9 +97,10 @@ If its only choices are "True" and "False", in any case and with or without a pe
 Your text isn't rearranged. This order comes before the even spread of correct letters, and the
 other questions with the same number of choices make up for it as far as they can.
 
-An amount begins with a number in digits, such as "-40", "1,000", "12.5", "3/4" or "1 3/4", and has
-no other digit. The rest is its unit, which may be empty. So "5 to 10 feet", "1-3/4 inch", "½ inch",
-"$5" and "NFPA 472" aren't amounts, and "120/80" is a fraction.
+An amount begins with a number, such as "-40", "1,000", "12.5", "3/4", "1 3/4" or "1-3/4", and has
+no other digit. The number may also be ¼, ½ or ¾, alone or after a whole number, with or without a
+space. The rest is its unit, which may be empty. So "5 to 10 feet", "5-10 feet", "$5" and "NFPA 472"
+aren't amounts, and "120/80" is a fraction.
 
 Units are the same if they differ only in case, in spaces, or by an added "s" or "es". **Nothing is
 converted.** A question that mixes "30 seconds" with "1 minute", or "1 foot" with "2 feet", is

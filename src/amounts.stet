@@ -9,27 +9,55 @@ type Fraction { numerator: Integer, denominator: Integer } where denominator.sig
 pub type Amount { value: Fraction, unit: List<Text> }
 
 const minus_signs = ["-", "−", "–"]
+const hyphens = ["-", "\u{2010}", "\u{2011}"]
+const quarters = ["¼", "½", "¾"]
 
 pub fn parse(text: Str) -> Amount? {
   sign = minus_signs.first_where(each => text.starts_with(each)) else ""
-  last_digit = try text.bytes.find_last_where(byte => byte.is_digit())
-  var value = try parse_number(text[sign.size..last_digit + 1])
+  var (value, unit) = try split_number(text[sign.size..])
   if not sign.is_empty() { value.numerator = value.numerator.neg() }
-  Amount { value, unit: split_unit(text[last_digit + 1..]) }
+  Amount { value, unit: split_unit(unit) }
+}
+
+// Returns the number that the text begins with, and what follows it.
+fn split_number(text: Str) -> (Fraction, Str)? {
+  for index, symbol in quarters {
+    (before, some(unit)) = text.cut_text(symbol) else continue
+    whole = parse_whole_part(before) else continue
+
+    // "½ to ¾ inch" is a range.
+    if unit.bytes.any(byte => byte.is_digit()) or quarters.any(each => unit.contains(each)) {
+      return none
+    }
+
+    return (mixed_number(whole, Integer.from_int(index + 1), Integer.from_int(4)), unit)
+  }
+
+  end = (try text.bytes.find_last_where(byte => byte.is_digit())) + 1
+  (try parse_number(text[..end]), text[end..])
 }
 
 fn parse_number(text: Str) -> Fraction? {
   (before, some(after)) = text.cut('/') else return parse_decimal(text)
   denominator = try parse_whole(after)
-  if denominator.is_zero() or before != unicode.trim(before) { return none }
+  if denominator.is_zero() { return none }
 
-  numerator = match unicode.words(before) {
-    [part] => try parse_whole(part)
-    [whole, part] => (try parse_whole(whole)).mul(denominator).add(try parse_whole(part))
-    else => return none
+  (whole, part) = unicode.split_suffix_where(before, char => char.is_digit() or char == ',')
+  mixed_number(try parse_whole_part(whole), try parse_whole(part), denominator)
+}
+
+// Reads what comes before a fraction, such as "", "1", "1 " or "1-".
+fn parse_whole_part(text: Str) -> Integer? {
+  if text.is_empty() { return Integer.from_int(0) }
+  for hyphen in hyphens {
+    if text.strip_suffix(hyphen) is some(digits) { return parse_whole(digits) }
   }
 
-  Fraction { numerator, denominator }
+  parse_whole(unicode.split_suffix_where(text, char => char.is_space()).0)
+}
+
+fn mixed_number(whole: Integer, part: Integer, denominator: Integer) -> Fraction {
+  Fraction { numerator: whole.mul(denominator).add(part), denominator }
 }
 
 fn parse_decimal(text: Str) -> Fraction? {
@@ -37,8 +65,7 @@ fn parse_decimal(text: Str) -> Fraction? {
     else return Fraction { numerator: try parse_whole(text), denominator: Integer.from_int(1) }
 
   whole = if before.is_empty() { Integer.from_int(0) } else { try parse_whole(before) }
-  denominator = Integer.from_int(10).pow(decimals.size)
-  Fraction { numerator: whole.mul(denominator).add(try parse_digits(decimals)), denominator }
+  mixed_number(whole, try parse_digits(decimals), Integer.from_int(10).pow(decimals.size))
 }
 
 // Commas have to be where thousands commas go, so "1,5" isn't taken for 15.

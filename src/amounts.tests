@@ -1,14 +1,15 @@
 fn amount(text: Str) -> Amount { parse(text) else panic("{text} isn't an amount") }
 
 test "a choice that doesn't begin with a number, or has another digit, isn't an amount" {
-  expect parse(each("", "-", ".", "psi", "NFPA 472", "$5", "+5", "- 5", "--5", "½ inch")) is none
-  expect parse(each("5 to 10 feet", "5-10", "1-3/4 inch", "2 x 4", "10:30", "5 kg CO2")) is none
+  expect parse(each("", "-", ".", "psi", "NFPA 472", "$5", "+5", "- 5", "--5", "- ½")) is none
+  expect parse(each("5 to 10 feet", "5-10", "¼ to ½ inch", "2 x 4", "10:30", "5 kg CO2")) is none
 }
 
 test "nor is one whose number is malformed" {
   expect parse(each("1,5", "1,0000", "1234,567", ",500", "1,,000", "1.2.3", "0.000,1")) is none
   expect parse(each("1/0", "/4", "1/2/3", "1.5/2", "3 /4", "3/ 4", "1 2 3/4", "- 3/4")) is none
   expect parse(each("1 000", "1/-2", "1 -1/2", "1.-5", "1.+5")) is none
+  expect parse(each("1- 1/2", "1--1/2", "1–1/2", "1.5-1/2", "1-1/0", "½½")) is none
 }
 
 // Each row is higher than the one before, and the numbers in a row are equal.
@@ -112,6 +113,7 @@ test are_same_unit {
   " gallon per minute", " gallons per minute" => true
   " inch each side", " inches each side"      => true
   " saw spare", " saws spares"                => true
+  " turn of ½ inch", " turns of ½ inch"       => true
   "", " psi"                                  => false
   "°F", "°C"                                  => false
   " foot", " feet"                            => false
