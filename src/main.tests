@@ -897,3 +897,32 @@ test "a hyphen between whole numbers makes a range, which is shuffled" {
   rows = choices_on_sixty("How far? | A. 10-15 feet | *B. 5-10 feet | C. 15-20 feet")
   expect Set.of(rows.map(row => Text(row.last_bytes(1)))).size > 1
 }
+
+test "a unit that looks like a choice's letter doesn't keep amounts from rising" {
+  (question, pinned, printed) = each(
+    (
+      "When does water boil? | *A. 100 degrees C | B. 40 degrees C | C. 75 degrees C | D. 0 degrees C",
+      "",
+      "0 degrees C | 40 degrees C | 75 degrees C | 100 degrees C: D",
+    ),
+    (
+      "Which breaker? | A. 30 A | *B. 15 A | C. 20 A | D. None of the above",
+      "D",
+      "15 A | 20 A | 30 A | None of the above: A",
+    ),
+  )
+  expect pins(question) == pinned
+  expect choices_on_sixty(question) == [printed]
+}
+
+test "a letter that names something other than an amount with its unit still wins over the order" {
+  (question, printed) = each(
+    (
+      "What flow? | A. The base flow | B. 3 times A | *C. 2 times A",
+      "The base flow | 3 times A | 2 times A: C",
+    ),
+    ("Which? | A. 30 psi | B. 10 psi | *C. Both A and B", "30 psi | 10 psi | Both A and B: C"),
+  )
+  expect pins(question) == "ABC"
+  expect choices_on_sixty(question) == [printed]
+}
