@@ -32,3 +32,40 @@ test "a note just above a question belongs to it" {
   )
   expect draft.parse(text).exam.questions[1].keeps_order
 }
+
+// Units of one `kind` are the same. `letter` is the position that a letter in the unit would name.
+table Unit   | text: Str    | kind: Int | letter: Int? {
+  amps       | " A"         | 0         | 0
+  small_amps | " a"         | 0         | 0
+  degree     | " degree C"  | 1         | 2
+  degrees    | " degrees C" | 1         | 2
+  times      | " times B"   | 2         | 1
+  psi        | " psi"       | 3         | none
+}
+
+// A choice that `is_amount` is like "5 times B", and any other is like "Wait 5 times B".
+data Measure { unit: Unit, is_amount: Bool }
+
+test "a letter pins its choice and the one it names, unless both are amounts with one unit" (
+  measures: [Measure; 4],
+) {
+  var choices = List<Text>(), expected = List.filled(4, Hold.free)
+  for position, Measure { unit, is_amount } in measures {
+    choices.push("{if is_amount { "" } else { "Wait " }}{50 - position}{unit.text}")
+    named = unit.letter else continue
+    if is_amount and measures[named].is_amount and measures[named].unit.kind == unit.kind {
+      continue
+    }
+
+    expected[position] = :pinned
+    expected[named] = :pinned
+  }
+
+  expect holds_in("Why?\n{choices.join("\n")}") == expected
+}
+
+test "each letter in a unit is judged by itself, and other references still count" {
+  expect holds_in("Why?\n20 A or C\nx\ny\n10 A or C") == [:pinned, :free, :pinned, :pinned]
+  expect holds_in("Why?\n20 A\n10 A\n5 A\nB only") == [:free, :pinned, :free, :pinned]
+  expect holds_in("Why?\n20 A\n10 A\nSame as above") == [:pinned, :pinned, :pinned]
+}
