@@ -4,10 +4,6 @@
 - In "A on side C and B on the roof", should B be pinned? It's listed directly after "side", as it
   is in "A for Class C and B fires", so for now it's a name. But the choice is marked `pin` for its
   A, while B moves.
-- Should a pinned amount, True or False ever be moved into order? Amounts are to rise "however I
-  typed them", but moving a pinned one can break rule 4, and the margin would still say `pin`. So
-  for now the pin wins. It does so even where a move would be harmless: "Both A and B" would mean
-  the same with A and B traded, and "15 A" is pinned only because its unit looks like a letter.
 
 ## Rules that must always hold
 1. The guesser never sees my stars or my notes. Neither changes what he picks, and no paper prints

@@ -107,8 +107,10 @@ converted.** A question that mixes "30 seconds" with "1 minute", or "1 foot" wit
 shuffled like any other. Type it in the order that you want, and add `// keep order`.
 
 A choice marked `pin` stays where you typed it, even if it's an amount, True or False, and nothing
-moves past "All of the above". The rest are put in order in the places that are left. A unit can be
-taken for a choice's letter, as in "15 A" or "40 degrees C", so type those in order.
+moves past "All of the above". The rest are put in order in the places that are left. A letter in an
+amount's unit, as in "15 A" or "40 degrees C", pins nothing if the choice that it would name is an
+amount with the same unit. Otherwise it can be taken for a reference, as in "2 times A", so type
+those in order.
 
 ## Sections and scenarios
 

@@ -113,6 +113,11 @@ pub fn Amount.has_same_unit(self, other: Amount) -> Bool {
   @unit == other.unit or is_plural_of(@unit, other.unit) or is_plural_of(other.unit, @unit)
 }
 
+// Returns whether both texts are amounts, and have the same unit.
+pub fn share_a_unit(first: Str, second: Str) -> Bool {
+  parse(first) is some(a) and parse(second) is some(b) and a.has_same_unit(b)
+}
+
 // Returns whether the two are spelled alike, once any of the first one's words have lost an "s" or
 // an "es". Dropping those from both would make "miles" the same as "mils".
 fn is_plural_of(plural: [Text], singular: [Text]) -> Bool {

@@ -3,6 +3,7 @@
 part citations
 
 import unicode
+import ./amounts
 import ./numerals
 import ./wording { Wording, position_of_letter }
 import ./words { Word, word_set }
@@ -97,7 +98,7 @@ pub fn in_choice(question: Wording, position: Size) -> List<Reference> {
     found.push_unique(:unclear)
   }
 
-  named = phrase.named_letters(question.choices.size)
+  named = phrase.named_letters(question.choices.size, except: phrase.unit_letters(question))
   if not named.is_empty() { found.push(:letters(named)) }
   found
 }
@@ -221,13 +222,21 @@ fn letter_position(word: Str) -> Size? {
   if name.size == 1 { position_of_letter(name[0]) } else { none }
 }
 
+// The A of "15 A" is only a unit if choice A is "30 A". Returns the positions of such letters.
+fn Phrase.unit_letters(self, question: Wording) -> List<Size> {
+  Set.of(@words.filter_map(word => letter_position(word.lower))).keys().filter(position => {
+    question.choices.get(position) is some(named) and amounts.share_a_unit(@text, named)
+  })
+}
+
 // Returns the positions that are named by letter, in order.
-fn Phrase.named_letters(self, choice_count: Size) -> List<Size> {
+fn Phrase.named_letters(self, choice_count: Size, except: [Size] = []) -> List<Size> {
   var named = List<Size>(), is_name = false, has_article = false
   for index, word in @words {
     is_name = @begins_names(index) or (is_name and @continues_names(index))
     position = letter_position(word.lower) else continue
     if is_name or position >= choice_count or @text[..word.span.start].ends_with("°") { continue }
+    if except.has(position) { continue }
     if @may_be_article(index) { has_article = true } else { named.push_unique(position) }
   }
 
