@@ -128,6 +128,44 @@ fn ordered_bank(count: Int) -> Text {
   text
 }
 
+// Returns a test that's kept in order, and whose questions have hose sizes, breaker sizes or a
+// choice that holds the others in place.
+fn kept_bank(count: Int) -> Text {
+  var text = "// keep question order\n"
+  for number in 1..=count {
+    choices = match number % 4 {
+      0 => "A. 2-1/2 inch\n*B. 1¾ inch\nC. ¾ inch"
+      1 => "A. 30 A\n*B. 15 A\nC. 20 A"
+      2 => "A. Fog\nB. Foam\nC. Wait\n*D. A at ground level and B on the roof"
+      else => "A. Axe\nB. Pole\n*C. None of the tools above cut steel"
+    }
+
+    text.add("{number}. What does crew {number} need?\n{choices}\n\n")
+  }
+
+  text
+}
+
+fn export_kept_bank() {
+  bank = kept_bank(5000)
+  io.save("quiz.txt", bank.replace("\n4999. ", "\n5000. "))
+  edit_quiz([("\x05", "A note keeps the questions in order")])
+  io.save("quiz.txt", "{bank.trim()}\n   D. coli")
+  edit_quiz([("\x05", "Join this line to the line above")])
+
+  io.save("quiz.txt", bank)
+  edit_quiz([("\x051\r", "papers/set-6")])
+  page = io.read_text("papers/set-6/paper-1.txt").words().list().join(" ")
+  for choices in [
+    "A. ¾ inch B. 1¾ inch C. 2-1/2 inch",
+    "A. 15 A B. 20 A C. 30 A",
+    "A. Fog B. Foam C. Wait D. A at ground level",
+    "A. Axe B. Pole C. None of the tools above",
+  ] {
+    if page.count(choices) != 1250 { panic("some question doesn't have {choices}") }
+  }
+}
+
 fn main() {
   edit_quiz([("Use an\r*axe\rsaw", "Expected score 94%")])
   if io.read_text("quiz.txt") != "Use an\n*axe\nsaw" { panic("it didn't save the test") }
@@ -172,6 +210,7 @@ fn main() {
     panic("the other questions don't make up for the amounts")
   }
 
+  export_kept_bank()
   for quits_first in [false, true] {
     close_terminal_while_not_saved(question_bank(5000), quits_first)
   }
