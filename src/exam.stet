@@ -107,4 +107,9 @@ fn Exam.has_cross_references(self) -> Bool {
   @scenarios.any(text => references.names_a_question(text, :scenario_text))
 }
 
-pub fn Exam.keeps_question_order(self) -> Bool { @keeps_order or @has_cross_references() }
+pub fn Exam.keeps_question_order(self) -> Bool {
+  // The claims about a paper's order and its numbers rest on this, so it can't overlook the note.
+  claim if @keeps_order { result }
+
+  @keeps_order or @has_cross_references()
+}
