@@ -256,6 +256,7 @@ before you hand them out. Nor is it proved that the program never crashes or han
 - That a star at either end of a line's words, or a note on any line, changes none of his guesses,
   even in a half-written test. A star in the middle of a line is wording, so he does see that, and
   one on a line by itself makes that line no longer blank.
+- That a choice's indented second line is kept with it or refused, however it begins.
 - That a note at the end of a line is a problem, and that he reads none of it.
 - Finding each clue and highlighting the right words, and turning his leanings into percentages.
 - The printed papers and keys. Generated tests are exported through the whole program, and each
