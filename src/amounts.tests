@@ -88,8 +88,9 @@ test "a number of quarters is the same amount, however it's written" (
     and found.has_same_unit(decimal)
 }
 
-test "a range isn't an amount, however its ends are written" (low: u8, gap: u8) {
-  (from, to) = (1 + Int(low % 8), 4 + Int(low % 8) + Int(gap % 8))
+test "a range isn't an amount, however its ends are written" {
+  from = each(1..=8)
+  to = from + each(3..=10)
   expect parse("{in_quarters(from)}{each("-", "–", " - ", " to ")}{in_quarters(to)} inch") is none
 }
 
