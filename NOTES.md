@@ -1,22 +1,16 @@
 # Notes
 
-## Open questions
-- Two kinds of choice are marked `pin` and can still change their meaning, against rule 4. Should
-  they pin more? For now they need `// keep order`, as README.md says.
-  - In "A on side C and B on the roof", B moves. It's listed directly after "side", so it's a name,
-    as it is in "A for Class C and B fires".
-  - "Every choice before C" pins only C and itself, since no wordings but "All", "None" and "Any"
-    are to be looked for.
-
 ## Rules that must always hold
 1. The guesser never sees my stars or my notes. Neither changes what he picks, and no paper prints
    a note.
 2. Whenever he prefers one choice to another, he can point to the words that made him.
 3. The key is right for its paper, and the paper has every question and choice exactly once, and
    whole.
-4. A choice such as "All of the above" or "Both A and B", or any that's marked `pin`, means the same
-   on every paper. Where the reference isn't found, `// keep order` or `// keep question order` sees
-   to that. A number that I've kept with that note means the same question on every paper.
+4. A choice such as "All of the above" or "Both A and B" means the same on every paper. Where a
+   reference isn't found, `// keep order` or `// keep question order` sees to that. One `pin` doesn't
+   show that every reference in a question was found: "A on side C and B on the roof" and "Every
+   choice before C" are marked, and still need `// keep order`. A number that I've kept with
+   `// keep question order` means the same question on every paper.
 5. The correct letters on a paper are as even as rules 4 and 10 allow.
 6. I never lose what I typed while its folder can be written to, and an export never replaces the
    key to papers that I've printed.

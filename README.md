@@ -77,7 +77,8 @@ A choice that begins with "All", "None" or "Any" pins all of its question's choi
 before C". That also pins some harmless ones, such as "All crews above the fire", so reword those if
 you want them shuffled. "All of the above" and wordings like it still let the others move.
 
-References are found by their wording, so some are missed:
+References are found by their wording, so some are missed. One `pin` doesn't show that every
+reference in a question was found.
 
 - These need `// keep order`: "The previous method, with foam", "As before", "Every choice before
   C", "1 only", and in a stem "Unlike B" or "statement B". So does a question that another only
