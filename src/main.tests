@@ -323,6 +323,31 @@ test "it says so if there's no terminal" {
   expect main() == 1 and Log.lines.any(line => line.contains("can't use the terminal"))
 }
 
+const cuts_and_burns = "Which cuts?\n*A. Saw\nB. Rope\n\nWhich burns?\n*A. Wood\nB. Sand"
+
+test "the pass chance follows the pass mark" {
+  run_as_written()
+  (options, chance) = each(("", 25), ("--pass 50", 75))
+  Env.arguments = "quiz.txt {options}".words().map(word => Text(word))
+  Fs.files["quiz.txt"] = copy cuts_and_burns.bytes
+  Stdin.after(1s, ctrl_q)
+  expect main() == 0 and Stdout.out.contains("50%") and Stdout.out.contains("Pass chance {chance}%")
+}
+
+test "a pass mark over 100 is refused" {
+  Env.arguments = ["quiz.txt", "--pass", "101"]
+  expect main() == 2 and Log.lines.any(line => line.contains("--pass must be 0 to 100"))
+}
+
+test "an export of twelve writes just its papers and keys, numbered from 01" {
+  expect exported(cuts_and_burns).size == 12
+
+  numbers = "01 02 03 04 05 06 07 08 09 10 11 12".words().list()
+  expect io.list_names("papers") == ["set-1"]
+  expect io.list_names("papers/set-1")
+    == numbers.map(number => "key-{number}.txt") + numbers.map(number => "paper-{number}.txt")
+}
+
 test "what has just been typed is exported" {
   run_as_written()
   Env.arguments = ["quiz.txt", "--out", "week3"]
@@ -925,4 +950,63 @@ test "a letter that names something other than an amount with its unit still win
   )
   expect pins(question) == "ABC"
   expect choices_on_sixty(question) == [printed]
+}
+
+test "an export names the title's problem first, then a heading's, and then a question's" {
+  question = "Which cuts? | A. Saw | B. Rope"
+  all_three = "# Quiz // draft | {question} | ## Hose"
+  expect lines_marked("!", all_three) == ["# Quiz // draft", "Which cuts?", "## Hose"]
+  expect refusal(all_three) == "Can't export yet. Put the note on its own line."
+  expect refusal("# Quiz | {question} | ## Hose")
+    == "Can't export yet. This heading has no questions."
+  expect refusal("# Quiz | {question}") == "Can't export yet. Star the correct choice."
+}
+
+test "an export names an indented line ahead of its question's other problems" {
+  outline = "Which cuts? | A. Saw | B. Rope | ␣␣␣E. coli"
+  expect lines_marked("!", outline) == ["Which cuts?", "E. coli"]
+  expect refusal(outline)
+    == "Can't export yet. Join this line to the line above, or remove its indent."
+}
+
+test "a wrong number is blamed on a reference, unless a note keeps the questions in order too" {
+  outline = "1. Which cuts? | *A. Saw | B. Rope"
+    + " | 3. Who carries the tool in question 1? | *A. Truck | B. Medic"
+  expect refusal(outline)
+    == "Can't export yet. Questions refer to each other, so their numbers must run 1, 2, 3."
+  expect refusal("{outline} | // keep question order")
+    == "Can't export yet. A note keeps the questions in order, so their numbers must run 1, 2, 3."
+}
+
+test "a “statement” is one of the choices in a choice, but not in a stem" {
+  expect pins("Why is option B wrong? | *A. Heat | B. Wind") == "AB"
+  expect pins("Why is statement B wrong? | *A. Heat | B. Wind") == ""
+  expect pins("Why? | A. Heat | B. Wind | C. Rain | *D. The first statement") == "ABCD"
+}
+
+test "“problem 1” is question 1 and “scenario 1” isn't, but both keep the questions in order" {
+  (noun, pinned) = each(("problem", "*A. Saw | B. Rope"), ("scenario", ""))
+  stem = "Why not B in {noun} 1?"
+  outline = "1. Which cuts? | *A. Saw | B. Rope | 2. {stem} | *A. Heat | B. Wind"
+  expect lines_marked("pin", outline).join(" | ") == pinned
+
+  pages = exported(spelled_out(outline), export_sixty)
+  expect different(pages.map(((page, _)) => page)) == ["Which cuts? | {stem}"]
+}
+
+test "one pin doesn't show that every reference in a question was found" {
+  expect pins("{which_pattern} | *D. A on side C and B on the roof") == "AD"
+  expect pins("{which_pattern} | *D. Every choice before C") == "CD"
+}
+
+test "he avoids the highest and lowest floors, though they aren't amounts to the papers" {
+  question = "Which floor? | A. Floor 9 | *B. Floor 5 | C. Floor 2"
+  expect lines_marked("50%", question) == ["Which floor?"]
+  expect Set.of(choices_on_sixty(question).map(row => Text(row.last_bytes(1)))).size > 1
+}
+
+test "he finds no ends among fractions, though the papers put them in order" {
+  question = "Which hose? | A. 2 1/2 inch | *B. 1 3/4 inch | C. 1 1/2 inch"
+  expect lines_marked("33%", question) == ["Which hose?"]
+  expect choices_on_sixty(question) == ["1 1/2 inch | 1 3/4 inch | 2 1/2 inch: B"]
 }

@@ -165,6 +165,17 @@ test "Ctrl-E asks how many papers to export" {
   expect request_after(text, each("\x050\r", "\x051000\r", "\x05x\r", "\x053\x1b")) is none
 }
 
+const cuts_and_burns = "Which cuts?\n*A. Saw\nB. Rope\n\nWhich burns?\n*A. Wood\nB. Sand"
+
+expect screen_after(cuts_and_burns, "").contains("Expected score 50%")
+expect screen_after(cuts_and_burns, "\x050").contains("Type a number from 1 to 999.")
+
+test "the export dialog says when the questions will stay in order" {
+  stay = "The questions will stay in order"
+  expect screen_after("{cuts_and_burns}\n// keep question order", "\x05").contains(stay)
+  expect not screen_after(cuts_and_burns, "\x05").contains(stay)
+}
+
 test "Ctrl-Q quits from the help page that lists it" {
   expect request_after("", "\x1bOP\x11") == :save_and_quit
 }
