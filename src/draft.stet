@@ -12,32 +12,32 @@ import ./passage { Passage }
 import ./references
 import ./wording { Span, max_choices }
 
-pub table Fault    | message: Str {
-  no_stem          | "These choices have no question."
-  too_few_choices  | "This question needs at least two choices."
-  too_many_choices | "There are no letters left after Z."
-  empty_choice     | "This choice is empty."
-  repeated_choice  | "This choice repeats an earlier one."
-  wrong_letter     | "The letters must run A, B, C in order."
-  wrong_number     | "Questions refer to each other, so their numbers must run 1, 2, 3."
-  unkept_number    | "A note keeps the questions in order, so their numbers must run 1, 2, 3."
-  stray_line       | "Give this line a letter, indent it, or put a blank line above it."
-  overhanging_line | "Join this line to the line above, or remove its indent."
-  numbered_choice  | "Use letters for choices, and a blank line between questions."
-  late_number      | "Remove the line above this one, or make it a title or a note."
-  stray_star       | "A star belongs on a choice."
-  inner_star       | "Put the star at the start or the end of the choice."
-  trailing_note    | "Put the note on its own line."
-  shared_note      | "Put a blank line between “// any one counts” and the question that it isn't for."
-  no_star          | "Star the correct choice."
-  all_starred      | "Every choice is starred."
-  wrong_star_count | "Star as many choices as the question asks for."
-  several_stars    | "Several choices are starred. Add “Select all that apply” to the question, or the note “// any one counts”."
-  empty_heading    | "This heading has no words."
-  unused_heading   | "This heading has no questions."
-  empty_scenario   | "This scenario has no words."
-  unused_scenario  | "This scenario has no questions."
-  stray_end        | "There's no scenario for this line to end."
+pub table Fault              | message: Str {
+  no_stem                    | "These choices have no question."
+  too_few_choices            | "This question needs at least two choices."
+  too_many_choices           | "There are no letters left after Z."
+  empty_choice               | "This choice is empty."
+  repeated_choice            | "This choice repeats an earlier one."
+  wrong_letter               | "The letters must run A, B, C in order."
+  misnumbered_with_reference | "Questions refer to each other, so their numbers must run 1, 2, 3."
+  misnumbered_with_note      | "A note keeps the questions in order, so their numbers must run 1, 2, 3."
+  stray_line                 | "Give this line a letter, indent it, or put a blank line above it."
+  overhanging_line           | "Join this line to the line above, or remove its indent."
+  numbered_choice            | "Use letters for choices, and a blank line between questions."
+  late_number                | "Remove the line above this one, or make it a title or a note."
+  stray_star                 | "A star belongs on a choice."
+  inner_star                 | "Put the star at the start or the end of the choice."
+  trailing_note              | "Put the note on its own line."
+  shared_note                | "Put a blank line between “// any one counts” and the question that it isn't for."
+  no_star                    | "Star the correct choice."
+  all_starred                | "Every choice is starred."
+  wrong_star_count           | "Star as many choices as the question asks for."
+  several_stars              | "Several choices are starred. Add “Select all that apply” to the question, or the note “// any one counts”."
+  empty_heading              | "This heading has no words."
+  unused_heading             | "This heading has no questions."
+  empty_scenario             | "This scenario has no words."
+  unused_scenario            | "This scenario has no questions."
+  stray_end                  | "There's no scenario for this line to end."
 }
 
 // `offset` is the start of the line that's at fault.
@@ -378,7 +378,12 @@ fn check_numbers(whole_test: Exam, edit sources: [QuestionSource]) {
   for index, source in sources {
     if source.number is some(number) and number != index + 1 {
       if whole_test.keeps_question_order() {
-        fault = if whole_test.keeps_order { Fault.unkept_number } else { Fault.wrong_number }
+        fault = if whole_test.keeps_order {
+          Fault.misnumbered_with_note
+        } else {
+          Fault.misnumbered_with_reference
+        }
+
         sources[index].problems.push(Problem { fault, offset: source.span.start })
       }
 

@@ -285,7 +285,8 @@ test "a star beside the slashes doesn't change what's read" {
 
 test "with no note, the questions' numbers matter only if one refers to another" {
   expect faults("5. Why?\n*x\ny\n\n6. How?\n*x\ny") == []
-  expect faults("5. Why?\n*x\ny\n\n6. How, in question 5?\n*x\ny") == [(:wrong_number, "5. Why?")]
+  expect faults("5. Why?\n*x\ny\n\n6. How, in question 5?\n*x\ny")
+    == [(:misnumbered_with_reference, "5. Why?")]
 }
 
 // A slip gives how far a question's number is from its place, or is none if it has no number.
@@ -487,5 +488,5 @@ expect faults("## Hose\n> a") == [(:unused_heading, "## Hose"), (:unused_scenari
 
 test "the questions' numbers matter only if a reference leaves its scenario" {
   expect faults("> For the following questions.\n5. In the same scenario?\n*x\ny") == []
-  expect faults("> For question 5.\n5. Why?\n*x\ny") == [(:wrong_number, "5. Why?")]
+  expect faults("> For question 5.\n5. Why?\n*x\ny") == [(:misnumbered_with_reference, "5. Why?")]
 }
