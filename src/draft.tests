@@ -64,8 +64,7 @@ test "a stem's only number has to be on its first line" (first: StemLine, later:
   found = faults("{before}{typed}\n{each("*A. x\nB. y", "- *x\n- y")}")
   numbered = stem.filter(line => line.is_numbered)
   if numbered.size == 1 and not stem[0].is_numbered {
-    expect found.size == 1 and found[0].1 == numbered[0].text
-    expect found[0].0.message.starts_with("Remove the line above")
+    expect found == [(:late_number, numbered[0].text)]
   } else {
     expect found == []
   }
@@ -136,7 +135,7 @@ table Between    | text: Str       | may_continue: Bool {
 }
 
 fn overhanging_lines(text: Str) -> List<Text> {
-  faults(text).filter(((fault, _)) => fault.message.starts_with("Join")).map(((_, line)) => line)
+  faults(text).filter(((fault, _)) => fault is :overhanging_line).map(((_, line)) => line)
 }
 
 test "a labeled line is refused just if it's two columns right of a choice that it may continue" {
@@ -302,10 +301,11 @@ test "whatever keeps the questions in order, just the first wrong number is a pr
 
   expect faults(text) == []
 
-  ending = each("// keep question order", "As in question 1?\n*x\ny")
-  found = faults(text + ending)
-  expect found.map(((_, line)) => line) == wrong.first_items(1)
-  expect found.all(((fault, _)) => fault.message.contains("refer") == ending.starts_with("As"))
+  (ending, fault) = each(
+    ("// keep question order", Fault.misnumbered_with_note),
+    ("As in question 1?\n*x\ny", Fault.misnumbered_with_reference),
+  )
+  expect faults(text + ending) == wrong.first_items(1).map(line => (fault, line))
 }
 
 test "the stars have to match what the question asks for" {

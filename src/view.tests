@@ -57,6 +57,9 @@ test "a line that has a problem is marked" {
   expect screen_after("Why?\n*A. x\nC. y", "").contains("! C. y")
 }
 
+expect screen_after("Ladders\n1. Why?\n*A. x\nB. y", "\x05")
+  .contains("Can't export yet. Remove the line above this one, or make it a title or a note.")
+
 test "the panel has his odds and his reasons for the question at the cursor" {
   text = "Use an\n*axe\nsaw\n\nWhat's safe?\n*Never go\nWait now"
   first = screen_after(text, "")
