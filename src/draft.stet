@@ -2,52 +2,32 @@
 // wrong with it is listed as problems.
 part outline
 
-import unicode
 import ./clue { Place }
 import ./exam { Choice, Exam, Question }
-import ./instruction { Instruction }
+import ./instruction
 import ./lines { Label, Line }
 import ./notes
 import ./passage { Passage }
+import ./problems { Fault, Problem, is_fit_to_print }
 import ./references
 import ./wording { Span, max_choices }
 
-pub table Fault              | message: Str {
-  no_stem                    | "These choices have no question."
-  too_few_choices            | "This question needs at least two choices."
-  too_many_choices           | "There are no letters left after Z."
-  empty_choice               | "This choice is empty."
-  repeated_choice            | "This choice repeats an earlier one."
-  wrong_letter               | "The letters must run A, B, C in order."
-  misnumbered_with_reference | "Questions refer to each other, so their numbers must run 1, 2, 3."
-  misnumbered_with_note      | "A note keeps the questions in order, so their numbers must run 1, 2, 3."
-  stray_line                 | "Give this line a letter, indent it, or put a blank line above it."
-  overhanging_line           | "Join this line to the line above, or remove its indent."
-  numbered_choice            | "Use letters for choices, and a blank line between questions."
-  late_number                | "Remove the line above this one, or make it a title or a note."
-  stray_star                 | "A star belongs on a choice."
-  inner_star                 | "Put the star at the start or the end of the choice."
-  trailing_note              | "Put the note on its own line."
-  shared_note                | "Put a blank line between “// any one counts” and the question that it isn't for."
-  no_star                    | "Star the correct choice."
-  all_starred                | "Every choice is starred."
-  wrong_star_count           | "Star as many choices as the question asks for."
-  several_stars              | "Several choices are starred. Add “Select all that apply” to the question, or the note “// any one counts”."
-  empty_heading              | "This heading has no words."
-  unused_heading             | "This heading has no questions."
-  empty_scenario             | "This scenario has no words."
-  unused_scenario            | "This scenario has no questions."
-  stray_end                  | "There's no scenario for this line to end."
-}
-
-// `offset` is the start of the line that's at fault.
-pub data Problem { fault: Fault, offset: Size }
-
 pub data ChoiceSource { passage: Passage, lines: List<Line> }
+
+// What a line of a question was taken for. The last two are left out of its wording.
+pub type ReadAs =
+  | stem
+  | choice(Size)  // the first line of the choice at this position
+  | continuation  // a later line of a choice
+  | stray         // a line among labeled choices that has no label and no indent
+  | extra_choice  // a choice after Z
+
+pub data ReadLine { line: Line, read_as: ReadAs }
 
 // Where a question is in the typed text, and what's wrong with it.
 pub data QuestionSource {
   span: Span,
+  lines: List<ReadLine> = [],
   number: Int? = none,
   stem: Passage = Passage.new(),
   choices: List<ChoiceSource> = [],
@@ -74,23 +54,6 @@ pub type Draft {
 spec fn keeps_typed_numbers(sources: [QuestionSource]) -> Bool {
   (any source in sources { source.problems.size > 0 })
     or every index, source in sources { source.number is none or source.number == index + 1 }
-}
-
-// A student can answer the question as it's asked, and its key can tell right from wrong.
-pub spec fn is_fit_to_print(question: Question, asked: Instruction) -> Bool {
-  can_be_keyed(question, asked) and every position, choice in question.choices {
-    choice.text.size > 0
-      and every earlier in 0..position { question.choices[earlier].text != choice.text }
-  }
-}
-
-pub spec fn can_be_keyed(question: Question, asked: Instruction) -> Bool {
-  (stars, choices) = (question.choices.count(choice => choice.is_correct), question.choices.size)
-  question.stem.size > 0 and choices >= 2 and match asked {
-    :pick_one => stars == 1 or (1 < stars < choices and question.any_one_counts)
-    :pick_exactly(count) => stars == count and stars < choices
-    :pick_all_that_apply => stars >= 1
-  }
 }
 
 pub fn ChoiceSource.is_starred(self) -> Bool { @lines.any(line => line.is_starred()) }
@@ -238,8 +201,8 @@ pub fn parse(text: Str) -> Draft {
 
   whole_test.mark_cited()
   spec spans = sources.map(source => source.span)
-  check_indents(text, typed_lines, edit sources)
-  check_numbers(whole_test, edit sources)
+  found = problems.in_questions(text, typed_lines, whole_test, sources)
+  for index, edit source in sources { source.problems = found[index] }
   prove spans == sources.map(source => source.span)
   Draft { exam: whole_test, sources, outline, title_problem }
 }
@@ -247,11 +210,7 @@ pub fn parse(text: Str) -> Draft {
 // Returns the title's words, and any problem with it.
 fn read_title(text: Str, typed_lines: [Line]) -> (Text, Problem?) {
   line = typed_lines.first_where(each => each.label is :title) else return ("", none)
-  (line.content.of(text).trim_prefix("#").trim(), trailing_note_problem(line))
-}
-
-fn trailing_note_problem(line: Line) -> Problem? {
-  line.trailing_note.map(_ => Problem { fault: :trailing_note, offset: line.whole.start })
+  (line.content.of(text).trim_prefix("#").trim(), problems.trailing_note(line))
 }
 
 fn read_questions(
@@ -262,29 +221,12 @@ fn read_questions(
   proved require lines.are_in_order(typed_lines)
   claim has_own_notes(result.0, result.1.map(source => source.span), typed_lines)
   claim every index, question in result.0 { is_read_from(question, result.1[index], typed_lines) }
-  claim every index, question in result.0 {
-    if result.1[index].problems.is_empty() {
-      is_fit_to_print(question, instruction.in_stem(question.stem))
-    }
-  }
-
-  claim every index, source in result.1 {
-    if source.problems.is_empty() {
-      not notes.shares(
-        typed_lines,
-        result.1.map(each => each.span),
-        index,
-        :any_one_counts,
-        :keep_order,
-      )
-    }
-  }
+  claim notes.are_whole_questions(typed_lines, result.1.map(source => source.span))
 
   found = blocks(typed_lines)
   spans = found.map(block => span_of(block))
   keep_order = notes.find(typed_lines, spans, :keep_order, partner: :any_one_counts)
   any_one_counts = notes.find(typed_lines, spans, :any_one_counts, partner: :keep_order)
-  shared_notes = notes.find_shared(typed_lines, spans, :any_one_counts, partner: :keep_order)
   var questions = List<Question>(), sources = List<QuestionSource>()
   for index, block in found {
     invariant questions.size == index and sources.size == index
@@ -292,15 +234,9 @@ fn read_questions(
       sources[at].span == spans[at]
         and question.keeps_order == keep_order[at]
         and question.any_one_counts == any_one_counts[at]
-        and sources[at].problems.size >= shared_notes[at].size
     }
 
-    var source = read_block(text, block)
-    source.problems += shared_notes[index].map(line => Problem {
-      fault: :shared_note,
-      offset: line.whole.start,
-    })
-
+    source = read_block(text, block)
     divider = outline.divider_above(source.span.start)
     question = Question {
       stem: source.stem.text,
@@ -322,74 +258,12 @@ fn read_questions(
     }
 
     prove is_read_from(question, source, typed_lines)
-    source.check(question)
     questions.push(question)
     sources.push(source)
   }
 
   prove sources.map(source => source.span) == spans
   (questions, sources)
-}
-
-spec fn only_adds_problems(before: [QuestionSource], after: [QuestionSource]) -> Bool {
-  before.size == after.size and every index, source in after {
-    source.problems.size >= before[index].problems.size
-      and source == QuestionSource { ..before[index], problems: source.problems }
-  }
-}
-
-// An indented "E. coli" may go on with the choice above, or begin another. It's read as another
-// either way, since a star moves the columns and mustn't change what the guesser reads.
-fn check_indents(text: Str, typed_lines: [Line], edit sources: [QuestionSource]) {
-  claim only_adds_problems(old sources, sources)
-
-  // Each goes ahead of its question's other problems, since it may be their cause.
-  for (index, offset) in reverse find_overhangs(text, typed_lines, sources) {
-    sources[index].problems.insert(0, Problem { fault: :overhanging_line, offset })
-  }
-}
-
-// Returns the question and the offset of each line that has a letter or a number, and is indented
-// as if it continued a lettered choice.
-fn find_overhangs(text: Str, typed_lines: [Line], sources: [QuestionSource]) -> List<(Size, Size)> {
-  var found = List<(Size, Size)>(), index = 0, open_choice: Line? = none
-  for line in typed_lines {
-    if line.label is :blank or line.is_divider() { open_choice = none }
-    if line.label is not :lettered(_) | :number(_) { continue }
-
-    while sources[index].span.end < line.whole.end { index += 1 }
-    if open_choice is some(above) and line.overhangs(above, text) {
-      found.push((index, line.whole.start))
-    }
-
-    // A stem may have letters of its own.
-    is_choice = sources[index].choices.any(choice => choice.lines[0].whole == line.whole)
-    open_choice = if is_choice and line.label is :lettered(_) { line } else { none }
-  }
-
-  found
-}
-
-// A paper numbers its questions afresh, which is harmless unless one of them may refer to another.
-fn check_numbers(whole_test: Exam, edit sources: [QuestionSource]) {
-  claim if whole_test.keeps_question_order() { keeps_typed_numbers(sources) }
-  claim only_adds_problems(old sources, sources)
-
-  for index, source in sources {
-    if source.number is some(number) and number != index + 1 {
-      if whole_test.keeps_question_order() {
-        fault = if whole_test.keeps_order {
-          Fault.misnumbered_with_note
-        } else {
-          Fault.misnumbered_with_reference
-        }
-
-        sources[index].problems.push(Problem { fault, offset: source.span.start })
-      }
-
-      return
-    }
-  }
 }
 
 fn is_choice_label(label: Label) -> Bool { label is :lettered(_) | :bullet }
@@ -452,7 +326,6 @@ fn read_block(text: Str, block: [Line]) -> QuestionSource {
   }
 
   var source = QuestionSource { span: span_of(block) }
-  source.problems = block.filter_map(line => trailing_note_problem(line))
   if block[0].label is :number(number) { source.number = number }
 
   // Looking for A first lets a stem have a list of its own, such as "I." and "II.".
@@ -461,114 +334,50 @@ fn read_block(text: Str, block: [Line]) -> QuestionSource {
     else block.find_where(line => line.label is :bullet)
   stem_size = first_labeled else 1
 
-  for index, line in block[..stem_size] {
-    has_number = index == 0 and line.label is :number(_)
-    pieces: List<Span> = if has_number { [line.body] } else { line.content_without_star(text) }
-    for at, piece in pieces {
-      source.stem.add(text, piece, if at == 0 { "\n" } else { " " })
-    }
-
-    if line.is_starred() { source.report(:stray_star, line) }
-  }
-
-  // A single number further down is the question's own, under a heading. Several are a list.
-  numbered = block[..stem_size].filter(line => line.label is :number(_))
-  if source.number is none and numbered.size == 1 { source.report(:late_number, numbered[0]) }
-
   // Among lettered choices, a dash doesn't begin another one.
   is_lettered = block.any(line => line.label is :lettered(_))
-  for line in block[stem_size..] {
+  for index, line in block {
     has_label = if is_lettered { line.label is :lettered(_) } else { line.label is :bullet }
-    if first_labeled is none or has_label {
+    read_as = if index < stem_size {
+      source.add_to_stem(text, line, is_first: index == 0)
+    } else if first_labeled is none or has_label {
       source.add_choice(text, line)
     } else {
       source.continue_choice(text, line)
     }
+
+    source.lines.push(ReadLine { line, read_as })
   }
 
   source
 }
 
-fn QuestionSource.report(edit self, fault: Fault, line: Line) {
-  @problems.push(Problem { fault, offset: line.whole.start })
+fn QuestionSource.add_to_stem(edit self, text: Str, line: Line, is_first: Bool) -> ReadAs {
+  has_number = is_first and line.label is :number(_)
+  pieces: List<Span> = if has_number { [line.body] } else { line.content_without_star(text) }
+  for at, piece in pieces {
+    @stem.add(text, piece, if at == 0 { "\n" } else { " " })
+  }
+
+  :stem
 }
 
-fn QuestionSource.add_choice(edit self, text: Str, line: Line) {
-  if @choices.size == max_choices { return @report(:too_many_choices, line) }
-  if line.label is :number(_) { @report(:numbered_choice, line) }
-
-  // A paper goes by position, so after a wrong letter, "Both A and B" would mean something else.
-  if line.label is :lettered(position) and position != @choices.size {
-    @report(:wrong_letter, line)
-  }
+fn QuestionSource.add_choice(edit self, text: Str, line: Line) -> ReadAs {
+  position = @choices.size
+  if position == max_choices { return :extra_choice }
 
   var passage = Passage.new()
   passage.add(text, line.body, " ")
   @choices.push(ChoiceSource { passage, lines: [line] })
+  :choice(position)
 }
 
 // Only an indented line continues a choice, or a line such as "Answer: B" would reach the papers.
-fn QuestionSource.continue_choice(edit self, text: Str, line: Line) {
-  if not line.is_indented or line.has_leading_star { @report(:stray_line, line) }
-  if not line.is_indented { return }
+fn QuestionSource.continue_choice(edit self, text: Str, line: Line) -> ReadAs {
+  if not line.is_indented { return :stray }
 
   edit choice = @choices[@choices.size - 1]
   for piece in line.content_without_star(text) { choice.passage.add(text, piece, " ") }
   choice.lines.push(line)
-}
-
-fn QuestionSource.check(edit self, question: Question) {
-  claim @problems.size >= old @problems.size
-  claim if @problems.is_empty() and question.has_alternatives() { question.any_one_counts }
-  claim if @problems.is_empty() {
-    is_fit_to_print(question, instruction.in_stem(question.stem))
-  }
-
-  if whole_question_fault(question) is some(fault) {
-    @problems.insert(0, Problem { fault, offset: @span.start })
-  }
-
-  // A paper has one space between words, however many were typed, and doesn't show how an accent is
-  // encoded.
-  printed_words = question.choices.map(choice => unicode.words(unicode.nfc(choice.text)).join(" "))
-  for position, choice in question.choices {
-    line = @choices[position].lines[0]
-    if choice.text.is_empty() {
-      @report(:empty_choice, line)
-    } else if printed_words[..position].has(printed_words[position]) {
-      @report(:repeated_choice, line)
-    } else if has_inner_star(choice.text) {
-      @report(:inner_star, line)
-    }
-  }
-}
-
-// A star that clings to one word, as in "Heat* (mostly)", may be meant to mark the answer. It would
-// be left off the key, and shown to the guesser and the class. One as in "2 * Q" is just wording.
-fn has_inner_star(text: Str) -> Bool {
-  unicode.words(text).any(word => {
-    bare = unicode.trim_where(word, is_punctuation)
-    (word != "*" and (bare.starts_with("*") or bare.ends_with("*")))
-      or ["*.", "*,", "*;", "*:", "*)", "*]"].any(ending => word.contains(ending))
-  })
-}
-
-fn is_punctuation(char: Char) -> Bool {
-  char is '.' | ',' | ';' | ':' | '!' | '?' | '…' | '(' | ')' | '[' | ']' | '"' | '“' | '”' | '\''
-    | '‘' | '’'
-}
-
-fn whole_question_fault(question: Question) -> Fault? {
-  claim (result is none) == can_be_keyed(question, instruction.in_stem(question.stem))
-
-  if question.stem.is_empty() { return :no_stem }
-  if question.choices.size < 2 { return :too_few_choices }
-  if question.correct_count() == 0 { return :no_star }
-  match instruction.in_stem(question.stem) {
-    :pick_all_that_apply => none
-    :pick_exactly(count) if question.correct_count() != count => :wrong_star_count
-    _ if question.correct_count() == question.choices.size => :all_starred
-    _ if question.has_alternatives() and not question.any_one_counts => :several_stars
-    else => none
-  }
+  :continuation
 }

@@ -7,6 +7,7 @@ import ./exam { Exam }
 import ./instruction
 import ./paper
 import ./printing
+import ./problems
 
 pub const max_papers = 999
 pub type PaperCount = Int where 1 <= it <= max_papers
@@ -26,7 +27,7 @@ pub fn write(source: Draft, count: PaperCount, folder: Path) -> Text {
   // Whatever was counted as a problem, no paper has a question that can't be marked.
   claim before paper.deal(dealt, _) {
     dealt == source.exam and every question in dealt.questions {
-      draft.is_fit_to_print(question, instruction.in_stem(question.stem))
+      problems.is_fit_to_print(question, instruction.in_stem(question.stem))
     }
   }
 

@@ -18,13 +18,15 @@ pub type Label =
 
 // The spans are offsets in the whole test, and neither begins or ends with a star or a space.
 // `content` includes the label, and `body` is what follows it. Both stop short of `trailing_note`,
-// which is a note that was typed after them.
+// which is a note that was typed after them. A line that `follows_wording` has only notes, or
+// nothing, between it and a line of a question.
 pub data Line {
   whole: Span,
   content: Span,
   body: Span,
   trailing_note: Span?,
   label: Label,
+  follows_wording: Bool,
   is_indented: Bool,
   has_leading_star: Bool,
   has_trailing_star: Bool,
@@ -123,6 +125,7 @@ fn read_line(source: Str, whole: Span, context: Context) -> Line {
     body,
     trailing_note,
     label: if whole.of(source).chars.all(char => char.is_space()) { :blank } else { label },
+    follows_wording: context is :in_question,
     is_indented,
     has_leading_star: source[whole.start..body.start].has('*'),
     has_trailing_star: source[body.end..end].has('*'),

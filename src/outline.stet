@@ -76,9 +76,7 @@ pub fn Divider.scenario(self) -> Size? {
   if @role is :scenario(index) { index } else { none }
 }
 
-fn Divider.report(edit self, fault: Fault, line: Line) {
-  @problems.push(Problem { fault, offset: line.whole.start })
-}
+fn Divider.report(edit self, fault: Fault, line: Line) { @problems.push(Problem.on(line, fault)) }
 
 fn Divider.check_marks(edit self, line: Line) {
   if line.is_starred() { @report(:stray_star, line) }
