@@ -1,8 +1,9 @@
 // The editor's state. This module knows nothing about the screen or the disk.
 import extra/tui { Event }
-import ./draft { Divider }
+import ./draft
 import ./exporting { PaperCount }
 import ./grading { Percent, Report, Score }
+import ./problems { Subject }
 import ./text_area { TextArea }
 
 // Work on the disk that a key has asked for.
@@ -60,7 +61,7 @@ fn graded(area: TextArea, pass_mark: Percent) -> Frozen<Report> {
 
 // Returns the heading, scenario's text or "---" that the cursor is in, or that's nearer above it
 // than any question.
-pub fn App.current_divider(self) -> read Divider? { @report.draft.divider_at(@area.cursor()) }
+pub fn App.current_divider(self) -> Size? { @report.draft.divider_at(@area.cursor()) }
 
 // Returns the question that the cursor is in, or else the nearest one above it, unless a divider is
 // nearer.
@@ -88,27 +89,35 @@ pub fn App.previous_question(edit self) {
   if count > 0 { @go_to((start + count - 1) % count) }
 }
 
-// Goes to the nearest place after the cursor that needs fixing, starting again from the top.
+// Goes to the nearest place after the cursor that needs fixing, starting again from the top. The
+// title comes only when there's nothing else.
 pub fn App.next_to_fix(edit self) {
-  var stops = @report.draft.outline.problems().map(problem => problem.offset)
-  for index, source in @report.draft.sources {
-    if @report.marked[index].chance is none or @report.is_giveaway(index) {
-      stops.push(source.span.start)
+  nearest = places_to_fix(@report.value)
+    .min_by(((subject, offset)) => (subject is :title, offset <= @area.cursor(), offset))
+  (subject, offset) = nearest else {
+    @notice = "Nothing to fix. No clue is helping him."
+    return
+  }
+
+  if subject is :question(index) { @go_to(index) } else { @area.move_to(offset) }
+}
+
+// A question is one place, however many problems it has.
+fn places_to_fix(report: Report) -> List<(Subject, Size)> {
+  var places = List<(Subject, Size)>()
+  for subject in report.draft.problems.subjects() {
+    if subject is :question(index) {
+      places.push((subject, report.draft.sources[index].span.start))
+    } else {
+      for problem in report.draft.problems.of(subject) { places.push((subject, problem.offset)) }
     }
   }
 
-  if stops.min_by(offset => (offset <= @area.cursor(), offset)) is some(offset) {
-    if @report.draft.divider_at(offset) is none
-        and @report.draft.question_at(offset) is some(index) {
-      @go_to(index)
-    } else {
-      @area.move_to(offset)
-    }
-  } else if @report.draft.title_problem is some(problem) {
-    @area.move_to(problem.offset)
-  } else {
-    @notice = "Nothing to fix. No clue is helping him."
+  for index, source in report.draft.sources {
+    if report.is_giveaway(index) { places.push((:question(index), source.span.start)) }
   }
+
+  places
 }
 
 // Stars the choice at the cursor, or takes its star away.
@@ -124,7 +133,7 @@ pub fn App.toggle_star(edit self) {
 
 // A question that has a problem could get a wrong key, so nothing is exported until it's fixed.
 pub fn App.begin_export(edit self) {
-  if @report.draft.problems().first() is some(problem) {
+  if @report.draft.problems.all().first() is some(problem) {
     @area.move_to(problem.offset)
     @notice = "Can't export yet. {problem.fault.message}"
   } else if @report.marked.is_empty() {

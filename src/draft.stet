@@ -1,5 +1,5 @@
-// Reads the typed text as a test. Any text can be read, since it's usually half written, and what's
-// wrong with it is listed as problems.
+// Reads the typed text as a test. Any text can be read, since it's usually half written, and
+// src/problems.stet then says what's wrong with it.
 part outline
 
 import ./clue { Place }
@@ -8,7 +8,7 @@ import ./instruction
 import ./lines { Label, Line }
 import ./notes
 import ./passage { Passage }
-import ./problems { Fault, Problem, is_fit_to_print }
+import ./problems { Problems, is_fit_to_print, keeps_typed_numbers }
 import ./references
 import ./wording { Span, max_choices }
 
@@ -24,14 +24,13 @@ pub type ReadAs =
 
 pub data ReadLine { line: Line, read_as: ReadAs }
 
-// Where a question is in the typed text, and what's wrong with it.
+// Where a question is in the typed text, and how its lines were read.
 pub data QuestionSource {
   span: Span,
   lines: List<ReadLine> = [],
   number: Int? = none,
   stem: Passage = Passage.new(),
   choices: List<ChoiceSource> = [],
-  problems: List<Problem> = [],
 }
 
 // Only `parse` makes one, so a question can't be parted from its problems.
@@ -39,22 +38,15 @@ pub type Draft {
   pub readonly exam: Exam,
   pub readonly sources: List<QuestionSource>,
   pub readonly outline: Outline,
-  pub readonly title_problem: Problem?,
+  pub readonly problems: Problems,
 } where sources.size == exam.questions.size
   claim every index, question in @exam.questions {
-    if @sources[index].problems.is_empty() {
+    if @problems.of(:question(index)).is_empty() {
       is_fit_to_print(question, instruction.in_stem(question.stem))
     }
   }
 
-  claim if @exam.keeps_question_order() { keeps_typed_numbers(@sources) }
-
-// Unless there's a problem, a paper that has the questions in order gives each the number that was
-// typed for it.
-spec fn keeps_typed_numbers(sources: [QuestionSource]) -> Bool {
-  (any source in sources { source.problems.size > 0 })
-    or every index, source in sources { source.number is none or source.number == index + 1 }
-}
+  claim if @exam.keeps_question_order() { keeps_typed_numbers(@sources, @problems) }
 
 pub fn ChoiceSource.is_starred(self) -> Bool { @lines.any(line => line.is_starred()) }
 
@@ -86,19 +78,7 @@ pub fn Draft.passage(self, place: Place) -> read Passage {
   }
 }
 
-// A problem that two questions share is listed once.
-pub fn Draft.problems(self) -> List<Problem> {
-  var found = @outline.problems() + Set.of(@sources.flat_map(source => source.problems)).keys()
-  if @title_problem is some(problem) { found.insert(0, problem) }
-  found
-}
-
-pub fn Draft.is_ready(self) -> Bool {
-  @title_problem is none
-    and @outline.dividers.all(divider => divider.problems.is_empty())
-    and not @sources.is_empty()
-    and @sources.all(source => source.problems.is_empty())
-}
+pub fn Draft.is_ready(self) -> Bool { @problems.is_empty() and not @sources.is_empty() }
 
 // Returns the last question that starts at or before this offset.
 pub fn Draft.question_at(self, offset: Size) -> Size? {
@@ -106,9 +86,10 @@ pub fn Draft.question_at(self, offset: Size) -> Size? {
 }
 
 // Returns the last divider that starts at or before this offset, unless a question has since begun.
-pub fn Draft.divider_at(self, offset: Size) -> read Divider? {
+pub fn Draft.divider_at(self, offset: Size) -> Size? {
   divider = try @outline.divider_above(offset)
-  if @question_at(offset) is some(index) and @sources[index].span.start > divider.span.start {
+  if @question_at(offset) is some(question)
+      and @sources[question].span.start > @outline.dividers[divider].start() {
     return none
   }
 
@@ -149,14 +130,14 @@ spec fn has_own_notes(questions: [Question], spans: [Span], typed_lines: [Line])
 pub fn parse(text: Str) -> Draft {
   // A question that's fit to print accepts one choice or another only if the instructor said so.
   claim every index, question in result.exam.questions {
-    if result.sources[index].problems.is_empty() and question.has_alternatives() {
+    if result.problems.of(:question(index)).is_empty() and question.has_alternatives() {
       question.any_one_counts
     }
   }
 
   // Nor could that note have been meant for another question.
-  claim every index, source in result.sources {
-    if source.problems.is_empty() {
+  claim every index in 0..result.sources.size {
+    if result.problems.of(:question(index)).is_empty() {
       not notes.shares(
         lines.split(text),
         result.sources.map(each => each.span),
@@ -187,12 +168,11 @@ pub fn parse(text: Str) -> Draft {
   }
 
   typed_lines = lines.split(text)
-  (title, title_problem) = read_title(text, typed_lines)
   outline = read_outline(text, typed_lines)
-  var (questions, sources) = read_questions(text, typed_lines, outline)
+  (questions, sources) = read_questions(text, typed_lines, outline)
   keeps_order = typed_lines.any(line => line.label is :note(:keep_question_order))
   var whole_test = Exam {
-    title,
+    title: outline.title.map(line => Text(line.content.of(text).trim_prefix("#").trim())) else "",
     questions,
     headings: outline.headings,
     scenarios: outline.scenarios.map(passage => passage.text),
@@ -200,17 +180,8 @@ pub fn parse(text: Str) -> Draft {
   }
 
   whole_test.mark_cited()
-  spec spans = sources.map(source => source.span)
-  found = problems.in_questions(text, typed_lines, whole_test, sources)
-  for index, edit source in sources { source.problems = found[index] }
-  prove spans == sources.map(source => source.span)
-  Draft { exam: whole_test, sources, outline, title_problem }
-}
-
-// Returns the title's words, and any problem with it.
-fn read_title(text: Str, typed_lines: [Line]) -> (Text, Problem?) {
-  line = typed_lines.first_where(each => each.label is :title) else return ("", none)
-  (line.content.of(text).trim_prefix("#").trim(), problems.trailing_note(line))
+  found = problems.find(text, typed_lines, whole_test, outline, sources)
+  Draft { exam: whole_test, sources, outline, problems: found }
 }
 
 fn read_questions(
@@ -237,7 +208,7 @@ fn read_questions(
     }
 
     source = read_block(text, block)
-    divider = outline.divider_above(source.span.start)
+    (section, scenario) = outline.section_and_scenario(source.span.start)
     question = Question {
       stem: source.stem.text,
       choices: source.choices.map(choice => Choice {
@@ -246,8 +217,8 @@ fn read_questions(
       }),
       keeps_order: keep_order[index],
       any_one_counts: any_one_counts[index],
-      section: divider?.section else 0,
-      scenario: divider?.scenario(),
+      section,
+      scenario,
     }
 
     prove every line in block {

@@ -1,4 +1,5 @@
 import ./drafts { Answer, Note, Typed, TypedChoice }
+import ./problems { Fault }
 
 // Writes each question on one line, as "stem | choice | *correct choice".
 fn outline(text: Str) -> List<Text> {
@@ -11,7 +12,7 @@ fn outline(text: Str) -> List<Text> {
 
 // Returns each fault with the line that it's on.
 fn faults(text: Str) -> List<(Fault, Text)> {
-  parse(text).problems().map(problem => (problem.fault, "{text[problem.offset..].cut('\n').0}"))
+  parse(text).problems.all().map(problem => (problem.fault, "{text[problem.offset..].cut('\n').0}"))
 }
 
 test "the usual layouts all give the same questions" {
@@ -369,8 +370,10 @@ fn expect_own_notes(questions: [Typed]) {
     == List.filled_by(questions.size, index => (in_order.has(index), any_one.has(index)))
 
   sharing = drafts.with_shared_note(questions)
-  for index, source in parse(drafts.text_of(questions)).sources {
-    expect source.problems.any(problem => problem.fault is :shared_note) == sharing.has(index)
+  found = parse(drafts.text_of(questions)).problems
+  for index in 0..questions.size {
+    expect found.of(:question(index)).any(problem => problem.fault is :shared_note)
+      == sharing.has(index)
   }
 }
 
@@ -412,7 +415,7 @@ expect outline(each("", " \n\n", "// Nothing yet.", "# Title")) == []
 
 test "any text can be read" (pieces: List<Text>) {
   text = pieces.join("\n")
-  for problem in parse(text).problems() { expect problem.offset <= text.size }
+  for problem in parse(text).problems.all() { expect problem.offset <= text.size }
 }
 
 const plain = "Why?\n*A. x\nB. y"

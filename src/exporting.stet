@@ -7,7 +7,7 @@ import ./exam { Exam }
 import ./instruction
 import ./paper
 import ./printing
-import ./problems
+import ./problems { Subject }
 
 pub const max_papers = 999
 pub type PaperCount = Int where 1 <= it <= max_papers
@@ -18,9 +18,7 @@ pub type NotReady {}
 // Returns the name of the new folder, which appears only once it's complete.
 pub fn write(source: Draft, count: PaperCount, folder: Path) -> Text {
   // A test is refused just if it's empty or has a problem, and then nothing is written.
-  spec has_problem = source.title_problem is not none
-    or (any each in source.outline.dividers { each.problems.size > 0 })
-    or any each in source.sources { each.problems.size > 0 }
+  spec has_problem = any subject: Subject { source.problems.of(subject).size > 0 }
   claim (fails NotReady) == (has_problem or source.exam.questions.size == 0)
   claim if has_problem { io.make_folders never called and io.save never called }
 

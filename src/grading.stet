@@ -50,14 +50,14 @@ pub fn grade(text: Str, pass_mark: Percent) -> Report {
 
   // A question is left out of the score just if it has a problem.
   claim every index, each in result.marked {
-    (each.chance is none) == (result.draft.sources[index].problems.size > 0)
+    (each.chance is none) == (result.draft.problems.of(:question(index)).size > 0)
   }
 
   parsed = draft.parse(text)
   var marked = List<Marked>()
   for index, attempt in take guesses_at(parsed.exam) {
     question = parsed.exam.questions[index]
-    chance: Chance? = if parsed.sources[index].problems.is_empty() {
+    chance: Chance? = if parsed.problems.of(:question(index)).is_empty() {
       Chance {
         with_clues: chance_right(question, attempt),
         by_luck: chance_right(question, attempt.without_clues()),

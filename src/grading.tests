@@ -109,7 +109,7 @@ test "a note at the end of any line is never read, and is a problem on that line
   expect with_notes.draft.exam == without.draft.exam
   expect with_notes.marked.map(each => each.guess) == without.marked.map(each => each.guess)
 
-  found = with_notes.draft.problems().filter(problem => problem.fault is :trailing_note)
+  found = with_notes.draft.problems.all().filter(problem => problem.fault is :trailing_note)
   expect found.map(problem => Int(problem.offset)).sorted() == noted_lines
   if not noted_lines.is_empty() { expect not with_notes.draft.is_ready() }
 }

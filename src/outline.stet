@@ -4,12 +4,13 @@ part of draft
 // A scenario is given by its position among the test's scenarios.
 pub type Role = heading | scenario(Size) | scenario_end
 
-// A heading, a scenario's text or a "---", and what's wrong with it. Its problems take no question
-// out of the score. `section` is the number of headings so far, including any that's here.
-pub data Divider { role: Role, span: Span, section: Size, problems: List<Problem> = [] }
+// A heading, a scenario's text or a "---". `section` is the number of headings so far, including
+// any that's here. Only a heading or a scenario can have questions.
+pub data Divider { role: Role, lines: List<Line>, section: Size, has_questions: Bool = false }
 
 // Each list is in the order that it's typed.
 pub data Outline {
+  title: Line? = none,
   dividers: List<Divider> = [],
   headings: List<Text> = [],
   scenarios: List<Passage> = [],
@@ -19,6 +20,7 @@ fn read_outline(text: Str, typed_lines: [Line]) -> Outline {
   var outline = Outline {}, text_end = 0
   for at, line in typed_lines {
     match line.label {
+      :title => outline.title = line
       :heading => outline.add_heading(text, line, typed_lines[at + 1..])
       :scenario if at >= text_end => {
         // A note between two lines of the text doesn't part them.
@@ -37,55 +39,46 @@ fn read_outline(text: Str, typed_lines: [Line]) -> Outline {
 }
 
 fn Outline.add_heading(edit self, text: Str, line: Line, below: [Line]) {
-  @headings.push(line.body.of(text))
-  var divider = Divider { role: :heading, span: line.whole, section: @headings.size }
-  if line.body.of(text).is_empty() { divider.report(:empty_heading, line) }
-
   next = below.first_where(other => other.is_wording() or other.label is :heading)
-  if next?.is_wording() != true { divider.report(:unused_heading, line) }
-  divider.check_marks(line)
-  @dividers.push(divider)
+  @headings.push(line.body.of(text))
+  @dividers.push(Divider {
+    role: :heading,
+    lines: [line],
+    section: @headings.size,
+    has_questions: next?.is_wording() == true,
+  })
 }
 
-fn Outline.add_scenario(edit self, text: Str, rows: [Line], below: [Line]) {
-  passage = Passage.of_rows(text, rows.map(line => line.body))
-  var divider = Divider {
-    role: :scenario(@scenarios.size),
-    span: span_of(rows),
-    section: @headings.size,
-  }
-
-  if passage.text.is_blank() { divider.report(:empty_scenario, rows[0]) }
-
+fn Outline.add_scenario(edit self, text: Str, take rows: List<Line>, below: [Line]) {
   next = below.first_where(other => other.is_wording() or other.is_divider())
-  if next?.is_wording() != true { divider.report(:unused_scenario, rows[0]) }
-  for line in rows { divider.check_marks(line) }
-  @scenarios.push(passage)
-  @dividers.push(divider)
+  role = Role.scenario(@scenarios.size)
+  @scenarios.push(Passage.of_rows(text, rows.map(line => line.body)))
+  @dividers.push(Divider {
+    role,
+    lines: rows,
+    section: @headings.size,
+    has_questions: next?.is_wording() == true,
+  })
 }
 
 fn Outline.end_scenario(edit self, line: Line) {
-  var divider = Divider { role: :scenario_end, span: line.whole, section: @headings.size }
-  if @dividers.last()?.scenario() is none { divider.report(:stray_end, line) }
-  divider.check_marks(line)
-  @dividers.push(divider)
+  @dividers.push(Divider { role: :scenario_end, lines: [line], section: @headings.size })
 }
+
+pub fn Divider.start(self) -> Size { @lines[0].whole.start }
 
 // Returns the scenario that has the questions between this divider and the next.
 pub fn Divider.scenario(self) -> Size? {
   if @role is :scenario(index) { index } else { none }
 }
 
-fn Divider.report(edit self, fault: Fault, line: Line) { @problems.push(Problem.on(line, fault)) }
-
-fn Divider.check_marks(edit self, line: Line) {
-  if line.is_starred() { @report(:stray_star, line) }
-  if line.trailing_note is not none { @report(:trailing_note, line) }
+// Returns the position of the last divider that starts at or before this offset.
+fn Outline.divider_above(self, offset: Size) -> Size? {
+  Size.of(@dividers.partition_point(divider => divider.start() <= offset) - 1)
 }
 
-pub fn Outline.problems(self) -> List<Problem> { @dividers.flat_map(divider => divider.problems) }
-
-// Returns the last divider that starts at or before this offset.
-fn Outline.divider_above(self, offset: Size) -> read Divider? {
-  @dividers.get(@dividers.partition_point(divider => divider.span.start <= offset) - 1)
+// Returns the section and the scenario of a question that starts at this offset.
+fn Outline.section_and_scenario(self, offset: Size) -> (Size, Size?) {
+  divider = @dividers[@divider_above(offset) else return (0, none)]
+  (divider.section, divider.scenario())
 }

@@ -172,7 +172,7 @@ test "in any layout, each question is printed in its own section and under its o
   note = each("", "\n// keep question order")
   typed = outlines.typed_test(entries, run_on: note != "")
   parsed = draft.parse(typed.text + note)
-  expect parsed.problems() == []
+  expect parsed.problems.all() == []
 
   var rng = random.new(seed)
   (source, dealt) = (parsed.exam, dealer.deal(parsed.exam, edit rng))

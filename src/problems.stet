@@ -1,10 +1,11 @@
 // Judges a test that has been read. Every reason for a "!" in the margin is here.
 import unicode
-import ./draft { QuestionSource, ReadLine }
+import ./draft { Outline, QuestionSource, ReadLine }
 import ./exam { Exam, Question }
 import ./instruction { Instruction }
 import ./lines { Line }
 import ./notes
+import ./wording { Span }
 
 pub table Fault              | message: Str {
   no_stem                    | "These choices have no question."
@@ -37,13 +38,55 @@ pub table Fault              | message: Str {
 // `offset` is the start of the line that's at fault.
 pub data Problem { fault: Fault, offset: Size }
 
-pub fn Problem.on(line: Line, fault: Fault) -> Problem {
-  Problem { fault, offset: line.whole.start }
+fn Problem.on(line: Line, fault: Fault) -> Problem { Problem { fault, offset: line.whole.start } }
+
+// What a problem belongs to. Only a question's problems take anything out of the score.
+pub type Subject = title | divider(Size) | question(Size)
+
+// Each subject that has a problem, in the order that an export names them.
+pub type Problems { by_subject: Map<Subject, List<Problem>> = Map() }
+  claim every _, own in @by_subject { own.size > 0 }
+
+fn Problems.add(edit self, subject: Subject, take found: List<Problem>) {
+  if not found.is_empty() { @by_subject[subject] = found }
+}
+
+pub fn Problems.is_empty(self) -> Bool {
+  claim result == every subject: Subject { @of(subject).size == 0 }
+
+  @by_subject.is_empty()
+}
+
+pub fn Problems.subjects(self) -> List<Subject> { @by_subject.keys() }
+
+pub fn Problems.of(self, subject: Subject) -> [Problem] { @by_subject.get(subject) else [] }
+
+// A problem that two questions share is listed once.
+pub fn Problems.all(self) -> List<Problem> {
+  var found = Set<Problem>()
+  for _, own in @by_subject { found.extend(own) }
+  found.keys()
+}
+
+// Returns the start of each line in this part of the text that's at fault.
+pub fn Problems.offsets_in(self, span: Span) -> Set<Size> {
+  var offsets = Set<Size>()
+  for _, own in @by_subject {
+    for problem in own {
+      if span.start <= problem.offset <= span.end { offsets.add(problem.offset) }
+    }
+  }
+
+  offsets
 }
 
 // A student can answer the question as it's asked, and its key can tell right from wrong.
 pub spec fn is_fit_to_print(question: Question, asked: Instruction) -> Bool {
-  can_be_keyed(question, asked) and every position, choice in question.choices {
+  can_be_keyed(question, asked) and has_distinct_choices(question)
+}
+
+spec fn has_distinct_choices(question: Question) -> Bool {
+  every position, choice in question.choices {
     choice.text.size > 0
       and every earlier in 0..position { question.choices[earlier].text != choice.text }
   }
@@ -58,35 +101,98 @@ pub spec fn can_be_keyed(question: Question, asked: Instruction) -> Bool {
   }
 }
 
-// Returns each question's problems, in the order that an export names them.
-pub fn in_questions(
+// Unless a question has a problem, a paper that has the questions in order gives each the number
+// that was typed for it.
+pub spec fn keeps_typed_numbers(sources: [QuestionSource], found: Problems) -> Bool {
+  (any index in 0..sources.size { found.of(:question(index)).size > 0 })
+    or every index, source in sources { source.number is none or source.number == index + 1 }
+}
+
+// An export names the first problem that's added here.
+pub fn find(
   text: Str,
   typed_lines: [Line],
   exam: Exam,
+  outline: Outline,
   sources: [QuestionSource],
-) -> List<List<Problem>> {
+) -> Problems {
+  spec own_spans = sources.map(source => source.span)
+  proved require lines.are_in_order(typed_lines)
+    and notes.are_whole_questions(typed_lines, own_spans)
+  proved require sources.size == exam.questions.size
+  claim every index, question in exam.questions {
+    if result.of(:question(index)).is_empty() {
+      is_fit_to_print(question, instruction.in_stem(question.stem))
+        and not notes.shares(typed_lines, own_spans, index, :any_one_counts, :keep_order)
+    }
+  }
+
+  claim if exam.keeps_question_order() { keeps_typed_numbers(sources, result) }
+
+  var found = Problems {}
+  if outline.title is some(line) and trailing_note(line) is some(problem) {
+    found.add(:title, [problem])
+  }
+
+  for index in 0..outline.dividers.size { found.add(:divider(index), in_divider(outline, index)) }
+
   spans = sources.map(source => source.span)
   shared_notes = notes.find_shared(typed_lines, spans, :any_one_counts, partner: :keep_order)
   misnumbered = first_misnumbered(sources)
-  List.filled_by(sources.size, index => {
-    (question, source) = (exam.questions[index], sources[index])
+  for index, source in sources {
+    invariant if misnumbered is some(at) and at < index and exam.keeps_question_order() {
+      found.of(:question(at)).size > 0
+    }
+
+    question = exam.questions[index]
 
     // An overhanging line comes first, since it may be the cause of the others.
-    overhanging_lines(text, source, above: sources.get(index - 1))
+    in_question = overhanging_lines(text, source, above: sources.get(index - 1))
       + in_whole_question(question, source)
       + source.lines.filter_map(each => trailing_note(each.line))
       + in_stem(source)
-      + source.lines.filter_map(
-        each => layout_fault(each).map(fault => Problem.on(each.line, fault))
-      )
+      + source.lines.filter_map(each => in_layout(each))
       + shared_notes[index].map(line => Problem.on(line, :shared_note))
       + in_choices(question, source)
       + if index == misnumbered { in_wrong_number(exam, source) } else { [] }
-  })
+    found.add(:question(index), in_question)
+  }
+
+  found
 }
 
-pub fn trailing_note(line: Line) -> Problem? {
+fn trailing_note(line: Line) -> Problem? {
   line.trailing_note.map(_ => Problem.on(line, :trailing_note))
+}
+
+fn stray_star(line: Line) -> Problem? {
+  if line.is_starred() { Problem.on(line, :stray_star) } else { none }
+}
+
+fn in_divider(outline: Outline, index: Size) -> List<Problem> {
+  divider = outline.dividers[index]
+  var faults = List<Fault>()
+  match divider.role {
+    :heading => {
+      if outline.headings[divider.section - 1].is_empty() { faults.push(:empty_heading) }
+      if not divider.has_questions { faults.push(:unused_heading) }
+    }
+    :scenario(scenario) => {
+      if outline.scenarios[scenario].text.is_blank() { faults.push(:empty_scenario) }
+      if not divider.has_questions { faults.push(:unused_scenario) }
+    }
+    :scenario_end => if outline.dividers.get(index - 1)?.scenario() is none {
+      faults.push(:stray_end)
+    }
+  }
+
+  var found = faults.map(fault => Problem.on(divider.lines[0], fault))
+  for line in divider.lines {
+    if stray_star(line) is some(problem) { found.push(problem) }
+    if trailing_note(line) is some(problem) { found.push(problem) }
+  }
+
+  found
 }
 
 // An indented "E. coli" may go on with the choice above, or begin another. It's read as another
@@ -145,7 +251,7 @@ fn whole_question_fault(question: Question) -> Fault? {
 
 fn in_stem(source: QuestionSource) -> List<Problem> {
   stem = source.lines.filter(each => each.read_as is :stem).map(each => each.line)
-  var found = stem.filter(line => line.is_starred()).map(line => Problem.on(line, :stray_star))
+  var found = stem.filter_map(line => stray_star(line))
 
   // A single number further down is the question's own, under a heading. Several are a list.
   if source.number is none and stem.filter(line => line.label is :number(_)) is [numbered] {
@@ -155,20 +261,24 @@ fn in_stem(source: QuestionSource) -> List<Problem> {
   found
 }
 
-// Judges how a line begins. A paper goes by position, so after a wrong letter, "Both A and B" would
-// mean something else.
-fn layout_fault(typed: ReadLine) -> Fault? {
-  match (typed.read_as, typed.line.label) {
+// Judges a line's label and indent. A paper goes by position, so after a wrong letter, "Both A and
+// B" would mean something else.
+fn in_layout(typed: ReadLine) -> Problem? {
+  fault: Fault = match (typed.read_as, typed.line.label) {
     (:choice(_), :number(_)) => :numbered_choice
     (:choice(position), :lettered(letter)) if letter != position => :wrong_letter
     (:continuation, _) if typed.line.has_leading_star => :stray_line
     (:stray, _) => :stray_line
     (:extra_choice, _) => :too_many_choices
-    (:stem | :choice(_) | :continuation, _) => none
+    (:stem | :choice(_) | :continuation, _) => return none
   }
+
+  Problem.on(typed.line, fault)
 }
 
 fn in_choices(question: Question, source: QuestionSource) -> List<Problem> {
+  claim if result.is_empty() { has_distinct_choices(question) }
+
   // A paper has one space between words, however many were typed, and doesn't show how an accent is
   // encoded.
   printed_words = question.choices.map(choice => unicode.words(unicode.nfc(choice.text)).join(" "))
@@ -204,6 +314,11 @@ fn is_punctuation(char: Char) -> Bool {
 
 // Returns the first question whose typed number isn't its place in the test.
 fn first_misnumbered(sources: [QuestionSource]) -> Size? {
+  claim match result {
+    some(at) => at < sources.size
+    none => every index, source in sources { source.number is none or source.number == index + 1 }
+  }
+
   for index, source in sources {
     if source.number is some(number) and number != index + 1 { return index }
   }

@@ -1,9 +1,9 @@
 // What the guesser makes of one question, or of a section or a scenario.
 import extra/term_ui as ui
 import extra/tui { Run, Style }
-import ./draft { Divider }
 import ./grading { Chance, Report }
 import ./look
+import ./problems { Subject }
 import ./voice
 import ./wording { letter, question_numbers }
 
@@ -19,7 +19,7 @@ const overview_size = 8
 // For when the cursor isn't in any question.
 pub fn overview(report: Report) {
   says("(o_o)", "I know nothing, and I'm going to pass.")
-  if report.draft.title_problem is some(problem) { item("!", look.problem, problem.fault.message) }
+  list_problems(report, :title)
   if report.marked.is_empty() { return welcome() }
 
   var giveaways = List<(Size, Chance)>()
@@ -48,13 +48,16 @@ fn welcome() {
   ui.text("\nLeave a blank line before the next question.")
 }
 
-pub fn show_divider(report: Report, divider: Divider) {
-  for problem in divider.problems { item("!", look.problem, problem.fault.message) }
+pub fn show_divider(report: Report, index: Size) {
+  list_problems(report, :divider(index))
 
+  divider = report.draft.outline.dividers[index]
   match divider.role {
     :heading => section_score(report, divider.section)
     :scenario(scenario) => sharing(report, scenario)
-    :scenario_end => if divider.problems.is_empty() { ui.text("The scenario above ends here.") }
+    :scenario_end => if report.draft.problems.of(:divider(index)).is_empty() {
+      ui.text("The scenario above ends here.")
+    }
   }
 }
 
@@ -83,10 +86,7 @@ pub fn show(report: Report, index: Size) {
 
   marked = report.marked[index]
   says(face(marked.chance), voice.verdict(marked.guess))
-  for problem in report.draft.sources[index].problems {
-    item("!", look.problem, problem.fault.message)
-  }
-
+  list_problems(report, :question(index))
   ui.label("")
 
   for position, share in marked.guess.shares() {
@@ -128,6 +128,12 @@ fn says(expression: Str, words: Str) {
     ui.label(expression, style: Style { bold: true }, width: :fixed(5))
     ui.text(words, style: Style { italic: true }, width: :fill)
   })
+}
+
+fn list_problems(report: Report, subject: Subject) {
+  for problem in report.draft.problems.of(subject) {
+    item("!", look.problem, problem.fault.message)
+  }
 }
 
 fn item(bullet: Str, style: Style, text: Str) {

@@ -35,10 +35,11 @@ fn draw(edit frame: Frame, state: App) {
 
   visible = Span { start: rows[0].start, end: rows[rows.size - 1].end }
   ranges = styles(state.report.value, state.current_question(), visible)
+  faulty_rows = state.report.draft.problems.offsets_in(visible)
   for row, span in rows {
     text = text_area.as_shown(span.of(area.text.value))
     frame.put_row(margin, row, tui.styled_runs(text, ranges, span.start))
-    if margin_mark(state.report.value, span.start) is some(mark) {
+    if margin_mark(state.report.value, faulty_rows, span.start) is some(mark) {
       frame.put(0, row, mark.text.pad_start(margin - 1), mark.style)
     }
   }
@@ -47,18 +48,11 @@ fn draw(edit frame: Frame, state: App) {
   if state.dialog is none { frame.cursor = (margin + column, row - area.top) }
 }
 
-fn margin_mark(report: Report, row_start: Size) -> Run? {
-  problem_mark = Run { text: "!", style: look.problem }
-  if report.draft.title_problem?.offset == row_start { return problem_mark }
-  if report.draft.divider_at(row_start) is some(divider)
-      and divider.problems.any(problem => problem.offset == row_start) {
-    return problem_mark
-  }
+fn margin_mark(report: Report, faulty_rows: Set<Size>, row_start: Size) -> Run? {
+  if faulty_rows.has(row_start) { return Run { text: "!", style: look.problem } }
 
   index = try report.draft.question_at(row_start)
   source = report.draft.sources[index]
-  if source.problems.any(problem => problem.offset == row_start) { return problem_mark }
-
   if source.span.start != row_start {
     position = try source.choices.find_where(choice => choice.span().start == row_start)
     is_free = holds.of(report.draft.exam.questions[index])[position] is :free

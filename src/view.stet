@@ -88,7 +88,7 @@ fn score_line(state: App) {
     ""
   }
 
-  problem_count = state.report.draft.problems().size
+  problem_count = state.report.draft.problems.all().size
   problems = if problem_count == 0 {
     ""
   } else {
@@ -124,8 +124,12 @@ fn body(edit state: App) {
 }
 
 fn notes_title(state: App) -> Text {
-  if state.current_divider() is some(divider) {
-    return if divider.role is :heading { "Section" } else { "Scenario" }
+  if state.current_divider() is some(index) {
+    return if state.report.draft.outline.dividers[index].role is :heading {
+      "Section"
+    } else {
+      "Scenario"
+    }
   }
 
   index = state.current_question() else return "The guesser"
@@ -133,8 +137,8 @@ fn notes_title(state: App) -> Text {
 }
 
 fn notes(state: App) {
-  if state.current_divider() is some(divider) {
-    return question_view.show_divider(state.report.value, divider)
+  if state.current_divider() is some(index) {
+    return question_view.show_divider(state.report.value, index)
   }
 
   index = state.current_question() else return question_view.overview(state.report.value)

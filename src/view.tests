@@ -421,7 +421,10 @@ test "the panel can be shown on any line of a half-written test" (scraps: List<S
   for _ in rows { _ = frame_after(edit state, down) }
 
   // Each problem outside a question is reached within one round.
-  problems = state.report.draft.outline.problems()
+  found = state.report.draft.problems
+  problems = found.subjects()
+    .filter(subject => subject is :divider(_))
+    .flat_map(subject => copy found.of(subject))
   var reached = Set<Size>()
   for _ in rows {
     _ = frame_after(edit state, "\x06")
