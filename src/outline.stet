@@ -1,5 +1,6 @@
-// Reads the lines that divide a test's questions into sections and scenarios.
-part of draft
+// Reads the title, and the lines that divide a test's questions into sections and scenarios.
+import ./lines { Line }
+import ./passage { Passage }
 
 // A scenario is given by its position among the test's scenarios.
 pub type Role = heading | scenario(Size) | scenario_end
@@ -10,17 +11,18 @@ pub data Divider { role: Role, lines: List<Line>, section: Size, has_questions: 
 
 // Each list is in the order that it's typed.
 pub data Outline {
-  title: Line? = none,
+  title: Text = "",
+  title_line: Line? = none,
   dividers: List<Divider> = [],
   headings: List<Text> = [],
   scenarios: List<Passage> = [],
 }
 
-fn read_outline(text: Str, typed_lines: [Line]) -> Outline {
+pub fn Outline.read(text: Str, typed_lines: [Line]) -> Outline {
   var outline = Outline {}, text_end = 0
   for at, line in typed_lines {
     match line.label {
-      :title => outline.title = line
+      :title => outline.set_title(text, line)
       :heading => outline.add_heading(text, line, typed_lines[at + 1..])
       :scenario if at >= text_end => {
         // A note between two lines of the text doesn't part them.
@@ -36,6 +38,11 @@ fn read_outline(text: Str, typed_lines: [Line]) -> Outline {
   }
 
   outline
+}
+
+fn Outline.set_title(edit self, text: Str, line: Line) {
+  @title = line.content.of(text).trim_prefix("#").trim()
+  @title_line = line
 }
 
 fn Outline.add_heading(edit self, text: Str, line: Line, below: [Line]) {
@@ -73,12 +80,12 @@ pub fn Divider.scenario(self) -> Size? {
 }
 
 // Returns the position of the last divider that starts at or before this offset.
-fn Outline.divider_above(self, offset: Size) -> Size? {
+pub fn Outline.divider_above(self, offset: Size) -> Size? {
   Size.of(@dividers.partition_point(divider => divider.start() <= offset) - 1)
 }
 
 // Returns the section and the scenario of a question that starts at this offset.
-fn Outline.section_and_scenario(self, offset: Size) -> (Size, Size?) {
+pub fn Outline.section_and_scenario(self, offset: Size) -> (Size, Size?) {
   divider = @dividers[@divider_above(offset) else return (0, none)]
   (divider.section, divider.scenario())
 }

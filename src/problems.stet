@@ -1,10 +1,11 @@
 // Judges a test that has been read. Every reason for a "!" in the margin is here.
 import unicode
-import ./draft { Outline, QuestionSource, ReadLine }
 import ./exam { Exam, Question }
 import ./instruction { Instruction }
 import ./lines { Line }
 import ./notes
+import ./outline { Outline }
+import ./question_source { QuestionSource, ReadLine }
 import ./wording { Span }
 
 pub table Fault              | message: Str {
@@ -130,7 +131,7 @@ pub fn find(
   claim if exam.keeps_question_order() { keeps_typed_numbers(sources, result) }
 
   var found = Problems {}
-  if outline.title is some(line) and trailing_note(line) is some(problem) {
+  if outline.title_line is some(line) and trailing_note(line) is some(problem) {
     found.add(:title, [problem])
   }
 
