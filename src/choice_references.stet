@@ -1,0 +1,158 @@
+// Finds a choice's references to the other choices of its question.
+part of references
+
+pub type Reference =
+  | group                // "All of the above" speaks of every choice on one side of it.
+  | letters(List<Size>)  // "Both A and B" speaks of these positions.
+  | unclear              // "Same as the previous answer" may depend on the whole order.
+
+const whole_group = word_set("all none any each every no")
+const pair = word_set("both neither either")
+const pointers = word_set("these those them others other listed choices options answers")
+const verdicts = word_set("are is correct true right wrong false incorrect apply applies of them")
+const always_unclear = word_set("former latter ditto foregoing aforementioned versa")
+
+// After these, "above" and "below" are about a place or an amount.
+const places = word_set("""
+  from or and floor floors story stories room rooms level levels area attic ceiling roof space
+  basement unit
+  """)
+
+pub fn in_choice(question: Wording, position: Size) -> List<Reference> {
+  phrase = Phrase.of(question.choices[position])
+  var found = List<Reference>(), group_end = 0
+  if phrase.is_bare_group() { found.push(:group) }
+
+  for index in 0..phrase.words.size {
+    if phrase.end_of_group(index, position) is some(end) {
+      found.push_unique(:group)
+      group_end = end
+    }
+
+    if phrase.counts_neighbors(index, question.choices.size) { found.push_unique(:unclear) }
+    if index >= group_end and phrase.points_elsewhere(index, question.choices.size) {
+      found.push_unique(:unclear)
+    }
+  }
+
+  if phrase.lists_positions(question)
+      or phrase.speaks_of_a_side(question.choices.size, is_group: found.has(:group)) {
+    found.push_unique(:unclear)
+  }
+
+  named = phrase.named_letters(question.choices.size, except: phrase.unit_letters(question))
+  if not named.is_empty() { found.push(:letters(named)) }
+  found
+}
+
+// "Both", "Neither is correct" or "All three".
+fn Phrase.is_bare_group(self) -> Bool {
+  (whole_group.has(@word(0)) or pair.has(@word(0)))
+    and @word(0) != "no"
+    and (@word(1) is "are" | "is" | "would" | "will" | "can"
+      or @words[1..].all(word => verdicts.has(word.lower) or numerals.is_number(word.lower)))
+}
+
+// If words such as "none of the above" begin at `index`, returns where they end.
+fn Phrase.end_of_group(self, index: Int, position: Size) -> Int? {
+  is_pair = pair.has(@word(index))
+  if not is_pair and not whole_group.has(@word(index)) { return none }
+
+  var at = index + 1
+  while @word(at) is "of" | "the" { at += 1 }
+
+  // Below three choices, "both of the above" means the nearest two and not the whole group.
+  is_whole = not is_pair or (position <= 2 and @word(at) is not "below" | "following")
+  is_group = pointers.has(@word(at)) or (is_whole and directions.has(@word(at)))
+  if not is_group { return none }
+  if is_whole and pointers.has(@word(at)) and directions.has(@word(at + 1)) {
+    at + 2
+  } else {
+    at + 1
+  }
+}
+
+// "None of the tools above cut steel" does, and so does "Any choice before C". A group already
+// keeps the same choices above it, but not the same ones on each side of a letter.
+fn Phrase.speaks_of_a_side(self, choice_count: Size, is_group: Bool) -> Bool {
+  if @word(0) is not "all" | "none" | "any" { return false }
+  for index, word in @words {
+    if word.lower is not "above" | "before" | "after" { continue }
+    if word.lower == "above" and not is_group { return true }
+
+    // In "All of the above (A and B)", the bracket only explains.
+    marks = @marks_after(index) else break
+    is_ahead = if word.lower == "above" { marks == "" } else { can_open_label(marks) }
+    if is_ahead and @is_capital_letter(index + 1, choice_count) { return true }
+  }
+
+  false
+}
+
+// "The floor above" has none, and "above the fire" has one.
+fn Phrase.has_no_object(self, index: Int) -> Bool {
+  after = @word_after(index)
+  after == "" or connectors.has(after) or choice_nouns.has(after)
+}
+
+// "The previous two" are the nearest two, even in a group such as "None of the previous two".
+fn Phrase.counts_neighbors(self, index: Int, choice_count: Size) -> Bool {
+  (before, word) = (@word(index - 1), @word(index))
+  if not directions.has(word) and word is not "these" | "those" { return false }
+
+  is_before_count = can_count_choices(@word_after(index), choice_count)
+  is_after_count = can_count_choices(before, choice_count)
+  if word is not "above" | "below" { return is_before_count or is_after_count }
+
+  // "Above 3 feet" and "one above the fire" are about places.
+  (is_before_count and (before == "the" or @has_no_object(index + 1)))
+    or (is_after_count and @has_no_object(index))
+}
+
+fn Phrase.points_elsewhere(self, index: Int, choice_count: Size) -> Bool {
+  (before, word, after) = (@word(index - 1), @word(index), @word_after(index))
+  has_no_object = @has_no_object(index)
+  if word is "above" | "below" {
+    return before is "the" | "as" | "see" or (has_no_object and not places.has(before))
+  }
+
+  if is_ordinal(word) {
+    is_counted =
+      can_count_choices(after, choice_count) and (index == 0 or before is "the" | "both" | "only")
+    is_paired = after is "and" | "or" and is_ordinal(@word(index + 2))
+    return choice_nouns.has(after) or is_counted or is_paired or (before == "the" and has_no_object)
+  }
+
+  if word == "same" {
+    is_compared = after == "as" and letter_position(@word(index + 2)) is none
+    return is_compared or @word(index + 1) is "but" | "except"
+  }
+
+  always_unclear.has(word) or (choice_nouns.has(word) and numerals.is_number(@word(index + 1)))
+}
+
+// "Both 1 and 2" is about the choices, unless the stem has a numbered list.
+fn Phrase.lists_positions(self, question: Wording) -> Bool {
+  numbers = @words.count(word => can_count_choices(word.lower, question.choices.size))
+  joins = @words.count(word => pair.has(word.lower) or word.lower is "and" | "or" | "nor" | "only")
+  numbers >= 2
+    and (joins >= 1 or @text.has('&'))
+    and numbers + joins + @words.count(word => verdicts.has(word.lower)) == @words.size
+    and not has_numbered_list(question.stem)
+}
+
+// The "1." of "Engine 1." doesn't begin a list, since it goes on from the word before it.
+fn has_numbered_list(stem: Str) -> Bool {
+  list = words.split(stem)
+  list.any(word => word.lower == "2") and list.any(word => {
+    (before, after) = (stem[..word.span.start].trim_end_chars(" "), stem[word.span.end..])
+    word.lower == "1"
+      and after.get(0) is some('.' | ')')
+      and before.last_bytes(1) is "" | "\n" | "(" | "." | "?" | ":"
+  })
+}
+
+// "The first 2" may count choices, but "The first 30 seconds" can't.
+fn can_count_choices(word: Str, choice_count: Size) -> Bool {
+  word == "ones" or (numerals.value(word) is some(count) and count <= choice_count)
+}
