@@ -6,10 +6,19 @@ pub type Reference =
   | letters(List<Size>)  // "Both A and B" speaks of these positions.
   | unclear              // "Same as the previous answer" may depend on the whole order.
 
+// These can begin a group of any size, as in "none of the above".
 const whole_group = word_set("all none any each every no")
+
+// These can begin a group of two, as in "neither of these".
 const pair = word_set("both neither either")
+
+// After one of those, these stand for the other choices, as in "all of them".
 const pointers = word_set("these those them others other listed choices options answers")
+
+// These only say whether choices are right, as in "Both are correct" or "1 and 2 apply".
 const verdicts = word_set("are is correct true right wrong false incorrect apply applies of them")
+
+// These point to another choice whatever is around them. The last is from "vice versa".
 const always_unclear = word_set("former latter ditto foregoing aforementioned versa")
 
 // After these, "above" and "below" are about a place or an amount.
@@ -63,13 +72,9 @@ fn Phrase.end_of_group(self, index: Int, position: Size) -> Int? {
 
   // Below three choices, "both of the above" means the nearest two and not the whole group.
   is_whole = not is_pair or (position <= 2 and @word(at) is not "below" | "following")
-  is_group = pointers.has(@word(at)) or (is_whole and directions.has(@word(at)))
+  is_group = pointers.has(@word(at)) or (is_whole and is_side(@word(at)))
   if not is_group { return none }
-  if is_whole and pointers.has(@word(at)) and directions.has(@word(at + 1)) {
-    at + 2
-  } else {
-    at + 1
-  }
+  if is_whole and pointers.has(@word(at)) and is_side(@word(at + 1)) { at + 2 } else { at + 1 }
 }
 
 // "None of the tools above cut steel" does, and so does "Any choice before C". A group already
@@ -92,13 +97,13 @@ fn Phrase.speaks_of_a_side(self, choice_count: Size, is_group: Bool) -> Bool {
 // "The floor above" has none, and "above the fire" has one.
 fn Phrase.has_no_object(self, index: Int) -> Bool {
   after = @word_after(index)
-  after == "" or connectors.has(after) or choice_nouns.has(after)
+  after == "" or connectors.has(after) or may_be_choice_noun(after)
 }
 
 // "The previous two" are the nearest two, even in a group such as "None of the previous two".
 fn Phrase.counts_neighbors(self, index: Int, choice_count: Size) -> Bool {
   (before, word) = (@word(index - 1), @word(index))
-  if not directions.has(word) and word is not "these" | "those" { return false }
+  if not is_side(word) and word is not "these" | "those" { return false }
 
   is_before_count = can_count_choices(@word_after(index), choice_count)
   is_after_count = can_count_choices(before, choice_count)
@@ -120,7 +125,10 @@ fn Phrase.points_elsewhere(self, index: Int, choice_count: Size) -> Bool {
     is_counted =
       can_count_choices(after, choice_count) and (index == 0 or before is "the" | "both" | "only")
     is_paired = after is "and" | "or" and is_ordinal(@word(index + 2))
-    return choice_nouns.has(after) or is_counted or is_paired or (before == "the" and has_no_object)
+    return may_be_choice_noun(after)
+      or is_counted
+      or is_paired
+      or (before == "the" and has_no_object)
   }
 
   if word == "same" {
@@ -128,7 +136,7 @@ fn Phrase.points_elsewhere(self, index: Int, choice_count: Size) -> Bool {
     return is_compared or @word(index + 1) is "but" | "except"
   }
 
-  always_unclear.has(word) or (choice_nouns.has(word) and numerals.is_number(@word(index + 1)))
+  always_unclear.has(word) or (may_be_choice_noun(word) and numerals.is_number(@word(index + 1)))
 }
 
 // "Both 1 and 2" is about the choices, unless the stem has a numbered list.

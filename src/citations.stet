@@ -80,7 +80,7 @@ fn Phrase.question_ranges(
   question_count: Size,
 ) -> List<(Int, Int)> {
   if @number_after_q(index) is some(number) { return [(number, number)] }
-  if @word(index).trim_suffix("s") is not "question" | "problem" { return [] }
+  if not is_question_noun(@word(index)) { return [] }
 
   var ranges = List<(Int, Int)>()
   numbers = @numbers_after(index).sorted()
@@ -92,7 +92,7 @@ fn Phrase.question_ranges(
   place_index = index - if stated_count is none { 1 } else { 2 }
   (place, after) = (@word(place_index), @word_after(index))
   (previous, next) = neighbors
-  if backward.has(place) or place == "last" or after == "above" {
+  if looks_back(place) or place == "last" or after == "above" {
     ranges.push((previous - count + 1, previous))
   }
 

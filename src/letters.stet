@@ -7,6 +7,7 @@ const lettered_things = word_set("""
   shift grade category plan hepatitis vitamin appendix figure exposure
   """)
 
+// These can't follow the article "a", so the A of "A from the roof" is a letter.
 const never_after_article = word_set("""
   as at by during for from in into of on onto over under until while because so than that the which
   it too once twice does has had was were may might must should
@@ -78,6 +79,6 @@ fn Phrase.may_be_article(self, index: Int) -> Bool {
     and not connectors.has(after)
     and not never_after_article.has(after)
     and letter_position(after) is none
-    and not choice_nouns.has(@word(index - 1))
+    and not may_be_choice_noun(@word(index - 1))
     and @word(index - 2) != "same"
 }

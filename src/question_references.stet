@@ -1,7 +1,13 @@
 // Finds wording that names a question, and so depends on the order of the questions.
 part of references
 
-const question_nouns = word_set("question questions scenario scenarios problem problems")
+// "Problem 3" is question 3.
+fn is_question_noun(word: Str) -> Bool { word.trim_suffix("s") is "question" | "problem" }
+
+// "Scenario 3" depends on the order too, but doesn't say which question is meant.
+fn is_question_or_scenario_noun(word: Str) -> Bool {
+  is_question_noun(word) or word.trim_suffix("s") == "scenario"
+}
 
 // Reads "Q3", "Q 3", "Q.3" or "Q#3", but not a flow such as "Q = 150".
 fn Phrase.number_after_q(self, index: Size) -> Int? {
@@ -13,6 +19,7 @@ fn Phrase.number_after_q(self, index: Size) -> Int? {
 // Where some wording is, which decides what it can refer to without leaving its scenario.
 pub type Standing = outside | scenario_text | in_scenario(is_first: Bool, is_last: Bool)
 
+// Says whether "the" and these two words refer to something inside the same scenario.
 table is_inner_reference(standing: Standing, first: Str, second: Str) -> Bool {
   :in_scenario(_, _)     | "scenario"        | "above"     => true
   :in_scenario(_, _)     | "above" or "same" | "scenario"  => true
@@ -59,12 +66,14 @@ pub fn names_a_question(text: Str, standing: Standing = :outside) -> Bool {
   phrase = Phrase.of(text)
   for index, word in phrase.words {
     if phrase.number_after_q(index) is not none { return true }
-    if not question_nouns.has(word.lower) or phrase.stays_inside(index, standing) { continue }
+    if not is_question_or_scenario_noun(word.lower) or phrase.stays_inside(index, standing) {
+      continue
+    }
 
     (before, after) = (phrase.word(index - 1), phrase.word(index + 1))
     is_numbered =
       numerals.is_number(after) or after.get(0)?.is_digit() == true or after is "number" | "no"
-    is_placed = backward.has(before) or after is "above" | "below" or before is "next" | "last"
+    is_placed = looks_back(before) or after is "above" | "below" or before is "next" | "last"
     is_counted =
       word.lower.starts_with("question") and (numerals.is_number(before) or is_ordinal(before))
     if is_numbered

@@ -15,22 +15,55 @@ import ./numerals
 import ./wording { Wording, position_of_letter }
 import ./words { Word, word_set }
 
-const directions = word_set("above below preceding previous foregoing following")
-const choice_nouns = word_set("""
-  choice choices option options answer answers response responses statement statements alternative
-  alternatives item items
-  """)
-const relative_ordinals = word_set("""
-  last final next previous preceding prior earlier following top bottom other opposite reverse
-  """)
-const backward = word_set("previous preceding prior earlier above same")
+// The words that pick out a choice or a question by where it is. One that `is_side` may take in
+// all that's on one side, as in "all of the above". One that `is_ordinal` is used as "first" is, as
+// in "the last option". One that `looks_back` names an earlier question, as "prior question" does.
+table Direction | is_side: Bool | is_ordinal: Bool | looks_back: Bool {
+  above         | true          | false            | true
+  below         | true          | false            | false
+  foregoing     | true          | false            | false
+  previous      | true          | true             | true
+  preceding     | true          | true             | true
+  following     | true          | true             | false
+  prior         | false         | true             | true
+  earlier       | false         | true             | true
+  next          | false         | true             | false
+  last          | false         | true             | false
+  final         | false         | true             | false
+  top           | false         | true             | false
+  bottom        | false         | true             | false
+  other         | false         | true             | false
+  opposite      | false         | true             | false
+  reverse       | false         | true             | false
+  same          | false         | false            | true
+}
+
+fn is_side(word: Str) -> Bool { Direction.from_name(word)?.is_side == true }
+
+fn looks_back(word: Str) -> Bool { Direction.from_name(word)?.looks_back == true }
+
+fn is_ordinal(word: Str) -> Bool {
+  Direction.from_name(word)?.is_ordinal == true or numerals.is_ordinal(word)
+}
+
+// These mean a choice wherever they are, so they're the only ones that count in a stem.
+fn is_choice_noun(word: Str) -> Bool { word.trim_suffix("s") is "choice" | "option" | "answer" }
+
+// Within a choice, a few more do. In a stem, "statement B" or "your first response" is more often
+// about the stem's own list, or about the fire.
+fn may_be_choice_noun(word: Str) -> Bool {
+  is_choice_noun(word) or word.trim_suffix("s") is "response" | "statement" | "alternative" | "item"
+}
+
+// These go on from something that's complete, so the word before is neither the article "a", as in
+// "A or B", nor a preposition, as in "the one above plus gloves".
 const connectors = word_set("""
   and or nor but plus only alone except then is are apply with without if when unless through thru
   to followed before after using combined together instead also again would will can could works
   """)
-const range_words = word_set("to through thru")
 
-fn is_ordinal(word: Str) -> Bool { relative_ordinals.has(word) or numerals.is_ordinal(word) }
+// These join the two ends of a range, as in "A through C" or "questions 3 to 5".
+const range_words = word_set("to through thru")
 
 // A stem, a choice, a scenario's text or a sentence, and its words.
 type Phrase { text: Str, words: List<Word> }

@@ -5,7 +5,7 @@ part of references
 pub fn names_a_choice(stem: Str) -> Bool {
   phrase = Phrase.of(stem)
   for index, word in phrase.words {
-    if word.lower.trim_suffix("s") is not "choice" | "option" | "answer" { continue }
+    if not is_choice_noun(word.lower) { continue }
     before = phrase.word(index - if numerals.is_number(phrase.word(index - 1)) { 2 } else { 1 })
     if is_ordinal(before) and before != "following" { return true }
 
