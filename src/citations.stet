@@ -5,15 +5,20 @@ part of references
 // scenario's text.
 pub fn cited_questions(questions: [Wording], scenarios: [Text]) -> Set<Int> {
   var cited = Set<Int>()
+
+  // A question is read as if it had no scenario, since even a reference that stays inside one holds
+  // the choices that it names.
   for index, question in questions {
-    cited.extend(cited_by(question.stem, index + 1, questions))
-    for choice in question.choices { cited.extend(cited_by(choice, index + 1, questions)) }
+    cited.extend(cited_by(question.stem, :outside, index + 1, questions))
+    for choice in question.choices {
+      cited.extend(cited_by(choice, :outside, index + 1, questions))
+    }
   }
 
   var first = 0
   for run in questions.chunks_by(question => question.scenario) {
     if run[0].scenario is some(scenario) {
-      cited.extend(cited_by(scenarios[scenario], first + 1, questions, is_scenario: true))
+      cited.extend(cited_by(scenarios[scenario], :scenario_text, first + 1, questions))
       if names_own_choice(scenarios[scenario], run) {
         for index in first..first + run.size { cited.add(index) }
       }
@@ -36,22 +41,17 @@ fn names_own_choice(text: Str, questions: [Wording]) -> Bool {
 }
 
 // `own_number` is that of the question that this text is in, or of a scenario's first question.
-fn cited_by(
-  text: Str,
-  own_number: Int,
-  questions: [Wording],
-  is_scenario: Bool = false,
-) -> List<Int> {
+fn cited_by(text: Str, standing: Standing, own_number: Int, questions: [Wording]) -> List<Int> {
   // This runs at every key, and most wording can be passed over without splitting it.
   lower = text.lower_ascii()
   if not lower.has('q') and not lower.contains("problem") { return [] }
   if not names_a_question(text) { return [] }
 
   phrase = Phrase.of(text)
-  neighbors = (own_number - 1, if is_scenario { own_number } else { own_number + 1 })
+  neighbors = (own_number - 1, if standing is :scenario_text { own_number } else { own_number + 1 })
   var cited = List<Int>()
   for index in 0..phrase.words.size {
-    if is_scenario and phrase.stays_inside(index, :scenario_text) { continue }
+    if phrase.stays_inside(index, standing) { continue }
     for (first, last) in phrase.question_ranges(index, neighbors, questions.size) {
       for number in max(first, 1)..=min(last, questions.size) {
         if may_name_a_choice(text, questions[number - 1].choices.size) { cited.push(number - 1) }
