@@ -29,29 +29,30 @@ const places = word_set("""
 
 pub fn in_choice(question: Wording, position: Size) -> List<Reference> {
   phrase = Phrase.of(question.choices[position])
-  var found = List<Reference>(), group_end = 0
-  if phrase.is_bare_group() { found.push(:group) }
-
-  for index in 0..phrase.words.size {
-    if phrase.end_of_group(index, position) is some(end) {
-      found.push_unique(:group)
-      group_end = end
-    }
-
-    if phrase.counts_neighbors(index, question.choices.size) { found.push_unique(:unclear) }
-    if index >= group_end and phrase.points_elsewhere(index, question.choices.size) {
-      found.push_unique(:unclear)
-    }
+  group_words = phrase.group_words(position)
+  var found = List<Reference>()
+  if phrase.is_bare_group() or not group_words.is_empty() {
+    found.push(:group)
+  } else if phrase.speaks_of_all_above() {
+    found.push(:unclear)
   }
 
-  if phrase.lists_positions(question)
-      or phrase.speaks_of_a_side(question.choices.size, is_group: found.has(:group)) {
-    found.push_unique(:unclear)
-  }
+  if phrase.depends_on_the_order(question, group_words) { found.push_unique(:unclear) }
 
   named = phrase.named_letters(question.choices.size, except: phrase.unit_letters(question))
   if not named.is_empty() { found.push(:letters(named)) }
   found
+}
+
+// A group's own words, such as its "above", point nowhere else.
+fn Phrase.depends_on_the_order(self, question: Wording, group_words: Set<Int>) -> Bool {
+  choice_count = question.choices.size
+  for index in 0..@words.size {
+    if @counts_neighbors(index, choice_count) { return true }
+    if not group_words.has(index) and @points_elsewhere(index, choice_count) { return true }
+  }
+
+  @lists_positions(question) or @speaks_of_a_side_of_a_letter(choice_count)
 }
 
 // "Both", "Neither is correct" or "All three".
@@ -60,6 +61,17 @@ fn Phrase.is_bare_group(self) -> Bool {
     and @word(0) != "no"
     and (@word(1) is "are" | "is" | "would" | "will" | "can"
       or @words[1..].all(word => verdicts.has(word.lower) or numerals.is_number(word.lower)))
+}
+
+// Returns the position of each word that's part of a group such as "none of the above".
+fn Phrase.group_words(self, position: Size) -> Set<Int> {
+  var found = Set<Int>()
+  for start in 0..@words.size {
+    end = @end_of_group(start, position) else continue
+    for index in start..end { found.add(index) }
+  }
+
+  found
 }
 
 // If words such as "none of the above" begin at `index`, returns where they end.
@@ -77,13 +89,18 @@ fn Phrase.end_of_group(self, index: Int, position: Size) -> Int? {
   if is_whole and pointers.has(@word(at)) and is_side(@word(at + 1)) { at + 2 } else { at + 1 }
 }
 
-// "None of the tools above cut steel" does, and so does "Any choice before C". A group already
-// keeps the same choices above it, but not the same ones on each side of a letter.
-fn Phrase.speaks_of_a_side(self, choice_count: Size, is_group: Bool) -> Bool {
-  if @word(0) is not "all" | "none" | "any" { return false }
+fn Phrase.begins_with_all_none_or_any(self) -> Bool { @word(0) is "all" | "none" | "any" }
+
+// "None of the tools above cut steel" does, though it isn't worded as a group.
+fn Phrase.speaks_of_all_above(self) -> Bool {
+  @begins_with_all_none_or_any() and @words.any(word => word.lower == "above")
+}
+
+// "Any choice before C" does. Even a group doesn't keep the same choices on each side of a letter.
+fn Phrase.speaks_of_a_side_of_a_letter(self, choice_count: Size) -> Bool {
+  if not @begins_with_all_none_or_any() { return false }
   for index, word in @words {
     if word.lower is not "above" | "before" | "after" { continue }
-    if word.lower == "above" and not is_group { return true }
 
     // In "All of the above (A and B)", the bracket only explains.
     marks = @marks_after(index) else break
