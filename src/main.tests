@@ -3,6 +3,7 @@ import sockets { FakeSignals }
 import system { FakeDisk, FakeEnv, FakeLog, FakeStdin, FakeStdout }
 import tasks
 import unix { FakeTerminal }
+import /test/keys { ctrl_c, ctrl_e, ctrl_end, ctrl_q, ctrl_s, ctrl_t, down, enter, up }
 import ./drafts { Typed }
 import ./outlines { Entry }
 import ./pages as reader
@@ -15,9 +16,6 @@ with Env = FakeEnv { vars: Map(), arguments: ["quiz.txt"] },
   Stdin = FakeStdin { input: [], stays_open: true },
   Stdout, Console = FakeStdout.new(),
   Terminal = FakeTerminal.new()
-
-const ctrl_q = "\x11"
-const ctrl_s = "\x13"
 
 // Runs main while another program writes the file, or removes it if there's no text.
 fn main_with_outside_change(delay: Duration, text: Str?) -> u8 {
@@ -34,7 +32,7 @@ fn main_with_outside_change(delay: Duration, text: Str?) -> u8 {
 
 test "quitting saves the test, and puts the terminal back" {
   run_as_written()  // If a key were lost, the program would rightly keep running.
-  Stdin.after(1s, "Why?{each(ctrl_q, "\x03")}")
+  Stdin.after(1s, "Why?{each(ctrl_q, ctrl_c)}")
   expect main() == 0 and Terminal.mode is :normal
   expect Fs.files["quiz.txt"] == "Why?"
 }
@@ -70,14 +68,14 @@ test "looking at a test doesn't write its file" {
 test "a file from Windows keeps its line endings" {
   run_as_written()
   Fs.files["quiz.txt"] = copy "\u{feff}b\r\nc".bytes
-  Stdin.after(1s, "a\r{ctrl_q}")
+  Stdin.after(1s, "a{enter}{ctrl_q}")
   expect main() == 0 and Fs.files["quiz.txt"] == "\u{feff}a\r\nb\r\nc"
 }
 
 test "a test that can't be saved is printed, after a warning" {
   run_as_written()
   Fs.free_bytes = 0
-  Stdin.after(1s, "Why?\rHeat{ctrl_q}")
+  Stdin.after(1s, "Why?{enter}Heat{ctrl_q}")
   Stdin.after(3s, "y")
   expect main() == 1
   expect Stdout.out.contains("Not saved") and Stdout.out.ends_with("Why?\nHeat\n")
@@ -133,7 +131,7 @@ test "Ctrl-S doesn't replace a change that the instructor hasn't been told about
 }
 
 const quiz = "Why?\n*A. Heat\nB. Wind"
-const add_choice = "\x1b[1;5F\rC. Rain"
+const add_choice = "{ctrl_end}{enter}C. Rain"
 const edited_quiz = "{quiz}\nC. Rain"
 
 test "Ctrl-Q asks first if the file was replaced after the last save" {
@@ -211,7 +209,7 @@ type WayOut = quit_key | interrupt_key | signal(unix.SignalKind)
 fn leave_after(delay: Duration, way_out: WayOut) {
   match way_out {
     :quit_key | :interrupt_key => {
-      Stdin.after(delay, if way_out is :quit_key { ctrl_q } else { "\x03" })
+      Stdin.after(delay, if way_out is :quit_key { ctrl_q } else { ctrl_c })
       Stdin.after(delay + 1s, "y")
     }
     :signal(kind) => Signals.after(delay, kind)
@@ -351,7 +349,7 @@ test "an export of twelve writes just its papers and keys, numbered from 01" {
 test "what has just been typed is exported" {
   run_as_written()
   Env.arguments = ["quiz.txt", "--out", "week3"]
-  Stdin.after(1s, "Why?\r*Heat\rWind\x051\r")
+  Stdin.after(1s, "Why?{enter}*Heat{enter}Wind{ctrl_e}1{enter}")
   Stdin.after(2s, ctrl_q)
   expect main() == 0 and Stdout.out.contains("week3/set-1")
   expect io.read_text("week3/set-1/key-1.txt").contains("[Heat] (question 1 in the editor)")
@@ -360,7 +358,7 @@ test "what has just been typed is exported" {
 test "what was typed before an export is on the disk if the export is killed" {
   run_as_written()
   Fs.snapshot_at = 60
-  Stdin.after(1s, "Why?\r*Heat\rWind\x0599\r")
+  Stdin.after(1s, "Why?{enter}*Heat{enter}Wind{ctrl_e}99{enter}")
   Stdin.after(20s, ctrl_q)
   expect main() == 0
 
@@ -372,14 +370,14 @@ test "what was typed before an export is on the disk if the export is killed" {
 test "an export that fails says why, and editing goes on" {
   run_as_written()
   Fs.files["papers"] = []
-  Stdin.after(1s, "Why?\r*Heat\rWind\x05\r")
+  Stdin.after(1s, "Why?{enter}*Heat{enter}Wind{ctrl_e}{enter}")
   Stdin.after(2s, "y{ctrl_q}")
   expect main() == 0 and Stdout.out.contains("Not exported")
   expect Fs.files["quiz.txt"] == "Why?\n*Heat\nWindy"
 }
 
 const fuels = "*A. Wood\n*B. Oil\nC. Sand\nD. Water"
-const export_twelve = "\x0512\r"
+const export_twelve = "{ctrl_e}12{enter}"
 
 // Opens a test, presses these keys and quits. Returns each paper that was exported, with its key.
 fn exported(text: Str, keys: Str = export_twelve) -> List<(Text, Text)> {
@@ -438,14 +436,14 @@ test "any one can count while the choices keep their order" {
 }
 
 const one_fuel = "Which is a fuel?\n*A. Wood\nB. Oil\nC. Sand\nD. Water"
-const down_to_oil = "\x1b[B\x1b[B"
+const down_to_oil = "{down}{down}"
 
 test "a star that's moved leaves one letter in the key" {
-  expect_keys(exported(one_fuel, "{down_to_oil}\x14\x1b[A\x14{export_twelve}"), ["Oil"])
+  expect_keys(exported(one_fuel, "{down_to_oil}{ctrl_t}{up}{ctrl_t}{export_twelve}"), ["Oil"])
 }
 
 test "a second star that's typed once an export has begun doesn't reach its keys" {
-  keys = each("\x05\x1412\r", "\x0512\x14\r", "\x0512\r\x14")
+  keys = each("{ctrl_e}{ctrl_t}12{enter}", "{ctrl_e}12{ctrl_t}{enter}", "{ctrl_e}12{enter}{ctrl_t}")
   expect_keys(exported(one_fuel, down_to_oil + keys), ["Wood"])
 }
 
@@ -481,7 +479,7 @@ test "a test is exported as it was typed, unless any one of its questions has a 
   for (question, correct) in typed { questions.push(drafts.finished(question, correct)) }
   slip.apply(edit questions[place % 4])
 
-  pages = exported(drafts.text_of(questions), "\x05\r")
+  pages = exported(drafts.text_of(questions), "{ctrl_e}{enter}")
   expect pages.size == if drafts.is_ready(questions) { 2 } else { 0 }
   for (page, key) in pages { reader.expect_paper_and_key(questions, page, key) }
 }
@@ -543,7 +541,7 @@ test "a stem with two numbered lines is printed as a list" {
   )
 }
 
-const export_sixty = "\x0560\r"
+const export_sixty = "{ctrl_e}60{enter}"
 
 const stems = [
   "Which is first?", "What is next?", "Who goes in?", "Where is it?", "When is it over?",
@@ -687,7 +685,7 @@ test "a long scenario is printed whole, in rows that fit the page" {
 
 test "a test with sections and scenarios is exported as it was typed" (entries: [Entry; 6]) {
   typed = outlines.typed_test(entries)
-  pages = exported(typed.text, "\x05\r")
+  pages = exported(typed.text, "{ctrl_e}{enter}")
   expect pages.size == 2
   for (page, key) in pages { reader.expect_outlined_paper_and_key(typed, page, key) }
 }

@@ -1,4 +1,8 @@
 // A Session runs the view with no terminal.
+import /test/keys {
+  backspace, click, ctrl_c, ctrl_e, ctrl_end, ctrl_f, ctrl_g, ctrl_q, ctrl_t, down, end_key, enter,
+  escape, f1, shift_tab, tab, up,
+}
 import ./draft
 import ./drafts { Scrap, Typed }
 
@@ -15,13 +19,13 @@ fn screen_after(text: Str, keys: Str) -> Text {
 
 test "what's typed is shown, and isn't saved yet" {
   expect screen_after("", "").contains("saved")
-  screen = screen_after("", "Which tool?\r*axe")
+  screen = screen_after("", "Which tool?{enter}*axe")
   expect screen.contains("Which tool?") and screen.contains("*axe") and screen.contains("edited")
 }
 
 test "a click moves the cursor" {
   var state = App.new("quiz.txt", "Why?\nHeat")
-  _ = frame_after(edit state, "\x1b[<0;30;5M!")
+  _ = frame_after(edit state, "{click(30, 5)}!")
   expect state.area.text.value == "Why?\nHeat!"
 }
 
@@ -48,7 +52,7 @@ test "wording that leaked is highlighted in both questions" {
 test "the score and the highlights follow a rewrite" {
   text = "Use an\n*axe\nsaw"
   expect screen_after(text, "").contains("Expected score 94% █")
-  rewrite = "\x1b[F\x7f(n)"
+  rewrite = "{end_key}{backspace}(n)"
   expect screen_after(text, rewrite).contains("Expected score 50% (was 94%)")
   expect highlights(text, rewrite) == []
 }
@@ -57,14 +61,14 @@ test "a line that has a problem is marked" {
   expect screen_after("Why?\n*A. x\nC. y", "").contains("! C. y")
 }
 
-expect screen_after("Ladders\n1. Why?\n*A. x\nB. y", "\x05")
+expect screen_after("Ladders\n1. Why?\n*A. x\nB. y", ctrl_e)
   .contains("Can't export yet. Remove the line above this one, or make it a title or a note.")
 
 test "the panel has his odds and his reasons for the question at the cursor" {
   text = "Use an\n*axe\nsaw\n\nWhat's safe?\n*Never go\nWait now"
   first = screen_after(text, "")
   expect first.contains("*A █████████░  94% axe") and first.contains("A: “axe” fits after “an”.")
-  second = screen_after(text, "\x1b[1;5F")
+  second = screen_after(text, ctrl_end)
   expect second.contains("Question 2 of 2") and second.contains("Clues that fooled him")
   expect second.contains("Not A: “Never” is too sweeping.")
 }
@@ -76,7 +80,7 @@ test "the panel explains a problem, or how to begin" {
 
 test "keys don't reach the text while his notes are open" {
   var state = App.new("quiz.txt", "Why?")
-  _ = frame_after(edit state, "\x07x\ry")
+  _ = frame_after(edit state, "{ctrl_g}x{enter}y")
   expect state.area.text.value == "yWhy?"
 }
 
@@ -90,18 +94,18 @@ const fair_giveaway_unstarred =
   "# Quiz\n\nWhy?\n*Heat\nWind\n\nUse an\n*axe\nsaw\n\nHow?\nRain\nSnow"
 
 test "Tab and Shift-Tab go round the questions" {
-  expect ["", "\t", "\t\t\t", "\t\t\t\t", "\t\x1b[Z"].map(
+  expect ["", tab, "{tab}{tab}{tab}", "{tab}{tab}{tab}{tab}", "{tab}{shift_tab}"].map(
     keys => question_after(fair_giveaway_unstarred, keys)
   ) == [none, 0, 2, 0, 2]
-  expect question_after("", "\t\x1b[Z\x06\x14") is none
+  expect question_after("", "{tab}{shift_tab}{ctrl_f}{ctrl_t}") is none
 }
 
 test "Ctrl-F goes to the next giveaway or problem" {
-  expect ["\x06", "\x06\x06", "\x06\x06\x06"].map(
+  expect [ctrl_f, "{ctrl_f}{ctrl_f}", "{ctrl_f}{ctrl_f}{ctrl_f}"].map(
     keys => question_after(fair_giveaway_unstarred, keys)
   ) == [1, 2, 1]
-  expect screen_after("Why?\n*Heat\nWind", "\x06").contains("Nothing to fix")
-  expect not screen_after("Why?\n*Heat\nWind", "\x06\t").contains("Nothing to fix")
+  expect screen_after("Why?\n*Heat\nWind", ctrl_f).contains("Nothing to fix")
+  expect not screen_after("Why?\n*Heat\nWind", "{ctrl_f}{tab}").contains("Nothing to fix")
 }
 
 test "above the first question, the panel lists his easiest ones" {
@@ -111,7 +115,7 @@ test "above the first question, the panel lists his easiest ones" {
 
 test "the help has the notes and the keys, and fits a small terminal" {
   var state = App.new("quiz.txt", "")
-  screen = frame_after(edit state, "\x1bOP", (80, 24)).text()
+  screen = frame_after(edit state, f1, (80, 24)).text()
   for words in [
     "// any one counts",
     "\"## Hose\"",
@@ -163,37 +167,40 @@ fn request_after(text: Str, keys: Str) -> app.Request? {
 
 test "Ctrl-E asks how many papers to export" {
   text = "Why?\n*Heat\nWind"
-  expect request_after(text, "\x05\r") == :write_papers(2)
-  expect request_after(text, "\x0530\r") == :write_papers(30)
-  expect request_after(text, each("\x050\r", "\x051000\r", "\x05x\r", "\x053\x1b")) is none
+  expect request_after(text, "{ctrl_e}{enter}") == :write_papers(2)
+  expect request_after(text, "{ctrl_e}30{enter}") == :write_papers(30)
+  expect request_after(
+    text,
+    each("{ctrl_e}0{enter}", "{ctrl_e}1000{enter}", "{ctrl_e}x{enter}", "{ctrl_e}3{escape}"),
+  ) is none
 }
 
 const cuts_and_burns = "Which cuts?\n*A. Saw\nB. Rope\n\nWhich burns?\n*A. Wood\nB. Sand"
 
 expect screen_after(cuts_and_burns, "").contains("Expected score 50%")
-expect screen_after(cuts_and_burns, "\x050").contains("Type a number from 1 to 999.")
+expect screen_after(cuts_and_burns, "{ctrl_e}0").contains("Type a number from 1 to 999.")
 
 test "the export dialog says when the questions will stay in order" {
   stay = "The questions will stay in order"
-  expect screen_after("{cuts_and_burns}\n// keep question order", "\x05").contains(stay)
-  expect not screen_after(cuts_and_burns, "\x05").contains(stay)
+  expect screen_after("{cuts_and_burns}\n// keep question order", ctrl_e).contains(stay)
+  expect not screen_after(cuts_and_burns, ctrl_e).contains(stay)
 }
 
 test "Ctrl-Q quits from the help page that lists it" {
-  expect request_after("", "\x1bOP\x11") == :save_and_quit
+  expect request_after("", "{f1}{ctrl_q}") == :save_and_quit
 }
 
 test "Ctrl-Q and Ctrl-C save and quit, whatever is open" (dialog: app.Dialog?) {
   var state = App.new("quiz.txt", "Why?\n*Heat\nWind")
   state.dialog = dialog
-  _ = frame_after(edit state, each("\x11", "\x03"))
+  _ = frame_after(edit state, each(ctrl_q, ctrl_c))
   expect state.request == :save_and_quit
 }
 
 test "a test that has a problem can't be exported, and the cursor goes to it" {
-  expect request_after(each("", fair_giveaway_unstarred), "\x05\r") is none
-  expect question_after(fair_giveaway_unstarred, "\x05") == 2
-  expect screen_after(fair_giveaway_unstarred, "\x05")
+  expect request_after(each("", fair_giveaway_unstarred), "{ctrl_e}{enter}") is none
+  expect question_after(fair_giveaway_unstarred, ctrl_e) == 2
+  expect screen_after(fair_giveaway_unstarred, ctrl_e)
     .contains("Can't export yet. Star the correct")
 }
 
@@ -208,9 +215,9 @@ test "several stars stop an export if nothing says what they mean" {
     "Which is a fuel?",
   )
   text = "{stem}\n{two_starred}"
-  expect request_after(text, "\x05\r") is none
+  expect request_after(text, "{ctrl_e}{enter}") is none
 
-  screen = screen_after(text, "\x05")
+  screen = screen_after(text, ctrl_e)
   expect screen.contains("! {stem}") and screen.contains("No score yet")
   expect screen.words()
     .list()
@@ -247,9 +254,9 @@ expect screen_after(
 ).contains("! Every choice is starred.")
 
 test "a second star is a problem until the first is taken away" {
-  (text, star_oil) = ("Which is a fuel?\n{one_starred}", "\x1b[B\x1b[B\x14")
+  (text, star_oil) = ("Which is a fuel?\n{one_starred}", "{down}{down}{ctrl_t}")
   expect screen_after(text, star_oil).contains("! Several choices are starred.")
-  expect screen_after(text, "{star_oil}\x1b[A\x14").contains("Expected score 25%")
+  expect screen_after(text, "{star_oil}{up}{ctrl_t}").contains("Expected score 25%")
 }
 
 test "one question's note doesn't excuse the next question's stars" {
@@ -257,7 +264,7 @@ test "one question's note doesn't excuse the next question's stars" {
   screen = screen_after(text, "")
   expect screen.contains("Expected score 50%") and screen.contains("1 problem")
   expect screen.contains("50% Which is a fuel?") and screen.contains("! Which one cuts?")
-  expect request_after(text, "\x05\r") is none and question_after(text, "\x05") == 1
+  expect request_after(text, "{ctrl_e}{enter}") is none and question_after(text, ctrl_e) == 1
 }
 
 test "a number in a hyphenated word doesn't ask for that many choices" {
@@ -265,20 +272,20 @@ test "a number in a hyphenated word doesn't ask for that many choices" {
     "Select the two-person carry.\n*A. Seat\nB. Drag\nC. Cradle",
     "Select the 3-inch hose's main use.\n*A. Supply\nB. Booster\nC. Attack",
   )
-  expect request_after(text, "\x05\r") == :write_papers(2) and scores(text, 33)
+  expect request_after(text, "{ctrl_e}{enter}") == :write_papers(2) and scores(text, 33)
 }
 
-expect screen_after("Select the two fuels.\n{one_starred}", "\x05")
+expect screen_after("Select the two fuels.\n{one_starred}", ctrl_e)
   .contains("Can't export yet. Star as many choices as the question asks for.")
 
 const flashover = "1. What do you do in a flashover?"
 
 test "a note at the end of a line is marked, stops an export and tells him nothing" {
   text = "{flashover}\n*A. Get out // the right one\nB. Run in // wrong, per the chief\nC. Wait"
-  screen = screen_after(text, "\x05")
+  screen = screen_after(text, ctrl_e)
   expect screen.contains("! *A. Get out") and screen.contains("! B. Run in")
   expect screen.contains("Can't export yet. Put the note on its own line.")
-  expect request_after(text, "\x05\r") is none
+  expect request_after(text, "{ctrl_e}{enter}") is none
 
   bare = "{flashover}\n*A. Get out\nB. Run in\nC. Wait"
   expect App.new("quiz.txt", text).report.marked[0].guess
@@ -287,7 +294,7 @@ test "a note at the end of a line is marked, stops an export and tells him nothi
 
 test "a note at the end of the title is marked and explained, and Ctrl-F goes to it" {
   text = "# Week 3 // draft\n\nWhy?\n*Heat\nWind"
-  screen = screen_after(text, each("", "\t\x06"))
+  screen = screen_after(text, each("", "{tab}{ctrl_f}"))
   expect screen.contains("! # Week 3") and screen.contains("! Put the note on its own line.")
   expect screen.contains("Expected score 50%") and screen.contains("1 problem")
 }
@@ -297,9 +304,9 @@ const two_cut = "2. Which TWO cut?\nA. Rope\nB. Hose\n*C. Saw\n*D. Axe"
 
 test "a note that any one counts is a problem on the only line between two questions" {
   text = "{fuel}\n// any one counts\n{two_cut}"
-  expect request_after(text, "\x05\r") is none
+  expect request_after(text, "{ctrl_e}{enter}") is none
 
-  screen = screen_after(text, "\x05")
+  screen = screen_after(text, ctrl_e)
   expect screen.contains("! // any one counts") and screen.contains("No score yet")
   expect screen.contains("Can't export yet. Put a blank line")
   expect not screen.contains("! 1. Which") and not screen.contains("! 2. Which")
@@ -327,9 +334,9 @@ fn expect_one_problem(text: Str, line: Str, message: Str) {
       is [marked]
     and marked.trim().starts_with("! {line}")
   expect screen.contains("Expected score 25%") and screen.contains("1 problem")
-  expect request_after(text, "\x05\r") is none
-  expect screen_after(text, "\x05").contains("Can't export yet. {message}")
-  expect panel_after(text, "\x06").contains("! {message}")
+  expect request_after(text, "{ctrl_e}{enter}") is none
+  expect screen_after(text, ctrl_e).contains("Can't export yet. {message}")
+  expect panel_after(text, ctrl_f).contains("! {message}")
 }
 
 test "a problem with a heading is marked and stops an export, but isn't a question's" {
@@ -368,8 +375,6 @@ test "a scenario's wording is highlighted on each row that it's on" {
   expect highlights(text) == ["Halligan", "bar", "Halligan bar"]
 }
 
-const down = "\x1b[B"
-
 test "on a heading, the panel has that section's questions, score and luck" {
   expect panel_after("## {smoke}\n{what_first}\n{where_look}", "")
     == "Section 2 questions Expected score 38% Luck 38%"
@@ -404,15 +409,15 @@ fn line_after(text: Str, keys: Str) -> Text {
 
 test "Ctrl-F goes round questions, headings and scenarios in their typed order" {
   text = "# Quiz\n##\nUse an\n*axe\nsaw\n---\n> *a\n> b\n> c *\n{why}\nHow?\nx\ny\n## Later"
-  expect List.filled_by(8, presses => line_after(text, "\x06".repeat(presses + 1)))
+  expect List.filled_by(8, presses => line_after(text, ctrl_f.repeat(presses + 1)))
     == ["##", "Use an", "---", "> *a", "> c *", "How?", "## Later", "##"]
-  expect line_after("## Later", "\x06") == "## Later" and line_after("\n---", "\x06") == "---"
+  expect line_after("## Later", ctrl_f) == "## Later" and line_after("\n---", ctrl_f) == "---"
 }
 
 test "from a heading or a scenario, Tab and Shift-Tab go to the nearest question" {
   text = "{why}\nHow?\n*x\ny\n\n{each("## Hose", "> Smoke.")}\nWhen?\n*x\ny"
-  expect line_after(text, "{down.repeat(8)}\t") == "When?"
-  expect line_after(text, "{down.repeat(8)}\x1b[Z") == "How?"
+  expect line_after(text, "{down.repeat(8)}{tab}") == "When?"
+  expect line_after(text, "{down.repeat(8)}{shift_tab}") == "How?"
 }
 
 test "the panel can be shown on any line of a half-written test" (scraps: List<Scrap>) {
@@ -427,7 +432,7 @@ test "the panel can be shown on any line of a half-written test" (scraps: List<S
     .flat_map(subject => copy found.of(subject))
   var reached = Set<Size>()
   for _ in rows {
-    _ = frame_after(edit state, "\x06")
+    _ = frame_after(edit state, ctrl_f)
     reached.add(state.area.cursor())
   }
 

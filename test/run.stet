@@ -7,6 +7,10 @@ import net
 import settings
 import tasks
 import extra/tui
+import ./keys { ctrl_e, ctrl_q, down, enter, shift_tab, up }
+
+// What the program sends as it gives the terminal back.
+const leave_full_screen = "\x1b[?1049l"
 
 // Plays the program's output on `screen`, which is a terminal emulator, until that shows `text`.
 fn wait_for(terminal: net.Conn, edit screen: tui.Pane, text: Str) {
@@ -42,7 +46,7 @@ fn edit_quiz(steps: [(Str, Str)]) {
     wait_for(terminal, edit screen, expected)
   }
 
-  terminal.add("\x11".bytes)
+  terminal.add(ctrl_q.bytes)
 
   // Read to the end, since it can't end while the terminal's buffer is full.
   while tasks.limit_waits(10s, () => terminal.next()) is not none {}
@@ -63,12 +67,12 @@ fn close_terminal_while_not_saved(text: Str, quits_first: Bool) {
   terminal.add("x".bytes)
   wait_for(terminal, edit screen, "Not saved")
   if quits_first {
-    terminal.add("\x11".bytes)
+    terminal.add(ctrl_q.bytes)
     wait_for(terminal, edit screen, "quit anyway")
     terminal.add("y".bytes)
 
     // Close it in the moment between the end of the screen and the writing of the copy.
-    while terminal.next() is some(output) and not output.contains("\x1b[?1049l") {}
+    while terminal.next() is some(output) and not output.contains(leave_full_screen) {}
   }
 
   _ = Net.close(terminal)
@@ -149,12 +153,12 @@ fn kept_bank(count: Int) -> Text {
 fn export_kept_bank() {
   bank = kept_bank(5000)
   io.save("quiz.txt", bank.replace("\n4999. ", "\n5000. "))
-  edit_quiz([("\x05", "A note keeps the questions in order")])
+  edit_quiz([(ctrl_e, "A note keeps the questions in order")])
   io.save("quiz.txt", "{bank.trim()}\n   D. coli")
-  edit_quiz([("\x05", "Join this line to the line above")])
+  edit_quiz([(ctrl_e, "Join this line to the line above")])
 
   io.save("quiz.txt", bank)
-  edit_quiz([("\x051\r", "papers/set-6")])
+  edit_quiz([("{ctrl_e}1{enter}", "papers/set-6")])
   page = io.read_text("papers/set-6/paper-1.txt").words().list().join(" ")
   for choices in [
     "A. ¾ inch B. 1¾ inch C. 2-1/2 inch",
@@ -167,21 +171,21 @@ fn export_kept_bank() {
 }
 
 fn main() {
-  edit_quiz([("Use an\r*axe\rsaw", "Expected score 94%")])
+  edit_quiz([("Use an{enter}*axe{enter}saw", "Expected score 94%")])
   if io.read_text("quiz.txt") != "Use an\n*axe\nsaw" { panic("it didn't save the test") }
 
   io.save("quiz.txt", question_bank(100))
-  edit_quiz([("\x05999\r", "papers/set-1")])
+  edit_quiz([("{ctrl_e}999{enter}", "papers/set-1")])
   if io.list_names("papers/set-1").size != 2 * 999 { panic("some papers or keys are missing") }
 
   io.save("quiz.txt", question_bank(5000))
-  edit_quiz([("\x1b[Z", "Question 5000 of 5000"), ("\x051\r", "papers/set-2")])
+  edit_quiz([(shift_tab, "Question 5000 of 5000"), ("{ctrl_e}1{enter}", "papers/set-2")])
   key = io.read_text("papers/set-2/key-1.txt")
   if not key.ends_with("A 1250, B 1250, C 1250, D 1250\n") { panic("the letters aren't even") }
 
   notes = "\n// keep order\n// any one counts\n\n"
   io.save("quiz.txt", question_bank(5000).replace("\nB.", "\n*B.").replace("\n\n", notes))
-  edit_quiz([("\x051\r", "papers/set-3")])
+  edit_quiz([("{ctrl_e}1{enter}", "papers/set-3")])
   alternatives = io.read_text("papers/set-3/key-1.txt")
   if alternatives.count("A or B") != 4000 or alternatives.count("B or D") != 1000 {
     panic("some question lost a note")
@@ -190,8 +194,8 @@ fn main() {
   io.save("quiz.txt", outlined_bank(5000))
   edit_quiz([
     ("", "100 questions"),
-    ("\x1b[Z", "Questions 4996 to 5000 share"),
-    ("\x051\r", "papers/set-4"),
+    (shift_tab, "Questions 4996 to 5000 share"),
+    ("{ctrl_e}1{enter}", "papers/set-4"),
   ])
   outlined = io.read_text("papers/set-4/paper-1.txt")
   if outlined.count("\nPart ") != 50 or outlined.count(" refer to this scenario:") != 1000 {
@@ -199,7 +203,7 @@ fn main() {
   }
 
   io.save("quiz.txt", ordered_bank(5000))
-  edit_quiz([("\x051\r", "papers/set-5")])
+  edit_quiz([("{ctrl_e}1{enter}", "papers/set-5")])
   ordered = io.read_text("papers/set-5/paper-1.txt").words().list().join(" ")
   if ordered.count("A. 1 3/4 gpm B. 12.5 gpm C. 95 gpm D. 1,000 gpm") != 1000
       or ordered.count("A. True B. False") != 1000 {
