@@ -1,6 +1,6 @@
 import ./drafts { Answer, Note, Scrap, Star, Typed, TypedChoice }
+import ./guess { is_close }
 
-fn is_close(a: F64, b: F64) -> Bool { (a - b).abs() < 1e-9 }
 fn score_of(text: Str) -> Score { grade(text, 70).score else panic("nothing was scored") }
 
 const fair = "Why?\n*Heat\nWind\nRain\nFuel\n\n"

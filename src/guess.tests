@@ -8,7 +8,7 @@ fn guess_with(asked: Instruction, clues: [(Kind, Position)]) -> Guess {
     .map(((kind, choice)) => Clue { kind, choice, marks: [Span { start: 0, end: 1 }] }))
 }
 
-fn is_close(a: F64, b: F64) -> Bool { (a - b).abs() < 1e-9 }
+pub fn is_close(a: F64, b: F64) -> Bool { (a - b).abs() < 1e-9 }
 
 test "with no clues, every allowed answer is as likely as any other" {
   expect guess_with(:pick_one, []).shares() == [0.2, 0.2, 0.2, 0.2, 0.2]

@@ -7,7 +7,8 @@ import /test/keys { ctrl_c, ctrl_e, ctrl_end, ctrl_q, ctrl_s, ctrl_t, down, ente
 import ./drafts { Typed }
 import ./outlines { Entry }
 import ./pages as reader
-import ./text_view
+import ./screens { lines_marked, pins, refusal }
+import ./shorthand { different_papers, in_brief, spelled_out }
 
 with Env = FakeEnv { vars: Map(), arguments: ["quiz.txt"] },
   Fs, Disk, FileInfo, FileControl = FakeDisk.new(),
@@ -543,49 +544,11 @@ test "a stem with two numbered lines is printed as a list" {
 
 const export_sixty = "{ctrl_e}60{enter}"
 
-const stems = [
-  "Which is first?", "What is next?", "Who goes in?", "Where is it?", "When is it over?",
-]
-
-// Types a test that has " | " for each line break, "␣" for a space of indent, and Q1 to Q5 for
-// questions that have no clue.
-fn spelled_out(outline: Str) -> Text {
-  var text = outline.split('|').map(line => line.trim()).join("\n").replace("␣", " ")
-  for index, stem in stems {
-    text = text.replace("Q{index + 1}", "{index + 1}. {stem}\n*A. w\nB. x\nC. y\nD. z")
-  }
-
-  text
-}
-
-// Returns a paper or a key in the same way, without its choices, its blank rows or its top rows.
-fn in_brief(page: Str) -> Text {
-  var rows = List<Text>(), count = 0
-  for row in page.cut_text(if page.contains("Date: ") { "_\n" } else { "\n\n" }).1?.lines()
-      else [] {
-    if row.strip_prefix("{count + 1}. ") is some(rest) {
-      count += 1
-      number = stems.find_where(stem => rest == stem).map(index => index + 1)
-        else rest.cut_text("(question ").1?.cut(' ').0.to_int()
-      rows.push(if number is some(typed) { "Q{typed}" } else { rest })
-    } else if not row.is_empty() and not row.starts_with(" ") and not row.starts_with("Correct") {
-      rows.push(row)
-    }
-  }
-
-  rows.join(" | ")
-}
-
-// Returns the different pages among these, in brief and sorted.
-fn different(pages: [Text]) -> List<Text> {
-  Set.of(pages.map(page => in_brief(page))).keys().sorted()
-}
-
 // Returns the different papers among sixty, for a test whose keys have all that its papers do.
-fn sixty_papers(outline: Str) -> List<Text> {
-  pages = exported(spelled_out(outline), export_sixty)
+fn sixty_papers(typed: Str) -> List<Text> {
+  pages = exported(spelled_out(typed), export_sixty)
   expect pages.size == 60 and pages.all(((page, key)) => in_brief(key) == in_brief(page))
-  different(pages.map(((page, _)) => page))
+  different_papers(pages)
 }
 
 const two_sections = "# Exam | ## Ladders | Q1 | Q2 | Q3 | ## Hose | Q4 | Q5"
@@ -642,7 +605,7 @@ test "a scenario moves as one piece, and the letters are even over the whole pap
       == in_brief(page).split('|').map(row => row.trim()).filter(row => row.size == 2).join(" | ")
   }
 
-  expect different(pages.map(((page, _)) => page)) == [
+  expect different_papers(pages) == [
     "Q1 | Q4 | Questions 3 and 4 {story} | Q2 | Q3",
     "Q1 | Questions 2 and 3 {story} | Q2 | Q3 | Q4",
     "Q4 | Q1 | Questions 3 and 4 {story} | Q2 | Q3",
@@ -654,7 +617,7 @@ test "a scenario moves as one piece, and the letters are even over the whole pap
 
 test "without its line of dashes, a scenario has the questions up to the end" {
   pages = exported(spelled_out(house_fire.replace("--- | ", "")), export_sixty)
-  expect different(pages.map(((page, _)) => page)) == [
+  expect different_papers(pages) == [
     "Q1 | Questions 2 to 4 {story} | Q2 | Q3 | Q4",
     "Questions 1 to 3 {story} | Q2 | Q3 | Q4 | Q1",
   ]
@@ -662,7 +625,7 @@ test "without its line of dashes, a scenario has the questions up to the end" {
 
 test "a scenario may have one question" {
   pages = exported(spelled_out("> Smoke is showing. | Q1 | --- | Q2"), export_sixty)
-  expect different(pages.map(((page, _)) => page)) == [
+  expect different_papers(pages) == [
     "Q2 | Question 2 refers to this scenario: | Smoke is showing. | Q1",
     "Question 1 refers to this scenario: | Smoke is showing. | Q1 | Q2",
   ]
@@ -749,26 +712,11 @@ test "the other questions make up for the letters that amounts take" {
 test "True is A on every paper, as it was typed, and its question still moves" {
   text = "Heat rises. | False | *True | | Smoke kills. | *TRUE | FALSE | | Water cools. | false. | *true."
   pages = exported(spelled_out(text), export_sixty)
-  expect pages.size == 60 and different(pages.map(((page, _)) => page)).size > 1
+  expect pages.size == 60 and different_papers(pages).size > 1
   for (page, key) in pages {
     expect reader.choices_and_letters(page, key).sorted()
       == ["TRUE | FALSE: A", "True | False: A", "true. | false.: A"]
   }
-}
-
-// Returns the lines that have this mark in the editor's margin.
-fn lines_marked(mark: Str, outline: Str) -> List<Text> {
-  var state = App.new("quiz.txt", spelled_out(outline)), session = ui.Session.new((100, 30))
-  frame =
-    session.render((edit provider) => with ui.View = edit provider { text_view.show(edit state) })
-  frame.text()
-    .lines()
-    .filter_map(row => { Text((try row.strip_prefix("{mark.pad_start(4)} ")).trim()) })
-}
-
-// Returns the letters of the choices that are marked "pin".
-fn pins(question: Str) -> Text {
-  lines_marked("pin", question).map(line => line.trim_prefix("*").first_bytes(1)).join("")
 }
 
 const which_pattern = "Which pattern do you use? | A. Fog | B. Straight stream | C. Foam"
@@ -825,13 +773,6 @@ test "the choices above “All of the above” still move" {
 
 expect pins("Who leaves? | A. The chief | B. The medic | *C. All crews before the collapse") == ""
 
-// Returns what the editor says in place of beginning an export.
-fn refusal(outline: Str) -> Text? {
-  var state = App.new("quiz.txt", spelled_out(outline))
-  state.begin_export()
-  state.notice
-}
-
 // The last three questions have these numbers, and the last one refers to the second.
 fn kept_in_order(second: Int, third: Int, fourth: Int) -> Text {
   "// keep question order | 1. Which ladder has hooks? | *A. Roof | B. Attic"
@@ -850,17 +791,17 @@ test "a gap in the numbers stops an export if a note keeps the questions in orde
 test "without the gap, every paper has the numbers that were typed" {
   pages = exported(spelled_out(kept_in_order(2, 3, 4)), export_sixty)
   expect pages.size == 60
-    and different(pages.map(((page, _)) => page)) == [
+    and different_papers(pages) == [
       "Which ladder has hooks? | Which tool cuts? | Which gas is in smoke? | Who carries the tool in #2?",
     ]
 }
 
 test "a gap needs no mending without the note, and the note needs no numbers" {
-  outline = each(
+  typed = each(
     "1. Which cuts? | *A. Saw | B. Rope | 3. Which gas? | *A. CO | B. Neon",
     "// keep question order | Which cuts? | *A. Saw | B. Rope | | Which gas? | *A. CO | B. Neon",
   )
-  expect exported(spelled_out(outline), export_sixty).size == 60
+  expect exported(spelled_out(typed), export_sixty).size == 60
 }
 
 const floodwater = "What is the risk in floodwater? | A. Burns | B. Falls | C. Smoke"
@@ -868,16 +809,16 @@ const floodwater = "What is the risk in floodwater? | A. Burns | B. Falls | C. S
 const which_coat = "1. Which coat is approved? | A. Any coat that fits | *B. One that meets NFPA"
 
 test "an indented line that begins as a choice or a question does is refused" {
-  (outline, line) = each(
+  (typed, line) = each(
     ("{floodwater} | *D. Infection with | ␣␣␣E. coli", "E. coli"),
     (
       "{which_coat} | ␣␣␣1971. Check its label. | 2. Which gas is in smoke? | *A. CO | B. Neon",
       "1971. Check its label.",
     ),
   )
-  expect lines_marked("!", outline) == [line]
-  expect exported(spelled_out(outline), export_sixty) == []
-  expect refusal(outline)
+  expect lines_marked("!", typed) == [line]
+  expect exported(spelled_out(typed), export_sixty) == []
+  expect refusal(typed)
     == "Can't export yet. Join this line to the line above, or remove its indent."
 }
 
@@ -961,18 +902,18 @@ test "an export names the title's problem first, then a heading's, and then a qu
 }
 
 test "an export names an indented line ahead of its question's other problems" {
-  outline = "Which cuts? | A. Saw | B. Rope | ␣␣␣E. coli"
-  expect lines_marked("!", outline) == ["Which cuts?", "E. coli"]
-  expect refusal(outline)
+  typed = "Which cuts? | A. Saw | B. Rope | ␣␣␣E. coli"
+  expect lines_marked("!", typed) == ["Which cuts?", "E. coli"]
+  expect refusal(typed)
     == "Can't export yet. Join this line to the line above, or remove its indent."
 }
 
 test "a wrong number is blamed on a reference, unless a note keeps the questions in order too" {
-  outline = "1. Which cuts? | *A. Saw | B. Rope"
+  typed = "1. Which cuts? | *A. Saw | B. Rope"
     + " | 3. Who carries the tool in question 1? | *A. Truck | B. Medic"
-  expect refusal(outline)
+  expect refusal(typed)
     == "Can't export yet. Questions refer to each other, so their numbers must run 1, 2, 3."
-  expect refusal("{outline} | // keep question order")
+  expect refusal("{typed} | // keep question order")
     == "Can't export yet. A note keeps the questions in order, so their numbers must run 1, 2, 3."
 }
 
@@ -985,11 +926,11 @@ test "a “statement” is one of the choices in a choice, but not in a stem" {
 test "“problem 1” is question 1 and “scenario 1” isn't, but both keep the questions in order" {
   (noun, pinned) = each(("problem", "*A. Saw | B. Rope"), ("scenario", ""))
   stem = "Why not B in {noun} 1?"
-  outline = "1. Which cuts? | *A. Saw | B. Rope | 2. {stem} | *A. Heat | B. Wind"
-  expect lines_marked("pin", outline).join(" | ") == pinned
+  typed = "1. Which cuts? | *A. Saw | B. Rope | 2. {stem} | *A. Heat | B. Wind"
+  expect lines_marked("pin", typed).join(" | ") == pinned
 
-  pages = exported(spelled_out(outline), export_sixty)
-  expect different(pages.map(((page, _)) => page)) == ["Which cuts? | {stem}"]
+  pages = exported(spelled_out(typed), export_sixty)
+  expect different_papers(pages) == ["Which cuts? | {stem}"]
 }
 
 test "one pin doesn't show that every reference in a question was found" {

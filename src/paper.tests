@@ -37,6 +37,12 @@ fn choice_order_counts(text: Str) -> List<Int> {
   seen.map(orders => orders.size)
 }
 
+// Returns the numbers of the questions whose choices never move.
+fn unshuffled(text: Str) -> List<Int> {
+  counts = choice_order_counts(text)
+  List.filled_by(counts.size, index => index + 1).filter(number => counts[number - 1] == 1)
+}
+
 test "option B of question 1 is the same on every paper" {
   text = "What cuts?\nRope\n*Axe\nHose\n\nWhat pries?\n*As in option B of question 1\nRope"
   expect choice_order_counts(text)[0] == 1
@@ -74,8 +80,7 @@ table Naming  | text: Str                     | numbers: List<Int> {
 fn unshuffled_beside(wording: Str) -> List<Int> {
   plain = "Why?\n*x\ny\nz\n\n"
   fourth = each("{wording}\n*x\ny\n\n", "Why?\n*{wording}\ny\n\n")
-  counts = choice_order_counts(plain.repeat(3) + fourth + plain.repeat(21))
-  List.filled_by(25, index => index + 1).filter(number => number != 4 and counts[number - 1] == 1)
+  unshuffled(plain.repeat(3) + fourth + plain.repeat(21)).filter(number => number != 4)
 }
 
 test "a question keeps its order just if another one names a choice of it" (naming: Naming) {
@@ -92,12 +97,6 @@ test "naming a question doesn't hold its choices, unless one of them is named" (
 fn around_scenario(text: Str, second: Str = "Who?", third: Str = "When?") -> Text {
   choices = "\nA. x\n*B. y\nC. z\n"
   "Why?{choices}\n> You arrive.\n> {text}\n{second}{choices}\n{third}{choices}---\nHow?{choices}"
-}
-
-// Returns the numbers of the questions whose choices never move.
-fn unshuffled(text: Str) -> List<Int> {
-  counts = choice_order_counts(text)
-  List.filled_by(counts.size, index => index + 1).filter(number => counts[number - 1] == 1)
 }
 
 const looks_back = "In the scenario above, was option B of the previous question safe?"

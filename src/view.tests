@@ -5,6 +5,7 @@ import /test/keys {
 }
 import ./draft
 import ./drafts { Scrap, Typed }
+import ./screens { highlights }
 
 fn frame_after(edit state: App, keys: Str, size: (Int, Int) = (100, 24)) -> tui.Frame {
   var session = ui.Session.new(size)
@@ -27,15 +28,6 @@ test "a click moves the cursor" {
   var state = App.new("quiz.txt", "Why?\nHeat")
   _ = frame_after(edit state, "{click(30, 5)}!")
   expect state.area.text.value == "Why?\nHeat!"
-}
-
-// Returns what's highlighted in the typed text, with a line for each row.
-fn highlights(text: Str, keys: Str = "") -> List<Text> {
-  var state = App.new("quiz.txt", text), session = ui.Session.new((60, 20))
-  session.send_keys(keys)
-  frame =
-    session.render((edit provider) => with ui.View = edit provider { text_view.show(edit state) })
-  ui.highlighted_text(frame).lines().map(line => Text(line.trim()))
 }
 
 test "a clue is highlighted only if it worked" {
