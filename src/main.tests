@@ -1,22 +1,14 @@
 // These tests run the real main on a fake terminal. Time is simulated, so waiting takes no time.
-import sockets { FakeSignals }
-import system { FakeDisk, FakeEnv, FakeLog, FakeStdin, FakeStdout }
 import tasks
-import unix { FakeTerminal }
-import /test/keys { ctrl_c, ctrl_e, ctrl_end, ctrl_q, ctrl_s, ctrl_t, down, enter, up }
+import unix
+import /test/keys { ctrl_c, ctrl_e, ctrl_end, ctrl_q, ctrl_s, enter }
 import ./drafts { Typed }
 import ./outlines { Entry }
 import ./pages as reader
 import ./screens { lines_marked, pins, refusal }
 import ./shorthand { different_papers, in_brief, spelled_out }
 
-with Env = FakeEnv { vars: Map(), arguments: ["quiz.txt"] },
-  Fs, Disk, FileInfo, FileControl = FakeDisk.new(),
-  Log = FakeLog.new(),
-  Signals = FakeSignals.new(),
-  Stdin = FakeStdin { input: [], stays_open: true },
-  Stdout, Console = FakeStdout.new(),
-  Terminal = FakeTerminal.new()
+with main
 
 // Runs main while another program writes the file, or removes it if there's no text.
 fn main_with_outside_change(delay: Duration, text: Str?) -> u8 {
@@ -377,85 +369,6 @@ test "an export that fails says why, and editing goes on" {
   expect Fs.files["quiz.txt"] == "Why?\n*Heat\nWindy"
 }
 
-const fuels = "*A. Wood\n*B. Oil\nC. Sand\nD. Water"
-const export_twelve = "{ctrl_e}12{enter}"
-
-// Opens a test, presses these keys and quits. Returns each paper that was exported, with its key.
-fn exported(text: Str, keys: Str = export_twelve) -> List<(Text, Text)> {
-  run_as_written()
-  Fs.files["quiz.txt"] = copy text.bytes
-  Stdin.after(1s, keys)
-  Stdin.after(2s, ctrl_q)
-  expect main() == 0
-
-  var pages = List<(Text, Text)>()
-  if not io.exists("papers") { return pages }
-  for name in io.list_names("papers/set-1") {
-    number = name.strip_prefix("paper-") else continue
-    pages.push((io.read_text("papers/set-1/{name}"), io.read_text("papers/set-1/key-{number}")))
-  }
-
-  pages
-}
-
-// Expects twelve papers, each with a key that joins just the letters that these choices have there.
-fn expect_keys(pages: [(Text, Text)], correct: [Str], separator: Str = "") {
-  expect pages.size == 12
-  for (page, key) in pages {
-    letters = page.lines()
-      .filter(line => correct.any(choice => line.ends_with(". {choice}")))
-      .map(line => line.trim().first_bytes(1))
-    expect letters.size == correct.size and key.contains("\n1. {letters.join(separator)}  [")
-    expect not (page + key).lower_ascii().contains("any one")
-  }
-}
-
-test "nothing is written while several stars are unexplained" {
-  expect exported("Which TWO of the following are fuels?\n{fuels}") == []
-}
-
-test "a question that asks for several is keyed with “and”, whatever its note says" {
-  stem = each(
-    "Which TWO of the following are fuels? (Choose two.)",
-    "Which are fuels? Select all that apply.",
-  )
-  expect_keys(
-    exported("{stem}\n{fuels}\n{each("", "// any one counts")}"),
-    ["Wood", "Oil"],
-    " and ",
-  )
-}
-
-test "a question on which any one counts is keyed with “or”" {
-  expect_keys(exported("Which is a fuel?\n{fuels}\n// any one counts"), ["Wood", "Oil"], " or ")
-}
-
-test "any one can count while the choices keep their order" {
-  pages = exported("// ANY ONE COUNTS\nWhich is a fuel?\n{fuels}\n// keep order")
-  expect_keys(pages, ["Wood", "Oil"], " or ")
-  expect pages.all(((_, key)) => key.contains("1. A or B  ["))
-}
-
-const one_fuel = "Which is a fuel?\n*A. Wood\nB. Oil\nC. Sand\nD. Water"
-const down_to_oil = "{down}{down}"
-
-test "a star that's moved leaves one letter in the key" {
-  expect_keys(exported(one_fuel, "{down_to_oil}{ctrl_t}{up}{ctrl_t}{export_twelve}"), ["Oil"])
-}
-
-test "a second star that's typed once an export has begun doesn't reach its keys" {
-  keys = each("{ctrl_e}{ctrl_t}12{enter}", "{ctrl_e}12{ctrl_t}{enter}", "{ctrl_e}12{enter}{ctrl_t}")
-  expect_keys(exported(one_fuel, down_to_oil + keys), ["Wood"])
-}
-
-test "a question about a two-person carry or a 3-inch hose has one letter in its key" {
-  (text, correct) = each(
-    ("Select the two-person carry.\n*A. Seat\nB. Drag\nC. Cradle", "Seat"),
-    ("Select the 3-inch hose's main use.\n*A. Supply\nB. Booster\nC. Attack", "Supply"),
-  )
-  expect_keys(exported(text), [correct])
-}
-
 // What may go wrong with one question of a test that was finished.
 type Slip = nothing | star(u8) | star_without_note(u8) | unstar | replaced_by(Typed)
 
@@ -485,43 +398,6 @@ test "a test is exported as it was typed, unless any one of its questions has a 
   for (page, key) in pages { reader.expect_paper_and_key(questions, page, key) }
 }
 
-test "nothing is written while the title or a stem ends in a note" {
-  text = each(
-    "# Week 3 // draft\n{one_fuel}",
-    "1. Which is first? // keep order\n*A. Size-up\nB. Attack",
-  )
-  expect exported(text) == []
-}
-
-test "a web address is printed as it was typed" {
-  expect_keys(exported("Where?\nA. Ask\n*B. See https://example.org"), ["See https://example.org"])
-}
-
-test "a note that any one counts doesn't reach the key of the question below" {
-  first = "1. Which is a fuel?\n*A. Wood\n*B. Oil\nC. Sand\n// any one counts"
-  second = "2. Which TWO cut? (Choose two.)\nA. Rope\nB. Hose\n*C. Saw\n*D. Axe"
-  pages = exported("{first}\n\n{second}")
-  expect pages.size == 12
-  for (_, key) in pages {
-    expect key.lines().any(row => row.contains(" or ") and row.contains("(question 1 "))
-    expect key.lines().any(row => row.contains(" and ") and row.contains("(question 2 "))
-  }
-}
-
-fn with_note_between(note: Str) -> Text {
-  "1. Which is a fuel?\n*A. Wood\nB. Sand\n{note}\n2. Which cuts?\nA. Rope\n*B. Saw"
-}
-
-test "two questions may share a note to keep their order" {
-  pages = exported(with_note_between("// keep order"))
-  expect pages.size == 12
-  expect pages.all(((page, _)) => page.contains("A. Wood") and page.contains("A. Rope"))
-}
-
-test "two questions may not share a note that any one counts, whatever their stars" {
-  expect exported(with_note_between("// any one counts")) == []
-}
-
 const which_first = "1. Which is first?\n*A. Size-up\nB. Attack"
 
 test "a heading directly above question 1 isn't printed as its stem" {
@@ -541,8 +417,6 @@ test "a stem with two numbered lines is printed as a list" {
     ((page, _)) => page.contains("1. Which come first?\n   1. Size-up\n   2. Attack\n")
   )
 }
-
-const export_sixty = "{ctrl_e}60{enter}"
 
 // Returns the different papers among sixty, for a test whose keys have all that its papers do.
 fn sixty_papers(typed: Str) -> List<Text> {
@@ -651,15 +525,6 @@ test "a test with sections and scenarios is exported as it was typed" (entries: 
   pages = exported(typed.text, "{ctrl_e}{enter}")
   expect pages.size == 2
   for (page, key) in pages { reader.expect_outlined_paper_and_key(typed, page, key) }
-}
-
-// Returns the different rows that list the choices of a test's only question on sixty papers, each
-// with the letters in its key.
-fn choices_on_sixty(question: Str) -> List<Text> {
-  text = spelled_out(question)
-  pages = exported(text, export_sixty)
-  expect pages.size == 60 and io.read_text("quiz.txt") == text
-  Set.of(pages.map(((page, key)) => reader.choices_and_letters(page, key)[0])).keys().sorted()
 }
 
 const climbing_angle =
@@ -772,37 +637,6 @@ test "the choices above “All of the above” still move" {
 }
 
 expect pins("Who leaves? | A. The chief | B. The medic | *C. All crews before the collapse") == ""
-
-// The last three questions have these numbers, and the last one refers to the second.
-fn kept_in_order(second: Int, third: Int, fourth: Int) -> Text {
-  "// keep question order | 1. Which ladder has hooks? | *A. Roof | B. Attic"
-    + " | {second}. Which tool cuts? | *A. Saw | B. Rope"
-    + " | {third}. Which gas is in smoke? | *A. CO | B. Neon"
-    + " | {fourth}. Who carries the tool in #{second}? | *A. Truck | B. Medic"
-}
-
-test "a gap in the numbers stops an export if a note keeps the questions in order" {
-  expect lines_marked("!", kept_in_order(3, 4, 5)) == ["3. Which tool cuts?"]
-  expect exported(spelled_out(kept_in_order(3, 4, 5)), export_sixty) == []
-  expect refusal(kept_in_order(3, 4, 5))
-    == "Can't export yet. A note keeps the questions in order, so their numbers must run 1, 2, 3."
-}
-
-test "without the gap, every paper has the numbers that were typed" {
-  pages = exported(spelled_out(kept_in_order(2, 3, 4)), export_sixty)
-  expect pages.size == 60
-    and different_papers(pages) == [
-      "Which ladder has hooks? | Which tool cuts? | Which gas is in smoke? | Who carries the tool in #2?",
-    ]
-}
-
-test "a gap needs no mending without the note, and the note needs no numbers" {
-  typed = each(
-    "1. Which cuts? | *A. Saw | B. Rope | 3. Which gas? | *A. CO | B. Neon",
-    "// keep question order | Which cuts? | *A. Saw | B. Rope | | Which gas? | *A. CO | B. Neon",
-  )
-  expect exported(spelled_out(typed), export_sixty).size == 60
-}
 
 const floodwater = "What is the risk in floodwater? | A. Burns | B. Falls | C. Smoke"
 
