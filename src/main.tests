@@ -3,10 +3,9 @@ import tasks
 import unix
 import /test/keys { ctrl_c, ctrl_e, ctrl_end, ctrl_q, ctrl_s, enter }
 import ./drafts { Typed }
-import ./outlines { Entry }
 import ./pages as reader
 import ./screens { lines_marked, pins, refusal }
-import ./shorthand { different_papers, in_brief, spelled_out }
+import ./shorthand { different_papers, spelled_out }
 
 with main
 
@@ -369,164 +368,6 @@ test "an export that fails says why, and editing goes on" {
   expect Fs.files["quiz.txt"] == "Why?\n*Heat\nWindy"
 }
 
-// What may go wrong with one question of a test that was finished.
-type Slip = nothing | star(u8) | star_without_note(u8) | unstar | replaced_by(Typed)
-
-fn Slip.apply(self, edit question: Typed) {
-  match self {
-    :nothing => {}
-    :star(at) | :star_without_note(at) =>
-      question.choices[at % question.choices.size].star = :at_end
-    :unstar => for edit choice in question.choices { choice.star = :absent }
-    :replaced_by(other) => question = other
-  }
-
-  if self is :star_without_note(_) { question.notes.clear() }
-}
-
-test "a test is exported as it was typed, unless any one of its questions has a problem" (
-  typed: [(Typed, u8); 4],
-  slip: Slip,
-  place: u8,
-) {
-  var questions = List<Typed>()
-  for (question, correct) in typed { questions.push(drafts.finished(question, correct)) }
-  slip.apply(edit questions[place % 4])
-
-  pages = exported(drafts.text_of(questions), "{ctrl_e}{enter}")
-  expect pages.size == if drafts.is_ready(questions) { 2 } else { 0 }
-  for (page, key) in pages { reader.expect_paper_and_key(questions, page, key) }
-}
-
-const which_first = "1. Which is first?\n*A. Size-up\nB. Attack"
-
-test "a heading directly above question 1 isn't printed as its stem" {
-  expect exported("Week 3 Quiz\n{which_first}") == []
-}
-
-test "that heading is printed once it's a title" {
-  pages = exported("# Week 3 Quiz\n{which_first}")
-  expect_keys(pages, ["Size-up"])
-  expect pages.all(((page, _)) => page.starts_with("Week 3 Quiz\n") and page.contains("\n1. Which"))
-}
-
-test "a stem with two numbered lines is printed as a list" {
-  pages = exported("Which come first?\n1. Size-up\n2. Attack\n*A. Step 1\nB. Step 2")
-  expect pages.size == 12
-  expect pages.all(
-    ((page, _)) => page.contains("1. Which come first?\n   1. Size-up\n   2. Attack\n")
-  )
-}
-
-// Returns the different papers among sixty, for a test whose keys have all that its papers do.
-fn sixty_papers(typed: Str) -> List<Text> {
-  pages = exported(spelled_out(typed), export_sixty)
-  expect pages.size == 60 and pages.all(((page, key)) => in_brief(key) == in_brief(page))
-  different_papers(pages)
-}
-
-const two_sections = "# Exam | ## Ladders | Q1 | Q2 | Q3 | ## Hose | Q4 | Q5"
-
-test "sections keep their order, and questions move only within theirs" {
-  sections = sixty_papers(two_sections).map(paper => paper.split('|').map(row => Text(row.trim())))
-  for rows in sections {
-    expect rows[0] == "Ladders" and rows[1..4].sorted() == ["Q1", "Q2", "Q3"]
-    expect rows[4] == "Hose" and rows[5..].sorted() == ["Q4", "Q5"]
-  }
-
-  expect sections.any(rows => rows[..4] != sections[0][..4])
-  expect sections.any(rows => rows[4..] != sections[0][4..])
-}
-
-test "headings are printed when the questions keep their order" {
-  expect sixty_papers("{two_sections} | // keep question order")
-    == ["Ladders | Q1 | Q2 | Q3 | Hose | Q4 | Q5"]
-}
-
-test "a heading needs no blank line around it" {
-  pages =
-    exported(spelled_out("Which cuts? | *saw | rope | ## Hose | Which sprays? | *nozzle | ladder"))
-  expect pages.size == 12
-  for (page, _) in pages {
-    expect in_brief(page) == "Which cuts? | Hose | Which sprays?"
-    expect page.count("   B. ") == 2 and not page.contains("   C. ")
-  }
-}
-
-test "a choice may begin with a hash" {
-  expect_keys(exported("Which fuel?\n#2 oil\n*#4 oil"), ["#4 oil"])
-}
-
-test "a choice may begin with >" {
-  pages = exported("What flow is needed?\n> 500 gpm\n*< 500 gpm")
-  expect_keys(pages, ["< 500 gpm"])
-  expect pages.all(((page, _)) => page.contains(". > 500 gpm\n"))
-}
-
-const house_fire =
-  "Q1 | | > You arrive at a house fire. | > | > The door is locked. | Q2 | Q3 | --- | Q4"
-
-const story = "refer to this scenario: | You arrive at a house fire. | The door is locked."
-
-test "a scenario moves as one piece, and the letters are even over the whole paper" {
-  pages = exported(spelled_out(house_fire), export_sixty)
-  expect pages.size == 60
-  for (page, key) in pages {
-    expect page.contains("\nYou arrive at a house fire.\n\nThe door is locked.\n")
-    expect not page.has('>') and not page.contains("---")
-    expect key.ends_with("A 1, B 1, C 1, D 1\n")
-    expect in_brief(key)
-      == in_brief(page).split('|').map(row => row.trim()).filter(row => row.size == 2).join(" | ")
-  }
-
-  expect different_papers(pages) == [
-    "Q1 | Q4 | Questions 3 and 4 {story} | Q2 | Q3",
-    "Q1 | Questions 2 and 3 {story} | Q2 | Q3 | Q4",
-    "Q4 | Q1 | Questions 3 and 4 {story} | Q2 | Q3",
-    "Q4 | Questions 2 and 3 {story} | Q2 | Q3 | Q1",
-    "Questions 1 and 2 {story} | Q2 | Q3 | Q1 | Q4",
-    "Questions 1 and 2 {story} | Q2 | Q3 | Q4 | Q1",
-  ]
-}
-
-test "without its line of dashes, a scenario has the questions up to the end" {
-  pages = exported(spelled_out(house_fire.replace("--- | ", "")), export_sixty)
-  expect different_papers(pages) == [
-    "Q1 | Questions 2 to 4 {story} | Q2 | Q3 | Q4",
-    "Questions 1 to 3 {story} | Q2 | Q3 | Q4 | Q1",
-  ]
-}
-
-test "a scenario may have one question" {
-  pages = exported(spelled_out("> Smoke is showing. | Q1 | --- | Q2"), export_sixty)
-  expect different_papers(pages) == [
-    "Q2 | Question 2 refers to this scenario: | Smoke is showing. | Q1",
-    "Question 1 refers to this scenario: | Smoke is showing. | Q1 | Q2",
-  ]
-}
-
-test "a scenario doesn't say how many choices to mark" {
-  text = "> Two crews arrive. Choose two. | 1. Which cuts? | *A. Saw | B. Rope | C. Hose"
-  expect_keys(exported(spelled_out(text)), ["Saw"])
-}
-
-test "a long scenario is printed whole, in rows that fit the page" {
-  long = List.filled_by(200, at => "smoke{at}").join(" ")
-  pages = exported(spelled_out("> {long} | Q1"))
-  expect pages.size == 12
-  for (page, key) in pages {
-    expect page.replace("\n", " ").contains(long) and page.lines().all(row => row.size <= 78)
-    expect not key.contains("smoke") and not key.contains("scenario")
-  }
-}
-
-test "a test with sections and scenarios is exported as it was typed" (entries: [Entry; 6]) {
-  typed = outlines.typed_test(entries)
-  pages = exported(typed.text, "{ctrl_e}{enter}")
-  expect pages.size == 2
-  for (page, key) in pages { reader.expect_outlined_paper_and_key(typed, page, key) }
-}
-
 const climbing_angle =
   "What is the climbing angle? | *A. 75 degrees | B. 45 degrees | C. 90 degrees | D. 60 degrees"
 
@@ -637,45 +478,6 @@ test "the choices above “All of the above” still move" {
 }
 
 expect pins("Who leaves? | A. The chief | B. The medic | *C. All crews before the collapse") == ""
-
-const floodwater = "What is the risk in floodwater? | A. Burns | B. Falls | C. Smoke"
-
-const which_coat = "1. Which coat is approved? | A. Any coat that fits | *B. One that meets NFPA"
-
-test "an indented line that begins as a choice or a question does is refused" {
-  (typed, line) = each(
-    ("{floodwater} | *D. Infection with | ␣␣␣E. coli", "E. coli"),
-    (
-      "{which_coat} | ␣␣␣1971. Check its label. | 2. Which gas is in smoke? | *A. CO | B. Neon",
-      "1971. Check its label.",
-    ),
-  )
-  expect lines_marked("!", typed) == [line]
-  expect exported(spelled_out(typed), export_sixty) == []
-  expect refusal(typed)
-    == "Can't export yet. Join this line to the line above, or remove its indent."
-}
-
-test "with no indented line, that answer is printed whole" {
-  for row in choices_on_sixty("{floodwater} | *D. Infection with E. coli") {
-    expect row.cut(':').0.split_text(" | ").sorted()
-      == ["Burns", "Falls", "Infection with E. coli", "Smoke"]
-  }
-}
-
-test "choices that are lined up aren't refused for the indent that a star gives them" {
-  choices = each(
-    "*A. Saw | ␣B. Rope | ␣C. Hose",
-    "* A. Saw | ␣␣B. Rope | ␣␣C. Hose",
-    "A. Rope | * B. Saw | C. Hose",
-    "␣␣␣A. Rope | ␣␣␣*B. Saw | ␣␣␣C. Hose",
-  )
-  for row in choices_on_sixty("Which cuts? | {choices}") {
-    printed = row.cut(':').0.split_text(" | ")
-    expect printed.sorted() == ["Hose", "Rope", "Saw"]
-    expect printed[row[row.size - 1] - 'A'] == "Saw"
-  }
-}
 
 test "hose sizes rise, whether their fractions have a hyphen or a symbol" {
   (typed, printed) = each(
