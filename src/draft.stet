@@ -79,7 +79,7 @@ spec fn has_own_notes(questions: [Question], spans: [Span], typed_lines: [Line])
   questions.size == spans.size and every index, question in questions {
     question.any_one_counts
         == notes.has(typed_lines, spans, spans[index], :any_one_counts, :keep_order)
-      and question.keeps_order
+      and question.has_choice_order_note
         == notes.has(typed_lines, spans, spans[index], :keep_order, :any_one_counts)
   }
 }
@@ -116,7 +116,7 @@ pub fn parse(text: Str) -> Draft {
     lines.split(text),
   )
 
-  claim result.exam.keeps_order
+  claim result.exam.has_question_order_note
     == (any line in lines.split(text) { line.label is :note(:keep_question_order) })
 
   claim every index, question in result.exam.questions {
@@ -127,13 +127,12 @@ pub fn parse(text: Str) -> Draft {
   typed_lines = lines.split(text)
   outline = Outline.read(text, typed_lines)
   (questions, sources) = read_questions(text, typed_lines, outline)
-  keeps_order = typed_lines.any(line => line.label is :note(:keep_question_order))
   var whole_test = Exam {
     title: outline.title,
     questions,
     headings: outline.headings,
     scenarios: outline.scenarios.map(passage => passage.text),
-    keeps_order,
+    has_question_order_note: typed_lines.any(line => line.label is :note(:keep_question_order)),
   }
 
   whole_test.mark_cited()
@@ -160,7 +159,7 @@ fn read_questions(
     invariant questions.size == index and sources.size == index
     invariant every at, question in questions {
       sources[at].span == spans[at]
-        and question.keeps_order == keep_order[at]
+        and question.has_choice_order_note == keep_order[at]
         and question.any_one_counts == any_one_counts[at]
     }
 
@@ -172,7 +171,7 @@ fn read_questions(
         text: choice.passage.text,
         is_correct: choice.is_starred(),
       }),
-      keeps_order: keep_order[index],
+      has_choice_order_note: keep_order[index],
       any_one_counts: any_one_counts[index],
       section,
       scenario,

@@ -324,7 +324,8 @@ test "a note that any one counts excuses no other mistake with the stars" {
 
 // Returns whether each question keeps its order, and whether any one of its stars counts.
 fn notes_in(text: Str) -> List<(Bool, Bool)> {
-  parse(text).exam.questions.map(question => (question.keeps_order, question.any_one_counts))
+  parse(text).exam.questions
+    .map(question => (question.has_choice_order_note, question.any_one_counts))
 }
 
 test "a question may have both notes, in either order" {

@@ -5,27 +5,27 @@ import ./wording { Wording, max_choices }
 
 pub data Choice { text: Text, is_correct: Bool }
 
-// `keeps_order` is true if the instructor has asked for the choices not to be shuffled, and
-// `any_one_counts` if the instructor has written that one starred choice is enough. `is_cited` is
-// true if some question or scenario names a choice of this one, as in "option B of question 1".
+// `has_choice_order_note` is true if the instructor has asked for the choices not to be shuffled,
+// and `any_one_counts` if the instructor has written that one starred choice is enough. `is_cited`
+// is true if some question or scenario names a choice of this one, as in "option B of question 1".
 // `section` is the number of headings above it, and `scenario` is a position among the scenarios.
 pub data Question {
   stem: Text,
   choices: List<Choice>,
-  keeps_order: Bool = false,
+  has_choice_order_note: Bool = false,
   any_one_counts: Bool = false,
   is_cited: Bool = false,
   section: Size = 0,
   scenario: Size? = none,
 } where choices.size <= max_choices
 
-// Here `keeps_order` is about the questions.
+// The note is only one of the reasons for `keeps_question_order`.
 pub data Exam {
   title: Text,
   questions: List<Question>,
   headings: List<Text> = [],
   scenarios: List<Text> = [],
-  keeps_order: Bool = false,
+  has_question_order_note: Bool = false,
 }
 
 // Returns what a student sees, which leaves out the stars.
@@ -109,7 +109,7 @@ fn Exam.has_cross_references(self) -> Bool {
 
 pub fn Exam.keeps_question_order(self) -> Bool {
   // The claims about a paper's order and its numbers rest on this, so it can't overlook the note.
-  claim if @keeps_order { result }
+  claim if @has_question_order_note { result }
 
-  @keeps_order or @has_cross_references()
+  @has_question_order_note or @has_cross_references()
 }

@@ -50,11 +50,14 @@ spec fn holds_no_more(held: [Hold], found: [List<Reference>]) -> Bool {
 pub fn of(question: Question) -> List<Hold> {
   claim result.size == question.choices.size
   claim protects(result, references_in(question))
-  claim if question.keeps_order or question.is_cited { result.all(hold => hold is not :free) }
+  claim if question.has_choice_order_note or question.is_cited {
+    result.all(hold => hold is not :free)
+  }
+
   claim if references.names_a_choice(question.stem) { result.all(hold => hold is not :free) }
 
   // Nothing is held without a reason, since it would keep the correct letters from being evened.
-  claim if not question.keeps_order
+  claim if not question.has_choice_order_note
       and not question.is_cited
       and not references.names_a_choice(question.stem) {
     holds_no_more(result, references_in(question))
@@ -62,23 +65,21 @@ pub fn of(question: Question) -> List<Hold> {
 
   for_references(
     references_in(question),
-    question.keeps_order or question.is_cited or references.names_a_choice(question.stem),
+    question.has_choice_order_note or question.is_cited or references.names_a_choice(question.stem),
   )
 }
 
-fn for_references(found: [List<Reference>], keeps_order: Bool) -> List<Hold> {
+fn for_references(found: [List<Reference>], pins_all: Bool) -> List<Hold> {
   claim protects(result, found)
-  claim if keeps_order { result.all(hold => hold is not :free) }
-  claim if not keeps_order { holds_no_more(result, found) }
-  claim if not keeps_order and found.all(list => list.is_empty()) {
-    result.all(hold => hold is :free)
-  }
+  claim if pins_all { result.all(hold => hold is not :free) }
+  claim if not pins_all { holds_no_more(result, found) }
+  claim if not pins_all and found.all(list => list.is_empty()) { result.all(hold => hold is :free) }
 
   List.filled_by(found.size, position => {
     is_referred_to = found.any(list => list.any(reference => depends_on(reference, position)))
     if found[position].has(:group) {
       Hold.divider
-    } else if keeps_order or is_referred_to or not found[position].is_empty() {
+    } else if pins_all or is_referred_to or not found[position].is_empty() {
       Hold.pinned
     } else {
       Hold.free

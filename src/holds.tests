@@ -30,7 +30,7 @@ test "a note just above a question belongs to it" {
     "Why?\nx\ny\n\n// keep order\nHow?\nx\ny",
     "1. Why?\nA. x\nB. y\n// keep order\n2. How?\nA. x\nB. y",
   )
-  expect draft.parse(text).exam.questions[1].keeps_order
+  expect draft.parse(text).exam.questions[1].has_choice_order_note
 }
 
 // Units of one `kind` are the same. `letter` is the position that a letter in the unit would name.

@@ -330,6 +330,11 @@ fn first_misnumbered(sources: [QuestionSource]) -> Size? {
 // A paper numbers its questions afresh, which is harmless unless one of them may refer to another.
 fn in_wrong_number(exam: Exam, source: QuestionSource) -> List<Problem> {
   if not exam.keeps_question_order() { return [] }
-  fault: Fault = if exam.keeps_order { :misnumbered_with_note } else { :misnumbered_with_reference }
+  fault: Fault = if exam.has_question_order_note {
+    :misnumbered_with_note
+  } else {
+    :misnumbered_with_reference
+  }
+
   [Problem.on(source.lines[0].line, fault)]
 }

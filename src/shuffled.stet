@@ -66,7 +66,7 @@ spec fn are_movable(held: [Hold], first: Int, later: Int) -> Bool {
 // A question is printed as typed if it's asked to keep its order, or its stem or another question
 // names one of its choices.
 pub proof fn named_choices_stay(question: Shuffled) {
-  require question.original.keeps_order
+  require question.original.has_choice_order_note
     or question.original.is_cited
     or references.names_a_choice(question.original.stem)
 
