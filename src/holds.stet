@@ -2,8 +2,9 @@
 import ./exam { Question }
 import ./references { Reference }
 
-// A divider stays in place as a pinned choice does, and no other choice may move past it.
-pub type Hold = free | pinned | divider
+// A barrier, such as "All of the above", stays in place as a pinned choice does, and no other
+// choice may move past it.
+pub type Hold = free | pinned | barrier
 
 // Returns the references in each choice.
 fn references_in(question: Question) -> List<List<Reference>> {
@@ -21,7 +22,7 @@ spec fn protects(held: [Hold], found: [List<Reference>]) -> Bool {
   held.size == found.size and every position, list in found {
     every reference in list {
       held[position] is not :free and match reference {
-        :group => held[position] is :divider
+        :group => held[position] is :barrier
         :letters(named) => every other in named {
           if other < held.size { held[other] is not :free }
         }
@@ -32,12 +33,12 @@ spec fn protects(held: [Hold], found: [List<Reference>]) -> Bool {
 }
 
 // A choice is held only if it has a reference or one depends on it, and only a choice that speaks
-// of a group is a divider.
+// of a group is a barrier.
 spec fn holds_no_more(held: [Hold], found: [List<Reference>]) -> Bool {
   held.size == found.size and every position, hold in held {
     match hold {
       :free => true
-      :divider => found[position].has(:group)
+      :barrier => found[position].has(:group)
       :pinned => found[position].size > 0 or any list in found {
         any reference in list {
           reference is :unclear or (reference is :letters(named) and named.has(position))
@@ -78,7 +79,7 @@ fn for_references(found: [List<Reference>], pins_all: Bool) -> List<Hold> {
   List.filled_by(found.size, position => {
     is_referred_to = found.any(list => list.any(reference => depends_on(reference, position)))
     if found[position].has(:group) {
-      Hold.divider
+      Hold.barrier
     } else if pins_all or is_referred_to or not found[position].is_empty() {
       Hold.pinned
     } else {

@@ -3,7 +3,7 @@ import ./draft
 fn holds_in(text: Str) -> List<Hold> { of(draft.parse(text).exam.questions[0]) }
 
 expect holds_in("Why?\nClass A\nClass B") == [:free, :free]
-expect holds_in("Why?\nx\ny\nAll of the above\nz") == [:free, :free, :divider, :free]
+expect holds_in("Why?\nx\ny\nAll of the above\nz") == [:free, :free, :barrier, :free]
 expect holds_in("Why?\nx\ny\nz\nBoth A and C") == [:pinned, :free, :pinned, :pinned]
 expect holds_in("Why?\nx\ny\nA in reverse") == [:pinned, :free, :pinned]
 expect holds_in("Why?\nx\ny\nSame as above") == [:pinned, :pinned, :pinned]

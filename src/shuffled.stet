@@ -34,13 +34,13 @@ pub type Shuffled {
   }
 
   // The same choices are above "All of the above" as before.
-  claim every divider, hold in @held {
-    if hold is :divider {
-      every position, from in @order { (position < divider) == (from < divider) }
+  claim every barrier, hold in @held {
+    if hold is :barrier {
+      every position, from in @order { (position < barrier) == (from < barrier) }
     }
   }
 
-  // The choices that aren't held are in order of rank, on each side of a divider.
+  // The choices that aren't held are in order of rank, on each side of a barrier.
   claim @ranked == ranks.of(@original.wording())
   claim every first in 0..@order.size { ranks_lowest(@held, @ranked, @order, first, @order.size) }
 
@@ -55,12 +55,12 @@ spec fn ranks_lowest(held: [Hold], ranked: [Int], order: [Size], first: Int, end
   }
 }
 
-// Neither position is held, and there's no divider between them.
+// Neither position is held, and there's no barrier between them.
 spec fn are_movable(held: [Hold], first: Int, later: Int) -> Bool {
   0 <= first <= later < held.size
     and held[first] is :free
     and held[later] is :free
-    and every at in first..later { held[at] is not :divider }
+    and every at in first..later { held[at] is not :barrier }
 }
 
 // A question is printed as typed if it's asked to keep its order, or its stem or another question
@@ -99,7 +99,7 @@ pub fn Shuffled.new(number: Int, question: Question) -> Shuffled {
 fn holds_allow(held: [Hold], a: Size, b: Size) -> Bool {
   claim result == are_movable(held, min(a, b), max(a, b))
 
-  held[a] is :free and held[b] is :free and not held[min(a, b)..max(a, b)].has(:divider)
+  held[a] is :free and held[b] is :free and not held[min(a, b)..max(a, b)].has(:barrier)
 }
 
 pub fn Shuffled.can_trade(self, a: Size, b: Size) -> Bool {

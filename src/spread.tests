@@ -57,10 +57,10 @@ test "answers that are left over go to different letters" {
   expect tally(evened(four + "Why?\n*x\ny\nz\n\n" + "So?\n*True\nFalse", 1), 4).max() == 1
 }
 
-// Returns whether the choices that aren't held are in order, on each side of any divider.
+// Returns whether the choices that aren't held are in order, on each side of any barrier.
 fn is_in_order(question: Shuffled, order: [Int]) -> Bool {
   typed = question.original.wording().choices
-  order.split_where(from => question.held[from] is :divider).all(side => {
+  order.split_where(from => question.held[from] is :barrier).all(side => {
     drafts.are_in_order(typed, side.filter(from => question.held[from] is :free))
   })
 }
@@ -75,7 +75,7 @@ fn possible_keys(question: Shuffled) -> Set<List<Int>> {
     var is_allowed = Set.of(order).size == size
     for position, hold in question.held {
       if hold is not :free and order[position] != position { is_allowed = false }
-      if hold is :divider and order[..position].any(from => from > position) { is_allowed = false }
+      if hold is :barrier and order[..position].any(from => from > position) { is_allowed = false }
     }
 
     if is_allowed and is_in_order(question, order) {
