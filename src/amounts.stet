@@ -1,4 +1,5 @@
-// Reads a choice that's a number and a unit, such as "1,000 gpm" or "1 3/4 inches".
+// Reads a choice that's a number and a unit, such as "1,000 gpm" or "1 3/4 inches". This is
+// for the order on the papers. The guesser reads numbers in his own way, as a `Figure`.
 import big { Integer }
 import unicode
 

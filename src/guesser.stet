@@ -262,16 +262,19 @@ fn Reading.catch_alls(self) -> List<Clue> {
   found
 }
 
-// A choice that's one number. `form` is the text on each side of it, such as ("", " psi").
-type Amount { choice: Size, span: Span, value: F64, form: (Text, Text) }
+// A choice that has one number. `form` is the text on each side of it, such as ("", " psi").
+//
+// He doesn't read numbers as src/amounts.stet does for the papers, and the two are meant to stay
+// apart. "Floor 9" has a figure but isn't an amount, and "1 3/4 inch" is an amount with no figure.
+type Figure { choice: Size, span: Span, value: F64, form: (Text, Text) }
 
-fn ReadChoice.amount(self, position: Size) -> Amount? {
+fn ReadChoice.figure(self, position: Size) -> Figure? {
   [word] = @words.filter(word => word.lower[0].is_digit()) else return none
   (digits, _) = unicode.split_prefix_where(word.lower, char => char.is_digit() or char is '.' | ',')
   value = try digits.replace(",", "").to_float()
   (before, after) = (@text[..word.span.start], @text[word.span.start + digits.size..])
   is_negative = before == "-"
-  Amount {
+  Figure {
     choice: position,
     span: word.span,
     value: if is_negative { -value } else { value },
@@ -283,18 +286,18 @@ fn ReadChoice.amount(self, position: Size) -> Amount? {
 fn Reading.extreme_numbers(self) -> List<Clue> {
   claim are_within(result, @choices)
 
-  var amounts = List<Amount>()
+  var figures = List<Figure>()
   for position, choice in @choices {
-    invariant every amount in amounts {
-      amount.choice < @choices.size and amount.span.end <= @choices[amount.choice].text.size
+    invariant every figure in figures {
+      figure.choice < @choices.size and figure.span.end <= @choices[figure.choice].text.size
     }
 
-    if choice.catch_all_kind() is none { amounts.push(choice.amount(position) else return []) }
+    if choice.catch_all_kind() is none { figures.push(choice.figure(position) else return []) }
   }
 
-  [lowest, _, .., highest] = amounts.sorted_by(amount => amount.value) else return []
-  if amounts.any(amount => amount.form != lowest.form) { return [] }
-  amounts
-    .filter(amount => amount.value == lowest.value or amount.value == highest.value)
-    .map(amount => Clue { kind: :extreme_number, choice: amount.choice, marks: [amount.span] })
+  [lowest, _, .., highest] = figures.sorted_by(figure => figure.value) else return []
+  if figures.any(figure => figure.form != lowest.form) { return [] }
+  figures
+    .filter(figure => figure.value == lowest.value or figure.value == highest.value)
+    .map(figure => Clue { kind: :extreme_number, choice: figure.choice, marks: [figure.span] })
 }

@@ -5,33 +5,33 @@ part of guesser
 const max_sightings = 4
 
 // One or two words that aren't filler, by their roots.
-type Phrase { first: Str, second: Str?, span: Span }
+type Term { first: Str, second: Str?, span: Span }
 
-fn Phrase.key(self) -> Text {
+fn Term.key(self) -> Text {
   if @second is some(second) { "{@first} {second}" } else { @first }
 }
 
-// Where each phrase is in the whole test. A list stops growing once its phrase is too common.
+// Where each term is in the whole test. A list stops growing once its term is too common.
 type Concordance {
   in_stems: Map<Text, List<Quote>> = Map(),
   in_choices: Map<Text, List<Quote>> = Map(),
 }
 
 // Returns the pairs of neighboring words, and then the single words.
-fn phrases(list: [Word]) -> List<Phrase> {
-  claim every phrase in result {
-    any word in list { phrase.span.end == word.span.end }
+fn terms(list: [Word]) -> List<Term> {
+  claim every term in result {
+    any word in list { term.span.end == word.span.end }
   }
 
-  var pairs = List<Phrase>(), singles = List<Phrase>()
+  var pairs = List<Term>(), singles = List<Term>()
   for word in list {
     some(root) = word.root else continue
     if singles.last() is some(previous) {
       span = Span { start: previous.span.start, end: word.span.end }
-      pairs.push(Phrase { first: previous.first, second: root, span })
+      pairs.push(Term { first: previous.first, second: root, span })
     }
 
-    singles.push(Phrase { first: root, second: none, span: word.span })
+    singles.push(Term { first: root, second: none, span: word.span })
   }
 
   pairs + singles
@@ -55,24 +55,24 @@ fn Concordance.of(readings: [Reading], scenarios: [ReadScenario]) -> Concordance
 }
 
 fn record(edit sightings: Map<Text, List<Quote>>, list: [Word], place: Place) {
-  for phrase in phrases(list) {
-    edit quotes = sightings.get_or_insert(phrase.key(), [])
+  for term in terms(list) {
+    edit quotes = sightings.get_or_insert(term.key(), [])
     is_repeat = quotes.last()?.place == place
     if not is_repeat and quotes.size <= max_sightings {
-      quotes.push(Quote { place, span: phrase.span })
+      quotes.push(Quote { place, span: term.span })
     }
   }
 }
 
-fn Concordance.rare_sightings(self, phrase: Phrase) -> List<Quote> {
-  key = phrase.key()
+fn Concordance.rare_sightings(self, term: Term) -> List<Quote> {
+  key = term.key()
   var found = List<Quote>()
   if @in_stems.get(key) is some(quotes) and quotes.size <= max_sightings { found.extend(quotes) }
   if @in_choices.get(key) is some(quotes) and quotes.size <= max_sightings { found.extend(quotes) }
   found
 }
 
-fn Phrase.is_among(self, roots: Set<Text>) -> Bool {
+fn Term.is_among(self, roots: Set<Text>) -> Bool {
   roots.has(@first) and roots.has(@second else @first)
 }
 
@@ -82,14 +82,14 @@ fn Reading.leaks(self, readings: [Reading], concordance: Concordance) -> List<Cl
   stem_roots = words.roots(@stem_words)
   var found = List<Clue>()
   for position, choice in @choices {
-    for phrase in phrases(choice.words) {
-      if not @is_telling(choice, phrase, stem_roots) { continue }
-      sightings = concordance.rare_sightings(phrase)
+    for term in terms(choice.words) {
+      if not @is_telling(choice, term, stem_roots) { continue }
+      sightings = concordance.rare_sightings(term)
       quote = sightings.first_where(
-        quote => @is_given_away(readings, quote.place, phrase, stem_roots)
+        quote => @is_given_away(readings, quote.place, term, stem_roots)
       ) else continue
 
-      found.push(Clue { kind: :leak, choice: position, marks: [phrase.span], evidence: [quote] })
+      found.push(Clue { kind: :leak, choice: position, marks: [term.span], evidence: [quote] })
       break
     }
   }
@@ -97,22 +97,20 @@ fn Reading.leaks(self, readings: [Reading], concordance: Concordance) -> List<Cl
   found
 }
 
-// A phrase has to set its choice apart. One word can only if it's most of the choice.
-fn Reading.is_telling(self, choice: ReadChoice, phrase: Phrase, stem_roots: Set<Text>) -> Bool {
-  (phrase.second is not none or (choice.roots.size <= 2 and not phrase.first[0].is_digit()))
-    and not [phrase.first, phrase.second else phrase.first].all(
-      root => @has_heard(root, stem_roots)
-    )
-    and @choices.count(other => phrase.is_among(other.roots)) == 1
+// A term has to set its choice apart. One word can only if it's most of the choice.
+fn Reading.is_telling(self, choice: ReadChoice, term: Term, stem_roots: Set<Text>) -> Bool {
+  (term.second is not none or (choice.roots.size <= 2 and not term.first[0].is_digit()))
+    and not [term.first, term.second else term.first].all(root => @has_heard(root, stem_roots))
+    and @choices.count(other => term.is_among(other.roots)) == 1
 }
 
 // What a stem or a scenario says is taken as fact. Another question's choice may just be a reused
-// wrong answer, so it has to link the phrase to the subject that's being asked about.
+// wrong answer, so it has to link the term to the subject that's being asked about.
 fn Reading.is_given_away(
   self,
   readings: [Reading],
   place: Place,
-  phrase: Phrase,
+  term: Term,
   subject: Set<Text>,
 ) -> Bool {
   match place {
@@ -120,7 +118,7 @@ fn Reading.is_given_away(
     :question(index, :stem) => index != @index
     :question(index, :choice(position)) => index != @index
       and readings[index].choices[position].roots.any(
-        root => subject.has(root) and root != phrase.first and root != (phrase.second else "")
+        root => subject.has(root) and root != term.first and root != (term.second else "")
       )
   }
 }
