@@ -127,7 +127,7 @@ pub fn parse(text: Str) -> Draft {
   typed_lines = lines.split(text)
   outline = Outline.read(text, typed_lines)
   (questions, sources) = read_questions(text, typed_lines, outline)
-  var whole_test = Exam {
+  var exam = Exam {
     title: outline.title,
     questions,
     headings: outline.headings,
@@ -135,9 +135,9 @@ pub fn parse(text: Str) -> Draft {
     has_question_order_note: typed_lines.any(line => line.label is :note(:keep_question_order)),
   }
 
-  whole_test.mark_cited()
-  found = problems.find(text, typed_lines, whole_test, outline, sources)
-  Draft { exam: whole_test, sources, outline, problems: found }
+  exam.mark_cited()
+  found = problems.find(text, typed_lines, exam, outline, sources)
+  Draft { exam, sources, outline, problems: found }
 }
 
 fn read_questions(

@@ -16,26 +16,26 @@ pub type PaperCount = Int where 1 <= it <= max_papers
 pub type NotReady {}
 
 // Returns the name of the new folder, which appears only once it's complete.
-pub fn write(source: Draft, count: PaperCount, folder: Path) -> Text {
+pub fn write(parsed: Draft, count: PaperCount, folder: Path) -> Text {
   // A test is refused just if it's empty or has a problem, and then nothing is written.
-  spec has_problem = any subject: Subject { source.problems.of(subject).size > 0 }
-  claim (fails NotReady) == (has_problem or source.exam.questions.size == 0)
+  spec has_problem = any subject: Subject { parsed.problems.of(subject).size > 0 }
+  claim (fails NotReady) == (has_problem or parsed.exam.questions.size == 0)
   claim if has_problem { io.make_folders never called and io.save never called }
 
   // Whatever was counted as a problem, no paper has a question that can't be marked.
   claim before paper.deal(dealt, _) {
-    dealt == source.exam and every question in dealt.questions {
+    dealt == parsed.exam and every question in dealt.questions {
       problems.is_fit_to_print(question, instruction.in_stem(question.stem))
     }
   }
 
-  if not source.is_ready() { fail NotReady {} }
+  if not parsed.is_ready() { fail NotReady {} }
 
   seed = Random.bytes(8).load_le64(0)
   unfinished: Path = "{folder}/unfinished-{seed.hex(16)}"
   {
     io.make_folders(unfinished)
-    write_papers(source.exam, count, seed, unfinished)
+    write_papers(parsed.exam, count, seed, unfinished)
     publish(unfinished, folder)
   } catch e {
     // The first failure is the one to report.
@@ -44,19 +44,15 @@ pub fn write(source: Draft, count: PaperCount, folder: Path) -> Text {
   }
 }
 
-fn write_papers(source: Exam, count: PaperCount, seed: u64, folder: Path) {
+fn write_papers(exam: Exam, count: PaperCount, seed: u64, folder: Path) {
   set_code = seed.hex(16).first_bytes(6).upper_ascii()
   var rng = random.new(seed)
   for number in 1..=count {
-    questions = paper.deal(source, edit rng)
+    questions = paper.deal(exam, edit rng)
     form = "{set_code}-{number}"
     padded = number.zero_pad("{count}".size)
-    io.save("{folder}/paper-{padded}.txt", printing.paper(source, form, questions), durable: false)
-    io.save(
-      "{folder}/key-{padded}.txt",
-      printing.answer_key(source, form, questions),
-      durable: false,
-    )
+    io.save("{folder}/paper-{padded}.txt", printing.paper(exam, form, questions), durable: false)
+    io.save("{folder}/key-{padded}.txt", printing.answer_key(exam, form, questions), durable: false)
   }
 
   io.sync_tree(folder)

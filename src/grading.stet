@@ -22,9 +22,7 @@ pub data Score { question_count: Size, expected: F64, by_luck: F64, pass_chance:
 pub data Report { draft: Draft, marked: List<Marked>, score: Score? }
   where marked.size == draft.sources.size
 
-fn guesses_at(test_paper: Exam) -> List<Guess> {
-  guesser.take_test(test_paper.wordings(), test_paper.scenarios)
-}
+fn guesses_at(exam: Exam) -> List<Guess> { guesser.take_test(exam.wordings(), exam.scenarios) }
 
 // He guesses the same on any two tests that read the same, whatever their stars, notes and
 // headings.

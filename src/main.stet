@@ -79,8 +79,8 @@ fn State.save_to_leave(edit self, path: Path) {
 
 fn State.write_papers(edit self, count: PaperCount, out: Path) {
   // What's exported is the text that's in the editor now.
-  claim before exporting.write(source, _, _) {
-    source == draft.parse((old self).app.area.text.value)
+  claim before exporting.write(parsed, _, _) {
+    parsed == draft.parse((old self).app.area.text.value)
   }
 
   name = exporting.write(@app.report.draft, count, out) catch e {

@@ -21,31 +21,31 @@ spec fn keeps_outline(questions: [Shuffled]) -> Bool {
   }
 }
 
-pub fn deal(source: Exam, edit rng: Rng) -> List<Shuffled> {
+pub fn deal(exam: Exam, edit rng: Rng) -> List<Shuffled> {
   // Every question is on the paper exactly once.
-  claim is_permutation(result.map(question => question.original), source.questions)
-  claim if source.keeps_question_order() {
-    result.map(question => question.original) == source.questions
+  claim is_permutation(result.map(question => question.original), exam.questions)
+  claim if exam.keeps_question_order() {
+    result.map(question => question.original) == exam.questions
   }
 
   // Otherwise a question moves only within its section, and a scenario only as a whole.
-  claim if not source.keeps_question_order() { keeps_outline(result) }
+  claim if not exam.keeps_question_order() { keeps_outline(result) }
 
   // The number in the key leads to that question in the editor.
   claim every question in result {
-    1 <= question.number <= source.questions.size
-      and question.original == source.questions[question.number - 1]
+    1 <= question.number <= exam.questions.size
+      and question.original == exam.questions[question.number - 1]
   }
 
   var questions = List<Shuffled>()
-  for index, original in source.questions {
+  for index, original in exam.questions {
     var question = Shuffled.new(index + 1, original)
     question.shuffle(edit rng)
     questions.push(question)
   }
 
   spread.even_out(edit questions, edit rng)
-  if not source.keeps_question_order() { reorder(edit questions, source.scenarios.size, edit rng) }
+  if not exam.keeps_question_order() { reorder(edit questions, exam.scenarios.size, edit rng) }
   questions
 }
 

@@ -28,10 +28,10 @@ test "questions stay in order if one refers to another, or a note says so" {
 
 // Returns how many different orders each question's choices come in, on 50 papers.
 fn choice_order_counts(text: Str) -> List<Int> {
-  source = draft.parse(text).exam
-  var seen = source.questions.map(_ => Set<List<Size>>()), rng = random.new(1)
+  exam = draft.parse(text).exam
+  var seen = exam.questions.map(_ => Set<List<Size>>()), rng = random.new(1)
   for _ in 0..50 {
-    for question in deal(source, edit rng) { seen[question.number - 1].add(question.order) }
+    for question in deal(exam, edit rng) { seen[question.number - 1].add(question.order) }
   }
 
   seen.map(orders => orders.size)
@@ -49,9 +49,9 @@ test "option B of question 1 is the same on every paper" {
 }
 
 test "amounts stay as typed if another question names one of them" {
-  source = draft.parse("How much?\n9 psi\n*5 psi\n\nWhy not option B of question 1?\n*x\ny").exam
+  exam = draft.parse("How much?\n9 psi\n*5 psi\n\nWhy not option B of question 1?\n*x\ny").exam
   var rng = random.new(1)
-  expect deal(source, edit rng)[0].printed == source.questions[0]
+  expect deal(exam, edit rng)[0].printed == exam.questions[0]
 }
 
 // Ways for the fourth of 25 questions to name others.
@@ -190,8 +190,8 @@ test "a choice that begins with All, None or Any speaks of the same choices on e
   choices.insert(own, "*{opening.text} {subject.text} {word}{letter}{ending.text}")
 
   var rng = random.new(seed)
-  source = draft.parse("Which?\n{choices.join("\n")}\n\n".repeat(6)).exam
-  for question in deal(source, edit rng) {
+  exam = draft.parse("Which?\n{choices.join("\n")}\n\n".repeat(6)).exam
+  for question in deal(exam, edit rng) {
     expect question.order[own] == own and question.order[edge] == edge
     expect question.order[..edge].all(from => from < edge)
   }

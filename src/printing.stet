@@ -8,8 +8,8 @@ import ./wording { letter, question_numbers }
 const page_columns = 78
 
 // `form` is printed on both a paper and its key, so that they can be matched.
-fn top_lines(source: Exam, kind: Str, form: Str) -> Text {
-  title = if source.title.is_empty() { "" } else { "{source.title}\n" }
+fn top_lines(exam: Exam, kind: Str, form: Str) -> Text {
+  title = if exam.title.is_empty() { "" } else { "{exam.title}\n" }
   "{title}{kind} {form}\n\n"
 }
 
@@ -24,14 +24,14 @@ fn hanging(label: Str, text: Str) -> Text {
 fn number_label(index: Int, count: Int) -> Text { "{"{index + 1}".pad_start("{count}".size)}. " }
 
 // Returns the heading that goes above the question at `index`, if it's the first of its section.
-fn heading_above(source: Exam, questions: [Shuffled], index: Size) -> Text? {
+fn heading_above(exam: Exam, questions: [Shuffled], index: Size) -> Text? {
   section = questions[index].original.section
   if section == (questions.get(index - 1)?.original.section else 0) { return none }
-  hanging("", source.headings[section - 1])
+  hanging("", exam.headings[section - 1])
 }
 
 // Returns the scenario that goes above the question at `index`, if it's the first to have it.
-fn scenario_above(source: Exam, questions: [Shuffled], index: Size) -> Text? {
+fn scenario_above(exam: Exam, questions: [Shuffled], index: Size) -> Text? {
   scenario = try questions[index].original.scenario
   if questions.get(index - 1)?.original.scenario == scenario { return none }
 
@@ -40,15 +40,15 @@ fn scenario_above(source: Exam, questions: [Shuffled], index: Size) -> Text? {
   verb = if count == 1 { "refers" } else { "refer" }
 
   // Without a final line break, an empty last row would be dropped.
-  rows = hanging("", "{source.scenarios[scenario]}\n")
+  rows = hanging("", "{exam.scenarios[scenario]}\n")
   "{question_numbers(index + 1, count)} {verb} to this scenario:\n{rows}"
 }
 
-pub fn paper(source: Exam, form: Str, questions: [Shuffled]) -> Text {
-  var page = top_lines(source, "Form", form) + "Name: {"_".repeat(36)}   Date: {"_".repeat(16)}\n"
+pub fn paper(exam: Exam, form: Str, questions: [Shuffled]) -> Text {
+  var page = top_lines(exam, "Form", form) + "Name: {"_".repeat(36)}   Date: {"_".repeat(16)}\n"
   for index, question in questions {
-    if heading_above(source, questions, index) is some(heading) { page.add("\n{heading}") }
-    if scenario_above(source, questions, index) is some(scenario) { page.add("\n{scenario}") }
+    if heading_above(exam, questions, index) is some(heading) { page.add("\n{heading}") }
+    if scenario_above(exam, questions, index) is some(scenario) { page.add("\n{scenario}") }
 
     label = number_label(index, questions.size)
     page.add("\n{hanging(label, question.printed.stem)}")
@@ -60,10 +60,10 @@ pub fn paper(source: Exam, form: Str, questions: [Shuffled]) -> Text {
   page
 }
 
-pub fn answer_key(source: Exam, form: Str, questions: [Shuffled]) -> Text {
-  var page = top_lines(source, "ANSWER KEY for form", form)
+pub fn answer_key(exam: Exam, form: Str, questions: [Shuffled]) -> Text {
+  var page = top_lines(exam, "ANSWER KEY for form", form)
   for index, question in questions {
-    if heading_above(source, questions, index) is some(heading) {
+    if heading_above(exam, questions, index) is some(heading) {
       page.add(if index == 0 { heading } else { "\n{heading}" })
     }
 

@@ -25,9 +25,9 @@ test "a paper and its key look like this" {
     rope
     // any one counts
     """
-  source = draft.parse("# Week 3\n{text}").exam
-  questions = [2, 0, 1].map(index => Shuffled.new(index + 1, source.questions[index]))
-  expect paper(source, form, questions) == """
+  exam = draft.parse("# Week 3\n{text}").exam
+  questions = [2, 0, 1].map(index => Shuffled.new(index + 1, exam.questions[index]))
+  expect paper(exam, form, questions) == """
     Week 3
     Form AB12-1
 
@@ -50,7 +50,7 @@ test "a paper and its key look like this" {
        C. saw
 
     """
-  expect answer_key(source, form, questions) == """
+  expect answer_key(exam, form, questions) == """
     Week 3
     ANSWER KEY for form AB12-1
 
@@ -66,10 +66,9 @@ test "a paper and its key look like this" {
 // Returns the paper and the key that have the questions in their typed order, without their top
 // rows.
 fn printed_in_order(text: Str) -> (Text, Text) {
-  source = draft.parse(text).exam
-  questions =
-    List.filled_by(source.questions.size, at => Shuffled.new(at + 1, source.questions[at]))
-  (page, key) = (paper(source, form, questions), answer_key(source, form, questions))
+  exam = draft.parse(text).exam
+  questions = List.filled_by(exam.questions.size, at => Shuffled.new(at + 1, exam.questions[at]))
+  (page, key) = (paper(exam, form, questions), answer_key(exam, form, questions))
   (page.lines()[4..].join("\n"), key.lines()[2..].join("\n"))
 }
 
@@ -150,9 +149,9 @@ test "a scenario is above its questions on a paper, with their numbers, and isn'
 
 fn expect_printed_as_typed(questions: [Typed], seed: u8) {
   var rng = random.new(seed)
-  source = draft.parse("# Week 3\n{drafts.text_of(questions)}").exam
-  dealt = dealer.deal(source, edit rng)
-  pages.expect_paper_and_key(questions, paper(source, form, dealt), answer_key(source, form, dealt))
+  exam = draft.parse("# Week 3\n{drafts.text_of(questions)}").exam
+  dealt = dealer.deal(exam, edit rng)
+  pages.expect_paper_and_key(questions, paper(exam, form, dealt), answer_key(exam, form, dealt))
 }
 
 test "each stem is printed with its own choices, and the key marks just the starred ones" (
@@ -175,11 +174,11 @@ test "in any layout, each question is printed in its own section and under its o
   expect parsed.problems.all() == []
 
   var rng = random.new(seed)
-  (source, dealt) = (parsed.exam, dealer.deal(parsed.exam, edit rng))
+  (exam, dealt) = (parsed.exam, dealer.deal(parsed.exam, edit rng))
   pages.expect_outlined_paper_and_key(
     typed,
-    paper(source, form, dealt),
-    answer_key(source, form, dealt),
+    paper(exam, form, dealt),
+    answer_key(exam, form, dealt),
   )
 }
 
@@ -192,9 +191,9 @@ test "a paper and its key still agree when their numbers have three digits" (typ
 
 // Returns the rows of the last entry, in the key to `count` questions that are all this one.
 fn entry_rows(text: Str, count: Size = 1) -> List<Text> {
-  source = draft.parse(text).exam
-  question = Shuffled.new(1, source.questions[0])
-  rows = answer_key(source, form, List.filled(count, question)).lines().map(row => Text(row))
+  exam = draft.parse(text).exam
+  question = Shuffled.new(1, exam.questions[0])
+  rows = answer_key(exam, form, List.filled(count, question)).lines().map(row => Text(row))
   first = rows.find_where(row => row.starts_with("{count}. ")) else panic("no entry")
   copy rows[first..rows.size - 2]
 }

@@ -13,37 +13,36 @@ fn quoted(texts: [Str]) -> Text {
     .join(", ")
 }
 
-fn words_of(test_paper: Exam, quote: Quote) -> Str {
+fn words_of(exam: Exam, quote: Quote) -> Str {
   match quote.place {
-    :question(index, :stem) => quote.span.of(test_paper.questions[index].stem)
+    :question(index, :stem) => quote.span.of(exam.questions[index].stem)
     :question(index, :choice(position)) =>
-      quote.span.of(test_paper.questions[index].choices[position].text)
-    :scenario(index) => quote.span.of(test_paper.scenarios[index])
+      quote.span.of(exam.questions[index].choices[position].text)
+    :scenario(index) => quote.span.of(exam.scenarios[index])
   }
 }
 
-fn name_of(test_paper: Exam, place: Place) -> Text {
+fn name_of(exam: Exam, place: Place) -> Text {
   match place {
     :question(index, _) => "question {index + 1}"
     :scenario(index) => {
-      (first, count) = test_paper.questions_of(index) else return "a scenario"
+      (first, count) = exam.questions_of(index) else return "a scenario"
       "the scenario for {question_numbers(first + 1, count).lower_ascii()}"
     }
   }
 }
 
 // Every reason quotes the words that it rests on. `index` is the question that has the clue.
-pub fn reason(test_paper: Exam, index: Size, found: Clue) -> Text {
+pub fn reason(exam: Exam, index: Size, found: Clue) -> Text {
   name = letter(found.choice)
-  marks =
-    quoted(found.marks.map(span => span.of(test_paper.questions[index].choices[found.choice].text)))
-  evidence = quoted(found.evidence.map(quote => words_of(test_paper, quote)))
+  marks = quoted(found.marks.map(span => span.of(exam.questions[index].choices[found.choice].text)))
+  evidence = quoted(found.evidence.map(quote => words_of(exam, quote)))
   match found.kind {
     :longest => "{name} is the longest, by {marks}."
     :echo if found.evidence.all(quote => quote.place is :scenario(_)) =>
       "{name} echoes the scenario: {marks}."
     :echo => "{name} echoes the question: {marks}."
-    :leak => "{name}: I saw {evidence} in {name_of(test_paper, found.evidence[0].place)}."
+    :leak => "{name}: I saw {evidence} in {name_of(exam, found.evidence[0].place)}."
     :article_fits => "{name}: {marks} fits after {evidence}."
     :article_clashes => "Not {name}: {marks} can't follow {evidence}."
     :absolute => "Not {name}: {marks} is too sweeping."
