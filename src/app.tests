@@ -1,5 +1,5 @@
-import ./drafts { Typed }
 import ./printing
+import ./question_generator { Typed }
 import ./shuffled { Shuffled }
 
 // Returns the text after the star is toggled on its last line.
@@ -31,7 +31,7 @@ test "toggling a star changes that one choice, and no wording" (
   questions: List<Typed>,
   place: u16,
 ) {
-  text = drafts.text_of(questions)
+  text = question_generator.text_of(questions)
   var state = App.new("quiz.txt", text)
   state.area.move_to(place % (text.size + 1))
   before = state.report.draft.exam

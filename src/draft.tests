@@ -1,5 +1,5 @@
-import ./drafts { Answer, Note, Typed, TypedChoice }
 import ./problems { Fault }
+import ./question_generator { Answer, Note, Typed, TypedChoice }
 
 // Writes each question on one line, as "stem | choice | *correct choice".
 fn outline(text: Str) -> List<Text> {
@@ -30,7 +30,7 @@ test "the usual layouts all give the same questions" {
 test "in any layout, each question has the wording and the stars that were typed" (
   questions: List<Typed>,
 ) {
-  exam = parse(each("", "# Title\n") + drafts.text_of(questions)).exam
+  exam = parse(each("", "# Title\n") + question_generator.text_of(questions)).exam
   expect exam.wordings() == questions.map(question => question.wording())
   expect exam.questions.map(question => question.choices.map(choice => choice.is_correct))
     == questions.map(question => question.stars())
@@ -365,13 +365,13 @@ test "a note that any one counts is one problem if two questions would have it" 
 }
 
 fn expect_own_notes(questions: [Typed]) {
-  in_order = drafts.with_note(questions, :keep_order)
-  any_one = drafts.with_note(questions, :any_one)
-  expect notes_in(each("", "# Title\n") + drafts.text_of(questions))
+  in_order = question_generator.with_note(questions, :keep_order)
+  any_one = question_generator.with_note(questions, :any_one)
+  expect notes_in(each("", "# Title\n") + question_generator.text_of(questions))
     == List.filled_by(questions.size, index => (in_order.has(index), any_one.has(index)))
 
-  sharing = drafts.with_shared_note(questions)
-  found = parse(drafts.text_of(questions)).problems
+  sharing = question_generator.with_shared_note(questions)
+  found = parse(question_generator.text_of(questions)).problems
   for index in 0..questions.size {
     expect found.of(:question(index)).any(problem => problem.fault is :shared_note)
       == sharing.has(index)

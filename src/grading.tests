@@ -1,5 +1,5 @@
-import ./drafts { Answer, Note, Scrap, Star, Typed, TypedChoice }
 import ./guess { is_close }
+import ./question_generator { Answer, Note, Scrap, Star, Typed, TypedChoice }
 
 fn score_of(text: Str) -> Score { grade(text, 70).score else panic("nothing was scored") }
 
@@ -42,8 +42,8 @@ test "taking out the typed stars and notes never changes a guess" (questions: Li
     notes: [],
   })
 
-  with_stars = grade(drafts.text_of(questions), 70).marked.map(each => each.guess)
-  expect with_stars == grade(drafts.text_of(bare), 70).marked.map(each => each.guess)
+  with_stars = grade(question_generator.text_of(questions), 70).marked.map(each => each.guess)
+  expect with_stars == grade(question_generator.text_of(bare), 70).marked.map(each => each.guess)
 }
 
 // How a line begins, in a test that's half written and may have its lines in any order.
@@ -146,7 +146,7 @@ test "no star or note changes the sections, the scenarios or his guesses" (
 test "a clue is said to have worked just when he'd do worse without it" (
   questions: List<(Typed, u8)>,
 ) {
-  report = grade(drafts.text_of(drafts.finished_test(questions)), 70)
+  report = grade(question_generator.text_of(question_generator.finished_test(questions)), 70)
   for index, each in report.marked {
     chance = each.chance else panic("a finished question has a problem")
     for found in each.guess.clues {

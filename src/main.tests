@@ -3,7 +3,7 @@
 import tasks
 import unix
 import /test/keys { ctrl_c, ctrl_e, ctrl_end, ctrl_q, ctrl_s, enter }
-import ./drafts { Typed }
+import ./question_generator { Typed }
 
 with main
 
@@ -118,7 +118,7 @@ test "a test that's printed keeps its tabs" {
 
 test "a test that can't be saved is printed just as it was typed" (questions: [Typed; 3]) {
   run_as_written()
-  text = drafts.text_of(questions)
+  text = question_generator.text_of(questions)
   Fs.files["quiz.txt"] = copy text.bytes
   Fs.free_bytes = 0
   Stdin.after(1s, "x{ctrl_q}y")

@@ -1,9 +1,9 @@
 // Exports tests through the real main, to check that each line is printed where it was meant to be.
 // The margin and the refusals are read by src/screens.tests.
 import /test/keys { ctrl_e, enter }
-import ./drafts { Typed }
 import ./main { choices_on_sixty, expect_keys, export_sixty, exported }
 import ./pages as reader
+import ./question_generator { Typed }
 import ./screens { lines_marked, refusal }
 import ./shorthand { spelled_out }
 
@@ -30,11 +30,14 @@ test "a test is exported as it was typed, unless any one of its questions has a 
   place: u8,
 ) {
   var questions = List<Typed>()
-  for (question, correct) in typed { questions.push(drafts.finished(question, correct)) }
+  for (question, correct) in typed {
+    questions.push(question_generator.finished(question, correct))
+  }
+
   slip.apply(edit questions[place % 4])
 
-  pages = exported(drafts.text_of(questions), "{ctrl_e}{enter}")
-  expect pages.size == if drafts.is_ready(questions) { 2 } else { 0 }
+  pages = exported(question_generator.text_of(questions), "{ctrl_e}{enter}")
+  expect pages.size == if question_generator.is_ready(questions) { 2 } else { 0 }
   for (page, key) in pages { reader.expect_paper_and_key(questions, page, key) }
 }
 

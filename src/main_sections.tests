@@ -1,7 +1,7 @@
 // Exports tests through the real main, to check their sections and scenarios.
 import /test/keys { ctrl_e, enter }
 import ./main { expect_keys, export_sixty, exported }
-import ./outlines { Entry }
+import ./outline_generator { Entry }
 import ./pages as reader
 import ./shorthand { different_papers, in_brief, spelled_out }
 
@@ -100,7 +100,7 @@ test "a long scenario is printed whole, in rows that fit the page" {
 }
 
 test "a test with sections and scenarios is exported as it was typed" (entries: [Entry; 6]) {
-  typed = outlines.typed_test(entries)
+  typed = outline_generator.typed_test(entries)
   pages = exported(typed.text, "{ctrl_e}{enter}")
   expect pages.size == 2
   for (page, key) in pages { reader.expect_outlined_paper_and_key(typed, page, key) }

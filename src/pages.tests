@@ -1,7 +1,7 @@
 // Reads printed papers and keys as a student and a grader would, and compares them with what was
 // typed. Nothing here calls the program's own code.
-import ./drafts { Typed }
-import ./outlines { Home, TypedTest }
+import ./outline_generator { Home, TypedTest }
+import ./question_generator { Typed }
 
 data PrintedQuestion { stem: Text, choices: List<Text> = [] }
 
@@ -86,7 +86,7 @@ fn expect_as_typed(typed: Typed, printed: PrintedQuestion, entry: KeyEntry) -> L
 fn expect_amounts_in_order(typed: [Text], printed: [Text]) {
   if typed.any(text => text is "Both A and C" | "Same as the previous answer") { return }
   for side in printed.split_where(text => text.ends_with(" of the above")) {
-    expect drafts.are_in_order(typed, side.filter_map(text => typed.find(text)))
+    expect question_generator.are_in_order(typed, side.filter_map(text => typed.find(text)))
   }
 }
 
@@ -97,7 +97,7 @@ pub fn expect_paper_and_key(questions: [Typed], page: Str, key: Str) {
   expect entries.map(entry => entry.number).sorted()
     == List.filled_by(questions.size, index => index + 1)
 
-  in_order = drafts.with_note(questions, :keep_order)
+  in_order = question_generator.with_note(questions, :keep_order)
   var counts = List.filled(printed.map(question => question.choices.size).max() else 0, 0)
   for index, entry in entries {
     (typed, shown) = (questions[entry.number - 1], printed[index])

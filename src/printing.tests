@@ -1,9 +1,9 @@
 import random
 import ./draft
-import ./drafts { Typed }
-import ./outlines { Entry }
+import ./outline_generator { Entry }
 import ./pages
 import ./paper as dealer
+import ./question_generator { Typed }
 
 const form = "AB12-1"
 
@@ -149,7 +149,7 @@ test "a scenario is above its questions on a paper, with their numbers, and isn'
 
 fn expect_printed_as_typed(questions: [Typed], seed: u8) {
   var rng = random.new(seed)
-  exam = draft.parse("# Week 3\n{drafts.text_of(questions)}").exam
+  exam = draft.parse("# Week 3\n{question_generator.text_of(questions)}").exam
   dealt = dealer.deal(exam, edit rng)
   pages.expect_paper_and_key(questions, paper(exam, form, dealt), answer_key(exam, form, dealt))
 }
@@ -159,7 +159,7 @@ test "each stem is printed with its own choices, and the key marks just the star
   seed: u8,
 ) {
   expect_printed_as_typed(
-    typed.map(((question, correct)) => drafts.finished(question, correct)),
+    typed.map(((question, correct)) => question_generator.finished(question, correct)),
     seed,
   )
 }
@@ -169,7 +169,7 @@ test "in any layout, each question is printed in its own section and under its o
   seed: u8,
 ) {
   note = each("", "\n// keep question order")
-  typed = outlines.typed_test(entries, run_on: note != "")
+  typed = outline_generator.typed_test(entries, run_on: note != "")
   parsed = draft.parse(typed.text + note)
   expect parsed.problems.all() == []
 
@@ -184,7 +184,7 @@ test "in any layout, each question is printed in its own section and under its o
 
 test "a paper and its key still agree when their numbers have three digits" (typed: [Typed; 3]) {
   expect_printed_as_typed(
-    List.filled_by(101, at => drafts.finished(typed[at % 3], u8(at + 155))),
+    List.filled_by(101, at => question_generator.finished(typed[at % 3], u8(at + 155))),
     1,
   )
 }

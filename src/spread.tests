@@ -1,6 +1,6 @@
 import ./draft
-import ./drafts { Typed }
 import ./paper
+import ./question_generator { Typed }
 
 fn evened(text: Str, seed: u8) -> List<Shuffled> {
   var questions = draft.parse(text).exam.questions.map(question => Shuffled.new(1, question))
@@ -61,7 +61,7 @@ test "answers that are left over go to different letters" {
 fn is_in_order(question: Shuffled, order: [Int]) -> Bool {
   typed = question.original.wording().choices
   order.split_where(from => question.held[from] is :barrier).all(side => {
-    drafts.are_in_order(typed, side.filter(from => question.held[from] is :free))
+    question_generator.are_in_order(typed, side.filter(from => question.held[from] is :free))
   })
 }
 
@@ -132,7 +132,9 @@ test "on a whole paper, the questions of each size are as even as they can be" (
   typed: [(Typed, u8); 10],
   seed: u8,
 ) {
-  text = drafts.text_of(typed.map(((question, correct)) => drafts.finished(question, correct)))
+  text = question_generator.text_of(
+    typed.map(((question, correct)) => question_generator.finished(question, correct))
+  )
   var rng = random.new(seed)
   dealt = paper.deal(draft.parse(text).exam, edit rng)
   for size in 2..=4 {

@@ -4,7 +4,7 @@ import /test/keys {
   escape, f1, shift_tab, tab, up,
 }
 import ./draft
-import ./drafts { Scrap, Typed }
+import ./question_generator { Scrap, Typed }
 import ./screens { highlights }
 
 fn frame_after(edit state: App, keys: Str, size: (Int, Int) = (100, 24)) -> tui.Frame {
@@ -129,7 +129,7 @@ test "any keys can be pressed on a screen of any size" (
   columns: u8,
   rows: u8,
 ) {
-  var state = App.new("quiz.txt", drafts.text_of(questions.first_items(3)))
+  var state = App.new("quiz.txt", question_generator.text_of(questions.first_items(3)))
   var session = ui.Session.new((Int(columns), Int(rows) / 4))
   for (key, is_ctrl) in keys {
     session.send_event(:key(key, if is_ctrl { :ctrl } else { :plain }))

@@ -1,5 +1,5 @@
-import ./drafts { Typed }
 import ./grading
+import ./question_generator { Typed }
 
 fn verdict_on(text: Str) -> Text { verdict(grading.grade(text, 70).marked[0].guess) }
 
@@ -12,7 +12,7 @@ expect verdict_on("Use an\naxe\nsaw").starts_with("It's A.")
 test "every reason names its choice, and quotes words that are on the screen" (
   questions: List<Typed>,
 ) {
-  text = drafts.text_of(questions)
+  text = question_generator.text_of(questions)
   written = questions.flat_map(question => [question.wording().stem] + question.wording().choices)
   report = grading.grade(text, 70)
   for index, marked in report.marked {

@@ -1,5 +1,5 @@
 // Types generated tests that have sections and scenarios, and models where each question belongs.
-import ./drafts { Typed }
+import ./question_generator { Typed }
 
 // What's typed above a question.
 pub type Opening = nothing | heading | scenario | heading_and_scenario | dashes
@@ -34,10 +34,10 @@ pub fn typed_test(entries: [Entry], run_on: Bool = false) -> TypedTest {
     }
 
     // Something always parts it from the question above, so the two can't share a note.
-    var finished = drafts.finished(question, correct)
+    var finished = question_generator.finished(question, correct)
     if finished.spacing is :tight { finished.spacing = :usual }
     (stem, number) = (finished.stem.text.cut('\n').0, if run_on { index + 1 } else { 1 })
-    whole.text.add(drafts.text_of([finished]).replace("1. {stem}", "{number}. {stem}"))
+    whole.text.add(question_generator.text_of([finished]).replace("1. {stem}", "{number}. {stem}"))
     whole.questions.push(finished)
     whole.homes.push(home)
   }
