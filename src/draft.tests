@@ -2,7 +2,7 @@ import ./problems { Fault }
 import ./question_generator { Answer, Note, Typed, TypedChoice }
 
 // Writes each question on one line, as "stem | choice | *correct choice".
-fn outline(text: Str) -> List<Text> {
+fn summary(text: Str) -> List<Text> {
   parse(text).exam.questions.map(question => {
     choices =
       question.choices.map(choice => if choice.is_correct { "*{choice.text}" } else { choice.text })
@@ -23,7 +23,7 @@ test "the usual layouts all give the same questions" {
     "Why?\n- Heat\n- *Smoke\n// Ask the chief.\n\n// New.\nHow?\n*- Axe\n- Saw",
     "Why?\nHeat\n*Smoke\n\nHow?\n*Axe\nSaw",
   )
-  expect outline(text) == ["Why? | Heat | *Smoke", "How? | *Axe | Saw"]
+  expect summary(text) == ["Why? | Heat | *Smoke", "How? | *Axe | Saw"]
   expect faults(text) == []
 }
 
@@ -38,12 +38,12 @@ test "in any layout, each question has the wording and the stars that were typed
 
 test "a heading at the top is the title" {
   expect parse("\n# Ladders\nWhy?\n*A. x\nB. y").exam.title == "Ladders"
-  expect outline("# Ladders\nWhy?\n*A. x\nB. y") == ["Why? | *x | y"]
+  expect summary("# Ladders\nWhy?\n*A. x\nB. y") == ["Why? | *x | y"]
 }
 
 test "a stem may have several lines, and a list of its own" {
   text = "1. Which burn?\nI. Wood\nII. Stone\n*A. I only\nB. II only"
-  expect outline(text) == ["Which burn?\nI. Wood\nII. Stone | *I only | II only"]
+  expect summary(text) == ["Which burn?\nI. Wood\nII. Stone | *I only | II only"]
 }
 
 table StemLine | text: Str          | is_numbered: Bool {
@@ -74,17 +74,17 @@ test "a stem's only number has to be on its first line" (first: StemLine, later:
 test "a star in a stem's own list is a problem, and isn't part of the wording" {
   line = each("- *Wood", "-* Wood", "*- Wood", "- Wood *")
   text = "Which burn?\n{line}\n*A. x\nB. y"
-  expect outline(text) == ["Which burn?\n- Wood | *x | y"] and faults(text) == [(:stray_star, line)]
+  expect summary(text) == ["Which burn?\n- Wood | *x | y"] and faults(text) == [(:stray_star, line)]
 }
 
 test "an indented line continues a choice, whichever line has the star" {
   text = each("Why?\nA. Heat *\n   and smoke\nB. No", "Why?\nA. Heat\n   and smoke*\nB. No")
-  expect outline(text) == ["Why? | *Heat and smoke | No"] and faults(text) == []
+  expect summary(text) == ["Why? | *Heat and smoke | No"] and faults(text) == []
 }
 
 test "an indented dash continues a lettered choice" {
   text = "Why?\nA. Wait\n*B. Do these:\n   - vent\n   - search"
-  expect outline(text) == ["Why? | Wait | *Do these: - vent - search"] and faults(text) == []
+  expect summary(text) == ["Why? | Wait | *Do these: - vent - search"] and faults(text) == []
 }
 
 table Added | opening: Str {
@@ -103,7 +103,7 @@ test "a line with no letter never adds a choice to a lettered question" (added: 
   if indent != "" { expected[at].add(" {added.opening}more") }
 
   text = "Why?\n{typed.join("\n")}"
-  expect outline(text) == ["Why? | *{expected.join(" | ")}"]
+  expect summary(text) == ["Why? | *{expected.join(" | ")}"]
   expect faults(text) == if indent == "" { [(Fault.stray_line, line)] } else { [] }
 }
 
@@ -192,12 +192,12 @@ test "a choice that goes on under its own words is kept whole, or the test is re
 test "a star ahead of a continued line is a problem, and leaves the line in its choice" {
   line = each("*   and smoke", "*\tand smoke", "   *and smoke")
   text = "Why?\nA. Heat\n{line}\nB. No"
-  expect outline(text) == ["Why? | *Heat and smoke | No"] and faults(text) == [(:stray_line, line)]
+  expect summary(text) == ["Why? | *Heat and smoke | No"] and faults(text) == [(:stray_line, line)]
 }
 
 test "a line that gives the answer doesn't become part of a choice" {
   text = "Why?\n*A. x\nB. y\nAnswer: A"
-  expect outline(text) == ["Why? | *x | y"] and faults(text) == [(:stray_line, "Answer: A")]
+  expect summary(text) == ["Why? | *x | y"] and faults(text) == [(:stray_line, "Answer: A")]
 }
 
 test "each problem is reported at its line" {
@@ -270,17 +270,17 @@ test "a star between two terms of a formula is wording" {
 
 test "slashes with no space beside them are wording, even ahead of a note" {
   words = each("See https://example.org", "a//b", "file:///c")
-  expect outline("Why?\n*A. x\nB. {words}{each("", " // Ask.")}") == ["Why? | *x | {words}"]
+  expect summary("Why?\n*A. x\nB. {words}{each("", " // Ask.")}") == ["Why? | *x | {words}"]
   expect faults("Why?\n*A. x\nB. {words}") == []
 }
 
 expect faults("Why?\n*A. x\nB. http://") == []
-expect outline("Why?\n*A. x\nB. http:// // Ask.") == ["Why? | *x | http:"]
+expect summary("Why?\n*A. x\nB. http:// // Ask.") == ["Why? | *x | http:"]
 
 test "a star beside the slashes doesn't change what's read" {
   (line, words) = each(("B. y *//right", "y"), ("B. y* // right", "y"), ("B. http:// *", "http://"))
   text = "Why?\nA. x\n{line}"
-  expect outline(text) == ["Why? | x | *{words}"] and faults(text) == [(:trailing_note, line)]
+  expect summary(text) == ["Why? | x | *{words}"] and faults(text) == [(:trailing_note, line)]
 }
 
 test "with no note, the questions' numbers matter only if one refers to another" {
@@ -412,7 +412,7 @@ test "a question has room for 26 choices" {
   expect faults(text) == [] and faults("{text}\nlast") == [(:too_many_choices, "last")]
 }
 
-expect outline(each("", " \n\n", "// Nothing yet.", "# Title")) == []
+expect summary(each("", " \n\n", "// Nothing yet.", "# Title")) == []
 
 test "any text can be read" (pieces: List<Text>) {
   text = pieces.join("\n")
@@ -428,12 +428,12 @@ test "a question is in the section of the heading above it" {
 }
 
 test "a heading ends a question" {
-  expect outline("Which cuts?\n*saw\nrope\n## Hose\nWhich sprays?\n*nozzle\nladder")
+  expect summary("Which cuts?\n*saw\nrope\n## Hose\nWhich sprays?\n*nozzle\nladder")
     == ["Which cuts? | *saw | rope", "Which sprays? | *nozzle | ladder"]
-  expect outline("{plain}\n## Hose\nC. z") == ["Why? | *x | y", " | z"]
+  expect summary("{plain}\n## Hose\nC. z") == ["Why? | *x | y", " | z"]
 }
 
-expect outline("{plain}\n  ## 2") == ["Why? | *x | y ## 2"]
+expect summary("{plain}\n  ## 2") == ["Why? | *x | y ## 2"]
 expect parse("## Hose\n# Exam\n{plain}").exam.title == ""
 
 test "a heading needs words and questions, and has no star or note" {
@@ -467,7 +467,7 @@ test "a scenario's text keeps its empty rows, and has no notes" {
 
 test "a line of dashes ends a question" {
   text = "> Smoke.\nWhy?\n*x\ny\n---\nHow?\n*x\ny"
-  expect outline(text) == ["Why? | *x | y", "How? | *x | y"] and faults(text) == []
+  expect summary(text) == ["Why? | *x | y", "How? | *x | y"] and faults(text) == []
 }
 
 test "a scenario needs words and questions, and has no star or note" {

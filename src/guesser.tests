@@ -8,13 +8,13 @@ fn wordings(questions: [Str]) -> List<Wording> {
   })
 }
 
-fn find_clues(exam: [Wording], scenarios: [Text] = []) -> List<List<Clue>> {
-  take_test(exam, scenarios).map(each => each.clues)
+fn find_clues(asked: [Wording], scenarios: [Text] = []) -> List<List<Clue>> {
+  take_test(asked, scenarios).map(each => each.clues)
 }
 
-fn quoted_words(exam: [Wording], scenarios: [Text], quote: Quote) -> Text {
+fn quoted_words(asked: [Wording], scenarios: [Text], quote: Quote) -> Text {
   match quote.place {
-    :question(index, part) => quote.span.of(exam[index].text_of(part))
+    :question(index, part) => quote.span.of(asked[index].text_of(part))
     :scenario(index) => quote.span.of(scenarios[index])
   }
 }
@@ -22,10 +22,10 @@ fn quoted_words(exam: [Wording], scenarios: [Text], quote: Quote) -> Text {
 // Describes the first question's clues of one kind, as "letter: marked words < evidence".
 fn noticed(kind: Kind, questions: [Str]) -> List<Text> { noticed_in(kind, wordings(questions), []) }
 
-fn noticed_in(kind: Kind, exam: [Wording], scenarios: [Text]) -> List<Text> {
-  find_clues(exam, scenarios)[0].filter(found => found.kind == kind).map(found => {
-    marked = found.marks.map(span => span.of(exam[0].choices[found.choice])).join(", ")
-    quoted = found.evidence.map(quote => quoted_words(exam, scenarios, quote))
+fn noticed_in(kind: Kind, asked: [Wording], scenarios: [Text]) -> List<Text> {
+  find_clues(asked, scenarios)[0].filter(found => found.kind == kind).map(found => {
+    marked = found.marks.map(span => span.of(asked[0].choices[found.choice])).join(", ")
+    quoted = found.evidence.map(quote => quoted_words(asked, scenarios, quote))
     because = if quoted.is_empty() { "" } else { " < {quoted.join(", ")}" }
     "{wording.letter(found.choice)}: {marked}{because}"
   })
@@ -135,9 +135,9 @@ test "a word that another choice shares gives nothing away" {
 
 // The same, when the questions at these positions have one scenario.
 fn noticed_with(kind: Kind, text: Str, members: [Int], questions: [Str]) -> List<Text> {
-  var exam = wordings(questions)
-  for index in members { exam[index].scenario = 0 }
-  noticed_in(kind, exam, [Text(text)])
+  var asked = wordings(questions)
+  for index in members { asked[index].scenario = 0 }
+  noticed_in(kind, asked, [Text(text)])
 }
 
 const carrying = "You carry the Halligan bars."
@@ -168,22 +168,22 @@ test "a scenario counts as one stem, however many questions it has" {
 }
 
 test "NOT, a telltale an and a count of choices count only in a stem" {
-  var exam = wordings(["Which? | Always go in | Usually wait | Vent"])
-  plain = take_test(exam, [])
-  exam[0].scenario = 0
-  expect take_test(exam, ["It is NOT safe. Choose two. Bring an"]) == plain
+  var asked = wordings(["Which? | Always go in | Usually wait | Vent"])
+  plain = take_test(asked, [])
+  asked[0].scenario = 0
+  expect take_test(asked, ["It is NOT safe. Choose two. Bring an"]) == plain
 }
 
 test "every clue points at words that are there, whatever the wording" (
   questions: List<Wording>,
   scenarios: [Text; 2],
 ) {
-  exam =
+  asked =
     questions.map(question => Wording { ..question, scenario: question.scenario.map(at => at % 2) })
-  for index, clues in find_clues(exam, scenarios) {
+  for index, clues in find_clues(asked, scenarios) {
     for found in clues {
-      expect found.marks.all(span => not span.of(exam[index].choices[found.choice]).is_empty())
-      expect found.evidence.all(quote => not quoted_words(exam, scenarios, quote).is_blank())
+      expect found.marks.all(span => not span.of(asked[index].choices[found.choice]).is_empty())
+      expect found.evidence.all(quote => not quoted_words(asked, scenarios, quote).is_blank())
     }
   }
 }
