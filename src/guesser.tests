@@ -14,7 +14,8 @@ fn find_clues(asked: [Wording], scenarios: [Text] = []) -> List<List<Clue>> {
 
 fn quoted_words(asked: [Wording], scenarios: [Text], quote: Quote) -> Text {
   match quote.place {
-    :question(index, part) => quote.span.of(asked[index].text_of(part))
+    :question(index, :stem) => quote.span.of(asked[index].stem)
+    :question(index, :choice(position)) => quote.span.of(asked[index].choices[position])
     :scenario(index) => quote.span.of(scenarios[index])
   }
 }

@@ -36,10 +36,3 @@ pub fn question_numbers(first: Int, count: Int) -> Text {
 pub fn position_of_letter(byte: u8) -> Size? {
   if byte.is_letter() { Size(byte.lower_ascii() - 'a') } else { none }
 }
-
-pub fn Wording.text_of(self, part: Part) -> Str {
-  match part {
-    :stem => @stem
-    :choice(position) => @choices[position]
-  }
-}
