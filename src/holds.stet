@@ -74,7 +74,6 @@ fn for_references(found: [List<Reference>], pins_all: Bool) -> List<Hold> {
   claim protects(result, found)
   claim if pins_all { result.all(hold => hold is not :free) }
   claim if not pins_all { holds_no_more(result, found) }
-  claim if not pins_all and found.all(list => list.is_empty()) { result.all(hold => hold is :free) }
 
   List.filled_by(found.size, position => {
     is_referred_to = found.any(list => list.any(reference => depends_on(reference, position)))
