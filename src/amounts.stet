@@ -2,6 +2,7 @@
 // for the order on the papers. The guesser reads numbers in his own way, as a `Figure`.
 import big { Integer }
 import unicode
+import ./words { hyphens }
 
 // A number is kept exactly, so that "1 1/3" ties with "4/3".
 type Fraction { numerator: Integer, denominator: Integer } where denominator.sign() > 0
@@ -10,7 +11,6 @@ type Fraction { numerator: Integer, denominator: Integer } where denominator.sig
 pub type Amount { value: Fraction, unit: List<Text> }
 
 const minus_signs = ["-", "−", "–"]
-const hyphens = ["-", "\u{2010}", "\u{2011}"]
 const quarters = ["¼", "½", "¾"]
 
 pub fn parse(text: Str) -> Amount? {

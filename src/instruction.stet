@@ -32,7 +32,7 @@ fn is_hyphenated(stem: Str, word: Word) -> Bool {
   rest = stem[word.span.end..]
   after = if word.lower.to_int() is none { rest } else { without_fraction(rest) }
   (hyphen, next) = unicode.split_prefix_where(after, char => not words.is_word_char(char))
-  hyphen.trim_suffix("\n") is "-" | "\u{2010}" | "\u{2011}" and not next.is_empty()
+  words.hyphens.has(hyphen.trim_suffix("\n")) and not next.is_empty()
 }
 
 // Given what follows the first digit of "2 1/2", "2½" or "3/4", skips the rest of that number.

@@ -18,6 +18,9 @@ const filler = word_set("""
   would you your an as at be by do if in is it no of on or so to up
   """)
 
+// A plain hyphen, a typeset one, and one that a line can't break at. A dash isn't one.
+pub const hyphens = ["-", "\u{2010}", "\u{2011}"]
+
 const endings = ["ions", "ings", "ion", "ing", "ies", "ied", "'s", "es", "ed", "s", "e", "y"]
 const min_root_size = 3
 
