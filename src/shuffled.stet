@@ -84,6 +84,8 @@ pub fn Shuffled.new(number: Int, question: Question) -> Shuffled {
 
     for later in first + 1..order.size {
       invariant every done in 0..first { ranks_lowest(held, ranked, order, done, order.size) }
+
+      // The lowest choice that has been seen so far is the one at `first`.
       invariant ranks_lowest(held, ranked, order, first, later)
 
       if ranked[order[later]] < ranked[order[first]] and holds_allow(held, first, later) {
