@@ -13,7 +13,7 @@ fn frame_after(edit state: App, keys: Str, size: (Int, Int) = (100, 24)) -> tui.
   session.render((edit provider) => with ui.View = edit provider { show(edit state) })
 }
 
-fn screen_after(text: Str, keys: Str) -> Text {
+pub fn screen_after(text: Str, keys: Str) -> Text {
   var state = App.new("quiz.txt", text)
   frame_after(edit state, keys).text()
 }
