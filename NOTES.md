@@ -7,104 +7,103 @@
 3. The key is right for its paper, and the paper has every question and choice exactly once, and
    whole.
 4. A choice such as "All of the above" or "Both A and B" means the same on every paper. Where a
-   reference isn't found, `// keep order` or `// keep question order` sees to that. One `pin` doesn't
-   show that every reference in a question was found: "A on side C and B on the roof" and "Every
-   choice before C" are marked, and still need `// keep order`. A number that I've kept with
+   reference isn't found, `// keep order` or `// keep question order` sees to that. One `pin`
+   doesn't show that every reference in a question was found: "A on side C and B on the roof" and
+   "Every choice before C" are marked, and still need `// keep order`. A number that I've kept with
    `// keep question order` means the same question on every paper.
-5. The correct letters on a paper are as even as rules 4 and 10 allow.
+5. The correct letters on a paper are as even as rules 4 and 9 allow.
 6. I never lose what I typed while its folder can be written to, and an export never replaces the
    key to papers that I've printed.
 7. A key accepts one choice or another only where I've written, for that question, that any one
    counts.
 8. On every paper, each question is in its own section, and each scenario is printed once, directly
    above exactly its own questions, in order, and gives their numbers.
-9. A test with no heading, scenario or `---` is scored and exported as if those didn't exist.
-10. As far as rule 4 allows, if a question has two or more amounts and they all have the same unit,
-    they're printed first, from lowest to highest, and equal ones in their typed order. If its only
-    choices are True and False, True is A.
+9. As far as rule 4 allows, if a question has two or more amounts and they all have the same unit,
+   they're printed first, from lowest to highest, and equal ones in their typed order. If its only
+   choices are True and False, True is A.
 
 ## Other rules
+### Reading
 - A question starts after a blank line, a heading, a scenario's text or `---`, or at a number that
   follows lettered choices. If its choices have no letters or dashes, its first line is the question
   and each other line is a choice.
-- An indented `##`, `>` or `---` is wording, so it can still continue a choice. The title has to
-  come before any heading or scenario.
-- By rule 1, a star or a note doesn't change what a line is. `*## Hose` is a heading and
-  `--- // end` ends a scenario, though each is a problem. A note between two lines of a scenario's
-  text doesn't part them.
-- A scenario that has no words, or no questions, is marked on its first line. He still reads it.
-- Ctrl-F goes through problems and giveaways in the order that they're typed. It goes to a
-  problem in the title only when there's nothing else to fix.
-- A section's number of questions includes those that have a problem, and its score leaves them out.
-- A question has 2 to 26 different choices, lettered in order if at all. It needs a star, and also
-  an unstarred choice unless it says "select all". "Choose two" needs exactly two stars.
+- The title has to come before any heading or scenario.
 - Among lettered choices, a line that begins with a dash continues the choice above if it's
   indented, and is a problem if it isn't.
-- A line that's refused for being indented past a choice's letter is still read as a new choice or
-  question, by rule 1. It's measured from its first mark, which may be a star, against the nearest
+- By rule 1, a star, a note or a problem doesn't change what a line is, or whether he reads it.
+  `*## Hose` is a heading, `--- // end` ends a scenario, and a note doesn't part two lines of a
+  scenario's text. A line that's refused for its indent still begins a new choice or question.
+- That indent is measured from the line's first mark, which may be a star, against the nearest
   lettered choice above it, whose letter includes the bracket of "(b)". A heading or `---` parts the
   two, and a note doesn't.
-- Choices that differ only in the spacing between their words, or in how an accent is encoded, are
-  the same choice.
-- Several stars are a problem unless the wording is understood to ask for several, or the question
-  has the note `// any one counts`. The note does nothing on a question that has one star or asks
-  for several, and doesn't excuse starring every choice.
-- `// keep order` and `// any one counts` belong to the question that they're in or on the line next
-  to. If the two are stacked, one that touches no question goes with the other. So by rule 7,
-  `// any one counts` is also a problem if it reaches two questions that way, with `// keep order`
-  above and below it. A shared note counts as one problem. Neither note reaches past a heading, a
-  scenario's text or `---`.
-- A note at the end of a line does nothing but make a problem. A star inside it doesn't count, and
-  Ctrl-T leaves it as it is. One on the title leaves every question in the score.
-- By rule 1, a star beside a `//` doesn't change what he reads. "Get out *//right" ends in a note.
-  "http:// *" is a problem for its space, but he reads "http://", as he does with no star.
-- A number that a hyphen joins to the next word isn't a count of choices, even if it has a fraction
-  as in "2 1/2-inch", or the line breaks after the hyphen. Nor is the "all" of "all-purpose".
-- A star that clings to a word in the middle of a choice is a problem. One as in "2 * Q" is wording.
 - A star on a line of the stem, or ahead of a choice's continued line, is a problem. It's left out
   of the wording, with one space after it, and the rest of the line's indent still counts.
-- A question that has a problem is left out of the score, and nothing can be exported until it's
-  fixed. The guesser still reads it, so that a missing star tells him nothing.
+- A star that clings to a word in the middle of a choice is a problem. One as in "2 * Q" is wording.
+- A note at the end of a line does nothing but make a problem. A star inside it doesn't count, and
+  Ctrl-T leaves it as it is. Nor does a star beside its `//` change what he reads: "Get out
+  *//right" ends in a note, and "http:// *" is a problem for its space, but is read as "http://".
+- Neither `// keep order` nor `// any one counts` reaches past a heading, a scenario's text or `---`.
+  By rule 7, the second is also a problem if it reaches two questions by being stacked, with
+  `// keep order` above and below it. A shared note counts as one problem.
+- A number that a hyphen joins to the next word isn't a count of choices even if it has a fraction,
+  as in "2 1/2-inch", or the line breaks after the hyphen.
+
+### Problems
+- A question has 2 to 26 different choices, lettered in order if at all. Two are the same if they
+  differ only in the spacing between their words, or in how an accent is encoded.
+- A question needs a star, and also an unstarred choice unless it says "select all".
+  `// any one counts` doesn't excuse starring every choice, and does nothing on a question that has
+  one star or asks for several.
+- Where the numbers have to run 1, 2, 3, a question that has none still takes up a number.
+- A scenario that has no words, or no questions, is marked on its first line.
+- A problem in the title leaves every question in the score.
+- Ctrl-E names a problem in the title first, then one in a heading, a scenario's text or `---`, and
+  then one in a question. Within a question, a line that's refused for its indent comes first.
+- Ctrl-F goes through problems and giveaways in the order that they're typed. It goes to a problem
+  in the title only when there's nothing else to fix.
+
+### The guesser and the score
 - Each clue multiplies his odds of a choice by a fixed amount (src/clue.stet). He never learns which
   clues worked, and has no favorite letter. There's no partial credit.
 - A clue worked if it favors a starred choice, or counts against an unstarred one.
 - If a question asks what's NOT true, he favors absolutes and avoids hedges.
 - Wording in another question's choice is a clue only if that choice also has a word from this
-  question. Wording that's in more than four stems, or more than four choices, is no clue there.
-- In a scenario's own questions, its wording is an echo and never also "seen elsewhere", as a stem's
-  is. But its words don't count as "a word from this question" in the rule above.
+  question, not counting its scenario. Wording that's in more than four stems, or more than four
+  choices, is no clue there. In a scenario's own questions, its wording is only ever an echo.
+- He finds the highest and lowest of numbers that have the same words around them, as in "Floor 9",
+  whether or not they're amounts.
 - "Was 64%" is the score when the file was opened.
-- Correct letters are evened over the whole paper, among the questions that have the same number of
-  choices.
-- No wording is ever rewritten. "Both A and B" stays in place, with A and B, and keeps its letters.
+- A section's number of questions includes those that have a problem, and its score leaves them out.
+
+### References
+- No wording is ever rewritten, so "Both A and B" keeps its letters.
 - A word such as "Class", "level", "side" or "shift" makes a name only of the letters that are
   listed directly after it, as in "Class A, B or C". The list ends at any word but "and" or "or",
   and at the end of a sentence, a colon, a semicolon or a bracket, though "Class A (or B)" is one
   list.
-- A reference that isn't clear, such as "Same as above", pins all of that question's choices.
-- So does a choice that begins with "All", "None" or "Any" and speaks of one side of a letter, even
-  if it would otherwise act as "All of the above" does, as in "All choices before C" or "None of the
-  options above C". After "before" or "after", the letter may be in brackets or quotes.
+- "All choices before C" and "None of the options above C" pin every choice, though they'd otherwise
+  act as "All of the above" does. After "before" or "after", the letter may be in brackets or quotes.
 - Naming a choice of another question, as in "option B of question 1", pins all of that question's
-  choices. It has to be named by its number or its place, such as "the previous question".
-- If a scenario's text names a choice, as in "option B", or has a choice's letter in the same
-  sentence as "the following questions", that pins the choices of all its questions. In the text,
-  "the previous question" is the one above the scenario, and "the next question" is its first.
-- Questions are shuffled too, unless a question or a scenario's text refers to a question, in words
-  that aren't known to stay inside the scenario. Then they all stay in order, in every section, and
-  any numbers that were typed have to run 1, 2, 3 through the whole test. Headings aren't searched.
-- Those words don't stay inside if they go on to give a number, as in "the following questions
-  (4-6)", or reach further, as in "the one before the previous question".
-- Where the numbers have to run 1, 2, 3, a question that has none still takes up a number.
-- Where some of a question's choices are pinned, rule 10 orders the rest in the places that are
-  left, and separately on each side of a choice such as "All of the above".
+  choices. It has to be named by its number or its place, such as "the previous question". "Problem
+  1" is question 1, and "scenario 1" only keeps the questions in order.
+- A bare letter in a scenario's text names a choice of its questions only in the same sentence as
+  "the following questions". In that text, "the previous question" is the one above the scenario,
+  and "the next question" is its first.
+- A reference doesn't stay inside its scenario if it goes on to give a number, as in "the following
+  questions (4-6)", or reaches further, as in "the one before the previous question".
+
+### Amounts
 - An amount's minus sign is "-", "−" or "–", directly before its number, and covers all of "-1 3/4".
-  ".5" is an amount. "+5", "1,00" and "1/0" aren't. Amounts are compared exactly, at any length.
-- "1-½" is an amount, as "1-1/2" is. "1–1/2" with a dash isn't, and nor is "¼ to ½ inch". A ¼, ½ or
-  ¾ that comes later, as in "2 turns of ½ inch rope", is part of the unit.
+  ".5" and "1-½" are amounts. "+5", "1,00", "1/0", "¼ to ½ inch" and "1–1/2" with a dash aren't. A
+  ¼, ½ or ¾ that comes later, as in "2 turns of ½ inch rope", is part of the unit. Amounts are
+  compared exactly, at any length.
 - A unit's added "s" or "es" may end any of its words, as in "gallons per minute". Every two of a
   question's units have to be the same, so "mil", "mile" and "miles" are mixed.
-- An export has 1 to 999 papers, shuffled afresh each time. A paper and its key share a form code.
+
+### Papers and files
+- An export has 1 to 999 papers. A paper and its key share a form code.
+- Correct letters are evened over the whole paper, among the questions that have the same number of
+  choices.
 - A key entry wraps at 78 columns, letters and all. Its later rows begin three columns past its
   first letter.
 - The file is saved within a second of a change, before an export, and on the way out. If any of its
@@ -114,7 +113,6 @@
   holds it. A removed file is written again. A replaced one is left alone, and the text isn't saved,
   so Ctrl-Q asks first. If nothing was changed, quitting writes nothing.
 - A test that can't be saved on the way out gives exit code 1, unless a signal ended the program.
-  Its rescue copy has the file's line endings, and the permissions of any new file. It's written
-  beside the test, wherever that is.
+  Its rescue copy has the file's line endings.
 - Ctrl-C saves and quits as Ctrl-Q does, and both work while a dialog is open. A signal that comes
   after the screen has closed is ignored, so that it can't stop the last save or the rescue copy.

@@ -125,7 +125,7 @@ is enough, put `// any one counts` on the line above or below the question, and 
 
 That note is for one question. If it touches two, whatever their stars, it's marked `!` and both are
 left out of the score, until a blank line parts it from one of them. Two questions may share
-`// keep order`.
+`// keep order`. If the two notes are stacked, one that touches no question goes with the other.
 
 ### Sections and scenarios
 

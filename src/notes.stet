@@ -7,7 +7,7 @@ spec fn touches(line: Line, question: Span) -> Bool {
   line.whole.end + 1 >= question.start and line.whole.start - 1 <= question.end
 }
 
-// The rule in NOTES.md: a note belongs to each question that it touches. If it touches none, it
+// The rule in README.md: a note belongs to each question that it touches. If it touches none, it
 // goes with a `partner` note on the line next to it.
 spec fn belongs(
   typed_lines: [Line],

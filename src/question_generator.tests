@@ -191,7 +191,7 @@ fn Row.meaning(self) -> Meaning? {
   if @role is :note(note) { note.meaning } else { none }
 }
 
-// Returns the questions that each such note belongs to, by the rule in NOTES.md.
+// Returns the questions that each such note belongs to, by the rule in README.md.
 fn owners_of_each(questions: [Typed], meaning: Meaning) -> List<List<Size>> {
   rows = rows_of(questions)
   touched = touched_by_each(rows, questions.size)
@@ -221,7 +221,7 @@ pub fn with_shared_note(questions: [Typed]) -> Set<Size> {
   )
 }
 
-// Returns whether a test may be exported, by the rules in NOTES.md.
+// Returns whether a test may be exported, by the rules in README.md and NOTES.md.
 pub fn is_ready(questions: [Typed]) -> Bool {
   any_one = with_note(questions, :any_one)
   for index, question in questions {
