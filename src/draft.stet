@@ -7,7 +7,7 @@ import ./lines { Line }
 import ./notes
 import ./outline { Outline }
 import ./passage { Passage }
-import ./problems { Problems, is_fit_to_print, keeps_typed_numbers }
+import ./problems { Problems, Subject, is_fit_to_print, keeps_typed_numbers }
 import ./question_source { ChoiceSource, QuestionSource }
 import ./references
 import ./wording { Span }
@@ -51,6 +51,16 @@ pub fn Draft.divider_at(self, offset: Size) -> Size? {
   }
 
   divider
+}
+
+// Returns whether the line that starts here is at fault.
+pub fn Draft.has_problem_at(self, offset: Size) -> Bool {
+  @problems.of(@subject_at(offset)).any(problem => problem.offset == offset)
+}
+
+fn Draft.subject_at(self, offset: Size) -> Subject {
+  if @divider_at(offset) is some(index) { return :divider(index) }
+  if @question_at(offset) is some(index) { :question(index) } else { :title }
 }
 
 pub fn Draft.choice_at(self, offset: Size) -> ChoiceSource? {

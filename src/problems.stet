@@ -6,7 +6,6 @@ import ./lines { Line }
 import ./notes
 import ./outline { Outline }
 import ./question_source { QuestionSource, ReadLine }
-import ./wording { Span }
 
 pub table Fault              | message: Str {
   no_stem                    | "These choices have no question."
@@ -62,23 +61,17 @@ pub fn Problems.subjects(self) -> List<Subject> { @by_subject.keys() }
 
 pub fn Problems.of(self, subject: Subject) -> [Problem] { @by_subject.get(subject) else [] }
 
-// A problem that two questions share is listed once.
+// A note that two questions share is listed once. No other problem has two subjects.
 pub fn Problems.all(self) -> List<Problem> {
-  var found = Set<Problem>()
-  for _, own in @by_subject { found.extend(own) }
-  found.keys()
-}
-
-// Returns the start of each line in this part of the text that's at fault.
-pub fn Problems.offsets_in(self, span: Span) -> Set<Size> {
-  var offsets = Set<Size>()
+  var found = List<Problem>(), shared_notes = Set<Size>()
   for _, own in @by_subject {
     for problem in own {
-      if span.start <= problem.offset <= span.end { offsets.add(problem.offset) }
+      if problem.fault is :shared_note and not shared_notes.add(problem.offset) { continue }
+      found.push(problem)
     }
   }
 
-  offsets
+  found
 }
 
 // A student can answer the question as it's asked, and its key can tell right from wrong.
@@ -251,12 +244,12 @@ fn whole_question_fault(question: Question) -> Fault? {
 }
 
 fn in_stem(source: QuestionSource) -> List<Problem> {
-  stem = source.lines.filter(each => each.read_as is :stem).map(each => each.line)
-  var found = stem.filter_map(line => stray_star(line))
+  stem = source.lines[..source.lines.count(each => each.read_as is :stem)]
+  var found = stem.filter_map(each => stray_star(each.line))
 
   // A single number further down is the question's own, under a heading. Several are a list.
-  if source.number is none and stem.filter(line => line.label is :number(_)) is [numbered] {
-    found.push(Problem.on(numbered, :late_number))
+  if source.number is none and stem.filter(each => each.line.label is :number(_)) is [only] {
+    found.push(Problem.on(only.line, :late_number))
   }
 
   found

@@ -106,6 +106,7 @@ pub fn read_block(text: Str, block: [Line]) -> QuestionSource {
   }
 
   var source = QuestionSource { span: span_of(block) }
+  source.lines.reserve(block.size)
   if block[0].label is :number(number) { source.number = number }
 
   // Looking for A first lets a stem have a list of its own, such as "I." and "II.".

@@ -35,11 +35,10 @@ fn draw(edit frame: Frame, state: App) {
 
   visible = Span { start: rows[0].start, end: rows[rows.size - 1].end }
   ranges = styles(state.report.value, state.current_question(), visible)
-  faulty_rows = state.report.draft.problems.offsets_in(visible)
   for row, span in rows {
     text = text_area.as_shown(span.of(area.text.value))
     frame.put_row(margin, row, tui.styled_runs(text, ranges, span.start))
-    if margin_mark(state.report.value, faulty_rows, span.start) is some(mark) {
+    if margin_mark(state.report.value, span.start) is some(mark) {
       frame.put(0, row, mark.text.pad_start(margin - 1), mark.style)
     }
   }
@@ -48,8 +47,8 @@ fn draw(edit frame: Frame, state: App) {
   if state.dialog is none { frame.cursor = (margin + column, row - area.top) }
 }
 
-fn margin_mark(report: Report, faulty_rows: Set<Size>, row_start: Size) -> Run? {
-  if faulty_rows.has(row_start) { return Run { text: "!", style: look.problem } }
+fn margin_mark(report: Report, row_start: Size) -> Run? {
+  if report.draft.has_problem_at(row_start) { return Run { text: "!", style: look.problem } }
 
   index = try report.draft.question_at(row_start)
   source = report.draft.sources[index]
