@@ -144,7 +144,7 @@ pub fn find(
     in_question = overhanging_lines(text, source, above: sources.get(index - 1))
       + in_whole_question(question, source)
       + source.lines.filter_map(each => trailing_note(each.line))
-      + in_stem(source)
+      + in_stem_lines(source)
       + source.lines.filter_map(each => in_layout(each))
       + shared_notes[index].map(line => Problem.on(line, :shared_note))
       + in_choices(question, source)
@@ -243,7 +243,7 @@ fn whole_question_fault(question: Question) -> Fault? {
   }
 }
 
-fn in_stem(source: QuestionSource) -> List<Problem> {
+fn in_stem_lines(source: QuestionSource) -> List<Problem> {
   stem = source.lines[..source.lines.count(each => each.read_as is :stem)]
   var found = stem.filter_map(each => stray_star(each.line))
 
